@@ -1,0 +1,31 @@
+// The stored data, and the rules that every change to it has to pass.
+import time
+import server/private_rows { Private }
+import server/saved_state { Tx }
+import server/store
+
+pub type Title = Text where 1 <= it.size <= 200
+
+pub data Project {
+  title: Title,
+  start: time.Date,
+  manager: Text,          // a user id
+  team: Map<Text, Text>,  // the name of each member, including the manager, by user id
+}
+
+// Each `Private` row's owner is its project's id.
+pub type State { pub projects: store.Table<Text, Private<Project>> = store.Table() }
+pub State is store.Tables
+
+pub const database = saved_state.Database<State>.new()
+
+pub State is saved_state.Stored {
+  keeps_members = true
+
+  fn rules(before: State, after: State, edit tx: Tx) {
+    State { projects } = after  // A new table won't compile until it's listed here.
+
+    is_own_row = projects.all_changes(before.projects, (id, _, row) => row?.owner == id)
+    tx.guard_rule("a project is kept under its own id", is_own_row)
+  }
+}
