@@ -1,0 +1,172 @@
+// What people have said about a project, and the changes that they can make to it. No calculated
+// date is kept here, so a recalculation has nothing to overwrite.
+import json { Json }
+import time
+import ./calendar { Day }
+import ./refusal { Refusal }
+
+pub const max_tasks = 1_000
+pub const max_milestones = 50
+pub const max_holidays = 1_000
+pub const max_links = 10_000  // from tasks and milestones together
+
+pub type Name = Text where 1 <= it.size <= 64
+pub type Names = List<Name> where it.size <= max_tasks
+pub type WorkingDays = Int where 1 <= it <= 10_000
+
+pub data Task {
+  owner: Text,
+  duration: WorkingDays,
+  after: List<Name> = [],
+  actual_start: Day? = none,
+  actual_finish: Day? = none,
+}
+
+// A milestone is reached on the day that the last of its tasks finishes.
+pub data Milestone { promised: Day, after: List<Name> } where not after.is_empty()
+
+pub data Plan {
+  start: Day,
+  holidays: List<Day> = [],
+  tasks: Map<Name, Task> = Map(),
+  milestones: Map<Name, Milestone> = Map(),
+}
+
+pub type Change =
+  | add_task(NewTask)
+  | remove_task(OfTask)
+  | set_owner(NewOwner)
+  | set_duration(NewDuration)
+  | add_dependency(Link)
+  | remove_dependency(Link)
+  | set_actual_start(Actual)
+  | set_actual_finish(Actual)
+  | clear_actuals(OfTask)
+  | add_holiday(Holiday)
+  | remove_holiday(Holiday)
+  | set_milestone(Promise)
+  | remove_milestone(OfMilestone)
+
+pub Change is Json { tag = :member("type") }
+
+pub data NewTask { task: Name, duration: WorkingDays, owner: Name? = none, after: Names = [] }
+pub data OfTask { task: Name }
+pub data NewOwner { task: Name, owner: Name }
+pub data NewDuration { task: Name, duration: WorkingDays }
+pub data Link { task: Name, after: Name }
+pub data Actual { task: Name, date: time.Date }
+pub data Holiday { date: time.Date }
+pub data Promise { milestone: Name, promised: time.Date, after: Names } where not after.is_empty()
+pub data OfMilestone { milestone: Name }
+
+// Who is making an edit, and what it's checked against besides the plan.
+pub data Editor { name: Text, is_manager: Bool, team: List<Text>, today: Day }
+
+// Returns the plan with all of the changes made, in order.
+pub fn Plan.edited(self, editor: Editor, changes: [Change]) -> Plan {
+  var plan = copy self
+  for change in changes {
+    if not editor.may_make(change, plan) { fail Refusal { reason: :not_allowed } }
+    plan.apply(editor, change)
+  }
+
+  if plan.is_too_large() { fail Refusal { reason: :too_large } }
+  plan
+}
+
+fn Editor.may_make(self, change: Change, plan: Plan) -> Bool {
+  if @is_manager { return true }
+  match change {
+    :add_task(new) => new.owner is none or new.owner == @name
+    :remove_task(it) | :clear_actuals(it) => @may_edit(it.task, plan)
+    :set_duration(it) => @may_edit(it.task, plan)
+    :add_dependency(it) | :remove_dependency(it) => @may_edit(it.task, plan)
+    :set_actual_start(it) | :set_actual_finish(it) => @may_edit(it.task, plan)
+    :set_owner(_) | :add_holiday(_) | :remove_holiday(_) => false
+    :set_milestone(_) | :remove_milestone(_) => false
+  }
+}
+
+// A task that isn't there is let through, to be refused as unknown.
+fn Editor.may_edit(self, name: Name, plan: Plan) -> Bool {
+  task = plan.tasks.get(name) else return true
+  task.owner == @name
+}
+
+fn Plan.apply(edit self, editor: Editor, change: Change) {
+  match change {
+    :add_task(new) => {
+      if @tasks.has(new.task) { fail Refusal { reason: :task_exists, names: [new.task] } }
+      owner = if new.owner is some(name) { editor.teammate(name) } else { editor.name }
+      @tasks[new.task] = Task { owner, duration: new.duration, after: distinct(new.after) }
+    }
+    :remove_task(it) => {
+      if not @tasks.has(it.task) { fail unknown_task(it.task) }
+      @tasks.retain((name, _) => name != it.task)
+    }
+    :set_owner(it) => @update(it.task, task => task.owner = editor.teammate(it.owner))
+    :set_duration(it) => @update(it.task, task => task.duration = it.duration)
+    :add_dependency(it) => @update(it.task, task => { _ = task.after.push_unique(it.after) })
+    :remove_dependency(it) => @update(it.task, task => task.after.retain(name => name != it.after))
+    :set_actual_start(it) => @update(it.task, task => task.actual_start = editor.past_day(it))
+    :set_actual_finish(it) => @update(it.task, task => task.actual_finish = editor.past_day(it))
+    :clear_actuals(it) => @update(it.task, task => {
+      task.actual_start = none
+      task.actual_finish = none
+    })
+    :add_holiday(it) => _ = @holidays.push_unique(it.date.day_number())
+    :remove_holiday(it) => {
+      removed = it.date.day_number()
+      @holidays.retain(day => day != removed)
+    }
+    :set_milestone(it) => {
+      milestone = Milestone { promised: it.promised.day_number(), after: distinct(it.after) }
+      @milestones[it.milestone] = milestone
+    }
+    :remove_milestone(it) => {
+      if not @milestones.has(it.milestone) {
+        fail Refusal { reason: :unknown_milestone, names: [it.milestone] }
+      }
+
+      @milestones.retain((name, _) => name != it.milestone)
+    }
+  }
+}
+
+inline fn Plan.update(edit self, name: Name, change: fn(edit Task) fails Refusal) {
+  edit task = @tasks.get(name) else fail unknown_task(name)
+  change(edit task)
+}
+
+pub fn unknown_task(name: Name) -> Refusal { Refusal { reason: :unknown_task, names: [name] } }
+
+fn distinct(names: [Name]) -> List<Name> {
+  var sorted = names.sorted()
+  sorted.dedup()
+  sorted
+}
+
+fn Editor.teammate(self, name: Name) -> Text {
+  if not @team.has(name) { fail Refusal { reason: :not_on_team, names: [name] } }
+  name
+}
+
+// `today` is in UTC, and it's already tomorrow in some places.
+fn Editor.past_day(self, actual: Actual) -> Day {
+  day = actual.date.day_number()
+  if day > @today + 1 {
+    fail Refusal { reason: :in_the_future, names: [actual.task] }
+  }
+
+  day
+}
+
+fn Plan.is_too_large(self) -> Bool {
+  var links = 0
+  for _, task in @tasks { links += task.after.size }
+  for _, milestone in @milestones { links += milestone.after.size }
+  @tasks.size > max_tasks
+    or @milestones.size > max_milestones
+    or @holidays.size > max_holidays
+    or links > max_links
+}

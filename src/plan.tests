@@ -1,0 +1,78 @@
+import ./dates { date, january }
+import ./sample { editor, finished, holiday, lasts, launch, link, promise, started, task, unlink }
+
+test "an owner edits their own task, and nobody else's" {
+  change = each(
+    lasts("build", 6),
+    link("build", "docs"),
+    unlink("build", "design"),
+    started("build", 7),
+    finished("build", 8),
+    Change.clear_actuals(OfTask { task: "build" }),
+    Change.remove_task(OfTask { task: "build" }),
+    task("test", "bo", 1),
+  )
+
+  expect launch().edited(editor("bo"), [change]) == launch([change])
+  expect launch().edited(editor("ann"), [change]) fails Refusal { reason: :not_allowed, .. }
+}
+
+test "owners, holidays and milestones are for the manager" {
+  change = each(
+    Change.set_owner(NewOwner { task: "build", owner: "ann" }),
+    holiday(5),
+    Change.remove_holiday(Holiday { date: date(1, 6) }),
+    promise("launch", 29, ["ship"]),
+    Change.remove_milestone(OfMilestone { milestone: "launch" }),
+  )
+
+  plan = launch([holiday(6)])
+  expect plan.edited(editor("mia"), [change]) != plan
+  expect plan.edited(editor("bo"), [change]) fails Refusal { reason: :not_allowed, .. }
+}
+
+test "a new task is its author's, unless they name a teammate" {
+  new = Change.add_task(NewTask { task: "test", duration: 1 })
+  expect launch().edited(editor("bo"), [new]).tasks["test"].owner == "bo"
+  expect launch([task("test", "cy", 1)]) fails Refusal { reason: :not_on_team, names: ["cy"] }
+  expect launch([task("docs", "bo", 1)]) fails Refusal { reason: :task_exists, names: ["docs"] }
+}
+
+test "what a change names has to exist" {
+  expect launch([lasts("x", 1)]) fails Refusal { reason: :unknown_task, names: ["x"] }
+  expect launch([:remove_task(OfTask { task: "x" })]) fails Refusal { reason: :unknown_task, .. }
+  expect launch([:remove_milestone(OfMilestone { milestone: "x" })]) fails Refusal {
+    reason: :unknown_milestone,
+    ..,
+  }
+}
+
+test "a dependency or a holiday is only listed once" {
+  expect launch([link("build", "design"), unlink("build", "docs")]) == launch()
+  expect launch([task("x", "bo", 1, ["docs", "build", "docs"])]).tasks["x"].after.size == 2
+  expect launch([holiday(5), holiday(5)]).holidays == [january(5)]
+}
+
+test "an actual date is no later than tomorrow in UTC" {
+  ann = Editor { ..editor("ann"), today: january(4) }
+  expect launch().edited(ann, [started("design", 5)]).tasks["design"].actual_start == january(5)
+  expect launch().edited(ann, [each(started("design", 6), finished("design", 6))]) fails Refusal {
+    reason: :in_the_future,
+    ..,
+  }
+}
+
+// Adds `count` more of something to the sample plan.
+fn with_more(count: Size, make: fn(Int) -> Change) -> Plan { launch(List.filled_by(count, make)) }
+
+fn fill_to(room: Size, make: fn(Int) -> Change) {
+  _ = with_more(room, make)
+  expect with_more(room + 1, make) fails Refusal { reason: :too_large, .. }
+}
+
+test "a plan can reach each of its limits, but not pass it" {
+  fill_to(996, i => task("t{i}", "bo", 1))
+  fill_to(49, i => promise("m{i}", 19, ["ship"]))
+  fill_to(1_000, i => :add_holiday(Holiday { date: time.Date.from_day_number(i) }))
+  fill_to(9_995, i => link(["design", "build", "docs", "ship"][i % 4], "t{i}"))
+}
