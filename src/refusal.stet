@@ -1,13 +1,17 @@
 // Why an edit can't be made at all. An edit that only breaks a promise is held instead.
 
-pub table Reason    | status: u16 | message: Str {
-  not_allowed       | 403         | "Only the manager, or a task's owner, may make this change."
-  unknown_task      | 409         | "The plan would refer to a task that it doesn't have."
-  unknown_milestone | 409         | "There is no such milestone."
-  task_exists       | 409         | "There is already a task with this name."
-  not_on_team       | 409         | "A task's owner has to be on the team."
-  in_the_future     | 409         | "An actual date can't be in the future."
-  too_large         | 409         | "The plan would be over its size limits."
+pub table Reason      | status: u16 | message: Str {
+  not_allowed         | 403         | "Only the manager, or a task's owner, may make this change."
+  unknown_task        | 409         | "The plan would refer to a task that it doesn't have."
+  unknown_milestone   | 409         | "There is no such milestone."
+  task_exists         | 409         | "There is already a task with this name."
+  not_on_team         | 409         | "A task's owner has to be on the team."
+  in_the_future       | 409         | "An actual date can't be in the future."
+  too_large           | 409         | "The plan would be over its size limits."
+  cycle               | 409         | "These tasks would each wait for the next, and the last for the first."
+  started_too_early   | 409         | "The first task would have started before the second had finished."
+  finish_before_start | 409         | "An actual finish needs an actual start on or before it."
+  too_far             | 409         | "The task would finish after the year 9999."
 }
 
 // `names` has the tasks, the milestone or the person that the refusal is about.
