@@ -1,6 +1,6 @@
 // The dates that follow from a plan. Each task starts as early as its dependencies allow.
 import graph
-import ./calendar { Boundary, Calendar, Day }
+import ./calendar { Boundary, Calendar, Day, is_weekday }
 import ./plan { Milestone, Name, Plan, Task, unknown_task }
 import ./refusal { Refusal }
 
@@ -12,14 +12,57 @@ pub type Schedule {
   pub readonly calendar: Calendar,
   pub readonly dates: Map<Name, Dates>,  // Each task comes after those that it depends on.
 }
+  claim every day: Day {
+    @calendar.is_working(day) == (is_weekday(day) and not @plan.holidays.has(day))
+  }
+  claim every name, _ in @plan.tasks { @dates.has(name) }
+  claim every name, own in @dates {
+    @plan.tasks.get(name) is some(task)
+      and waits_for_dependencies(task, own, @dates)
+      and keeps_actuals(task, own)
+      and takes_working_days(task, own, @calendar)
+  }
+
+spec fn waits_for_dependencies(task: Task, own: Dates, dates: Map<Name, Dates>) -> Bool {
+  every earlier in task.after {
+    dates.get(earlier) is some(other) and other.finish < own.start
+  }
+}
+
+spec fn keeps_actuals(task: Task, own: Dates) -> Bool {
+  (task.actual_start is none or task.actual_start == own.start)
+    and (task.actual_finish is none or task.actual_finish == own.finish)
+}
+
+// A calculated date is a working day, and an unfinished task has as many as its duration.
+spec fn takes_working_days(task: Task, own: Dates, calendar: Calendar) -> Bool {
+  own.start <= own.finish
+    and (task.actual_start is not none or calendar.is_working(own.start))
+    and if task.actual_finish is none {
+      calendar.is_working(own.finish)
+        and calendar.working_days(own.start, own.finish + 1) == task.duration
+    }
+}
 
 // Fails if there are no dates that fit the plan.
 pub fn Schedule.new(take plan: Plan) -> Schedule {
+  claim if succeeds { identical(result.plan, old plan) }
+
   calendar = Calendar(plan.holidays)
   var dates = Map<Name, Dates>()
   for name in dependency_order(plan) {
+    invariant every placed, own in dates {
+      plan.tasks.get(placed) is some(task)
+        and waits_for_dependencies(task, own, dates)
+        and keeps_actuals(task, own)
+        and takes_working_days(task, own, calendar)
+    }
+
+    if dates.has(name) { panic("the order has each task once") }
     dates[name] = place(name, plan.tasks[name], plan.start, calendar, dates)
   }
+
+  if not plan.tasks.all((name, _) => dates.has(name)) { panic("the order has every task") }
 
   Schedule { plan, calendar, dates }
 }
@@ -45,8 +88,18 @@ fn check_known(names: [Name], plan: Plan) {
 
 // Works out a task's dates, given those of its dependencies.
 fn place(name: Name, task: Task, opens: Day, calendar: Calendar, dates: Map<Name, Dates>) -> Dates {
+  claim if succeeds { waits_for_dependencies(task, result, dates) }
+  claim if succeeds { keeps_actuals(task, result) }
+  claim if succeeds { takes_working_days(task, result, calendar) }
+
   var ready: Boundary = opens
-  for earlier in task.after {
+  for at, earlier in task.after {
+    invariant every i in 0..at {
+      dates.get(task.after[i]) is some(other)
+        and other.finish < ready
+        and if task.actual_start is some(recorded) { other.finish < recorded }
+    }
+
     finish = dates[earlier].finish
     if task.actual_start is some(start) and start <= finish {
       fail Refusal { reason: :started_too_early, names: [name, earlier] }
@@ -69,11 +122,19 @@ fn too_far(name: Name) -> Refusal { Refusal { reason: :too_far, names: [name] } 
 
 // Of these tasks, the one that finishes last. A tie goes to the first that's listed.
 pub fn Schedule.last_of(self, names: [Name]) -> Name? {
+  claim (result is none) == names.is_empty()
+  claim if result is some(last) {
+    names.has(last) and every name in names { @dates[name].finish <= @dates[last].finish }
+  }
+
   try names.min_by(name => -@dates[name].finish)
 }
 
 // The day on which the milestone is reached.
 pub fn Schedule.forecast(self, milestone: Milestone) -> Day {
+  claim every name in milestone.after { @dates[name].finish <= result }
+  claim any name in milestone.after { @dates[name].finish == result }
+
   @dates[@last_of(milestone.after) else panic("a milestone has a task")].finish
 }
 
