@@ -1,7 +1,8 @@
 // What the scenes have in common.
 import json
-import server/scenarios { TestClient, anonymous, as_user }
+import server/scenarios { Reply, TestClient, anonymous, as_user }
 import ./main
+import ./plan { Change }
 
 pub fn with_server(scene: fn()) { scenarios.run(main.main, scene) }
 
@@ -13,4 +14,8 @@ pub fn sign_up(name: Str) -> TestClient {
 pub fn create_project(manager: TestClient) -> Text {
   body = json.object().put("title", "{manager.name}'s launch").put("start", "2027-01-04").finish()
   "/projects/{manager.post("/projects", body).text_at("id")}"
+}
+
+pub fn send_edit(client: TestClient, project: Str, changes: [Change]) -> Reply {
+  client.post("{project}/edits", json.object().put("changes", copy changes).finish())
 }

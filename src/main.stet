@@ -8,14 +8,21 @@ import server/auth
 import server/config
 import server/http
 import server/members
+import server/private_rows
 import server/saved_state
+import ./access
 import ./accounts
+import ./edits
 import ./projects
 import ./state { database }
+
+// A project's rows can only be read for a member of its team.
+claim never uses private_rows.read_as except [access.viewer_for, access.writer_for]
 
 fn add_routes(edit router: http.Router<Text>) {
   accounts.add_routes(edit router)
   projects.add_routes(edit router)
+  edits.add_routes(edit router)
   router.health("/healthz", () => true)
 }
 

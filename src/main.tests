@@ -2,11 +2,13 @@
 import server/access_test { Customer }
 import server/request_search
 import server/scenarios
-import ./clients { create_project, sign_up, with_server }
+import ./clients { create_project, send_edit, sign_up, with_server }
+import ./sample { task }
 
 fn set_up_customer(name: Str) -> Customer {
   manager = sign_up(name)
-  _ = create_project(manager)
+  project = create_project(manager)
+  expect send_edit(manager, project, [task("{name}'s task", name, 2)]).status() == 201
   Customer { people: [manager] }
 }
 

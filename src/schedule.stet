@@ -67,6 +67,11 @@ pub fn Schedule.new(take plan: Plan) -> Schedule {
   Schedule { plan, calendar, dates }
 }
 
+// The schedule of a plan that has already been found to have one.
+pub fn of_accepted(take plan: Plan) -> Schedule {
+  Schedule(plan) catch _ { panic("only a plan that has a schedule is saved") }
+}
+
 fn dependency_order(plan: Plan) -> List<Name> {
   for _, milestone in plan.milestones { check_known(milestone.after, plan) }
 

@@ -1,0 +1,55 @@
+// Who may see a project, and act on it. Handlers look inside rows only through these functions.
+// Which changes each person may make to a plan is in plan.stet.
+import error
+import time
+import server/http
+import server/private_rows { Private, Reader }
+import server/saved_state { Tx }
+import ./plan { Editor }
+import ./state { Current, Project, State }
+
+// A member of a project's team.
+pub check Viewer { reader: Reader, user_id: Text, pub readonly project: Project }
+
+pub fn viewer_for(state: State, caller: http.SignedIn<Text>, id: Str) -> Viewer {
+  claim if succeeds { result.user_id == caller.id and result.reader.owner == id }
+
+  admit(state, caller.id, id)
+}
+
+// The same inside a change, for whoever the change is made for.
+pub fn writer_for(state: State, tx: Tx, id: Str) -> Viewer {
+  claim if succeeds { result.user_id == tx.user_id and result.reader.owner == id }
+
+  admit(state, tx.user_id, id)
+}
+
+// Someone else's project gets 404, as if it didn't exist.
+fn admit(state: State, user_id: Str, id: Str) -> Viewer {
+  claim if succeeds { result.project.team.has(user_id) }
+
+  reader = private_rows.read_as(id)
+  stored = error.found(state.projects.get(id))
+  project = copy error.found(stored.read(reader))
+  if not project.team.has(user_id) { fail error.not_found() }
+  Viewer { reader, user_id, project }
+}
+
+pub fn Viewer.project_id(self) -> Str { @reader.owner }
+
+pub fn Viewer.open<T: Copy>(self, stored: Private<T>) -> T {
+  copy stored.read(@reader) else panic("a row under a project's id belongs to that project")
+}
+
+pub fn Viewer.current(self, state: State) -> Current {
+  @open(state.plans.get(@project_id()) else panic("every project has a plan"))
+}
+
+pub fn Viewer.editor(self, now: Moment) -> Editor {
+  Editor {
+    name: @project.team[@user_id],
+    is_manager: @user_id == @project.manager,
+    team: @project.team.values(),
+    today: time.date(now).day_number(),
+  }
+}

@@ -1,0 +1,48 @@
+import server/scenarios { power_loss, start }
+import ./clients { create_project, send_edit, sign_up, with_server }
+import ./sample { lasts, link, task }
+
+with scenarios
+
+test "an edit's dates are worked out, and outlast a power failure" {
+  with_server(() => {
+    mia = sign_up("mia")
+    project = create_project(mia)
+    body = `
+      {"changes":[
+        {"type":"add_task","task":"design","duration":3},
+        {"type":"add_task","task":"build","duration":5,"after":["design"]},
+        {"type":"set_actual_start","task":"design","date":"2027-01-05"},
+        {"type":"add_holiday","date":"2027-01-11"},
+        {"type":"set_milestone","milestone":"beta","promised":"2027-01-15","after":["build"]}]}
+      `
+    expect mia.post("{project}/edits", body).status() == 201
+
+    power_loss()
+    start([])
+    shown = mia.get("{project}/schedule")
+    expect shown.int_at("revision") == 1 and shown.text_at("end") == "2027-01-15"
+    expect shown.json_at("holidays") == `["2027-01-11"]`
+    expect shown.text_at("tasks.0.actual_start") == "2027-01-05"
+    expect shown.text_at("tasks.1.owner") == "mia"
+      and shown.text_at("tasks.1.start") == "2027-01-08"
+    expect shown.json_at("milestones.0")
+      == `{"milestone":"beta","after":["build"],"promised":"2027-01-15","forecast":"2027-01-15","is_late":false}`
+  })
+}
+
+test "a refused edit says why, and none of it is saved" {
+  with_server(() => {
+    mia = sign_up("mia")
+    project = create_project(mia)
+    _ = send_edit(mia, project, [task("a", "mia", 1)])
+    before = mia.get("{project}/schedule").body
+
+    reply = send_edit(mia, project, [lasts("a", 2), link("a", "a")])
+    expect reply.status() == 409 and reply.text_at("error") == "cycle"
+    expect reply.json_at("names") == `["a"]`
+    expect send_edit(mia, project, []).status() == 400
+    expect send_edit(sign_up("eve"), project, [lasts("a", 2)]).status() == 404
+    expect mia.get("{project}/schedule").body == before
+  })
+}
