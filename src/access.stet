@@ -37,6 +37,14 @@ fn admit(state: State, user_id: Str, id: Str) -> Viewer {
 
 pub fn Viewer.project_id(self) -> Str { @reader.owner }
 
+pub fn Viewer.is_manager(self) -> Bool { @user_id == @project.manager }
+
+pub fn Viewer.permit_managing(self) {
+  if not @is_manager() {
+    fail error.forbidden("only the manager may do this", code: "not_allowed")
+  }
+}
+
 pub fn Viewer.open<T: Copy>(self, stored: Private<T>) -> T {
   copy stored.read(@reader) else panic("a row under a project's id belongs to that project")
 }
@@ -48,7 +56,7 @@ pub fn Viewer.current(self, state: State) -> Current {
 pub fn Viewer.editor(self, now: Moment) -> Editor {
   Editor {
     name: @project.team[@user_id],
-    is_manager: @user_id == @project.manager,
+    is_manager: @is_manager(),
     team: @project.team.values(),
     today: time.date(now).day_number(),
   }

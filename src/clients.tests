@@ -3,6 +3,7 @@ import json
 import server/scenarios { Reply, TestClient, anonymous, as_user }
 import ./main
 import ./plan { Change }
+import ./sample { launch_changes }
 
 pub fn with_server(scene: fn()) { scenarios.run(main.main, scene) }
 
@@ -18,4 +19,19 @@ pub fn create_project(manager: TestClient) -> Text {
 
 pub fn send_edit(client: TestClient, project: Str, changes: [Change]) -> Reply {
   client.post("{project}/edits", json.object().put("changes", copy changes).finish())
+}
+
+pub fn add_to_team(manager: TestClient, project: Str, name: Str) -> Reply {
+  manager.post("{project}/team", json.object().put("name", name).finish())
+}
+
+pub data Team { project: Text, mia: TestClient, ann: TestClient, bo: TestClient }
+
+// The plan in sample.tests, at revision 1, and the people who work on it.
+pub fn set_up_launch() -> Team {
+  (mia, ann, bo) = (sign_up("mia"), sign_up("ann"), sign_up("bo"))
+  project = create_project(mia)
+  for name in ["ann", "bo"] { expect add_to_team(mia, project, name).status() == 200 }
+  expect send_edit(mia, project, launch_changes()).status() == 201
+  Team { project, mia, ann, bo }
 }

@@ -1,5 +1,9 @@
-import server/scenarios { anonymous, stored_rows }
-import ./clients { create_project, sign_up, with_server }
+import server/scenarios { anonymous }
+import ./clients {
+  Team, add_to_team, create_project, send_edit, set_up_launch, sign_up, with_server,
+}
+import ./plan { NewOwner }
+import ./sample { lasts }
 
 with scenarios
 
@@ -9,6 +13,42 @@ test "a project takes a signed-in manager and a real start date" {
     expect anonymous().post("/projects", `{"title":"a","start":"2027-01-04"}`).status() == 401
     expect mia.post("/projects", `{"title":"a","start":"2027-02-30"}`).status() == 400
     _ = create_project(mia)
-    expect stored_rows("projects").size == 1
+    expect mia.get("/projects").int_at("projects.size") == 1
+  })
+}
+
+test "the manager chooses the team, and only they see the project" {
+  with_server(() => {
+    Team { project, mia, ann, .. } = set_up_launch()
+    cy = sign_up("cy")
+    expect cy.get("{project}/schedule").status() == 404
+    expect cy.get("/projects").int_at("projects.size") == 0
+    expect add_to_team(ann, project, "cy").status() == 403
+    expect add_to_team(mia, project, "nobody").text_at("error") == "unknown_user"
+
+    expect add_to_team(mia, project, "CY").json_at("team") == `["mia","ann","bo","cy"]`
+    expect cy.get("{project}/schedule").status() == 200
+    expect cy.get("/projects").text_at("projects.0.manager") == "mia"
+  })
+}
+
+test "an owner edits only their own tasks" {
+  with_server(() => {
+    Team { project, ann, bo, .. } = set_up_launch()
+    expect send_edit(ann, project, [lasts("build", 4)]).status() == 403
+    expect send_edit(bo, project, [lasts("build", 4)]).status() == 201
+  })
+}
+
+test "a member can be removed once their tasks have other owners" {
+  with_server(() => {
+    Team { project, mia, ann, bo } = set_up_launch()
+    expect mia.delete("{project}/team/mia").text_at("error") == "is_manager"
+    expect mia.delete("{project}/team/bo").text_at("error") == "owns_tasks"
+    _ = send_edit(mia, project, [:set_owner(NewOwner { task: "build", owner: "ann" })])
+    expect ann.delete("{project}/team/bo").status() == 403
+    expect mia.delete("{project}/team/bo").json_at("team") == `["mia","ann"]`
+    expect mia.delete("{project}/team/bo").status() == 404
+    expect bo.get("{project}/schedule").status() == 404
   })
 }

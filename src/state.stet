@@ -12,12 +12,21 @@ pub data Project {
   team: Map<Text, Text>,  // the name of each member, including the manager, by user id
 }
 
+pub data ProjectIndexes { member: store.Index<Text>, manager: store.Index<Text> }
+
+pub ProjectIndexes is store.Indexes<Text, Private<Project>> {
+  fn add_keys(edit self, _id: Text, stored: Private<Project>) {
+    for user_id, _ in stored.read_for_index(@member).team { @member.add(user_id) }
+    @manager.add(stored.read_for_index(@manager).manager)
+  }
+}
+
 // `revision` counts the edits that have taken effect.
 pub data Current { plan: Plan, revision: Int = 0 }
 
 // Each key begins with a project's id, which is also the owner of each `Private` row.
 pub type State {
-  pub projects: store.Table<Text, Private<Project>> = store.Table(),
+  pub projects: store.Table<Text, Private<Project>, store.InMemory, ProjectIndexes> = store.Table(),
   pub plans: store.Table<Text, Private<Current>> = store.Table(),
 }
 
@@ -34,5 +43,29 @@ pub State is saved_state.Stored {
     is_own_row = projects.all_changes(before.projects, (id, _, row) => row?.owner == id)
       and plans.all_changes(before.plans, (id, _, row) => row?.owner == id)
     tx.guard_rule("a project's rows are kept under its own id", is_own_row)
+
+    only_manager = projects.all_old_rows(before.projects, row => open(row).manager == tx.user_id)
+    tx.guard_rule("only the manager changes the team", only_manager)
+
+    only_team = plans.all_changes(before.plans, (id, _, _) => {
+      projects.get(id) is some(row) and open(row).team.has(tx.user_id)
+    })
+
+    tx.guard_rule("only the team changes the plan", only_team)
+
+    team_fits = projects.all_new_values(before.projects, row => open(row).team.size, n => n <= 200)
+    tx.guard_rule("a team has at most 200 members", team_fits, message: "The team is full.")
+
+    projects_fit = projects.count_by(it => it.manager, tx.user_id) <= 1_000
+    tx.guard_rule(
+      "a manager has at most 1,000 projects",
+      projects_fit,
+      message: "You have too many projects.",
+    )
   }
+}
+
+// The rules may look inside any project's rows.
+fn open<T>(stored: Private<T>) -> read T {
+  stored.read(private_rows.read_as(stored.owner)) else panic("a row can be read as its owner")
 }

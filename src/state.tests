@@ -1,0 +1,56 @@
+// These tests break each rule in `State.rules` on purpose. The routes never do, so nothing else
+// would notice if a rule were weakened or removed.
+import ./plan { Change }
+import ./sample { lasts, launch }
+
+// In these tests, a user's id is their name.
+fn project_of(manager: Str, others: [Text]) -> Project {
+  var team = Map.of(others, name => (name, name))
+  team[manager] = manager
+  Project { title: "launch", manager, team }
+}
+
+fn put_plan(edit state: State, changes: [Change]) {
+  state.plans.put("p", Private("p", Current { plan: launch(changes) }))
+}
+
+// Whether the rules let this user make this change to a State that has the sample project.
+fn is_allowed(user_id: Str, make_change: fn(edit State)) -> Bool {
+  var before = State {}
+  before.projects.put("p", Private("p", project_of("mia", ["ann", "bo"])))
+  put_plan(edit before, [])
+  var after = copy before, tx = saved_state.fake_tx(user_id, Moment.epoch())
+  make_change(edit after)
+  saved_state.run_rules(before, after, edit tx)
+  tx.broken_rule is none
+}
+
+test "a project's rows are kept under its own id" {
+  expect not is_allowed("mia", state => state.plans.put("p", Private("q", Current {
+    plan: launch(),
+  })))
+}
+
+test "only the manager changes the team, and it has at most 200 members" {
+  full = Private("p", project_of("mia", List.filled_by(199, i => "{i}")))
+  overfull = Private("p", project_of("mia", List.filled_by(200, i => "{i}")))
+  expect is_allowed("mia", state => state.projects.put("p", full))
+  expect not is_allowed("ann", state => state.projects.put("p", full))
+  expect not is_allowed("mia", state => state.projects.put("p", overfull))
+}
+
+test "only the team changes the plan" {
+  expect is_allowed("bo", state => put_plan(edit state, [lasts("build", 4)]))
+  expect not is_allowed("eve", state => put_plan(edit state, [lasts("build", 4)]))
+}
+
+fn add_projects(edit state: State, count: Int) {
+  for i in 0..count {
+    state.projects.put("{i}", Private("{i}", project_of("eve", [])))
+  }
+}
+
+test "a manager has at most 1,000 projects" {
+  expect is_allowed("eve", state => add_projects(edit state, 1_000))
+  expect not is_allowed("eve", state => add_projects(edit state, 1_001))
+}
