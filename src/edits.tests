@@ -26,6 +26,7 @@ test "an edit's dates are worked out, and outlast a power failure" {
     expect shown.text_at("tasks.0.actual_start") == "2027-01-05"
     expect shown.text_at("tasks.1.owner") == "mia"
       and shown.text_at("tasks.1.start") == "2027-01-08"
+    expect shown.int_at("tasks.1.slack") == 0
     expect shown.json_at("milestones.0")
       == `{"milestone":"beta","after":["build"],"promised":"2027-01-15","forecast":"2027-01-15","is_late":false}`
   })

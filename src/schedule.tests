@@ -1,5 +1,7 @@
+import time
 import ./calendar { last_day }
 import ./dates { january }
+import ./generated { Step, schedule_after }
 import ./plan { Change, OfTask }
 import ./sample { editor, finished, holiday, lasts, launch, link, promise, started, task }
 
@@ -87,4 +89,34 @@ test "a plan can't run past the end of the calendar" {
   expect Schedule(plan.edited(editor("mia"), [
     each(lasts("a", 2), task("b", "bo", 1, ["a"])),
   ])) fails Refusal { reason: :too_far, .. }
+}
+
+fn is_workday(plan: Plan, day: Day) -> Bool {
+  time.Date.from_day_number(day).weekday() <= 5 and not plan.holidays.has(day)
+}
+
+// A slow model, which walks through the calendar a day at a time.
+fn model_dates(plan: Plan, name: Name) -> Dates {
+  own = plan.tasks[name]
+  finishes = own.after.map(earlier => model_dates(plan, earlier).finish)
+  var start = own.actual_start else plan.start
+  if own.actual_start is none {
+    while not is_workday(plan, start) or finishes.any(day => day >= start) { start += 1 }
+  }
+
+  if own.actual_finish is some(recorded) { return Dates { start, finish: recorded } }
+  var finish: Day = start - 1, left: Int = own.duration
+  while left > 0 {
+    finish += 1
+    if is_workday(plan, finish) { left -= 1 }
+  }
+
+  Dates { start, finish }
+}
+
+test "each task is as early as a slow model says" (steps: List<Step>) {
+  schedule = schedule_after(steps)
+  for name, _ in schedule.plan.tasks {
+    expect schedule.dates[name] == model_dates(schedule.plan, name)
+  }
 }

@@ -3,6 +3,7 @@ import json { Json }
 import time { Date }
 import ./calendar { Day }
 import ./schedule { Schedule }
+import ./slack
 
 pub data ScheduleView {
   revision: Int,
@@ -24,6 +25,7 @@ pub data TaskView {
   actual_finish: Date?,
   start: Date,
   finish: Date,
+  slack: Int?,
 }
 
 pub TaskView is Json { writes_null = true }
@@ -40,6 +42,7 @@ pub fn date_of(day: Day) -> Date { Date.from_day_number(day) }
 
 pub fn schedule_view(schedule: Schedule, revision: Int) -> ScheduleView {
   plan = schedule.plan
+  slacks = slack.of_tasks(schedule)
   tasks = plan.tasks.map((name, task) => TaskView {
     task: name,
     owner: task.owner,
@@ -49,6 +52,7 @@ pub fn schedule_view(schedule: Schedule, revision: Int) -> ScheduleView {
     actual_finish: task.actual_finish.map(date_of),
     start: date_of(schedule.dates[name].start),
     finish: date_of(schedule.dates[name].finish),
+    slack: slacks.get(name),
   })
 
   milestones = plan.milestones.map((name, milestone) => {

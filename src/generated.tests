@@ -1,0 +1,59 @@
+// Generated changes. There are few tasks and days, so that changes often meet.
+import ./dates { date, january }
+import ./plan { Change, Holiday, Name, OfTask, Plan }
+import ./sample { editor, finished, holiday, lasts, link, started, task, unlink }
+import ./schedule { Schedule }
+
+pub type Slot = Int where 0 <= it <= 4
+pub type Length = Int where 1 <= it <= 6
+pub type DayOfMonth = Int where 1 <= it <= 24
+
+pub type Step =
+  | set_duration(Slot, Length)
+  | add_link(Slot, Slot)
+  | remove_link(Slot, Slot)
+  | start(Slot, DayOfMonth)
+  | finish(Slot, DayOfMonth)
+  | clear(Slot)
+  | add_holiday(DayOfMonth)
+  | remove_holiday(DayOfMonth)
+  | add(Slot, Length)
+  | remove(Slot)
+
+pub fn name_of(slot: Slot) -> Name { ["a", "b", "c", "d", "e"][slot] }
+
+pub fn Step.change(self) -> Change {
+  match self {
+    :set_duration(slot, days) => lasts(name_of(slot), days)
+    :add_link(slot, after) => link(name_of(slot), name_of(after))
+    :remove_link(slot, after) => unlink(name_of(slot), name_of(after))
+    :start(slot, day) => started(name_of(slot), day)
+    :finish(slot, day) => finished(name_of(slot), day)
+    :clear(slot) => :clear_actuals(OfTask { task: name_of(slot) })
+    :add_holiday(day) => holiday(day)
+    :remove_holiday(day) => :remove_holiday(Holiday { date: date(1, day) })
+    :add(slot, days) => task(name_of(slot), "mia", days)
+    :remove(slot) => :remove_task(OfTask { task: name_of(slot) })
+  }
+}
+
+// The schedule after the manager has made these changes, or none if they're refused.
+pub fn attempt(schedule: Schedule, changes: [Change]) -> Schedule? {
+  Schedule(schedule.plan.edited(editor("mia"), changes)) catch _ { return none }
+}
+
+// Starts from a diamond of tasks, and takes each of the steps that isn't refused.
+pub fn schedule_after(steps: [Step]) -> Schedule {
+  diamond = [
+    task("a", "mia", 2),
+    task("b", "mia", 3, ["a"]),
+    task("c", "mia", 2, ["a"]),
+    task("d", "mia", 1, ["b", "c"]),
+  ]
+  var schedule = Schedule(Plan { start: january(4) }.edited(editor("mia"), diamond))
+  for step in steps {
+    if attempt(schedule, [step.change()]) is some(next) { schedule = next }
+  }
+
+  schedule
+}
