@@ -4,6 +4,7 @@ import server/http { Request, Response, SignedIn }
 import server/private_rows { Private }
 import server/verbs { Verbs }
 import ./access
+import ./moves { Moves }
 import ./plan { Change }
 import ./refusal { Refusal }
 import ./schedule { Schedule }
@@ -17,7 +18,7 @@ pub fn add_routes(edit router: http.Router<Text>) {
 
 type Changes = List<Change> where 1 <= it.size <= 2_000
 data NewEdit is Json { changes: Changes }
-data Outcome is Json { revision: Int }
+data Outcome is Json { revision: Int, moved: Moves }
 
 fn submit(caller: SignedIn<Text>, request: Request, id: Str, new: NewEdit) -> Response {
   database.write(request, caller, (state, tx) => {
@@ -29,7 +30,8 @@ fn submit(caller: SignedIn<Text>, request: Request, id: Str, new: NewEdit) -> Re
 
     revision = current.revision + 1
     state.plans.put(id, Private(id, Current { plan: proposed.plan, revision }))
-    http.json_of(201, Outcome { revision })
+    moved = moves.between(schedule.of_accepted(current.plan), proposed)
+    http.json_of(201, Outcome { revision, moved })
   })
 }
 

@@ -1,5 +1,5 @@
 import server/scenarios { power_loss, start }
-import ./clients { create_project, send_edit, sign_up, with_server }
+import ./clients { Team, set_up_launch, create_project, send_edit, sign_up, with_server }
 import ./sample { lasts, link, task }
 
 with scenarios
@@ -45,5 +45,17 @@ test "a refused edit says why, and none of it is saved" {
     expect send_edit(mia, project, []).status() == 400
     expect send_edit(sign_up("eve"), project, [lasts("a", 2)]).status() == 404
     expect mia.get("{project}/schedule").body == before
+  })
+}
+
+test "a reply lists the moved dates and the chain that moved them" {
+  with_server(() => {
+    Team { project, bo, .. } = set_up_launch()
+    reply = send_edit(bo, project, [lasts("build", 6)])
+    expect reply.int_at("moved.tasks.size") == 2
+    expect reply.json_at("moved.tasks.1")
+      == `{"task":"ship","from":{"start":"2027-01-14","finish":"2027-01-14"},"to":{"start":"2027-01-15","finish":"2027-01-15"},"via":"build"}`
+    expect reply.json_at("moved.milestones")
+      == `[{"milestone":"launch","from":"2027-01-14","to":"2027-01-15","chain":["build","ship"]}]`
   })
 }
