@@ -6,7 +6,7 @@ import server/http
 import server/private_rows { Private, Reader }
 import server/saved_state { Tx }
 import ./plan { Editor }
-import ./state { Current, Project, State }
+import ./state { Current, Details, Edit, Project, State }
 
 // A member of a project's team.
 pub check Viewer { reader: Reader, user_id: Text, pub readonly project: Project }
@@ -51,6 +51,14 @@ pub fn Viewer.open<T: Copy>(self, stored: Private<T>) -> T {
 
 pub fn Viewer.current(self, state: State) -> Current {
   @open(state.plans.get(@project_id()) else panic("every project has a plan"))
+}
+
+pub fn Viewer.find_edit(self, state: State, number: Int) -> Edit {
+  @open(error.found(state.edits.get((@project_id(), number))))
+}
+
+pub fn Viewer.details(self, state: State, number: Int) -> Details {
+  @open(state.details.get((@project_id(), number)) else panic("every edit has its details"))
 }
 
 pub fn Viewer.editor(self, now: Moment) -> Editor {

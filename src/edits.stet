@@ -1,4 +1,5 @@
-// The routes that edit a plan.
+// The routes that edit a plan, and show its edits.
+import format
 import json { Json }
 import server/http { Request, Response, SignedIn }
 import server/private_rows { Private }
@@ -8,30 +9,73 @@ import ./moves { Moves }
 import ./plan { Change }
 import ./refusal { Refusal }
 import ./schedule { Schedule }
-import ./state { Current, database }
+import ./state { Current, Details, Edit, database }
 
 pub fn add_routes(edit router: http.Router<Text>) {
   router.with(http.Options { max_body: 2_000_000, cpu: 1s }, group => {
     group.write("POST /projects/:id/edits", submit)
+    group.read("GET /projects/:id/edits", list)
+    group.read("GET /projects/:id/edits/:number", show)
   })
 }
 
 type Changes = List<Change> where 1 <= it.size <= 2_000
 data NewEdit is Json { changes: Changes }
-data Outcome is Json { revision: Int, moved: Moves }
+
+data Summary is Json { number: Int, author: Text, submitted: Moment, revision: Int }
+data EditView is Json { summary: format.Flat<Summary>, changes: List<Change>, moved: Moves }
+
+fn summary(number: Int, row: Edit) -> Summary {
+  Summary { number, author: row.author, submitted: row.submitted, revision: row.revision }
+}
+
+fn view(number: Int, row: Edit, details: Details) -> EditView {
+  EditView {
+    summary: format.Flat(summary(number, row)),
+    changes: details.changes,
+    moved: details.moved,
+  }
+}
 
 fn submit(caller: SignedIn<Text>, request: Request, id: Str, new: NewEdit) -> Response {
   database.write(request, caller, (state, tx) => {
     viewer = access.writer_for(state, tx, id)
     current = viewer.current(state)
-    proposed = Schedule(current.plan.edited(viewer.editor(tx.now), new.changes)) catch refusal {
+    editor = viewer.editor(tx.now)
+    proposed = Schedule(current.plan.edited(editor, new.changes)) catch refusal {
       return refused(refusal)
     }
 
     revision = current.revision + 1
     state.plans.put(id, Private(id, Current { plan: proposed.plan, revision }))
     moved = moves.between(schedule.of_accepted(current.plan), proposed)
-    http.json_of(201, Outcome { revision, moved })
+    number = state.edits.count_under(id) + 1
+    row = Edit { author: editor.name, submitted: tx.now, revision }
+    details = Details { changes: new.changes, moved }
+    state.edits.insert((id, number), Private(id, row))
+    state.details.insert((id, number), Private(id, details))
+    http.json_of(201, view(number, row, details))
+  })
+}
+
+data Wanted is http.Query { from: Text = "" }
+data Summaries { edits: List<Summary>, next: Text? }
+Summaries is Json { writes_null = true }
+
+fn list(caller: SignedIn<Text>, request: Request, id: Str, wanted: Wanted) -> Summaries {
+  database.read(request, state => {
+    viewer = access.viewer_for(state, caller, id)
+    page = state.edits.all()
+      .under(id)
+      .page(wanted.from, 100, ((_, number), stored) => summary(number, viewer.open(stored)))
+    Summaries { edits: page.items, next: page.next }
+  })
+}
+
+fn show(caller: SignedIn<Text>, request: Request, id: Str, number: Int) -> EditView {
+  database.read(request, state => {
+    viewer = access.viewer_for(state, caller, id)
+    view(number, viewer.find_edit(state, number), viewer.details(state, number))
   })
 }
 
@@ -40,6 +84,6 @@ data RefusalView is Json { error: Text, message: Text, names: List<Text> }
 
 fn refused(refusal: Refusal) -> Response {
   Refusal { reason, names } = refusal
-  view = RefusalView { error: reason.name, message: reason.message, names }
-  http.json(reason.status, json.encode(view))
+  body = RefusalView { error: reason.name, message: reason.message, names }
+  http.json(reason.status, json.encode(body))
 }

@@ -59,3 +59,18 @@ test "a reply lists the moved dates and the chain that moved them" {
       == `[{"milestone":"launch","from":"2027-01-14","to":"2027-01-15","chain":["build","ship"]}]`
   })
 }
+
+test "edits are numbered, kept and listed in pages" {
+  with_server(() => {
+    Team { project, ann, bo, .. } = set_up_launch()
+    reply = send_edit(bo, project, [lasts("build", 6)])
+    expect reply.int_at("number") == 2 and reply.text_at("author") == "bo"
+    expect ann.get("{project}/edits/2").body == reply.body
+    expect ann.get("{project}/edits/3").status() == 404
+
+    for _ in 0..99 { _ = send_edit(bo, project, [lasts("build", 6)]) }
+    first = ann.get("{project}/edits")
+    expect first.int_at("edits.size") == 100 and first.text_at("edits.0.author") == "mia"
+    expect ann.get("{project}/edits?from={first.text_at("next")}").int_at("edits.0.number") == 101
+  })
+}

@@ -49,9 +49,9 @@ pub type Change =
 
 pub Change is Json { tag = :member("type") }
 
-pub data NewTask { task: Name, duration: WorkingDays, owner: Name? = none, after: Names = [] }
+pub data NewTask { task: Name, duration: WorkingDays, owner: Text? = none, after: Names = [] }
 pub data OfTask { task: Name }
-pub data NewOwner { task: Name, owner: Name }
+pub data NewOwner { task: Name, owner: Text }
 pub data NewDuration { task: Name, duration: WorkingDays }
 pub data Link { task: Name, after: Name }
 pub data Actual { task: Name, date: time.Date }
@@ -146,7 +146,7 @@ fn distinct(names: [Name]) -> List<Name> {
   sorted
 }
 
-fn Editor.teammate(self, name: Name) -> Text {
+fn Editor.teammate(self, name: Str) -> Text {
   if not @team.has(name) { fail Refusal { reason: :not_on_team, names: [name] } }
   name
 }

@@ -2,7 +2,8 @@
 import server/private_rows { Private }
 import server/saved_state { Tx }
 import server/store
-import ./plan { Plan }
+import ./moves { Moves }
+import ./plan { Change, Plan }
 
 pub type Title = Text where 1 <= it.size <= 200
 
@@ -24,10 +25,24 @@ pub ProjectIndexes is store.Indexes<Text, Private<Project>> {
 // `revision` counts the edits that have taken effect.
 pub data Current { plan: Plan, revision: Int = 0 }
 
+pub data Edit {
+  author: Text,
+  submitted: Moment,
+  revision: Int,  // the one that it made
+}
+
+// These can be large, so they're kept apart from the Edit, and on disk.
+pub data Details { changes: List<Change>, moved: Moves }
+
+// A project's id, and the edit's number. Numbers count from 1 in each project.
+pub type EditKey = (Text, Int)
+
 // Each key begins with a project's id, which is also the owner of each `Private` row.
 pub type State {
   pub projects: store.Table<Text, Private<Project>, store.InMemory, ProjectIndexes> = store.Table(),
   pub plans: store.Table<Text, Private<Current>> = store.Table(),
+  pub edits: store.Table<EditKey, Private<Edit>> = store.Table(),
+  pub details: store.Table<EditKey, Private<Details>, store.OnDisk> = store.Table(),
 }
 
 pub State is store.Tables
@@ -38,10 +53,13 @@ pub State is saved_state.Stored {
   keeps_members = true
 
   fn rules(before: State, after: State, edit tx: Tx) {
-    State { projects, plans } = after  // A new table won't compile until it's listed here.
+    // A new table won't compile until it's listed here.
+    State { projects, plans, edits, details } = after
 
     is_own_row = projects.all_changes(before.projects, (id, _, row) => row?.owner == id)
       and plans.all_changes(before.plans, (id, _, row) => row?.owner == id)
+      and edits.all_changes(before.edits, ((id, _), _, row) => row?.owner == id)
+      and details.all_changes(before.details, ((id, _), _, row) => row?.owner == id)
     tx.guard_rule("a project's rows are kept under its own id", is_own_row)
 
     only_manager = projects.all_old_rows(before.projects, row => open(row).manager == tx.user_id)
@@ -52,6 +70,13 @@ pub State is saved_state.Stored {
     })
 
     tx.guard_rule("only the team changes the plan", only_team)
+
+    edits_fit = edits.all_changes(before.edits, ((_, number), _, _) => number <= 100_000)
+    tx.guard_rule(
+      "a project has at most 100,000 edits",
+      edits_fit,
+      message: "The project has too many edits.",
+    )
 
     team_fits = projects.all_new_values(before.projects, row => open(row).team.size, n => n <= 200)
     tx.guard_rule("a team has at most 200 members", team_fits, message: "The team is full.")

@@ -54,3 +54,16 @@ test "a manager has at most 1,000 projects" {
   expect is_allowed("eve", state => add_projects(edit state, 1_000))
   expect not is_allowed("eve", state => add_projects(edit state, 1_001))
 }
+
+fn put_edit(edit state: State, number: Int) {
+  state.edits.put(("p", number), Private("p", Edit {
+    author: "bo",
+    submitted: Moment.epoch(),
+    revision: 1,
+  }))
+}
+
+test "a project has at most 100,000 edits" {
+  expect is_allowed("bo", state => put_edit(edit state, 100_000))
+  expect not is_allowed("bo", state => put_edit(edit state, 100_001))
+}
