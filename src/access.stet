@@ -5,6 +5,7 @@ import time
 import server/http
 import server/private_rows { Private, Reader }
 import server/saved_state { Tx }
+import ./history { History }
 import ./plan { Editor }
 import ./state { Current, Details, Edit, Project, State }
 
@@ -51,6 +52,10 @@ pub fn Viewer.open<T: Copy>(self, stored: Private<T>) -> T {
 
 pub fn Viewer.current(self, state: State) -> Current {
   @open(state.plans.get(@project_id()) else panic("every project has a plan"))
+}
+
+pub fn Viewer.history(self, state: State) -> History {
+  History { project: @project_id(), writes: state.writes }
 }
 
 pub fn Viewer.find_edit(self, state: State, number: Int) -> Edit {

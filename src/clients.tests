@@ -17,8 +17,12 @@ pub fn create_project(manager: TestClient) -> Text {
   "/projects/{manager.post("/projects", body).text_at("id")}"
 }
 
-pub fn send_edit(client: TestClient, project: Str, changes: [Change]) -> Reply {
-  client.post("{project}/edits", json.object().put("changes", copy changes).finish())
+// By default, the client hasn't looked at the plan since it was set up.
+pub fn send_edit(client: TestClient, project: Str, changes: [Change], base: Int = 1) -> Reply {
+  client.post(
+    "{project}/edits",
+    json.object().put("base", base).put("changes", copy changes).finish(),
+  )
 }
 
 pub fn add_to_team(manager: TestClient, project: Str, name: Str) -> Reply {
@@ -32,6 +36,6 @@ pub fn set_up_launch() -> Team {
   (mia, ann, bo) = (sign_up("mia"), sign_up("ann"), sign_up("bo"))
   project = create_project(mia)
   for name in ["ann", "bo"] { expect add_to_team(mia, project, name).status() == 200 }
-  expect send_edit(mia, project, launch_changes()).status() == 201
+  expect send_edit(mia, project, launch_changes(), base: 0).status() == 201
   Team { project, mia, ann, bo }
 }

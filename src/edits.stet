@@ -1,14 +1,16 @@
 // The routes that edit a plan, and show its edits.
+import error
 import format
 import json { Json }
 import server/http { Request, Response, SignedIn }
 import server/private_rows { Private }
 import server/verbs { Verbs }
 import ./access
+import ./history
+import ./merge { Draft }
 import ./moves { Moves }
 import ./plan { Change }
 import ./refusal { Refusal }
-import ./schedule { Schedule }
 import ./state { Current, Details, Edit, database }
 
 pub fn add_routes(edit router: http.Router<Text>) {
@@ -20,13 +22,19 @@ pub fn add_routes(edit router: http.Router<Text>) {
 }
 
 type Changes = List<Change> where 1 <= it.size <= 2_000
-data NewEdit is Json { changes: Changes }
+data NewEdit is Json { base: Int, changes: Changes }
 
-data Summary is Json { number: Int, author: Text, submitted: Moment, revision: Int }
+data Summary is Json { number: Int, author: Text, submitted: Moment, base: Int, revision: Int }
 data EditView is Json { summary: format.Flat<Summary>, changes: List<Change>, moved: Moves }
 
 fn summary(number: Int, row: Edit) -> Summary {
-  Summary { number, author: row.author, submitted: row.submitted, revision: row.revision }
+  Summary {
+    number,
+    author: row.author,
+    submitted: row.submitted,
+    base: row.base,
+    revision: row.revision,
+  }
 }
 
 fn view(number: Int, row: Edit, details: Details) -> EditView {
@@ -42,16 +50,21 @@ fn submit(caller: SignedIn<Text>, request: Request, id: Str, new: NewEdit) -> Re
     viewer = access.writer_for(state, tx, id)
     current = viewer.current(state)
     editor = viewer.editor(tx.now)
-    proposed = Schedule(current.plan.edited(editor, new.changes)) catch refusal {
+    if not 0 <= new.base <= current.revision {
+      fail error.bad_request("`base` isn't a revision of this plan", code: "unknown_base")
+    }
+
+    draft = Draft { editor, base: new.base, changes: new.changes }
+    assessment = merge.assess(current.plan, viewer.history(state), draft) catch refusal {
       return refused(refusal)
     }
 
-    revision = current.revision + 1
-    state.plans.put(id, Private(id, Current { plan: proposed.plan, revision }))
-    moved = moves.between(schedule.of_accepted(current.plan), proposed)
-    number = state.edits.count_under(id) + 1
-    row = Edit { author: editor.name, submitted: tx.now, revision }
-    details = Details { changes: new.changes, moved }
+    (number, revision) = (state.edits.count_under(id) + 1, current.revision + 1)
+    state.plans.put(id, Private(id, Current { plan: assessment.after.plan, revision }))
+    history.record(edit state.writes, id, assessment.shifts, number, editor.name, revision)
+
+    row = Edit { author: editor.name, submitted: tx.now, base: new.base, revision }
+    details = Details { changes: new.changes, moved: assessment.moved }
     state.edits.insert((id, number), Private(id, row))
     state.details.insert((id, number), Private(id, details))
     http.json_of(201, view(number, row, details))

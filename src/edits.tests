@@ -9,7 +9,7 @@ test "an edit's dates are worked out, and outlast a power failure" {
     mia = sign_up("mia")
     project = create_project(mia)
     body = `
-      {"changes":[
+      {"base":0,"changes":[
         {"type":"add_task","task":"design","duration":3},
         {"type":"add_task","task":"build","duration":5,"after":["design"]},
         {"type":"set_actual_start","task":"design","date":"2027-01-05"},
@@ -36,7 +36,7 @@ test "a refused edit says why, and none of it is saved" {
   with_server(() => {
     mia = sign_up("mia")
     project = create_project(mia)
-    _ = send_edit(mia, project, [task("a", "mia", 1)])
+    _ = send_edit(mia, project, [task("a", "mia", 1)], base: 0)
     before = mia.get("{project}/schedule").body
 
     reply = send_edit(mia, project, [lasts("a", 2), link("a", "a")])
@@ -72,5 +72,18 @@ test "edits are numbered, kept and listed in pages" {
     first = ann.get("{project}/edits")
     expect first.int_at("edits.size") == 100 and first.text_at("edits.0.author") == "mia"
     expect ann.get("{project}/edits?from={first.text_at("next")}").int_at("edits.0.number") == 101
+  })
+}
+
+test "an edit says which revision its author saw" {
+  with_server(() => {
+    Team { project, mia, bo, .. } = set_up_launch()
+    for base in [-1, 2] {
+      expect send_edit(bo, project, [lasts("build", 6)], base).status() == 400
+    }
+
+    expect send_edit(mia, project, [lasts("build", 4)]).int_at("revision") == 2
+    expect send_edit(bo, project, [lasts("build", 6)], base: 1).text_at("error") == "conflict"
+    expect send_edit(bo, project, [lasts("build", 6)], base: 2).int_at("revision") == 3
   })
 }

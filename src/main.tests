@@ -12,7 +12,8 @@ fn set_up_customer(name: Str) -> Customer {
     expect add_to_team(manager, project, member.name).status() == 200
   }
 
-  expect send_edit(manager, project, [task("{name}'s task", owner.name, 2)]).status() == 201
+  expect send_edit(manager, project, [task("{name}'s task", owner.name, 2)], base: 0).status()
+    == 201
   Customer {
     people: [manager, owner],
     refused: [(owner, "POST DELETE /projects/:id/team/*")],

@@ -12,6 +12,7 @@ pub table Reason      | status: u16 | message: Str {
   started_too_early   | 409         | "The first task would have started before the second had finished."
   finish_before_start | 409         | "An actual finish needs an actual start on or before it."
   too_far             | 409         | "The task would finish after the year 9999."
+  conflict            | 409         | "Someone has changed the same thing since. Read the plan, and send a new edit."
 }
 
 // `names` has the tasks, the milestone or the person that the refusal is about.

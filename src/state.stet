@@ -2,6 +2,7 @@
 import server/private_rows { Private }
 import server/saved_state { Tx }
 import server/store
+import ./history { Writes }
 import ./moves { Moves }
 import ./plan { Change, Plan }
 
@@ -28,6 +29,7 @@ pub data Current { plan: Plan, revision: Int = 0 }
 pub data Edit {
   author: Text,
   submitted: Moment,
+  base: Int,      // the last revision that its author had seen
   revision: Int,  // the one that it made
 }
 
@@ -43,6 +45,7 @@ pub type State {
   pub plans: store.Table<Text, Private<Current>> = store.Table(),
   pub edits: store.Table<EditKey, Private<Edit>> = store.Table(),
   pub details: store.Table<EditKey, Private<Details>, store.OnDisk> = store.Table(),
+  pub writes: Writes = store.Table(),
 }
 
 pub State is store.Tables
@@ -54,7 +57,7 @@ pub State is saved_state.Stored {
 
   fn rules(before: State, after: State, edit tx: Tx) {
     // A new table won't compile until it's listed here.
-    State { projects, plans, edits, details } = after
+    State { projects, plans, edits, details, writes } = after
 
     is_own_row = projects.all_changes(before.projects, (id, _, row) => row?.owner == id)
       and plans.all_changes(before.plans, (id, _, row) => row?.owner == id)
@@ -75,6 +78,17 @@ pub State is saved_state.Stored {
     tx.guard_rule(
       "a project has at most 100,000 edits",
       edits_fit,
+      message: "The project has too many edits.",
+    )
+
+    history_is_fixed = writes.all_old_rows(before.writes, _ => false)
+    tx.guard_rule("history is only added to", history_is_fixed)
+
+    history_fits =
+      plans.all_changes(before.plans, (id, _, _) => writes.count_under(id) <= 1_000_000)
+    tx.guard_rule(
+      "a project's history has at most a million writes",
+      history_fits,
       message: "The project has too many edits.",
     )
 

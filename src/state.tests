@@ -1,5 +1,6 @@
 // These tests break each rule in `State.rules` on purpose. The routes never do, so nothing else
 // would notice if a rule were weakened or removed.
+import ./history { Write }
 import ./plan { Change }
 import ./sample { lasts, launch }
 
@@ -14,11 +15,19 @@ fn put_plan(edit state: State, changes: [Change]) {
   state.plans.put("p", Private("p", Current { plan: launch(changes) }))
 }
 
+fn add_writes(edit state: State, from: Int, to: Int) {
+  for revision in from..to {
+    write = Write { edit_number: revision, author: "bo", revision, from: none, to: 1 }
+    state.writes.insert(("p", "duration", "build", "", revision), write)
+  }
+}
+
 // Whether the rules let this user make this change to a State that has the sample project.
 fn is_allowed(user_id: Str, make_change: fn(edit State)) -> Bool {
   var before = State {}
   before.projects.put("p", Private("p", project_of("mia", ["ann", "bo"])))
   put_plan(edit before, [])
+  add_writes(edit before, 0, 1)
   var after = copy before, tx = saved_state.fake_tx(user_id, Moment.epoch())
   make_change(edit after)
   saved_state.run_rules(before, after, edit tx)
@@ -59,6 +68,7 @@ fn put_edit(edit state: State, number: Int) {
   state.edits.put(("p", number), Private("p", Edit {
     author: "bo",
     submitted: Moment.epoch(),
+    base: 0,
     revision: 1,
   }))
 }
@@ -66,4 +76,9 @@ fn put_edit(edit state: State, number: Int) {
 test "a project has at most 100,000 edits" {
   expect is_allowed("bo", state => put_edit(edit state, 100_000))
   expect not is_allowed("bo", state => put_edit(edit state, 100_001))
+}
+
+test "history is only added to" {
+  expect is_allowed("bo", state => add_writes(edit state, 1, 2))
+  expect not is_allowed("mia", state => state.writes.remove(("p", "duration", "build", "", 0)))
 }

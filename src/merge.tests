@@ -1,0 +1,53 @@
+import ./desk { launch_desk }
+import ./plan { OfTask }
+import ./sample { finished, lasts, launch, link, started, task, unlink }
+
+test "edits from the same revision are all kept, if they change different things" {
+  var desk = launch_desk()
+  desk.apply("bo", [lasts("build", 4)])
+  desk.apply("mia", [link("build", "docs")])
+  desk.apply("bo", [unlink("build", "design")])
+  desk.apply("ann", [lasts("docs", 1)])
+  expect desk.plan == launch([
+    lasts("build", 4),
+    link("build", "docs"),
+    unlink("build", "design"),
+    lasts("docs", 1),
+  ])
+}
+
+test "nobody overwrites a change that they haven't seen" {
+  (first, second) = each(
+    (lasts("build", 4), lasts("build", 6)),
+    (lasts("build", 4), lasts("build", 5)),
+    (unlink("build", "design"), link("build", "design")),
+    (link("build", "docs"), unlink("build", "docs")),
+    (started("build", 11), started("build", 12)),
+    (started("build", 11), Change.clear_actuals(OfTask { task: "build" })),
+  )
+
+  var desk = launch_desk()
+  desk.apply("mia", [first])
+  expect desk.assess("bo", [second], base: 1) fails e
+    and e.reason is :conflict
+    and e.names[0] == "build"
+  _ = desk.assess("bo", [second], base: 2)
+  _ = desk.assess("mia", [second], base: 1)  // She knows of her own edit.
+  _ = desk.assess("bo", [first], base: 1)    // They agree.
+}
+
+test "a task isn't removed by someone who hasn't seen that it's finished" {
+  var desk = launch_desk()
+  desk.apply("mia", [task("blog", "bo", 1), started("blog", 4)])
+  desk.apply("bo", [finished("blog", 5)], base: 2)
+  expect desk.assess("mia", [:remove_task(OfTask { task: "blog" })], base: 2) fails Refusal {
+    reason: :conflict,
+    names: ["blog"],
+  }
+}
+
+test "two links that only make a cycle together are caught" {
+  var desk = launch_desk()
+  desk.apply("bo", [link("build", "docs")])
+  expect desk.assess("ann", [link("docs", "build")]) fails Refusal { reason: :cycle, .. }
+}
