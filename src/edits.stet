@@ -7,11 +7,11 @@ import server/private_rows { Private }
 import server/verbs { Verbs }
 import ./access
 import ./history
-import ./merge { Draft }
+import ./merge { Breach, Draft }
 import ./moves { Moves }
 import ./plan { Change }
 import ./refusal { Refusal }
-import ./state { Current, Details, Edit, database }
+import ./state { Current, Details, Edit, Status, database }
 
 pub fn add_routes(edit router: http.Router<Text>) {
   router.with(http.Options { max_body: 2_000_000, cpu: 1s }, group => {
@@ -24,13 +24,27 @@ pub fn add_routes(edit router: http.Router<Text>) {
 type Changes = List<Change> where 1 <= it.size <= 2_000
 data NewEdit is Json { base: Int, changes: Changes }
 
-data Summary is Json { number: Int, author: Text, submitted: Moment, base: Int, revision: Int }
-data EditView is Json { summary: format.Flat<Summary>, changes: List<Change>, moved: Moves }
+data Summary is Json {
+  number: Int,
+  author: Text,
+  status: Status,
+  submitted: Moment,
+  base: Int,
+  revision: Int,
+}
+
+data EditView is Json {
+  summary: format.Flat<Summary>,
+  changes: List<Change>,
+  moved: Moves,
+  breaks: List<Breach>,
+}
 
 fn summary(number: Int, row: Edit) -> Summary {
   Summary {
     number,
     author: row.author,
+    status: row.status,
     submitted: row.submitted,
     base: row.base,
     revision: row.revision,
@@ -42,6 +56,7 @@ fn view(number: Int, row: Edit, details: Details) -> EditView {
     summary: format.Flat(summary(number, row)),
     changes: details.changes,
     moved: details.moved,
+    breaks: details.breaks,
   }
 }
 
@@ -59,28 +74,45 @@ fn submit(caller: SignedIn<Text>, request: Request, id: Str, new: NewEdit) -> Re
       return refused(refusal)
     }
 
-    (number, revision) = (state.edits.count_under(id) + 1, current.revision + 1)
-    state.plans.put(id, Private(id, Current { plan: assessment.after.plan, revision }))
-    history.record(edit state.writes, id, assessment.shifts, number, editor.name, revision)
+    number = state.edits.count_under(id) + 1
+    var row = Edit {
+      author: editor.name,
+      status: :held,
+      submitted: tx.now,
+      base: new.base,
+      revision: current.revision,
+    }
 
-    row = Edit { author: editor.name, submitted: tx.now, base: new.base, revision }
-    details = Details { changes: new.changes, moved: assessment.moved }
+    if assessment.breaks.is_empty() {
+      row.status = :applied
+      row.revision += 1
+      state.plans.put(id, Private(id, Current {
+        plan: assessment.after.plan,
+        revision: row.revision,
+      }))
+
+      history.record(edit state.writes, id, assessment.shifts, number, row.author, row.revision)
+    }
+
+    details = Details { changes: new.changes, moved: assessment.moved, breaks: assessment.breaks }
     state.edits.insert((id, number), Private(id, row))
     state.details.insert((id, number), Private(id, details))
-    http.json_of(201, view(number, row, details))
+    http.json_of(if row.status is :held { 202 } else { 201 }, view(number, row, details))
   })
 }
 
-data Wanted is http.Query { from: Text = "" }
+data Wanted is http.Query { from: Text = "", status: Status? = none }
 data Summaries { edits: List<Summary>, next: Text? }
 Summaries is Json { writes_null = true }
 
 fn list(caller: SignedIn<Text>, request: Request, id: Str, wanted: Wanted) -> Summaries {
   database.read(request, state => {
     viewer = access.viewer_for(state, caller, id)
-    page = state.edits.all()
-      .under(id)
-      .page(wanted.from, 100, ((_, number), stored) => summary(number, viewer.open(stored)))
+    page = state.edits.all().under(id).page(wanted.from, 100, ((_, number), stored) => {
+      row = viewer.open(stored)
+      if wanted.status is none or wanted.status == row.status { summary(number, row) } else { none }
+    })
+
     Summaries { edits: page.items, next: page.next }
   })
 }

@@ -1,3 +1,4 @@
+import tasks
 import server/scenarios { power_loss, start }
 import ./clients { Team, set_up_launch, create_project, send_edit, sign_up, with_server }
 import ./sample { lasts, link, task }
@@ -85,5 +86,39 @@ test "an edit says which revision its author saw" {
     expect send_edit(mia, project, [lasts("build", 4)]).int_at("revision") == 2
     expect send_edit(bo, project, [lasts("build", 6)], base: 1).text_at("error") == "conflict"
     expect send_edit(bo, project, [lasts("build", 6)], base: 2).int_at("revision") == 3
+  })
+}
+
+test "of two edits that are harmless separately, the later one is held" {
+  with_server(() => {
+    Team { project, mia, ann, bo } = set_up_launch()
+    expect send_edit(ann, project, [lasts("design", 5)]).text_at("status") == "applied"
+    before = mia.get("{project}/schedule").body
+
+    held = send_edit(bo, project, [lasts("build", 7)])
+    expect held.status() == 202 and held.text_at("status") == "held"
+    expect held.text_at("breaks.0.promised") == "2027-01-19"
+    expect held.text_at("breaks.0.forecast") == "2027-01-20"
+    expect held.json_at("moved.milestones.0.chain") == `["build","ship"]`
+    expect mia.get("{project}/schedule").body == before
+
+    waiting = mia.get("{project}/edits?status=held")
+    expect waiting.int_at("edits.size") == 1 and waiting.int_at("edits.0.number") == 3
+  })
+}
+
+test "when two such edits arrive together, exactly one is held" {
+  with_server(() => {
+    Team { project, mia, ann, bo } = set_up_launch()
+    (first, second) = simulate(
+      only: [],
+      () => tasks.all(
+        () => send_edit(ann, project, [lasts("design", 5)]).status(),
+        () => send_edit(bo, project, [lasts("build", 7)]).status(),
+      ),
+    )
+
+    expect (first, second) is (201, 202) | (202, 201)
+    expect mia.get("{project}/schedule").text_at("end") == "2027-01-18"
   })
 }

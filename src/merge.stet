@@ -1,18 +1,24 @@
 // Merges an edit into the latest plan, which its author may not have seen.
+import time { Date }
 import ./history { History, Shift, shifts_between }
 import ./moves { Moves }
-import ./plan { Change, Editor, Plan }
+import ./plan { Change, Editor, Name, Plan }
+import ./promises
 import ./refusal { Refusal }
 import ./schedule { Schedule }
+import ./views { date_of }
 
 // `base` is the last revision that the editor saw.
 pub data Draft { editor: Editor, base: Int, changes: List<Change> }
+
+pub data Breach { milestone: Name, promised: Date, forecast: Date }
 
 // What an edit would do.
 pub type Assessment {
   pub readonly after: Schedule,
   pub readonly shifts: List<Shift>,
   pub readonly moved: Moves,
+  pub readonly breaks: List<Breach>,
 }
 
 pub fn assess(plan: Plan, history: History, draft: Draft) -> Assessment {
@@ -24,7 +30,16 @@ pub fn assess(plan: Plan, history: History, draft: Draft) -> Assessment {
 
   before = schedule.of_accepted(plan)
   after = Schedule(edited)
-  Assessment { moved: moves.between(before, after), after, shifts }
+  breaks = promises.broken(before, after).map(name => {
+    milestone = after.plan.milestones[name]
+    Breach {
+      milestone: name,
+      promised: date_of(milestone.promised),
+      forecast: date_of(after.forecast(milestone)),
+    }
+  })
+
+  Assessment { moved: moves.between(before, after), after, shifts, breaks }
 }
 
 // People know of their own edits, even if they haven't read the plan since.

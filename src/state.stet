@@ -3,8 +3,11 @@ import server/private_rows { Private }
 import server/saved_state { Tx }
 import server/store
 import ./history { Writes }
+import ./merge { Breach }
 import ./moves { Moves }
 import ./plan { Change, Plan }
+import ./promises
+import ./schedule
 
 pub type Title = Text where 1 <= it.size <= 200
 
@@ -26,15 +29,18 @@ pub ProjectIndexes is store.Indexes<Text, Private<Project>> {
 // `revision` counts the edits that have taken effect.
 pub data Current { plan: Plan, revision: Int = 0 }
 
+pub type Status = applied | held
+
 pub data Edit {
   author: Text,
+  status: Status,
   submitted: Moment,
   base: Int,      // the last revision that its author had seen
-  revision: Int,  // the one that it made
+  revision: Int,  // the one that it made, or else the one that it was held at
 }
 
 // These can be large, so they're kept apart from the Edit, and on disk.
-pub data Details { changes: List<Change>, moved: Moves }
+pub data Details { changes: List<Change>, moved: Moves, breaks: List<Breach> }
 
 // A project's id, and the edit's number. Numbers count from 1 in each project.
 pub type EditKey = (Text, Int)
@@ -74,6 +80,14 @@ pub State is saved_state.Stored {
 
     tx.guard_rule("only the team changes the plan", only_team)
 
+    promises_kept = plans.all_changes(before.plans, (_, old_row, new_row) => {
+      was = old_row else return true
+      now = new_row else return false
+      not breaks_promise(open(was).plan, open(now).plan)
+    })
+
+    tx.guard_rule("no promise is broken", promises_kept)
+
     edits_fit = edits.all_changes(before.edits, ((_, number), _, _) => number <= 100_000)
     tx.guard_rule(
       "a project has at most 100,000 edits",
@@ -102,6 +116,10 @@ pub State is saved_state.Stored {
       message: "You have too many projects.",
     )
   }
+}
+
+fn breaks_promise(before: Plan, after: Plan) -> Bool {
+  not promises.broken(schedule.of_accepted(before), schedule.of_accepted(after)).is_empty()
 }
 
 // The rules may look inside any project's rows.

@@ -67,6 +67,7 @@ test "a manager has at most 1,000 projects" {
 fn put_edit(edit state: State, number: Int) {
   state.edits.put(("p", number), Private("p", Edit {
     author: "bo",
+    status: :held,
     submitted: Moment.epoch(),
     base: 0,
     revision: 1,
@@ -81,4 +82,9 @@ test "a project has at most 100,000 edits" {
 test "history is only added to" {
   expect is_allowed("bo", state => add_writes(edit state, 1, 2))
   expect not is_allowed("mia", state => state.writes.remove(("p", "duration", "build", "", 0)))
+}
+
+test "no promise is broken" {
+  expect is_allowed("bo", state => put_plan(edit state, [lasts("build", 8)]))
+  expect not is_allowed(each("bo", "mia"), state => put_plan(edit state, [lasts("build", 9)]))
 }
