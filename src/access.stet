@@ -38,11 +38,17 @@ fn admit(state: State, user_id: Str, id: Str) -> Viewer {
 
 pub fn Viewer.project_id(self) -> Str { @reader.owner }
 
-pub fn Viewer.is_manager(self) -> Bool { @user_id == @project.manager }
+pub fn Viewer.name(self) -> Str { @project.team[@user_id] }
 
 pub fn Viewer.permit_managing(self) {
-  if not @is_manager() {
+  if @user_id != @project.manager {
     fail error.forbidden("only the manager may do this", code: "not_allowed")
+  }
+}
+
+pub fn Viewer.permit_withdrawing(self, row: Edit) {
+  if row.author != @name() {
+    fail error.forbidden("only its author may do this", code: "not_allowed")
   }
 }
 
@@ -66,10 +72,11 @@ pub fn Viewer.details(self, state: State, number: Int) -> Details {
   @open(state.details.get((@project_id(), number)) else panic("every edit has its details"))
 }
 
-pub fn Viewer.editor(self, now: Moment) -> Editor {
+// A member, or a former one, as the author of an edit.
+pub fn Viewer.editor(self, name: Str, now: Moment) -> Editor {
   Editor {
-    name: @project.team[@user_id],
-    is_manager: @is_manager(),
+    name,
+    is_manager: name == @project.team[@project.manager],
     team: @project.team.values(),
     today: time.date(now).day_number(),
   }

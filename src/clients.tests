@@ -39,3 +39,7 @@ pub fn set_up_launch() -> Team {
   expect send_edit(mia, project, launch_changes(), base: 0).status() == 201
   Team { project, mia, ann, bo }
 }
+
+pub fn send_acceptance(client: TestClient, edit_path: Str, revision: Int) -> Reply {
+  client.post("{edit_path}/accept", json.object().put("revision", revision).finish())
+}

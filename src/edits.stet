@@ -1,28 +1,28 @@
-// The routes that edit a plan, and show its edits.
+// The routes that edit a plan, show its edits, and decide on those that are held.
 import error
 import format
 import json { Json }
 import server/http { Request, Response, SignedIn }
 import server/private_rows { Private }
 import server/verbs { Verbs }
-import ./access
+import ./access { Viewer }
 import ./history
-import ./merge { Breach, Draft }
+import ./merge { Assessment, Breach, Draft }
 import ./moves { Moves }
 import ./plan { Change }
 import ./refusal { Refusal }
-import ./state { Current, Details, Edit, Status, database }
+import ./state { Current, Details, Edit, State, Status, database }
 
 pub fn add_routes(edit router: http.Router<Text>) {
   router.with(http.Options { max_body: 2_000_000, cpu: 1s }, group => {
     group.write("POST /projects/:id/edits", submit)
     group.read("GET /projects/:id/edits", list)
     group.read("GET /projects/:id/edits/:number", show)
+    group.write("POST /projects/:id/edits/:number/accept", accept)
+    group.write("POST /projects/:id/edits/:number/reject", reject)
+    group.write("POST /projects/:id/edits/:number/withdraw", withdraw)
   })
 }
-
-type Changes = List<Change> where 1 <= it.size <= 2_000
-data NewEdit is Json { base: Int, changes: Changes }
 
 data Summary is Json {
   number: Int,
@@ -38,7 +38,11 @@ data EditView is Json {
   changes: List<Change>,
   moved: Moves,
   breaks: List<Breach>,
+  blocked: RefusalView? = none,  // why a held edit can no longer be accepted
 }
+
+// This has the fields of the library's errors, and the names that the refusal is about.
+data RefusalView is Json { error: Text, message: Text, names: List<Text> }
 
 fn summary(number: Int, row: Edit) -> Summary {
   Summary {
@@ -60,23 +64,34 @@ fn view(number: Int, row: Edit, details: Details) -> EditView {
   }
 }
 
+fn refusal_view(refusal: Refusal) -> RefusalView {
+  RefusalView { error: refusal.reason.name, message: refusal.reason.message, names: refusal.names }
+}
+
+type Changes = List<Change> where 1 <= it.size <= 2_000
+data NewEdit is Json { base: Int, changes: Changes }
+
 fn submit(caller: SignedIn<Text>, request: Request, id: Str, new: NewEdit) -> Response {
   database.write(request, caller, (state, tx) => {
     viewer = access.writer_for(state, tx, id)
     current = viewer.current(state)
-    editor = viewer.editor(tx.now)
     if not 0 <= new.base <= current.revision {
       fail error.bad_request("`base` isn't a revision of this plan", code: "unknown_base")
     }
 
-    draft = Draft { editor, base: new.base, changes: new.changes }
+    draft = Draft {
+      editor: viewer.editor(viewer.name(), tx.now),
+      base: new.base,
+      changes: new.changes,
+    }
+
     assessment = merge.assess(current.plan, viewer.history(state), draft) catch refusal {
-      return refused(refusal)
+      return http.json(refusal.reason.status, json.encode(refusal_view(refusal)))
     }
 
     number = state.edits.count_under(id) + 1
     var row = Edit {
-      author: editor.name,
+      author: viewer.name(),
       status: :held,
       submitted: tx.now,
       base: new.base,
@@ -85,20 +100,37 @@ fn submit(caller: SignedIn<Text>, request: Request, id: Str, new: NewEdit) -> Re
 
     if assessment.breaks.is_empty() {
       row.status = :applied
-      row.revision += 1
-      state.plans.put(id, Private(id, Current {
-        plan: assessment.after.plan,
-        revision: row.revision,
-      }))
-
-      history.record(edit state.writes, id, assessment.shifts, number, row.author, row.revision)
+      row.revision = current.revision + 1
+      take_effect(edit state, id, number, row, assessment)
     }
 
-    details = Details { changes: new.changes, moved: assessment.moved, breaks: assessment.breaks }
-    state.edits.insert((id, number), Private(id, row))
-    state.details.insert((id, number), Private(id, details))
-    http.json_of(if row.status is :held { 202 } else { 201 }, view(number, row, details))
+    saved = save(edit state, id, number, row, details_of(new.changes, assessment))
+    http.json_of(if row.status is :held { 202 } else { 201 }, saved)
   })
+}
+
+// The only place where a plan changes.
+fn take_effect(edit state: State, id: Str, number: Int, row: Edit, assessment: Assessment) {
+  current = Current { plan: assessment.after.plan, revision: row.revision, last_edit: number }
+  state.plans.put(id, Private(id, current))
+  history.record(edit state.writes, id, assessment.shifts, number, row.author, row.revision)
+}
+
+fn save(edit state: State, id: Str, number: Int, row: Edit, details: Details) -> EditView {
+  state.edits.put((id, number), Private(id, row))
+  state.details.put((id, number), Private(id, details))
+  view(number, row, details)
+}
+
+fn details_of(changes: [Change], assessment: Assessment) -> Details {
+  Details { changes: copy changes, moved: assessment.moved, breaks: assessment.breaks }
+}
+
+// What a held edit would do to the plan as it is now, on its author's authority.
+fn reassess(state: State, viewer: Viewer, row: Edit, changes: [Change], now: Moment) -> Assessment {
+  editor = viewer.editor(row.author, now)
+  draft = Draft { editor, base: row.base, held_at: row.revision, changes: copy changes }
+  merge.assess(viewer.current(state).plan, viewer.history(state), draft)
 }
 
 data Wanted is http.Query { from: Text = "", status: Status? = none }
@@ -117,18 +149,83 @@ fn list(caller: SignedIn<Text>, request: Request, id: Str, wanted: Wanted) -> Su
   })
 }
 
+// A held edit is shown against the latest plan, since that's what accepting it would change.
 fn show(caller: SignedIn<Text>, request: Request, id: Str, number: Int) -> EditView {
+  now = Clock.now()
   database.read(request, state => {
     viewer = access.viewer_for(state, caller, id)
-    view(number, viewer.find_edit(state, number), viewer.details(state, number))
+    row = viewer.find_edit(state, number)
+    details = viewer.details(state, number)
+    if row.status is not :held { return view(number, row, details) }
+
+    latest = Edit { ..row, revision: viewer.current(state).revision }
+    assessment = reassess(state, viewer, row, details.changes, now) catch refusal {
+      nothing = Details { changes: details.changes, moved: Moves {}, breaks: [] }
+      return EditView { ..view(number, latest, nothing), blocked: refusal_view(refusal) }
+    }
+
+    view(number, latest, details_of(details.changes, assessment))
   })
 }
 
-// This has the fields of the library's errors, and the names that the refusal is about.
-data RefusalView is Json { error: Text, message: Text, names: List<Text> }
+// The revision that the manager looked at, so that they never accept more than they were shown.
+data Acceptance is Json { revision: Int }
 
-fn refused(refusal: Refusal) -> Response {
-  Refusal { reason, names } = refusal
-  body = RefusalView { error: reason.name, message: reason.message, names }
-  http.json(reason.status, json.encode(body))
+fn accept(
+  caller: SignedIn<Text>,
+  request: Request,
+  id: Str,
+  number: Int,
+  seen: Acceptance,
+) -> Response {
+  database.write(request, caller, (state, tx) => {
+    viewer = access.writer_for(state, tx, id)
+    viewer.permit_managing()
+    held = held_edit(state, viewer, number)
+    if seen.revision != viewer.current(state).revision {
+      fail error.conflict("the plan has changed, so look at the edit again", code: "plan_changed")
+    }
+
+    changes = viewer.details(state, number).changes
+    assessment = reassess(state, viewer, held, changes, tx.now) catch refusal {
+      return http.json(409, json.encode(refusal_view(refusal)))
+    }
+
+    row = Edit { ..held, status: :accepted, revision: seen.revision + 1 }
+    take_effect(edit state, id, number, row, assessment)
+    http.json_of(200, save(edit state, id, number, row, details_of(changes, assessment)))
+  })
+}
+
+fn reject(caller: SignedIn<Text>, request: Request, id: Str, number: Int) -> Response {
+  database.write(request, caller, (state, tx) => {
+    viewer = access.writer_for(state, tx, id)
+    viewer.permit_managing()
+    discard(edit state, viewer, number, :rejected)
+  })
+}
+
+fn withdraw(caller: SignedIn<Text>, request: Request, id: Str, number: Int) -> Response {
+  database.write(request, caller, (state, tx) => {
+    viewer = access.writer_for(state, tx, id)
+    viewer.permit_withdrawing(viewer.find_edit(state, number))
+    discard(edit state, viewer, number, :withdrawn)
+  })
+}
+
+// The edit keeps its record of what it would have done when it was held.
+fn discard(edit state: State, viewer: Viewer, number: Int, status: Status) -> Response {
+  id = viewer.project_id()
+  row = Edit { ..held_edit(state, viewer, number), status }
+  state.edits.put((id, number), Private(id, row))
+  http.json_of(200, view(number, row, viewer.details(state, number)))
+}
+
+fn held_edit(state: State, viewer: Viewer, number: Int) -> Edit {
+  row = viewer.find_edit(state, number)
+  if row.status is not :held {
+    fail error.conflict("this edit isn't held", code: "not_held")
+  }
+
+  row
 }

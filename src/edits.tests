@@ -1,6 +1,9 @@
 import tasks
-import server/scenarios { power_loss, start }
-import ./clients { Team, set_up_launch, create_project, send_edit, sign_up, with_server }
+import server/scenarios { Reply, power_loss, start }
+import ./clients {
+  send_acceptance, Team, set_up_launch, create_project, send_edit, sign_up, with_server,
+}
+import ./plan { NewOwner }
 import ./sample { lasts, link, task }
 
 with scenarios
@@ -120,5 +123,93 @@ test "when two such edits arrive together, exactly one is held" {
 
     expect (first, second) is (201, 202) | (202, 201)
     expect mia.get("{project}/schedule").text_at("end") == "2027-01-18"
+  })
+}
+
+// Bo's edit would make the launch a day late. Returns its path.
+fn hold_build(team: Team) -> Text {
+  reply = send_edit(team.bo, team.project, [lasts("build", 9)])
+  expect reply.status() == 202
+  "{team.project}/edits/{reply.int_at("number")}"
+}
+
+test "a held edit takes effect when the manager accepts it, and only then" {
+  with_server(() => {
+    team = set_up_launch()
+    held = hold_build(team)
+    for client in [team.ann, team.bo] { expect send_acceptance(client, held, 1).status() == 403 }
+
+    accepted = send_acceptance(team.mia, held, 1)
+    expect accepted.text_at("status") == "accepted" and accepted.int_at("revision") == 2
+    expect accepted.text_at("moved.end.to") == "2027-01-20"
+    expect team.bo.get(held).body == accepted.body
+    expect send_acceptance(team.mia, held, 2).text_at("error") == "not_held"
+
+    shown = team.bo.get("{team.project}/schedule")
+    expect shown.json_at("milestones.0.is_late") == "true"
+    expect shown.text_at("milestones.0.promised") == "2027-01-19"
+  })
+}
+
+test "the manager accepts only what they've been shown" {
+  with_server(() => {
+    team = set_up_launch()
+    held = hold_build(team)
+    _ = send_edit(team.ann, team.project, [lasts("design", 5)])
+    expect send_acceptance(team.mia, held, 1).text_at("error") == "plan_changed"
+
+    shown = team.mia.get(held)
+    expect shown.text_at("breaks.0.forecast") == "2027-01-22"
+    expect send_acceptance(team.mia, held, shown.int_at("revision")).text_at("moved.end.to")
+      == "2027-01-22"
+  })
+}
+
+test "a held edit is rejected by the manager, or withdrawn by its author" {
+  with_server(() => {
+    team = set_up_launch()
+    (first, second) = (hold_build(team), hold_build(team))
+    expect team.bo.post("{first}/reject", "").status() == 403
+    expect team.mia.post("{first}/reject", "").text_at("status") == "rejected"
+    expect team.mia.post("{second}/withdraw", "").status() == 403
+    expect team.bo.post("{second}/withdraw", "").text_at("status") == "withdrawn"
+    for path in [first, second] { expect send_acceptance(team.mia, path, 1).status() == 409 }
+    expect team.mia.get("{team.project}/schedule").int_at("revision") == 1
+  })
+}
+
+test "a held edit is blocked by a newer estimate, or once its author has lost the task" {
+  with_server(() => {
+    team = set_up_launch()
+    held = hold_build(team)
+    expect_blocked_by(team, held, "conflict", send_edit(team.bo, team.project, [lasts("build", 6)]))
+    handover = Change.set_owner(NewOwner { task: "build", owner: "ann" })
+    expect_blocked_by(team, held, "not_allowed", send_edit(team.mia, team.project, [handover]))
+    expect_blocked_by(team, held, "not_on_team", team.mia.delete("{team.project}/team/bo"))
+  })
+}
+
+fn expect_blocked_by(team: Team, held: Str, code: Str, cause: Reply) {
+  expect cause.status() < 300
+  shown = team.mia.get(held)
+  expect shown.text_at("blocked.error") == code
+  refused = send_acceptance(team.mia, held, shown.int_at("revision"))
+  expect refused.status() == 409 and refused.text_at("error") == code
+}
+
+test "of an acceptance and a withdrawal at the same time, only one counts" {
+  with_server(() => {
+    team = set_up_launch()
+    held = hold_build(team)
+    statuses = simulate(
+      only: [],
+      () => tasks.all(
+        () => send_acceptance(team.mia, held, 1).status(),
+        () => team.bo.post("{held}/withdraw", "").status(),
+      ),
+    )
+
+    revision = team.mia.get("{team.project}/schedule").int_at("revision")
+    expect (statuses, revision) is ((200, 409), 2) | ((409, 200), 1)
   })
 }

@@ -2,21 +2,40 @@
 import server/access_test { Customer }
 import server/request_search
 import server/scenarios
-import ./clients { add_to_team, create_project, send_edit, sign_up, with_server }
-import ./sample { task }
+import ./clients { send_acceptance, add_to_team, create_project, send_edit, sign_up, with_server }
+import ./plan { Name }
+import ./sample { lasts, promise, task }
 
 fn set_up_customer(name: Str) -> Customer {
   (manager, owner, spare) = (sign_up(name), sign_up("{name}-owner"), sign_up("{name}-spare"))
   project = create_project(manager)
-  for member in [owner, spare] {
+  gone = sign_up("{name}-gone")
+  for member in [owner, spare, gone] {
     expect add_to_team(manager, project, member.name).status() == 200
   }
 
-  expect send_edit(manager, project, [task("{name}'s task", owner.name, 2)], base: 0).status()
-    == 201
+  expect manager.delete("{project}/team/{gone.name}").status() == 200
+
+  (first, second): (Name, Name) = ("{name} first", "{name} second")
+  changes = [
+    task(first, owner.name, 2),
+    task(second, name, 1, [first]),
+    promise("{name} launch", 8, [second]),
+  ]
+  expect send_edit(manager, project, changes, base: 0).status() == 201
+  for days in 5..10 {
+    expect send_edit(owner, project, [lasts(first, days)]).status() == 202
+  }
+
+  expect send_acceptance(manager, "{project}/edits/2", 1).status() == 200
+  expect manager.post("{project}/edits/3/reject", "").status() == 200
+  expect owner.post("{project}/edits/4/withdraw", "").status() == 200
   Customer {
     people: [manager, owner],
-    refused: [(owner, "POST DELETE /projects/:id/team/*")],
+    refused: [
+      (owner, "POST DELETE /projects/:id/team/*"),
+      (owner, "POST /projects/:id/edits/:number/accept /projects/:id/edits/:number/reject"),
+    ],
     leavers: [(spare, manager.new_request("DELETE", "{project}/team/{spare.name}", ""))],
   }
 }
@@ -32,5 +51,6 @@ test "each route keeps teams apart" with scenarios {
 }
 
 test "no sequence of requests breaks a rule" (seed: request_search.Seed) with scenarios {
+  set_time_limit(5m)
   request_search.run(with_server, seed, set_up_customer)
 }

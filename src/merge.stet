@@ -8,8 +8,8 @@ import ./refusal { Refusal }
 import ./schedule { Schedule }
 import ./views { date_of }
 
-// `base` is the last revision that the editor saw.
-pub data Draft { editor: Editor, base: Int, changes: List<Change> }
+// `base` is the last revision that the editor saw, and `held_at` the one at which it was held.
+pub data Draft { editor: Editor, base: Int, held_at: Int? = none, changes: List<Change> }
 
 pub data Breach { milestone: Name, promised: Date, forecast: Date }
 
@@ -42,7 +42,9 @@ pub fn assess(plan: Plan, history: History, draft: Draft) -> Assessment {
   Assessment { moved: moves.between(before, after), after, shifts, breaks }
 }
 
-// People know of their own edits, even if they haven't read the plan since.
+// People know of their own earlier edits, even if they haven't read the plan since. But a held edit
+// mustn't undo what even its own author has said later.
 fn overwrites_unseen(shift: Shift, history: History, draft: Draft) -> Bool {
-  history.since(draft.base, shift.fact).last() is some(write) and write.author != draft.editor.name
+  write = history.since(draft.base, shift.fact).last() else return false
+  write.author != draft.editor.name or (draft.held_at is some(held_at) and write.revision > held_at)
 }

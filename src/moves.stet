@@ -6,7 +6,12 @@ import ./plan { Name }
 import ./schedule { Schedule }
 import ./views { date_of }
 
-pub data Moves { tasks: List<MovedTask>, milestones: List<MovedMilestone>, end: MovedDate? }
+pub data Moves {
+  tasks: List<MovedTask> = [],
+  milestones: List<MovedMilestone> = [],
+  end: MovedDate? = none,
+}
+
 pub Moves is Json { writes_null = true }
 
 // `via` is the dependency that passed the move on, or none if the edit moved this task directly.

@@ -64,6 +64,7 @@ pub data Editor { name: Text, is_manager: Bool, team: List<Text>, today: Day }
 
 // Returns the plan with all of the changes made, in order.
 pub fn Plan.edited(self, editor: Editor, changes: [Change]) -> Plan {
+  _ = editor.teammate(editor.name)
   var plan = copy self
   for change in changes {
     if not editor.may_make(change, plan) { fail Refusal { reason: :not_allowed } }

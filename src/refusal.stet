@@ -5,7 +5,7 @@ pub table Reason      | status: u16 | message: Str {
   unknown_task        | 409         | "The plan would refer to a task that it doesn't have."
   unknown_milestone   | 409         | "There is no such milestone."
   task_exists         | 409         | "There is already a task with this name."
-  not_on_team         | 409         | "A task's owner has to be on the team."
+  not_on_team         | 409         | "This person isn't on the team."
   in_the_future       | 409         | "An actual date can't be in the future."
   too_large           | 409         | "The plan would be over its size limits."
   cycle               | 409         | "These tasks would each wait for the next, and the last for the first."

@@ -26,10 +26,10 @@ pub ProjectIndexes is store.Indexes<Text, Private<Project>> {
   }
 }
 
-// `revision` counts the edits that have taken effect.
-pub data Current { plan: Plan, revision: Int = 0 }
+// `revision` counts the edits that have taken effect, and `last_edit` is the latest one's number.
+pub data Current { plan: Plan, revision: Int = 0, last_edit: Int = 0 }
 
-pub type Status = applied | held
+pub type Status = applied | held | accepted | rejected | withdrawn
 
 pub data Edit {
   author: Text,
@@ -80,13 +80,29 @@ pub State is saved_state.Stored {
 
     tx.guard_rule("only the team changes the plan", only_team)
 
-    promises_kept = plans.all_changes(before.plans, (_, old_row, new_row) => {
+    promises_kept = plans.all_changes(before.plans, (id, old_row, new_row) => {
       was = old_row else return true
       now = new_row else return false
-      not breaks_promise(open(was).plan, open(now).plan)
+      key = (id, open(now).last_edit)
+      is_accepted =
+        status_of(before.edits.get(key)) == :held and status_of(edits.get(key)) == :accepted
+      is_accepted or not breaks_promise(open(was).plan, open(now).plan)
     })
 
-    tx.guard_rule("no promise is broken", promises_kept)
+    tx.guard_rule("only accepting a held edit breaks a promise", promises_kept)
+
+    decided_rightly = edits.all_changes(before.edits, ((id, _), old_row, new_row) => {
+      project = open(projects.get(id) else return false)
+      match (status_of(old_row), status_of(new_row)) {
+        (none, some(:applied | :held)) => true
+        (some(:held), some(:accepted | :rejected)) => tx.user_id == project.manager
+        (some(:held), some(:withdrawn)) =>
+          old_row is some(row) and project.team.get(tx.user_id) == open(row).author
+        else => false
+      }
+    })
+
+    tx.guard_rule("a held edit is decided once, by the manager or its author", decided_rightly)
 
     edits_fit = edits.all_changes(before.edits, ((_, number), _, _) => number <= 100_000)
     tx.guard_rule(
@@ -117,6 +133,8 @@ pub State is saved_state.Stored {
     )
   }
 }
+
+fn status_of(stored: Private<Edit>?) -> Status? { open(try stored).status }
 
 fn breaks_promise(before: Plan, after: Plan) -> Bool {
   not promises.broken(schedule.of_accepted(before), schedule.of_accepted(after)).is_empty()

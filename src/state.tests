@@ -11,8 +11,13 @@ fn project_of(manager: Str, others: [Text]) -> Project {
   Project { title: "launch", manager, team }
 }
 
-fn put_plan(edit state: State, changes: [Change]) {
-  state.plans.put("p", Private("p", Current { plan: launch(changes) }))
+fn put_plan(edit state: State, changes: [Change], last_edit: Int = 1) {
+  state.plans.put("p", Private("p", Current { plan: launch(changes), last_edit }))
+}
+
+fn put_edit(edit state: State, number: Int, status: Status = :held) {
+  row = Edit { author: "bo", status, submitted: Moment.epoch(), base: 0, revision: 1 }
+  state.edits.put(("p", number), Private("p", row))
 }
 
 fn add_writes(edit state: State, from: Int, to: Int) {
@@ -28,6 +33,8 @@ fn is_allowed(user_id: Str, make_change: fn(edit State)) -> Bool {
   before.projects.put("p", Private("p", project_of("mia", ["ann", "bo"])))
   put_plan(edit before, [])
   add_writes(edit before, 0, 1)
+  put_edit(edit before, 1, :accepted)
+  put_edit(edit before, 2, :held)
   var after = copy before, tx = saved_state.fake_tx(user_id, Moment.epoch())
   make_change(edit after)
   saved_state.run_rules(before, after, edit tx)
@@ -64,16 +71,6 @@ test "a manager has at most 1,000 projects" {
   expect not is_allowed("eve", state => add_projects(edit state, 1_001))
 }
 
-fn put_edit(edit state: State, number: Int) {
-  state.edits.put(("p", number), Private("p", Edit {
-    author: "bo",
-    status: :held,
-    submitted: Moment.epoch(),
-    base: 0,
-    revision: 1,
-  }))
-}
-
 test "a project has at most 100,000 edits" {
   expect is_allowed("bo", state => put_edit(edit state, 100_000))
   expect not is_allowed("bo", state => put_edit(edit state, 100_001))
@@ -84,7 +81,22 @@ test "history is only added to" {
   expect not is_allowed("mia", state => state.writes.remove(("p", "duration", "build", "", 0)))
 }
 
-test "no promise is broken" {
+test "only accepting a held edit breaks a promise" {
   expect is_allowed("bo", state => put_plan(edit state, [lasts("build", 8)]))
   expect not is_allowed(each("bo", "mia"), state => put_plan(edit state, [lasts("build", 9)]))
+  for user_id in ["mia", "bo"] {
+    expect (user_id == "mia") == is_allowed(user_id, state => {
+      put_plan(edit state, [lasts("build", 9)], last_edit: 2)
+      put_edit(edit state, 2, :accepted)
+    })
+  }
+}
+
+test "a held edit is decided once, by the manager or its author" {
+  (user_id, status) =
+    (each("mia", "bo", "ann"), each(Status.accepted, :rejected, :withdrawn, :applied))
+  expect is_allowed(user_id, state => put_edit(edit state, 2, status))
+    == ((user_id, status) is ("mia", :accepted | :rejected) | ("bo", :withdrawn))
+  expect not is_allowed(user_id, state => put_edit(edit state, 1, :held))
+  expect not is_allowed(user_id, state => put_edit(edit state, 3, :accepted))
 }
