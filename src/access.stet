@@ -61,7 +61,7 @@ pub fn Viewer.current(self, state: State) -> Current {
 }
 
 pub fn Viewer.history(self, state: State) -> History {
-  History { project: @project_id(), writes: state.writes }
+  History { project: @project_id(), archive: state.archive }
 }
 
 pub fn Viewer.find_edit(self, state: State, number: Int) -> Edit {

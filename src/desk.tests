@@ -1,12 +1,11 @@
 // A project without a server, for tests of what depends on its history.
-import server/store
 import ./dates { january }
-import ./history { History, Writes }
+import ./history { Archive, History, Stamp }
 import ./merge { Assessment, Draft }
 import ./plan { Change, Plan }
 import ./sample { editor, launch_changes }
 
-pub data Desk { plan: Plan, revision: Int = 0, writes: Writes = store.Table() }
+pub data Desk { plan: Plan, revision: Int = 0, archive: Archive = Archive {} }
 
 // The sample plan, at revision 1.
 pub fn launch_desk() -> Desk {
@@ -15,9 +14,11 @@ pub fn launch_desk() -> Desk {
   desk
 }
 
+pub fn Desk.history(self) -> History { History { project: "p", archive: @archive } }
+
 pub fn Desk.assess(self, author: Str, changes: [Change], base: Int = 1) -> Assessment {
   draft = Draft { editor: editor(author), base, changes: copy changes }
-  merge.assess(@plan, History { project: "p", writes: @writes }, draft)
+  merge.assess(@plan, @history(), draft)
 }
 
 // Each edit's number is the revision that it makes.
@@ -25,5 +26,6 @@ pub fn Desk.apply(edit self, author: Str, changes: [Change], base: Int = 1) {
   assessment = @assess(author, changes, base)
   @revision += 1
   @plan = assessment.after.plan
-  history.record(edit @writes, "p", assessment.shifts, @revision, author, @revision)
+  stamp = Stamp { number: @revision, author, revision: @revision }
+  @archive.record("p", stamp, assessment.before.plan, assessment.after)
 }

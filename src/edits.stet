@@ -6,7 +6,7 @@ import server/http { Request, Response, SignedIn }
 import server/private_rows { Private }
 import server/verbs { Verbs }
 import ./access { Viewer }
-import ./history
+import ./history { Stamp }
 import ./merge { Assessment, Breach, Draft }
 import ./moves { Moves }
 import ./plan { Change }
@@ -113,7 +113,8 @@ fn submit(caller: SignedIn<Text>, request: Request, id: Str, new: NewEdit) -> Re
 fn take_effect(edit state: State, id: Str, number: Int, row: Edit, assessment: Assessment) {
   current = Current { plan: assessment.after.plan, revision: row.revision, last_edit: number }
   state.plans.put(id, Private(id, current))
-  history.record(edit state.writes, id, assessment.shifts, number, row.author, row.revision)
+  stamp = Stamp { number, author: row.author, revision: row.revision }
+  state.archive.record(id, stamp, assessment.before.plan, assessment.after)
 }
 
 fn save(edit state: State, id: Str, number: Int, row: Edit, details: Details) -> EditView {

@@ -3,6 +3,7 @@ import time
 import server/store
 import ./calendar { Day }
 import ./plan { Name, Plan }
+import ./schedule { Schedule }
 
 pub type Fact =
   | duration(Name)
@@ -14,14 +15,27 @@ pub type Fact =
 // A fact's value is none if the plan doesn't have it. A link or a holiday that's there is 1.
 pub data Shift { fact: Fact, from: Int?, to: Int? }
 
-// A shift that took effect, and the edit that made it.
-pub data Write { edit_number: Int, author: Text, revision: Int, from: Int?, to: Int? }
+// An edit that took effect, and the revision that it made.
+pub data Stamp { number: Int, author: Text, revision: Int }
 
-// A project's id, a fact in three parts, and a revision.
-pub type Writes = store.Table<(Text, Text, Text, Text, Int), Write>
+// A shift that took effect.
+pub data Write { stamp: Stamp, from: Int?, to: Int? }
 
-// One project's writes.
-pub data History { project: Str, writes: read Writes }
+// How the tasks stood at the revision that last promised a milestone.
+pub data Baseline { revision: Int, tasks: Map<Name, Expected> }
+pub data Expected { start: Day, finish: Day, working_days: Int }
+
+pub data Archive {
+  // By a project's id, a fact in three parts, and a revision.
+  writes: store.Table<(Text, Text, Text, Text, Int), Write> = store.Table(),
+  // By a project's id, and a milestone.
+  baselines: store.Table<(Text, Text), Baseline> = store.Table(),
+}
+
+pub Archive is store.Tables
+
+// One project's part of the archive.
+pub data History { project: Str, archive: read Archive }
 
 fn Fact.key(self) -> (Text, Text, Text) {
   match self {
@@ -45,25 +59,48 @@ pub fn Fact.names(self) -> List<Text> {
 // The writes to a fact that came after `revision`, oldest first.
 pub fn History.since(self, revision: Int, fact: Fact) -> List<Write> {
   (kind, first, second) = fact.key()
-  @writes.all()
+  @archive.writes.all()
     .under((@project, kind, first, second))
     .after((@project, kind, first, second, revision))
     .values()
 }
 
-pub fn record(
-  edit writes: Writes,
-  project: Str,
-  shifts: [Shift],
-  edit_number: Int,
-  author: Str,
-  revision: Int,
-) {
-  for shift in shifts {
+pub fn History.baseline(self, milestone: Name) -> Baseline {
+  @archive.baselines.get((@project, milestone)) else panic("every milestone has a baseline")
+}
+
+// Records that an edit has taken effect.
+pub fn Archive.record(edit self, project: Str, stamp: Stamp, before: Plan, after: Schedule) {
+  for shift in shifts_between(before, after.plan) {
     (kind, first, second) = shift.fact.key()
-    write = Write { edit_number, author, revision, from: shift.from, to: shift.to }
-    writes.insert((project, kind, first, second, revision), write)
+    write = Write { stamp, from: shift.from, to: shift.to }
+    @writes.insert((project, kind, first, second, stamp.revision), write)
   }
+
+  for name, _ in before.milestones {
+    if not after.plan.milestones.has(name) { @baselines.remove((project, name)) }
+  }
+
+  for name, milestone in after.plan.milestones {
+    if before.milestones.get(name) != milestone {
+      @baselines.put((project, name), baseline_of(after, stamp.revision))
+    }
+  }
+}
+
+pub fn baseline_of(schedule: Schedule, revision: Int) -> Baseline {
+  tasks = schedule.dates.map((name, dates) => {
+    (
+      name,
+      Expected {
+        start: dates.start,
+        finish: dates.finish,
+        working_days: schedule.working_days(name),
+      },
+    )
+  })
+
+  Baseline { revision, tasks: Map.of_pairs(tasks) }
 }
 
 // Every fact that differs between two plans.

@@ -16,7 +16,7 @@ pub data Breach { milestone: Name, promised: Date, forecast: Date }
 // What an edit would do.
 pub type Assessment {
   pub readonly after: Schedule,
-  pub readonly shifts: List<Shift>,
+  pub readonly before: Schedule,
   pub readonly moved: Moves,
   pub readonly breaks: List<Breach>,
 }
@@ -39,12 +39,13 @@ pub fn assess(plan: Plan, history: History, draft: Draft) -> Assessment {
     }
   })
 
-  Assessment { moved: moves.between(before, after), after, shifts, breaks }
+  Assessment { moved: moves.between(before, after), before, after, breaks }
 }
 
 // People know of their own earlier edits, even if they haven't read the plan since. But a held edit
 // mustn't undo what even its own author has said later.
 fn overwrites_unseen(shift: Shift, history: History, draft: Draft) -> Bool {
   write = history.since(draft.base, shift.fact).last() else return false
-  write.author != draft.editor.name or (draft.held_at is some(held_at) and write.revision > held_at)
+  write.stamp.author != draft.editor.name
+    or (draft.held_at is some(held_at) and write.stamp.revision > held_at)
 }

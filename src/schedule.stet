@@ -145,3 +145,8 @@ pub fn Schedule.forecast(self, milestone: Milestone) -> Day {
 
 // The day on which the last task finishes, if there are any tasks.
 pub fn Schedule.end(self) -> Day? { @dates[try @last_of(@dates.keys())].finish }
+
+// The working days from a task's start to its finish, which is its duration until it's finished.
+pub fn Schedule.working_days(self, name: Name) -> Int {
+  @calendar.position(@dates[name].finish + 1) - @calendar.position(@dates[name].start)
+}

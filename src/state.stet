@@ -2,7 +2,7 @@
 import server/private_rows { Private }
 import server/saved_state { Tx }
 import server/store
-import ./history { Writes }
+import ./history { Archive }
 import ./merge { Breach }
 import ./moves { Moves }
 import ./plan { Change, Plan }
@@ -51,7 +51,7 @@ pub type State {
   pub plans: store.Table<Text, Private<Current>> = store.Table(),
   pub edits: store.Table<EditKey, Private<Edit>> = store.Table(),
   pub details: store.Table<EditKey, Private<Details>, store.OnDisk> = store.Table(),
-  pub writes: Writes = store.Table(),
+  pub archive: Archive = Archive {},
 }
 
 pub State is store.Tables
@@ -63,7 +63,7 @@ pub State is saved_state.Stored {
 
   fn rules(before: State, after: State, edit tx: Tx) {
     // A new table won't compile until it's listed here.
-    State { projects, plans, edits, details, writes } = after
+    State { projects, plans, edits, details, archive } = after
 
     is_own_row = projects.all_changes(before.projects, (id, _, row) => row?.owner == id)
       and plans.all_changes(before.plans, (id, _, row) => row?.owner == id)
@@ -111,11 +111,11 @@ pub State is saved_state.Stored {
       message: "The project has too many edits.",
     )
 
-    history_is_fixed = writes.all_old_rows(before.writes, _ => false)
+    history_is_fixed = archive.writes.all_old_rows(before.archive.writes, _ => false)
     tx.guard_rule("history is only added to", history_is_fixed)
 
     history_fits =
-      plans.all_changes(before.plans, (id, _, _) => writes.count_under(id) <= 1_000_000)
+      plans.all_changes(before.plans, (id, _, _) => archive.writes.count_under(id) <= 1_000_000)
     tx.guard_rule(
       "a project's history has at most a million writes",
       history_fits,

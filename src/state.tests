@@ -1,6 +1,6 @@
 // These tests break each rule in `State.rules` on purpose. The routes never do, so nothing else
 // would notice if a rule were weakened or removed.
-import ./history { Write }
+import ./history { Stamp, Write }
 import ./plan { Change }
 import ./sample { lasts, launch }
 
@@ -22,8 +22,8 @@ fn put_edit(edit state: State, number: Int, status: Status = :held) {
 
 fn add_writes(edit state: State, from: Int, to: Int) {
   for revision in from..to {
-    write = Write { edit_number: revision, author: "bo", revision, from: none, to: 1 }
-    state.writes.insert(("p", "duration", "build", "", revision), write)
+    write = Write { stamp: Stamp { number: revision, author: "bo", revision }, from: none, to: 1 }
+    state.archive.writes.insert(("p", "duration", "build", "", revision), write)
   }
 }
 
@@ -78,7 +78,10 @@ test "a project has at most 100,000 edits" {
 
 test "history is only added to" {
   expect is_allowed("bo", state => add_writes(edit state, 1, 2))
-  expect not is_allowed("mia", state => state.writes.remove(("p", "duration", "build", "", 0)))
+  expect not is_allowed(
+    "mia",
+    state => state.archive.writes.remove(("p", "duration", "build", "", 0)),
+  )
 }
 
 test "only accepting a held edit breaks a promise" {
