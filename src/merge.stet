@@ -1,6 +1,7 @@
 // Merges an edit into the latest plan, which its author may not have seen.
 import time { Date }
-import ./history { History, Shift, shifts_between }
+import ./blame { Cause }
+import ./history { History, Shift, baseline_of, shifts_between }
 import ./moves { Moves }
 import ./plan { Change, Editor, Name, Plan }
 import ./promises
@@ -11,7 +12,24 @@ import ./views { date_of }
 // `base` is the last revision that the editor saw, and `held_at` the one at which it was held.
 pub data Draft { editor: Editor, base: Int, held_at: Int? = none, changes: List<Change> }
 
-pub data Breach { milestone: Name, promised: Date, forecast: Date }
+// `chain` has the tasks that set the forecast, and `together_with` the earlier edits that made
+// that chain longer.
+pub data Breach {
+  milestone: Name,
+  promised: Date,
+  forecast: Date,
+  chain: List<Name>,
+  together_with: List<Contribution>,
+}
+
+// `was_seen` says whether the author of the edit that's being weighed knew of this one.
+pub data Contribution {
+  number: Int,
+  author: Text,
+  was_seen: Bool,
+  tasks: List<Name>,
+  holidays: List<Date>,
+}
 
 // What an edit would do.
 pub type Assessment {
@@ -30,16 +48,34 @@ pub fn assess(plan: Plan, history: History, draft: Draft) -> Assessment {
 
   before = schedule.of_accepted(plan)
   after = Schedule(edited)
-  breaks = promises.broken(before, after).map(name => {
-    milestone = after.plan.milestones[name]
-    Breach {
-      milestone: name,
-      promised: date_of(milestone.promised),
-      forecast: date_of(after.forecast(milestone)),
-    }
-  })
-
+  breaks = promises.broken(before, after).map(name => breach(name, plan, after, history, draft))
   Assessment { moved: moves.between(before, after), before, after, breaks }
+}
+
+fn breach(name: Name, before: Plan, after: Schedule, history: History, draft: Draft) -> Breach {
+  milestone = after.plan.milestones[name]
+
+  // A promise that this very edit makes comes after every revision, so no other edit is to blame.
+  baseline = if before.milestones.get(name) == milestone {
+    history.baseline(name)
+  } else {
+    baseline_of(after, Int.max_value())
+  }
+
+  found = blame.trace(after, name, history, baseline)
+  Breach {
+    milestone: name,
+    promised: date_of(milestone.promised),
+    forecast: date_of(after.forecast(milestone)),
+    chain: found.chain,
+    together_with: found.causes.map(cause => contribution(cause, draft)),
+  }
+}
+
+fn contribution(cause: Cause, draft: Draft) -> Contribution {
+  Cause { stamp, tasks, holidays } = cause
+  was_seen = stamp.revision <= draft.base or stamp.author == draft.editor.name
+  Contribution { number: stamp.number, author: stamp.author, was_seen, tasks, holidays }
 }
 
 // People know of their own earlier edits, even if they haven't read the plan since. But a held edit

@@ -1,0 +1,98 @@
+import ./dates { date }
+import ./desk { Desk, launch_desk }
+import ./merge { Breach }
+import ./plan { Change, Holiday, OfTask }
+import ./sample { finished, holiday, lasts, link, promise, started, task }
+
+// Makes each of the edits, which are numbered from 2, and then weighs one that breaks the launch.
+fn breach(edits: [List<Change>], last: Change = lasts("ship", 9)) -> Breach {
+  var desk = launch_desk()
+  for changes in edits { desk.apply("mia", changes) }
+  desk.assess("mia", [last]).breaks[0]
+}
+
+fn named(edits: [List<Change>], last: Change = lasts("ship", 9)) -> List<Int> {
+  breach(edits, last).together_with.map(it => it.number)
+}
+
+test "an edit that's too much by itself has no company" {
+  expect named([]).is_empty() and breach([]).chain == ["design", "build", "ship"]
+}
+
+test "each edit that lengthened the chain is named, and one off the chain isn't" {
+  expect named([
+    [lasts("design", 4)],
+    [lasts("docs", 3)],
+    [lasts("build", 6)],
+    [lasts("design", 5)],
+  ]) == [2, 4, 5]
+}
+
+test "an edit that moved no milestone is named once its task is on the chain" {
+  found = breach([[lasts("docs", 4)], [lasts("build", 6)]], lasts("docs", 9))
+  expect found.chain == ["design", "docs", "ship"]
+    and found.together_with.map(it => it.number) == [2]
+}
+
+test "an edit that only used up its own slack isn't named" {
+  expect named([[lasts("docs", 5)]]).is_empty()
+  expect named([[task("x", "bo", 5, ["design"]), link("ship", "x")]]).is_empty()
+}
+
+test "a rise that was taken back isn't named, but one that partly stands is" {
+  expect named([[lasts("build", 7)], [lasts("build", 5)]]).is_empty()
+  expect named([[lasts("build", 7)], [lasts("build", 6)]]) == [2]
+  expect named([[lasts("build", 3)], [lasts("build", 5)]]) == [3]
+}
+
+test "new tasks and links are named" {
+  found = breach([[task("test", "bo", 1, ["build"])], [link("ship", "test")]])
+  expect found.chain == ["design", "build", "test", "ship"]
+  expect found.together_with.map(it => (it.number, it.tasks.join(" ")))
+    == [(2, "test"), (3, "ship")]
+}
+
+test "a holiday is named only if it takes a working day from the chain" {
+  removal = Change.remove_holiday(Holiday { date: date(1, 5) })
+  found = breach([[holiday(1), holiday(9), holiday(29)], [holiday(5)], [holiday(12)], [removal]])
+  expect found.together_with.map(it => (it.number, it.holidays)) == [(4, [date(1, 12)])]
+}
+
+test "a late actual date is named, and one that was on time isn't" {
+  expect named([[started("design", 4)], [finished("design", 6)]]).is_empty()
+  expect named([[started("design", 4)], [finished("design", 8)]]) == [3]
+  expect named([[started("design", 5)], [finished("design", 7)]]) == [2]
+}
+
+test "whoever started as soon as they could isn't blamed for the wait" {
+  expect named([[lasts("design", 5)], [started("build", 11)]]) == [2]
+  expect named([[lasts("design", 4)], [started("build", 12)]]) == [3]
+}
+
+test "nothing before a date that was met is named" {
+  found = breach([[holiday(5)], [started("design", 4), finished("design", 6)]])
+  expect found.together_with.is_empty()
+  expect breach([[started("build", 7)]]).chain == ["build", "ship"]
+}
+
+test "clearing an early finish that the promise relied on is named" {
+  early = [started("design", 4), finished("design", 4)]
+  clear = [Change.clear_actuals(OfTask { task: "design" })]
+  expect named([early + [promise("launch", 18, ["ship"])], clear]) == [3]
+  expect named([early, clear]).is_empty()
+}
+
+test "edits from before the latest promise aren't named" {
+  expect named([[lasts("design", 4)], [promise("launch", 20, ["ship"])], [lasts("build", 6)]])
+    == [4]
+  expect named([[lasts("design", 4)]], promise("launch", 14, ["ship"])).is_empty()
+}
+
+test "each named edit says whether the author had seen it" {
+  var desk = launch_desk()
+  desk.apply("ann", [lasts("design", 4)])
+  desk.apply("mia", [lasts("ship", 2)])
+  desk.apply("bo", [lasts("build", 6)])
+  found = desk.assess("bo", [lasts("build", 7)], base: 2).breaks[0].together_with
+  expect found.map(it => (it.author, it.was_seen)) == [("ann", true), ("mia", false), ("bo", true)]
+}
