@@ -1,5 +1,6 @@
 import ./dates { date }
 import ./desk { Desk, launch_desk }
+import ./generated { Slot, Step, attempt, name_of, schedule_after }
 import ./merge { Breach }
 import ./plan { Change, Holiday, OfTask }
 import ./sample { finished, holiday, lasts, link, promise, started, task }
@@ -95,4 +96,67 @@ test "each named edit says whether the author had seen it" {
   desk.apply("bo", [lasts("build", 6)])
   found = desk.assess("bo", [lasts("build", 7)], base: 2).breaks[0].together_with
   expect found.map(it => (it.author, it.was_seen)) == [("ann", true), ("mia", false), ("bo", true)]
+}
+
+// A diamond whose last task is promised for the 15th, after each of the steps that isn't refused
+// or held. Returns those steps' changes too, whose edits are numbered from 2.
+fn play(steps: [Step]) -> (Desk, List<Change>) {
+  var desk = Desk { plan: schedule_after([]).plan }, applied = List<Change>()
+  desk.apply("mia", [promise("end", 15, ["d"])], base: 0)
+  for step in steps {
+    assessment = desk.assess("mia", [step.change()]) catch _ { continue }
+    if not assessment.breaks.is_empty() { continue }
+    desk.apply("mia", [step.change()])
+    applied.push(step.change())
+  }
+
+  (desk, applied)
+}
+
+// When the diamond would end if only these edits had been made, and then `last`.
+fn end_with(applied: [Change], is_kept: fn(Int) -> Bool, last: Change) -> Date? {
+  var changes = List<Change>()
+  for at, change in applied {
+    if is_kept(at + 2) { changes.push(change) }
+  }
+
+  replayed = try attempt(schedule_after([]), changes + [last])
+  date_of(replayed.dates["d"].finish)
+}
+
+// Actual dates are left to the examples above, since replaying them without the delays that led to
+// them describes something that never happened.
+test "the named edits are enough to cause the delay, and include each that matters" (
+  steps: List<Step>,
+  slot: Slot,
+) {
+  (desk, applied) = play(steps.filter(step => step is not :start(_, _) | :finish(_, _)))
+  last = lasts(name_of(slot), 9)
+  assessment = desk.assess("mia", [last]) catch _ { return }
+  found = assessment.breaks.first() else return
+  numbers = found.together_with.map(it => it.number)
+
+  if end_with(applied, number => numbers.has(number), last) is some(end) {
+    expect end >= found.forecast
+  }
+
+  for left_out in 2..applied.size + 2 {
+    end = end_with(applied, number => number != left_out, last) else continue
+    if end < found.forecast { expect numbers.has(left_out) }
+  }
+}
+
+test "a chain is unbroken, and each named edit touched it" (steps: List<Step>, slot: Slot) {
+  (desk, _) = play(steps)
+  assessment = desk.assess("mia", [lasts(name_of(slot), 9)]) catch _ { return }
+  found = assessment.breaks.first() else return
+  chain = found.chain
+  expect chain.last() == "d"
+  for i in 1..chain.size {
+    expect assessment.after.plan.tasks[chain[i]].after.has(chain[i - 1])
+  }
+
+  for cause in found.together_with {
+    expect cause.tasks.size + cause.holidays.size == 1 and cause.tasks.all(name => chain.has(name))
+  }
 }

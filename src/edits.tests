@@ -216,3 +216,35 @@ test "of an acceptance and a withdrawal at the same time, only one counts" {
     expect (statuses, revision) is ((200, 409), 2) | ((409, 200), 1)
   })
 }
+
+// Ann's and Bo's edits each fit the promise, but not together.
+fn send_rival(team: Team, i: Int) -> Reply {
+  (client, change) = if i == 0 {
+    (team.ann, lasts("design", 5))
+  } else {
+    (team.bo, lasts("build", 7))
+  }
+
+  send_edit(client.with_header("idempotency-key", "key-{i}"), team.project, [change])
+}
+
+test "whatever fails, an acknowledged edit is kept, none is made twice, and the promise holds" {
+  set_time_limit(5m)
+  with_server(() => {
+    team = set_up_launch()
+    replies = simulate(() => tasks.map_index(2, i => send_rival(team, i)))
+    for reply in replies {
+      if reply.end is :status(201 | 202) {
+        saved = team.mia.get("{team.project}/edits/{reply.int_at("number")}")
+        expect saved.json_at("changes") == reply.json_at("changes")
+        expect saved.text_at("status") == reply.text_at("status")
+      }
+    }
+
+    // A client that got no reply can't tell if its edit was saved, so it tries again.
+    expect tasks.map_index(2, i => send_rival(team, i).status()).sorted() == [201, 202]
+    expect team.mia.get("{team.project}/edits").int_at("edits.size") == 3
+    expect team.mia.get("{team.project}/schedule").text_at("end") == "2027-01-18"
+    expect team.mia.get("{team.project}/edits/3").int_at("breaks.0.together_with.0.number") == 2
+  })
+}

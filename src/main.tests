@@ -3,8 +3,29 @@ import server/access_test { Customer }
 import server/request_search
 import server/scenarios
 import ./clients { send_acceptance, add_to_team, create_project, send_edit, sign_up, with_server }
-import ./plan { Name }
-import ./sample { lasts, promise, task }
+import ./dates { date }
+import ./plan { Change, Holiday, Name, NewOwner, OfMilestone, OfTask }
+import ./sample { finished, holiday, lasts, link, promise, started, task, unlink }
+
+// One change of each kind, which together leave the plan as it was.
+fn every_change(name: Str, first: Name) -> List<Change> {
+  (extra, milestone): (Name, Name) = ("{name} extra", "{name} beta")
+  [
+    task(extra, name, 1),
+    lasts(extra, 2),
+    :set_owner(NewOwner { task: extra, owner: name }),
+    link(extra, first),
+    unlink(extra, first),
+    started(extra, 4),
+    finished(extra, 5),
+    :clear_actuals(OfTask { task: extra }),
+    holiday(6),
+    :remove_holiday(Holiday { date: date(1, 6) }),
+    promise(milestone, 29, [extra]),
+    :remove_milestone(OfMilestone { milestone }),
+    :remove_task(OfTask { task: extra }),
+  ]
+}
 
 fn set_up_customer(name: Str) -> Customer {
   (manager, owner, spare) = (sign_up(name), sign_up("{name}-owner"), sign_up("{name}-spare"))
@@ -30,6 +51,7 @@ fn set_up_customer(name: Str) -> Customer {
   expect send_acceptance(manager, "{project}/edits/2", 1).status() == 200
   expect manager.post("{project}/edits/3/reject", "").status() == 200
   expect owner.post("{project}/edits/4/withdraw", "").status() == 200
+  expect send_edit(manager, project, every_change(name, first)).status() == 201
   Customer {
     people: [manager, owner],
     refused: [
