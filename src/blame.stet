@@ -3,133 +3,131 @@
 // This walks back along the chain of tasks that sets the milestone's date, and looks for what has
 // made that chain longer since the milestone was promised. An edit that's off the chain, or that
 // has been undone, isn't named.
-import time { Date }
 import ./calendar { Boundary, Day, is_weekend }
-import ./history { Baseline, Fact, History, Stamp }
+import ./history { Baseline, Fact, History, Stamp, Write }
 import ./plan { Name }
 import ./schedule { Schedule }
-import ./views { date_of }
 
 pub data Blame { chain: List<Name>, causes: List<Cause> }
 
-// An edit, and the tasks on the chain that it delayed or the holidays that it put in their way.
-pub data Cause { stamp: Stamp, tasks: List<Name> = [], holidays: List<Date> = [] }
+// An edit, and the first task on the chain that it delayed, or none if it only added holidays.
+pub data Cause { stamp: Stamp, task: Name? }
 
-type Inquiry {
+// Milestones often share most of their chains, so one inquiry serves them all, and reads each
+// fact's history once.
+pub type Inquiry {
   schedule: read Schedule,
   history: History,
-  baseline: Baseline,
-  causes: Map<Int, Cause> = Map(),  // by revision
+  writes: Map<Fact, List<Write>> = Map(),
 }
 
 // `schedule` has the edit that's being weighed, which isn't in the history and so isn't named.
-pub fn trace(
-  schedule: Schedule,
-  milestone: Name,
-  history: History,
-  take baseline: Baseline,
-) -> Blame {
-  var inquiry = Inquiry { schedule, history, baseline }
-  var name =
-    inquiry.last_of(schedule.plan.milestones[milestone].after) else panic("a milestone has a task")
-  end = schedule.dates[name].finish
+pub fn Inquiry.new(schedule: Schedule, history: History) -> Inquiry {
+  Inquiry { schedule, history }
+}
 
-  var chain = List<Name>()
+// What has been found for one milestone. Each cause is kept under its revision, with its task's
+// place in the chain, which is built from the milestone backward.
+type Trail { baseline: Baseline, chain: List<Name> = [], causes: Map<Int, (Stamp, Int?)> = Map() }
+
+// Where the chain goes from a task: to a dependency, or to the first day that it rests on.
+type Lead = waited_for(Name) | began(Boundary)
+
+pub fn Inquiry.trace(edit self, milestone: Name, take baseline: Baseline) -> Blame {
+  var trail = Trail { baseline }
+  last = @last_of(@schedule.plan.milestones[milestone].after, trail.baseline)
+    else panic("a milestone has a task")
+  end = @schedule.dates[last].finish
+
+  var name = last
   loop {
-    chain.push(name)
-    match inquiry.examine(name) {
+    trail.chain.push(name)
+    match @examine(name, edit trail) {
       :waited_for(earlier) => name = earlier
-      :began(day) => {
-        inquiry.blame_holidays(day, end)
+      :began(first) => {
+        holidays =
+          @schedule.plan.holidays.filter(day => first <= day <= end and not is_weekend(day))
+        for day in holidays { @blame_rises(:holiday(day), 1, edit trail) }
         break
       }
     }
   }
 
-  Blame {
-    chain: chain.reversed(),
-    causes: inquiry.causes.values().sorted_by(it => it.stamp.revision),
-  }
+  causes = trail.causes.map((_, (stamp, at)) => Cause { stamp, task: at.map(i => trail.chain[i]) })
+  Blame { chain: trail.chain.reversed(), causes: causes.sorted_by(it => it.stamp.revision) }
 }
 
 // The task that finishes last. A tie goes to the one that has slipped least, since a task that has
 // only caught up with another has delayed nothing.
-fn Inquiry.last_of(self, names: [Name]) -> Name? {
-  try names.max_by(
-    name => (@schedule.dates[name].finish, @baseline.tasks.get(name)?.finish else Int.min_value())
-  )
+fn Inquiry.last_of(self, names: [Name], baseline: Baseline) -> Name? {
+  try names.max_by(name => {
+    (@schedule.dates[name].finish, baseline.tasks.get(name)?.finish else Int.min_value())
+  })
 }
 
-// Where the chain goes from a task: to a dependency, or to the first day that it rests on.
-type Lead = waited_for(Name) | began(Boundary)
-
 // Blames the edits that made this task longer or later.
-fn Inquiry.examine(edit self, name: Name) -> Lead {
+fn Inquiry.examine(edit self, name: Name, edit trail: Trail) -> Lead {
   schedule = @schedule
   task = schedule.plan.tasks[name]
   dates = schedule.dates[name]
-  expected = copy @baseline.tasks.get(name)
+  expected = copy trail.baseline.tasks.get(name)
   starts_late = expected is not some(was) or dates.start > was.start
   finishes_late = expected is not some(then) or dates.finish > then.finish
 
   if task.actual_finish is none {
-    @blame_rises(:duration(name), task.duration, name)
-    if finishes_late { @blame_record(:actual_finish(name), none, name) }
+    @blame_rises(:duration(name), task.duration, edit trail)
+    if finishes_late { @blame_record(:actual_finish(name), none, edit trail) }
   } else if not finishes_late {
     return :began(dates.finish + 1)
   } else if schedule.working_days(name) > (expected?.working_days else 0) {
-    @blame_record(:actual_finish(name), dates.finish, name)
+    @blame_record(:actual_finish(name), dates.finish, edit trail)
   }
 
-  last = @last_of(task.after.filter(it => schedule.dates[it].finish >= schedule.plan.start))
+  last = @last_of(task.after, trail.baseline)
+  ready =
+    max(schedule.plan.start, last.map(it => schedule.dates[it].finish + 1) else schedule.plan.start)
   if task.actual_start is none {
-    if starts_late { @blame_record(:actual_start(name), none, name) }
+    if starts_late { @blame_record(:actual_start(name), none, edit trail) }
   } else if not starts_late {
     return :began(dates.start)
-  } else {
-    // A task that started as soon as it could was only late because of what it waited for.
-    ready = if last is some(it) { schedule.dates[it].finish + 1 } else { schedule.plan.start }
-    if schedule.calendar.position(dates.start) > schedule.calendar.position(ready) {
-      @blame_record(:actual_start(name), dates.start, name)
-      return :began(dates.start)
-    }
+  } else if schedule.calendar.position(dates.start) > schedule.calendar.position(ready) {
+    // Had it started as soon as it could, it would only be late because of what it waited for.
+    @blame_record(:actual_start(name), dates.start, edit trail)
+    return :began(dates.start)
   }
 
-  earlier = last else return :began(schedule.plan.start)
-  @blame_rises(:link(name, earlier), 1, name)
+  if last is not some(earlier) or ready == schedule.plan.start { return :began(ready) }
+  @blame_rises(:link(name, earlier), 1, edit trail)
   :waited_for(earlier)
 }
 
-// The edits that raised a fact, and whose rise hasn't since been taken back.
-fn Inquiry.standing_rises(self, fact: Fact, value: Int) -> List<Stamp> {
-  var stamps = List<Stamp>(), ceiling = value
-  for write in reverse @history.since(@baseline.revision, fact) {
-    from = write.from else 0
-    if min(write.to else 0, ceiling) > from { stamps.push(write.stamp) }
-    ceiling = min(ceiling, from)
-  }
-
-  stamps
+// The writes to a fact since a revision.
+fn Inquiry.writes_to(edit self, fact: Fact, since: Int) -> edit [Write] {
+  if not @writes.has(fact) { @writes[fact] = @history.writes_to(fact) }
+  first = @writes[fact].partition_point(write => write.stamp.revision <= since)
+  @writes[fact][first..]
 }
 
-fn Inquiry.blame_rises(edit self, fact: Fact, value: Int, task: Name) {
-  for stamp in @standing_rises(fact, value) { _ = @cause(stamp).tasks.push_unique(task) }
+// Blames the edits that raised a fact, and whose rise hasn't since been taken back.
+fn Inquiry.blame_rises(edit self, fact: Fact, value: Int, edit trail: Trail) {
+  promised_at = trail.baseline.revision
+  var ceiling = value
+  for write in reverse @writes_to(fact, promised_at) {
+    from = write.from else 0
+    if min(write.to else 0, ceiling) > from { trail.blame(write.stamp, fact) }
+    ceiling = min(ceiling, from)
+  }
 }
 
 // Blames the edit that gave an actual date this value. If that's none, it cleared the date, which
 // only counts if the promise was made with the date in place.
-fn Inquiry.blame_record(edit self, fact: Fact, value: Int?, task: Name) {
-  writes = @history.since(@baseline.revision, fact)
+fn Inquiry.blame_record(edit self, fact: Fact, value: Int?, edit trail: Trail) {
+  writes = @writes_to(fact, trail.baseline.revision)
   last = writes.last() else return
-  if last.to == value and writes[0].from != value { _ = @cause(last.stamp).tasks.push_unique(task) }
+  if last.to == value and writes[0].from != value { trail.blame(last.stamp, fact) }
 }
 
-fn Inquiry.blame_holidays(edit self, first: Boundary, last: Day) {
-  for day in @schedule.plan.holidays.filter(day => first <= day <= last and not is_weekend(day)) {
-    for stamp in @standing_rises(:holiday(day), 1) { @cause(stamp).holidays.push(date_of(day)) }
-  }
-}
-
-fn Inquiry.cause(edit self, stamp: Stamp) -> edit Cause {
-  @causes.get_or_insert(stamp.revision, Cause { stamp })
+fn Trail.blame(edit self, stamp: Stamp, fact: Fact) {
+  edit cause = @causes.get_or_insert_by(stamp.revision, () => (stamp, none))
+  if fact is not :holiday(_) { cause.1 = @chain.size - 1 }
 }

@@ -1,8 +1,10 @@
+import time { Date }
 import ./dates { date }
 import ./desk { Desk, launch_desk }
 import ./generated { Slot, Step, attempt, name_of, schedule_after }
 import ./merge { Breach }
 import ./plan { Change, Holiday, OfTask }
+import ./views { date_of }
 import ./sample { finished, holiday, lasts, link, promise, started, task }
 
 // Makes each of the edits, which are numbered from 2, and then weighs one that breaks the launch.
@@ -49,14 +51,14 @@ test "a rise that was taken back isn't named, but one that partly stands is" {
 test "new tasks and links are named" {
   found = breach([[task("test", "bo", 1, ["build"])], [link("ship", "test")]])
   expect found.chain == ["design", "build", "test", "ship"]
-  expect found.together_with.map(it => (it.number, it.tasks.join(" ")))
+  expect found.together_with.map(it => (it.number, Text(it.task else "")))
     == [(2, "test"), (3, "ship")]
 }
 
 test "a holiday is named only if it takes a working day from the chain" {
   removal = Change.remove_holiday(Holiday { date: date(1, 5) })
   found = breach([[holiday(1), holiday(9), holiday(29)], [holiday(5)], [holiday(12)], [removal]])
-  expect found.together_with.map(it => (it.number, it.holidays)) == [(4, [date(1, 12)])]
+  expect found.together_with.map(it => (it.number, it.task is none)) == [(4, true)]
 }
 
 test "a late actual date is named, and one that was on time isn't" {
@@ -147,7 +149,7 @@ test "the named edits are enough to cause the delay, and include each that matte
 }
 
 test "a chain is unbroken, and each named edit touched it" (steps: List<Step>, slot: Slot) {
-  (desk, _) = play(steps)
+  (desk, applied) = play(steps)
   assessment = desk.assess("mia", [lasts(name_of(slot), 9)]) catch _ { return }
   found = assessment.breaks.first() else return
   chain = found.chain
@@ -157,6 +159,10 @@ test "a chain is unbroken, and each named edit touched it" (steps: List<Step>, s
   }
 
   for cause in found.together_with {
-    expect cause.tasks.size + cause.holidays.size == 1 and cause.tasks.all(name => chain.has(name))
+    expect if cause.task is some(name) {
+      chain.has(name)
+    } else {
+      applied[cause.number - 2] is :add_holiday(_)
+    }
   }
 }

@@ -104,7 +104,7 @@ test "of two edits that are harmless separately, the later one is held" {
     expect held.text_at("breaks.0.forecast") == "2027-01-20"
     expect held.json_at("breaks.0.chain") == `["design","build","ship"]`
     expect held.json_at("breaks.0.together_with")
-      == `[{"number":2,"author":"ann","was_seen":false,"tasks":["design"],"holidays":[]}]`
+      == `[{"number":2,"author":"ann","was_seen":false,"task":"design"}]`
     expect held.json_at("moved.milestones.0.chain") == `["build","ship"]`
     expect mia.get("{project}/schedule").body == before
 

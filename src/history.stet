@@ -56,13 +56,16 @@ pub fn Fact.names(self) -> List<Text> {
   }
 }
 
-// The writes to a fact that came after `revision`, oldest first.
-pub fn History.since(self, revision: Int, fact: Fact) -> List<Write> {
+// Oldest first.
+pub fn History.writes_to(self, fact: Fact) -> List<Write> {
   (kind, first, second) = fact.key()
-  @archive.writes.all()
-    .under((@project, kind, first, second))
-    .after((@project, kind, first, second, revision))
-    .values()
+  @archive.writes.all().under((@project, kind, first, second)).values()
+}
+
+pub fn History.last_write(self, fact: Fact) -> Write? {
+  (kind, first, second) = fact.key()
+  latest = @archive.writes.all().under((@project, kind, first, second)).reversed().limit(1).values()
+  try latest.first()
 }
 
 pub fn History.baseline(self, milestone: Name) -> Baseline {

@@ -1,6 +1,6 @@
 // Merges an edit into the latest plan, which its author may not have seen.
 import time { Date }
-import ./blame { Cause }
+import ./blame { Blame, Cause, Inquiry }
 import ./history { History, Shift, baseline_of, shifts_between }
 import ./moves { Moves }
 import ./plan { Change, Editor, Name, Plan }
@@ -22,14 +22,9 @@ pub data Breach {
   together_with: List<Contribution>,
 }
 
-// `was_seen` says whether the author of the edit that's being weighed knew of this one.
-pub data Contribution {
-  number: Int,
-  author: Text,
-  was_seen: Bool,
-  tasks: List<Name>,
-  holidays: List<Date>,
-}
+// `was_seen` says whether the author of the edit that's being weighed knew of this one. `task` is
+// the first one on the chain that it delayed, or none if it only added holidays.
+pub data Contribution { number: Int, author: Text, was_seen: Bool, task: Name? }
 
 // What an edit would do.
 pub type Assessment {
@@ -48,21 +43,19 @@ pub fn assess(plan: Plan, history: History, draft: Draft) -> Assessment {
 
   before = schedule.of_accepted(plan)
   after = Schedule(edited)
-  breaks = promises.broken(before, after).map(name => breach(name, plan, after, history, draft))
+  var inquiry = Inquiry(after, history)
+  breaks = promises.broken(before, after).map(name => {
+    // A promise that this very edit makes comes after every revision, so no other edit is to blame.
+    is_new = plan.milestones.get(name) != after.plan.milestones[name]
+    baseline = if is_new { baseline_of(after, Int.max_value()) } else { history.baseline(name) }
+    breach(name, after, inquiry.trace(name, baseline), draft)
+  })
+
   Assessment { moved: moves.between(before, after), before, after, breaks }
 }
 
-fn breach(name: Name, before: Plan, after: Schedule, history: History, draft: Draft) -> Breach {
+fn breach(name: Name, after: Schedule, found: Blame, draft: Draft) -> Breach {
   milestone = after.plan.milestones[name]
-
-  // A promise that this very edit makes comes after every revision, so no other edit is to blame.
-  baseline = if before.milestones.get(name) == milestone {
-    history.baseline(name)
-  } else {
-    baseline_of(after, Int.max_value())
-  }
-
-  found = blame.trace(after, name, history, baseline)
   Breach {
     milestone: name,
     promised: date_of(milestone.promised),
@@ -73,15 +66,16 @@ fn breach(name: Name, before: Plan, after: Schedule, history: History, draft: Dr
 }
 
 fn contribution(cause: Cause, draft: Draft) -> Contribution {
-  Cause { stamp, tasks, holidays } = cause
+  Cause { stamp, task } = cause
   was_seen = stamp.revision <= draft.base or stamp.author == draft.editor.name
-  Contribution { number: stamp.number, author: stamp.author, was_seen, tasks, holidays }
+  Contribution { number: stamp.number, author: stamp.author, was_seen, task }
 }
 
 // People know of their own earlier edits, even if they haven't read the plan since. But a held edit
 // mustn't undo what even its own author has said later.
 fn overwrites_unseen(shift: Shift, history: History, draft: Draft) -> Bool {
-  write = history.since(draft.base, shift.fact).last() else return false
+  write = history.last_write(shift.fact) else return false
+  if write.stamp.revision <= draft.base { return false }
   write.stamp.author != draft.editor.name
     or (draft.held_at is some(held_at) and write.stamp.revision > held_at)
 }

@@ -115,9 +115,9 @@ pub State is saved_state.Stored {
     tx.guard_rule("history is only added to", history_is_fixed)
 
     history_fits =
-      plans.all_changes(before.plans, (id, _, _) => archive.writes.count_under(id) <= 1_000_000)
+      plans.all_changes(before.plans, (id, _, _) => archive.writes.count_under(id) <= 250_000)
     tx.guard_rule(
-      "a project's history has at most a million writes",
+      "a project's history has at most 250,000 writes",
       history_fits,
       message: "The project has too many edits.",
     )
