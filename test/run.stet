@@ -1,13 +1,21 @@
-// Runs the built server on real sockets and files. It starts in an empty folder, with the program's
-// path in PROGRAM and the address to call in URL.
+// Runs the largest plan that the limits allow through the built server, on real sockets and files.
+// It starts in an empty folder, with the program's path in PROGRAM and its address in URL.
 import exec
 import json { Json }
 import settings
+import time
 import web
 
-data Login is Json { name: Text, password: Text }
 data Joined is Json { token: Text }
-data Created is Json { id: Text }
+data Project is Json { id: Text }
+data Edit is Json { number: Int, status: Text, revision: Int, breaks: List<Breach> }
+data Breach is Json { chain: List<Text>, together_with: List<Earlier> }
+data Earlier is Json { number: Int }
+data Schedule is Json { revision: Int, tasks: List<Task>, milestones: List<Milestone> }
+data Task is Json { duration: Int, slack: Int }
+data Milestone is Json { is_late: Bool }
+
+const task_count = 1_000
 
 // Starts the server, and waits until it says that it's ready.
 fn start() -> exec.Child {
@@ -18,12 +26,79 @@ fn start() -> exec.Child {
   server
 }
 
+fn name(i: Int) -> Text { "{i}".pad_start(64, 't') }
+
+// One chain of tasks, each of which waits for the ten before it, with 1,000 holidays in its way and
+// 50 milestones at its end.
+fn tasks_and_holidays() -> List<Text> {
+  tasks = List.filled_by(task_count, i => {
+    after = List.filled_by(min(i, 10), back => name(i - 1 - back))
+    json.object()
+      .put("type", "add_task")
+      .put("task", name(i))
+      .put("duration", 1)
+      .put("after", after)
+      .finish()
+  })
+
+  holidays = List.filled_by(1_000, i => {
+    date = time.Date.from_day_number(20_500 + 3 * i)
+    json.object().put("type", "add_holiday").put("date", date.text()).finish()
+  })
+
+  tasks + holidays
+}
+
+fn milestones() -> List<Text> {
+  List.filled_by(50, i => {
+    after: List<Text> = [name(task_count - 1 - i)]
+    json.object()
+      .put("type", "set_milestone")
+      .put("milestone", name(i))
+      .put("promised", "2050-01-01")
+      .put("after", after)
+      .finish()
+  })
+}
+
+fn all_last(days: Int) -> List<Text> {
+  List.filled_by(task_count, i => {
+    json.object().put("type", "set_duration").put("task", name(i)).put("duration", days).finish()
+  })
+}
+
+fn submit(api: web.Client, id: Str, changes: [Text]) -> Edit {
+  body: Text = "\{\"base\":0,\"changes\":[{changes.join(",")}]}"
+  api.post_json<Edit>("/projects/{id}/edits", body)
+}
+
 fn main() {
   url = settings.url("URL") else panic("URL isn't set")
   var api = web.Client { site: web.site(url) }, server = start()
-  login = Login { name: "ann", password: "a long password" }
-  token = api.post_json<Joined>("/join", json.encode(login)).token
+  token = api.post_json<Joined>("/join", `{"name":"mia","password":"a long password"}`).token
   api.auth = web.bearer_from_secret(copy token, url)
-  _ = api.post_json<Created>("/projects", `{"title":"Launch","start":"2026-01-05"}`)
+  id = api.post_json<Project>("/projects", `{"title":"Launch","start":"2026-01-05"}`).id
+
+  for changes in [tasks_and_holidays(), milestones(), all_last(2), all_last(3)] {
+    if submit(api, id, changes).status != "applied" { panic("a harmless edit wasn't applied") }
+  }
+
+  held = submit(api, id, all_last(20))
+  if held.status != "held" or held.breaks.size != 50 { panic("a late edit wasn't held") }
+  if held.breaks[0].chain.size != task_count { panic("the chain isn't whole") }
+  if held.breaks[0].together_with.map(it => it.number) != [3, 4] { panic("the blame is wrong") }
+
+  // The held edit is really on the disk.
+  _ = exec.stop(server, :kill, 0s)
+  server = start()
+  if api.get_json<Edit>("/projects/{id}/edits/5") != held { panic("the held edit is lost") }
+
+  _ = api.post_json<Edit>("/projects/{id}/edits/5/accept", `{"revision":4}`)
+  schedule = api.get_json<Schedule>("/projects/{id}/schedule")
+  if schedule.tasks != List.filled(task_count, Task { duration: 20, slack: 0 })
+      or schedule.milestones != List.filled(50, Milestone { is_late: true }) {
+    panic("the accepted edit didn't take effect")
+  }
+
   if exec.stop(server, :term, 10s) is not :exited(0) { panic("the server didn't stop cleanly") }
 }
