@@ -33,8 +33,11 @@ pub type Assessment {
   pub readonly moved: Moves,
   pub readonly breaks: List<Breach>,
 }
+  claim @breaks.is_empty() == promises.are_kept(@before, @after)
 
 pub fn assess(plan: Plan, history: History, draft: Draft) -> Assessment {
+  claim if succeeds { identical(result.before.plan, plan) }
+
   edited = plan.edited(draft.editor, draft.changes)
   shifts = shifts_between(plan, edited)
   if shifts.first_where(shift => overwrites_unseen(shift, history, draft)) is some(shift) {

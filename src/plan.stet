@@ -62,11 +62,54 @@ pub data OfMilestone { milestone: Name }
 // Who is making an edit, and what it's checked against besides the plan.
 pub data Editor { name: Text, is_manager: Bool, team: List<Text>, today: Day }
 
+spec fn leaves_others_alone(author: Str, before: Plan, after: Plan) -> Bool {
+  before.start == after.start
+    and before.holidays == after.holidays
+    and identical(before.milestones, after.milestones)
+    and every name: Name {
+      before.tasks.get(name) == after.tasks.get(name)
+        or (is_free_or_owned(before, name, author) and is_free_or_owned(after, name, author))
+    }
+}
+
+spec fn is_free_or_owned(plan: Plan, name: Name, owner: Str) -> Bool {
+  if plan.tasks.get(name) is some(task) { task.owner == owner }
+}
+
+spec fn Change.is_about_actuals_of(self, name: Name) -> Bool {
+  match self {
+    :set_actual_start(it) | :set_actual_finish(it) => it.task == name
+    :clear_actuals(it) | :remove_task(it) => it.task == name
+    else => false
+  }
+}
+
+spec fn same_actuals(before: Plan, after: Plan, name: Name) -> Bool {
+  before.tasks.get(name)?.actual_start == after.tasks.get(name)?.actual_start
+    and before.tasks.get(name)?.actual_finish == after.tasks.get(name)?.actual_finish
+}
+
 // Returns the plan with all of the changes made, in order.
 pub fn Plan.edited(self, editor: Editor, changes: [Change]) -> Plan {
+  // Someone who isn't the manager leaves everything alone but their own tasks.
+  claim if succeeds and not editor.is_manager { leaves_others_alone(editor.name, self, result) }
+
+  // A recorded date stays as it is, unless one of the changes is to that task's actual dates,
+  // or removes the task.
+  claim if succeeds {
+    every name: Name {
+      changes.any(change => change.is_about_actuals_of(name)) or same_actuals(self, result, name)
+    }
+  }
+
   _ = editor.teammate(editor.name)
   var plan = copy self
-  for change in changes {
+  for at, change in changes {
+    invariant editor.is_manager or leaves_others_alone(editor.name, self, plan)
+    invariant every name: Name {
+      changes[..at].any(done => done.is_about_actuals_of(name)) or same_actuals(self, plan, name)
+    }
+
     if not editor.may_make(change, plan) { fail Refusal { reason: :not_allowed } }
     plan.apply(editor, change)
   }
@@ -95,6 +138,16 @@ fn Editor.may_edit(self, name: Name, plan: Plan) -> Bool {
 }
 
 fn Plan.apply(edit self, editor: Editor, change: Change) {
+  claim if succeeds and not editor.is_manager and editor.may_make(change, old self) {
+    leaves_others_alone(editor.name, old self, self)
+  }
+
+  claim if succeeds {
+    every name: Name {
+      change.is_about_actuals_of(name) or same_actuals(old self, self, name)
+    }
+  }
+
   match change {
     :add_task(new) => {
       if @tasks.has(new.task) { fail Refusal { reason: :task_exists, names: [new.task] } }

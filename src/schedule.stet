@@ -69,6 +69,8 @@ pub fn Schedule.new(take plan: Plan) -> Schedule {
 
 // The schedule of a plan that has already been found to have one.
 pub fn of_accepted(take plan: Plan) -> Schedule {
+  claim identical(result.plan, old plan)
+
   Schedule(plan) catch _ { panic("only a plan that has a schedule is saved") }
 }
 
