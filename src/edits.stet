@@ -79,7 +79,9 @@ fn submit(caller: SignedIn<Text>, request: Request, id: Str, new: NewEdit) -> Re
       fail error.bad_request("`base` isn't a revision of this plan", code: "unknown_base")
     }
 
+    number = state.edits.count_under(id) + 1
     draft = Draft {
+      number,
       editor: viewer.editor(viewer.name(), tx.now),
       base: new.base,
       changes: new.changes,
@@ -89,7 +91,6 @@ fn submit(caller: SignedIn<Text>, request: Request, id: Str, new: NewEdit) -> Re
       return http.json(refusal.reason.status, json.encode(refusal_view(refusal)))
     }
 
-    number = state.edits.count_under(id) + 1
     var row = Edit {
       author: viewer.name(),
       status: :held,
@@ -128,9 +129,16 @@ fn details_of(changes: [Change], assessment: Assessment) -> Details {
 }
 
 // What a held edit would do to the plan as it is now, on its author's authority.
-fn reassess(state: State, viewer: Viewer, row: Edit, changes: [Change], now: Moment) -> Assessment {
+fn reassess(
+  state: State,
+  viewer: Viewer,
+  number: Int,
+  row: Edit,
+  changes: [Change],
+  now: Moment,
+) -> Assessment {
   editor = viewer.editor(row.author, now)
-  draft = Draft { editor, base: row.base, held_at: row.revision, changes: copy changes }
+  draft = Draft { editor, number, base: row.base, changes: copy changes }
   merge.assess(viewer.current(state).plan, viewer.history(state), draft)
 }
 
@@ -160,7 +168,7 @@ fn show(caller: SignedIn<Text>, request: Request, id: Str, number: Int) -> EditV
     if row.status is not :held { return view(number, row, details) }
 
     latest = Edit { ..row, revision: viewer.current(state).revision }
-    assessment = reassess(state, viewer, row, details.changes, now) catch refusal {
+    assessment = reassess(state, viewer, number, row, details.changes, now) catch refusal {
       nothing = Details { changes: details.changes, moved: Moves {}, breaks: [] }
       return EditView { ..view(number, latest, nothing), blocked: refusal_view(refusal) }
     }
@@ -188,7 +196,7 @@ fn accept(
     }
 
     changes = viewer.details(state, number).changes
-    assessment = reassess(state, viewer, held, changes, tx.now) catch refusal {
+    assessment = reassess(state, viewer, number, held, changes, tx.now) catch refusal {
       return http.json(409, json.encode(refusal_view(refusal)))
     }
 

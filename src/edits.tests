@@ -3,7 +3,7 @@ import server/scenarios { Reply, power_loss, start }
 import ./clients {
   send_acceptance, Team, set_up_launch, create_project, send_edit, sign_up, with_server,
 }
-import ./plan { NewOwner }
+import ./plan { NewOwner, WorkingDays }
 import ./sample { lasts, link, task }
 
 with scenarios
@@ -129,9 +129,9 @@ test "when two such edits arrive together, exactly one is held" {
   })
 }
 
-// Bo's edit would make the launch a day late. Returns its path.
-fn hold_build(team: Team) -> Text {
-  reply = send_edit(team.bo, team.project, [lasts("build", 9)])
+// Bo's edit would make the launch late. Returns its path.
+fn hold_build(team: Team, days: WorkingDays = 9) -> Text {
+  reply = send_edit(team.bo, team.project, [lasts("build", days)])
   expect reply.status() == 202
   "{team.project}/edits/{reply.int_at("number")}"
 }
@@ -189,6 +189,16 @@ test "a held edit is blocked by a newer estimate, or once its author has lost th
     handover = Change.set_owner(NewOwner { task: "build", owner: "ann" })
     expect_blocked_by(team, held, "not_allowed", send_edit(team.mia, team.project, [handover]))
     expect_blocked_by(team, held, "not_on_team", team.mia.delete("{team.project}/team/bo"))
+  })
+}
+
+test "accepting an owner's older estimate doesn't block their newer one" {
+  with_server(() => {
+    team = set_up_launch()
+    older = hold_build(team)
+    newer = hold_build(team, 10)
+    expect send_acceptance(team.mia, older, 1).status() == 200
+    expect send_acceptance(team.mia, newer, 2).text_at("moved.end.to") == "2027-01-21"
   })
 }
 

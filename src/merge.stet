@@ -9,8 +9,8 @@ import ./refusal { Refusal }
 import ./schedule { Schedule }
 import ./views { date_of }
 
-// `base` is the last revision that the editor saw, and `held_at` the one at which it was held.
-pub data Draft { editor: Editor, base: Int, held_at: Int? = none, changes: List<Change> }
+// `base` is the last revision that the editor saw, and `number` is the edit's own.
+pub data Draft { editor: Editor, number: Int, base: Int, changes: List<Change> }
 
 // `chain` has the tasks that set the forecast, and `together_with` the earlier edits that made
 // that chain longer.
@@ -79,6 +79,5 @@ fn contribution(cause: Cause, draft: Draft) -> Contribution {
 fn overwrites_unseen(shift: Shift, history: History, draft: Draft) -> Bool {
   write = history.last_write(shift.fact) else return false
   if write.stamp.revision <= draft.base { return false }
-  write.stamp.author != draft.editor.name
-    or (draft.held_at is some(held_at) and write.stamp.revision > held_at)
+  write.stamp.author != draft.editor.name or write.stamp.number > draft.number
 }
