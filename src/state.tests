@@ -103,3 +103,11 @@ test "a held edit is decided once, by the manager or its author" {
   expect not is_allowed(user_id, state => put_edit(edit state, 1, :held))
   expect not is_allowed(user_id, state => put_edit(edit state, 3, :accepted))
 }
+
+test "a project's history has at most 250,000 writes" {
+  count = each(250_000, 250_001)
+  expect (count == 250_000) == is_allowed("bo", state => {
+    put_plan(edit state, [lasts("build", 4)])
+    add_writes(edit state, 1, count)
+  })
+}
