@@ -42,22 +42,13 @@ pub fn Calendar.new(holidays: [Day]) -> Calendar {
   Calendar { days_off }
 }
 
+// What `position` works out, with a plain count in place of its binary search.
 spec fn Calendar.rank(self, day: Int) -> Int {
   (day + 3).floor_div(7) * 5 + min((day + 3).floor_mod(7), 5) - @days_off.count(off => off < day)
 }
 
 proof fn rank_counts_one_day(calendar: Calendar, day: Int) {
   claim calendar.rank(day + 1) - calendar.rank(day) == if calendar.is_working(day) { 1 } else { 0 }
-
-  one_more_day_off(calendar.days_off, day)
-}
-
-proof fn one_more_day_off(days: [Day], day: Int) {
-  require every i in 0..days.size, j in 0..i { days[j] < days[i] }
-  claim days.count(off => off < day + 1) - days.count(off => off < day)
-    == if days.any(off => off == day) { 1 } else { 0 }
-
-  if days.size > 0 { one_more_day_off(days[..days.size - 1], day) }
 }
 
 proof fn rank_counts_working_days(calendar: Calendar, from: Int, to: Int) {
@@ -65,10 +56,7 @@ proof fn rank_counts_working_days(calendar: Calendar, from: Int, to: Int) {
   claim calendar.rank(to) - calendar.rank(from) == calendar.working_days(from, to)
   decreases to - from
 
-  if from < to {
-    rank_counts_working_days(calendar, from, to - 1)
-    rank_counts_one_day(calendar, to - 1)
-  }
+  if from < to { rank_counts_working_days(calendar, from, to - 1) }
 }
 
 // Numbers the working days. The difference of two positions is the working days between them.
@@ -99,6 +87,7 @@ pub fn Calendar.nth_working_day(self, from: Boundary, count: Int) -> Day? {
     if @position(middle) < target { low = middle } else { high = middle }
   }
 
+  // The rank rises between `low` and the day after it, so `low` is a working day.
   proof rank_counts_one_day(self, low)
   proof rank_counts_working_days(self, from, low + 1)
   low

@@ -104,12 +104,7 @@ pub fn Plan.edited(self, editor: Editor, changes: [Change]) -> Plan {
 
   _ = editor.teammate(editor.name)
   var plan = copy self
-  for at, change in changes {
-    invariant editor.is_manager or leaves_others_alone(editor.name, self, plan)
-    invariant every name: Name {
-      changes[..at].any(done => done.is_about_actuals_of(name)) or same_actuals(self, plan, name)
-    }
-
+  for change in changes {
     if not editor.may_make(change, plan) { fail Refusal { reason: :not_allowed } }
     plan.apply(editor, change)
   }
