@@ -18,3 +18,41 @@
 5. Nobody's edit is lost, or overwritten by someone who hadn't seen it.
 6. When an edit is held, the edits that share the blame are named, and no bystander is.
 7. Only a project's team sees it, and only a task's owner or the manager changes that task.
+
+## Other rules
+Dates
+- A dependency is finish-to-start: a task starts on the first working day after it, with no lag.
+- A milestone is reached when the last of its tasks finishes, and is on time on its promised day.
+- A recorded date may be a day off, or before the project's start, but no later than tomorrow in
+  UTC. A recorded finish needs a recorded start.
+- A finished task's slack is null. Slack also stops at a dependent task's recorded start.
+
+Merging
+- An edit is refused as a `conflict` if it would change a duration, a dependency, an actual date or
+  a holiday that someone else has changed since its `base`. Giving the same value is no conflict.
+- An edit that makes a cycle is refused, and so is removing a task that something waits for.
+
+Holding
+- Any edit that breaks a promise is held, even if it does so alone or is the manager's own.
+- Accepting an edit leaves the promised date as it was, so the milestone shows as late. From then
+  on, only an edit that makes it later still is held.
+- A held edit stays held until it's decided, even if it has become harmless or been superseded.
+- An acceptance is refused with `plan_changed` unless it names the latest revision.
+- A held edit shows as `blocked`, and can't be accepted, if it would now be refused, would undo a
+  newer edit of its author's to the same fact, or is by someone who has lost the task or left.
+- A rejected or withdrawn edit keeps its record of what it would have done when it was held.
+
+Blame
+- It goes back to when the milestone's date or tasks were last set.
+- It follows one chain. Of two tasks that finish together, that takes the one that has slipped less.
+- A finished task's overrun is put down to the edit that recorded its finish. A recorded start is
+  only blamed if the task started later than it could have.
+
+People and limits
+- A manager may add any user to a team without asking them. A project keeps its manager and its
+  start date, and neither projects nor accounts can be deleted.
+- A plan has at most 1,000 tasks, 50 milestones, 1,000 holidays and 10,000 dependencies, counting
+  those of milestones. A name has 1 to 64 bytes, and a duration is 1 to 10,000 working days.
+- An edit has at most 2,000 changes and 2 MB, and gets 422 if it needs over a second to weigh.
+- A project has at most 200 members, 100,000 edits and 250,000 changed facts in its history. A user
+  manages at most 1,000 projects.

@@ -1,3 +1,120 @@
 # Shared Project Schedule
 
-An HTTP service that merges a team's edits to a project plan, and works out its dates.
+An HTTP service that merges a team's edits to a project plan, and works out each task's start,
+finish and slack in working days. An edit that would make a promised milestone late is held for the
+project's manager, along with the earlier edits that share the blame.
+
+## Running it
+
+    stet build
+    tmp/main
+
+It listens on `HOST` and `PORT` (127.0.0.1:8080), and keeps its data in the folder `DATA` (data/).
+Set `HOSTS` to the names that it's called by, if it's deployed under one.
+
+## An example
+
+Mia promises a launch with three working days to spare. Ann and Bo each take two of them.
+
+```sh
+field() { sed -n "s/.*\"$1\":\"\([^\"]*\)\".*/\1/p"; }
+join() { curl -s 127.0.0.1:8080/join --json "{\"name\":\"$1\",\"password\":\"a long password\"}" | field token; }
+call() { curl -s -H "Authorization: Bearer $1" "127.0.0.1:8080$2" ${3:+--json} ${3:+"$3"}; echo; }
+
+MIA=$(join mia) ANN=$(join ann) BO=$(join bo)
+P=/projects/$(call $MIA /projects '{"title":"Launch","start":"2027-01-04"}' | field id)
+call $MIA $P/team '{"name":"ann"}'
+call $MIA $P/team '{"name":"bo"}'
+call $MIA $P/edits '{"base":0,"changes":[
+  {"type":"add_task","task":"design","owner":"ann","duration":3},
+  {"type":"add_task","task":"build","owner":"bo","duration":5,"after":["design"]},
+  {"type":"set_milestone","milestone":"launch","promised":"2027-01-18","after":["build"]}]}'
+
+call $ANN $P/edits '{"base":1,"changes":[{"type":"set_duration","task":"design","duration":5}]}'
+call $BO $P/edits '{"base":1,"changes":[{"type":"set_duration","task":"build","duration":7}]}'
+
+call $MIA $P/edits/3/accept '{"revision":2}'
+call $MIA $P/schedule
+```
+
+Ann's edit is applied. Bo's is held until Mia accepts it, and his reply has:
+
+```json
+{"number": 3, "author": "bo", "status": "held", "base": 1, "revision": 2,
+ "moved": {
+   "tasks": [{"task": "build", "from": {"start": "2027-01-11", "finish": "2027-01-15"},
+              "to": {"start": "2027-01-11", "finish": "2027-01-19"}, "via": null}],
+   "milestones": [{"milestone": "launch", "from": "2027-01-15", "to": "2027-01-19", "chain": ["build"]}],
+   "end": {"from": "2027-01-15", "to": "2027-01-19", "chain": ["build"]}},
+ "breaks": [{"milestone": "launch", "promised": "2027-01-18", "forecast": "2027-01-19",
+             "chain": ["design", "build"],
+             "together_with": [{"number": 2, "author": "ann", "was_seen": false, "task": "design"}]}]}
+```
+
+- `moved` has the dates that an edit moved, or would move. A task's `via` is the dependency that
+  passed the move on to it, and a `chain` leads from the task that the edit moved directly.
+- `breaks` has the promises that it breaks. There, `chain` is the tasks that set the milestone's
+  date, and `together_with` the edits that have lengthened that chain since the promise was made.
+
+## Routes
+
+Apart from `/join`, `/login` and `/healthz`, each takes `Authorization: Bearer TOKEN`. A write with
+an `Idempotency-Key` header is safe to repeat. A list's `next` goes in `?from=` for its next page.
+
+| Route | Body | Who | |
+|-|-|-|-|
+| `POST /join`, `POST /login` | `name`, `password` | anyone | Returns a `token`. `POST /logout` ends it |
+| `POST /projects` | `title`, `start` | any user | They become its manager |
+| `GET /projects` | | any user | Those whose team they're on |
+| `POST /projects/:id/team` | `name` | manager | Adds a user |
+| `DELETE /projects/:id/team/:name` | | manager | Removes one who owns no task |
+| `GET /projects/:id/schedule` | | team | The `revision`, and all dates and slack |
+| `POST /projects/:id/edits` | `base`, `changes` | team | 201 if it's applied, and 202 if it's held |
+| `GET /projects/:id/edits` | | team | `?status=held` is the manager's queue |
+| `GET /projects/:id/edits/:number` | | team | A held one is shown against the latest plan |
+| `POST /projects/:id/edits/:number/accept` | `revision` | manager | The `revision` that they saw it at |
+| `POST /projects/:id/edits/:number/reject` | | manager | |
+| `POST /projects/:id/edits/:number/withdraw` | | its author | |
+
+An edit's `base` is the last revision that its author saw. Its changes take effect together or not
+at all. The manager may make any of them.
+
+| `type` | Fields | Who else |
+|-|-|-|
+| `add_task` | `task`, `duration`, and optionally `owner` and `after` (a list) | any member, for themselves |
+| `set_duration` | `task`, `duration` | its owner |
+| `add_dependency`, `remove_dependency` | `task`, `after` | its owner |
+| `set_actual_start`, `set_actual_finish` | `task`, `date` | its owner |
+| `clear_actuals`, `remove_task` | `task` | its owner |
+| `set_owner` | `task`, `owner` | |
+| `add_holiday`, `remove_holiday` | `date` | |
+| `set_milestone` | `milestone`, `promised`, `after` (a list) | |
+| `remove_milestone` | `milestone` | |
+
+A refused edit gets 403 or 409, as in `{"error":"cycle","message":"…","names":["build","docs"]}`.
+[src/refusal.stet](src/refusal.stet) lists the reasons, and [NOTES.md](NOTES.md) has the finer rules
+and the limits.
+
+## What makes sure of it
+
+**Proved**
+- In every schedule, a task starts after all of its dependencies have finished, and its recorded
+  dates are the ones that it has.
+- A calculated start or finish is never a holiday or a weekend, and an unfinished task spans exactly
+  as many working days as its duration.
+- An edit leaves a task's recorded dates alone, unless it sets or clears them, or removes the task.
+- An edit by anyone but the manager changes nothing but their own tasks.
+- An edit is found to break a promise exactly when it would leave a milestone late, and later than
+  it already was.
+- A project's stored plan and edits are only opened for a member of its team, or by the store's rules.
+
+**Checked at run time**
+- On every write, whichever route makes it: a plan only breaks a promise when the manager accepts a
+  held edit, a held edit is decided once, only the team changes a plan, and history is only added to.
+- On every calculation: each task is given dates, exactly once.
+
+**Only tested**
+- That tasks start as early as they can (against a slow model), and their slack.
+- Merging and conflicts, the moved dates and their chains, and which edits share the blame.
+- The routes, including who counts as the manager and how dates become JSON, and what happens with
+  simultaneous edits, crashes, disk faults and the largest plan.
