@@ -14,6 +14,7 @@ pub check Viewer { reader: Reader, user_id: Text, pub readonly project: Project 
 
 pub fn viewer_for(state: State, caller: http.SignedIn<Text>, id: Str) -> Viewer {
   claim if succeeds { result.user_id == caller.id and result.reader.owner == id }
+  claim if succeeds { result.project.team.has(caller.id) }
 
   admit(state, caller.id, id)
 }
@@ -21,14 +22,13 @@ pub fn viewer_for(state: State, caller: http.SignedIn<Text>, id: Str) -> Viewer 
 // The same inside a change, for whoever the change is made for.
 pub fn writer_for(state: State, tx: Tx, id: Str) -> Viewer {
   claim if succeeds { result.user_id == tx.user_id and result.reader.owner == id }
+  claim if succeeds { result.project.team.has(tx.user_id) }
 
   admit(state, tx.user_id, id)
 }
 
 // Someone else's project gets 404, as if it didn't exist.
 fn admit(state: State, user_id: Str, id: Str) -> Viewer {
-  claim if succeeds { result.project.team.has(user_id) }
-
   reader = private_rows.read_as(id)
   stored = error.found(state.projects.get(id))
   project = copy error.found(stored.read(reader))

@@ -17,7 +17,7 @@ import ./edits
 import ./projects
 import ./state { database }
 
-// A project's rows can only be read for a member of its team.
+// A project's `Private` rows can only be read for a member of its team, or by the store's rules.
 claim never uses private_rows.read_as except [
   access.viewer_for,
   access.writer_for,
