@@ -1,14 +1,7 @@
 # Notes
 
 ## Open questions
-- **Is a recorded actual date an "edit" that can be held?** Here it is. A late actual finish that
-  breaks a promise waits for the manager like any other edit, as the spec makes no exception.
-- **What if a dependency would end after its dependent really started?** Neither may the recorded
-  start move, nor may a task start too early, so the edit is refused. The way out is to remove the
-  dependency or to correct the date.
-- **Does the passing of time move dates?** Here it doesn't: only edits do. A task that should have
-  started last week keeps that date until someone edits it.
-- **Which days are weekends?** Saturday and Sunday, for every project.
+None.
 
 ## Rules that must always hold
 1. No task starts before every task that it depends on has finished.
@@ -21,10 +14,14 @@
 
 ## Other rules
 Dates
+- Weekends are Saturday and Sunday, in every project.
+- Only edits move dates. A task that should have started last week keeps that date until then.
 - A dependency is finish-to-start: a task starts on the first working day after it, with no lag.
 - A milestone is reached when the last of its tasks finishes, and is on time on its promised day.
 - A recorded date may be a day off, or before the project's start, but no later than tomorrow in
   UTC. A recorded finish needs a recorded start.
+- An edit that would push a dependency past its dependent's recorded start is refused. The way out
+  is to remove the dependency or to correct the date.
 - A finished task's slack is null. Slack also stops at a dependent task's recorded start.
 
 Merging
@@ -33,7 +30,8 @@ Merging
 - An edit that makes a cycle is refused, and so is removing a task that something waits for.
 
 Holding
-- Any edit that breaks a promise is held, even if it does so alone or is the manager's own.
+- Any edit that breaks a promise is held, even if it does so alone or is the manager's own. A
+  late actual date is held like any other edit.
 - Accepting an edit leaves the promised date as it was, so the milestone shows as late. From then
   on, only an edit that makes it later still is held.
 - A held edit stays held until it's decided, even if it has become harmless or been superseded.
