@@ -11,9 +11,9 @@ pub fn sign_up(name: Str) -> TestClient {
   as_user(name).with_login(anonymous().post("/join", "name={name}&password={name}+password", :form))
 }
 
-// Returns the path of a new project that starts on Monday, January 4. Scenes begin on March 1.
-pub fn create_project(manager: TestClient) -> Text {
-  body = json.object().put("title", "{manager.name}'s launch").put("start", "2027-01-04").finish()
+// Returns the path of a new project. January 4 is a Monday, and scenes begin on March 1.
+pub fn create_project(manager: TestClient, start: Str = "2027-01-04") -> Text {
+  body = json.object().put("title", "{manager.name}'s launch").put("start", start).finish()
   "/projects/{manager.post("/projects", body).text_at("id")}"
 }
 
@@ -32,11 +32,14 @@ pub fn add_to_team(manager: TestClient, project: Str, name: Str) -> Reply {
 pub data Team { project: Text, mia: TestClient, ann: TestClient, bo: TestClient }
 
 // The plan in sample.tests, at revision 1, and the people who work on it.
-pub fn set_up_launch() -> Team {
+pub fn set_up_launch() -> Team { set_up_team("2027-01-04", launch_changes()) }
+
+// Mia manages the project, and these changes are her edit 1.
+pub fn set_up_team(start: Str, changes: [Change]) -> Team {
   (mia, ann, bo) = (sign_up("mia"), sign_up("ann"), sign_up("bo"))
-  project = create_project(mia)
+  project = create_project(mia, start)
   for name in ["ann", "bo"] { expect add_to_team(mia, project, name).status() == 200 }
-  expect send_edit(mia, project, launch_changes(), base: 0).status() == 201
+  expect send_edit(mia, project, changes, base: 0).status() == 201
   Team { project, mia, ann, bo }
 }
 

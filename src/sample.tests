@@ -1,7 +1,8 @@
 // A sample plan, and short ways to write changes to it.
 import ./dates { date, january }
 import ./plan {
-  Actual, Change, Editor, Holiday, Link, Name, NewDuration, NewTask, Plan, Promise, WorkingDays,
+  Actual, Change, Editor, Holiday, Link, Name, NewDuration, NewOwner, NewTask, OfMilestone, Plan,
+  Promise, WorkingDays,
 }
 
 // Mia is the manager. Today is January 31.
@@ -20,6 +21,9 @@ pub fn lasts(task: Name, duration: WorkingDays) -> Change {
 pub fn link(task: Name, after: Name) -> Change { :add_dependency(Link { task, after }) }
 pub fn unlink(task: Name, after: Name) -> Change { :remove_dependency(Link { task, after }) }
 pub fn holiday(day: Int) -> Change { :add_holiday(Holiday { date: date(1, day) }) }
+pub fn no_holiday(day: Int) -> Change { :remove_holiday(Holiday { date: date(1, day) }) }
+pub fn give(task: Name, owner: Str) -> Change { :set_owner(NewOwner { task, owner }) }
+pub fn no_promise(milestone: Name) -> Change { :remove_milestone(OfMilestone { milestone }) }
 
 pub fn started(task: Name, day: Int) -> Change {
   :set_actual_start(Actual { task, date: date(1, day) })
