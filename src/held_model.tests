@@ -1,0 +1,233 @@
+// Compares which held edits are blocked with a slow model, which keeps all that anyone has said.
+import json { Json }
+import server/scenarios
+import ./clients { Team, send_acceptance, send_edit, set_up_team, with_server }
+import ./dates { date, january }
+import ./plan { Change, Name, OfTask, Plan }
+import ./sample {
+  editor, finished, give, holiday, lasts, link, no_holiday, no_promise, promise, started, task,
+  unlink,
+}
+import ./schedule { Schedule }
+
+// A kind of thing, and the names that a conflict over it has.
+type Entry = (Text, List<Text>)
+
+// What a plan has, or what a change says that it has. An empty text says that there's no such
+// thing.
+type Sheet = Map<Entry, Text>
+
+fn sheet_of(plan: Plan) -> Sheet {
+  var sheet = Sheet()
+  for day in plan.holidays {
+    sheet[("holiday", [date(1, day - january(1) + 1).text()])] = "yes"
+  }
+
+  for name, it in plan.milestones {
+    sheet[("milestone", [name])] = "{it.promised} {it.after.sorted()}"
+  }
+
+  for name, it in plan.tasks {
+    sheet[("duration", [name])] = "{it.duration}"
+    sheet[("owner", [name])] = it.owner
+    for earlier in it.after { sheet[("link", [name, earlier])] = "yes" }
+    if it.actual_start is some(day) { sheet[("start", [name])] = "{day}" }
+    if it.actual_finish is some(day) { sheet[("finish", [name])] = "{day}" }
+  }
+
+  sheet
+}
+
+fn say(edit sheet: Sheet, author: Str, change: Change) {
+  match change {
+    :add_task(it) => {
+      say_no_task(edit sheet, it.task)
+      sheet[("duration", [it.task])] = "{it.duration}"
+      sheet[("owner", [it.task])] = it.owner else author
+      for earlier in it.after { sheet[("link", [it.task, earlier])] = "yes" }
+    }
+    :remove_task(it) => say_no_task(edit sheet, it.task)
+    :set_owner(it) => sheet[("owner", [it.task])] = it.owner
+    :set_duration(it) => sheet[("duration", [it.task])] = "{it.duration}"
+    :add_dependency(it) => sheet[("link", [it.task, it.after])] = "yes"
+    :remove_dependency(it) => sheet[("link", [it.task, it.after])] = ""
+    :set_actual_start(it) => sheet[("start", [it.task])] = "{it.date.day_number()}"
+    :set_actual_finish(it) => sheet[("finish", [it.task])] = "{it.date.day_number()}"
+    :clear_actuals(it) => for kind in ["start", "finish"] { sheet[(kind, [it.task])] = "" }
+    :add_holiday(it) => sheet[("holiday", [it.date.text()])] = "yes"
+    :remove_holiday(it) => sheet[("holiday", [it.date.text()])] = ""
+    :set_milestone(it) =>
+      sheet[("milestone", [it.milestone])] = "{it.promised.day_number()} {it.after.sorted()}"
+    :remove_milestone(it) => sheet[("milestone", [it.milestone])] = ""
+  }
+}
+
+fn say_no_task(edit sheet: Sheet, name: Name) {
+  for kind in ["duration", "owner", "start", "finish"] { sheet[(kind, [name])] = "" }
+  for earlier in ["a", "b", "c"] { sheet[("link", [name, earlier])] = "" }
+}
+
+fn differences(before: Plan, after: Plan) -> Sheet {
+  (was, now) = (sheet_of(before), sheet_of(after))
+  var changed = Sheet()
+  for entry in was.keys() + now.keys() {
+    if was.get(entry) != now.get(entry) { changed[entry] = now.get(entry) else "" }
+  }
+
+  changed
+}
+
+type Fate = held | in_effect | rejected
+data Sent { author: Text, base: Int, changes: List<Change>, fate: Fate = :held }
+
+// Edit n is `edits[n - 1]`. `changed_by` has who last changed each entry, and at which revision.
+data Model {
+  plan: Plan,
+  revision: Int = 0,
+  edits: List<Sent> = [],
+  changed_by: Map<Entry, (Text, Int)> = Map(),
+}
+
+fn Model.take_effect(edit self, number: Int) {
+  @edits[number - 1].fate = :in_effect
+  sent = @edits[number - 1]
+  after = @plan.edited(editor(sent.author), sent.changes)
+  @revision += 1
+  for entry, _ in differences(@plan, after) { @changed_by[entry] = (sent.author, @revision) }
+  @plan = after
+}
+
+// The error that blocks a held edit, if any does, and each list of names that it may come with.
+fn Model.block(self, number: Int) -> (Text, List<List<Text>>)? {
+  held = @edits[number - 1]
+  after = @plan.edited(editor(held.author), held.changes) catch refusal {
+    return (refusal.reason.name, [refusal.names])
+  }
+
+  var said = Sheet()
+  for later in @edits[number..] {
+    if later.author != held.author or later.fate is not :in_effect { continue }
+    for change in later.changes { say(edit said, later.author, change) }
+  }
+
+  conflicts = differences(@plan, after).filter_map((entry, value) => {
+    undoes_own = said.get(entry) is some(word) and word != value
+    undoes_unseen = entry.0 != "owner"
+      and @changed_by.get(entry) is some((author, revision))
+      and author != held.author
+      and revision > held.base
+    if undoes_own or undoes_unseen { copy entry.1 } else { none }
+  })
+
+  if not conflicts.is_empty() { return ("conflict", conflicts) }
+  _ = Schedule(after) catch refusal { return (refusal.reason.name, [refusal.names]) }
+  none
+}
+
+// Each change is about `a`, `b`, one holiday or one milestone, so that edits often meet.
+type Move =
+  | estimate(is_long: Bool)
+  | wait(waits: Bool)
+  | start(is_late: Bool)
+  | finish(is_late: Bool)
+  | clear
+  | rest(rests: Bool)
+  | hand_over(to_ann: Bool)
+  | pledge(is_late: Bool, has_both: Bool)
+  | unpledge
+  | remove
+  | add(waits: Bool)
+  | renew(waits: Bool)
+
+fn Move.changes(self, name: Name) -> List<Change> {
+  other: Name = if name == "a" { "b" } else { "a" }
+  match self {
+    :estimate(is_long) => [lasts(name, if is_long { 2 } else { 1 })]
+    :wait(waits) => [if waits { link(name, other) } else { unlink(name, other) }]
+    :start(is_late) => [started(name, if is_late { 5 } else { 4 })]
+    :finish(is_late) => [started(name, 4), finished(name, if is_late { 6 } else { 5 })]
+    :clear => [:clear_actuals(OfTask { task: name })]
+    :rest(rests) => [if rests { holiday(6) } else { no_holiday(6) }]
+    :hand_over(to_ann) => [give(name, if to_ann { "ann" } else { "mia" })]
+    :pledge(is_late, has_both) => [
+      promise("m", if is_late { 29 } else { 28 }, if has_both { [name, other] } else { ["c"] }),
+    ]
+    :unpledge => [no_promise("m")]
+    :remove => [:remove_task(OfTask { task: name })]
+    :add(waits) => [task(name, "ann", 1, if waits { [other] } else { [] })]
+    :renew(waits) => Move.remove.changes(name) + Move.add(waits).changes(name)
+  }
+}
+
+data Sending { by_ann: Bool, is_about_a: Bool, first: Move, second: Move? }
+type Place = Int where 0 <= it <= 3  // in the queue of held edits
+type Step = send(Sending) | send_late(Sending) | accept(Place) | reject(Place)
+
+fn Model.send(edit self, team: Team, sending: Sending, is_late: Bool) {
+  (author, client) = if sending.by_ann { ("ann", team.ann) } else { ("mia", team.mia) }
+  name: Name = if sending.is_about_a { "a" } else { "b" }
+  var changes = sending.first.changes(name)
+  if sending.second is some(second) { changes += second.changes(name) }
+
+  // A new task, longer than any before it, gets the edit held and is in no other edit's way.
+  if is_late {
+    delay: Name = "delay {@edits.size}"
+    changes += [task(delay, "ann", 30 + 5 * @edits.size), link("end", delay)]
+  }
+
+  reply = send_edit(client, team.project, changes, @revision)
+  if reply.status() is 403 | 409 { return }
+  @edits.push(Sent { author, base: @revision, changes })
+  expect reply.int_at("number") == @edits.size
+  if reply.status() == 201 { @take_effect(@edits.size) }
+}
+
+fn Model.queue(self) -> List<Int> {
+  var numbers = List<Int>()
+  for at, sent in @edits {
+    if sent.fate is :held { numbers.push(at + 1) }
+  }
+
+  numbers
+}
+
+data Shown is Json { blocked: Blocked? }
+data Blocked is Json { error: Text, names: List<Text> }
+
+fn Model.play(edit self, team: Team, step: Step) {
+  match step {
+    :send(sending) => @send(team, sending, false)
+    :send_late(sending) => @send(team, sending, true)
+    :accept(place) => {
+      number = @queue().get(place) else return
+      status = send_acceptance(team.mia, "{team.project}/edits/{number}", @revision).status()
+      expect status == if @block(number) is none { 200 } else { 409 }
+      if status == 200 { @take_effect(number) }
+    }
+    :reject(place) => {
+      number = @queue().get(place) else return
+      expect team.mia.post("{team.project}/edits/{number}/reject", "").status() == 200
+      @edits[number - 1].fate = :rejected
+    }
+  }
+
+  for number in @queue() {
+    shown = json.decode<Shown>(team.mia.get("{team.project}/edits/{number}").body).blocked
+    expected = @block(number)
+    expect shown?.error == expected?.0
+    if shown is some(blocked) and expected is some((_, names)) { expect names.has(blocked.names) }
+  }
+}
+
+test "a held edit is blocked exactly when the model says so" (steps: List<Step>) with scenarios {
+  set_time_limit(5m)
+  changes = ["a", "b", "c", "end"].map(name => task(name, "ann", 1))
+    + [promise("m", 28, ["c"]), promise("done", 29, ["end"])]
+  with_server(() => {
+    team = set_up_team("2027-01-04", changes)
+    var model = Model { plan: Plan { start: january(4) } }
+    model.edits.push(Sent { author: "mia", base: 0, changes })
+    model.take_effect(1)
+    for step in steps { model.play(team, step) }
+  })
+}
