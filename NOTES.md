@@ -11,6 +11,8 @@ None.
 5. Nobody's edit is lost, or overwritten by someone who hadn't seen it.
 6. When an edit is held, the edits that share the blame are named, and no bystander is.
 7. Only a project's team sees it, and only a task's owner or the manager changes that task.
+8. Accepting a held edit never undoes what its author has said since.
+9. A held edit that nothing has overtaken can still be accepted.
 
 ## Other rules
 Dates
@@ -27,6 +29,7 @@ Dates
 Merging
 - An edit is refused as a `conflict` if it would change a duration, a dependency, an actual date or
   a holiday that someone else has changed since its `base`. Giving the same value is no conflict.
+- An edit that only restates a value causes no conflict for anyone else, and takes no blame.
 - An edit that makes a cycle is refused, and so is removing a task that something waits for.
 
 Holding
@@ -36,8 +39,16 @@ Holding
   on, only an edit that makes it later still is held.
 - A held edit stays held until it's decided, even if it has become harmless or been superseded.
 - An acceptance is refused with `plan_changed` unless it names the latest revision.
-- A held edit shows as `blocked`, and can't be accepted, if it would now be refused, would undo a
-  newer edit of its author's to the same fact, or is by someone who has lost the task or left.
+- A held edit shows as `blocked`, and can't be accepted, if it would now be refused, or is by someone
+  who has lost the task or left. It can still be rejected or withdrawn.
+- It's also blocked, as a `conflict`, if it would change a duration, a dependency, an actual date, a
+  holiday, an owner or a milestone to something other than its author's last word on that. The
+  `names` are those of the first such thing.
+- That word is in the last edit about it that they sent after the held one and that has taken
+  effect, even if it left the plan as it was. Adding or removing a task says everything about that
+  task, including which dependencies and actual dates it doesn't have.
+- A change that can't be made at all is blocked with its own error, whoever caused that. So a held
+  estimate for a task that its author has since removed gets `unknown_task`.
 - A rejected or withdrawn edit keeps its record of what it would have done when it was held.
 
 Blame

@@ -55,6 +55,8 @@ Ann's edit is applied. Bo's is held until Mia accepts it, and his reply has:
   passed the move on to it, and a `chain` leads from the task that the edit moved directly.
 - `breaks` has the promises that it breaks. There, `chain` is the tasks that set the milestone's
   date, and `together_with` the edits that have lengthened that chain since the promise was made.
+- A held edit that can't be accepted shows `blocked`, with a refusal. Had Bo gone on to send 5 days
+  after all, his held 7 would be blocked by a `conflict` with the names `["build"]`.
 
 ## Routes
 
@@ -116,5 +118,7 @@ and the limits.
 **Only tested**
 - That tasks start as early as they can (against a slow model), and their slack.
 - Merging and conflicts, the moved dates and their chains, and which edits share the blame.
+- That a held edit is blocked if it would undo what its author has said since, and can be accepted if
+  nothing has overtaken it (against a slow model, on generated edits).
 - The routes, including who counts as the manager and how dates become JSON, and what happens with
   simultaneous edits, crashes, disk faults and the largest plan.

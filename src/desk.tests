@@ -17,8 +17,8 @@ pub fn launch_desk() -> Desk {
 pub fn Desk.history(self) -> History { History { project: "p", archive: @archive } }
 
 pub fn Desk.assess(self, author: Str, changes: [Change], base: Int = 1) -> Assessment {
-  draft = Draft { editor: editor(author), number: @revision + 1, base, changes: copy changes }
-  merge.assess(@plan, @history(), draft)
+  draft = Draft { editor: editor(author), base, changes: copy changes }
+  merge.assess(@plan, @history(), draft, _ => none)
 }
 
 // Each edit's number is the revision that it makes.

@@ -7,11 +7,12 @@ import server/private_rows { Private }
 import server/verbs { Verbs }
 import ./access { Viewer }
 import ./history { Stamp }
+import ./later { Later }
 import ./merge { Assessment, Breach, Draft }
 import ./moves { Moves }
 import ./plan { Change }
 import ./refusal { Refusal }
-import ./state { Current, Details, Edit, State, Status, database }
+import ./state { Current, Details, Edit, Speaker, State, Status, database }
 
 pub fn add_routes(edit router: http.Router<Text>) {
   router.with(http.Options { max_body: 2_000_000, cpu: 1s }, group => {
@@ -80,14 +81,9 @@ fn submit(caller: SignedIn<Text>, request: Request, id: Str, new: NewEdit) -> Re
     }
 
     number = state.edits.count_under(id) + 1
-    draft = Draft {
-      number,
-      editor: viewer.editor(viewer.name(), tx.now),
-      base: new.base,
-      changes: new.changes,
-    }
-
-    assessment = merge.assess(current.plan, viewer.history(state), draft) catch refusal {
+    editor = viewer.editor(viewer.name(), tx.now)
+    draft = Draft { editor, base: new.base, changes: new.changes }
+    assessment = merge.assess(current.plan, viewer.history(state), draft, _ => none) catch refusal {
       return http.json(refusal.reason.status, json.encode(refusal_view(refusal)))
     }
 
@@ -120,7 +116,8 @@ fn take_effect(edit state: State, id: Str, number: Int, row: Edit, assessment: A
 
 fn save(edit state: State, id: Str, number: Int, row: Edit, details: Details) -> EditView {
   state.edits.put((id, number), Private(id, row))
-  state.details.put((id, number), Private(id, details))
+  speaker: Speaker = if row.has_taken_effect() { :author(row.author) } else { :nobody }
+  state.details.put((id, number), Private(id, Details { ..details, speaker }))
   view(number, row, details)
 }
 
@@ -134,12 +131,15 @@ fn reassess(
   viewer: Viewer,
   number: Int,
   row: Edit,
-  changes: [Change],
+  details: Details,
   now: Moment,
 ) -> Assessment {
   editor = viewer.editor(row.author, now)
-  draft = Draft { editor, number, base: row.base, changes: copy changes }
-  merge.assess(viewer.current(state).plan, viewer.history(state), draft)
+  draft = Draft { editor, base: row.base, changes: details.changes }
+  var later = Later(state, viewer, row.author, number, details.speaker)
+  merge.assess(viewer.current(state).plan, viewer.history(state), draft, topics => {
+    later.last_word(topics)
+  })
 }
 
 data Wanted is http.Query { from: Text = "", status: Status? = none }
@@ -168,8 +168,8 @@ fn show(caller: SignedIn<Text>, request: Request, id: Str, number: Int) -> EditV
     if row.status is not :held { return view(number, row, details) }
 
     latest = Edit { ..row, revision: viewer.current(state).revision }
-    assessment = reassess(state, viewer, number, row, details.changes, now) catch refusal {
-      nothing = Details { changes: details.changes, moved: Moves {}, breaks: [] }
+    assessment = reassess(state, viewer, number, row, details, now) catch refusal {
+      nothing = Details { ..details, moved: Moves {}, breaks: [] }
       return EditView { ..view(number, latest, nothing), blocked: refusal_view(refusal) }
     }
 
@@ -195,14 +195,14 @@ fn accept(
       fail error.conflict("the plan has changed, so look at the edit again", code: "plan_changed")
     }
 
-    changes = viewer.details(state, number).changes
-    assessment = reassess(state, viewer, number, held, changes, tx.now) catch refusal {
+    details = viewer.details(state, number)
+    assessment = reassess(state, viewer, number, held, details, tx.now) catch refusal {
       return http.json(409, json.encode(refusal_view(refusal)))
     }
 
     row = Edit { ..held, status: :accepted, revision: seen.revision + 1 }
     take_effect(edit state, id, number, row, assessment)
-    http.json_of(200, save(edit state, id, number, row, details_of(changes, assessment)))
+    http.json_of(200, save(edit state, id, number, row, details_of(details.changes, assessment)))
   })
 }
 

@@ -37,7 +37,7 @@ pub Archive is store.Tables
 // One project's part of the archive.
 pub data History { project: Str, archive: read Archive }
 
-fn Fact.key(self) -> (Text, Text, Text) {
+pub fn Fact.key(self) -> (Text, Text, Text) {
   match self {
     :duration(task) => ("duration", task, "")
     :link(task, after) => ("link", task, after)

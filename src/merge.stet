@@ -6,11 +6,12 @@ import ./moves { Moves }
 import ./plan { Change, Editor, Name, Plan }
 import ./promises
 import ./refusal { Refusal }
+import ./said { Topic }
 import ./schedule { Schedule }
 import ./views { date_of }
 
-// `base` is the last revision that the editor saw, and `number` is the edit's own.
-pub data Draft { editor: Editor, number: Int, base: Int, changes: List<Change> }
+// `base` is the last revision that the editor saw.
+pub data Draft { editor: Editor, base: Int, changes: List<Change> }
 
 // `chain` has the tasks that set the forecast, and `together_with` the earlier edits that made
 // that chain longer.
@@ -35,13 +36,24 @@ pub type Assessment {
 }
   claim @breaks.is_empty() == promises.are_kept(@before, @after)
 
-pub fn assess(plan: Plan, history: History, draft: Draft) -> Assessment {
+// `last_word` finds the last change about any of some topics, among the editor's later edits that
+// have taken effect. Only a held edit has later ones.
+pub fn assess(
+  plan: Plan,
+  history: History,
+  draft: Draft,
+  last_word: fn([Topic]) -> Change?,
+) -> Assessment {
   claim if succeeds { identical(result.before.plan, plan) }
 
   edited = plan.edited(draft.editor, draft.changes)
   shifts = shifts_between(plan, edited)
   if shifts.first_where(shift => overwrites_unseen(shift, history, draft)) is some(shift) {
     fail Refusal { reason: :conflict, names: shift.fact.names() }
+  }
+
+  if said.undone(plan, edited, shifts, draft.editor.name, last_word) is some(names) {
+    fail Refusal { reason: :conflict, names }
   }
 
   before = schedule.of_accepted(plan)
@@ -74,10 +86,8 @@ fn contribution(cause: Cause, draft: Draft) -> Contribution {
   Contribution { number: stamp.number, author: stamp.author, was_seen, task }
 }
 
-// People know of their own earlier edits, even if they haven't read the plan since. But a held edit
-// mustn't undo what even its own author has said later.
+// People know of their own earlier edits, even if they haven't read the plan since.
 fn overwrites_unseen(shift: Shift, history: History, draft: Draft) -> Bool {
   write = history.last_write(shift.fact) else return false
-  if write.stamp.revision <= draft.base { return false }
-  write.stamp.author != draft.editor.name or write.stamp.number > draft.number
+  write.stamp.revision > draft.base and write.stamp.author != draft.editor.name
 }

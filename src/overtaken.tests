@@ -1,8 +1,11 @@
 // A held edit, and what its author has said since.
+import tasks
 import server/scenarios { Reply, TestClient, kill, start }
 import ./clients { Team, send_acceptance, send_edit, set_up_team, with_server }
-import ./plan { Change }
-import ./sample { give, holiday, lasts, link, no_holiday, no_promise, promise, task, unlink }
+import ./plan { Change, OfTask }
+import ./sample {
+  finished, give, holiday, lasts, link, no_holiday, no_promise, promise, started, task, unlink,
+}
 
 with scenarios
 
@@ -97,6 +100,70 @@ test "a held handover doesn't overwrite a newer one" {
     team.expect_overtaken(`["b"]`)
     expect team.schedule().text_at("tasks.1.owner") == "mia"
     expect team.schedule().int_at("tasks.0.duration") == 5
+  })
+}
+
+test "a late actual date that was taken back can't be accepted" {
+  with_team(team => {
+    team.hold(team.ann, [started("a", 11), finished("a", 18)])
+    team.apply(team.ann, [:clear_actuals(OfTask { task: "a" }), started("a", each(11, 8))])
+    team.expect_overtaken(`["a"]`)
+  })
+}
+
+test "adding a task again without a dependency takes that back" {
+  with_team(team => {
+    team.hold(team.bo, [link("b", "a")])
+    team.apply(team.bo, [:remove_task(OfTask { task: "b" }), task("b", "bo", 3)])
+    team.expect_overtaken(`["b","a"]`)
+  })
+}
+
+test "a held edit doesn't remove a task that its author has spoken of since" {
+  with_team(team => {
+    team.hold(team.mia, [
+      lasts("a", 9),
+      promise("m", 15, ["a"]),
+      :remove_task(OfTask { task: "b" }),
+    ])
+    team.apply(team.mia, [each(lasts("b", 3), give("b", "bo"))])
+    team.expect_overtaken(`["b"]`)
+  })
+}
+
+test "a later edit that agrees blocks nothing, and nor does what it has replaced" {
+  with_team(team => {
+    team.hold(team.mia, [lasts("a", 9), give("b", "ann"), promise("n", 29, ["a", "b"])])
+    team.apply(team.mia, [give("b", "mia"), promise("n", 28, ["a"])])
+    team.apply(team.mia, [give("b", "ann"), promise("n", 29, ["b", "a"])])
+    expect team.accept(2).status() == 200
+  })
+}
+
+test "a held handover that agrees with a later one stands, even if the task has been made again" {
+  with_team(team => {
+    team.apply(team.mia, [task("c", "mia", 1)])
+    team.hold(team.mia, [lasts("a", 9), give("c", "ann")])
+    team.apply(team.mia, [give("c", "bo"), give("c", "ann")])
+    expect send_edit(team.ann, team.project, [:remove_task(OfTask { task: "c" })], base: 3).status()
+      == 201
+    expect send_edit(team.bo, team.project, [task("c", "bo", 1)], base: 4).status() == 201
+    expect team.accept(3).status() == 200 and team.schedule().text_at("tasks.2.owner") == "ann"
+  })
+}
+
+test "when an acceptance races with its author's newer word, the newer word stands" {
+  with_team(team => {
+    team.hold(team.ann, [lasts("a", 9)])
+    statuses = simulate(
+      only: [],
+      () => tasks.all(
+        () => team.accept(2).status(),
+        () => send_edit(team.ann, team.project, [lasts("a", 5)]).status(),
+      ),
+    )
+
+    expect statuses is (200 | 409, 201) and team.schedule().int_at("tasks.0.duration") == 5
   })
 }
 

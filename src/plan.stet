@@ -168,10 +168,7 @@ fn Plan.apply(edit self, editor: Editor, change: Change) {
       removed = it.date.day_number()
       @holidays.retain(day => day != removed)
     }
-    :set_milestone(it) => {
-      milestone = Milestone { promised: it.promised.day_number(), after: distinct(it.after) }
-      @milestones[it.milestone] = milestone
-    }
+    :set_milestone(it) => @milestones[it.milestone] = milestone_of(it)
     :remove_milestone(it) => {
       if not @milestones.has(it.milestone) {
         fail Refusal { reason: :unknown_milestone, names: [it.milestone] }
@@ -188,6 +185,10 @@ inline fn Plan.update(edit self, name: Name, change: fn(edit Task) fails Refusal
 }
 
 pub fn unknown_task(name: Name) -> Refusal { Refusal { reason: :unknown_task, names: [name] } }
+
+pub fn milestone_of(promise: Promise) -> Milestone {
+  Milestone { promised: promise.promised.day_number(), after: distinct(promise.after) }
+}
 
 fn distinct(names: [Name]) -> List<Name> {
   var sorted = names.sorted()

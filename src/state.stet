@@ -7,6 +7,7 @@ import ./merge { Breach }
 import ./moves { Moves }
 import ./plan { Change, Plan }
 import ./promises
+import ./said
 import ./schedule
 
 pub type Title = Text where 1 <= it.size <= 200
@@ -39,8 +40,41 @@ pub data Edit {
   revision: Int,  // the one that it made, or else the one that it was held at
 }
 
+pub fn Edit.has_taken_effect(self) -> Bool { @status is :applied | :accepted }
+
+// Whose word an edit's changes are, which is nobody's until it takes effect. It's `unrecorded` in a
+// row that was saved before this was kept, where only the Edit can tell.
+pub type Speaker = author(Text) | nobody | unrecorded
+
 // These can be large, so they're kept apart from the Edit, and on disk.
-pub data Details { changes: List<Change>, moved: Moves, breaks: List<Breach> }
+pub data Details {
+  changes: List<Change>,
+  moved: Moves,
+  breaks: List<Breach>,
+  speaker: Speaker = :unrecorded,
+}
+
+// Edits by a project's id, a speaker's name or else `unrecorded_speaker`, and a topic in three
+// parts.
+pub data DetailsIndexes { topic: store.Index<(Text, Text, Text, Text, Text)> }
+
+pub const unrecorded_speaker = ""
+
+pub DetailsIndexes is store.Indexes<EditKey, Private<Details>> {
+  fn add_keys(edit self, key: EditKey, stored: Private<Details>) {
+    details = stored.read_for_index(@topic)
+    speaker = match details.speaker {
+      :author(name) => name
+      :nobody => return
+      :unrecorded => unrecorded_speaker
+    }
+
+    for topic in details.changes.flat_map(said.topics_of) {
+      (kind, first, second) = topic.key()
+      @topic.add((key.0, speaker, kind, first, second))
+    }
+  }
+}
 
 // A project's id, and the edit's number. Numbers count from 1 in each project.
 pub type EditKey = (Text, Int)
@@ -50,7 +84,7 @@ pub type State {
   pub projects: store.Table<Text, Private<Project>, store.InMemory, ProjectIndexes> = store.Table(),
   pub plans: store.Table<Text, Private<Current>> = store.Table(),
   pub edits: store.Table<EditKey, Private<Edit>> = store.Table(),
-  pub details: store.Table<EditKey, Private<Details>, store.OnDisk> = store.Table(),
+  pub details: store.Table<EditKey, Private<Details>, store.OnDisk, DetailsIndexes> = store.Table(),
   pub archive: Archive = Archive {},
 }
 

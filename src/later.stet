@@ -1,0 +1,56 @@
+// Finds what the author of a held edit has said since, in later edits that have taken effect.
+import ./access { Viewer }
+import ./plan { Change }
+import ./said { Topic, topics_of }
+import ./state { EditKey, Speaker, State, unrecorded_speaker }
+
+pub type Later {
+  state: read State,
+  viewer: read Viewer,
+  author: Str,
+  held: Int,             // the held edit's number
+  speakers: List<Text>,  // the names that the later edits may be indexed under
+  // One edit can ask about thousands of topics, so each answer from the disk is kept.
+  latest: Map<Topic, Int?> = Map(),
+  changes: Map<Int, List<Change>> = Map(),
+}
+
+// Only an edit whose own speaker is unrecorded is old enough to have such edits after it.
+pub fn Later.new(state: State, viewer: Viewer, author: Str, held: Int, speaker: Speaker) -> Later {
+  speakers: List<Text> = if speaker is :unrecorded {
+    [author, unrecorded_speaker]
+  } else {
+    [author]
+  }
+
+  Later { state, viewer, author, held, speakers }
+}
+
+// Their last change about any of these topics.
+pub fn Later.last_word(edit self, topics: [Topic]) -> Change? {
+  for topic in topics {
+    if not @latest.has(topic) { @latest[topic] = @last_edit_about(topic) }
+  }
+
+  number = try topics.filter_map(topic => @latest[topic]).max()
+  if not @changes.has(number) { @changes[number] = @viewer.details(@state, number).changes }
+  try @changes[number].last_where(change => topics_of(change).any(topic => topics.has(topic)))
+}
+
+fn Later.last_edit_about(self, topic: Topic) -> Int? {
+  id = @viewer.project_id()
+  (kind, first, second) = topic.key()
+  keys = @speakers.flat_map(speaker => {
+    @state.details
+      .all_with_key(it => it.topic, (id, speaker, kind, first, second))
+      .after((id, @held))
+      .keys()
+  })
+
+  try keys.filter(key => @counts(key)).map(key => key.1).max()
+}
+
+fn Later.counts(self, key: EditKey) -> Bool {
+  row = @viewer.open(@state.edits.get(key) else panic("only an edit has details"))
+  row.author == @author and row.has_taken_effect()
+}
