@@ -8,7 +8,16 @@ import web
 
 data Joined is Json { token: Text }
 data Project is Json { id: Text }
-data Edit is Json { number: Int, status: Text, revision: Int, breaks: List<Breach> }
+
+data Edit is Json {
+  number: Int,
+  status: Text,
+  revision: Int,
+  breaks: List<Breach>,
+  blocked: Blocked?,
+}
+
+data Blocked is Json { error: Text, names: List<Text> }
 data Breach is Json { chain: List<Text>, together_with: List<Earlier> }
 data Earlier is Json { number: Int }
 data Schedule is Json { revision: Int, tasks: List<Task>, milestones: List<Milestone> }
@@ -67,6 +76,23 @@ fn all_last(days: Int) -> List<Text> {
   })
 }
 
+// Removes every task, and adds it again to wait for ten others than before. No edit changes more.
+fn all_remade(days: Int) -> List<Text> {
+  removals = List.filled_by(task_count, i => {
+    json.object().put("type", "remove_task").put("task", name(i)).finish()
+  })
+
+  removals + List.filled_by(task_count, i => {
+    after = List.filled_by((i - 10).clamp(0, 10), back => name(i - 11 - back))
+    json.object()
+      .put("type", "add_task")
+      .put("task", name(i))
+      .put("duration", days)
+      .put("after", after)
+      .finish()
+  })
+}
+
 fn submit(api: web.Client, id: Str, changes: [Text]) -> Edit {
   body: Text = "\{\"base\":0,\"changes\":[{changes.join(",")}]}"
   api.post_json<Edit>("/projects/{id}/edits", body)
@@ -99,6 +125,14 @@ fn main() {
       or schedule.milestones != List.filled(50, Milestone { is_late: true }) {
     panic("the accepted edit didn't take effect")
   }
+
+  // Of two held edits, restating one duration overtakes only the one that came before it.
+  if submit(api, id, all_remade(400)).status != "held" { panic("a late edit wasn't held") }
+  _ = submit(api, id, all_last(20)[task_count - 1..])
+  if submit(api, id, all_remade(400)).status != "held" { panic("a late edit wasn't held") }
+  overtaken = Blocked { error: "conflict", names: [name(task_count - 1)] }
+  if api.get_json<Edit>("/projects/{id}/edits/6").blocked != overtaken { panic("it isn't blocked") }
+  _ = api.post_json<Edit>("/projects/{id}/edits/8/accept", `{"revision":6}`)
 
   if exec.stop(server, :term, 10s) is not :exited(0) { panic("the server didn't stop cleanly") }
 }
