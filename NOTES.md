@@ -1,7 +1,9 @@
 # Notes
 
 ## Open questions
-None.
+- **Should a held edit skip a change that its author has since made again?** Here it doesn't. If
+  both edits add the same task, or remove the same task or milestone, they agree, but the held one
+  can't be made a second time. It's blocked with that error, such as `task_exists`.
 
 ## Rules that must always hold
 1. No task starts before every task that it depends on has finished.
