@@ -56,8 +56,9 @@ Holding
 Blame
 - It goes back to when the milestone's date or tasks were last set.
 - It follows one chain. Of two tasks that finish together, that takes the one that has slipped less.
-- A finished task's overrun is put down to the edit that recorded its finish. A recorded start is
-  only blamed if the task started later than it could have.
+- A finished task's overrun is put down to the edit that recorded its finish, even if the task still
+  met its date, unless it met it by a start before the project's that the same edit recorded.
+- A recorded start is only blamed if the task started later than it could have.
 
 People and limits
 - A manager may add any user to a team without asking them. A project keeps its manager and its

@@ -73,19 +73,23 @@ fn Inquiry.examine(edit self, name: Name, edit trail: Trail) -> Lead {
   expected = copy trail.baseline.tasks.get(name)
   starts_late = expected is not some(was) or dates.start > was.start
   finishes_late = expected is not some(then) or dates.finish > then.finish
+  last = @last_of(task.after, trail.baseline)
+  ready =
+    max(schedule.plan.start, last.map(it => schedule.dates[it].finish + 1) else schedule.plan.start)
 
   if task.actual_finish is none {
     @blame_rises(:duration(name), task.duration, edit trail)
     if finishes_late { @blame_record(:actual_finish(name), none, edit trail) }
-  } else if not finishes_late {
-    return :began(dates.finish + 1)
-  } else if schedule.working_days(name) > (expected?.working_days else 0) {
-    @blame_record(:actual_finish(name), dates.finish, edit trail)
+  } else {
+    // A task can overrun and still meet its date, by using up time that others were counting on.
+    overran = schedule.working_days(name) > min(task.duration, expected?.working_days else 0)
+    if overran and (finishes_late or not @came_with_head_start(name)) {
+      @blame_record(:actual_finish(name), dates.finish, edit trail)
+    }
+
+    if not finishes_late { return :began(dates.finish + 1) }
   }
 
-  last = @last_of(task.after, trail.baseline)
-  ready =
-    max(schedule.plan.start, last.map(it => schedule.dates[it].finish + 1) else schedule.plan.start)
   if task.actual_start is none {
     if starts_late { @blame_record(:actual_start(name), none, edit trail) }
   } else if not starts_late {
@@ -99,6 +103,13 @@ fn Inquiry.examine(edit self, name: Name, edit trail: Trail) -> Lead {
   if last is not some(earlier) or ready == schedule.plan.start { return :began(ready) }
   @blame_rises(:link(name, earlier), 1, edit trail)
   :waited_for(earlier)
+}
+
+// Whether the edit that recorded a task's finish also had it start before the project did.
+fn Inquiry.came_with_head_start(self, name: Name) -> Bool {
+  @schedule.dates[name].start < @schedule.plan.start
+    and @history.last_write(:actual_start(name))?.stamp
+      == @history.last_write(:actual_finish(name))?.stamp
 }
 
 // The writes to a fact since a revision.

@@ -67,6 +67,16 @@ test "a late actual date is named, and one that was on time isn't" {
   expect named([[started("design", 5)], [finished("design", 7)]]) == [2]
 }
 
+test "an overrun is named even if it only used up time that had been gained" {
+  expect named([[lasts("design", 2)], [started("design", 4), finished("design", 6)]]) == [3]
+  expect named([[started("design", 1)], [finished("design", 6)]]) == [3]
+}
+
+test "an edit that records both a head start and the overrun that used it up isn't named" {
+  expect named([[started("design", 1), finished("design", 6)]]).is_empty()
+  expect named([[started("design", 1), finished("design", 7)]]) == [2]
+}
+
 test "whoever started as soon as they could isn't blamed for the wait" {
   expect named([[lasts("design", 5)], [started("build", 11)]]) == [2]
   expect named([[lasts("design", 4)], [started("build", 12)]]) == [3]
