@@ -142,7 +142,9 @@ test "the named edits are enough to cause the delay, and include each that matte
   steps: List<Step>,
   slot: Slot,
 ) {
-  (desk, applied) = play(steps.filter(step => step is not :start(_, _) | :finish(_, _)))
+  (desk, applied) = play(
+    steps.filter(step => step is not :start(_, _) | :finish(_, _) | :promise(_, _) | :drop_promise)
+  )
   last = lasts(name_of(slot), 9)
   assessment = desk.assess("mia", [last]) catch _ { return }
   found = assessment.breaks.first() else return
@@ -163,7 +165,7 @@ test "a chain is unbroken, and each named edit touched it" (steps: List<Step>, s
   assessment = desk.assess("mia", [lasts(name_of(slot), 9)]) catch _ { return }
   found = assessment.breaks.first() else return
   chain = found.chain
-  expect chain.last() == "d"
+  expect assessment.after.plan.milestones["end"].after.has(chain[chain.size - 1])
   for i in 1..chain.size {
     expect assessment.after.plan.tasks[chain[i]].after.has(chain[i - 1])
   }

@@ -1,7 +1,9 @@
 // Generated changes. There are few tasks and days, so that changes often meet.
 import ./dates { date, january }
 import ./plan { Change, Holiday, Name, OfTask, Plan }
-import ./sample { editor, finished, holiday, lasts, link, started, task, unlink }
+import ./sample {
+  editor, finished, holiday, lasts, link, no_promise, promise, started, task, unlink,
+}
 import ./schedule { Schedule }
 
 pub type Slot = Int where 0 <= it <= 4
@@ -19,6 +21,8 @@ pub type Step =
   | remove_holiday(DayOfMonth)
   | add(Slot, Length)
   | remove(Slot)
+  | promise(DayOfMonth, Slot)
+  | drop_promise
 
 pub fn name_of(slot: Slot) -> Name { ["a", "b", "c", "d", "e"][slot] }
 
@@ -34,6 +38,8 @@ pub fn Step.change(self) -> Change {
     :remove_holiday(day) => :remove_holiday(Holiday { date: date(1, day) })
     :add(slot, days) => task(name_of(slot), "mia", days)
     :remove(slot) => :remove_task(OfTask { task: name_of(slot) })
+    :promise(day, slot) => promise("end", day, ["d", name_of(slot)])
+    :drop_promise => no_promise("end")
   }
 }
 

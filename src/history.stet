@@ -1,8 +1,8 @@
-// Who changed each fact that a schedule rests on, and when.
+// Who changed each fact that a schedule and its promises rest on, and when.
 import time
 import server/store
 import ./calendar { Day }
-import ./plan { Name, Plan }
+import ./plan { Milestone, Name, Plan, Task, WorkingDays }
 import ./schedule { Schedule }
 
 pub type Fact =
@@ -11,6 +11,8 @@ pub type Fact =
   | actual_start(Name)
   | actual_finish(Name)
   | holiday(Day)
+  | promised(milestone: Name)
+  | milestone_link(milestone: Name, after: Name)
 
 // A fact's value is none if the plan doesn't have it. A link or a holiday that's there is 1.
 pub data Shift { fact: Fact, from: Int?, to: Int? }
@@ -44,15 +46,31 @@ pub fn Fact.key(self) -> (Text, Text, Text) {
     :actual_start(task) => ("start", task, "")
     :actual_finish(task) => ("finish", task, "")
     :holiday(day) => ("holiday", "{day}", "")
+    :promised(milestone) => ("promised", milestone, "")
+    :milestone_link(milestone, after) => ("milestone link", milestone, after)
   }
 }
 
-// The tasks or the date that it's about.
+fn Fact.of_key(kind: Str, first: Str, second: Str) -> Fact {
+  match kind {
+    "duration" => :duration(first)
+    "link" => :link(first, second)
+    "start" => :actual_start(first)
+    "finish" => :actual_finish(first)
+    "holiday" => :holiday(first.to_int() else panic("a holiday's key has its day"))
+    "promised" => :promised(first)
+    "milestone link" => :milestone_link(first, second)
+    else => panic("only a fact has writes")
+  }
+}
+
+// The tasks, the milestone or the date that it's about.
 pub fn Fact.names(self) -> List<Text> {
   match self {
     :duration(task) | :actual_start(task) | :actual_finish(task) => [task]
     :link(task, after) => [task, after]
     :holiday(day) => [time.Date.from_day_number(day).text()]
+    :promised(milestone) | :milestone_link(milestone, _) => [milestone]
   }
 }
 
@@ -70,6 +88,22 @@ pub fn History.last_write(self, fact: Fact) -> Write? {
 
 pub fn History.baseline(self, milestone: Name) -> Baseline {
   @archive.baselines.get((@project, milestone)) else panic("every milestone has a baseline")
+}
+
+// The plan as it was at a revision, except that its tasks have no owners, which history doesn't
+// keep. Nor did it always keep milestones, so one is only taken back as far as its writes go.
+pub fn History.plan_at(self, revision: Int, latest: Plan) -> Plan {
+  var values = facts(latest)
+  @archive.writes.scan_reverse(@project, none, (key, write) => {
+    if write.stamp.revision > revision {
+      fact = Fact.of_key(key.1, key.2, key.3)
+      if write.from is some(value) { values[fact] = value } else { _ = values.swap_remove(fact) }
+    }
+
+    true
+  })
+
+  plan_of(latest.start, values)
 }
 
 // Records that an edit has taken effect.
@@ -131,5 +165,36 @@ fn facts(plan: Plan) -> Map<Fact, Int> {
     if task.actual_finish is some(day) { values[:actual_finish(name)] = day }
   }
 
+  for name, milestone in plan.milestones {
+    values[:promised(name)] = milestone.promised
+    for task in milestone.after { values[:milestone_link(name, task)] = 1 }
+  }
+
   values
+}
+
+fn plan_of(start: Day, values: Map<Fact, Int>) -> Plan {
+  var plan = Plan { start }, tasks_of = Map<Name, List<Name>>()
+  for fact, value in values {
+    if fact is :duration(name) { plan.tasks[name] = Task { owner: "", duration: value } }
+  }
+
+  for fact, value in values {
+    match fact {
+      :duration(_) | :promised(_) => {}
+      :link(name, after) => plan.tasks[name].after.push(after)
+      :actual_start(name) => plan.tasks[name].actual_start = value
+      :actual_finish(name) => plan.tasks[name].actual_finish = value
+      :holiday(day) => plan.holidays.push(day)
+      :milestone_link(name, task) => if plan.tasks.has(task) {
+        tasks_of.get_or_insert(name, []).push(task)
+      }
+    }
+  }
+
+  for name, tasks in tasks_of {
+    plan.milestones[name] = Milestone { promised: values[:promised(name)], after: tasks.sorted() }
+  }
+
+  plan
 }

@@ -1,6 +1,7 @@
 import ./dates { january }
-import ./desk { launch_desk }
-import ./sample { lasts, promise }
+import ./desk { Desk, launch_desk }
+import ./generated { Step, schedule_after }
+import ./sample { lasts, promise, task }
 
 test "a milestone's baseline is the schedule when it was last promised" {
   var desk = launch_desk()
@@ -14,4 +15,36 @@ test "a milestone's baseline is the schedule when it was last promised" {
   desk.apply("mia", [promise("launch", 20, ["ship"])])
   second = desk.history().baseline("launch")
   expect second.revision == 4 and second.tasks["build"].working_days == 6
+}
+
+// History keeps neither owners nor the order of lists.
+fn tidied(take plan: Plan) -> Plan {
+  plan.holidays.sort()
+  for name in plan.tasks.keys() {
+    plan.tasks[name].owner = ""
+    plan.tasks[name].after.sort()
+  }
+
+  plan
+}
+
+test "history gives back the plan at every revision" (steps: List<Step>) {
+  var desk = Desk { plan: schedule_after([]).plan }
+  var plans: List<Plan> = [desk.plan]
+  for step in steps {
+    desk.apply("mia", [step.change()]) catch _ { continue }
+    plans.push(desk.plan)
+  }
+
+  for revision, plan in plans {
+    expect tidied(desk.history().plan_at(revision, desk.plan)) == tidied(plan)
+  }
+}
+
+test "a milestone that was saved with no history keeps just the tasks that there were" {
+  var desk = launch_desk()
+  desk.apply("mia", [task("blog", "bo", 1)])
+  desk.plan.milestones["old"] = Milestone { promised: january(20), after: ["blog", "ship"] }
+  expect desk.history().plan_at(1, desk.plan).milestones["old"].after == ["ship"]
+  expect desk.history().plan_at(0, desk.plan) == Plan { start: january(4) }
 }

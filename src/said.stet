@@ -69,6 +69,7 @@ fn topics_covering(fact: Fact) -> List<Topic> {
       :whole_task(task),
     ]
     :holiday(_) => [:fact(fact)]
+    :promised(_) | :milestone_link(_, _) => []  // A milestone is compared as a whole.
   }
 }
 
