@@ -3,6 +3,9 @@
 // This walks back along the chain of tasks that sets the milestone's date, and looks for what has
 // made that chain longer since the milestone was promised. An edit that's off the chain, or that
 // has been undone, isn't named.
+//
+// If the held edit was harmless on its base, a second walk looks for what has gone wrong since
+// then.
 import ./calendar { Boundary, Day, is_weekend }
 import ./history { Baseline, Fact, History, Stamp, Write }
 import ./plan { Name }
@@ -10,7 +13,8 @@ import ./schedule { Schedule }
 
 pub data Blame { chain: List<Name>, causes: List<Cause> }
 
-// An edit, and the first task on the chain that it delayed, or none if it only added holidays.
+// An edit, and the first task on the chain that it delayed, or none if it only changed holidays or
+// the promise.
 pub data Cause { stamp: Stamp, task: Name? }
 
 // Milestones often share most of their chains, so one inquiry serves them all, and reads each
@@ -28,33 +32,50 @@ pub fn Inquiry.new(schedule: Schedule, history: History) -> Inquiry {
 
 // What has been found for one milestone. Each cause is kept under its revision, with its task's
 // place in the chain, which is built from the milestone backward.
-type Trail { baseline: Baseline, chain: List<Name> = [], causes: Map<Int, (Stamp, Int?)> = Map() }
+type Trail {
+  promised: Baseline,  // This settles ties, so that every walk follows the same chain.
+  chain: List<Name> = [],
+  at: Int = 0,  // the place that the walk has reached
+  causes: Map<Int, (Stamp, Int?)> = Map(),
+}
 
 // Where the chain goes from a task: to a dependency, or to the first day that it rests on.
 type Lead = waited_for(Name) | began(Boundary)
 
-pub fn Inquiry.trace(edit self, milestone: Name, take baseline: Baseline) -> Blame {
-  var trail = Trail { baseline }
-  last = @last_of(@schedule.plan.milestones[milestone].after, trail.baseline)
+// `foreseen` is what the edit would have made of its base, if that would have kept this promise.
+pub fn Inquiry.trace(edit self, milestone: Name, promised: Baseline, foreseen: Baseline?) -> Blame {
+  var trail = Trail { promised }
+  @walk(milestone, promised, edit trail)
+  if foreseen is some(baseline) { @walk(milestone, baseline, edit trail) }
+
+  causes = trail.causes.map((_, (stamp, at)) => Cause { stamp, task: at.map(i => trail.chain[i]) })
+  Blame { chain: trail.chain.reversed(), causes: causes.sorted_by(it => it.stamp.revision) }
+}
+
+// Blames the edits since a baseline that have made the chain longer, or the promise harder to keep.
+fn Inquiry.walk(edit self, milestone: Name, since: Baseline, edit trail: Trail) {
+  last = @last_of(@schedule.plan.milestones[milestone].after, trail.promised)
     else panic("a milestone has a task")
   end = @schedule.dates[last].finish
+  @blame_earlier_promises(milestone, since, edit trail)
+  @blame_rises(:milestone_link(milestone, last), 1, since, edit trail)
 
   var name = last
+  trail.at = 0
   loop {
-    trail.chain.push(name)
-    match @examine(name, edit trail) {
+    if trail.at == trail.chain.size { trail.chain.push(name) }
+    match @examine(name, since, edit trail) {
       :waited_for(earlier) => name = earlier
       :began(first) => {
         holidays =
           @schedule.plan.holidays.filter(day => first <= day <= end and not is_weekend(day))
-        for day in holidays { @blame_rises(:holiday(day), 1, edit trail) }
+        for day in holidays { @blame_rises(:holiday(day), 1, since, edit trail) }
         break
       }
     }
-  }
 
-  causes = trail.causes.map((_, (stamp, at)) => Cause { stamp, task: at.map(i => trail.chain[i]) })
-  Blame { chain: trail.chain.reversed(), causes: causes.sorted_by(it => it.stamp.revision) }
+    trail.at += 1
+  }
 }
 
 // The task that finishes last. A tie goes to the one that has slipped least, since a task that has
@@ -66,42 +87,42 @@ fn Inquiry.last_of(self, names: [Name], baseline: Baseline) -> Name? {
 }
 
 // Blames the edits that made this task longer or later.
-fn Inquiry.examine(edit self, name: Name, edit trail: Trail) -> Lead {
+fn Inquiry.examine(edit self, name: Name, since: Baseline, edit trail: Trail) -> Lead {
   schedule = @schedule
   task = schedule.plan.tasks[name]
   dates = schedule.dates[name]
-  expected = copy trail.baseline.tasks.get(name)
+  expected = copy since.tasks.get(name)
   starts_late = expected is not some(was) or dates.start > was.start
   finishes_late = expected is not some(then) or dates.finish > then.finish
-  last = @last_of(task.after, trail.baseline)
+  last = @last_of(task.after, trail.promised)
   ready =
     max(schedule.plan.start, last.map(it => schedule.dates[it].finish + 1) else schedule.plan.start)
 
   if task.actual_finish is none {
-    @blame_rises(:duration(name), task.duration, edit trail)
-    if finishes_late { @blame_record(:actual_finish(name), none, edit trail) }
+    @blame_rises(:duration(name), task.duration, since, edit trail)
+    if finishes_late { @blame_record(:actual_finish(name), none, since, edit trail) }
   } else {
     // A task can overrun and still meet its date, by using up time that others were counting on.
     overran = schedule.working_days(name) > min(task.duration, expected?.working_days else 0)
     if overran and (finishes_late or not @came_with_head_start(name)) {
-      @blame_record(:actual_finish(name), dates.finish, edit trail)
+      @blame_record(:actual_finish(name), dates.finish, since, edit trail)
     }
 
     if not finishes_late { return :began(dates.finish + 1) }
   }
 
   if task.actual_start is none {
-    if starts_late { @blame_record(:actual_start(name), none, edit trail) }
+    if starts_late { @blame_record(:actual_start(name), none, since, edit trail) }
   } else if not starts_late {
     return :began(dates.start)
   } else if schedule.calendar.position(dates.start) > schedule.calendar.position(ready) {
     // Had it started as soon as it could, it would only be late because of what it waited for.
-    @blame_record(:actual_start(name), dates.start, edit trail)
+    @blame_record(:actual_start(name), dates.start, since, edit trail)
     return :began(dates.start)
   }
 
   if last is not some(earlier) or ready == schedule.plan.start { return :began(ready) }
-  @blame_rises(:link(name, earlier), 1, edit trail)
+  @blame_rises(:link(name, earlier), 1, since, edit trail)
   :waited_for(earlier)
 }
 
@@ -120,25 +141,36 @@ fn Inquiry.writes_to(edit self, fact: Fact, since: Int) -> edit [Write] {
 }
 
 // Blames the edits that raised a fact, and whose rise hasn't since been taken back.
-fn Inquiry.blame_rises(edit self, fact: Fact, value: Int, edit trail: Trail) {
-  promised_at = trail.baseline.revision
+fn Inquiry.blame_rises(edit self, fact: Fact, value: Int, since: Baseline, edit trail: Trail) {
   var ceiling = value
-  for write in reverse @writes_to(fact, promised_at) {
+  for write in reverse @writes_to(fact, since.revision) {
     from = write.from else 0
     if min(write.to else 0, ceiling) > from { trail.blame(write.stamp, fact) }
     ceiling = min(ceiling, from)
   }
 }
 
+// Blames the edits that made a promise or brought it forward, unless that has been taken back.
+fn Inquiry.blame_earlier_promises(edit self, milestone: Name, since: Baseline, edit trail: Trail) {
+  var floor: Int = @schedule.plan.milestones[milestone].promised
+  for write in reverse @writes_to(:promised(milestone), since.revision) {
+    from = write.from else Int.max_value()
+    if floor < from { trail.blame(write.stamp, :promised(milestone)) }
+    floor = max(floor, from)
+  }
+}
+
 // Blames the edit that gave an actual date this value. If that's none, it cleared the date, which
 // only counts if the promise was made with the date in place.
-fn Inquiry.blame_record(edit self, fact: Fact, value: Int?, edit trail: Trail) {
-  writes = @writes_to(fact, trail.baseline.revision)
+fn Inquiry.blame_record(edit self, fact: Fact, value: Int?, since: Baseline, edit trail: Trail) {
+  writes = @writes_to(fact, since.revision)
   last = writes.last() else return
   if last.to == value and writes[0].from != value { trail.blame(last.stamp, fact) }
 }
 
 fn Trail.blame(edit self, stamp: Stamp, fact: Fact) {
   edit cause = @causes.get_or_insert_by(stamp.revision, () => (stamp, none))
-  if fact is not :holiday(_) { cause.1 = @chain.size - 1 }
+  if fact is not :holiday(_) | :promised(_) | :milestone_link(_, _) {
+    cause.1 = max(cause.1 else 0, @at)
+  }
 }

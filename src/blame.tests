@@ -5,7 +5,7 @@ import ./generated { Slot, Step, attempt, name_of, schedule_after }
 import ./merge { Breach }
 import ./plan { Change, Holiday, OfTask }
 import ./views { date_of }
-import ./sample { finished, holiday, lasts, link, promise, started, task }
+import ./sample { finished, holiday, lasts, link, no_promise, promise, started, task }
 
 // Makes each of the edits, which are numbered from 2, and then weighs one that breaks the launch.
 fn breach(edits: [List<Change>], last: Change = lasts("ship", 9)) -> Breach {
@@ -99,6 +99,51 @@ test "edits from before the latest promise aren't named" {
   expect named([[lasts("design", 4)], [promise("launch", 20, ["ship"])], [lasts("build", 6)]])
     == [4]
   expect named([[lasts("design", 4)]], promise("launch", 14, ["ship"])).is_empty()
+}
+
+// Eight days of building were harmless at revision 1, which is the last edit's base.
+test "a promise that was made harder since the base is named, if it still is" {
+  (build, dropped) = (lasts("build", 8), no_promise("launch"))
+  due = [15, 18, 22].map(day => promise("launch", day, ["ship"]))
+  expect named([[due[1]], [due[0]]], build) == [2, 3]
+  expect named([[due[1]], [due[0]], [due[1]]], build) == [2]
+  expect named([[due[0]], [due[2]], [due[1]]], build) == [4]
+  expect named([[due[0]], [dropped], [due[1]]], build) == [4]
+  expect named([[promise("beta", 15, ["build"])]], build) == [2]
+}
+
+test "giving a milestone the task that makes it late is named" {
+  var desk = launch_desk()
+  desk.apply("bo", [task("blog", "bo", 1)])
+  desk.apply("mia", [promise("launch", 19, ["ship", "blog"])])
+  desk.apply("mia", [promise("launch", 19, ["ship", "blog", "docs"])])
+  found = desk.assess("bo", [lasts("blog", 20)], base: 2).breaks[0].together_with
+  expect found.map(it => (it.number, it.task is none)) == [(3, true)]
+
+  // His edit can't be made on revision 1, which doesn't have the task yet.
+  earlier = desk.assess("bo", [lasts("blog", 20)], base: 1).breaks[0].together_with
+  expect earlier.map(it => it.number) == [2, 3]
+}
+
+test "a promise that would have been kept on its base names what others have done since" {
+  var desk = launch_desk()
+  desk.apply("ann", [lasts("design", 4)])
+  base = each(1, 2)
+  found = desk.assess("mia", [promise("launch", 14, ["ship"])], base).breaks[0].together_with
+  expect found.map(it => it.number) == [2].filter(number => number > base)
+}
+
+test "taking back time that the base had gained is named" {
+  (gain, loss): (List<Change>, Change) = each(
+    ([started("design", 4), finished("design", 5)], :clear_actuals(OfTask { task: "design" })),
+    ([lasts("design", 2)], started("build", 7)),
+  )
+
+  var desk = launch_desk()
+  desk.apply("mia", gain)
+  desk.apply("mia", [loss])
+  found = desk.assess("bo", [lasts("build", 9)], base: 2).breaks[0].together_with
+  expect found.map(it => it.number) == [3]
 }
 
 test "each named edit says whether the author had seen it" {

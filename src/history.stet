@@ -90,18 +90,21 @@ pub fn History.baseline(self, milestone: Name) -> Baseline {
   @archive.baselines.get((@project, milestone)) else panic("every milestone has a baseline")
 }
 
-// The plan as it was at a revision, except that its tasks have no owners, which history doesn't
-// keep. Nor did it always keep milestones, so one is only taken back as far as its writes go.
-pub fn History.plan_at(self, revision: Int, latest: Plan) -> Plan {
-  var values = facts(latest)
+// The plan as it was at a revision, or none if nothing has been written since. Its tasks have no
+// owners, which history doesn't keep. Nor did it always keep milestones, so one is only taken back
+// as far as its writes go.
+pub fn History.plan_at(self, revision: Int, latest: Plan) -> Plan? {
+  var former = Map<Fact, Int?>()
   @archive.writes.scan_reverse(@project, none, (key, write) => {
-    if write.stamp.revision > revision {
-      fact = Fact.of_key(key.1, key.2, key.3)
-      if write.from is some(value) { values[fact] = value } else { _ = values.swap_remove(fact) }
-    }
-
+    if write.stamp.revision > revision { former[Fact.of_key(key.1, key.2, key.3)] = write.from }
     true
   })
+
+  if former.is_empty() { return none }
+  var values = facts(latest)
+  for fact, from in former {
+    if from is some(value) { values[fact] = value } else { _ = values.swap_remove(fact) }
+  }
 
   plan_of(latest.start, values)
 }

@@ -37,7 +37,7 @@ test "history gives back the plan at every revision" (steps: List<Step>) {
   }
 
   for revision, plan in plans {
-    expect tidied(desk.history().plan_at(revision, desk.plan)) == tidied(plan)
+    expect tidied(desk.history().plan_at(revision, desk.plan) else desk.plan) == tidied(plan)
   }
 }
 
@@ -45,6 +45,7 @@ test "a milestone that was saved with no history keeps just the tasks that there
   var desk = launch_desk()
   desk.apply("mia", [task("blog", "bo", 1)])
   desk.plan.milestones["old"] = Milestone { promised: january(20), after: ["blog", "ship"] }
-  expect desk.history().plan_at(1, desk.plan).milestones["old"].after == ["ship"]
+  expect desk.history().plan_at(1, desk.plan) is some(plan)
+    and plan.milestones["old"].after == ["ship"]
   expect desk.history().plan_at(0, desk.plan) == Plan { start: january(4) }
 }

@@ -1,7 +1,7 @@
 // Merges an edit into the latest plan, which its author may not have seen.
 import time { Date }
 import ./blame { Blame, Cause, Inquiry }
-import ./history { History, Shift, baseline_of, shifts_between }
+import ./history { Baseline, History, Shift, baseline_of, shifts_between }
 import ./moves { Moves }
 import ./plan { Change, Editor, Name, Plan }
 import ./promises
@@ -14,7 +14,7 @@ import ./views { date_of }
 pub data Draft { editor: Editor, base: Int, changes: List<Change> }
 
 // `chain` has the tasks that set the forecast, and `together_with` the earlier edits that made
-// that chain longer.
+// that chain longer, or the promise harder to keep.
 pub data Breach {
   milestone: Name,
   promised: Date,
@@ -24,7 +24,7 @@ pub data Breach {
 }
 
 // `was_seen` says whether the author of the edit that's being weighed knew of this one. `task` is
-// the first one on the chain that it delayed, or none if it only added holidays.
+// the first one on the chain that it delayed, or none if it only changed holidays or the promise.
 pub data Contribution { number: Int, author: Text, was_seen: Bool, task: Name? }
 
 // What an edit would do.
@@ -58,15 +58,56 @@ pub fn assess(
 
   before = schedule.of_accepted(plan)
   after = Schedule(edited)
-  var inquiry = Inquiry(after, history)
-  breaks = promises.broken(before, after).map(name => {
-    // A promise that this very edit makes comes after every revision, so no other edit is to blame.
-    is_new = plan.milestones.get(name) != after.plan.milestones[name]
-    baseline = if is_new { baseline_of(after, Int.max_value()) } else { history.baseline(name) }
-    breach(name, after, inquiry.trace(name, baseline), draft)
-  })
-
+  breaks = explain(promises.broken(before, after), plan, after, history, draft)
   Assessment { moved: moves.between(before, after), before, after, breaks }
+}
+
+// Finds who shares the blame for each of the broken promises.
+fn explain(
+  broken: [Name],
+  plan: Plan,
+  after: Schedule,
+  history: History,
+  draft: Draft,
+) -> List<Breach> {
+  claim result.size == broken.size
+
+  if broken.is_empty() { return [] }
+  foresight = foresee(plan, history, draft)
+  var inquiry = Inquiry(after, history)
+  broken.map(name => {
+    // A promise that this very edit makes comes after every revision. So only what its author
+    // couldn't have foreseen is to blame, which leaves out their own edits.
+    is_new = plan.milestones.get(name) != after.plan.milestones[name]
+    promised = if is_new { baseline_of(after, Int.max_value()) } else { history.baseline(name) }
+    foreseen = if foresight is some(it) and not it.broken.has(name) {
+      some(it.baseline)
+    } else {
+      none
+    }
+
+    var found = inquiry.trace(name, promised, foreseen)
+    if is_new {
+      found.causes.retain(cause => cause.stamp.author != draft.editor.name)
+    }
+
+    breach(name, after, found, draft)
+  })
+}
+
+// What an edit would have made of its base, and the promises that it would have broken there.
+data Foresight { baseline: Baseline, broken: List<Name> }
+
+// It's none if the plan is still as it was at the base.
+fn foresee(plan: Plan, history: History, draft: Draft) -> Foresight? {
+  base = schedule.of_accepted(try history.plan_at(draft.base, plan))
+
+  // The edit has been allowed already, and the base has no owners to judge it by. If it rests on a
+  // later edit, such as its author's own, it can't be made there, and the base is all there is to
+  // go by.
+  editor = Editor { ..draft.editor, is_manager: true }
+  after = Schedule(base.plan.edited(editor, draft.changes)) catch _ { copy base }
+  Foresight { baseline: baseline_of(after, draft.base), broken: promises.broken(base, after) }
 }
 
 fn breach(name: Name, after: Schedule, found: Blame, draft: Draft) -> Breach {
