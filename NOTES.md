@@ -62,7 +62,9 @@ Blame
 - It follows one chain. Of two tasks that finish together, that takes the one that has slipped less.
 - A finished task's overrun is put down to the edit that recorded its finish, even if the task still
   met its date, unless it met it by a start before the project's that the same edit recorded.
-- A recorded start is only blamed if the task started later than it could have.
+  The milestone's own task also overruns by finishing late on a day off.
+- A late start that's recorded is only blamed if the task started later than it could have.
+- Correcting a recorded date to a later one is blamed too, if that date is late.
 
 People and limits
 - A manager may add any user to a team without asking them. A project keeps its manager and its

@@ -89,6 +89,7 @@ fn Inquiry.last_of(self, names: [Name], baseline: Baseline) -> Name? {
 // Blames the edits that made this task longer or later.
 fn Inquiry.examine(edit self, name: Name, since: Baseline, edit trail: Trail) -> Lead {
   schedule = @schedule
+  calendar = schedule.calendar
   task = schedule.plan.tasks[name]
   dates = schedule.dates[name]
   expected = copy since.tasks.get(name)
@@ -102,23 +103,32 @@ fn Inquiry.examine(edit self, name: Name, since: Baseline, edit trail: Trail) ->
     @blame_rises(:duration(name), task.duration, since, edit trail)
     if finishes_late { @blame_record(:actual_finish(name), none, since, edit trail) }
   } else {
+    // Running into a day off holds up no other task, but it does move the milestone.
+    is_day_off = calendar.position(dates.finish) == calendar.position(dates.finish + 1)
+    extra_day = if finishes_late and trail.at == 0 and is_day_off { 1 } else { 0 }
+    allowed = min(task.duration, expected?.working_days else 0)
+
     // A task can overrun and still meet its date, by using up time that others were counting on.
-    overran = schedule.working_days(name) > min(task.duration, expected?.working_days else 0)
+    overran = schedule.working_days(name) + extra_day > allowed
     if overran and (finishes_late or not @came_with_head_start(name)) {
       @blame_record(:actual_finish(name), dates.finish, since, edit trail)
     }
 
     if not finishes_late { return :began(dates.finish + 1) }
+    @blame_corrections(:actual_finish(name), dates.finish, since, edit trail)
   }
 
   if task.actual_start is none {
     if starts_late { @blame_record(:actual_start(name), none, since, edit trail) }
-  } else if not starts_late {
-    return :began(dates.start)
-  } else if schedule.calendar.position(dates.start) > schedule.calendar.position(ready) {
+  } else {
+    if not starts_late { return :began(dates.start) }
+    @blame_corrections(:actual_start(name), dates.start, since, edit trail)
+
     // Had it started as soon as it could, it would only be late because of what it waited for.
-    @blame_record(:actual_start(name), dates.start, since, edit trail)
-    return :began(dates.start)
+    if calendar.position(dates.start) > calendar.position(ready) {
+      @blame_record(:actual_start(name), dates.start, since, edit trail)
+      return :began(dates.start)
+    }
   }
 
   if last is not some(earlier) or ready == schedule.plan.start { return :began(ready) }
@@ -166,6 +176,21 @@ fn Inquiry.blame_record(edit self, fact: Fact, value: Int?, since: Baseline, edi
   writes = @writes_to(fact, since.revision)
   last = writes.last() else return
   if last.to == value and writes[0].from != value { trail.blame(last.stamp, fact) }
+}
+
+// Blames the edits that took an actual date off an earlier day than this one, unless that has been
+// taken back. Clearing it only counts if the baseline had it before the project's start.
+fn Inquiry.blame_corrections(edit self, fact: Fact, day: Day, since: Baseline, edit trail: Trail) {
+  opens = @schedule.plan.start
+  writes = @writes_to(fact, since.revision)
+  had_head_start = writes.first()?.from is some(first) and first < opens
+  var ceiling: Int = day
+  for write in reverse writes {
+    from = write.from else continue
+    if write.to is none and not had_head_start { return }
+    if min(write.to else ceiling, ceiling) > from { trail.blame(write.stamp, fact) }
+    ceiling = min(ceiling, from)
+  }
 }
 
 fn Trail.blame(edit self, stamp: Stamp, fact: Fact) {

@@ -181,8 +181,8 @@ fn end_with(applied: [Change], is_kept: fn(Int) -> Bool, last: Change) -> Date? 
   date_of(replayed.dates["d"].finish)
 }
 
-// Actual dates are left to the examples above, since replaying them without the delays that led to
-// them describes something that never happened.
+// Actual dates and promises are left to blame_model.tests, since replaying them without the delays
+// that led to them describes something that never happened.
 test "the named edits are enough to cause the delay, and include each that matters" (
   steps: List<Step>,
   slot: Slot,

@@ -1,0 +1,199 @@
+// Judges blame on generated histories that have actual dates and changing promises, by replaying
+// them. The last edit is sent from each revision in turn, and takes all the time there was to
+// spare.
+import ./calendar { Day }
+import ./desk { Desk }
+import ./generated { Slot, Step, attempt, name_of, schedule_after }
+import ./merge { Breach, Draft }
+import ./plan { Actual, Change, Editor, Name, Plan, Promise, WorkingDays }
+import ./sample { editor, lasts, promise }
+import ./schedule { Schedule }
+import ./views { date_of }
+
+// Dates are drawn near the forecast, since any others are nearly always refused or held.
+type Offset = Int where -3 <= it <= 3
+type Spare = Int where 0 <= it <= 5
+type Move = plain(Step) | start(Slot, Offset) | finish(Slot, Offset) | pledge(Slot, Spare)
+
+fn start_on(task: Name, day: Day) -> Change {
+  :set_actual_start(Actual { task, date: date_of(day) })
+}
+
+fn finish_on(task: Name, day: Day) -> Change {
+  :set_actual_finish(Actual { task, date: date_of(day) })
+}
+
+fn pledge(day: Day, after: List<Name>) -> Change {
+  :set_milestone(Promise { milestone: "end", promised: date_of(day), after })
+}
+
+fn Move.changes(self, now: Schedule) -> List<Change>? {
+  match self {
+    :plain(step) => [step.change()]
+    :start(slot, days) => [start_on(name_of(slot), (try now.dates.get(name_of(slot))).start + days)]
+    :finish(slot, days) => {
+      dates = try now.dates.get(name_of(slot))
+      [start_on(name_of(slot), dates.start), finish_on(name_of(slot), dates.finish + days)]
+    }
+    :pledge(slot, days) => [pledge((try now.end()) + days, ["d", name_of(slot)])]
+  }
+}
+
+// Edit n is `edits[n]`, and it led to `schedules[n]`. Number 0 stands for the diamond.
+data Story { desk: Desk, edits: List<List<Change>>, schedules: List<Schedule> }
+
+fn story_of(moves: [Move]) -> Story {
+  diamond = schedule_after([])
+  var story = Story { desk: Desk { plan: diamond.plan }, edits: [[]], schedules: [diamond] }
+  story.send([promise("end", 15, ["d"])])
+  for move in moves { story.send(move.changes(story.latest()) else continue) }
+  story
+}
+
+fn Story.latest(self) -> Schedule { @schedules[@desk.revision] }
+
+// An edit that's refused or held is dropped.
+fn Story.send(edit self, changes: List<Change>) {
+  assessment = @desk.assess("mia", changes) catch _ { return }
+  if not assessment.breaks.is_empty() { return }
+  @desk.apply("mia", changes)
+  @edits.push(changes)
+  @schedules.push(assessment.after)
+}
+
+fn is_late(schedule: Schedule) -> Bool {
+  schedule.plan.milestones.any(
+    (_, it) => it.after.any(name => schedule.dates[name].finish > it.promised)
+  )
+}
+
+// Edits that only just keep the promise, with their senders. The manager's own edits aren't blamed
+// for her promise, so Bo stands in for her there.
+fn near_misses(base: Schedule) -> List<(Text, Change)> {
+  var found = List<(Text, Change)>()
+  for name, _ in base.plan.tasks {
+    found.push(("bo", pledge(base.dates[name].finish, [name])))
+    for days in reverse 1..=12 {
+      if attempt(base, [lasts(name, days)]) is some(longer) and not is_late(longer) {
+        found.push(("mia", lasts(name, days)))
+        break
+      }
+    }
+  }
+
+  found
+}
+
+fn actuals(plan: Plan, name: Name) -> (Day?, Day?) {
+  (plan.tasks.get(name)?.actual_start, plan.tasks.get(name)?.actual_finish)
+}
+
+fn has_started(plan: Plan, name: Name) -> Bool { actuals(plan, name).0 is not none }
+
+// Whether an edit changed the chain or the promise in a way that can only hurt, or else changed one
+// of the chain's actual dates.
+fn Story.bears_on(self, number: Int, breach: Breach) -> Bool {
+  (was, now) = (@schedules[number - 1].plan, @schedules[number].plan)
+  chain = breach.chain
+  for at, name in chain {
+    if actuals(was, name) != actuals(now, name) { return true }
+    task = now.tasks.get(name) else continue
+    former = was.tasks.get(name) else return true
+    if task.duration > former.duration
+        or (at > 0 and task.after.has(chain[at - 1]) and not former.after.has(chain[at - 1])) {
+      return true
+    }
+  }
+
+  if now.holidays.any(day => not was.holidays.has(day) and date_of(day) <= breach.forecast) {
+    return true
+  }
+
+  milestone = now.milestones.get("end") else return false
+  earlier = was.milestones.get("end") else return true
+  last = chain[chain.size - 1]
+  milestone.promised < earlier.promised
+    or (milestone.after.has(last) and not earlier.after.has(last))
+}
+
+// The schedule if only these edits had followed the base, and then `last`. There's none if dates
+// that the base had were cleared and recorded again, since a part of that describes nothing.
+fn Story.replay(self, base: Int, numbers: [Int], last: Change) -> Schedule? {
+  was = @schedules[base]
+  started =
+    was.plan.tasks.keys().filter(it => has_started(was.plan, it) and has_started(@desk.plan, it))
+  var kept = List<Change>()
+  for number in base + 1..@edits.size {
+    if started.any(name => not has_started(@schedules[number].plan, name)) { return none }
+    if numbers.has(number) { kept += @edits[number] }
+  }
+
+  attempt(was, kept + [last])
+}
+
+fn expect_fair_blame(moves: [Move]) {
+  story = story_of(moves)
+  for base in 1..=story.desk.revision {
+    for (sender, last) in near_misses(story.schedules[base]) {
+      draft = Draft { editor: Editor { ..editor(sender), is_manager: true }, base, changes: [last] }
+      assessment = merge.assess(story.desk.plan, story.desk.history(), draft, _ => none) catch _ {
+        continue
+      }
+
+      breach = assessment.breaks.first() else continue
+      named = breach.together_with.map(it => it.number)
+      expect named.any(number => number > base)
+      expect named.all(number => story.bears_on(number, breach))
+
+      if story.replay(base, named, last) is some(replayed) { expect is_late(replayed) }
+    }
+  }
+}
+
+test "an edit that was harmless on its base names edits that are enough to make it late" (
+  moves: List<Move>,
+) {
+  set_time_limit(5m)
+  expect_fair_blame(moves)
+}
+
+test "a finish on a Saturday is named, and so is a date that's corrected to a later one" {
+  expect_fair_blame([:finish(1, 1)])
+  expect_fair_blame([:finish(1, 0), :finish(1, 1), :start(1, 1)])
+  expect_fair_blame([:finish(0, 2), :finish(1, -2), :finish(1, 1), :finish(0, -1)])
+  expect_fair_blame([:start(0, -3), :start(0, 3)])
+}
+
+test "dates that were cleared and recorded again are judged against the base" {
+  clear = Move.plain(:clear(1))
+  expect_fair_blame([
+    :finish(1, 3),
+    :plain(:set_duration(1, 5)),
+    clear,
+    :start(0, 1),
+    :finish(1, -1),
+  ])
+  expect_fair_blame([:finish(1, 0), :start(1, 1), clear, :start(1, 1)])
+  expect_fair_blame([:finish(1, 0), clear, :start(1, 1), :finish(1, 0)])
+  expect_fair_blame([:start(0, -3), :plain(:clear(0)), :start(0, 0)])
+}
+
+fn expect_forecast_start_unnamed(moves: [Move], slot: Slot, late: Slot) {
+  var story = story_of(moves)
+  base = story.desk.revision
+  story.send(Move.start(slot, 0).changes(story.latest()) else return)
+  assessment = story.desk.assess("mia", [lasts(name_of(late), 20)], base) catch _ { return }
+  for breach in assessment.breaks { expect breach.together_with.all(it => it.number <= base) }
+}
+
+test "recording the start that was forecast is never named" (
+  moves: List<Move>,
+  slot: Slot,
+  late: Slot,
+) {
+  expect_forecast_start_unnamed(moves, slot, late)
+}
+
+test "a start that's recorded again, after it was cleared, isn't a correction" {
+  expect_forecast_start_unnamed([:start(1, 0), :plain(:clear(1)), :start(0, 1)], 1, 1)
+}
