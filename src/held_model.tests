@@ -1,14 +1,17 @@
-// Compares which held edits are blocked with a slow model, which keeps all that anyone has said.
+// Compares which edits are merged, held, refused or blocked with a slow model, which keeps all that
+// anyone has said.
 import json { Json }
 import server/scenarios
 import ./clients { Team, send_acceptance, send_edit, set_up_team, with_server }
 import ./dates { date, january }
+import ./desk { Desk }
 import ./plan { Change, Name, OfTask, Plan }
 import ./sample {
   editor, finished, give, holiday, lasts, link, no_holiday, no_promise, promise, started, task,
   unlink,
 }
 import ./schedule { Schedule }
+import ./views
 
 // A kind of thing, and the names that a conflict over it has.
 type Entry = (Text, List<Text>)
@@ -92,12 +95,20 @@ fn Model.take_effect(edit self, number: Int) {
   @edits[number - 1].fate = :in_effect
   sent = @edits[number - 1]
   after = @plan.edited(editor(sent.author), sent.changes)
+
+  // The plan has all that the edit said, and all else that it had before.
+  var expected = sheet_of(@plan)
+  for change in sent.changes { say(edit expected, sent.author, change) }
+  expected.retain((_, value) => not value.is_empty())
+  expect sheet_of(after) == expected
+
   @revision += 1
   for entry, _ in differences(@plan, after) { @changed_by[entry] = (sent.author, @revision) }
   @plan = after
 }
 
-// The error that blocks a held edit, if any does, and each list of names that it may come with.
+// The error that refuses or blocks an edit, if any does, and each list of names that it may come
+// with.
 fn Model.block(self, number: Int) -> (Text, List<List<Text>>)? {
   held = @edits[number - 1]
   after = @plan.edited(editor(held.author), held.changes) catch refusal {
@@ -122,6 +133,17 @@ fn Model.block(self, number: Int) -> (Text, List<List<Text>>)? {
   if not conflicts.is_empty() { return ("conflict", conflicts) }
   _ = Schedule(after) catch refusal { return (refusal.reason.name, [refusal.names]) }
   none
+}
+
+fn days_late(plan: Plan, name: Name) -> Int {
+  milestone = plan.milestones.get(name) else return 0
+  schedule = Schedule(plan)
+  max(milestone.after.map(it => schedule.dates[it].finish - milestone.promised).max() else 0, 0)
+}
+
+fn Model.breaks_promise(self, sent: Sent) -> Bool {
+  after = @plan.edited(editor(sent.author), sent.changes)
+  after.milestones.keys().any(name => days_late(after, name) > days_late(@plan, name))
 }
 
 // Each change is about `a`, `b`, one holiday or one milestone, so that edits often meet.
@@ -159,12 +181,12 @@ fn Move.changes(self, name: Name) -> List<Change> {
   }
 }
 
-data Sending { by_ann: Bool, is_about_a: Bool, first: Move, second: Move? }
+type Lag = Int where 0 <= it <= 5  // how many revisions its author hasn't seen
+data Sending { by_ann: Bool, is_about_a: Bool, first: Move, second: Move?, lag: Lag }
 type Place = Int where 0 <= it <= 3  // in the queue of held edits
 type Step = send(Sending) | send_late(Sending) | accept(Place) | reject(Place)
 
-fn Model.send(edit self, team: Team, sending: Sending, is_late: Bool) {
-  (author, client) = if sending.by_ann { ("ann", team.ann) } else { ("mia", team.mia) }
+fn Model.draft(self, sending: Sending, is_late: Bool) -> Sent {
   name: Name = if sending.is_about_a { "a" } else { "b" }
   var changes = sending.first.changes(name)
   if sending.second is some(second) { changes += second.changes(name) }
@@ -175,11 +197,38 @@ fn Model.send(edit self, team: Team, sending: Sending, is_late: Bool) {
     changes += [task(delay, "ann", 30 + 5 * @edits.size), link("end", delay)]
   }
 
-  reply = send_edit(client, team.project, changes, @revision)
-  if reply.status() is 403 | 409 { return }
-  @edits.push(Sent { author, base: @revision, changes })
-  expect reply.int_at("number") == @edits.size
-  if reply.status() == 201 { @take_effect(@edits.size) }
+  author = if sending.by_ann { "ann" } else { "mia" }
+  Sent { author, base: max(@revision - sending.lag, 0), changes }
+}
+
+type Answer = applied | held | refused(Blocked)
+
+// Takes an edit, and expects that it got the model's answer.
+fn Model.receive(edit self, sent: Sent, answer: Answer) {
+  @edits.push(sent)
+  if @block(@edits.size) is some((error, names)) {
+    expect answer is :refused(refusal) and refusal.error == error and names.has(refusal.names)
+    _ = @edits.pop()
+  } else if @breaks_promise(sent) {
+    expect answer is :held
+  } else {
+    expect answer is :applied
+    @take_effect(@edits.size)
+  }
+}
+
+fn Model.send(edit self, team: Team, sending: Sending, is_late: Bool) {
+  sent = @draft(sending, is_late)
+  client = if sending.by_ann { team.ann } else { team.mia }
+  reply = send_edit(client, team.project, sent.changes, sent.base)
+  if reply.status() is 201 | 202 {
+    @receive(sent, if reply.status() == 201 { :applied } else { :held })
+    expect reply.int_at("number") == @edits.size
+  } else {
+    refusal = json.decode<Blocked>(reply.body)
+    expect reply.status() == if refusal.error == "not_allowed" { 403 } else { 409 }
+    @receive(sent, :refused(refusal))
+  }
 }
 
 fn Model.queue(self) -> List<Int> {
@@ -211,6 +260,8 @@ fn Model.play(edit self, team: Team, step: Step) {
     }
   }
 
+  expect team.bo.get("{team.project}/schedule").body
+    == json.encode(views.schedule_view(Schedule(@plan), @revision))
   for number in @queue() {
     shown = json.decode<Shown>(team.mia.get("{team.project}/edits/{number}").body).blocked
     expected = @block(number)
@@ -219,15 +270,37 @@ fn Model.play(edit self, team: Team, step: Step) {
   }
 }
 
-test "a held edit is blocked exactly when the model says so" (steps: List<Step>) with scenarios {
-  set_time_limit(5m)
+fn first_model() -> Model {
   changes = ["a", "b", "c", "end"].map(name => task(name, "ann", 1))
     + [promise("m", 28, ["c"]), promise("done", 29, ["end"])]
+  var model = Model { plan: Plan { start: january(4) } }
+  model.receive(Sent { author: "mia", base: 0, changes }, :applied)
+  model
+}
+
+test "an edit is merged, held, refused or blocked exactly when the model says so" (
+  steps: List<Step>,
+) with scenarios {
+  set_time_limit(5m)
   with_server(() => {
-    team = set_up_team("2027-01-04", changes)
-    var model = Model { plan: Plan { start: january(4) } }
-    model.edits.push(Sent { author: "mia", base: 0, changes })
-    model.take_effect(1)
+    var model = first_model()
+    team = set_up_team("2027-01-04", model.edits[0].changes)
     for step in steps { model.play(team, step) }
   })
+}
+
+// With no server, this gets many more runs.
+test "edits from old bases are merged or refused as the model says" (sendings: List<Sending>) {
+  var model = first_model(), desk = Desk { plan: Plan { start: january(4) } }
+  desk.apply("mia", model.edits[0].changes, base: 0)
+  for sending in sendings {
+    sent = model.draft(sending, false)
+    desk.apply(sent.author, sent.changes, sent.base) catch refusal {
+      model.receive(sent, :refused(Blocked { error: refusal.reason.name, names: refusal.names }))
+      continue
+    }
+
+    model.receive(sent, :applied)
+    expect desk.plan == model.plan
+  }
 }
