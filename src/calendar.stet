@@ -23,6 +23,7 @@ pub spec fn Calendar.is_working(self, day: Int) -> Bool {
 
 // The working days in `from..to`, counted one by one.
 pub spec fn Calendar.working_days(self, from: Int, to: Int) -> Int {
+  claim result >= 0
   decreases max(to - from, 0)
 
   if to <= from { return 0 }
@@ -74,6 +75,10 @@ pub fn Calendar.nth_working_day(self, from: Boundary, count: Int) -> Day? {
     day >= from and @is_working(day) and @working_days(from, day + 1) == count
   }
 
+  claim if count == 1 and result is some(first) {
+    every day in from..first { not @is_working(day) }
+  }
+
   claim (result is none) == (@working_days(from, last_day + 1) < count)
 
   target = @position(from) + count
@@ -90,5 +95,11 @@ pub fn Calendar.nth_working_day(self, from: Boundary, count: Int) -> Day? {
   // The rank rises between `low` and the day after it, so `low` is a working day.
   proof rank_counts_one_day(self, low)
   proof rank_counts_working_days(self, from, low + 1)
+  prove every day in from..low { count != 1 or not @is_working(day) } by {
+    rank_counts_working_days(self, from, day)
+    rank_counts_one_day(self, day)
+    rank_counts_working_days(self, day + 1, low)
+  }
+
   low
 }

@@ -21,6 +21,7 @@ pub type Schedule {
       and waits_for_dependencies(task, own, @dates)
       and keeps_actuals(task, own)
       and takes_working_days(task, own, @calendar)
+      and starts_promptly(task, own, @plan.start, @calendar, @dates)
   }
 
 spec fn waits_for_dependencies(task: Task, own: Dates, dates: Map<Name, Dates>) -> Bool {
@@ -44,6 +45,24 @@ spec fn takes_working_days(task: Task, own: Dates, calendar: Calendar) -> Bool {
     }
 }
 
+// A calculated start isn't before the project's, and on each working day in between, the task was
+// still waiting for a dependency.
+spec fn starts_promptly(
+  task: Task,
+  own: Dates,
+  opens: Day,
+  calendar: Calendar,
+  dates: Map<Name, Dates>,
+) -> Bool {
+  if task.actual_start is none {
+    opens <= own.start and every day in opens..own.start {
+      if calendar.is_working(day) {
+        any earlier in task.after { dates.get(earlier) is some(other) and day <= other.finish }
+      }
+    }
+  }
+}
+
 // Fails if there are no dates that fit the plan.
 pub fn Schedule.new(take plan: Plan) -> Schedule {
   claim if succeeds { identical(result.plan, old plan) }
@@ -56,6 +75,7 @@ pub fn Schedule.new(take plan: Plan) -> Schedule {
         and waits_for_dependencies(task, own, dates)
         and keeps_actuals(task, own)
         and takes_working_days(task, own, calendar)
+        and starts_promptly(task, own, plan.start, calendar, dates)
     }
 
     if dates.has(name) { panic("the order has each task once") }
@@ -98,6 +118,7 @@ fn place(name: Name, task: Task, opens: Day, calendar: Calendar, dates: Map<Name
   claim if succeeds { waits_for_dependencies(task, result, dates) }
   claim if succeeds { keeps_actuals(task, result) }
   claim if succeeds { takes_working_days(task, result, calendar) }
+  claim if succeeds { starts_promptly(task, result, opens, calendar, dates) }
 
   var ready: Boundary = opens
   for at, earlier in task.after {
@@ -105,6 +126,11 @@ fn place(name: Name, task: Task, opens: Day, calendar: Calendar, dates: Map<Name
       dates.get(task.after[i]) is some(other)
         and other.finish < ready
         and if task.actual_start is some(recorded) { other.finish < recorded }
+    }
+
+    invariant ready >= opens
+    invariant ready == opens or any i in 0..at {
+      dates.get(task.after[i]) is some(other) and other.finish + 1 == ready
     }
 
     finish = dates[earlier].finish
