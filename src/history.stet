@@ -14,7 +14,37 @@ pub type Fact =
   | promised(milestone: Name)
   | milestone_link(milestone: Name, after: Name)
 
+pub spec fn Fact.task(self) -> Name? {
+  match self {
+    :duration(name) | :link(name, _) | :actual_start(name) | :actual_finish(name) => name
+    else => none
+  }
+}
+
+pub spec fn Fact.milestone(self) -> Name? {
+  match self {
+    :promised(name) | :milestone_link(name, _) => name
+    else => none
+  }
+}
+
 // A fact's value is none if the plan doesn't have it. A link or a holiday that's there is 1.
+pub spec fn value_of(plan: Plan, fact: Fact) -> Int? {
+  match fact {
+    :duration(name) => (try plan.tasks.get(name)).duration
+    :link(name, after) => if (try plan.tasks.get(name)).after.has(after) { 1 } else { none }
+    :actual_start(name) => try (try plan.tasks.get(name)).actual_start
+    :actual_finish(name) => try (try plan.tasks.get(name)).actual_finish
+    :holiday(day) => if plan.holidays.has(day) { 1 } else { none }
+    :promised(name) => (try plan.milestones.get(name)).promised
+    :milestone_link(name, after) => if (try plan.milestones.get(name)).after.has(after) {
+      1
+    } else {
+      none
+    }
+  }
+}
+
 pub data Shift { fact: Fact, from: Int?, to: Int? }
 
 // An edit that took effect, and the revision that it made.
@@ -80,10 +110,36 @@ pub fn History.writes_to(self, fact: Fact) -> List<Write> {
   @archive.writes.all().under((@project, kind, first, second)).values()
 }
 
-pub fn History.last_write(self, fact: Fact) -> Write? {
+pub spec fn History.write_at(self, fact: Fact, revision: Int) -> Write? {
   (kind, first, second) = fact.key()
-  latest = @archive.writes.all().under((@project, kind, first, second)).reversed().limit(1).values()
-  try latest.first()
+  @archive.writes.row((@project, kind, first, second, revision))
+}
+
+spec fn History.was_last_written_at(self, fact: Fact, revision: Int) -> Bool {
+  @write_at(fact, revision) is not none
+    and every later: Int { later <= revision or @write_at(fact, later) is none }
+}
+
+pub fn History.last_write(self, fact: Fact) -> Write? {
+  claim if result is none {
+    every revision: Int { @write_at(fact, revision) is none }
+  }
+
+  claim if result is not none {
+    any revision: Int {
+      @write_at(fact, revision) == result and @was_last_written_at(fact, revision)
+    }
+  }
+
+  (kind, first, second) = fact.key()
+  latest =
+    @archive.writes.all().under((@project, kind, first, second)).reversed().limit(1).to_list()
+  prove every revision: Int {
+    if @write_at(fact, revision) is not none { latest.size > 0 and latest[0].0.4 >= revision }
+  }
+
+  prove if latest.size > 0 { @write_at(fact, latest[0].0.4) == latest[0].1 }
+  (try latest.first()).1
 }
 
 pub fn History.baseline(self, milestone: Name) -> Baseline {
@@ -111,6 +167,12 @@ pub fn History.plan_at(self, revision: Int, latest: Plan) -> Plan? {
 
 // Records that an edit has taken effect.
 pub fn Archive.record(edit self, project: Str, stamp: Stamp, before: Plan, after: Schedule) {
+  claim every fact: Fact {
+    (kind, first, second) = fact.key()
+    value_of(before, fact) == value_of(after.plan, fact)
+      or @writes.row((project, kind, first, second, stamp.revision))?.stamp == stamp
+  }
+
   for shift in shifts_between(before, after.plan) {
     (kind, first, second) = shift.fact.key()
     write = Write { stamp, from: shift.from, to: shift.to }
@@ -145,6 +207,16 @@ pub fn baseline_of(schedule: Schedule, revision: Int) -> Baseline {
 
 // Every fact that differs between two plans.
 pub fn shifts_between(before: Plan, after: Plan) -> List<Shift> {
+  claim every shift in result {
+    shift.from == value_of(before, shift.fact)
+      and shift.to == value_of(after, shift.fact)
+      and shift.from != shift.to
+  }
+
+  claim every fact: Fact {
+    value_of(before, fact) == value_of(after, fact) or result.any(shift => shift.fact == fact)
+  }
+
   (was, now) = (facts(before), facts(after))
   changed = now.filter_map((fact, to) => {
     from = was.get(fact)
@@ -159,18 +231,57 @@ pub fn shifts_between(before: Plan, after: Plan) -> List<Shift> {
 }
 
 fn facts(plan: Plan) -> Map<Fact, Int> {
+  claim every fact: Fact { result.get(fact) == value_of(plan, fact) }
+
   var values = Map<Fact, Int>()
-  for day in plan.holidays { values[:holiday(day)] = 1 }
+  for at, day in plan.holidays {
+    invariant every fact: Fact {
+      values.get(fact)
+        == if fact is :holiday(it) and plan.holidays[..at].has(it) { some(1) } else { none }
+    }
+
+    values[:holiday(day)] = 1
+  }
+
   for name, task in plan.tasks {
+    invariant every fact: Fact {
+      is_to_come = fact.milestone() is not none or (fact.task() is some(it) and _rest.has(it))
+      values.get(fact) == if is_to_come { none } else { value_of(plan, fact) }
+    }
+
+    spec former = values
+    for at, earlier in task.after {
+      invariant every fact: Fact {
+        is_added = fact is :link(own, it) and own == name and task.after[..at].has(it)
+        values.get(fact) == if is_added { some(1) } else { former.get(fact) }
+      }
+
+      values[:link(name, earlier)] = 1
+    }
+
     values[:duration(name)] = task.duration
-    for earlier in task.after { values[:link(name, earlier)] = 1 }
     if task.actual_start is some(day) { values[:actual_start(name)] = day }
     if task.actual_finish is some(day) { values[:actual_finish(name)] = day }
   }
 
   for name, milestone in plan.milestones {
+    invariant every fact: Fact {
+      is_to_come = fact.milestone() is some(it) and _rest.has(it)
+      values.get(fact) == if is_to_come { none } else { value_of(plan, fact) }
+    }
+
+    spec former = values
+    for at, task in milestone.after {
+      invariant every fact: Fact {
+        is_added =
+          fact is :milestone_link(own, it) and own == name and milestone.after[..at].has(it)
+        values.get(fact) == if is_added { some(1) } else { former.get(fact) }
+      }
+
+      values[:milestone_link(name, task)] = 1
+    }
+
     values[:promised(name)] = milestone.promised
-    for task in milestone.after { values[:milestone_link(name, task)] = 1 }
   }
 
   values

@@ -1,7 +1,7 @@
 // Merges an edit into the latest plan, which its author may not have seen.
 import time { Date }
 import ./blame { Blame, Cause, Inquiry }
-import ./history { Baseline, History, Shift, baseline_of, shifts_between }
+import ./history { Baseline, Fact, History, Shift, baseline_of, shifts_between, value_of }
 import ./moves { Moves }
 import ./plan { Change, Editor, Name, Plan }
 import ./promises
@@ -36,6 +36,17 @@ pub type Assessment {
 }
   claim @breaks.is_empty() == promises.are_kept(@before, @after)
 
+// Each fact that someone else was the last to change, after the draft's base, is as they left it.
+spec fn spares_unseen(before: Plan, after: Plan, history: History, draft: Draft) -> Bool {
+  every fact: Fact {
+    if history.last_write(fact) is some(write)
+        and write.stamp.author != draft.editor.name
+        and write.stamp.revision > draft.base {
+      value_of(after, fact) == value_of(before, fact)
+    }
+  }
+}
+
 // `last_word` finds the last change about any of some topics, among the editor's later edits that
 // have taken effect. Only a held edit has later ones.
 pub fn assess(
@@ -45,6 +56,11 @@ pub fn assess(
   last_word: fn([Topic]) -> Change?,
 ) -> Assessment {
   claim if succeeds { identical(result.before.plan, plan) }
+  claim if succeeds {
+    identical(result.after.plan, plan.edited(draft.editor, draft.changes))
+  }
+
+  claim if succeeds { spares_unseen(plan, result.after.plan, history, draft) }
 
   edited = plan.edited(draft.editor, draft.changes)
   shifts = shifts_between(plan, edited)

@@ -3,6 +3,7 @@
 import json { Json }
 import time
 import ./calendar { Day }
+import ./history { Fact, value_of }
 import ./refusal { Refusal }
 
 pub const max_tasks = 1_000
@@ -89,8 +90,69 @@ spec fn same_actuals(before: Plan, after: Plan, name: Name) -> Bool {
     and before.tasks.get(name)?.actual_finish == after.tasks.get(name)?.actual_finish
 }
 
+// The value that a change gives a fact, or none if it says nothing about that fact.
+pub spec fn Change.word_on(self, fact: Fact) -> Int?? {
+  match (self, fact) {
+    (:add_task(it), :duration(name)) if name == it.task => some(some(it.duration))
+    (:add_task(it), :link(name, after)) if name == it.task and it.after.has(after) => some(some(1))
+    (:add_task(it), _) if fact.task() == it.task => some(none)
+    (:remove_task(it), _) if fact.task() == it.task => some(none)
+    (:set_duration(it), :duration(name)) if name == it.task => some(some(it.duration))
+    (:add_dependency(it), _) if fact == :link(it.task, it.after) => some(some(1))
+    (:remove_dependency(it), _) if fact == :link(it.task, it.after) => some(none)
+    (:set_actual_start(it), :actual_start(name)) | (:set_actual_finish(it), :actual_finish(name))
+      if name == it.task => some(some(it.date.day_number()))
+    (:clear_actuals(it), :actual_start(name) | :actual_finish(name)) if name == it.task =>
+      some(none)
+    (:add_holiday(it), :holiday(day)) if day == it.date.day_number() => some(some(1))
+    (:remove_holiday(it), :holiday(day)) if day == it.date.day_number() => some(none)
+    (:set_milestone(it), :promised(name)) if name == it.milestone =>
+      some(some(it.promised.day_number()))
+    (:set_milestone(it), :milestone_link(name, after)) if name == it.milestone => if it.after.has(
+      after
+    ) {
+      some(some(1))
+    } else {
+      some(none)
+    }
+    (:remove_milestone(it), _) if fact.milestone() == it.milestone => some(none)
+    else => none
+  }
+}
+
+// The same for a task's owner.
+pub spec fn Change.word_on_owner(self, name: Name, author: Text) -> Text?? {
+  match self {
+    :add_task(it) if it.task == name => some(some(it.owner else author))
+    :set_owner(it) if it.task == name => some(some(it.owner))
+    :remove_task(it) if it.task == name => some(none)
+    else => none
+  }
+}
+
+spec fn value_after(plan: Plan, changes: [Change], fact: Fact) -> Int? {
+  last = changes.last() else return value_of(plan, fact)
+  if last.word_on(fact) is some(value) { return value }
+  value_after(plan, changes[..changes.size - 1], fact)
+}
+
+spec fn owner_after(plan: Plan, changes: [Change], name: Name, author: Text) -> Text? {
+  last = changes.last() else return plan.tasks.get(name)?.owner
+  if last.word_on_owner(name, author) is some(owner) { return owner }
+  owner_after(plan, changes[..changes.size - 1], name, author)
+}
+
 // Returns the plan with all of the changes made, in order.
 pub fn Plan.edited(self, editor: Editor, changes: [Change]) -> Plan {
+  // Everything is as the last change about it says, or else as it was.
+  claim if succeeds {
+    result.start == @start
+      and every fact: Fact { value_of(result, fact) == value_after(self, changes, fact) }
+      and every name: Name {
+        result.tasks.get(name)?.owner == owner_after(self, changes, name, editor.name)
+      }
+  }
+
   // Someone who isn't the manager leaves everything alone but their own tasks.
   claim if succeeds and not editor.is_manager { leaves_others_alone(editor.name, self, result) }
 
@@ -104,7 +166,15 @@ pub fn Plan.edited(self, editor: Editor, changes: [Change]) -> Plan {
 
   _ = editor.teammate(editor.name)
   var plan = copy self
-  for change in changes {
+  for at, change in changes {
+    invariant every fact: Fact {
+      value_of(plan, fact) == value_after(self, changes[..at], fact)
+    }
+
+    invariant every name: Name {
+      plan.tasks.get(name)?.owner == owner_after(self, changes[..at], name, editor.name)
+    }
+
     if not editor.may_make(change, plan) { fail Refusal { reason: :not_allowed } }
     plan.apply(editor, change)
   }
@@ -133,6 +203,25 @@ fn Editor.may_edit(self, name: Name, plan: Plan) -> Bool {
 }
 
 fn Plan.apply(edit self, editor: Editor, change: Change) {
+  claim @start == old @start
+  claim if succeeds {
+    every fact: Fact {
+      value_of(self, fact)
+        == if change.word_on(fact) is some(value) { value } else { value_of(old self, fact) }
+    }
+  }
+
+  claim if succeeds {
+    every name: Name {
+      @tasks.get(name)?.owner
+        == if change.word_on_owner(name, editor.name) is some(owner) {
+          owner
+        } else {
+          (old @tasks).get(name)?.owner
+        }
+    }
+  }
+
   claim if succeeds and not editor.is_manager and editor.may_make(change, old self) {
     leaves_others_alone(editor.name, old self, self)
   }
