@@ -205,17 +205,20 @@ pub fn baseline_of(schedule: Schedule, revision: Int) -> Baseline {
   Baseline { revision, tasks: Map.of_pairs(tasks) }
 }
 
-// Every fact that differs between two plans.
-pub fn shifts_between(before: Plan, after: Plan) -> List<Shift> {
-  claim every shift in result {
+// Whether these are all of the facts that differ between two plans, and no others.
+pub spec fn are_shifts(shifts: [Shift], before: Plan, after: Plan) -> Bool {
+  every shift in shifts {
     shift.from == value_of(before, shift.fact)
       and shift.to == value_of(after, shift.fact)
       and shift.from != shift.to
   }
+    and every fact: Fact {
+      value_of(before, fact) == value_of(after, fact) or shifts.any(shift => shift.fact == fact)
+    }
+}
 
-  claim every fact: Fact {
-    value_of(before, fact) == value_of(after, fact) or result.any(shift => shift.fact == fact)
-  }
+pub fn shifts_between(before: Plan, after: Plan) -> List<Shift> {
+  claim are_shifts(result, before, after)
 
   (was, now) = (facts(before), facts(after))
   changed = now.filter_map((fact, to) => {

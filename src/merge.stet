@@ -61,6 +61,19 @@ pub fn assess(
   }
 
   claim if succeeds { spares_unseen(plan, result.after.plan, history, draft) }
+  claim if succeeds {
+    last said.last_words returned found
+      and not said.undoes_any(plan, result.after.plan, found, draft.editor.name)
+  }
+
+  // An edit that can be made is refused for nothing else.
+  claim if fails
+      and plan.edited(draft.editor, draft.changes) returns wanted
+      and Schedule(wanted) returns _ {
+    not spares_unseen(plan, wanted, history, draft)
+      or (last said.last_words returned found
+        and not said.agrees_with_all(wanted, found, draft.editor.name))
+  }
 
   edited = plan.edited(draft.editor, draft.changes)
   shifts = shifts_between(plan, edited)
@@ -68,7 +81,8 @@ pub fn assess(
     fail Refusal { reason: :conflict, names: shift.fact.names() }
   }
 
-  if said.undone(plan, edited, shifts, draft.editor.name, last_word) is some(names) {
+  words = said.last_words(plan, edited, shifts, last_word)
+  if said.undone(plan, edited, shifts, draft.editor.name, words) is some(names) {
     fail Refusal { reason: :conflict, names }
   }
 
