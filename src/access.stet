@@ -1,12 +1,10 @@
 // Who may see a project, and act on it. Handlers look inside rows only through these functions.
 // Which changes each person may make to a plan is in plan.stet.
 import error
-import time
 import server/http
 import server/private_rows { Private, Reader }
 import server/saved_state { Tx }
 import ./history { History }
-import ./plan { Editor }
 import ./state { Current, Details, Edit, Project, State }
 
 // A member of a project's team.
@@ -70,14 +68,4 @@ pub fn Viewer.find_edit(self, state: State, number: Int) -> Edit {
 
 pub fn Viewer.details(self, state: State, number: Int) -> Details {
   @open(state.details.get((@project_id(), number)) else panic("every edit has its details"))
-}
-
-// A member, or a former one, as the author of an edit.
-pub fn Viewer.editor(self, name: Str, now: Moment) -> Editor {
-  Editor {
-    name,
-    is_manager: name == @project.team[@project.manager],
-    team: @project.team.values(),
-    today: time.date(now).day_number(),
-  }
 }

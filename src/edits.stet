@@ -81,7 +81,11 @@ fn submit(caller: SignedIn<Text>, request: Request, id: Str, new: NewEdit) -> Re
     }
 
     number = state.edits.count_under(id) + 1
-    editor = viewer.editor(viewer.name(), tx.now)
+    if state.edits.has((id, number)) or state.details.has((id, number)) {
+      panic("a project's edits are numbered without gaps")
+    }
+
+    editor = viewer.project.editor(viewer.name(), tx.now)
     draft = Draft { editor, base: new.base, changes: new.changes }
     assessment = merge.assess(current.plan, viewer.history(state), draft, _ => none) catch refusal {
       return http.json(refusal.reason.status, json.encode(refusal_view(refusal)))
@@ -134,7 +138,7 @@ fn reassess(
   details: Details,
   now: Moment,
 ) -> Assessment {
-  editor = viewer.editor(row.author, now)
+  editor = viewer.project.editor(row.author, now)
   draft = Draft { editor, base: row.base, changes: details.changes }
   var later = Later(state, viewer, row.author, number, details.speaker)
   merge.assess(viewer.current(state).plan, viewer.history(state), draft, topics => {

@@ -1,11 +1,12 @@
 // The stored data, and the rules that every change to it has to pass.
+import time
 import server/private_rows { Private }
 import server/saved_state { Tx }
 import server/store
 import ./history { Archive }
 import ./merge { Breach }
 import ./moves { Moves }
-import ./plan { Change, Plan }
+import ./plan { Change, Editor, Plan }
 import ./promises
 import ./said
 import ./schedule
@@ -16,6 +17,16 @@ pub data Project {
   title: Title,
   manager: Text,          // a user id
   team: Map<Text, Text>,  // the name of each member, including the manager, by user id
+}
+
+// A member, or a former one, as the author of an edit.
+pub fn Project.editor(self, name: Str, now: Moment) -> Editor {
+  Editor {
+    name,
+    is_manager: name == @team[@manager],
+    team: @team.values(),
+    today: time.date(now).day_number(),
+  }
 }
 
 pub data ProjectIndexes { member: store.Index<Text>, manager: store.Index<Text> }
@@ -103,16 +114,19 @@ pub State is saved_state.Stored {
       and plans.all_changes(before.plans, (id, _, row) => row?.owner == id)
       and edits.all_changes(before.edits, ((id, _), _, row) => row?.owner == id)
       and details.all_changes(before.details, ((id, _), _, row) => row?.owner == id)
-    tx.guard_rule("a project's rows are kept under its own id", is_own_row)
+    kept_is_own_row = tx.keeps_rule("a project's rows are kept under its own id", is_own_row)
+    proved require kept_is_own_row
 
     only_manager = projects.all_old_rows(before.projects, row => open(row).manager == tx.user_id)
-    tx.guard_rule("only the manager changes the team", only_manager)
+    kept_only_manager = tx.keeps_rule("only the manager changes the team", only_manager)
+    proved require kept_only_manager
 
     only_team = plans.all_changes(before.plans, (id, _, _) => {
       projects.get(id) is some(row) and open(row).team.has(tx.user_id)
     })
 
-    tx.guard_rule("only the team changes the plan", only_team)
+    kept_only_team = tx.keeps_rule("only the team changes the plan", only_team)
+    proved require kept_only_team
 
     promises_kept = plans.all_changes(before.plans, (id, old_row, new_row) => {
       was = old_row else return true
@@ -123,7 +137,50 @@ pub State is saved_state.Stored {
       is_accepted or not breaks_promise(open(was).plan, open(now).plan)
     })
 
-    tx.guard_rule("only accepting a held edit breaks a promise", promises_kept)
+    kept_promises_kept = tx.keeps_rule("only accepting a held edit breaks a promise", promises_kept)
+    proved require kept_promises_kept
+
+    follows_edit = plans.all_changes(before.plans, (id, old_row, new_row) => {
+      now = open(new_row else return false)
+      was = open(old_row else return now == Current { plan: Plan { start: now.plan.start } })
+      key = (id, now.last_edit)
+      row = open(edits.get(key) else return false)
+      editor = open(projects.get(id) else return false).editor(row.author, tx.now)
+      sent = details.get(key) else return false
+      wanted = was.plan.edited(editor, open(sent).changes) catch _ { return false }
+      status_of(before.edits.get(key)) is none | some(:held)
+        and row.has_taken_effect()
+        and row.revision == now.revision
+        and now.revision == was.revision + 1
+        and now.plan == wanted
+    })
+
+    kept_follows_edit =
+      tx.keeps_rule("a plan changes only as the edit that takes effect says", follows_edit)
+    proved require kept_follows_edit
+
+    none_lost = edits.all_changes(before.edits, ((id, number), _, new_row) => {
+      row = open(new_row else return false)
+      if not row.has_taken_effect() { return true }
+      (was, now) = (before.plans.get(id) else return false, plans.get(id) else return false)
+      open(now).last_edit == number and open(now).revision != open(was).revision
+    })
+
+    kept_none_lost = tx.keeps_rule("an edit that takes effect reaches the plan", none_lost)
+    proved require kept_none_lost
+
+    sent_is_fixed = edits.all_changes(before.edits, (_, old_row, new_row) => {
+      was = open(old_row else return true)
+      now = open(new_row else return false)
+      now.author == was.author and now.base == was.base
+    })
+      and details.all_changes(before.details, (_, old_row, new_row) => {
+        was = open(old_row else return true)
+        new_row is some(row) and open(row).changes == was.changes
+      })
+
+    kept_sent_is_fixed = tx.keeps_rule("an edit keeps its author, base and changes", sent_is_fixed)
+    proved require kept_sent_is_fixed
 
     decided_rightly = edits.all_changes(before.edits, ((id, _), old_row, new_row) => {
       project = open(projects.get(id) else return false)
@@ -136,7 +193,9 @@ pub State is saved_state.Stored {
       }
     })
 
-    tx.guard_rule("a held edit is decided once, by the manager or its author", decided_rightly)
+    kept_decided_rightly =
+      tx.keeps_rule("a held edit is decided once, by the manager or its author", decided_rightly)
+    proved require kept_decided_rightly
 
     edits_fit = edits.all_changes(before.edits, ((_, number), _, _) => number <= 100_000)
     tx.guard_rule(

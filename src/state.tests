@@ -11,13 +11,30 @@ fn project_of(manager: Str, others: [Text]) -> Project {
   Project { title: "launch", manager, team }
 }
 
-fn put_plan(edit state: State, changes: [Change], last_edit: Int = 1) {
-  state.plans.put("p", Private("p", Current { plan: launch(changes), last_edit }))
+fn put_plan(edit state: State, changes: [Change], last_edit: Int, revision: Int = 2) {
+  state.plans.put("p", Private("p", Current { plan: launch(changes), revision, last_edit }))
 }
 
-fn put_edit(edit state: State, number: Int, status: Status = :held) {
-  row = Edit { author: "bo", status, submitted: Moment.epoch(), base: 0, revision: 1 }
+fn put_edit(
+  edit state: State,
+  number: Int,
+  status: Status = :held,
+  author: Str = "bo",
+  base: Int = 0,
+) {
+  row = Edit { author, status, submitted: Moment.epoch(), base, revision: 2 }
   state.edits.put(("p", number), Private("p", row))
+}
+
+fn put_changes(edit state: State, number: Int, changes: List<Change>) {
+  state.details.put(("p", number), Private("p", Details { changes, moved: Moves {}, breaks: [] }))
+}
+
+// Saves Bo's edit 3, as one that has taken effect at once.
+fn apply(edit state: State, changes: List<Change>) {
+  put_edit(edit state, 3, :applied)
+  put_changes(edit state, 3, changes)
+  put_plan(edit state, changes, last_edit: 3)
 }
 
 fn add_writes(edit state: State, from: Int, to: Int) {
@@ -31,10 +48,12 @@ fn add_writes(edit state: State, from: Int, to: Int) {
 fn is_allowed(user_id: Str, make_change: fn(edit State)) -> Bool {
   var before = State {}
   before.projects.put("p", Private("p", project_of("mia", ["ann", "bo"])))
-  put_plan(edit before, [])
+  put_plan(edit before, [], last_edit: 1, revision: 1)
   add_writes(edit before, 0, 1)
   put_edit(edit before, 1, :accepted)
   put_edit(edit before, 2, :held)
+  put_changes(edit before, 1, [lasts("build", 4)])
+  put_changes(edit before, 2, [lasts("build", 9)])
   var after = copy before, tx = saved_state.fake_tx(user_id, Moment.epoch())
   make_change(edit after)
   saved_state.run_rules(before, after, edit tx)
@@ -42,9 +61,11 @@ fn is_allowed(user_id: Str, make_change: fn(edit State)) -> Bool {
 }
 
 test "a project's rows are kept under its own id" {
-  expect not is_allowed("mia", state => state.plans.put("p", Private("q", Current {
-    plan: launch(),
-  })))
+  owner = each("p", "q")
+  expect (owner == "p") == is_allowed("bo", state => {
+    apply(edit state, [lasts("build", 5)])
+    state.plans.put("p", Private(owner, Current { plan: launch(), revision: 2, last_edit: 3 }))
+  })
 }
 
 test "only the manager changes the team, and it has at most 200 members" {
@@ -56,8 +77,8 @@ test "only the manager changes the team, and it has at most 200 members" {
 }
 
 test "only the team changes the plan" {
-  expect is_allowed("bo", state => put_plan(edit state, [lasts("build", 4)]))
-  expect not is_allowed("eve", state => put_plan(edit state, [lasts("build", 4)]))
+  expect is_allowed("bo", state => apply(edit state, [lasts("build", 4)]))
+  expect not is_allowed("eve", state => apply(edit state, [lasts("build", 4)]))
 }
 
 fn add_projects(edit state: State, count: Int) {
@@ -85,8 +106,8 @@ test "history is only added to" {
 }
 
 test "only accepting a held edit breaks a promise" {
-  expect is_allowed("bo", state => put_plan(edit state, [lasts("build", 8)]))
-  expect not is_allowed(each("bo", "mia"), state => put_plan(edit state, [lasts("build", 9)]))
+  expect is_allowed("bo", state => apply(edit state, [lasts("build", 8)]))
+  expect not is_allowed(each("bo", "mia"), state => apply(edit state, [lasts("build", 9)]))
   for user_id in ["mia", "bo"] {
     expect (user_id == "mia") == is_allowed(user_id, state => {
       put_plan(edit state, [lasts("build", 9)], last_edit: 2)
@@ -95,11 +116,57 @@ test "only accepting a held edit breaks a promise" {
   }
 }
 
+test "an acceptance lets through the changes of that edit, and no others" {
+  changes: List<Change> = each([lasts("build", 10)], [lasts("build", 9), lasts("docs", 1)], [])
+  rewrites_edit = each(false, true)
+  expect not is_allowed("mia", state => {
+    put_plan(edit state, changes, last_edit: 2)
+    put_edit(edit state, 2, :accepted)
+    if rewrites_edit { put_changes(edit state, 2, changes) }
+  })
+}
+
+test "a plan changes only with an edit that takes effect then, and by one revision" {
+  expect not is_allowed("bo", state => put_plan(edit state, [lasts("build", 4)], each(1, 3)))
+  expect not is_allowed("bo", state => {
+    apply(edit state, [lasts("build", 4)])
+    put_edit(edit state, 3, :held)
+  })
+
+  expect not is_allowed("bo", state => {
+    apply(edit state, [lasts("build", 4)])
+    put_plan(edit state, [lasts("build", 4)], last_edit: 3, revision: each(1, 3))
+  })
+}
+
+test "a new plan is empty" {
+  is_empty = each(true, false)
+  expect is_empty == is_allowed("eve", state => {
+    add_projects(edit state, 1)
+    plan = if is_empty { Plan { start: 0 } } else { launch() }
+    state.plans.put("0", Private("0", Current { plan }))
+  })
+}
+
+test "an edit doesn't count as having taken effect unless the plan has it" {
+  expect not is_allowed("mia", state => put_edit(edit state, 2, :accepted))
+  expect not is_allowed("bo", state => put_edit(edit state, 3, :applied))
+}
+
+test "an edit keeps its author, base and changes" {
+  expect not is_allowed("mia", state => put_edit(edit state, 2, :rejected, author: "ann"))
+  expect not is_allowed("mia", state => put_edit(edit state, 2, :rejected, base: 1))
+  expect not is_allowed("bo", state => put_changes(edit state, 2, [lasts("build", 10)]))
+}
+
 test "a held edit is decided once, by the manager or its author" {
   (user_id, status) =
     (each("mia", "bo", "ann"), each(Status.accepted, :rejected, :withdrawn, :applied))
-  expect is_allowed(user_id, state => put_edit(edit state, 2, status))
-    == ((user_id, status) is ("mia", :accepted | :rejected) | ("bo", :withdrawn))
+  expect is_allowed(user_id, state => {
+    put_edit(edit state, 2, status)
+    if status is :accepted { put_plan(edit state, [lasts("build", 9)], last_edit: 2) }
+  }) == ((user_id, status) is ("mia", :accepted | :rejected) | ("bo", :withdrawn))
+
   expect not is_allowed(user_id, state => put_edit(edit state, 1, :held))
   expect not is_allowed(user_id, state => put_edit(edit state, 3, :accepted))
 }
@@ -107,7 +174,7 @@ test "a held edit is decided once, by the manager or its author" {
 test "a project's history has at most 250,000 writes" {
   count = each(250_000, 250_001)
   expect (count == 250_000) == is_allowed("bo", state => {
-    put_plan(edit state, [lasts("build", 4)])
+    apply(edit state, [lasts("build", 4)])
     add_writes(edit state, 1, count)
   })
 }
