@@ -36,9 +36,22 @@ fn admit(state: State, user_id: Str, id: Str) -> Viewer {
 
 pub fn Viewer.project_id(self) -> Str { @reader.owner }
 
-pub fn Viewer.name(self) -> Str { @project.team[@user_id] }
+// An edit's authority comes from its author's name, so only the manager may have the manager's.
+pub fn Viewer.name(self) -> Str {
+  claim result == @project.team[@user_id]
+  claim (result == @project.team[@project.manager]) == (@user_id == @project.manager)
+
+  name = @project.team[@user_id]
+  if @user_id != @project.manager and name == @project.team[@project.manager] {
+    panic("no two users have the same name")
+  }
+
+  name
+}
 
 pub fn Viewer.permit_managing(self) {
+  claim succeeds == (@user_id == @project.manager)
+
   if @user_id != @project.manager {
     fail error.forbidden("only the manager may do this", code: "not_allowed")
   }

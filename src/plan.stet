@@ -63,7 +63,7 @@ pub data OfMilestone { milestone: Name }
 // Who is making an edit, and what it's checked against besides the plan.
 pub data Editor { name: Text, is_manager: Bool, team: List<Text>, today: Day }
 
-spec fn leaves_others_alone(author: Str, before: Plan, after: Plan) -> Bool {
+pub spec fn leaves_others_alone(author: Str, before: Plan, after: Plan) -> Bool {
   before.start == after.start
     and before.holidays == after.holidays
     and identical(before.milestones, after.milestones)

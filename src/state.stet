@@ -6,7 +6,7 @@ import server/store
 import ./history { Archive }
 import ./merge { Breach }
 import ./moves { Moves }
-import ./plan { Change, Editor, Plan }
+import ./plan { Change, Editor, Plan, leaves_others_alone }
 import ./promises
 import ./said
 import ./schedule
@@ -121,12 +121,31 @@ pub State is saved_state.Stored {
     kept_only_manager = tx.keeps_rule("only the manager changes the team", only_manager)
     proved require kept_only_manager
 
+    same_manager = projects.all_changes(before.projects, (_, old_row, new_row) => {
+      manager = if old_row is some(row) { open(row).manager } else { tx.user_id }
+      open(new_row else return false).manager == manager
+    })
+
+    kept_same_manager = tx.keeps_rule("a project's manager is whoever created it", same_manager)
+    proved require kept_same_manager
+
     only_team = plans.all_changes(before.plans, (id, _, _) => {
       projects.get(id) is some(row) and open(row).team.has(tx.user_id)
     })
 
     kept_only_team = tx.keeps_rule("only the team changes the plan", only_team)
     proved require kept_only_team
+
+    only_owner = plans.all_changes(before.plans, (id, old_row, new_row) => {
+      project = open(projects.get(id) else return false)
+      if tx.user_id == project.manager { return true }
+      (was, now) = (old_row else return false, new_row else return false)
+      name = project.team.get(tx.user_id) else return false
+      differ_only_in_tasks_of(name, open(was).plan, open(now).plan)
+    })
+
+    kept_only_owner = tx.keeps_rule("a member changes only their own tasks", only_owner)
+    proved require kept_only_owner
 
     promises_kept = plans.all_changes(before.plans, (id, old_row, new_row) => {
       was = old_row else return true
@@ -185,7 +204,8 @@ pub State is saved_state.Stored {
     decided_rightly = edits.all_changes(before.edits, ((id, _), old_row, new_row) => {
       project = open(projects.get(id) else return false)
       match (status_of(old_row), status_of(new_row)) {
-        (none, some(:applied | :held)) => true
+        (none, some(:applied | :held)) =>
+          new_row is some(row) and project.team.get(tx.user_id) == open(row).author
         (some(:held), some(:accepted | :rejected)) => tx.user_id == project.manager
         (some(:held), some(:withdrawn)) =>
           old_row is some(row) and project.team.get(tx.user_id) == open(row).author
@@ -193,8 +213,10 @@ pub State is saved_state.Stored {
       }
     })
 
-    kept_decided_rightly =
-      tx.keeps_rule("a held edit is decided once, by the manager or its author", decided_rightly)
+    kept_decided_rightly = tx.keeps_rule(
+      "an edit is sent by its author, and decided once by them or the manager",
+      decided_rightly,
+    )
     proved require kept_decided_rightly
 
     edits_fit = edits.all_changes(before.edits, ((_, number), _, _) => number <= 100_000)
@@ -228,6 +250,16 @@ pub State is saved_state.Stored {
 }
 
 fn status_of(stored: Private<Edit>?) -> Status? { open(try stored).status }
+
+fn differ_only_in_tasks_of(owner: Str, before: Plan, after: Plan) -> Bool {
+  claim if leaves_others_alone(owner, before, after) { result }
+
+  before.start == after.start
+    and before.holidays == after.holidays
+    and before.milestones == after.milestones
+    and before.tasks.all((name, task) => task.owner == owner or after.tasks.get(name) == task)
+    and after.tasks.all((name, task) => task.owner == owner or before.tasks.get(name) == task)
+}
 
 fn breaks_promise(before: Plan, after: Plan) -> Bool {
   not promises.broken(schedule.of_accepted(before), schedule.of_accepted(after)).is_empty()

@@ -2,7 +2,7 @@
 // would notice if a rule were weakened or removed.
 import ./history { Stamp, Write }
 import ./plan { Change }
-import ./sample { lasts, launch }
+import ./sample { give, holiday, lasts, launch, no_promise, task }
 
 // In these tests, a user's id is their name.
 fn project_of(manager: Str, others: [Text]) -> Project {
@@ -79,6 +79,33 @@ test "only the manager changes the team, and it has at most 200 members" {
 test "only the team changes the plan" {
   expect is_allowed("bo", state => apply(edit state, [lasts("build", 4)]))
   expect not is_allowed("eve", state => apply(edit state, [lasts("build", 4)]))
+}
+
+test "a member changes only their own tasks, and sends edits in their own name" {
+  change = each(
+    lasts("docs", 1),
+    give("build", "ann"),
+    task("x", "ann", 1),
+    holiday(29),
+    no_promise("launch"),
+  )
+  (user_id, author) = (each("bo", "mia"), each("bo", "mia"))
+  expect (user_id == "mia" and author == "mia") == is_allowed(user_id, state => {
+    apply(edit state, [change])
+    put_edit(edit state, 3, :applied, author)
+  })
+
+  expect (user_id == author) == is_allowed(user_id, state => put_edit(edit state, 3, :held, author))
+  expect not differ_only_in_tasks_of("bo", launch(), launch([change]))
+  expect not differ_only_in_tasks_of("bo", launch([change]), launch())
+}
+
+test "a project's manager is whoever created it" {
+  id = each("p", "new")
+  expect not is_allowed("mia", state => state.projects.put(id, Private(id, project_of("ann", [
+    "mia",
+  ]))))
+  expect not is_allowed("mia", state => state.projects.remove("p"))
 }
 
 fn add_projects(edit state: State, count: Int) {
