@@ -6,7 +6,7 @@ import server/http { Request, Response, SignedIn }
 import server/private_rows { Private }
 import server/verbs { Verbs }
 import ./access { Viewer }
-import ./history { Stamp }
+import ./history { History, Stamp }
 import ./later { Later }
 import ./merge { Assessment, Breach, Draft }
 import ./moves { Moves }
@@ -112,6 +112,23 @@ fn submit(caller: SignedIn<Text>, request: Request, id: Str, new: NewEdit) -> Re
 
 // The only place where a plan changes.
 fn take_effect(edit state: State, id: Str, number: Int, row: Edit, assessment: Assessment) {
+  // No edit takes effect over a change that its author hadn't seen.
+  proved require merge.spares_unseen(
+    assessment.before.plan,
+    assessment.after.plan,
+    History { project: id, archive: state.archive },
+    row.author,
+    row.base,
+  )
+
+  // What it changes goes into the history under its author's name, so that later edits spare it.
+  claim state.archive.has_recorded(
+    id,
+    Stamp { number, author: row.author, revision: row.revision },
+    assessment.before.plan,
+    assessment.after.plan,
+  )
+
   current = Current { plan: assessment.after.plan, revision: row.revision, last_edit: number }
   state.plans.put(id, Private(id, current))
   stamp = Stamp { number, author: row.author, revision: row.revision }

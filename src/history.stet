@@ -165,13 +165,24 @@ pub fn History.plan_at(self, revision: Int, latest: Plan) -> Plan? {
   plan_of(latest.start, values)
 }
 
-// Records that an edit has taken effect.
-pub fn Archive.record(edit self, project: Str, stamp: Stamp, before: Plan, after: Schedule) {
-  claim every fact: Fact {
+// Whether each fact that differs between two plans has a write with this stamp.
+pub spec fn Archive.has_recorded(
+  self,
+  project: Str,
+  stamp: Stamp,
+  before: Plan,
+  after: Plan,
+) -> Bool {
+  every fact: Fact {
     (kind, first, second) = fact.key()
-    value_of(before, fact) == value_of(after.plan, fact)
+    value_of(before, fact) == value_of(after, fact)
       or @writes.row((project, kind, first, second, stamp.revision))?.stamp == stamp
   }
+}
+
+// Records that an edit has taken effect.
+pub fn Archive.record(edit self, project: Str, stamp: Stamp, before: Plan, after: Schedule) {
+  claim @has_recorded(project, stamp, before, after.plan)
 
   for shift in shifts_between(before, after.plan) {
     (kind, first, second) = shift.fact.key()

@@ -36,12 +36,18 @@ pub type Assessment {
 }
   claim @breaks.is_empty() == promises.are_kept(@before, @after)
 
-// Each fact that someone else was the last to change, after the draft's base, is as they left it.
-spec fn spares_unseen(before: Plan, after: Plan, history: History, draft: Draft) -> Bool {
+// Each fact that someone else was the last to change, after the author's base, is as they left it.
+pub spec fn spares_unseen(
+  before: Plan,
+  after: Plan,
+  history: History,
+  author: Text,
+  base: Int,
+) -> Bool {
   every fact: Fact {
     if history.last_write(fact) is some(write)
-        and write.stamp.author != draft.editor.name
-        and write.stamp.revision > draft.base {
+        and write.stamp.author != author
+        and write.stamp.revision > base {
       value_of(after, fact) == value_of(before, fact)
     }
   }
@@ -60,7 +66,10 @@ pub fn assess(
     identical(result.after.plan, plan.edited(draft.editor, draft.changes))
   }
 
-  claim if succeeds { spares_unseen(plan, result.after.plan, history, draft) }
+  claim if succeeds {
+    spares_unseen(plan, result.after.plan, history, draft.editor.name, draft.base)
+  }
+
   claim if succeeds {
     last said.last_words returned found
       and not said.undoes_any(plan, result.after.plan, found, draft.editor.name)
@@ -70,7 +79,7 @@ pub fn assess(
   claim if fails
       and plan.edited(draft.editor, draft.changes) returns wanted
       and Schedule(wanted) returns _ {
-    not spares_unseen(plan, wanted, history, draft)
+    not spares_unseen(plan, wanted, history, draft.editor.name, draft.base)
       or (last said.last_words returned found
         and not said.agrees_with_all(wanted, found, draft.editor.name))
   }
