@@ -14,6 +14,7 @@ import server/saved_state_disk
 import ./access
 import ./accounts
 import ./edits
+import ./privacy
 import ./projects
 import ./state { database }
 

@@ -1,8 +1,11 @@
 // Tests of the whole server, which find each route by themselves.
 import server/access_test { Customer }
 import server/request_search
-import server/scenarios
-import ./clients { send_acceptance, add_to_team, create_project, send_edit, sign_up, with_server }
+import server/scenarios { TestClient, anonymous }
+import server/two_worlds
+import ./clients {
+  send_acceptance, add_to_team, create_project, send_edit, set_up_launch, sign_up, with_server,
+}
 import ./dates { date }
 import ./plan { Change, Holiday, Name, NewOwner, OfMilestone, OfTask }
 import ./sample { finished, holiday, lasts, link, promise, started, task, unlink }
@@ -75,4 +78,51 @@ test "each route keeps teams apart" with scenarios {
 test "no sequence of requests breaks a rule" (seed: request_search.Seed) with scenarios {
   set_time_limit(5m)
   request_search.run(with_server, seed, set_up_customer)
+}
+
+fn set_up_own(eve: TestClient) -> Text {
+  own = create_project(eve)
+  plan = [task("build", "eve", 5), promise("launch", 19, ["build"])]
+  expect send_edit(eve, own, plan, base: 0).status() == 201
+  own
+}
+
+// This shows `two_worlds` what to try on the secret project.
+fn use_every_write(eve: TestClient, own: Str) {
+  for _ in 0..3 {
+    expect send_edit(eve, own, [lasts("build", 20)]).status() == 202
+  }
+
+  expect send_acceptance(eve, "{own}/edits/2", 1).status() == 200
+  expect eve.post("{own}/edits/3/reject", "").status() == 200
+  expect eve.post("{own}/edits/4/withdraw", "").status() == 200
+  expect add_to_team(eve, own, "mia").status() == 200
+  expect eve.delete("{own}/team/mia").status() == 200
+}
+
+test "an outsider can't tell that a project exists" with scenarios {
+  set_time_limit(5m)
+  two_worlds.run(with_server, worlds => {
+    (mia, eve) = (sign_up("mia"), sign_up("eve"))
+    _ = worlds.secretly(owner: mia, outsiders: [eve, anonymous()], () => {
+      mia.post("/projects", `{"title":"Merger","start":"2027-01-04"}`)
+    })
+
+    use_every_write(eve, set_up_own(eve))
+  })
+}
+
+// Eve's plan has the same names, so a history that mixed projects up would refuse or blame her
+// edit.
+test "an outsider can't tell that a project was edited" with scenarios {
+  set_time_limit(5m)
+  two_worlds.run(with_server, worlds => {
+    (team, eve) = (set_up_launch(), sign_up("eve"))
+    own = set_up_own(eve)
+    _ = worlds.secretly(owner: team.mia, outsiders: [eve, anonymous()], () => {
+      send_edit(team.mia, team.project, [lasts("build", 6), promise("launch", 18, ["ship"])])
+    })
+
+    use_every_write(eve, own)
+  })
 }
