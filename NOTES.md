@@ -55,10 +55,10 @@ Holding
 
 Blame
 - It goes back to when the milestone's date or tasks were last set.
-- If the edit wouldn't have broken that promise on its `base`, it also names what has made the chain
-  longer since the base, even before the promise was last set, and whatever made the promise, brought
-  it forward or gave it the chain's last task. An edit that can't be made on its base counts as
-  harmless there. A promise that's held is never put down to the manager's own edits.
+- If the edit could have been made on its `base` without breaking that promise, blame also goes back
+  to the base. It then names too whatever has since made the promise, brought it forward or given it
+  the chain's last task.
+- A `set_milestone` that's held is never put down to the manager's own earlier edits.
 - It follows one chain. Of two tasks that finish together, that takes the one that has slipped less.
 - A finished task's overrun is put down to the edit that recorded its finish, even if the task still
   met its date, unless it met it by a start before the project's that the same edit recorded.

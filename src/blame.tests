@@ -120,9 +120,8 @@ test "giving a milestone the task that makes it late is named" {
   found = desk.assess("bo", [lasts("blog", 20)], base: 2).breaks[0].together_with
   expect found.map(it => (it.number, it.task is none)) == [(3, true)]
 
-  // His edit can't be made on revision 1, which doesn't have the task yet.
-  earlier = desk.assess("bo", [lasts("blog", 20)], base: 1).breaks[0].together_with
-  expect earlier.map(it => it.number) == [2, 3]
+  // His edit can't be made on revision 1, which lacks the task, so it wasn't harmless there.
+  expect desk.assess("bo", [lasts("blog", 20)], base: 1).breaks[0].together_with.is_empty()
 }
 
 test "a promise that would have been kept on its base names what others have done since" {

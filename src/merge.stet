@@ -137,15 +137,13 @@ fn explain(
 // What an edit would have made of its base, and the promises that it would have broken there.
 data Foresight { baseline: Baseline, broken: List<Name> }
 
-// It's none if the plan is still as it was at the base.
+// It's none if the plan is still as it was at the base, or if the edit can't be made there.
 fn foresee(plan: Plan, history: History, draft: Draft) -> Foresight? {
   base = schedule.of_accepted(try history.plan_at(draft.base, plan))
 
-  // The edit has been allowed already, and the base has no owners to judge it by. If it rests on a
-  // later edit, such as its author's own, it can't be made there, and the base is all there is to
-  // go by.
+  // The edit has been allowed already, and the base has no owners to judge it by.
   editor = Editor { ..draft.editor, is_manager: true }
-  after = Schedule(base.plan.edited(editor, draft.changes)) catch _ { copy base }
+  after = Schedule(base.plan.edited(editor, draft.changes)) catch _ { return none }
   Foresight { baseline: baseline_of(after, draft.base), broken: promises.broken(base, after) }
 }
 

@@ -93,8 +93,8 @@ fn all_remade(days: Int) -> List<Text> {
   })
 }
 
-fn submit(api: web.Client, id: Str, changes: [Text]) -> Edit {
-  body: Text = "\{\"base\":0,\"changes\":[{changes.join(",")}]}"
+fn submit(api: web.Client, id: Str, changes: [Text], base: Int = 0) -> Edit {
+  body: Text = "\{\"base\":{base},\"changes\":[{changes.join(",")}]}"
   api.post_json<Edit>("/projects/{id}/edits", body)
 }
 
@@ -133,6 +133,14 @@ fn main() {
   overtaken = Blocked { error: "conflict", names: [name(task_count - 1)] }
   if api.get_json<Edit>("/projects/{id}/edits/6").blocked != overtaken { panic("it isn't blocked") }
   _ = api.post_json<Edit>("/projects/{id}/edits/8/accept", `{"revision":6}`)
+
+  // This was harmless on its base, so its blame takes the plan back there, and walks each chain
+  // twice.
+  surprised = submit(api, id, all_last(1_000)[..1], base: 2)
+  if surprised.breaks.size != 50
+      or surprised.breaks[0].together_with.map(it => it.number) != [3, 4, 5, 8] {
+    panic("the blame since the base is wrong")
+  }
 
   if exec.stop(server, :term, 10s) is not :exited(0) { panic("the server didn't stop cleanly") }
 }
