@@ -83,7 +83,6 @@ pub fn Calendar.nth_working_day(self, from: Boundary, count: Int) -> Day? {
 
   target = @position(from) + count
   var low: Boundary = from, high: Boundary = last_day + 1
-  proof rank_counts_working_days(self, from, high)
   if @position(high) < target { return none }
   while high - low > 1 {
     invariant from <= low < high and @rank(low) < target <= @rank(high)
@@ -94,10 +93,8 @@ pub fn Calendar.nth_working_day(self, from: Boundary, count: Int) -> Day? {
 
   // The rank rises between `low` and the day after it, so `low` is a working day.
   proof rank_counts_one_day(self, low)
-  proof rank_counts_working_days(self, from, low + 1)
   prove every day in from..low { count != 1 or not @is_working(day) } by {
     rank_counts_working_days(self, from, day)
-    rank_counts_one_day(self, day)
     rank_counts_working_days(self, day + 1, low)
   }
 

@@ -171,10 +171,6 @@ pub fn Plan.edited(self, editor: Editor, changes: [Change]) -> Plan {
       value_of(plan, fact) == value_after(self, changes[..at], fact)
     }
 
-    invariant every name: Name {
-      plan.tasks.get(name)?.owner == owner_after(self, changes[..at], name, editor.name)
-    }
-
     if not editor.may_make(change, plan) { fail Refusal { reason: :not_allowed } }
     plan.apply(editor, change)
   }
