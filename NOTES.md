@@ -4,6 +4,12 @@
 - **Should a held edit skip a change that its author has since made again?** Here it doesn't. If
   both edits add the same task, or remove the same task or milestone, they agree, but the held one
   can't be made a second time. It's blocked with that error, such as `task_exists`.
+- **Does rule 5 cover a task's owner?** Here an unseen change of owner is no conflict. So if a task
+  is removed and someone else adds one of that name, the manager's `set_owner` from an older base
+  hands over the new task.
+- **Should setting a milestone again clear the blame, if its date is no later?** Here it does, unless
+  the held edit was harmless on its base. So someone who has seen the new promise, and breaks it, is
+  told of no edit from before it, nor of the one that brought it forward.
 
 ## Rules that must always hold
 1. No task starts before every task that it depends on has finished.
@@ -30,7 +36,8 @@ Dates
 
 Merging
 - An edit is refused as a `conflict` if it would change a duration, a dependency, an actual date or
-  a holiday that someone else has changed since its `base`. Giving the same value is no conflict.
+  a holiday that someone else was the last to change, after its `base`. Giving the same value is no
+  conflict.
 - An edit that only restates a value causes no conflict for anyone else, and takes no blame.
 - An edit that makes a cycle is refused, and so is removing a task that something waits for.
 
@@ -72,5 +79,5 @@ People and limits
 - A plan has at most 1,000 tasks, 50 milestones, 1,000 holidays and 10,000 dependencies, counting
   those of milestones. A name has 1 to 64 bytes, and a duration is 1 to 10,000 working days.
 - An edit has at most 2,000 changes and 2 MB, and gets 422 if it needs over a second to weigh.
-- A project has at most 200 members, 100,000 edits and 250,000 changed facts in its history. A user
-  manages at most 1,000 projects.
+- A project has at most 200 members, 100,000 edits and 250,000 changed facts in its history, which
+  include a milestone's date and each of its tasks. A user manages at most 1,000 projects.

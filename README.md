@@ -55,6 +55,8 @@ Ann's edit is applied. Bo's is held until Mia accepts it, and his reply has:
   passed the move on to it, and a `chain` leads from the task that the edit moved directly.
 - `breaks` has the promises that it breaks. There, `chain` is the tasks that set the milestone's
   date, and `together_with` the edits that have lengthened that chain since the promise was made.
+  If the edit was harmless on its `base`, it also has those that have lengthened the chain or
+  tightened the promise since then. One that only changed holidays or the promise has no `task`.
 - A held edit that can't be accepted shows `blocked`, with a refusal. Had Bo gone on to send 5 days
   after all, his held 7 would be blocked by a `conflict` with the names `["build"]`.
 
@@ -99,26 +101,55 @@ and the limits.
 
 ## What makes sure of it
 
-**Proved**
+**Proved of dates**
 - In every schedule, a task starts after all of its dependencies have finished, and its recorded
   dates are the ones that it has.
+- A calculated start is the first working day that the project's start and its dependencies allow.
 - A calculated start or finish is never a holiday or a weekend, and an unfinished task spans exactly
   as many working days as its duration.
-- An edit leaves a task's recorded dates alone, unless it sets or clears them, or removes the task.
-- An edit by anyone but the manager changes nothing but their own tasks.
-- An edit is found to break a promise exactly when it would leave a milestone late, and later than
-  it already was.
+
+**Proved of an edit**
+- It leaves each duration, dependency, recorded date, holiday, owner and milestone as its last change
+  about that says, and everything else as it was.
+- It's found to break a promise exactly when it would leave a milestone late, and later than it
+  already was.
+- It doesn't take effect if it would alter something that the history shows was last changed by
+  someone else after its `base`. What it does alter goes into the history under its author's name.
+  Owners aren't in the history. This is proved of `take_effect`, which both routes save a plan with,
+  and wouldn't cover a new route that went round it.
+- A held edit is blocked if it would undo any of its author's later words that were found. Finding
+  them is only tested.
+- If its changes can be made and leave a plan that has a schedule, merging it is refused only for an
+  unseen change or a later word.
+
+**Proved for every route,** and also checked on every write
+- A plan changes only by the changes of the one edit that takes effect in that write, and an edit
+  that's marked applied or accepted has reached the plan. An edit keeps its author, base and changes.
+- A plan only breaks a promise when the manager accepts a held edit.
+- An edit is saved under its sender's name. A held one is decided once: accepted or rejected by the
+  manager, or withdrawn by its author.
+- The manager is the user who created the project, and only they change the team. Any other member
+  changes nothing in the plan but the tasks in their own name, and an outsider changes none of it.
+
+**Proved of privacy**
 - A project's stored plan and edits are only opened for a member of its team, or by the store's rules.
+- Opening a project refuses anyone else just as if it didn't exist. That no reply gives it away by
+  other means, such as the list of projects or the history, is only tested.
+
+The proofs take the library's word for how rows are stored and who is signed in. They cover the
+calls that return, and a write that panics or runs out of time saves nothing.
 
 **Checked at run time**
-- On every write, whichever route makes it: a plan only breaks a promise when the manager accepts a
-  held edit, a held edit is decided once, only the team changes a plan, and history is only added to.
+- On every write: history is only added to, and the limits on teams, projects, edits and history.
+- On every edit: its number is unused, and a sender who isn't the manager doesn't have their name.
 - On every calculation: each task is given dates, exactly once.
 
 **Only tested**
-- That tasks start as early as they can (against a slow model), and their slack.
-- Merging and conflicts, the moved dates and their chains, and which edits share the blame.
-- That a held edit is blocked if it would undo what its author has said since, and can be accepted if
-  nothing has overtaken it (against a slow model, on generated edits).
-- The routes, including who counts as the manager and how dates become JSON, and what happens with
+- Which edits share the blame. On generated histories with actual dates and changing promises, an
+  edit that was harmless on its base names a later one, each named edit touched the chain or the
+  promise, and those that can be replayed are enough to make the milestone late.
+- That a valid edit is taken, and that a held one can be accepted if nothing has overtaken it. The
+  server's answers are compared with a slow model's, on generated edits from old and new bases.
+- Slack, the moved dates and their chains, and the reasons that a change can't be made.
+- The routes, including how requests and dates are read and written, and what happens with
   simultaneous edits, crashes, disk faults and the largest plan.
