@@ -31,3 +31,11 @@ test "a promise can be moved or withdrawn along with the delay" {
   )
   expect broken_by([], [lasts("build", 9), release]).is_empty()
 }
+
+// The launch is promised for the 19th, and has been let slip to the 28th.
+test "an accepted delay is no excuse for breaking a new promise" {
+  late = [lasts("build", 15)]
+  expect broken_by(late, [promise("launch", 29, ["ship"]), lasts("build", 20)]) == ["launch"]
+  expect broken_by(late, [promise("launch", 12, ["ship"]), lasts("build", 5)]) == ["launch"]
+  expect broken_by(late, [promise("launch", 25, ["ship"])]).is_empty()
+}
