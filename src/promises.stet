@@ -6,20 +6,22 @@ pub spec fn are_kept(before: Schedule, after: Schedule) -> Bool {
   every name, milestone in after.plan.milestones { is_kept(name, milestone, before, after) }
 }
 
-// Each of the milestone's tasks finishes by the promised day, unless one of them was already late
-// by at least as much.
+// Each of the milestone's tasks finishes by the promised day, or within its existing delay.
 spec fn is_kept(name: Name, milestone: Milestone, before: Schedule, after: Schedule) -> Bool {
   every task in milestone.after {
     after.dates.get(task) is some(dates)
       and (dates.finish <= milestone.promised
-        or was_late_by(dates.finish - milestone.promised, name, before))
+        or was_overdue(name, milestone.promised, dates.finish, before))
   }
 }
 
-spec fn was_late_by(days: Int, name: Name, schedule: Schedule) -> Bool {
-  schedule.plan.milestones.get(name) is some(milestone) and any task in milestone.after {
-    schedule.dates.get(task) is some(dates) and dates.finish - milestone.promised >= days
-  }
+// Whether the milestone was already due by one day, and not reached before another.
+spec fn was_overdue(name: Name, from: Int, until: Int, schedule: Schedule) -> Bool {
+  schedule.plan.milestones.get(name) is some(milestone)
+    and milestone.promised <= from
+    and any task in milestone.after {
+      schedule.dates.get(task) is some(dates) and dates.finish >= until
+    }
 }
 
 // The milestones that would miss their dates, or miss them by more than they already do. Once the
