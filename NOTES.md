@@ -45,7 +45,8 @@ Holding
 - Any edit that breaks a promise is held, even if it does so alone or is the manager's own. A
   late actual date is held like any other edit.
 - Accepting an edit leaves the promised date as it was, so the milestone shows as late. From then
-  on, only an edit that makes it later still is held.
+  on, an edit that leaves it late is only held if it makes it later still, or brings the promise
+  forward.
 - A held edit stays held until it's decided, even if it has become harmless or been superseded.
 - An acceptance is refused with `plan_changed` unless it names the latest revision.
 - A held edit shows as `blocked`, and can't be accepted, if it would now be refused, or is by someone

@@ -111,8 +111,8 @@ and the limits.
 **Proved of an edit**
 - It leaves each duration, dependency, recorded date, holiday, owner and milestone as its last change
   about that says, and everything else as it was.
-- It's found to break a promise exactly when it would leave a milestone late, and later than it
-  already was.
+- It's found to break a promise exactly when it would leave a milestone late, and that milestone is
+  new, reached later than it was, or promised for an earlier day.
 - It doesn't take effect if it would alter something that the history shows was last changed by
   someone else after its `base`. What it does alter goes into the history under its author's name.
   Owners aren't in the history. This is proved of `take_effect`, which both routes save a plan with,

@@ -135,15 +135,19 @@ fn Model.block(self, number: Int) -> (Text, List<List<Text>>)? {
   none
 }
 
-fn days_late(plan: Plan, name: Name) -> Int {
-  milestone = plan.milestones.get(name) else return 0
+fn overdue_days(plan: Plan, name: Name) -> List<Int> {
+  milestone = plan.milestones.get(name) else return []
   schedule = Schedule(plan)
-  max(milestone.after.map(it => schedule.dates[it].finish - milestone.promised).max() else 0, 0)
+  days_late = milestone.after.map(it => schedule.dates[it].finish - milestone.promised).max() else 0
+  List.filled_by(max(days_late, 0), i => milestone.promised + 1 + i)
 }
 
 fn Model.breaks_promise(self, sent: Sent) -> Bool {
   after = @plan.edited(editor(sent.author), sent.changes)
-  after.milestones.keys().any(name => days_late(after, name) > days_late(@plan, name))
+  after.milestones.keys().any(name => {
+    accepted = overdue_days(@plan, name)
+    overdue_days(after, name).any(day => not accepted.has(day))
+  })
 }
 
 // Each change is about `a`, `b`, one holiday or one milestone, so that edits often meet.

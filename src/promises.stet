@@ -24,8 +24,8 @@ spec fn was_overdue(name: Name, from: Int, until: Int, schedule: Schedule) -> Bo
     }
 }
 
-// The milestones that would miss their dates, or miss them by more than they already do. Once the
-// manager has accepted a delay, it doesn't hold up edits that add nothing to it.
+// The milestones that would miss their dates. Once the manager has accepted a delay, it doesn't
+// hold up edits that add nothing to it.
 pub fn broken(before: Schedule, after: Schedule) -> List<Name> {
   claim every name, milestone in after.plan.milestones {
     result.has(name) != is_kept(name, milestone, before, after)
@@ -33,11 +33,13 @@ pub fn broken(before: Schedule, after: Schedule) -> List<Name> {
 
   claim result.is_empty() == are_kept(before, after)
 
-  after.plan.milestones.keys().filter(name => days_late(after, name) > days_late(before, name))
+  after.plan.milestones.keys().filter(name => is_broken(name, before, after))
 }
 
-// In calendar days. It's 0 for a milestone that's on time, or isn't in the plan.
-fn days_late(schedule: Schedule, name: Name) -> Int {
-  milestone = schedule.plan.milestones.get(name) else return 0
-  max(schedule.forecast(milestone) - milestone.promised, 0)
+fn is_broken(name: Name, before: Schedule, after: Schedule) -> Bool {
+  milestone = after.plan.milestones[name]
+  forecast = after.forecast(milestone)
+  if forecast <= milestone.promised { return false }
+  former = before.plan.milestones.get(name) else return true
+  forecast > before.forecast(former) or milestone.promised < former.promised
 }
