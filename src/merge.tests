@@ -1,6 +1,6 @@
 import ./desk { launch_desk }
 import ./plan { OfTask }
-import ./sample { finished, lasts, launch, link, started, task, unlink }
+import ./sample { finished, give, lasts, launch, link, started, task, unlink }
 
 test "edits from the same revision are all kept, if they change different things" {
   var desk = launch_desk()
@@ -44,6 +44,21 @@ test "a task isn't removed by someone who hasn't seen that it's finished" {
     reason: :conflict,
     names: ["blog"],
   }
+}
+
+test "a task isn't handed over by someone who hasn't seen that it's a new one" {
+  var desk = launch_desk()
+  desk.apply("ann", [task("blog", "ann", 1)])
+  desk.apply("ann", [:remove_task(OfTask { task: "blog" })], base: 2)
+  desk.apply("bo", [task("blog", "bo", 2)], base: 3)
+  desk.apply("bo", [lasts("blog", 3)], base: 4)
+  expect desk.assess("mia", [give("blog", "mia")], base: 2) fails Refusal {
+    reason: :conflict,
+    names: ["blog"],
+  }
+
+  _ = desk.assess("mia", [give("blog", "mia")], base: 4)  // A new estimate is no obstacle.
+  _ = desk.assess("mia", [give("blog", "bo")], base: 2)   // They agree.
 }
 
 test "two links that only make a cycle together are caught" {
