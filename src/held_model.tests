@@ -80,10 +80,15 @@ fn differences(before: Plan, after: Plan) -> Sheet {
   changed
 }
 
+fn is_handover(entry: Entry, before: Plan, after: Plan) -> Bool {
+  entry.0 == "owner" and before.tasks.has(entry.1[0]) and after.tasks.has(entry.1[0])
+}
+
 type Fate = held | in_effect | rejected
 data Sent { author: Text, base: Int, changes: List<Change>, fate: Fate = :held }
 
 // Edit n is `edits[n - 1]`. `changed_by` has who last changed each entry, and at which revision.
+// For an owner, that's whoever added the task, since only the manager hands one over.
 data Model {
   plan: Plan,
   revision: Int = 0,
@@ -103,7 +108,10 @@ fn Model.take_effect(edit self, number: Int) {
   expect sheet_of(after) == expected
 
   @revision += 1
-  for entry, _ in differences(@plan, after) { @changed_by[entry] = (sent.author, @revision) }
+  for entry, _ in differences(@plan, after) {
+    if not is_handover(entry, @plan, after) { @changed_by[entry] = (sent.author, @revision) }
+  }
+
   @plan = after
 }
 
@@ -123,7 +131,7 @@ fn Model.block(self, number: Int) -> (Text, List<List<Text>>)? {
 
   conflicts = differences(@plan, after).filter_map((entry, value) => {
     undoes_own = said.get(entry) is some(word) and word != value
-    undoes_unseen = entry.0 != "owner"
+    undoes_unseen = (entry.0 != "owner" or is_handover(entry, @plan, after))
       and @changed_by.get(entry) is some((author, revision))
       and author != held.author
       and revision > held.base

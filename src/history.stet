@@ -142,6 +142,11 @@ pub fn History.last_write(self, fact: Fact) -> Write? {
   (try latest.first()).1
 }
 
+// The write that gave a task its first duration, when it was last added.
+pub fn History.last_addition(self, task: Name) -> Write? {
+  try @writes_to(:duration(task)).last_where(write => write.from is none)
+}
+
 pub fn History.baseline(self, milestone: Name) -> Baseline {
   @archive.baselines.get((@project, milestone)) else panic("every milestone has a baseline")
 }

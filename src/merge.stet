@@ -37,6 +37,7 @@ pub type Assessment {
   claim @breaks.is_empty() == promises.are_kept(@before, @after)
 
 // Each fact that someone else was the last to change, after the author's base, is as they left it.
+// Nor is a task handed over if someone else has added it since then.
 pub spec fn spares_unseen(
   before: Plan,
   after: Plan,
@@ -51,6 +52,14 @@ pub spec fn spares_unseen(
       value_of(after, fact) == value_of(before, fact)
     }
   }
+    and every name, task in after.tasks {
+      if before.tasks.get(name) is some(former)
+          and history.last_addition(name) is some(write)
+          and write.stamp.author != author
+          and write.stamp.revision > base {
+        task.owner == former.owner
+      }
+    }
 }
 
 // `last_word` finds the last change about any of some topics, among the editor's later edits that
