@@ -4,9 +4,6 @@
 - **Should a held edit skip a change that its author has since made again?** Here it doesn't. If
   both edits add the same task, or remove the same task or milestone, they agree, but the held one
   can't be made a second time. It's blocked with that error, such as `task_exists`.
-- **Does rule 5 cover a task's owner?** Here an unseen change of owner is no conflict. So if a task
-  is removed and someone else adds one of that name, the manager's `set_owner` from an older base
-  hands over the new task.
 - **Should setting a milestone again clear the blame, if its date is no later?** Here it does, unless
   the held edit was harmless on its base. So someone who has seen the new promise, and breaks it, is
   told of no edit from before it, nor of the one that brought it forward.
@@ -38,6 +35,7 @@ Merging
 - An edit is refused as a `conflict` if it would change a duration, a dependency, an actual date or
   a holiday that someone else was the last to change, after its `base`. Giving the same value is no
   conflict.
+- So is one that would hand over a task that someone else added after its `base`.
 - An edit that only restates a value causes no conflict for anyone else, and takes no blame.
 - An edit that makes a cycle is refused, and so is removing a task that something waits for.
 

@@ -115,8 +115,9 @@ and the limits.
   new, reached later than it was, or promised for an earlier day.
 - It doesn't take effect if it would alter something that the history shows was last changed by
   someone else after its `base`. What it does alter goes into the history under its author's name.
-  Owners aren't in the history. This is proved of `take_effect`, which both routes save a plan with,
-  and wouldn't cover a new route that went round it.
+  Nor does it hand over a task that someone else is found to have added since. Finding that edit is
+  only tested. This is proved of `take_effect`, which both routes save a plan with, and wouldn't
+  cover a new route that went round it.
 - A held edit is blocked if it would undo any of its author's later words that were found. Finding
   them is only tested.
 - If its changes can be made and leave a plan that has a schedule, merging it is refused only for an

@@ -1,7 +1,7 @@
 // Merges an edit into the latest plan, which its author may not have seen.
 import time { Date }
 import ./blame { Blame, Cause, Inquiry }
-import ./history { Baseline, Fact, History, Shift, baseline_of, shifts_between, value_of }
+import ./history { Baseline, Fact, History, Write, baseline_of, shifts_between, value_of }
 import ./moves { Moves }
 import ./plan { Change, Editor, Name, Plan }
 import ./promises
@@ -95,8 +95,16 @@ pub fn assess(
 
   edited = plan.edited(draft.editor, draft.changes)
   shifts = shifts_between(plan, edited)
-  if shifts.first_where(shift => overwrites_unseen(shift, history, draft)) is some(shift) {
+  if shifts.first_where(it => draft.has_missed(history.last_write(it.fact))) is some(shift) {
     fail Refusal { reason: :conflict, names: shift.fact.names() }
+  }
+
+  handovers = edited.tasks.keys().filter(name => {
+    plan.tasks.get(name) is some(task) and task.owner != edited.tasks[name].owner
+  })
+
+  if handovers.first_where(name => draft.has_missed(history.last_addition(name))) is some(name) {
+    fail Refusal { reason: :conflict, names: [name] }
   }
 
   words = said.last_words(plan, edited, shifts, last_word)
@@ -174,7 +182,6 @@ fn contribution(cause: Cause, draft: Draft) -> Contribution {
 }
 
 // People know of their own earlier edits, even if they haven't read the plan since.
-fn overwrites_unseen(shift: Shift, history: History, draft: Draft) -> Bool {
-  write = history.last_write(shift.fact) else return false
-  write.stamp.revision > draft.base and write.stamp.author != draft.editor.name
+fn Draft.has_missed(self, write: Write?) -> Bool {
+  write is some(it) and it.stamp.revision > @base and it.stamp.author != @editor.name
 }

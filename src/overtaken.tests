@@ -140,15 +140,18 @@ test "a later edit that agrees blocks nothing, and nor does what it has replaced
   })
 }
 
-test "a held handover that agrees with a later one stands, even if the task has been made again" {
+test "a held handover that stood is blocked once the task has been made again" {
   with_team(team => {
     team.apply(team.mia, [task("c", "mia", 1)])
     team.hold(team.mia, [lasts("a", 9), give("c", "ann")])
     team.apply(team.mia, [give("c", "bo"), give("c", "ann")])
+    expect not team.mia.get("{team.project}/edits/3").contains("blocked")
+
     expect send_edit(team.ann, team.project, [:remove_task(OfTask { task: "c" })], base: 3).status()
       == 201
     expect send_edit(team.bo, team.project, [task("c", "bo", 1)], base: 4).status() == 201
-    expect team.accept(3).status() == 200 and team.schedule().text_at("tasks.2.owner") == "ann"
+    expect team.accept(3).text_at("error") == "conflict"
+    expect team.schedule().text_at("tasks.2.owner") == "bo"
   })
 }
 
