@@ -140,6 +140,41 @@ test "a later edit that agrees blocks nothing, and nor does what it has replaced
   })
 }
 
+test "sending the harmless part of a held edit by itself doesn't block the rest" {
+  removal = Change.remove_task(OfTask { task: "c" })
+  part: List<Change> = each(
+    [task("d", "ann", 1, ["c"]), link("d", "b")],
+    [task("d", "ann", 1), started("d", 11)],
+    [unlink("c", "b"), removal],
+    [no_promise("n")],
+  )
+
+  with_team(team => {
+    team.apply(team.mia, [task("c", "ann", 1, ["b"]), promise("n", 29, ["b"])])
+    team.hold(team.mia, part + [lasts("a", 9)])
+    team.apply(team.mia, part)
+    expect send_edit(team.mia, team.project, part).status() == 409  // A new edit is still refused.
+    expect team.accept(3).status() == 200 and team.schedule().int_at("tasks.0.duration") == 9
+  })
+}
+
+test "a held edit doesn't replace a different task of the same name" {
+  with_team(team => {
+    team.hold(team.ann, [task("c", "ann", 1), lasts("a", 9)])
+    team.apply(
+      team.mia,
+      each(
+        [task("c", "bo", 1)],
+        [task("c", "ann", 2)],
+        [task("c", "ann", 1, ["b"])],
+        [task("c", "ann", 1), started("c", 11)],
+      ),
+    )
+
+    expect team.accept(2).text_at("error") == "task_exists"
+  })
+}
+
 test "a held handover that stood is blocked once the task has been made again" {
   with_team(team => {
     team.apply(team.mia, [task("c", "mia", 1)])
