@@ -1,8 +1,10 @@
 // Compares which edits are merged, held, refused or blocked with a slow model, which keeps all that
 // anyone has said.
 import json { Json }
-import server/scenarios
-import ./clients { Team, send_acceptance, send_edit, set_up_team, with_server }
+import server/scenarios { TestClient }
+import ./clients {
+  Team, add_to_team, create_project, send_acceptance, send_edit, set_up_team, sign_up, with_server,
+}
 import ./dates { date, january }
 import ./desk { Desk }
 import ./plan { Change, Name, OfTask, Plan }
@@ -298,6 +300,56 @@ test "an edit is merged, held, refused or blocked exactly when the model says so
     var model = first_model()
     team = set_up_team("2027-01-04", model.edits[0].changes)
     for step in steps { model.play(team, step) }
+  })
+}
+
+fn expect_acceptance_after_resending(mia: TestClient, first: Move, second: Move, name: Name) {
+  (model, project) = (first_model(), create_project(mia))
+  expect add_to_team(mia, project, "ann").status() == 200
+  expect send_edit(mia, project, model.edits[0].changes, base: 0).status() == 201
+
+  part = first.changes(name) + second.changes(name)
+  whole = part + [lasts("end", 30)]
+  wanted = Schedule(model.plan.edited(editor("mia"), whole)) catch _ { return }
+  expect send_edit(mia, project, whole).status() == 202
+  expect send_edit(mia, project, part).status() == 201
+
+  // A task that has gone can't be given a value, even by an edit that would go on to remove it.
+  reply = send_acceptance(mia, "{project}/edits/2", 2)
+  if second is :remove
+      and first is :estimate(_) | :wait(true) | :start(_) | :finish(_) | :hand_over(_) {
+    expect reply.text_at("error") == "unknown_task"
+  } else {
+    expect reply.status() == 200
+    expect mia.get("{project}/schedule").body == json.encode(views.schedule_view(wanted, 3))
+  }
+}
+
+test "a held edit can still be accepted once its harmless part has been resent" with scenarios {
+  set_time_limit(5m)
+  moves: List<Move> = [
+    :estimate(true),
+    :wait(true),
+    :wait(false),
+    :start(true),
+    :finish(true),
+    :clear,
+    :rest(true),
+    :hand_over(false),
+    :pledge(true, true),
+    :unpledge,
+    :remove,
+    :add(true),
+    :renew(true),
+  ]
+
+  with_server(() => {
+    (mia, _) = (sign_up("mia"), sign_up("ann"))
+    for first in moves {
+      for second in moves {
+        for name in ["a", "new"] { expect_acceptance_after_resending(mia, first, second, name) }
+      }
+    }
   })
 }
 
