@@ -1,9 +1,6 @@
 # Notes
 
 ## Open questions
-- **Should a held edit skip a change that its author has since made again?** Here it doesn't. If
-  both edits add the same task, or remove the same task or milestone, they agree, but the held one
-  can't be made a second time. It's blocked with that error, such as `task_exists`.
 - **Should setting a milestone again clear the blame, if its date is no later?** Here it does, unless
   the held edit was harmless on its base. So someone who has seen the new promise, and breaks it, is
   told of no edit from before it, nor of the one that brought it forward.
@@ -55,6 +52,8 @@ Holding
 - That word is in the last edit about it that they sent after the held one and that has taken
   effect, even if it left the plan as it was. Adding or removing a task says everything about that
   task, including which dependencies and actual dates it doesn't have.
+- A held edit may remove what has gone since, or add a task that's now there just as the edit would
+  leave it. If that task differs in any way, it's blocked with `task_exists`.
 - A change that can't be made at all is blocked with its own error, whoever caused that. So a held
   estimate for a task that its author has since removed gets `unknown_task`.
 - A rejected or withdrawn edit keeps its record of what it would have done when it was held.

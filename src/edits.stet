@@ -155,7 +155,7 @@ fn reassess(
   details: Details,
   now: Moment,
 ) -> Assessment {
-  editor = viewer.project.editor(row.author, now)
+  editor = viewer.project.editor(row.author, now, was_held: true)
   draft = Draft { editor, base: row.base, changes: details.changes }
   var later = Later(state, viewer, row.author, number, details.speaker)
   merge.assess(viewer.current(state).plan, viewer.history(state), draft, topics => {

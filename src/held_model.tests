@@ -7,7 +7,7 @@ import ./clients {
 }
 import ./dates { date, january }
 import ./desk { Desk }
-import ./plan { Change, Name, OfTask, Plan }
+import ./plan { Change, Editor, Name, OfTask, Plan }
 import ./sample {
   editor, finished, give, holiday, lasts, link, no_holiday, no_promise, promise, started, task,
   unlink,
@@ -86,8 +86,10 @@ fn is_handover(entry: Entry, before: Plan, after: Plan) -> Bool {
   entry.0 == "owner" and before.tasks.has(entry.1[0]) and after.tasks.has(entry.1[0])
 }
 
-type Fate = held | in_effect | rejected
-data Sent { author: Text, base: Int, changes: List<Change>, fate: Fate = :held }
+type Fate = new | held | in_effect | rejected
+data Sent { author: Text, base: Int, changes: List<Change>, fate: Fate = :new }
+
+fn Sent.editor(self) -> Editor { Editor { ..editor(@author), was_held: @fate is :held } }
 
 // Edit n is `edits[n - 1]`. `changed_by` has who last changed each entry, and at which revision.
 // For an owner, that's whoever added the task, since only the manager hands one over.
@@ -99,9 +101,9 @@ data Model {
 }
 
 fn Model.take_effect(edit self, number: Int) {
-  @edits[number - 1].fate = :in_effect
   sent = @edits[number - 1]
-  after = @plan.edited(editor(sent.author), sent.changes)
+  after = @plan.edited(sent.editor(), sent.changes)
+  @edits[number - 1].fate = :in_effect
 
   // The plan has all that the edit said, and all else that it had before.
   var expected = sheet_of(@plan)
@@ -121,7 +123,7 @@ fn Model.take_effect(edit self, number: Int) {
 // with.
 fn Model.block(self, number: Int) -> (Text, List<List<Text>>)? {
   held = @edits[number - 1]
-  after = @plan.edited(editor(held.author), held.changes) catch refusal {
+  after = @plan.edited(held.editor(), held.changes) catch refusal {
     return (refusal.reason.name, [refusal.names])
   }
 
@@ -225,6 +227,7 @@ fn Model.receive(edit self, sent: Sent, answer: Answer) {
     _ = @edits.pop()
   } else if @breaks_promise(sent) {
     expect answer is :held
+    @edits[@edits.size - 1].fate = :held
   } else {
     expect answer is :applied
     @take_effect(@edits.size)

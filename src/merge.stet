@@ -159,7 +159,7 @@ fn foresee(plan: Plan, history: History, draft: Draft) -> Foresight? {
   base = schedule.of_accepted(try history.plan_at(draft.base, plan))
 
   // The edit has been allowed already, and the base has no owners to judge it by.
-  editor = Editor { ..draft.editor, is_manager: true }
+  editor = Editor { ..draft.editor, is_manager: true, was_held: false }
   after = Schedule(base.plan.edited(editor, draft.changes)) catch _ { return none }
   Foresight { baseline: baseline_of(after, draft.base), broken: promises.broken(base, after) }
 }

@@ -61,7 +61,13 @@ pub data Promise { milestone: Name, promised: time.Date, after: Names } where no
 pub data OfMilestone { milestone: Name }
 
 // Who is making an edit, and what it's checked against besides the plan.
-pub data Editor { name: Text, is_manager: Bool, team: List<Text>, today: Day }
+pub data Editor {
+  name: Text,
+  is_manager: Bool,
+  team: List<Text>,
+  today: Day,
+  was_held: Bool = false,  // If so, some of the edit's changes may have been made while it waited.
+}
 
 pub spec fn leaves_others_alone(author: Str, before: Plan, after: Plan) -> Bool {
   before.start == after.start
@@ -165,14 +171,26 @@ pub fn Plan.edited(self, editor: Editor, changes: [Change]) -> Plan {
   }
 
   _ = editor.teammate(editor.name)
-  var plan = copy self
+  var plan = copy self, added_again = List<Name>()
   for at, change in changes {
     invariant every fact: Fact {
       value_of(plan, fact) == value_after(self, changes[..at], fact)
     }
 
+    invariant every name: Name {
+      changes.any(it => it.is_about_actuals_of(name))
+        or added_again.has(name)
+        or same_actuals(self, plan, name)
+    }
+
     if not editor.may_make(change, plan) { fail Refusal { reason: :not_allowed } }
+    if change is :add_task(new) and plan.tasks.has(new.task) { added_again.push(new.task) }
     plan.apply(editor, change)
+  }
+
+  // A held edit may only add a task that's already there if it ends up with the very same task.
+  if added_again.first_where(name => not @has_same_task(plan, name)) is some(name) {
+    fail task_exists(name)
   }
 
   if plan.is_too_large() { fail Refusal { reason: :too_large } }
@@ -224,13 +242,17 @@ fn Plan.apply(edit self, editor: Editor, change: Change) {
 
   claim if succeeds {
     every name: Name {
-      change.is_about_actuals_of(name) or same_actuals(old self, self, name)
+      change.is_about_actuals_of(name)
+        or same_actuals(old self, self, name)
+        or (change is :add_task(new) and new.task == name and (old @tasks).has(name))
     }
   }
 
+  if editor.was_held and @is_already_gone(change) { return }
   match change {
     :add_task(new) => {
-      if @tasks.has(new.task) { fail Refusal { reason: :task_exists, names: [new.task] } }
+      may_repeat = editor.was_held and (editor.is_manager or editor.may_edit(new.task, self))
+      if @tasks.has(new.task) and not may_repeat { fail task_exists(new.task) }
       owner = if new.owner is some(name) { editor.teammate(name) } else { editor.name }
       @tasks[new.task] = Task { owner, duration: new.duration, after: distinct(new.after) }
     }
@@ -264,12 +286,32 @@ fn Plan.apply(edit self, editor: Editor, change: Change) {
   }
 }
 
+// Whether the change only takes something away from a task or a milestone that isn't there.
+fn Plan.is_already_gone(self, change: Change) -> Bool {
+  match change {
+    :remove_task(it) | :clear_actuals(it) => not @tasks.has(it.task)
+    :remove_dependency(it) => not @tasks.has(it.task)
+    :remove_milestone(it) => not @milestones.has(it.milestone)
+    else => false
+  }
+}
+
+// The order of a task's dependencies doesn't count.
+fn Plan.has_same_task(self, other: Plan, name: Name) -> Bool {
+  claim if result { same_actuals(self, other, name) }
+
+  (ours, theirs) = (@tasks.get(name) else return false, other.tasks.get(name) else return false)
+  Task { ..ours, after: ours.after.sorted() } == Task { ..theirs, after: theirs.after.sorted() }
+}
+
 inline fn Plan.update(edit self, name: Name, change: fn(edit Task) fails Refusal) {
   edit task = @tasks.get(name) else fail unknown_task(name)
   change(edit task)
 }
 
 pub fn unknown_task(name: Name) -> Refusal { Refusal { reason: :unknown_task, names: [name] } }
+
+fn task_exists(name: Name) -> Refusal { Refusal { reason: :task_exists, names: [name] } }
 
 pub fn milestone_of(promise: Promise) -> Milestone {
   Milestone { promised: promise.promised.day_number(), after: distinct(promise.after) }

@@ -20,12 +20,13 @@ pub data Project {
 }
 
 // A member, or a former one, as the author of an edit.
-pub fn Project.editor(self, name: Str, now: Moment) -> Editor {
+pub fn Project.editor(self, name: Str, now: Moment, was_held: Bool = false) -> Editor {
   Editor {
     name,
     is_manager: name == @team[@manager],
     team: @team.values(),
     today: time.date(now).day_number(),
+    was_held,
   }
 }
 
@@ -164,7 +165,8 @@ pub State is saved_state.Stored {
       was = open(old_row else return now == Current { plan: Plan { start: now.plan.start } })
       key = (id, now.last_edit)
       row = open(edits.get(key) else return false)
-      editor = open(projects.get(id) else return false).editor(row.author, tx.now)
+      project = open(projects.get(id) else return false)
+      editor = project.editor(row.author, tx.now, was_held: row.status is :accepted)
       sent = details.get(key) else return false
       wanted = was.plan.edited(editor, open(sent).changes) catch _ { return false }
       status_of(before.edits.get(key)) is none | some(:held)
