@@ -42,6 +42,13 @@ test "an edit that only used up its own slack isn't named" {
   expect named([[task("x", "bo", 5, ["design"]), link("ship", "x")]]).is_empty()
 }
 
+// Building ends on Friday the 15th, so shipping starts on the Monday either way.
+test "finishing on a Saturday holds up no more than finishing on the Friday" {
+  docs = [started("docs", 7), finished("docs", each(15, 16))]
+  expect named([[lasts("build", 7)], docs]) == [2]
+  expect named([[lasts("build", 7), promise("launch", 20, ["ship"])], docs]).is_empty()
+}
+
 test "a rise that was taken back isn't named, but one that partly stands is" {
   expect named([[lasts("build", 7)], [lasts("build", 5)]]).is_empty()
   expect named([[lasts("build", 7)], [lasts("build", 6)]]) == [2]
