@@ -6,7 +6,7 @@ import ./desk { Desk }
 import ./generated { Slot, Step, attempt, name_of, schedule_after }
 import ./merge { Breach, Draft }
 import ./plan { Actual, Change, Editor, Name, Plan, Promise, WorkingDays }
-import ./sample { editor, lasts, promise }
+import ./sample { editor, lasts, no_promise, promise }
 import ./schedule { Schedule }
 import ./views { date_of }
 
@@ -196,4 +196,28 @@ test "recording the start that was forecast is never named" (
 
 test "a start that's recorded again, after it was cleared, isn't a correction" {
   expect_forecast_start_unnamed([:start(1, 0), :plain(:clear(1)), :start(0, 1)], 1, 1)
+}
+
+// `d` is promised afresh, and then another task is given each finish that leaves `d` where it is.
+fn expect_slack_unnamed(moves: [Move]) {
+  var story = story_of(moves)
+  story.send([no_promise("end")])
+  story.send([pledge(story.latest().dates["d"].finish, ["d"])])
+  promised = story.latest()
+  for name, dates in promised.dates {
+    for days in 1..=7 {
+      var desk = copy story.desk
+      overrun = [start_on(name, dates.start), finish_on(name, dates.finish + days)]
+      slipped = attempt(promised, overrun) else break
+      if slipped.dates["d"] != promised.dates["d"] { break }
+      desk.apply("mia", overrun)
+      held = desk.assess("mia", [lasts("d", 20)], desk.revision) catch _ { break }
+      expect held.breaks.all(it => it.together_with.is_empty())
+    }
+  }
+}
+
+test "an overrun that only used up slack is never named" (moves: List<Move>) {
+  set_time_limit(5m)
+  expect_slack_unnamed(moves)
 }
