@@ -49,6 +49,16 @@ test "finishing on a Saturday holds up no more than finishing on the Friday" {
   expect named([[lasts("build", 7), promise("launch", 20, ["ship"])], docs]).is_empty()
 }
 
+test "correcting a start from a Saturday to the Monday isn't named" {
+  expect named([[started("build", 9)], [started("build", 11)], [started("build", 12)]]) == [4]
+}
+
+test "correcting an overrun that the promise allowed for is only named if it costs a day" {
+  known = [started("design", 4), finished("design", 8), promise("launch", 20, ["ship"])]
+  expect named([known, [finished("design", each(7, 9))]]).is_empty()
+  expect named([known, [finished("design", 11)]]) == [3]
+}
+
 test "a rise that was taken back isn't named, but one that partly stands is" {
   expect named([[lasts("build", 7)], [lasts("build", 5)]]).is_empty()
   expect named([[lasts("build", 7)], [lasts("build", 6)]]) == [2]

@@ -162,6 +162,7 @@ test "a finish on a Saturday is named, and so is a date that's corrected to a la
   expect_fair_blame([:finish(1, 0), :finish(1, 1), :start(1, 1)])
   expect_fair_blame([:finish(0, 2), :finish(1, -2), :finish(1, 1), :finish(0, -1)])
   expect_fair_blame([:start(0, -3), :start(0, 3)])
+  expect_fair_blame([:start(0, 1), :start(0, 1), :plain(:add_holiday(5))])
 }
 
 test "dates that were cleared and recorded again are judged against the base" {
@@ -198,18 +199,18 @@ test "a start that's recorded again, after it was cleared, isn't a correction" {
   expect_forecast_start_unnamed([:start(1, 0), :plain(:clear(1)), :start(0, 1)], 1, 1)
 }
 
-// `d` is promised afresh, and then another task is given each finish that leaves `d` where it is.
+// `d` is promised afresh, and then a task is given each finish that makes `d` no later.
 fn expect_slack_unnamed(moves: [Move]) {
   var story = story_of(moves)
   story.send([no_promise("end")])
-  story.send([pledge(story.latest().dates["d"].finish, ["d"])])
+  story.send([pledge(story.latest().dates.get("d")?.finish else return, ["d"])])
   promised = story.latest()
   for name, dates in promised.dates {
-    for days in 1..=7 {
+    for days in -3..=7 {
       var desk = copy story.desk
       overrun = [start_on(name, dates.start), finish_on(name, dates.finish + days)]
-      slipped = attempt(promised, overrun) else break
-      if slipped.dates["d"] != promised.dates["d"] { break }
+      slipped = attempt(promised, overrun) else continue
+      if slipped.dates["d"].finish > promised.dates["d"].finish { break }
       desk.apply("mia", overrun)
       held = desk.assess("mia", [lasts("d", 20)], desk.revision) catch _ { break }
       expect held.breaks.all(it => it.together_with.is_empty())
@@ -220,4 +221,10 @@ fn expect_slack_unnamed(moves: [Move]) {
 test "an overrun that only used up slack is never named" (moves: List<Move>) {
   set_time_limit(5m)
   expect_slack_unnamed(moves)
+}
+
+test "nor is a finish that only runs into days off" {
+  expect_slack_unnamed([:finish(1, 0)])
+  expect_slack_unnamed([:start(0, 0), :plain(:drop_promise), :plain(:finish(0, 22))])
+  expect_slack_unnamed([:start(0, -2), :start(0, -3), :plain(:add_holiday(4))])
 }
