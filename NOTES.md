@@ -65,11 +65,13 @@ Blame
   the chain's last task.
 - A `set_milestone` that's held is never put down to the manager's own earlier edits.
 - It follows one chain. Of two tasks that finish together, that takes the one that has slipped less.
+  Two dependencies finish together if no working day parts them.
 - A finished task's overrun is put down to the edit that recorded its finish, even if the task still
   met its date, unless it met it by a start before the project's that the same edit recorded.
   The milestone's own task also overruns by finishing late on a day off.
 - A late start that's recorded is only blamed if the task started later than it could have.
-- Correcting a recorded date to a later one is blamed too, if that date is late.
+- Correcting a recorded date to a later one is blamed too, if that date is late. One that only
+  crosses days that were already off isn't, unless it's the finish of the milestone's own task.
 
 People and limits
 - A manager may add any user to a team without asking them. A project keeps its manager and its

@@ -6,9 +6,9 @@
 //
 // If the held edit was harmless on its base, a second walk looks for what has gone wrong since
 // then.
-import ./calendar { Boundary, Day, is_weekend }
+import ./calendar { Boundary, Calendar, Day, is_weekend }
 import ./history { Baseline, Fact, History, Stamp, Write }
-import ./plan { Name }
+import ./plan { Name, Task }
 import ./schedule { Schedule }
 
 pub data Blame { chain: List<Name>, causes: List<Cause> }
@@ -86,6 +86,17 @@ fn Inquiry.last_of(self, names: [Name], baseline: Baseline) -> Name? {
   })
 }
 
+// The same among a task's dependencies, where only working days count.
+fn Inquiry.last_dependency(self, task: Task, baseline: Baseline) -> Name? {
+  try task.after.max_by(name => {
+    (@position_after(name), baseline.tasks.get(name)?.finish else Int.min_value())
+  })
+}
+
+fn Inquiry.position_after(self, name: Name) -> Int {
+  @schedule.calendar.position(@schedule.dates[name].finish + 1)
+}
+
 // Blames the edits that made this task longer or later.
 fn Inquiry.examine(edit self, name: Name, since: Baseline, edit trail: Trail) -> Lead {
   schedule = @schedule
@@ -95,7 +106,7 @@ fn Inquiry.examine(edit self, name: Name, since: Baseline, edit trail: Trail) ->
   expected = copy since.tasks.get(name)
   starts_late = expected is not some(was) or dates.start > was.start
   finishes_late = expected is not some(then) or dates.finish > then.finish
-  last = @last_of(task.after, trail.promised)
+  last = @last_dependency(task, trail.promised)
   ready =
     max(schedule.plan.start, last.map(it => schedule.dates[it].finish + 1) else schedule.plan.start)
 
@@ -131,7 +142,8 @@ fn Inquiry.examine(edit self, name: Name, since: Baseline, edit trail: Trail) ->
     }
   }
 
-  if last is not some(earlier) or ready == schedule.plan.start { return :began(ready) }
+  has_waited = calendar.position(ready) > calendar.position(schedule.plan.start)
+  if last is not some(earlier) or not has_waited { return :began(schedule.plan.start) }
   @blame_rises(:link(name, earlier), 1, since, edit trail)
   :waited_for(earlier)
 }
@@ -170,12 +182,17 @@ fn Inquiry.blame_earlier_promises(edit self, milestone: Name, since: Baseline, e
   }
 }
 
-// Blames the edit that gave an actual date this value. If that's none, it cleared the date, which
-// only counts if the promise was made with the date in place.
+// Blames the edit that gave an actual date this value, unless the baseline's was no better.
+// If the value is none, the edit cleared the date, which only counts if the baseline had it.
 fn Inquiry.blame_record(edit self, fact: Fact, value: Int?, since: Baseline, edit trail: Trail) {
   writes = @writes_to(fact, since.revision)
   last = writes.last() else return
-  if last.to == value and writes[0].from != value { trail.blame(last.stamp, fact) }
+  is_worse = match (writes[0].from, value) {
+    (some(from), some(to)) => @is_delay(fact, from, to, since, trail.at)
+    (from, to) => from != to
+  }
+
+  if last.to == value and is_worse { trail.blame(last.stamp, fact) }
 }
 
 // Blames the edits that took an actual date off an earlier day than this one, unless that has been
@@ -188,9 +205,32 @@ fn Inquiry.blame_corrections(edit self, fact: Fact, day: Day, since: Baseline, e
   for write in reverse writes {
     from = write.from else continue
     if write.to is none and not had_head_start { return }
-    if min(write.to else ceiling, ceiling) > from { trail.blame(write.stamp, fact) }
+    to = min(write.to else ceiling, ceiling)
+    if @is_delay(fact, from, to, since, trail.at) { trail.blame(write.stamp, fact) }
     ceiling = min(ceiling, from)
   }
+}
+
+// Whether moving an actual date between these days loses time, at this place in the chain. Days
+// that were already off at the baseline only count in the finish of the milestone's own task.
+fn Inquiry.is_delay(self, fact: Fact, from: Day, to: Day, since: Baseline, at: Int) -> Bool {
+  if to <= from { return false }
+  if fact is :actual_finish(_) and at == 0 { return true }
+  (first, end): (Boundary, Boundary) = if fact is :actual_finish(_) {
+    (from + 1, to + 1)
+  } else {
+    (from, to)
+  }
+
+  if @schedule.calendar.position(end) > @schedule.calendar.position(first) { return true }
+  for day in first..end {
+    if is_weekend(day) { continue }
+    if @history.last_write(:holiday(day)) is some(write) and write.stamp.revision > since.revision {
+      return true
+    }
+  }
+
+  false
 }
 
 fn Trail.blame(edit self, stamp: Stamp, fact: Fact) {
