@@ -21,10 +21,15 @@ fn last_estimate(state: State) -> Change? {
   later.last_word([:fact(:duration("build"))])
 }
 
-test "an author's last word is found among edits that were saved without their speaker" {
+fn new_state() -> State {
   var state = State {}
   team = Map<Text, Text>.of_pairs([("mia", "mia"), ("bo", "bo")])
   state.projects.put("p", Private("p", Project { title: "launch", manager: "mia", team }))
+  state
+}
+
+test "an author's last word is found among edits that were saved without their speaker" {
+  var state = new_state()
   add_edit(edit state, "bo", :applied, :unrecorded, lasts("build", 5))
   add_edit(edit state, "bo", :held, :unrecorded, lasts("build", 9))
   add_edit(edit state, "mia", :applied, :unrecorded, lasts("build", 5))
@@ -40,4 +45,15 @@ test "an author's last word is found among edits that were saved without their s
 
   add_edit(edit state, "bo", :applied, :author("bo"), lasts("build", 7))
   expect last_estimate(state) == lasts("build", 7)
+}
+
+// The edits in between have lost their rows, so reading one would panic.
+test "finding the last word reads none of the edits before it" {
+  var state = new_state()
+  for days in 1..=20 {
+    add_edit(edit state, "bo", :applied, :author("bo"), lasts("build", days))
+  }
+
+  for number in 3..20 { state.edits.remove(("p", number)) }
+  expect last_estimate(state) == lasts("build", 20)
 }
