@@ -38,16 +38,20 @@ pub fn Later.last_word(edit self, topics: [Topic]) -> Change? {
 }
 
 fn Later.last_edit_about(self, topic: Topic) -> Int? {
+  try @speakers.filter_map(speaker => @last_edit_under(speaker, topic)).max()
+}
+
+// Goes back from the latest, a key at a time, since the rows can be large.
+fn Later.last_edit_under(self, speaker: Str, topic: Topic) -> Int? {
   id = @viewer.project_id()
   (kind, first, second) = topic.key()
-  keys = @speakers.flat_map(speaker => {
-    @state.details
-      .all_with_key(it => it.topic, (id, speaker, kind, first, second))
-      .after((id, @held))
-      .keys()
-  })
-
-  try keys.filter(key => @counts(key)).map(key => key.1).max()
+  var number = Int.max_value()
+  loop {
+    edits = @state.details.all_with_key(it => it.topic, (id, speaker, kind, first, second))
+    keys = edits.after((id, @held)).before((id, number)).reversed().limit(1).keys()
+    number = (try keys.first()).1
+    if @counts((id, number)) { return number }
+  }
 }
 
 fn Later.counts(self, key: EditKey) -> Bool {
