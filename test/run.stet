@@ -93,18 +93,51 @@ fn all_remade(days: Int) -> List<Text> {
   })
 }
 
+fn edit_body(changes: [Text], base: Int = 0) -> Text {
+  "\{\"base\":{base},\"changes\":[{changes.join(",")}]}"
+}
+
 fn submit(api: web.Client, id: Str, changes: [Text], base: Int = 0) -> Edit {
-  body: Text = "\{\"base\":{base},\"changes\":[{changes.join(",")}]}"
-  api.post_json<Edit>("/projects/{id}/edits", body)
+  api.post_json<Edit>("/projects/{id}/edits", edit_body(changes, base))
+}
+
+// Returns a new user's client, and the id of their first project.
+fn sign_up(url: Url, user: Str) -> (web.Client, Text) {
+  var api = web.Client { site: web.site(url) }
+  body = json.object().put("name", user).put("password", "a long password").finish()
+  api.auth = web.bearer_from_secret(api.post_json<Joined>("/join", body).token, url)
+  id = api.post_json<Project>("/projects", `{"title":"Launch","start":"2026-01-05"}`).id
+  (api, id)
+}
+
+// Has a new user set up the largest plan, and then send these edits in turn. Returns how many were
+// taken before their day's allowance ran out.
+fn flood(url: Url, user: Str, edits: [List<Text>]) -> Int {
+  (api, id) = sign_up(url, user)
+  for changes in [tasks_and_holidays(), milestones()] { _ = submit(api, id, changes) }
+  for count in 0..50 {
+    body = edit_body(edits[count % edits.size])
+    request = web.Request { method: "POST", body: :json(body) }
+    :response(reply) = api.send("/projects/{id}/edits", request) else panic("an edit got no reply")
+    if reply.status is 201 | 202 { continue }
+    if not reply.body.contains("today") { panic("an edit was refused for something else") }
+    return count
+  }
+
+  panic("nothing limits what one user stores")
 }
 
 fn main() {
   url = settings.url("URL") else panic("URL isn't set")
-  var api = web.Client { site: web.site(url) }, server = start()
-  token = api.post_json<Joined>("/join", `{"name":"mia","password":"a long password"}`).token
-  api.auth = web.bearer_from_secret(copy token, url)
-  id = api.post_json<Project>("/projects", `{"title":"Launch","start":"2026-01-05"}`).id
+  var server = start()
 
+  // A tiny edit can leave a record of 7 MB, and one that remakes every task adds 20,000 facts to
+  // the history. Each user is stopped in time, and that leaves the next one's allowance whole.
+  if not 20 <= flood(url, "eve", [all_last(10_000)[..1]]) <= 40 { panic("records aren't limited") }
+  restored = all_remade(1)[..task_count] + tasks_and_holidays()[..task_count]
+  if flood(url, "mal", [all_remade(1), restored]) != 5 { panic("history isn't limited") }
+
+  (api, id) = sign_up(url, "mia")
   for changes in [tasks_and_holidays(), milestones(), all_last(2), all_last(3)] {
     if submit(api, id, changes).status != "applied" { panic("a harmless edit wasn't applied") }
   }
