@@ -81,3 +81,6 @@ People and limits
 - An edit has at most 2,000 changes and 2 MB, and gets 422 if it needs over a second to weigh.
 - A project has at most 200 members, 100,000 edits and 250,000 changed facts in its history, which
   include a milestone's date and each of its tasks. A user manages at most 1,000 projects.
+- Each user may store about 256 MB a day, and gets 429 for sending or accepting an edit until that
+  has refilled enough. An edit counts as its reply's size, plus 25 KB, plus 2.5 KB for each fact
+  that the project's history gains meanwhile. A restart refills every allowance.

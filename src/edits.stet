@@ -6,6 +6,7 @@ import server/http { Request, Response, SignedIn }
 import server/private_rows { Private }
 import server/verbs { Verbs }
 import ./access { Viewer }
+import ./allowance
 import ./history { History, Stamp }
 import ./later { Later }
 import ./merge { Assessment, Breach, Draft }
@@ -16,10 +17,10 @@ import ./state { Current, Details, Edit, Speaker, State, Status, database }
 
 pub fn add_routes(edit router: http.Router<Text>) {
   router.with(http.Options { max_body: 2_000_000, cpu: 1s }, group => {
-    group.write("POST /projects/:id/edits", submit)
+    group.write("POST /projects/:id/edits", submit_within_allowance)
     group.read("GET /projects/:id/edits", list)
     group.read("GET /projects/:id/edits/:number", show)
-    group.write("POST /projects/:id/edits/:number/accept", accept)
+    group.write("POST /projects/:id/edits/:number/accept", accept_within_allowance)
     group.write("POST /projects/:id/edits/:number/reject", reject)
     group.write("POST /projects/:id/edits/:number/withdraw", withdraw)
   })
@@ -71,6 +72,15 @@ fn refusal_view(refusal: Refusal) -> RefusalView {
 
 type Changes = List<Change> where 1 <= it.size <= 2_000
 data NewEdit is Json { base: Int, changes: Changes }
+
+fn submit_within_allowance(
+  caller: SignedIn<Text>,
+  request: Request,
+  id: Str,
+  new: NewEdit,
+) -> Response {
+  allowance.spend_on(caller.id, id, () => submit(caller, request, id, new))
+}
 
 fn submit(caller: SignedIn<Text>, request: Request, id: Str, new: NewEdit) -> Response {
   database.write(request, caller, (state, tx) => {
@@ -200,6 +210,16 @@ fn show(caller: SignedIn<Text>, request: Request, id: Str, number: Int) -> EditV
 
 // The revision that the manager looked at, so that they never accept more than they were shown.
 data Acceptance is Json { revision: Int }
+
+fn accept_within_allowance(
+  caller: SignedIn<Text>,
+  request: Request,
+  id: Str,
+  number: Int,
+  seen: Acceptance,
+) -> Response {
+  allowance.spend_on(caller.id, id, () => accept(caller, request, id, number, seen))
+}
 
 fn accept(
   caller: SignedIn<Text>,

@@ -111,7 +111,7 @@ fn sign_up(url: Url, user: Str) -> (web.Client, Text) {
 }
 
 // Has a new user set up the largest plan, and then send these edits in turn. Returns how many were
-// taken before their day's allowance ran out.
+// taken before their allowance ran out.
 fn flood(url: Url, user: Str, edits: [List<Text>]) -> Int {
   (api, id) = sign_up(url, user)
   for changes in [tasks_and_holidays(), milestones()] { _ = submit(api, id, changes) }
@@ -120,7 +120,7 @@ fn flood(url: Url, user: Str, edits: [List<Text>]) -> Int {
     request = web.Request { method: "POST", body: :json(body) }
     :response(reply) = api.send("/projects/{id}/edits", request) else panic("an edit got no reply")
     if reply.status is 201 | 202 { continue }
-    if not reply.body.contains("today") { panic("an edit was refused for something else") }
+    if reply.status != 429 { panic("an edit was refused for something else") }
     return count
   }
 
@@ -130,13 +130,6 @@ fn flood(url: Url, user: Str, edits: [List<Text>]) -> Int {
 fn main() {
   url = settings.url("URL") else panic("URL isn't set")
   var server = start()
-
-  // A tiny edit can leave a record of 7 MB, and one that remakes every task adds 20,000 facts to
-  // the history. Each user is stopped in time, and that leaves the next one's allowance whole.
-  if not 20 <= flood(url, "eve", [all_last(10_000)[..1]]) <= 40 { panic("records aren't limited") }
-  restored = all_remade(1)[..task_count] + tasks_and_holidays()[..task_count]
-  if flood(url, "mal", [all_remade(1), restored]) != 5 { panic("history isn't limited") }
-
   (api, id) = sign_up(url, "mia")
   for changes in [tasks_and_holidays(), milestones(), all_last(2), all_last(3)] {
     if submit(api, id, changes).status != "applied" { panic("a harmless edit wasn't applied") }
@@ -174,6 +167,12 @@ fn main() {
       or surprised.breaks[0].together_with.map(it => it.number) != [3, 4, 5, 8] {
     panic("the blame since the base is wrong")
   }
+
+  // A tiny edit can leave a record of 7 MB, and one that remakes every task adds 20,000 facts to
+  // the history. Each user is stopped in time, and that leaves the next one's allowance whole.
+  if not 20 <= flood(url, "eve", [all_last(10_000)[..1]]) <= 40 { panic("records aren't limited") }
+  restored = all_remade(1)[..task_count] + tasks_and_holidays()[..task_count]
+  if flood(url, "mal", [all_remade(1), restored]) != 5 { panic("history isn't limited") }
 
   if exec.stop(server, :term, 10s) is not :exited(0) { panic("the server didn't stop cleanly") }
 }
