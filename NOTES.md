@@ -1,6 +1,16 @@
 # Notes
 
 ## Open questions
+- **Should a full project have a way out?** Here one that reaches its limit on edits or history takes
+  no more edits, even the manager's. One member can bring that about on purpose, in two or three days
+  of their allowance. A share for each member, or dropping old history, would prevent it.
+- **Should anyone be able to sign up?** Here they can, and each account has its own allowance. So
+  many accounts, or one over many days, can still fill the server.
+- **Should blame follow every chain that ties?** Here it follows one. If Ann and Bo lengthen parallel
+  tasks equally, only one of them is named, and undoing that edit doesn't save the milestone.
+- **Should an estimate that has been replaced be named?** Here a rise from 3 to 5 is named when a 6
+  for that task is held, though the 6 would be late without it. But once a task's finish is recorded,
+  even on the forecast day, that record is named and the estimate isn't.
 - **Should setting a milestone again clear the blame, if its date is no later?** Here it does, unless
   the held edit was harmless on its base. So someone who has seen the new promise, and breaks it, is
   told of no edit from before it, nor of the one that brought it forward.
@@ -26,6 +36,7 @@ Dates
   UTC. A recorded finish needs a recorded start.
 - An edit that would push a dependency past its dependent's recorded start is refused. The way out
   is to remove the dependency or to correct the date.
+- A moved milestone's `chain` is empty if it only moved because its tasks were chosen afresh.
 - A finished task's slack is null. Slack also stops at a dependent task's recorded start.
 
 Merging

@@ -63,7 +63,8 @@ Ann's edit is applied. Bo's is held until Mia accepts it, and his reply has:
 ## Routes
 
 Apart from `/join`, `/login` and `/healthz`, each takes `Authorization: Bearer TOKEN`. A write with
-an `Idempotency-Key` header is safe to repeat. A list's `next` goes in `?from=` for its next page.
+an `Idempotency-Key` header is safe to repeat, though if its reply was very large, the repeat gets 409
+`already_done` in its place. A list's `next` goes in `?from=` for its next page.
 
 | Route | Body | Who | |
 |-|-|-|-|
@@ -97,7 +98,7 @@ at all. The manager may make any of them.
 
 A refused edit gets 403 or 409, as in `{"error":"cycle","message":"…","names":["build","docs"]}`.
 [src/refusal.stet](src/refusal.stet) lists the reasons, and [NOTES.md](NOTES.md) has the finer rules
-and the limits.
+and the limits. A user who has stored too much for now gets 429.
 
 ## What makes sure of it
 
@@ -149,8 +150,10 @@ calls that return, and a write that panics or runs out of time saves nothing.
 - Which edits share the blame. On generated histories with actual dates and changing promises, an
   edit that was harmless on its base names a later one, each named edit touched the chain or the
   promise, and those that can be replayed are enough to make the milestone late.
+  An overrun that only used up slack isn't named.
 - That a valid edit is taken, and that a held one can be accepted if nothing has overtaken it. The
   server's answers are compared with a slow model's, on generated edits from old and new bases.
 - Slack, the moved dates and their chains, and the reasons that a change can't be made.
+- Each user's allowance.
 - The routes, including how requests and dates are read and written, and what happens with
   simultaneous edits, crashes, disk faults and the largest plan.
