@@ -1,4 +1,4 @@
-// Short ways to write the dates of 2027 in tests. January 4 is a Monday.
+// Short ways to write dates in tests. They're in 2027 unless they say so, and January 4 is a Monday.
 import time
 import ./calendar { Day }
 
@@ -7,3 +7,7 @@ pub fn date(month: Int, day: Int) -> time.Date {
 }
 
 pub fn january(day: Int) -> Day { date(1, day).day_number() }
+
+pub fn in_2026(month: Int, day: Int) -> time.Date {
+  time.Date.of(2026, month, day) else panic("there's no such date")
+}

@@ -1,15 +1,11 @@
 // Edits that were harmless on their base, and are held because of what has happened since.
-import time
 import server/scenarios { Reply }
 import ./clients { Team, send_edit, set_up_team, with_server }
+import ./dates { in_2026 }
 import ./plan { Actual, Change, Promise }
 import ./sample { lasts, promise, task }
 
 with scenarios
-
-fn in_2026(month: Int, day: Int) -> time.Date {
-  time.Date.of(2026, month, day) else panic("there's no such date")
-}
 
 fn expect_held_with(reply: Reply, together_with: Str) {
   expect reply.status() == 202

@@ -1,0 +1,43 @@
+// Who is named for a task that has finished: those who raised its estimate, or whoever reported it.
+import server/scenarios
+import ./clients { Team, blame_in, send_edit, set_up_team, with_server }
+import ./dates { in_2026 }
+import ./plan { Actual, Change, Promise }
+import ./sample { lasts, task }
+
+fn set_up_december() -> Team {
+  set_up_team("2026-12-07", [
+    task("design", "ann", 3),
+    task("build", "bo", 3, ["design"]),
+    :set_milestone(Promise { milestone: "launch", promised: in_2026(12, 17), after: ["build"] }),
+  ])
+}
+
+fn designed_until(day: Int) -> List<Change> {
+  [
+    :set_actual_start(Actual { task: "design", date: in_2026(12, 7) }),
+    :set_actual_finish(Actual { task: "design", date: in_2026(12, day) }),
+  ]
+}
+
+test "a rise stays named once its days are used, and the report only if it overran" with scenarios {
+  with_server(() => {
+    (finish, building, forecast, named): (Int, Int, Text, List<Int>) =
+      each((11, 5, "2026-12-18", [2]), (14, 5, "2026-12-21", [2, 3]), (9, 7, "2026-12-18", []))
+
+    Team { project, mia, ann, bo } = set_up_december()
+    expect send_edit(mia, project, [lasts("design", 5)]).status() == 201
+    expect send_edit(ann, project, designed_until(finish)).status() == 201
+    expect blame_in(send_edit(bo, project, [lasts("build", building)]))
+      == (forecast, named.map(number => (number, Text("design"))))
+  })
+}
+
+test "a rise after the finish takes no blame, and excuses none" with scenarios {
+  with_server(() => {
+    Team { project, mia, ann, bo } = set_up_december()
+    expect send_edit(ann, project, designed_until(11)).status() == 201
+    expect send_edit(mia, project, [lasts("design", 5)]).status() == 201
+    expect blame_in(send_edit(bo, project, [lasts("build", 5)])) == ("2026-12-18", [(2, "design")])
+  })
+}
