@@ -199,6 +199,32 @@ test "a start that's recorded again, after it was cleared, isn't a correction" {
   expect_forecast_start_unnamed([:start(1, 0), :plain(:clear(1)), :start(0, 1)], 1, 1)
 }
 
+// The named edits that raised this task's estimate, when another task is made far too long.
+fn Story.named_rises(self, name: Name, late: Name, base: Int) -> List<Int> {
+  held = @desk.assess("mia", [lasts(late, 20)], base) catch _ { return [] }
+  breach = held.breaks.first() else return []
+  breach.together_with.map(it => it.number).filter(number => {
+    @edits[number].any(change => change is :set_duration(it) and it.task == name)
+  })
+}
+
+test "recording the finish that was forecast leaves a task's rises named" (moves: List<Move>) {
+  set_time_limit(5m)
+  story = story_of(moves)
+  for name, _ in story.desk.plan.tasks {
+    var reported = copy story
+    reported.send([start_on(name, story.latest().dates[name].start)])
+    reported.send([finish_on(name, story.latest().dates[name].finish)])
+    for late in story.desk.plan.tasks.keys() {
+      // With the start on record, an edit may be refused that would have been held.
+      if attempt(reported.latest(), [lasts(late, 20)]) is none or late == name { continue }
+      for base in [1, story.desk.revision] {
+        expect reported.named_rises(name, late, base) == story.named_rises(name, late, base)
+      }
+    }
+  }
+}
+
 // `d` is promised afresh, and then a task is given each finish that makes `d` no later.
 fn expect_slack_unnamed(moves: [Move]) {
   var story = story_of(moves)

@@ -2,8 +2,10 @@
 import server/scenarios
 import ./clients { Team, blame_in, send_edit, set_up_team, with_server }
 import ./dates { in_2026 }
+import ./desk { Desk, launch_desk }
+import ./generated { Length }
 import ./plan { Actual, Change, Promise }
-import ./sample { lasts, task }
+import ./sample { finished, lasts, no_promise, promise, started, task }
 
 fn set_up_december() -> Team {
   set_up_team("2026-12-07", [
@@ -40,4 +42,36 @@ test "a rise after the finish takes no blame, and excuses none" with scenarios {
     expect send_edit(mia, project, [lasts("design", 5)]).status() == 201
     expect blame_in(send_edit(bo, project, [lasts("build", 5)])) == ("2026-12-18", [(2, "design")])
   })
+}
+
+// The edits that are named when the task after `design` is made far too long.
+fn named(desk: Desk) -> List<Int> {
+  desk.assess("bo", [lasts("build", 30)]).breaks[0].together_with.map(it => it.number)
+}
+
+type Estimates = List<Length> where it.size <= 4
+
+// Design takes 3 days when the launch is promised. It's given some estimates, and is then finished,
+// and given some more.
+test "a finished task's blame goes to the rises that it used, and to a report that overran" (
+  earlier: Estimates,
+  used: Length,
+  later: Estimates,
+) {
+  var desk = launch_desk(), estimate = 3, raised_from = Map<Int, Int>()
+  for days in earlier {
+    desk.apply("mia", [lasts("design", days)])
+    raised_from[desk.revision] = estimate
+    estimate = days
+  }
+
+  var expected = named(desk).filter(number => used > raised_from[number])
+  desk.apply("ann", [started("design", 4), finished("design", [4, 5, 6, 7, 8, 11][used - 1])])
+  if used > estimate { expected.push(desk.revision) }
+  expect named(desk) == expected
+
+  for days in later {
+    desk.apply("mia", [lasts("design", days)])
+    expect named(desk) == expected
+  }
 }
