@@ -9,8 +9,7 @@
 - **Should blame follow every chain that ties?** Here it follows one. If Ann and Bo lengthen parallel
   tasks equally, only one of them is named, and undoing that edit doesn't save the milestone.
 - **Should an estimate that has been replaced be named?** Here a rise from 3 to 5 is named when a 6
-  for that task is held, though the 6 would be late without it. But once a task's finish is recorded,
-  even on the forecast day, that record is named and the estimate isn't.
+  for that task is held, though the 6 would be late without it.
 - **Should setting a milestone again clear the blame, if its date is no later?** Here it does, unless
   the held edit was harmless on its base. So someone who has seen the new promise, and breaks it, is
   told of no edit from before it, nor of the one that brought it forward.
@@ -25,6 +24,8 @@
 7. Only a project's team sees it, and only a task's owner or the manager changes that task.
 8. Accepting a held edit never undoes what its author has said since.
 9. A held edit that nothing has overtaken can still be accepted.
+10. Recording a finish on its forecast day doesn't move the blame off the edit that raised the
+    estimate.
 
 ## Other rules
 Dates
@@ -77,12 +78,18 @@ Blame
 - A `set_milestone` that's held is never put down to the manager's own earlier edits.
 - It follows one chain. Of two tasks that finish together, that takes the one that has slipped less.
   Two dependencies finish together if no working day parts them.
-- A finished task's overrun is put down to the edit that recorded its finish, even if the task still
-  met its date, unless it met it by a start before the project's that the same edit recorded.
-  The milestone's own task also overruns by finishing late on a day off.
+- A rise in a finished task's estimate is named if it came before the finish was recorded, and the
+  task used any of the days that it added. Adding a task counts as a rise from nothing.
+- A finished task overruns by going past the estimate that stood just before the edit that recorded
+  its finish. An estimate in that edit or a later one takes no blame and excuses none, even if the
+  finish is corrected afterward.
+- An overrun is put down to the edit that recorded the finish, even if the task still met its date,
+  unless it met it by a start before the project's that the same edit recorded. The milestone's own
+  task also overruns by finishing late on a day off, and no rise excuses that.
 - A late start that's recorded is only blamed if the task started later than it could have.
 - Correcting a recorded date to a later one is blamed too, if that date is late. One that only
   crosses days that were already off isn't, unless it's the finish of the milestone's own task.
+  Clearing an early finish that the promise relied on, and recording a later one, is a correction.
 
 People and limits
 - A manager may add any user to a team without asking them. A project keeps its manager and its

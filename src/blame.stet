@@ -114,17 +114,7 @@ fn Inquiry.examine(edit self, name: Name, since: Baseline, edit trail: Trail) ->
     @blame_rises(:duration(name), task.duration, since, edit trail)
     if finishes_late { @blame_record(:actual_finish(name), none, since, edit trail) }
   } else {
-    // Running into a day off holds up no other task, but it does move the milestone.
-    is_day_off = calendar.position(dates.finish) == calendar.position(dates.finish + 1)
-    extra_day = if finishes_late and trail.at == 0 and is_day_off { 1 } else { 0 }
-    allowed = min(task.duration, expected?.working_days else 0)
-
-    // A task can overrun and still meet its date, by using up time that others were counting on.
-    overran = schedule.working_days(name) + extra_day > allowed
-    if overran and (finishes_late or not @came_with_head_start(name)) {
-      @blame_record(:actual_finish(name), dates.finish, since, edit trail)
-    }
-
+    @blame_time_taken(name, finishes_late, since, edit trail)
     if not finishes_late { return :began(dates.finish + 1) }
     @blame_corrections(:actual_finish(name), dates.finish, since, edit trail)
   }
@@ -148,6 +138,57 @@ fn Inquiry.examine(edit self, name: Name, since: Baseline, edit trail: Trail) ->
   :waited_for(earlier)
 }
 
+// Blames the rises in a finished task's estimate that it used, and its record if it overran.
+fn Inquiry.blame_time_taken(
+  edit self,
+  name: Name,
+  finishes_late: Bool,
+  since: Baseline,
+  edit trail: Trail,
+) {
+  schedule = @schedule
+  finish = schedule.dates[name].finish
+  used = schedule.working_days(name)
+  until = @last_unfinished(name)
+  estimate = @estimate_at(name, until)
+  trail.blame_rises(:duration(name), @estimates(name, since, until), min(used, estimate))
+
+  // Running into a day off holds up no other task, but it does move the milestone.
+  is_day_off = schedule.calendar.position(finish) == schedule.calendar.position(finish + 1)
+  extra_day = if finishes_late and trail.at == 0 and is_day_off { 1 } else { 0 }
+
+  // No estimate excuses that, or the correction of an early finish that the baseline relied on.
+  expected = since.tasks.get(name)?.working_days else 0
+  was_early = @writes_to(:actual_finish(name), since.revision).first()?.from is not none
+    and expected < @estimate_at(name, since.revision)
+  allowed = if extra_day > 0 or was_early { min(estimate, expected) } else { estimate }
+
+  // A task can overrun and still meet its date, by using up time that others were counting on.
+  if used + extra_day > allowed and (finishes_late or not @came_with_head_start(name)) {
+    @blame_record(:actual_finish(name), finish, since, edit trail)
+  }
+}
+
+// The last revision at which a finished task had no finish. Correcting the date doesn't change it.
+fn Inquiry.last_unfinished(edit self, name: Name) -> Int {
+  writes = @writes_to(:actual_finish(name), 0)
+  if writes.last()?.to is none { return Int.max_value() }  // The edit that's being weighed has it.
+  record = writes.last_where(write => write.from is none) else panic("a finish was once recorded")
+  record.stamp.revision - 1
+}
+
+// A task's estimate at a revision, or 0 if there was no such task.
+fn Inquiry.estimate_at(edit self, name: Name, revision: Int) -> Int {
+  if @writes_to(:duration(name), revision).first() is some(next) { return next.from else 0 }
+  @writes_to(:duration(name), 0).last()?.to else @schedule.plan.tasks[name].duration
+}
+
+// The writes to a task's estimate since a baseline, up to and including a revision.
+fn Inquiry.estimates(edit self, name: Name, since: Baseline, until: Int) -> edit [Write] {
+  edit writes = @writes_to(:duration(name), since.revision)
+  writes[..writes.partition_point(write => write.stamp.revision <= until)]
+}
+
 // Whether the edit that recorded a task's finish also had it start before the project did.
 fn Inquiry.came_with_head_start(self, name: Name) -> Bool {
   @schedule.dates[name].start < @schedule.plan.start
@@ -162,14 +203,9 @@ fn Inquiry.writes_to(edit self, fact: Fact, since: Int) -> edit [Write] {
   @writes[fact][first..]
 }
 
-// Blames the edits that raised a fact, and whose rise hasn't since been taken back.
+// Blames the edits since a baseline that raised a fact toward this value.
 fn Inquiry.blame_rises(edit self, fact: Fact, value: Int, since: Baseline, edit trail: Trail) {
-  var ceiling = value
-  for write in reverse @writes_to(fact, since.revision) {
-    from = write.from else 0
-    if min(write.to else 0, ceiling) > from { trail.blame(write.stamp, fact) }
-    ceiling = min(ceiling, from)
-  }
+  trail.blame_rises(fact, @writes_to(fact, since.revision), value)
 }
 
 // Blames the edits that made a promise or brought it forward, unless that has been taken back.
@@ -231,6 +267,16 @@ fn Inquiry.is_delay(self, fact: Fact, from: Day, to: Day, since: Baseline, at: I
   }
 
   false
+}
+
+// Blames each write that raised a fact toward this value, unless the rise has been taken back.
+fn Trail.blame_rises(edit self, fact: Fact, writes: [Write], value: Int) {
+  var ceiling = value
+  for write in reverse writes {
+    from = write.from else 0
+    if min(write.to else 0, ceiling) > from { @blame(write.stamp, fact) }
+    ceiling = min(ceiling, from)
+  }
 }
 
 fn Trail.blame(edit self, stamp: Stamp, fact: Fact) {

@@ -94,6 +94,37 @@ test "an edit that records both a head start and the overrun that used it up isn
   expect named([[started("design", 1), finished("design", 7)]]) == [2]
 }
 
+test "a new task that took the time it was given is put down to whoever added it" {
+  added = [task("study", "ann", 2), link("design", "study")]
+  expect named([added, [started("study", 4), finished("study", 5)]]) == [2]
+  expect named([added, [started("study", 4), finished("study", 6)]]) == [2, 3]
+}
+
+test "an estimate that comes with a finish, or before its correction, changes no blame" {
+  (five, report) = (lasts("design", 5), [started("design", 4), finished("design", 8)])
+  expect named([[five], report + [lasts("design", 3)]]) == [2]
+  expect named([[five], report + [lasts("design", 6)]]) == [2]
+  expect named([report, [five], [finished("design", 7)]]) == [4]
+}
+
+test "an early finish that's cleared and recorded again is a correction, even within the estimate" {
+  early = [started("design", 4), finished("design", 4), promise("launch", 18, ["ship"])]
+  clear = [Change.clear_actuals(OfTask { task: "design" })]
+  expect named([early, clear, [started("design", 4), finished("design", 6)]]) == [4]
+}
+
+test "a rise doesn't excuse a milestone's own task for finishing on a day off" {
+  var desk = launch_desk()
+  desk.apply("ann", [lasts("docs", 4)])
+  desk.apply("ann", [started("docs", 7), finished("docs", 9)])
+  found = desk.assess("mia", [promise("manual", 8, ["docs"])]).breaks[0].together_with
+  expect found.map(it => it.number) == [3]
+}
+
+test "a rise is named when the finish that used it is what's held" {
+  expect named([[lasts("design", 4)], [started("design", 4)]], finished("design", 14)) == [2]
+}
+
 test "whoever started as soon as they could isn't blamed for the wait" {
   expect named([[lasts("design", 5)], [started("build", 11)]]) == [2]
   expect named([[lasts("design", 4)], [started("build", 12)]]) == [3]
