@@ -8,7 +8,7 @@
 // then.
 import ./calendar { Boundary, Calendar, Day, is_weekend }
 import ./history { Baseline, Fact, History, Stamp, Write }
-import ./plan { Name, Task }
+import ./plan { Name }
 import ./schedule { Schedule }
 
 pub data Blame { chain: List<Name>, causes: List<Cause> }
@@ -33,30 +33,33 @@ pub fn Inquiry.new(schedule: Schedule, history: History) -> Inquiry {
 // What has been found for one milestone. Each cause is kept under its revision, with its task's
 // place in the chain, which is built from the milestone backward.
 type Trail {
-  promised: Baseline,  // This settles ties, so that every walk follows the same chain.
   chain: List<Name> = [],
-  at: Int = 0,  // the place that the walk has reached
+  at: Int = 0,           // the place that the walk has reached
+  is_last: Bool = true,  // whether the task there is the milestone's own
   causes: Map<Int, (Stamp, Int?)> = Map(),
 }
 
-// Where the chain goes from a task: to a dependency, or to the first day that it rests on.
-type Lead = waited_for(Name) | began(Boundary)
-
 // `foreseen` is what the edit would have made of its base, if that would have kept this promise.
 pub fn Inquiry.trace(edit self, milestone: Name, promised: Baseline, foreseen: Baseline?) -> Blame {
-  var trail = Trail { promised }
-  @walk(milestone, promised, edit trail)
-  if foreseen is some(baseline) { @walk(milestone, baseline, edit trail) }
+  var trail = Trail {}
+  @walk(milestone, promised, promised, edit trail)
+  if foreseen is some(baseline) { @walk(milestone, baseline, promised, edit trail) }
 
   causes = trail.causes.map((_, (stamp, at)) => Cause { stamp, task: at.map(i => trail.chain[i]) })
   Blame { chain: trail.chain.reversed(), causes: causes.sorted_by(it => it.stamp.revision) }
 }
 
 // Blames the edits since a baseline that have made the chain longer, or the promise harder to keep.
-fn Inquiry.walk(edit self, milestone: Name, since: Baseline, edit trail: Trail) {
-  last = @last_of(@schedule.plan.milestones[milestone].after, trail.promised)
+// `promised` settles ties, so that every walk follows the same chain.
+fn Inquiry.walk(
+  edit self,
+  milestone: Name,
+  since: Baseline,
+  promised: Baseline,
+  edit trail: Trail,
+) {
+  last = @last_of(@schedule.plan.milestones[milestone].after, promised)
     else panic("a milestone has a task")
-  end = @schedule.dates[last].finish
   @blame_earlier_promises(milestone, since, edit trail)
   @blame_rises(:milestone_link(milestone, last), 1, since, edit trail)
 
@@ -64,18 +67,28 @@ fn Inquiry.walk(edit self, milestone: Name, since: Baseline, edit trail: Trail) 
   trail.at = 0
   loop {
     if trail.at == trail.chain.size { trail.chain.push(name) }
-    match @examine(name, since, edit trail) {
-      :waited_for(earlier) => name = earlier
-      :began(first) => {
-        holidays =
-          @schedule.plan.holidays.filter(day => first <= day <= end and not is_weekend(day))
-        for day in holidays { @blame_rises(:holiday(day), 1, since, edit trail) }
-        break
-      }
-    }
-
+    trail.is_last = trail.at == 0
+    @examine(name, since, edit trail)
+    if @anchor(name, since) is not none { break }
+    earlier = @waited_for(name, promised) else break
+    @blame_rises(:link(name, earlier), 1, since, edit trail)
+    name = earlier
     trail.at += 1
   }
+
+  first = @anchor(name, since) else @schedule.plan.start
+  @blame_holidays(first, @schedule.dates[last].finish, since, edit trail)
+}
+
+fn Inquiry.blame_holidays(
+  edit self,
+  first: Boundary,
+  last: Day,
+  since: Baseline,
+  edit trail: Trail,
+) {
+  holidays = @schedule.plan.holidays.filter(day => first <= day <= last and not is_weekend(day))
+  for day in holidays { @blame_rises(:holiday(day), 1, since, edit trail) }
 }
 
 // The task that finishes last. A tie goes to the one that has slipped least, since a task that has
@@ -86,56 +99,73 @@ fn Inquiry.last_of(self, names: [Name], baseline: Baseline) -> Name? {
   })
 }
 
-// The same among a task's dependencies, where only working days count.
-fn Inquiry.last_dependency(self, task: Task, baseline: Baseline) -> Name? {
-  try task.after.max_by(name => {
-    (@position_after(name), baseline.tasks.get(name)?.finish else Int.min_value())
+// The same among a task's dependencies, where only working days count. It's none if they didn't
+// keep the task from starting when the project did.
+fn Inquiry.waited_for(self, name: Name, baseline: Baseline) -> Name? {
+  last = try @schedule.plan.tasks[name].after.max_by(earlier => {
+    (@position_after(earlier), baseline.tasks.get(earlier)?.finish else Int.min_value())
   })
+
+  if @position_after(last) > @schedule.calendar.position(@schedule.plan.start) {
+    last
+  } else {
+    none
+  }
 }
 
 fn Inquiry.position_after(self, name: Name) -> Int {
   @schedule.calendar.position(@schedule.dates[name].finish + 1)
 }
 
+// The day that a chain rests on, if one of this task's recorded dates begins it. That's a date
+// which met the baseline, or a start that was late for some other reason than a dependency.
+fn Inquiry.anchor(self, name: Name, since: Baseline) -> Boundary? {
+  task = @schedule.plan.tasks[name]
+  start = try task.actual_start
+  expected = since.tasks.get(name)
+  if task.actual_finish is some(finish) and expected is some(was) and finish <= was.finish {
+    return finish + 1
+  }
+
+  has_met_start = expected is some(then) and start <= then.start
+  if has_met_start or @could_have_started_sooner(name) { start } else { none }
+}
+
+fn Inquiry.could_have_started_sooner(self, name: Name) -> Bool {
+  start = @schedule.calendar.position(@schedule.dates[name].start)
+  start > @schedule.calendar.position(@schedule.plan.start)
+    and @schedule.plan.tasks[name].after.all(earlier => start > @position_after(earlier))
+}
+
 // Blames the edits that made this task longer or later.
-fn Inquiry.examine(edit self, name: Name, since: Baseline, edit trail: Trail) -> Lead {
+fn Inquiry.examine(edit self, name: Name, since: Baseline, edit trail: Trail) {
   schedule = @schedule
-  calendar = schedule.calendar
   task = schedule.plan.tasks[name]
   dates = schedule.dates[name]
   expected = copy since.tasks.get(name)
   starts_late = expected is not some(was) or dates.start > was.start
   finishes_late = expected is not some(then) or dates.finish > then.finish
-  last = @last_dependency(task, trail.promised)
-  ready =
-    max(schedule.plan.start, last.map(it => schedule.dates[it].finish + 1) else schedule.plan.start)
 
   if task.actual_finish is none {
     @blame_rises(:duration(name), task.duration, since, edit trail)
     if finishes_late { @blame_record(:actual_finish(name), none, since, edit trail) }
   } else {
     @blame_time_taken(name, finishes_late, since, edit trail)
-    if not finishes_late { return :began(dates.finish + 1) }
+    if not finishes_late { return }
     @blame_corrections(:actual_finish(name), dates.finish, since, edit trail)
   }
 
+  if not starts_late { return }
   if task.actual_start is none {
-    if starts_late { @blame_record(:actual_start(name), none, since, edit trail) }
-  } else {
-    if not starts_late { return :began(dates.start) }
-    @blame_corrections(:actual_start(name), dates.start, since, edit trail)
-
-    // Had it started as soon as it could, it would only be late because of what it waited for.
-    if calendar.position(dates.start) > calendar.position(ready) {
-      @blame_record(:actual_start(name), dates.start, since, edit trail)
-      return :began(dates.start)
-    }
+    return @blame_record(:actual_start(name), none, since, edit trail)
   }
 
-  has_waited = calendar.position(ready) > calendar.position(schedule.plan.start)
-  if last is not some(earlier) or not has_waited { return :began(schedule.plan.start) }
-  @blame_rises(:link(name, earlier), 1, since, edit trail)
-  :waited_for(earlier)
+  @blame_corrections(:actual_start(name), dates.start, since, edit trail)
+
+  // Had it started as soon as it could, it would only be late because of what it waited for.
+  if @could_have_started_sooner(name) {
+    @blame_record(:actual_start(name), dates.start, since, edit trail)
+  }
 }
 
 // Blames the rises in a finished task's estimate that it used, and its record if it overran.
@@ -155,7 +185,7 @@ fn Inquiry.blame_time_taken(
 
   // Running into a day off holds up no other task, but it does move the milestone.
   is_day_off = schedule.calendar.position(finish) == schedule.calendar.position(finish + 1)
-  extra_day = if finishes_late and trail.at == 0 and is_day_off { 1 } else { 0 }
+  extra_day = if finishes_late and trail.is_last and is_day_off { 1 } else { 0 }
 
   // No estimate excuses that, or the correction of an early finish that the baseline relied on.
   expected = since.tasks.get(name)?.working_days else 0
@@ -224,7 +254,7 @@ fn Inquiry.blame_record(edit self, fact: Fact, value: Int?, since: Baseline, edi
   writes = @writes_to(fact, since.revision)
   last = writes.last() else return
   is_worse = match (writes[0].from, value) {
-    (some(from), some(to)) => @is_delay(fact, from, to, since, trail.at)
+    (some(from), some(to)) => @is_delay(fact, from, to, since, trail.is_last)
     (from, to) => from != to
   }
 
@@ -242,16 +272,16 @@ fn Inquiry.blame_corrections(edit self, fact: Fact, day: Day, since: Baseline, e
     from = write.from else continue
     if write.to is none and not had_head_start { return }
     to = min(write.to else ceiling, ceiling)
-    if @is_delay(fact, from, to, since, trail.at) { trail.blame(write.stamp, fact) }
+    if @is_delay(fact, from, to, since, trail.is_last) { trail.blame(write.stamp, fact) }
     ceiling = min(ceiling, from)
   }
 }
 
-// Whether moving an actual date between these days loses time, at this place in the chain. Days
-// that were already off at the baseline only count in the finish of the milestone's own task.
-fn Inquiry.is_delay(self, fact: Fact, from: Day, to: Day, since: Baseline, at: Int) -> Bool {
+// Whether moving an actual date between these days loses time. Days that were already off at the
+// baseline only count in the finish of the milestone's own task, which is the last on its chain.
+fn Inquiry.is_delay(self, fact: Fact, from: Day, to: Day, since: Baseline, is_last: Bool) -> Bool {
   if to <= from { return false }
-  if fact is :actual_finish(_) and at == 0 { return true }
+  if fact is :actual_finish(_) and is_last { return true }
   (first, end): (Boundary, Boundary) = if fact is :actual_finish(_) {
     (from + 1, to + 1)
   } else {
