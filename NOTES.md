@@ -6,8 +6,6 @@
   of their allowance. A share for each member, or dropping old history, would prevent it.
 - **Should anyone be able to sign up?** Here they can, and each account has its own allowance. So
   many accounts, or one over many days, can still fill the server.
-- **Should blame follow every chain that ties?** Here it follows one. If Ann and Bo lengthen parallel
-  tasks equally, only one of them is named, and undoing that edit doesn't save the milestone.
 - **Should an estimate that has been replaced be named?** Here a rise from 3 to 5 is named when a 6
   for that task is held, though the 6 would be late without it.
 - **Should setting a milestone again clear the blame, if its date is no later?** Here it does, unless
@@ -26,6 +24,9 @@
 9. A held edit that nothing has overtaken can still be accepted.
 10. Recording a finish on its forecast day doesn't move the blame off the edit that raised the
     estimate.
+11. Where the edits since the promise only raised estimates, undoing the ones that are named leaves
+    the milestone on time, or no later than the held edit would make it by itself.
+12. Nobody is named for only using up slack.
 
 ## Other rules
 Dates
@@ -76,8 +77,10 @@ Blame
   to the base. It then names too whatever has since made the promise, brought it forward or given it
   the chain's last task.
 - A `set_milestone` that's held is never put down to the manager's own earlier edits.
-- It follows one chain. Of two tasks that finish together, that takes the one that has slipped less.
+- `chain` is one chain. Of two tasks that finish together, it takes the one that has slipped less.
   Two dependencies finish together if no working day parts them.
+- Other chains are taken latest first, and of two that tie, the one that has slipped less. Each is
+  judged with the delays on those before it undone, but not what the same edits did elsewhere.
 - A rise in a finished task's estimate is named if it came before the finish was recorded, and the
   task used any of the days that it added. Adding a task counts as a rise from nothing.
 - A finished task overruns by going past the estimate that stood just before the edit that recorded

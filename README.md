@@ -54,11 +54,32 @@ Ann's edit is applied. Bo's is held until Mia accepts it, and his reply has:
 - `moved` has the dates that an edit moved, or would move. A task's `via` is the dependency that
   passed the move on to it, and a `chain` leads from the task that the edit moved directly.
 - `breaks` has the promises that it breaks. There, `chain` is the tasks that set the milestone's
-  date, and `together_with` the edits that have lengthened that chain since the promise was made.
-  If the edit was harmless on its `base`, it also has those that have lengthened the chain or
-  tightened the promise since then. One that only changed holidays or the promise has no `task`.
+  date, and `together_with` the edits that share the blame.
 - A held edit that can't be accepted shows `blocked`, with a refusal. Had Bo gone on to send 5 days
   after all, his held 7 would be blocked by a `conflict` with the names `["build"]`.
+
+## Who is named
+
+`together_with` has the edits that have lengthened `chain` since the promise was made. If the held
+edit was harmless on its `base`, it also has those that have lengthened the chain or tightened the
+promise since then. Once a task has finished, the rises whose days it used stay named, and the
+record of its finish is named if it went past the estimate.
+
+If another chain would still miss the promised day with those delays undone, and by more than the
+held edit would by itself, its delays are named too, and so on for any number of chains.
+
+Each edit is listed once. Its `task` is the first that it delayed on `chain`, or else the
+earliest-starting one that it's blamed for, with ties going by name. One that only changed holidays
+or the promise has no `task`.
+
+What undoing would give is exact if estimates were only raised. Otherwise there's one rule: **undoing
+takes away the time that was added, and puts nothing back.** So a parallel delay can go unnamed.
+- A task gets the fewest days that it has been given since the promise, a late start goes back to
+  its planned day, and a new task or dependency is dropped. What was cut or removed stays so.
+- Every new holiday is dropped, so a chain that's only late by a holiday isn't named for that.
+- A chain isn't followed back past a recorded date, unless the task started late only because it had
+  to wait. Nor is one that only misses by running into a day off.
+- The promise, and whatever the held edit says, stay as they are.
 
 ## Routes
 

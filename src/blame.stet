@@ -1,20 +1,24 @@
 // Which earlier edits share the blame for a late milestone.
 //
 // This walks back along the chain of tasks that sets the milestone's date, and looks for what has
-// made that chain longer since the milestone was promised. An edit that's off the chain, or that
-// has been undone, isn't named.
+// made that chain longer since the milestone was promised. An edit that has been undone isn't
+// named. Nor is one that's off the chain, unless beside.stet finds that its own would be late too.
 //
 // If the held edit was harmless on its base, a second walk looks for what has gone wrong since
 // then.
+part beside
+
 import ./calendar { Boundary, Calendar, Day, is_weekend }
+import ./chains { Link, Stage, Timing }
 import ./history { Baseline, Fact, History, Stamp, Write }
-import ./plan { Name }
+import ./plan { Change, Milestone, Name }
+import ./said { Topic, topics_of }
 import ./schedule { Schedule }
 
 pub data Blame { chain: List<Name>, causes: List<Cause> }
 
-// An edit, and the first task on the chain that it delayed, or none if it only changed holidays or
-// the promise.
+// An edit, and the first task on the chain that it delayed, or else the first on another chain. It
+// has none if it only changed holidays or the promise.
 pub data Cause { stamp: Stamp, task: Name? }
 
 // Milestones often share most of their chains, so one inquiry serves them all, and reads each
@@ -23,11 +27,13 @@ pub type Inquiry {
   schedule: read Schedule,
   history: History,
   writes: Map<Fact, List<Write>> = Map(),
+  outline: Frozen<Outline>,
 }
 
-// `schedule` has the edit that's being weighed, which isn't in the history and so isn't named.
-pub fn Inquiry.new(schedule: Schedule, history: History) -> Inquiry {
-  Inquiry { schedule, history }
+// `schedule` has the changes that are being weighed, which aren't in the history and so aren't
+// named.
+pub fn Inquiry.new(schedule: Schedule, history: History, changes: [Change]) -> Inquiry {
+  Inquiry { schedule, history, outline: Frozen.of(Outline(schedule, history, changes)) }
 }
 
 // What has been found for one milestone. Each cause is kept under its revision, with its task's
@@ -45,8 +51,19 @@ pub fn Inquiry.trace(edit self, milestone: Name, promised: Baseline, foreseen: B
   @walk(milestone, promised, promised, edit trail)
   if foreseen is some(baseline) { @walk(milestone, baseline, promised, edit trail) }
 
-  causes = trail.causes.map((_, (stamp, at)) => Cause { stamp, task: at.map(i => trail.chain[i]) })
-  Blame { chain: trail.chain.reversed(), causes: causes.sorted_by(it => it.stamp.revision) }
+  // Other chains are judged against whichever baseline goes back further.
+  since = if foreseen is some(base) and base.revision < promised.revision { base } else { promised }
+  others = @look_beside(milestone, trail.chain, since, was_harmless: foreseen is not none)
+
+  var causes = trail.found()
+  for revision, cause in take others.found() {
+    if causes.get(revision)?.task is none { causes[revision] = cause }
+  }
+
+  Blame {
+    chain: trail.chain.reversed(),
+    causes: causes.values().sorted_by(it => it.stamp.revision),
+  }
 }
 
 // Blames the edits since a baseline that have made the chain longer, or the promise harder to keep.
@@ -307,6 +324,14 @@ fn Trail.blame_rises(edit self, fact: Fact, writes: [Write], value: Int) {
     if min(write.to else 0, ceiling) > from { @blame(write.stamp, fact) }
     ceiling = min(ceiling, from)
   }
+}
+
+fn Trail.found(self) -> Map<Int, Cause> {
+  Map.of_pairs(
+    @causes.map(
+      (revision, (stamp, at)) => (revision, Cause { stamp, task: at.map(i => @chain[i]) })
+    )
+  )
 }
 
 fn Trail.blame(edit self, stamp: Stamp, fact: Fact) {

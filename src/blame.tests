@@ -1,7 +1,7 @@
 import time { Date }
 import ./dates { date }
 import ./desk { Desk, launch_desk }
-import ./generated { Slot, Step, attempt, name_of, schedule_after }
+import ./generated { Slot, Step, attempt, is_on_late_chain, name_of, schedule_after }
 import ./merge { Breach }
 import ./plan { Change, Holiday, OfTask }
 import ./views { date_of }
@@ -42,10 +42,12 @@ test "an edit that only used up its own slack isn't named" {
   expect named([[task("x", "bo", 5, ["design"]), link("ship", "x")]]).is_empty()
 }
 
-// Building ends on Friday the 15th, so shipping starts on the Monday either way.
+// Building ends on Friday the 15th, so shipping starts on the Monday either way. The docs are only
+// named because they'd still be late if building weren't.
 test "finishing on a Saturday holds up no more than finishing on the Friday" {
   docs = [started("docs", 7), finished("docs", each(15, 16))]
-  expect named([[lasts("build", 7)], docs]) == [2]
+  expect breach([[lasts("build", 7)], docs]).chain == ["design", "build", "ship"]
+  expect named([[lasts("build", 7)], docs]) == [2, 3]
   expect named([[lasts("build", 7), promise("launch", 20, ["ship"])], docs]).is_empty()
 }
 
@@ -252,7 +254,10 @@ test "the named edits are enough to cause the delay, and include each that matte
   }
 }
 
-test "a chain is unbroken, and each named edit touched it" (steps: List<Step>, slot: Slot) {
+test "a chain is unbroken, and each named edit touched it or another late one" (
+  steps: List<Step>,
+  slot: Slot,
+) {
   (desk, applied) = play(steps)
   assessment = desk.assess("mia", [lasts(name_of(slot), 9)]) catch _ { return }
   found = assessment.breaks.first() else return
@@ -264,7 +269,7 @@ test "a chain is unbroken, and each named edit touched it" (steps: List<Step>, s
 
   for cause in found.together_with {
     expect if cause.task is some(name) {
-      chain.has(name)
+      chain.has(name) or is_on_late_chain(assessment.after, name)
     } else {
       applied[cause.number - 2] is :add_holiday(_)
     }

@@ -3,7 +3,7 @@
 // spare.
 import ./calendar { Day }
 import ./desk { Desk }
-import ./generated { Slot, Step, attempt, name_of, schedule_after }
+import ./generated { Slot, Step, attempt, is_on_late_chain, name_of, schedule_after }
 import ./merge { Breach, Draft }
 import ./plan { Actual, Change, Editor, Name, Plan, Promise, WorkingDays }
 import ./sample { editor, lasts, no_promise, promise }
@@ -90,17 +90,17 @@ fn actuals(plan: Plan, name: Name) -> (Day?, Day?) {
 
 fn has_started(plan: Plan, name: Name) -> Bool { actuals(plan, name).0 is not none }
 
-// Whether an edit changed the chain or the promise in a way that can only hurt, or else changed one
-// of the chain's actual dates.
-fn Story.bears_on(self, number: Int, breach: Breach) -> Bool {
+// Whether an edit changed a late chain or the promise in a way that can only hurt, or else changed
+// one of such a chain's actual dates.
+fn Story.bears_on(self, number: Int, breach: Breach, after: Schedule) -> Bool {
   (was, now) = (@schedules[number - 1].plan, @schedules[number].plan)
-  chain = breach.chain
-  for at, name in chain {
+  late = after.plan.tasks.keys().filter(it => breach.chain.has(it) or is_on_late_chain(after, it))
+  for name in late {
     if actuals(was, name) != actuals(now, name) { return true }
     task = now.tasks.get(name) else continue
     former = was.tasks.get(name) else return true
     if task.duration > former.duration
-        or (at > 0 and task.after.has(chain[at - 1]) and not former.after.has(chain[at - 1])) {
+        or task.after.any(it => late.has(it) and not former.after.has(it)) {
       return true
     }
   }
@@ -111,9 +111,8 @@ fn Story.bears_on(self, number: Int, breach: Breach) -> Bool {
 
   milestone = now.milestones.get("end") else return false
   earlier = was.milestones.get("end") else return true
-  last = chain[chain.size - 1]
   milestone.promised < earlier.promised
-    or (milestone.after.has(last) and not earlier.after.has(last))
+    or milestone.after.any(it => late.has(it) and not earlier.after.has(it))
 }
 
 // The schedule if only these edits had followed the base, and then `last`. There's none if dates
@@ -143,7 +142,7 @@ fn expect_fair_blame(moves: [Move]) {
       breach = assessment.breaks.first() else continue
       named = breach.together_with.map(it => it.number)
       expect named.any(number => number > base)
-      expect named.all(number => story.bears_on(number, breach))
+      expect named.all(number => story.bears_on(number, breach, assessment.after))
 
       if story.replay(base, named, last) is some(replayed) { expect is_late(replayed) }
     }

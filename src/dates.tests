@@ -1,4 +1,5 @@
-// Short ways to write dates in tests. They're in 2027 unless they say so, and January 4 is a Monday.
+// Short ways to write dates in tests. They're in 2027 unless they say so, and January 4 is a
+// Monday.
 import time
 import ./calendar { Day }
 

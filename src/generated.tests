@@ -63,3 +63,16 @@ pub fn schedule_after(steps: [Step]) -> Schedule {
 
   schedule
 }
+
+// Whether some chain through this task would miss the promise, even if nothing else held it up.
+pub fn is_on_late_chain(schedule: Schedule, name: Name) -> Bool {
+  misses_from(schedule, name, schedule.calendar.position(schedule.dates[name].finish + 1))
+}
+
+fn misses_from(schedule: Schedule, name: Name, end: Int) -> Bool {
+  milestone = schedule.plan.milestones["end"]
+  (milestone.after.has(name) and end > schedule.calendar.position(milestone.promised + 1))
+    or schedule.plan.tasks.any((next, task) => {
+      task.after.has(name) and misses_from(schedule, next, end + schedule.working_days(next))
+    })
+}

@@ -14,7 +14,7 @@ import ./views { date_of }
 pub data Draft { editor: Editor, base: Int, changes: List<Change> }
 
 // `chain` has the tasks that set the forecast, and `together_with` the earlier edits that made
-// that chain longer, or the promise harder to keep.
+// that chain or another late one longer, or the promise harder to keep.
 pub data Breach {
   milestone: Name,
   promised: Date,
@@ -24,7 +24,8 @@ pub data Breach {
 }
 
 // `was_seen` says whether the author of the edit that's being weighed knew of this one. `task` is
-// the first one on the chain that it delayed, or none if it only changed holidays or the promise.
+// the first one on the chain that it delayed, or else the first on another chain. It's none if it
+// only changed holidays or the promise.
 pub data Contribution { number: Int, author: Text, was_seen: Bool, task: Name? }
 
 // What an edit would do.
@@ -130,7 +131,7 @@ fn explain(
 
   if broken.is_empty() { return [] }
   foresight = foresee(plan, history, draft)
-  var inquiry = Inquiry(after, history)
+  var inquiry = Inquiry(after, history, draft.changes)
   broken.map(name => {
     // A promise that this very edit makes comes after every revision. So only what its author
     // couldn't have foreseen is to blame, which leaves out their own edits.

@@ -1,17 +1,19 @@
 // Delays on other chains than the one that sets a milestone's date.
 import server/scenarios { Reply }
 import ./clients { add_to_team, blame_in, create_project, send_edit, sign_up, with_server }
-import ./plan { Change, WorkingDays }
-import ./sample { holiday, lasts, promise, task }
+import ./dates { january }
+import ./desk { Desk }
+import ./plan { Change, Name, Plan, WorkingDays }
+import ./sample { finished, holiday, lasts, link, promise, started, task }
 
 //   api (Ann) --> test (Cy)
 //   ui (Bo) ---/
 // Each takes 3 days unless it's told otherwise, which leaves three working days to spare.
-fn side_by_side(api: WorkingDays = 3) -> List<Change> {
+fn side_by_side(api: WorkingDays = 3, tester: Name = "cy") -> List<Change> {
   [
     task("api", "ann", api),
     task("ui", "bo", 3),
-    task("test", "cy", 3, ["api", "ui"]),
+    task("test", tester, 3, ["api", "ui"]),
     promise("launch", 21, ["test"]),
   ]
 }
@@ -86,4 +88,73 @@ test "each of a milestone's own tasks can be named" with scenarios {
       send_in_turn(plan, [("ann", lasts("api", 5)), ("bo", lasts("ui", 5)), ("mia", holiday(13))])
     expect blame_in(held) == ("2027-01-18", [(2, "api"), (3, "ui")])
   })
+}
+
+// Makes these edits to that plan, numbered from 2, and then weighs the last from revision 1.
+// Returns each named edit, as its number and its task.
+fn named(edits: [List<Change>], last: [Change] = [lasts("test", 5)]) -> List<Text> {
+  var desk = Desk { plan: Plan { start: january(11) } }
+  desk.apply("mia", side_by_side(tester: "mia"), base: 0)
+  for changes in edits { desk.apply("mia", changes) }
+  desk.assess("mia", last).breaks[0].together_with.map(it => "{it.number} {it.task else "-"}")
+}
+
+fn done(name: Name, day: Int) -> List<Change> { [started(name, 11), finished(name, day)] }
+
+test "parallel overruns, late starts and new tasks are named too" {
+  expect named([done("api", 15), done("ui", 15)]) == ["2 api", "3 ui"]
+  expect named([done("api", 15), done("ui", 14)]) == ["2 api"]
+  expect named([[started("api", 13)], [started("ui", 13)]]) == ["2 api", "3 ui"]
+  expect named([[started("api", 13)], [started("ui", 12)]]) == ["2 api"]
+
+  api = [lasts("api", 6)]
+  expect named([api, [task("art", "bo", 5)], [link("test", "art")]]) == ["2 api", "3 art", "4 test"]
+  expect named([api, [task("art", "bo", 4)], [link("test", "art")]]) == ["2 api"]
+}
+
+test "parallel rises stay named as the work is reported" {
+  reports = [done("api", 15), done("ui", 15), [started("test", 18)]].filter(_ => each(true, false))
+  expect named([[lasts("api", 5)], [lasts("ui", 5)]] + reports) == ["2 api", "3 ui"]
+}
+
+test "an edit shows its task on the chain, or else its earliest, with ties going by name" {
+  expect named([[lasts("api", 6), lasts("ui", 5)]]) == ["2 api"]
+  expect named([[lasts("api", 6)], [lasts("ui", 5), lasts("test", 4)]]) == ["2 api", "3 test"]
+
+  art = [task("art", "bo", 5), link("test", "art")]
+  expect named([[lasts("api", 7)], [lasts("ui", 6)] + art]) == ["2 api", "3 art"]
+  expect named([[lasts("api", 5)], [holiday(12), lasts("ui", 5)]]) == ["2 api", "3 ui"]
+}
+
+test "a chain that's only late by a new holiday isn't named" {
+  expect named([[lasts("api", 5)], [lasts("ui", 4)], [holiday(12)]]) == ["2 api", "4 -"]
+}
+
+test "a holiday that only a late chain beside the first one meets is named" {
+  expect named([[started("api", 18)], [lasts("ui", 5)], [holiday(12)]]) == ["2 api", "3 ui", "4 -"]
+}
+
+test "a rise is undone to the lowest estimate before it" {
+  edits: List<List<Change>> = [
+    [lasts("test", 1)],
+    [lasts("test", 3)],
+    [lasts("api", 6)],
+    [lasts("ui", 5)],
+  ]
+  expect named(edits, [holiday(12), holiday(13)]) == ["3 test", "4 api"]
+}
+
+test "an estimate that the held edit restates counts toward what it would do by itself" {
+  expect named([[lasts("api", 5)], [lasts("ui", 5)]], [lasts("api", 5), lasts("test", 5)])
+    == ["2 api"]
+}
+
+test "parallel delays from before the latest promise are named if the edit was harmless on its base" {
+  edits: List<List<Change>> = [
+    [lasts("api", 5)],
+    [lasts("ui", 5)],
+    [promise("launch", 20, ["test"])],
+  ]
+  expect named(edits) == ["2 api", "3 ui", "4 -"]
+  expect named(edits, [lasts("test", 7)]).is_empty()
 }

@@ -1,0 +1,164 @@
+// Blames the delays on other chains than the one that sets a milestone's date. This says what
+// undoing each task's delays would give, and chains.stet finds the chains that would still be late.
+part of blame
+
+// What every milestone's search needs to know of the plan. Tasks are in the schedule's order.
+type Outline { tasks: List<Outlined>, places: Map<Name, Int>, holidays: List<(Day, Int)> }
+
+// Each link has a task's place, and like each holiday, the revision that added it. Nothing that the
+// held edit says can be undone, even if it only restates what the plan had.
+type Outlined { name: Name, links: List<(Int, Int)>, holds_dates: Bool, holds_estimate: Bool }
+
+fn Outline.new(schedule: Schedule, history: History, changes: [Change]) -> Outline {
+  said = Set.of(changes.flat_map(topics_of))
+  var tasks = List<Outlined>(), places = Map<Name, Int>()
+  for name, _ in schedule.dates {
+    task = schedule.plan.tasks[name]
+    is_held = said.has(:whole_task(name))
+    links = task.after.map(earlier => {
+      (places[earlier], if is_held { 0 } else { added_at(:link(name, earlier), history, said) })
+    })
+
+    holds_dates =
+      is_held or said.has(:fact(:actual_start(name))) or said.has(:fact(:actual_finish(name)))
+    holds_estimate = task.actual_finish is none and said.has(:fact(:duration(name)))
+    places[name] = tasks.size
+    tasks.push(Outlined { name, links, holds_dates, holds_estimate })
+  }
+
+  holidays = schedule.plan.holidays.map(day => (day, added_at(:holiday(day), history, said)))
+  Outline { tasks, places, holidays }
+}
+
+// It's 0 for what can't be undone.
+fn added_at(fact: Fact, history: History, said: Set<Topic>) -> Int {
+  if said.has(:fact(fact)) { return 0 }
+  history.last_write(fact)?.stamp.revision else 0
+}
+
+// Blames the edits since a baseline that delayed the other late chains. `chain` sets the date, and
+// runs from the milestone backward. `was_harmless` says that the held edit was, on its base.
+fn Inquiry.look_beside(
+  edit self,
+  milestone: Name,
+  chain: [Name],
+  since: Baseline,
+  was_harmless: Bool,
+) -> Trail {
+  outline = copy @outline
+
+  // New holidays delay every chain alike, so they're undone from the outset.
+  calendar = Calendar(outline.holidays.filter(it => it.1 <= since.revision).map(it => it.0))
+  var stages = List<Stage>()
+  for task in outline.tasks {
+    stage = @stage_of(task, since, calendar)
+    stages.push(if was_harmless { Stage { ..stage, alone: stage.undone } } else { stage })
+  }
+
+  Milestone { promised, after } = @schedule.plan.milestones[milestone]
+  instant = Timing { opens: calendar.position(promised + 1), days: 0 }
+  links = after.map(name => Link { after: outline.places[name], is_new: false })
+  stages.push(Stage { now: instant, undone: instant, alone: instant, links })
+
+  end = outline.tasks.size
+  first = [end] + chain.map(name => outline.places[name])
+  late = chains.late_links(stages, first, instant.opens)
+  @blame_links(outline, milestone, late, Set.of(first), since)
+}
+
+// A task's delays are the days that it has gained, its new dependencies, and a late start.
+fn Inquiry.stage_of(edit self, task: Outlined, since: Baseline, calendar: Calendar) -> Stage {
+  schedule = @schedule
+  name = task.name
+  start = schedule.dates[name].start
+  is_fixed = if task.holds_dates {
+    schedule.plan.tasks[name].actual_start is not none
+  } else {
+    @anchor(name, since) is not none
+  }
+
+  links: List<Link> = if is_fixed {
+    []
+  } else {
+    task.links.map(((after, added)) => Link { after, is_new: added > since.revision })
+  }
+
+  opens = calendar.position(if is_fixed { start } else { min(start, schedule.plan.start) })
+  now = Timing { opens, days: schedule.working_days(name) }
+  if task.holds_dates { return Stage { now, undone: now, alone: now, links } }
+
+  expected = since.tasks.get(name)
+  planned_start = calendar.position(expected?.start else schedule.plan.start)
+  var alone = Timing {
+    opens: if is_fixed { planned_start } else { min(opens, planned_start) },
+    days: now.days,
+  }
+
+  var undone = Timing { opens: min(opens, planned_start), days: now.days }
+  if not task.holds_estimate {
+    alone.days = expected?.working_days else 0
+    undone.days = min(min(now.days, alone.days), @lowest_estimate(name, since))
+  }
+
+  Stage { now, undone, alone, links }
+}
+
+// The lowest that a task's estimate has been since a baseline, while it was unfinished.
+fn Inquiry.lowest_estimate(edit self, name: Name, since: Baseline) -> Int {
+  task = @schedule.plan.tasks[name]
+  until = if task.actual_finish is none { Int.max_value() } else { @last_unfinished(name) }
+  var lowest = if task.actual_finish is none { task.duration } else { @estimate_at(name, until) }
+  for write in @estimates(name, since, until) { lowest = min(lowest, write.from else 0) }
+  lowest
+}
+
+// Blames the delays on these links, and on the tasks that they wait for, unless that has been done.
+fn Inquiry.blame_links(
+  edit self,
+  outline: Outline,
+  milestone: Name,
+  late: [(Int, Int)],
+  blamed: Set<Int>,
+  since: Baseline,
+) -> Trail {
+  schedule = @schedule
+  var waits = Map<Int, List<Int>>()
+  for (stage, after) in late {
+    waits.get_or_insert(stage, []).push(after)
+    _ = waits.get_or_insert(after, [])
+  }
+
+  var trail = Trail {}
+  own = Set.of(waits.swap_remove(outline.tasks.size) else [])
+  for place in own {
+    @blame_rises(:milestone_link(milestone, outline.tasks[place].name), 1, since, edit trail)
+  }
+
+  // As on a chain, the task that starts first comes last.
+  order = waits.keys().sorted_by(place => {
+    (schedule.dates[outline.tasks[place].name].start, outline.tasks[place].name[..])
+  })
+
+  var beginnings = List<Boundary>()
+  for place in reverse order {
+    name = outline.tasks[place].name
+    trail.at = trail.chain.size
+    trail.chain.push(name)
+    trail.is_last = own.has(place)
+    for after in waits[place] {
+      @blame_rises(:link(name, outline.tasks[after].name), 1, since, edit trail)
+    }
+
+    if blamed.has(place) { continue }
+    @examine(name, since, edit trail)
+    if waits[place].is_empty() {
+      beginnings.push(@anchor(name, since) else schedule.plan.start)
+    }
+  }
+
+  if beginnings.min() is some(first) and schedule.last_of(trail.chain) is some(last) {
+    @blame_holidays(first, schedule.dates[last].finish, since, edit trail)
+  }
+
+  trail
+}

@@ -1,0 +1,182 @@
+// Finds the other chains that would keep a milestone late, once the delays on one are undone.
+//
+// It takes the latest chain and undoes its delays, again and again. Starting with the latest is
+// what spares a task that's only late by a delay that it shares with a longer chain.
+//
+// Times are positions in a calendar.
+
+// The first day that a task may use, and how many it takes.
+pub data Timing { opens: Int, days: Int }
+
+// A task as it is, with its delays undone, and as the held edit alone would have it. In a list of
+// stages, each comes after those that it waits for, and the milestone is the last.
+pub data Stage { now: Timing, undone: Timing, alone: Timing, links: List<Link> }
+
+// Undoing a new link removes it.
+pub data Link { after: Int, is_new: Bool, is_undone: Bool = false }
+
+// A stage, and the place of one of its links.
+data Hop { stage: Int, link: Int }
+
+// When a chain ends, and when it would with its delays undone. So of two that end together, the
+// greater has slipped less.
+type Length = (Int, Int)
+
+// The longest chain up to the end of a stage, and the link that it comes by.
+data Head { length: Length, link: Int? }
+
+// The longest chain from the end of a stage to the milestone, with all delays undone.
+data Tail { days: Int, next: Hop? }
+
+type Search {
+  stages: List<Stage>,
+  dependents: List<List<Int>>,
+  heads: List<Head?>,  // Each is worked out when it's needed, and forgotten when it may change.
+  tails: List<Tail?>,
+  found: List<(Int, Int)> = [],
+}
+
+// Returns the links of the chains that would end after `due`, and later than the held edit makes
+// the milestone by itself. Each is a stage and one that it waits for. `first` is the chain that
+// sets the date, from the milestone backward, and its own links are left out.
+pub fn late_links(take stages: List<Stage>, first: [Int], due: Int) -> List<(Int, Int)> {
+  limit = max(due, max(end_of(stages, it => it.alone), end_of(stages, it => it.undone)))
+  var search = Search(stages)
+  for at, stage in first {
+    search.undo_stage(stage)
+    after = first.get(at + 1) else break
+    link = search.stages[stage].links.find_where(it => it.after == after) else continue
+    search.stages[stage].links[link].is_undone = true
+  }
+
+  // After a chain's last delay it's the same as a tail, so only delayed stages need to be tried.
+  var suspects = List<(Length, Int)>()
+  for stage in reverse 0..search.stages.size {
+    if search.late_length(stage, limit) is some(length) { suspects.push((length, stage)) }
+  }
+
+  suspects.sort_by(it => it.0)
+  while search.latest(edit suspects, limit) is some(stage) { search.undo_chain(stage) }
+  search.found
+}
+
+// When the milestone is reached with these timings, and without the new links.
+fn end_of(stages: [Stage], timing_of: fn(Stage) -> Timing) -> Int {
+  var ends = List<Int>()
+  for stage in stages {
+    timing = timing_of(stage)
+    var start = timing.opens
+    for link in stage.links {
+      if not link.is_new { start = max(start, ends[link.after]) }
+    }
+
+    ends.push(start + timing.days)
+  }
+
+  ends[stages.size - 1]
+}
+
+fn Search.new(take stages: List<Stage>) -> Search {
+  var dependents = List.filled(stages.size, List<Int>())
+  var tails: List<Tail?> = List.filled(stages.size, none)
+  tails[stages.size - 1] = Tail { days: 0, next: none }
+  for at, stage in reverse stages {
+    for place, link in stage.links {
+      dependents[link.after].push(at)
+      days = (tails[at] else continue).days + stage.undone.days
+      if link.is_new or (tails[link.after] is some(other) and other.days >= days) { continue }
+      tails[link.after] = Tail { days, next: Hop { stage: at, link: place } }
+    }
+  }
+
+  Search { heads: List.filled(stages.size, none), stages, dependents, tails }
+}
+
+// The suspect on the latest chain, if that's late. They're in order of the length that each had at
+// first. No chain grows, so this stops at one that was never longer than the best so far.
+fn Search.latest(edit self, edit suspects: List<(Length, Int)>, limit: Int) -> Int? {
+  var best: (Length, Int)? = none
+  for at in reverse 0..suspects.size {
+    (at_first, stage) = suspects[at]
+    if best is some((most, _)) and most >= at_first { break }
+    length = @late_length(stage, limit) else {
+      _ = suspects.remove(at)
+      continue
+    }
+
+    if best is not some((longest, _)) or length > longest { best = (length, stage) }
+  }
+
+  best?.1
+}
+
+// The length of a stage's head and tail together, if it may have a delay and that's over the limit.
+fn Search.late_length(edit self, stage: Int, limit: Int) -> Length? {
+  rest = (try @tails[stage]).days
+  own = @stages[stage]
+  if own.now == own.undone and not own.links.any(it => it.is_new and not it.is_undone) {
+    return none
+  }
+
+  (end, undone_end) = @head(stage).length
+  if end + rest > limit { (end + rest, undone_end + rest) } else { none }
+}
+
+fn Search.head(edit self, stage: Int) -> Head {
+  if @heads[stage] is some(known) { return known }
+  (now, undone) = (@stages[stage].now, @stages[stage].undone)
+  var start: Length = (now.opens, undone.opens), by: Int? = none
+  for place in 0..@stages[stage].links.size {
+    link = @stages[stage].links[place]
+    if link.is_new and link.is_undone { continue }
+    (end, undone_end) = (@heads[link.after] else @head(link.after)).length
+    length = (end, if link.is_new { undone.opens } else { undone_end })
+    if length > start {
+      start = length
+      by = place
+    }
+  }
+
+  head = Head { length: (start.0 + now.days, start.1 + undone.days), link: by }
+  @heads[stage] = head
+  head
+}
+
+// Undoes the delays on a stage's head and tail.
+fn Search.undo_chain(edit self, suspect: Int) {
+  var hops = List<Hop>(), stage = suspect
+  while @head(stage).link is some(link) {
+    hops.push(Hop { stage, link })
+    stage = @stages[stage].links[link].after
+  }
+
+  stage = suspect
+  while @tails[stage]?.next is some(hop) {
+    hops.push(hop)
+    stage = hop.stage
+  }
+
+  for hop in hops {
+    link = @stages[hop.stage].links[hop.link]
+    if link.is_undone { continue }
+    @stages[hop.stage].links[hop.link].is_undone = true
+    @found.push((hop.stage, link.after))
+    @undo_stage(link.after)
+    if link.is_new { @forget(hop.stage) }
+  }
+}
+
+fn Search.undo_stage(edit self, stage: Int) {
+  if @stages[stage].now == @stages[stage].undone { return }
+  @stages[stage].now = @stages[stage].undone
+  @forget(stage)
+}
+
+// Forgets a stage's head, and those that were worked out from it.
+fn Search.forget(edit self, stage: Int) {
+  @heads[stage] = none
+  for at in 0..@dependents[stage].size {
+    dependent = @dependents[stage][at]
+    if @heads[dependent] is not none { @forget(dependent) }
+  }
+}
