@@ -1,6 +1,11 @@
 # Notes
 
 ## Open questions
+- **May a reply stop at 200,000 names?** Fifty milestones could each name 100,000 edits, which can't
+  be stored, so naming them all would refuse the edit or its acceptance. Here rule 9 wins: the edit
+  is answered, and rules 6, 10 and 11 give way past that many, as README.md says.
+- **Should the search for late chains ever give up?** Here it doesn't. A plan that's built to have
+  thousands of them, for each of 50 milestones, takes about 9 seconds, and all other writes wait.
 - **Should a full project have a way out?** Here one that reaches its limit on edits or history takes
   no more edits, even the manager's. One member can bring that about on purpose, in two or three days
   of their allowance. A share for each member, or dropping old history, would prevent it.
@@ -99,7 +104,7 @@ People and limits
   start date, and neither projects nor accounts can be deleted.
 - A plan has at most 1,000 tasks, 50 milestones, 1,000 holidays and 10,000 dependencies, counting
   those of milestones. A name has 1 to 64 bytes, and a duration is 1 to 10,000 working days.
-- An edit has at most 2,000 changes and 2 MB, and gets 422 if it needs over a second to weigh.
+- An edit has at most 2,000 changes and 2 MB, and gets 422 if it needs over 30 seconds to weigh.
 - A project has at most 200 members, 100,000 edits and 250,000 changed facts in its history, which
   include a milestone's date and each of its tasks. A user manages at most 1,000 projects.
 - Each user may store about 256 MB a day, and gets 429 for sending or accepting an edit until that

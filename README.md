@@ -81,6 +81,9 @@ takes away the time that was added, and puts nothing back.** So a parallel delay
   to wait. Nor is one that only misses by running into a day off.
 - The promise, and whatever the held edit says, stay as they are.
 
+Once a reply has 200,000 names, over all of its milestones, it leaves out any more that come from
+other chains, or from rises in finished tasks. A single milestone never has that many.
+
 ## Routes
 
 Apart from `/join`, `/login` and `/healthz`, each takes `Authorization: Bearer TOKEN`. A write with

@@ -21,6 +21,10 @@ pub data Blame { chain: List<Name>, causes: List<Cause> }
 // has none if it only changed holidays or the promise.
 pub data Cause { stamp: Stamp, task: Name? }
 
+// Fifty milestones could each name 100,000 edits, which is too much to store or send. So once an
+// inquiry has named this many, it leaves out other chains, and the rises in finished tasks.
+const max_causes = 200_000
+
 // Milestones often share most of their chains, so one inquiry serves them all, and reads each
 // fact's history once.
 pub type Inquiry {
@@ -28,6 +32,7 @@ pub type Inquiry {
   history: History,
   writes: Map<Fact, List<Write>> = Map(),
   outline: Frozen<Outline>,
+  room: Int = max_causes,  // less those that have been named
 }
 
 // `schedule` has the changes that are being weighed, which aren't in the history and so aren't
@@ -57,9 +62,11 @@ pub fn Inquiry.trace(edit self, milestone: Name, promised: Baseline, foreseen: B
 
   var causes = trail.found()
   for revision, cause in take others.found() {
+    if causes.size >= @room { break }
     if causes.get(revision)?.task is none { causes[revision] = cause }
   }
 
+  @room -= causes.size
   Blame {
     chain: trail.chain.reversed(),
     causes: causes.values().sorted_by(it => it.stamp.revision),
@@ -198,7 +205,7 @@ fn Inquiry.blame_time_taken(
   used = schedule.working_days(name)
   until = @last_unfinished(name)
   estimate = @estimate_at(name, until)
-  trail.blame_rises(:duration(name), @estimates(name, since, until), min(used, estimate))
+  trail.blame_rises(:duration(name), @estimates(name, since, until), min(used, estimate), @room)
 
   // Running into a day off holds up no other task, but it does move the milestone.
   is_day_off = schedule.calendar.position(finish) == schedule.calendar.position(finish + 1)
@@ -317,9 +324,16 @@ fn Inquiry.is_delay(self, fact: Fact, from: Day, to: Day, since: Baseline, is_la
 }
 
 // Blames each write that raised a fact toward this value, unless the rise has been taken back.
-fn Trail.blame_rises(edit self, fact: Fact, writes: [Write], value: Int) {
+fn Trail.blame_rises(
+  edit self,
+  fact: Fact,
+  writes: [Write],
+  value: Int,
+  room: Int = Int.max_value(),
+) {
   var ceiling = value
   for write in reverse writes {
+    if @causes.size >= room { break }
     from = write.from else 0
     if min(write.to else 0, ceiling) > from { @blame(write.stamp, fact) }
     ceiling = min(ceiling, from)

@@ -204,6 +204,26 @@ test "each named edit says whether the author had seen it" {
   expect found.map(it => (it.author, it.was_seen)) == [("ann", true), ("mia", false), ("bo", true)]
 }
 
+test "once a reply is full, it leaves out other chains and the rises in finished tasks" {
+  var desk = launch_desk()
+  for change in [lasts("design", 4), lasts("build", 7), lasts("docs", 6), lasts("docs", 7)] {
+    desk.apply("mia", [change])
+  }
+
+  desk.apply("mia", [started("design", 4), finished("design", 7)])
+  held = [lasts("ship", 9)]
+  after = desk.assess("mia", held).after
+  var inquiry = Inquiry(after, desk.history(), held)
+  inquiry.room = 7
+
+  // Each trace stands for one of several late milestones.
+  expected: List<List<Int>> = [[2, 3, 4, 5], [2, 3, 5], [3]]
+  for numbers in expected {
+    found = inquiry.trace("launch", desk.history().baseline("launch"), none)
+    expect found.causes.map(it => it.stamp.number) == numbers
+  }
+}
+
 // A diamond whose last task is promised for the 15th, after each of the steps that isn't refused
 // or held. Returns those steps' changes too, whose edits are numbered from 2.
 fn play(steps: [Step]) -> (Desk, List<Change>) {

@@ -16,7 +16,8 @@ import ./refusal { Refusal }
 import ./state { Current, Details, Edit, Speaker, State, Status, database }
 
 pub fn add_routes(edit router: http.Router<Text>) {
-  router.with(http.Options { max_body: 2_000_000, cpu: 1s }, group => {
+  // The largest edits take up to a second and 256 MB. The rest is for blaming other chains.
+  router.with(http.Options { max_body: 2_000_000, cpu: 30s, memory: 512 << 20 }, group => {
     group.write("POST /projects/:id/edits", submit_within_allowance)
     group.read("GET /projects/:id/edits", list)
     group.read("GET /projects/:id/edits/:number", show)

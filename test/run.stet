@@ -37,18 +37,32 @@ fn start() -> exec.Child {
 
 fn name(i: Int) -> Text { "{i}".pad_start(64, 't') }
 
+fn add(task: Int, days: Int, after: [Int]) -> Text {
+  json.object()
+    .put("type", "add_task")
+    .put("task", name(task))
+    .put("duration", days)
+    .put("after", after.map(name))
+    .finish()
+}
+
+fn lasts(task: Int, days: Int) -> Text {
+  json.object().put("type", "set_duration").put("task", name(task)).put("duration", days).finish()
+}
+
+fn link(task: Int, after: Int) -> Text {
+  json.object()
+    .put("type", "add_dependency")
+    .put("task", name(task))
+    .put("after", name(after))
+    .finish()
+}
+
 // One chain of tasks, each of which waits for the ten before it, with 1,000 holidays in its way and
 // 50 milestones at its end.
 fn tasks_and_holidays() -> List<Text> {
-  tasks = List.filled_by(task_count, i => {
-    after = List.filled_by(min(i, 10), back => name(i - 1 - back))
-    json.object()
-      .put("type", "add_task")
-      .put("task", name(i))
-      .put("duration", 1)
-      .put("after", after)
-      .finish()
-  })
+  tasks =
+    List.filled_by(task_count, i => add(i, 1, List.filled_by(min(i, 10), back => i - 1 - back)))
 
   holidays = List.filled_by(1_000, i => {
     date = time.Date.from_day_number(20_500 + 3 * i)
@@ -58,23 +72,21 @@ fn tasks_and_holidays() -> List<Text> {
   tasks + holidays
 }
 
-fn milestones() -> List<Text> {
+fn milestones(promised: Str, task_of: fn(Int) -> Int) -> List<Text> {
   List.filled_by(50, i => {
-    after: List<Text> = [name(task_count - 1 - i)]
+    after: List<Text> = [name(task_of(i))]
     json.object()
       .put("type", "set_milestone")
       .put("milestone", name(i))
-      .put("promised", "2050-01-01")
+      .put("promised", promised)
       .put("after", after)
       .finish()
   })
 }
 
-fn all_last(days: Int) -> List<Text> {
-  List.filled_by(task_count, i => {
-    json.object().put("type", "set_duration").put("task", name(i)).put("duration", days).finish()
-  })
-}
+fn last_milestones() -> List<Text> { milestones("2050-01-01", i => task_count - 1 - i) }
+
+fn all_last(days: Int) -> List<Text> { List.filled_by(task_count, i => lasts(i, days)) }
 
 // Removes every task, and adds it again to wait for ten others than before. No edit changes more.
 fn all_remade(days: Int) -> List<Text> {
@@ -83,13 +95,7 @@ fn all_remade(days: Int) -> List<Text> {
   })
 
   removals + List.filled_by(task_count, i => {
-    after = List.filled_by((i - 10).clamp(0, 10), back => name(i - 11 - back))
-    json.object()
-      .put("type", "add_task")
-      .put("task", name(i))
-      .put("duration", days)
-      .put("after", after)
-      .finish()
+    add(i, days, List.filled_by((i - 10).clamp(0, 10), back => i - 11 - back))
   })
 }
 
@@ -98,7 +104,13 @@ fn edit_body(changes: [Text], base: Int = 0) -> Text {
 }
 
 fn submit(api: web.Client, id: Str, changes: [Text], base: Int = 0) -> Edit {
-  api.post_json<Edit>("/projects/{id}/edits", edit_body(changes, base))
+  post(api, "/projects/{id}/edits", edit_body(changes, base))
+}
+
+// A reply that's full of names has 30 MB, which is more than a client takes by default.
+fn post(api: web.Client, path: Url, body: Text) -> Edit {
+  request = web.Request { method: "POST", body: :json(body), max_body: 40_000_000 }
+  api.request(path, request).parse_json<Edit>()
 }
 
 // Returns a new user's client, and the id of their first project.
@@ -114,7 +126,7 @@ fn sign_up(url: Url, user: Str) -> (web.Client, Text) {
 // taken before their allowance ran out.
 fn flood(url: Url, user: Str, edits: [List<Text>]) -> Int {
   (api, id) = sign_up(url, user)
-  for changes in [tasks_and_holidays(), milestones()] { _ = submit(api, id, changes) }
+  for changes in [tasks_and_holidays(), last_milestones()] { _ = submit(api, id, changes) }
   for count in 0..50 {
     body = edit_body(edits[count % edits.size])
     request = web.Request { method: "POST", body: :json(body) }
@@ -127,11 +139,67 @@ fn flood(url: Url, user: Str, edits: [List<Text>]) -> Int {
   panic("nothing limits what one user stores")
 }
 
+// Has a new user make these tasks, whose last is promised 50 times, and then send the delays. The
+// last task's own rise is held and accepted. Returns the edits that are named for each milestone.
+fn named_after(
+  url: Url,
+  user: Str,
+  tasks: [Text],
+  promised: Str,
+  delays: [List<Text>],
+  days: Int,
+) -> List<List<Int>> {
+  (api, id) = sign_up(url, user)
+  last = tasks.size - 1
+  _ = submit(api, id, tasks + milestones(promised, _ => last))
+  for changes in delays {
+    if submit(api, id, changes).status != "applied" { panic("a harmless edit wasn't applied") }
+  }
+
+  held = submit(api, id, [lasts(last, days)], base: 1)
+  path: Url = "/projects/{id}/edits/{held.number}/accept"
+  accepted = post(api, path, json.object().put("revision", held.revision).finish())
+  if accepted.breaks != held.breaks { panic("the accepted edit's blame is different") }
+  held.breaks.map(breach => breach.together_with.map(it => it.number))
+}
+
+fn name_parallel_delays(url: Url) {
+  // Each of 900 tasks side by side is raised in an edit of its own.
+  side_by_side =
+    List.filled_by(900, i => add(i, 3, [])) + [add(900, 3, List.filled_by(900, i => i))]
+  rises = List.filled_by(900, i => List.filled(1, lasts(i, 5)))
+  if named_after(url, "ann", side_by_side, "2026-01-15", rises, 5)
+      != List.filled(50, List.filled_by(900, i => i + 2)) {
+    panic("a parallel delay isn't named")
+  }
+
+  // Each of 4,900 new dependencies makes a late chain, and all go through one thicket of 860 tasks.
+  thicket = List.filled_by(task_count, i => add(i, 1, match i {
+    0..=139 => []
+    140 => List.filled_by(70, second => 70 + second)
+    else => List.filled_by(min(i - 140, 5), back => i - 1 - back)
+  }))
+
+  links = List.filled_by(70, second => List.filled_by(70, first => link(70 + second, first)))
+  if named_after(url, "bo", thicket, "2029-04-24", links, 2)
+      != List.filled(50, List.filled_by(70, i => i + 2)) {
+    panic("a late chain is left out")
+  }
+
+  // 4,100 rises delay each milestone. The reply fills up, and the last has only its own chain's.
+  hundred = side_by_side[..100] + [add(100, 3, List.filled_by(100, i => i))]
+  creep = List.filled_by(4_100, i => List.filled(1, lasts(i % 100, 4 + i / 100)))
+  if named_after(url, "cy", hundred, "2026-03-10", creep, 4).map(it => it.size)
+      != List.filled(48, 4_100) + [3_200, 41] {
+    panic("a full reply doesn't name 200,000 edits")
+  }
+}
+
 fn main() {
   url = settings.url("URL") else panic("URL isn't set")
   var server = start()
   (api, id) = sign_up(url, "mia")
-  for changes in [tasks_and_holidays(), milestones(), all_last(2), all_last(3)] {
+  for changes in [tasks_and_holidays(), last_milestones(), all_last(2), all_last(3)] {
     if submit(api, id, changes).status != "applied" { panic("a harmless edit wasn't applied") }
   }
 
@@ -173,6 +241,8 @@ fn main() {
   if not 20 <= flood(url, "eve", [all_last(10_000)[..1]]) <= 40 { panic("records aren't limited") }
   restored = all_remade(1)[..task_count] + tasks_and_holidays()[..task_count]
   if flood(url, "mal", [all_remade(1), restored]) != 5 { panic("history isn't limited") }
+
+  name_parallel_delays(url)
 
   if exec.stop(server, :term, 10s) is not :exited(0) { panic("the server didn't stop cleanly") }
 }
