@@ -6,16 +6,6 @@
   is answered, and rules 6, 10 and 11 give way past that many, as README.md says.
 - **Should the search for late chains ever give up?** Here it doesn't. A plan that's built to have
   thousands of them, for each of 50 milestones, takes about 9 seconds, and all other writes wait.
-- **Should a full project have a way out?** Here one that reaches its limit on edits or history takes
-  no more edits, even the manager's. One member can bring that about on purpose, in two or three days
-  of their allowance. A share for each member, or dropping old history, would prevent it.
-- **Should anyone be able to sign up?** Here they can, and each account has its own allowance. So
-  many accounts, or one over many days, can still fill the server.
-- **Should an estimate that has been replaced be named?** Here a rise from 3 to 5 is named when a 6
-  for that task is held, though the 6 would be late without it.
-- **Should setting a milestone again clear the blame, if its date is no later?** Here it does, unless
-  the held edit was harmless on its base. So someone who has seen the new promise, and breaks it, is
-  told of no edit from before it, nor of the one that brought it forward.
 
 ## Rules that must always hold
 1. No task starts before every task that it depends on has finished.
@@ -77,10 +67,14 @@ Holding
 - A rejected or withdrawn edit keeps its record of what it would have done when it was held.
 
 Blame
-- It goes back to when the milestone's date or tasks were last set.
+- It goes back to when the milestone's date or tasks were last set, even if its date is no later. So
+  someone who has seen the new promise, and breaks it, is told of no edit from before it, nor of the
+  one that brought it forward.
 - If the edit could have been made on its `base` without breaking that promise, blame also goes back
   to the base. It then names too whatever has since made the promise, brought it forward or given it
   the chain's last task.
+- A rise is named even if the held edit replaces that estimate. One from 3 to 5 is named when a 6 for
+  that task is held, though the 6 would be late without it.
 - A `set_milestone` that's held is never put down to the manager's own earlier edits.
 - `chain` is one chain. Of two tasks that finish together, it takes the one that has slipped less.
   Two dependencies finish together if no working day parts them.
@@ -100,6 +94,8 @@ Blame
   Clearing an early finish that the promise relied on, and recording a later one, is a correction.
 
 People and limits
+- Anyone can sign up, and each account has its own allowance. So many accounts, or one over many
+  days, can fill the server.
 - A manager may add any user to a team without asking them. A project keeps its manager and its
   start date, and neither projects nor accounts can be deleted.
 - A plan has at most 1,000 tasks, 50 milestones, 1,000 holidays and 10,000 dependencies, counting
@@ -107,6 +103,7 @@ People and limits
 - An edit has at most 2,000 changes and 2 MB, and gets 422 if it needs over 30 seconds to weigh.
 - A project has at most 200 members, 100,000 edits and 250,000 changed facts in its history, which
   include a milestone's date and each of its tasks. A user manages at most 1,000 projects.
+- A project that reaches its limit on edits or history takes no more edits, even the manager's.
 - Each user may store about 256 MB a day, and gets 429 for sending or accepting an edit until that
   has refilled enough. An edit counts as its reply's size, plus 25 KB, plus 2.5 KB for each fact
   that the project's history gains meanwhile. A restart refills every allowance.

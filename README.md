@@ -12,6 +12,9 @@ project's manager, along with the earlier edits that share the blame.
 It listens on `HOST` and `PORT` (127.0.0.1:8080), and keeps its data in the folder `DATA` (data/).
 Set `HOSTS` to the names that it's called by, if it's deployed under one.
 
+Anyone who can reach the service can sign up and store data, so run it where only trusted people can
+reach it.
+
 ## An example
 
 Mia promises a launch with three working days to spare. Ann and Bo each take two of them.
@@ -122,7 +125,8 @@ at all. The manager may make any of them.
 
 A refused edit gets 403 or 409, as in `{"error":"cycle","message":"…","names":["build","docs"]}`.
 [src/refusal.stet](src/refusal.stet) lists the reasons, and [NOTES.md](NOTES.md) has the finer rules
-and the limits. A user who has stored too much for now gets 429.
+and the limits. A user who has stored too much for now gets 429. A project that has reached its
+limit on edits or history takes no more edits, and the way out is a new project.
 
 ## What makes sure of it
 
@@ -172,9 +176,12 @@ calls that return, and a write that panics or runs out of time saves nothing.
 
 **Only tested**
 - Which edits share the blame. On generated histories with actual dates and changing promises, an
-  edit that was harmless on its base names a later one, each named edit touched the chain or the
-  promise, and those that can be replayed are enough to make the milestone late.
-  An overrun that only used up slack isn't named.
+  edit that was harmless on its base names a later one, each named edit touched a late chain or the
+  promise, and those that can be replayed are enough to make the milestone late. An overrun that
+  only used up slack isn't named, and recording the forecast finish leaves a task's rises named.
+- That undoing the named edits leaves no more than the held edit's own delay, and that nobody is
+  named for a task that had the slack. On generated plans whose estimates only rose, the names are
+  also compared with a slow model's, which lists every chain.
 - That a valid edit is taken, and that a held one can be accepted if nothing has overtaken it. The
   server's answers are compared with a slow model's, on generated edits from old and new bases.
 - Slack, the moved dates and their chains, and the reasons that a change can't be made.
