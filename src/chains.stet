@@ -129,6 +129,8 @@ fn Search.head(edit self, stage: Int) -> Head {
   for place in 0..@stages[stage].links.size {
     link = @stages[stage].links[place]
     if link.is_new and link.is_undone { continue }
+
+    // allow(may-not-terminate): A link leads to an earlier stage, and a plan has 1,000 at most.
     (end, undone_end) = (@heads[link.after] else @head(link.after)).length
     length = (end, if link.is_new { undone.opens } else { undone_end })
     if length > start {
@@ -177,6 +179,8 @@ fn Search.forget(edit self, stage: Int) {
   @heads[stage] = none
   for at in 0..@dependents[stage].size {
     dependent = @dependents[stage][at]
+
+    // allow(may-not-terminate): A dependent is a later stage.
     if @heads[dependent] is not none { @forget(dependent) }
   }
 }
