@@ -1,11 +1,8 @@
 # Notes
 
 ## Open questions
-- **May a reply stop at 200,000 names?** Fifty milestones could each name 100,000 edits, which can't
-  be stored, so naming them all would refuse the edit or its acceptance. Here rule 9 wins: the edit
-  is answered, and rules 6, 10 and 11 give way past that many, as README.md says.
-- **Should the search for late chains ever give up?** Here it doesn't. A plan that's built to have
-  thousands of them, for each of 50 milestones, takes about 9 seconds, and all other writes wait.
+- **May a status date be refused as `too_far`?** Here it is, if it would push a task past the year
+  9999, since there's no such date to show. That's the one case where rule 14 gives way.
 
 ## Rules that must always hold
 1. No task starts before every task that it depends on has finished.
@@ -22,11 +19,16 @@
 11. Where the edits since the promise only raised estimates, undoing the ones that are named leaves
     the milestone on time, or no later than the held edit would make it by itself.
 12. Nobody is named for only using up slack.
+13. No unrecorded start or finish is forecast before the status date, unless that task is presumed
+    over.
+14. A missing report never gets a status date refused.
+15. A project with no status date gets the dates, holds and blame that it got before there were any.
 
 ## Other rules
 Dates
 - Weekends are Saturday and Sunday, in every project.
-- Only edits move dates. A task that should have started last week keeps that date until then.
+- Only edits move dates, and the clock never does. A task that should have started last week keeps
+  that date until the manager sets a status date.
 - A dependency is finish-to-start: a task starts on the first working day after it, with no lag.
 - A milestone is reached when the last of its tasks finishes, and is on time on its promised day.
 - A recorded date may be a day off, or before the project's start, but no later than tomorrow in
@@ -35,6 +37,29 @@ Dates
   is to remove the dependency or to correct the date.
 - A moved milestone's `chain` is empty if it only moved because its tasks were chosen afresh.
 - A finished task's slack is null. Slack also stops at a dependent task's recorded start.
+
+The status date
+- It's the first day still available for work. Only the manager sets it, to any day up to tomorrow
+  in UTC, and a later one is refused with the name `status_date`. It can't be cleared, but one on or
+  before the project's start only affects tasks that started earlier still.
+- A task with no recorded start begins no earlier than the first working day on or after it. A
+  started, unfinished task finishes no earlier than that working day, and keeps its `duration`.
+- A task that a started or finished task waits for, directly or through others, is presumed over. It
+  has the dates that it would have with no status date, and `started_too_early` is judged on those.
+- A task is `overdue` for its `start` if it has none on record, though the project's start and its
+  dependencies' dates allow a working day before the status date. It's overdue for its `finish` if
+  it's started and unfinished, and its duration runs out before the status date. That goes for a
+  task that's presumed over too.
+- The status date *sets* a task that's overdue and not presumed over. A move has no `via` if it's to
+  a later start that the status date sets, or from such a start to an earlier one.
+
+Days left
+- `set_remaining` sets `duration` to the working days from the recorded start to the day before its
+  `date`, plus `remaining`. They're counted on the plan as the edit's earlier changes leave it, and
+  afresh whenever a held edit is weighed. Once it has taken effect, the number stays.
+- For conflicts, blame and an author's last word, it's a `set_duration` to that number.
+- Its refusals come in this order: `not_allowed`, `unknown_task`, `in_the_future`, `not_in_progress`
+  (no recorded start on or before `date`, or a recorded finish) and `too_large` (over 10,000 days).
 
 Merging
 - An edit is refused as a `conflict` if it would change a duration, a dependency, an actual date or
@@ -55,8 +80,8 @@ Holding
 - A held edit shows as `blocked`, and can't be accepted, if it would now be refused, or is by someone
   who has lost the task or left. It can still be rejected or withdrawn.
 - It's also blocked, as a `conflict`, if it would change a duration, a dependency, an actual date, a
-  holiday, an owner or a milestone to something other than its author's last word on that. The
-  `names` are those of the first such thing.
+  holiday, an owner, a milestone or the status date to something other than its author's last word
+  on that. The `names` are those of the first such thing, or `status_date`.
 - That word is in the last edit about it that they sent after the held one and that has taken
   effect, even if it left the plan as it was. Adding or removing a task says everything about that
   task, including which dependencies and actual dates it doesn't have.
@@ -92,6 +117,19 @@ Blame
 - Correcting a recorded date to a later one is blamed too, if that date is late. One that only
   crosses days that were already off isn't, unless it's the finish of the milestone's own task.
   Clearing an early finish that the promise relied on, and recording a later one, is a correction.
+- `chain` goes back no further than a task that the status date sets. What that task waited for
+  takes no blame from that chain, and nor does a holiday before the status date. If it has started,
+  neither do its estimate and its recorded start.
+- If that task is later than at the point that blame goes back to, the last edit since then that
+  moved the status date later, and hasn't been wholly taken back, is named with it. What's compared
+  is its start, or its finish once it has started. Setting the first status date moves it later.
+- A held edit that gives a status date, even the same one, is never put down to an earlier one.
+- In judging other chains, undoing leaves the status date where it is.
+- The status date excuses no recorded date. A late start is blamed even if the status date had
+  forecast it, unless it already did so at the point that blame goes back to.
+- A reply may stop at 200,000 names, as README.md says. Rules 6, 10 and 11 give way past that many.
+- The search for late chains never gives up. A plan that's built to have thousands of them, for each
+  of 50 milestones, takes about 9 seconds, and all other writes wait.
 
 People and limits
 - Anyone can sign up, and each account has its own allowance. So many accounts, or one over many
