@@ -2,7 +2,7 @@
 import ./dates { date, january }
 import ./plan { Change, Holiday, Name, OfTask, Plan }
 import ./sample {
-  editor, finished, holiday, lasts, link, no_promise, promise, started, task, unlink,
+  as_of, editor, finished, holiday, lasts, link, no_promise, promise, started, task, unlink,
 }
 import ./schedule { Schedule }
 
@@ -40,6 +40,16 @@ pub fn Step.change(self) -> Change {
     :remove(slot) => :remove_task(OfTask { task: name_of(slot) })
     :promise(day, slot) => promise("end", day, ["d", name_of(slot)])
     :drop_promise => no_promise("end")
+  }
+}
+
+// A step in a project that may have a status date.
+pub type DatedStep = plain(Step) | set_status_date(DayOfMonth)
+
+pub fn DatedStep.change(self) -> Change {
+  match self {
+    :plain(step) => step.change()
+    :set_status_date(day) => as_of(day)
   }
 }
 

@@ -9,8 +9,8 @@ import ./dates { date, january }
 import ./desk { Desk }
 import ./plan { Change, Editor, Name, OfTask, Plan }
 import ./sample {
-  editor, finished, give, holiday, lasts, link, no_holiday, no_promise, promise, started, task,
-  unlink,
+  as_of, editor, finished, give, holiday, lasts, link, no_holiday, no_promise, promise, started,
+  task, unlink,
 }
 import ./schedule { Schedule }
 import ./views
@@ -28,6 +28,7 @@ fn sheet_of(plan: Plan) -> Sheet {
     sheet[("holiday", [date(1, day - january(1) + 1).text()])] = "yes"
   }
 
+  if plan.status_date is some(day) { sheet[("status", ["status_date"])] = "{day}" }
   for name, it in plan.milestones {
     sheet[("milestone", [name])] = "{it.promised} {it.after.sorted()}"
   }
@@ -64,6 +65,7 @@ fn say(edit sheet: Sheet, author: Str, change: Change) {
     :set_milestone(it) =>
       sheet[("milestone", [it.milestone])] = "{it.promised.day_number()} {it.after.sorted()}"
     :remove_milestone(it) => sheet[("milestone", [it.milestone])] = ""
+    :set_status_date(it) => sheet[("status", ["status_date"])] = "{it.date.day_number()}"
   }
 }
 
@@ -162,7 +164,8 @@ fn Model.breaks_promise(self, sent: Sent) -> Bool {
   })
 }
 
-// Each change is about `a`, `b`, one holiday or one milestone, so that edits often meet.
+// Each change is about `a`, `b`, one holiday, one milestone or the status date, so that edits often
+// meet.
 type Move =
   | estimate(is_long: Bool)
   | wait(waits: Bool)
@@ -176,6 +179,7 @@ type Move =
   | remove
   | add(waits: Bool)
   | renew(waits: Bool)
+  | take_stock(is_late: Bool)
 
 fn Move.changes(self, name: Name) -> List<Change> {
   other: Name = if name == "a" { "b" } else { "a" }
@@ -194,6 +198,7 @@ fn Move.changes(self, name: Name) -> List<Change> {
     :remove => [:remove_task(OfTask { task: name })]
     :add(waits) => [task(name, "ann", 1, if waits { [other] } else { [] })]
     :renew(waits) => Move.remove.changes(name) + Move.add(waits).changes(name)
+    :take_stock(is_late) => [as_of(if is_late { 7 } else { 5 })]
   }
 }
 
@@ -344,6 +349,7 @@ test "a held edit can still be accepted once its harmless part has been resent" 
     :remove,
     :add(true),
     :renew(true),
+    :take_stock(true),
   ]
 
   with_server(() => {

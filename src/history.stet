@@ -13,6 +13,7 @@ pub type Fact =
   | holiday(Day)
   | promised(milestone: Name)
   | milestone_link(milestone: Name, after: Name)
+  | status_date
 
 pub spec fn Fact.task(self) -> Name? {
   match self {
@@ -42,6 +43,7 @@ pub spec fn value_of(plan: Plan, fact: Fact) -> Int? {
     } else {
       none
     }
+    :status_date => try plan.status_date
   }
 }
 
@@ -78,6 +80,7 @@ pub fn Fact.key(self) -> (Text, Text, Text) {
     :holiday(day) => ("holiday", "{day}", "")
     :promised(milestone) => ("promised", milestone, "")
     :milestone_link(milestone, after) => ("milestone link", milestone, after)
+    :status_date => ("status date", "", "")
   }
 }
 
@@ -90,6 +93,7 @@ fn Fact.of_key(kind: Str, first: Str, second: Str) -> Fact {
     "holiday" => :holiday(first.to_int() else panic("a holiday's key has its day"))
     "promised" => :promised(first)
     "milestone link" => :milestone_link(first, second)
+    "status date" => :status_date
     else => panic("only a fact has writes")
   }
 }
@@ -101,6 +105,7 @@ pub fn Fact.names(self) -> List<Text> {
     :link(task, after) => [task, after]
     :holiday(day) => [time.Date.from_day_number(day).text()]
     :promised(milestone) | :milestone_link(milestone, _) => [milestone]
+    :status_date => ["status_date"]
   }
 }
 
@@ -264,7 +269,9 @@ fn facts(plan: Plan) -> Map<Fact, Int> {
 
   for name, task in plan.tasks {
     invariant every fact: Fact {
-      is_to_come = fact.milestone() is not none or (fact.task() is some(it) and _rest.has(it))
+      is_to_come = fact is :status_date
+        or fact.milestone() is not none
+        or (fact.task() is some(it) and _rest.has(it))
       values.get(fact) == if is_to_come { none } else { value_of(plan, fact) }
     }
 
@@ -285,7 +292,7 @@ fn facts(plan: Plan) -> Map<Fact, Int> {
 
   for name, milestone in plan.milestones {
     invariant every fact: Fact {
-      is_to_come = fact.milestone() is some(it) and _rest.has(it)
+      is_to_come = fact is :status_date or (fact.milestone() is some(it) and _rest.has(it))
       values.get(fact) == if is_to_come { none } else { value_of(plan, fact) }
     }
 
@@ -303,6 +310,7 @@ fn facts(plan: Plan) -> Map<Fact, Int> {
     values[:promised(name)] = milestone.promised
   }
 
+  if plan.status_date is some(day) { values[:status_date] = day }
   values
 }
 
@@ -319,6 +327,7 @@ fn plan_of(start: Day, values: Map<Fact, Int>) -> Plan {
       :actual_start(name) => plan.tasks[name].actual_start = value
       :actual_finish(name) => plan.tasks[name].actual_finish = value
       :holiday(day) => plan.holidays.push(day)
+      :status_date => plan.status_date = value
       :milestone_link(name, task) => if plan.tasks.has(task) {
         tasks_of.get_or_insert(name, []).push(task)
       }

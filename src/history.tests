@@ -1,6 +1,6 @@
 import ./dates { january }
 import ./desk { Desk, launch_desk }
-import ./generated { Step, schedule_after }
+import ./generated { DatedStep, schedule_after }
 import ./sample { lasts, promise, task }
 
 test "a milestone's baseline is the schedule when it was last promised" {
@@ -28,7 +28,7 @@ fn tidied(take plan: Plan) -> Plan {
   plan
 }
 
-test "history gives back the plan at every revision" (steps: List<Step>) {
+test "history gives back the plan at every revision" (steps: List<DatedStep>) {
   var desk = Desk { plan: schedule_after([]).plan }
   var plans: List<Plan> = [desk.plan]
   for step in steps {

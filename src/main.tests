@@ -8,9 +8,9 @@ import ./clients {
 }
 import ./dates { date }
 import ./plan { Change, Holiday, Name, NewOwner, OfMilestone, OfTask }
-import ./sample { finished, holiday, lasts, link, promise, started, task, unlink }
+import ./sample { as_of, finished, holiday, lasts, link, promise, started, task, unlink }
 
-// One change of each kind, which together leave the plan as it was.
+// One change of each kind, which together leave every date as it was.
 fn every_change(name: Str, first: Name) -> List<Change> {
   (extra, milestone): (Name, Name) = ("{name} extra", "{name} beta")
   [
@@ -27,6 +27,7 @@ fn every_change(name: Str, first: Name) -> List<Change> {
     promise(milestone, 29, [extra]),
     :remove_milestone(OfMilestone { milestone }),
     :remove_task(OfTask { task: extra }),
+    as_of(4),
   ]
 }
 

@@ -4,7 +4,8 @@ import server/scenarios { Reply, TestClient, kill, start }
 import ./clients { Team, send_acceptance, send_edit, set_up_team, with_server }
 import ./plan { Change, OfTask }
 import ./sample {
-  finished, give, holiday, lasts, link, no_holiday, no_promise, promise, started, task, unlink,
+  as_of, finished, give, holiday, lasts, link, no_holiday, no_promise, promise, started, task,
+  unlink,
 }
 
 with scenarios
@@ -72,6 +73,15 @@ test "a holiday that was taken back can't be accepted" {
     team.apply(team.mia, [no_holiday(13)])
     team.expect_overtaken(`["2027-01-13"]`)
     expect team.schedule().json_at("holidays") == "[]"
+  })
+}
+
+test "a held status date doesn't overwrite a newer one" {
+  with_team(team => {
+    team.hold(team.mia, [as_of(13), lasts("a", 9)])
+    team.apply(team.mia, [as_of(11)])
+    team.expect_overtaken(`["status_date"]`)
+    expect team.schedule().text_at("status_date") == "2027-01-11"
   })
 }
 

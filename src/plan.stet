@@ -31,6 +31,7 @@ pub data Plan {
   holidays: List<Day> = [],
   tasks: Map<Name, Task> = Map(),
   milestones: Map<Name, Milestone> = Map(),
+  status_date: Day? = none,  // the first day that's still available for work
 }
 
 pub type Change =
@@ -47,6 +48,7 @@ pub type Change =
   | remove_holiday(Holiday)
   | set_milestone(Promise)
   | remove_milestone(OfMilestone)
+  | set_status_date(StatusDate)
 
 pub Change is Json { tag = :member("type") }
 
@@ -59,6 +61,7 @@ pub data Actual { task: Name, date: time.Date }
 pub data Holiday { date: time.Date }
 pub data Promise { milestone: Name, promised: time.Date, after: Names } where not after.is_empty()
 pub data OfMilestone { milestone: Name }
+pub data StatusDate { date: time.Date }
 
 // Who is making an edit, and what it's checked against besides the plan.
 pub data Editor {
@@ -72,6 +75,7 @@ pub data Editor {
 pub spec fn leaves_others_alone(author: Str, before: Plan, after: Plan) -> Bool {
   before.start == after.start
     and before.holidays == after.holidays
+    and before.status_date == after.status_date
     and identical(before.milestones, after.milestones)
     and every name: Name {
       before.tasks.get(name) == after.tasks.get(name)
@@ -122,6 +126,7 @@ pub spec fn Change.word_on(self, fact: Fact) -> Int?? {
       some(none)
     }
     (:remove_milestone(it), _) if fact.milestone() == it.milestone => some(none)
+    (:set_status_date(it), :status_date) => some(some(it.date.day_number()))
     else => none
   }
 }
@@ -206,7 +211,7 @@ fn Editor.may_make(self, change: Change, plan: Plan) -> Bool {
     :add_dependency(it) | :remove_dependency(it) => @may_edit(it.task, plan)
     :set_actual_start(it) | :set_actual_finish(it) => @may_edit(it.task, plan)
     :set_owner(_) | :add_holiday(_) | :remove_holiday(_) => false
-    :set_milestone(_) | :remove_milestone(_) => false
+    :set_milestone(_) | :remove_milestone(_) | :set_status_date(_) => false
   }
 }
 
@@ -264,8 +269,10 @@ fn Plan.apply(edit self, editor: Editor, change: Change) {
     :set_duration(it) => @update(it.task, task => task.duration = it.duration)
     :add_dependency(it) => @update(it.task, task => { _ = task.after.push_unique(it.after) })
     :remove_dependency(it) => @update(it.task, task => task.after.retain(name => name != it.after))
-    :set_actual_start(it) => @update(it.task, task => task.actual_start = editor.past_day(it))
-    :set_actual_finish(it) => @update(it.task, task => task.actual_finish = editor.past_day(it))
+    :set_actual_start(it) =>
+      @update(it.task, task => task.actual_start = editor.past_day(it.date, it.task))
+    :set_actual_finish(it) =>
+      @update(it.task, task => task.actual_finish = editor.past_day(it.date, it.task))
     :clear_actuals(it) => @update(it.task, task => {
       task.actual_start = none
       task.actual_finish = none
@@ -283,6 +290,7 @@ fn Plan.apply(edit self, editor: Editor, change: Change) {
 
       @milestones.retain((name, _) => name != it.milestone)
     }
+    :set_status_date(it) => @status_date = editor.past_day(it.date, "status_date")
   }
 }
 
@@ -329,11 +337,9 @@ fn Editor.teammate(self, name: Str) -> Text {
 }
 
 // `today` is in UTC, and it's already tomorrow in some places.
-fn Editor.past_day(self, actual: Actual) -> Day {
-  day = actual.date.day_number()
-  if day > @today + 1 {
-    fail Refusal { reason: :in_the_future, names: [actual.task] }
-  }
+fn Editor.past_day(self, date: time.Date, subject: Str) -> Day {
+  day = date.day_number()
+  if day > @today + 1 { fail Refusal { reason: :in_the_future, names: [subject] } }
 
   day
 }

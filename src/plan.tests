@@ -1,5 +1,7 @@
 import ./dates { date, january }
-import ./sample { editor, finished, holiday, lasts, launch, link, promise, started, task, unlink }
+import ./sample {
+  as_of, editor, finished, holiday, lasts, launch, link, promise, started, task, unlink,
+}
 
 test "an owner edits their own task, and nobody else's" {
   change = each(
@@ -17,13 +19,14 @@ test "an owner edits their own task, and nobody else's" {
   expect launch().edited(editor("ann"), [change]) fails Refusal { reason: :not_allowed, .. }
 }
 
-test "owners, holidays and milestones are for the manager" {
+test "owners, holidays, milestones and the status date are for the manager" {
   change = each(
     Change.set_owner(NewOwner { task: "build", owner: "ann" }),
     holiday(5),
     Change.remove_holiday(Holiday { date: date(1, 6) }),
     promise("launch", 29, ["ship"]),
     Change.remove_milestone(OfMilestone { milestone: "launch" }),
+    as_of(5),
   )
 
   plan = launch([holiday(6)])
@@ -59,6 +62,17 @@ test "an actual date is no later than tomorrow in UTC" {
   expect launch().edited(ann, [each(started("design", 6), finished("design", 6))]) fails Refusal {
     reason: :in_the_future,
     ..,
+  }
+}
+
+test "the status date may move either way, up to tomorrow in UTC" {
+  mia = Editor { ..editor("mia"), today: january(11) }
+  expect launch().status_date is none
+  expect launch().edited(mia, [as_of(12)]).status_date == january(12)
+  expect launch([as_of(12)]).edited(mia, [as_of(1)]).status_date == january(1)
+  expect launch().edited(mia, [as_of(13)]) fails Refusal {
+    reason: :in_the_future,
+    names: ["status_date"],
   }
 }
 

@@ -15,5 +15,5 @@ pub table Reason      | status: u16 | message: Str {
   conflict            | 409         | "Someone has changed the same thing since. Read the plan, and send a new edit."
 }
 
-// `names` has the tasks, the milestone or the person that the refusal is about.
+// `names` has the tasks, the milestone or the person that the refusal is about, or "status_date".
 pub data Refusal { reason: Reason, names: List<Text> = [] }

@@ -19,6 +19,7 @@ pub fn topics_of(change: Change) -> List<Topic> {
     :add_holiday(it) | :remove_holiday(it) => [:fact(:holiday(it.date.day_number()))]
     :set_milestone(it) => [:milestone(it.milestone)]
     :remove_milestone(it) => [:milestone(it.milestone)]
+    :set_status_date(_) => [:fact(:status_date)]
   }
 }
 
@@ -141,7 +142,7 @@ fn topics_covering(fact: Fact) -> List<Topic> {
       :fact(fact),
       :whole_task(task),
     ]
-    :holiday(_) => [:fact(fact)]
+    :holiday(_) | :status_date => [:fact(fact)]
     :promised(_) | :milestone_link(_, _) => []  // A milestone is compared as a whole.
   }
 }
@@ -159,6 +160,7 @@ fn value_said(change: Change, fact: Fact) -> Int? {
     :set_duration(it) => it.duration
     :add_dependency(_) | :add_holiday(_) => 1
     :set_actual_start(it) | :set_actual_finish(it) => it.date.day_number()
+    :set_status_date(it) => it.date.day_number()
     else => none
   }
 }

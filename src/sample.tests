@@ -2,7 +2,7 @@
 import ./dates { date, january }
 import ./plan {
   Actual, Change, Editor, Holiday, Link, Name, NewDuration, NewOwner, NewTask, OfMilestone, Plan,
-  Promise, WorkingDays,
+  Promise, StatusDate, WorkingDays,
 }
 
 // Mia is the manager. Today is January 31.
@@ -22,6 +22,7 @@ pub fn link(task: Name, after: Name) -> Change { :add_dependency(Link { task, af
 pub fn unlink(task: Name, after: Name) -> Change { :remove_dependency(Link { task, after }) }
 pub fn holiday(day: Int) -> Change { :add_holiday(Holiday { date: date(1, day) }) }
 pub fn no_holiday(day: Int) -> Change { :remove_holiday(Holiday { date: date(1, day) }) }
+pub fn as_of(day: Int) -> Change { :set_status_date(StatusDate { date: date(1, day) }) }
 pub fn give(task: Name, owner: Str) -> Change { :set_owner(NewOwner { task, owner }) }
 pub fn no_promise(milestone: Name) -> Change { :remove_milestone(OfMilestone { milestone }) }
 

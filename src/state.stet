@@ -258,6 +258,7 @@ fn differ_only_in_tasks_of(owner: Str, before: Plan, after: Plan) -> Bool {
 
   before.start == after.start
     and before.holidays == after.holidays
+    and before.status_date == after.status_date
     and before.milestones == after.milestones
     and before.tasks.all((name, task) => task.owner == owner or after.tasks.get(name) == task)
     and after.tasks.all((name, task) => task.owner == owner or before.tasks.get(name) == task)

@@ -8,6 +8,7 @@ import ./slack
 pub data ScheduleView {
   revision: Int,
   start: Date,
+  status_date: Date?,
   end: Date?,
   holidays: List<Date>,
   tasks: List<TaskView>,
@@ -69,6 +70,7 @@ pub fn schedule_view(schedule: Schedule, revision: Int) -> ScheduleView {
   ScheduleView {
     revision,
     start: date_of(plan.start),
+    status_date: plan.status_date.map(date_of),
     end: schedule.end().map(date_of),
     holidays: plan.holidays.sorted().map(date_of),
     tasks,
