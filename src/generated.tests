@@ -59,7 +59,13 @@ pub fn attempt(schedule: Schedule, changes: [Change]) -> Schedule? {
 }
 
 // Starts from a diamond of tasks, and takes each of the steps that isn't refused.
-pub fn schedule_after(steps: [Step]) -> Schedule {
+pub fn schedule_after(steps: [Step]) -> Schedule { diamond_after(steps.map(it => it.change())) }
+
+pub fn dated_schedule_after(steps: [DatedStep]) -> Schedule {
+  diamond_after(steps.map(it => it.change()))
+}
+
+fn diamond_after(changes: [Change]) -> Schedule {
   diamond = [
     task("a", "mia", 2),
     task("b", "mia", 3, ["a"]),
@@ -67,8 +73,8 @@ pub fn schedule_after(steps: [Step]) -> Schedule {
     task("d", "mia", 1, ["b", "c"]),
   ]
   var schedule = Schedule(Plan { start: january(4) }.edited(editor("mia"), diamond))
-  for step in steps {
-    if attempt(schedule, [step.change()]) is some(next) { schedule = next }
+  for change in changes {
+    if attempt(schedule, [change]) is some(next) { schedule = next }
   }
 
   schedule

@@ -1,9 +1,9 @@
 import time
 import ./calendar { last_day }
 import ./dates { january }
-import ./generated { Step, schedule_after }
+import ./generated { DatedStep, DayOfMonth, attempt, dated_schedule_after }
 import ./plan { Change, OfTask }
-import ./sample { editor, finished, holiday, lasts, launch, link, promise, started, task }
+import ./sample { as_of, editor, finished, holiday, lasts, launch, link, promise, started, task }
 
 fn from_to(start: Int, finish: Int) -> Dates {
   Dates { start: january(start), finish: january(finish) }
@@ -91,17 +91,48 @@ test "a plan can't run past the end of the calendar" {
   ])) fails Refusal { reason: :too_far, .. }
 }
 
+test "work that hasn't been reported waits for the first working day from the status date" {
+  expect dates_of("design", [as_of(each(1, 4))]) == from_to(4, 6)
+  expect dates_of("design", [as_of(9), holiday(11)]) == from_to(12, 14)
+  expect dates_of("design", [as_of(6), started("design", 4)]) == from_to(4, 6)
+  expect dates_of("design", [as_of(9), started("design", 4)]) == from_to(4, 11)
+  expect dates_of("design", [as_of(9), started("design", 4), finished("design", 5)])
+    == from_to(4, 5)
+}
+
+test "all that a started task waits for is presumed over, and nothing else is" {
+  changes = [task("blog", "bo", 1, ["design"]), started("build", 7), started("ship", 14), as_of(20)]
+  expect dates_of("design", changes) == from_to(4, 6) and dates_of("docs", changes) == from_to(7, 8)
+  expect dates_of("build", changes) == from_to(7, 13)
+  expect dates_of("ship", changes) == from_to(14, 20)
+  expect dates_of("blog", changes) == from_to(20, 20)
+}
+
 fn is_workday(plan: Plan, day: Day) -> Bool {
   time.Date.from_day_number(day).weekday() <= 5 and not plan.holidays.has(day)
 }
 
+fn is_available(plan: Plan, day: Day) -> Bool {
+  is_workday(plan, day) and day >= (plan.status_date else day)
+}
+
+fn is_presumed_over(plan: Plan, name: Name) -> Bool {
+  plan.tasks.any((later, it) => {
+    it.after.has(name) and (it.actual_start is not none or is_presumed_over(plan, later))
+  })
+}
+
 // A slow model, which walks through the calendar a day at a time.
 fn model_dates(plan: Plan, name: Name) -> Dates {
+  if plan.status_date is not none and is_presumed_over(plan, name) {
+    return model_dates(Plan { ..plan, status_date: none }, name)
+  }
+
   own = plan.tasks[name]
   finishes = own.after.map(earlier => model_dates(plan, earlier).finish)
   var start = own.actual_start else plan.start
   if own.actual_start is none {
-    while not is_workday(plan, start) or finishes.any(day => day >= start) { start += 1 }
+    while not is_available(plan, start) or finishes.any(day => day >= start) { start += 1 }
   }
 
   if own.actual_finish is some(recorded) { return Dates { start, finish: recorded } }
@@ -111,12 +142,23 @@ fn model_dates(plan: Plan, name: Name) -> Dates {
     if is_workday(plan, finish) { left -= 1 }
   }
 
+  while not is_available(plan, finish) { finish += 1 }
   Dates { start, finish }
 }
 
-test "each task is as early as a slow model says" (steps: List<Step>) {
-  schedule = schedule_after(steps)
+test "each task is as early as a slow model says" (steps: List<DatedStep>) {
+  schedule = dated_schedule_after(steps)
   for name, _ in schedule.plan.tasks {
     expect schedule.dates[name] == model_dates(schedule.plan, name)
   }
+}
+
+test "a status date is taken whatever is unreported, and refuses no other edit" (
+  steps: List<DatedStep>,
+  day: DayOfMonth,
+  next: DatedStep,
+) {
+  before = dated_schedule_after(steps)
+  expect attempt(before, [as_of(day)]) is some(after)
+    and (attempt(after, [next.change()]) is none) == (attempt(before, [next.change()]) is none)
 }

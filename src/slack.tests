@@ -1,4 +1,4 @@
-import ./generated { Step, attempt, schedule_after }
+import ./generated { DatedStep, attempt, dated_schedule_after }
 import ./plan { Change, WorkingDays }
 import ./sample { finished, holiday, lasts, launch, started, task }
 
@@ -15,10 +15,15 @@ test "a finished task has no slack, and a recorded start limits it" {
   expect slack_after([started("docs", 8), lasts("build", 1), task("long", "bo", 20)])["design"] == 1
 }
 
-test "a task can take its slack without moving the end, but not a day more" (steps: List<Step>) {
-  schedule = schedule_after(steps)
+test "a task can take its slack without moving the end, but not a day more" (
+  steps: List<DatedStep>,
+) {
+  schedule = dated_schedule_after(steps)
   for name, slack in of_tasks(schedule) {
-    longest = WorkingDays(schedule.plan.tasks[name].duration + slack)
+    // The status date may have stretched it past its duration.
+    (dates, calendar) = (schedule.dates[name], schedule.calendar)
+    longest =
+      WorkingDays(calendar.position(dates.finish + 1) - calendar.position(dates.start) + slack)
     expect slack >= 0
     expect attempt(schedule, [lasts(name, longest)]) is some(slipped)
       and slipped.end() == schedule.end()
