@@ -68,6 +68,13 @@ pub fn Calendar.position(self, day: Boundary) -> Int {
   weekdays - @days_off.partition_point(off => off < day)
 }
 
+// The working days in `from..to`.
+pub fn Calendar.days_between(self, from: Boundary, to: Boundary) -> Int {
+  claim result == @working_days(from, to)
+
+  if to <= from { 0 } else { @position(to) - @position(from) }
+}
+
 // Returns the last of `count` working days from `from` on, or none if the calendar ends first.
 pub fn Calendar.nth_working_day(self, from: Boundary, count: Int) -> Day? {
   require 1 <= count <= last_day

@@ -14,7 +14,8 @@ pub data Moves {
 
 pub Moves is Json { writes_null = true }
 
-// `via` is the dependency that passed the move on, or none if the edit moved this task directly.
+// `via` is the dependency that passed the move on, or none if the edit or the status date moved
+// this task directly.
 pub data MovedTask { task: Name, from: Span?, to: Span?, via: Name? }
 pub MovedTask is Json { writes_null = true }
 
@@ -92,7 +93,7 @@ fn Comparison.via(self, name: Name) -> Name? {
 
   schedule = if way is :later { @after } else { @before }
   own = schedule.plan.tasks[name]
-  if own.actual_start is not none { return none }
+  if own.actual_start is not none or schedule.is_set_by_status_date(name) { return none }
   last = try schedule.last_of(own.after)
   if @finish_move(last) == way { last } else { none }
 }

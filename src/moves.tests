@@ -1,7 +1,7 @@
 import ./dates { date }
 import ./generated { Step, attempt, schedule_after }
 import ./plan { Change, OfMilestone, OfTask }
-import ./sample { holiday, lasts, launch, link, promise, started, task, unlink }
+import ./sample { as_of, finished, holiday, lasts, launch, link, promise, started, task, unlink }
 
 fn moves_of(changes: [Change]) -> Moves { between(Schedule(launch()), Schedule(launch(changes))) }
 
@@ -55,6 +55,20 @@ test "what's added or removed has dates on one side only" {
 test "reversing a dependency makes no circular chain" {
   moves = moves_of([unlink("build", "design"), link("design", "build")])
   expect moves.end?.chain == ["design", "docs", "ship"]
+}
+
+test "a task that the status date moves has no `via`, even if its dependency moved the same way" {
+  was = Schedule(launch([started("design", 4), finished("design", 6)]))
+  now = Schedule(launch([started("design", 4), finished("design", 7), as_of(11)]))
+  expected: List<Text> = ["build via -", "design via -", "docs via -", "ship via build"]
+  expect causes(between(was, now)) == expected and causes(between(now, was)) == expected
+  expect between(was, now).end?.chain == ["build", "ship"]
+}
+
+test "a finish that's reported lets the next task go, as far as the status date" {
+  open = [started("design", 4), as_of(12)]
+  moves = between(Schedule(launch(open)), Schedule(launch(open + [finished("design", 6)])))
+  expect moves.end?.chain == ["design", "build", "ship"]
 }
 
 test "every moved task is listed, and leads back to one that was edited" (

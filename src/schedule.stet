@@ -8,6 +8,9 @@ import ./refusal { Refusal }
 // The first and the last day of work.
 pub data Dates { start: Day, finish: Day }
 
+// The report that should have come before the status date.
+pub type Overdue = start | finish
+
 pub type Schedule {
   pub readonly plan: Plan,
   pub readonly calendar: Calendar,
@@ -218,6 +221,24 @@ fn place(
 }
 
 fn too_far(name: Name) -> Refusal { Refusal { reason: :too_far, names: [name] } }
+
+pub fn Schedule.overdue(self, name: Name) -> Overdue? {
+  status = try @plan.status_date
+  task = @plan.tasks[name]
+  if task.actual_finish is not none { return none }
+  if task.actual_start is some(start) {
+    return if @calendar.days_between(start, status) >= task.duration { :finish } else { none }
+  }
+
+  var ready: Boundary = @plan.start
+  for earlier in task.after { ready = max(ready, @dates[earlier].finish + 1) }
+  if @calendar.days_between(ready, status) > 0 { :start } else { none }
+}
+
+// Whether the status date is what gives a task its start, or its finish once it has started.
+pub fn Schedule.is_set_by_status_date(self, name: Name) -> Bool {
+  @overdue(name) is not none and not @presumed_over.has(name)
+}
 
 // Of these tasks, the one that finishes last. A tie goes to the first that's listed.
 pub fn Schedule.last_of(self, names: [Name]) -> Name? {

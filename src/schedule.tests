@@ -162,3 +162,25 @@ test "a status date is taken whatever is unreported, and refuses no other edit" 
   expect attempt(before, [as_of(day)]) is some(after)
     and (attempt(after, [next.change()]) is none) == (attempt(before, [next.change()]) is none)
 }
+
+// Where the model would put a task, if the status date held up everything but that task.
+fn model_overdue(plan: Plan, name: Name) -> Overdue? {
+  (own, status) = (plan.tasks[name], try plan.status_date)
+  finishes = own.after.map(earlier => model_dates(plan, earlier).finish + 1)
+  var alone = Plan {
+    start: (finishes + [plan.start]).max() else plan.start,
+    holidays: plan.holidays,
+  }
+
+  alone.tasks[name] = Task { ..own, after: [] }
+  dates = model_dates(alone, name)
+  if own.actual_start is none and dates.start < status { return :start }
+  if own.actual_finish is none and dates.finish < status { :finish } else { none }
+}
+
+test "a task is overdue just when a slow model says so" (steps: List<DatedStep>) {
+  schedule = dated_schedule_after(steps)
+  for name, _ in schedule.plan.tasks {
+    expect schedule.overdue(name) == model_overdue(schedule.plan, name)
+  }
+}

@@ -2,7 +2,7 @@
 import json { Json }
 import time { Date }
 import ./calendar { Day }
-import ./schedule { Schedule }
+import ./schedule { Overdue, Schedule }
 import ./slack
 
 pub data ScheduleView {
@@ -27,6 +27,7 @@ pub data TaskView {
   start: Date,
   finish: Date,
   slack: Int?,
+  overdue: Overdue?,
 }
 
 pub TaskView is Json { writes_null = true }
@@ -54,6 +55,7 @@ pub fn schedule_view(schedule: Schedule, revision: Int) -> ScheduleView {
     start: date_of(schedule.dates[name].start),
     finish: date_of(schedule.dates[name].finish),
     slack: slacks.get(name),
+    overdue: schedule.overdue(name),
   })
 
   milestones = plan.milestones.map((name, milestone) => {

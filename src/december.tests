@@ -1,0 +1,66 @@
+// A project in December 2026, for scenes about the status date. The 7th is a Monday.
+//
+//   design (Ann, 7-11) --> build (Bo, 14-18) --> test (Cy, 21-23)
+// The launch is promised for the 31st.
+import json { Json }
+import time { Date }
+import server/scenarios { Reply, TestClient }
+import ./clients { add_to_team, create_project, send_edit, sign_up, with_server }
+import ./dates { in_2026 }
+import ./plan { Actual, Change, Name, Promise, StatusDate }
+import ./sample { task }
+
+pub data Crew { project: Text, mia: TestClient, ann: TestClient, bo: TestClient, cy: TestClient }
+
+pub fn with_crew(scene: fn(Crew)) {
+  with_server(() => {
+    (mia, ann, bo, cy) = (sign_up("mia"), sign_up("ann"), sign_up("bo"), sign_up("cy"))
+    project = create_project(mia, "2026-12-07")
+    for name in ["ann", "bo", "cy"] { expect add_to_team(mia, project, name).status() == 200 }
+    changes = [
+      task("design", "ann", 5),
+      task("build", "bo", 5, ["design"]),
+      task("test", "cy", 3, ["build"]),
+      :set_milestone(Promise { milestone: "launch", promised: in_2026(12, 31), after: ["test"] }),
+    ]
+
+    expect send_edit(mia, project, changes, base: 0).status() == 201
+    scene(Crew { project, mia, ann, bo, cy })
+  })
+}
+
+pub fn as_of(day: Int) -> Change { :set_status_date(StatusDate { date: in_2026(12, day) }) }
+
+pub fn started(task: Name, day: Int) -> Change {
+  :set_actual_start(Actual { task, date: in_2026(12, day) })
+}
+
+pub fn finished(task: Name, day: Int) -> Change {
+  :set_actual_finish(Actual { task, date: in_2026(12, day) })
+}
+
+pub fn Crew.send(self, author: TestClient, changes: [Change]) -> Reply {
+  send_edit(author, @project, changes)
+}
+
+pub fn Crew.apply(self, author: TestClient, changes: [Change]) {
+  expect @send(author, changes).status() == 201
+}
+
+pub fn Crew.schedule(self) -> Reply { @mia.get("{@project}/schedule") }
+
+data Shown is Json { tasks: List<ShownTask> }
+data ShownTask is Json { start: Date, finish: Date, overdue: Text? }
+
+// Each task's days and what's overdue, as in "14-18 start, 21-25, 28-30".
+pub fn Crew.days(self) -> Text {
+  json.decode<Shown>(@schedule().body).tasks
+    .map(it => Text("{it.start.day}-{it.finish.day} {it.overdue else ""}".trim()))
+    .join(", ")
+}
+
+// As in `conflict ["design"]`.
+pub fn refusal_in(reply: Reply) -> Text {
+  expect reply.status() == 409
+  "{reply.text_at("error")} {reply.json_at("names")}"
+}
