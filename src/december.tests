@@ -7,7 +7,7 @@ import time { Date }
 import server/scenarios { Reply, TestClient }
 import ./clients { add_to_team, create_project, send_edit, sign_up, with_server }
 import ./dates { in_2026 }
-import ./plan { Actual, Change, Name, Promise, StatusDate }
+import ./plan { Actual, Change, Name, Promise, Remaining, StatusDate, WorkingDays }
 import ./sample { task }
 
 pub data Crew { project: Text, mia: TestClient, ann: TestClient, bo: TestClient, cy: TestClient }
@@ -37,6 +37,10 @@ pub fn started(task: Name, day: Int) -> Change {
 
 pub fn finished(task: Name, day: Int) -> Change {
   :set_actual_finish(Actual { task, date: in_2026(12, day) })
+}
+
+pub fn needs(task: Name, remaining: WorkingDays, from: Int) -> Change {
+  :set_remaining(Remaining { task, remaining, date: in_2026(12, from) })
 }
 
 pub fn Crew.send(self, author: TestClient, changes: [Change]) -> Reply {

@@ -65,6 +65,7 @@ fn say(edit sheet: Sheet, author: Str, change: Change) {
     :set_milestone(it) =>
       sheet[("milestone", [it.milestone])] = "{it.promised.day_number()} {it.after.sorted()}"
     :remove_milestone(it) => sheet[("milestone", [it.milestone])] = ""
+    :set_remaining(_) => panic("no move reports days left")
     :set_status_date(it) => sheet[("status", ["status_date"])] = "{it.date.day_number()}"
   }
 }

@@ -8,7 +8,7 @@ import ./clients {
 }
 import ./dates { date }
 import ./plan { Change, Holiday, Name, NewOwner, OfMilestone, OfTask }
-import ./sample { as_of, finished, holiday, lasts, link, promise, started, task, unlink }
+import ./sample { as_of, finished, holiday, lasts, link, needs, promise, started, task, unlink }
 
 // One change of each kind, which together leave every date as it was.
 fn every_change(name: Str, first: Name) -> List<Change> {
@@ -20,6 +20,7 @@ fn every_change(name: Str, first: Name) -> List<Change> {
     link(extra, first),
     unlink(extra, first),
     started(extra, 4),
+    needs(extra, 1, from: 5),
     finished(extra, 5),
     :clear_actuals(OfTask { task: extra }),
     holiday(6),

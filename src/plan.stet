@@ -2,7 +2,7 @@
 // date is kept here, so a recalculation has nothing to overwrite.
 import json { Json }
 import time
-import ./calendar { Day }
+import ./calendar { Calendar, Day, is_weekday }
 import ./history { Fact, value_of }
 import ./refusal { Refusal }
 
@@ -49,6 +49,7 @@ pub type Change =
   | set_milestone(Promise)
   | remove_milestone(OfMilestone)
   | set_status_date(StatusDate)
+  | set_remaining(Remaining)
 
 pub Change is Json { tag = :member("type") }
 
@@ -62,6 +63,9 @@ pub data Holiday { date: time.Date }
 pub data Promise { milestone: Name, promised: time.Date, after: Names } where not after.is_empty()
 pub data OfMilestone { milestone: Name }
 pub data StatusDate { date: time.Date }
+
+// The task needs this many working days from the morning of that date.
+pub data Remaining { task: Name, remaining: WorkingDays, date: time.Date }
 
 // Who is making an edit, and what it's checked against besides the plan.
 pub data Editor {
@@ -100,7 +104,8 @@ spec fn same_actuals(before: Plan, after: Plan, name: Name) -> Bool {
     and before.tasks.get(name)?.actual_finish == after.tasks.get(name)?.actual_finish
 }
 
-// The value that a change gives a fact, or none if it says nothing about that fact.
+// The value that a change gives a fact, or none if it says nothing about that fact. What days left
+// come to depends on the plan, so that's in `value_after`.
 pub spec fn Change.word_on(self, fact: Fact) -> Int?? {
   match (self, fact) {
     (:add_task(it), :duration(name)) if name == it.task => some(some(it.duration))
@@ -143,8 +148,31 @@ pub spec fn Change.word_on_owner(self, name: Name, author: Text) -> Text?? {
 
 spec fn value_after(plan: Plan, changes: [Change], fact: Fact) -> Int? {
   last = changes.last() else return value_of(plan, fact)
+  earlier = changes[..changes.size - 1]
+  if last is :set_remaining(it) and fact == :duration(it.task) {
+    start = try stated_after(plan, earlier, :actual_start(it.task))
+    return working_days_after(plan, earlier, start, it.date.day_number()) + it.remaining
+  }
+
   if last.word_on(fact) is some(value) { return value }
-  value_after(plan, changes[..changes.size - 1], fact)
+  value_after(plan, earlier, fact)
+}
+
+// The same for any fact but a duration.
+spec fn stated_after(plan: Plan, changes: [Change], fact: Fact) -> Int? {
+  last = changes.last() else return value_of(plan, fact)
+  if last.word_on(fact) is some(value) { return value }
+  stated_after(plan, changes[..changes.size - 1], fact)
+}
+
+// The working days in `from..to`, with the holidays that these changes leave.
+spec fn working_days_after(plan: Plan, changes: [Change], from: Int, to: Int) -> Int {
+  decreases max(to - from, 0)
+
+  if to <= from { return 0 }
+  is_off = Day.of(to - 1) is some(day) and stated_after(plan, changes, :holiday(day)) is not none
+  working_days_after(plan, changes, from, to - 1)
+    + if is_weekday(to - 1) and not is_off { 1 } else { 0 }
 }
 
 spec fn owner_after(plan: Plan, changes: [Change], name: Name, author: Text) -> Text? {
@@ -208,6 +236,7 @@ fn Editor.may_make(self, change: Change, plan: Plan) -> Bool {
     :add_task(new) => new.owner is none or new.owner == @name
     :remove_task(it) | :clear_actuals(it) => @may_edit(it.task, plan)
     :set_duration(it) => @may_edit(it.task, plan)
+    :set_remaining(it) => @may_edit(it.task, plan)
     :add_dependency(it) | :remove_dependency(it) => @may_edit(it.task, plan)
     :set_actual_start(it) | :set_actual_finish(it) => @may_edit(it.task, plan)
     :set_owner(_) | :add_holiday(_) | :remove_holiday(_) => false
@@ -225,8 +254,12 @@ fn Plan.apply(edit self, editor: Editor, change: Change) {
   claim @start == old @start
   claim if succeeds {
     every fact: Fact {
-      value_of(self, fact)
-        == if change.word_on(fact) is some(value) { value } else { value_of(old self, fact) }
+      if change is :set_remaining(it) and fact == :duration(it.task) {
+        value_of(self, fact) == (old self).duration_with(it, editor)
+      } else {
+        value_of(self, fact)
+          == if change.word_on(fact) is some(value) { value } else { value_of(old self, fact) }
+      }
     }
   }
 
@@ -291,7 +324,23 @@ fn Plan.apply(edit self, editor: Editor, change: Change) {
       @milestones.retain((name, _) => name != it.milestone)
     }
     :set_status_date(it) => @status_date = editor.past_day(it.date, "status_date")
+    :set_remaining(it) => {
+      duration = @duration_with(it, editor)
+      @update(it.task, task => task.duration = duration)
+    }
   }
+}
+
+// The working days that a task has had, and those that it has left.
+fn Plan.duration_with(self, left: Remaining, editor: Editor) -> WorkingDays {
+  task = @tasks.get(left.task) else fail unknown_task(left.task)
+  day = editor.past_day(left.date, left.task)
+  if task.actual_start is some(start) and start <= day and task.actual_finish is none {
+    return WorkingDays.of(Calendar(@holidays).days_between(start, day) + left.remaining)
+      else fail Refusal { reason: :too_large, names: [left.task] }
+  }
+
+  fail Refusal { reason: :not_in_progress, names: [left.task] }
 }
 
 // Whether the change only takes something away from a task or a milestone that isn't there.

@@ -1,6 +1,6 @@
 import ./dates { date, january }
 import ./sample {
-  as_of, editor, finished, holiday, lasts, launch, link, promise, started, task, unlink,
+  as_of, editor, finished, holiday, lasts, launch, link, needs, promise, started, task, unlink,
 }
 
 test "an owner edits their own task, and nobody else's" {
@@ -74,6 +74,46 @@ test "the status date may move either way, up to tomorrow in UTC" {
     reason: :in_the_future,
     names: ["status_date"],
   }
+}
+
+fn building(changes: [Change]) -> Int { launch(changes).tasks["build"].duration }
+
+test "days left are added to the working days since the recorded start" {
+  expect building([started("build", 7), needs("build", 2, from: 7)]) == 2
+  expect building([started("build", 7), needs("build", 2, from: each(9, 10, 11))]) == 4
+  expect building([started("build", 9), needs("build", 2, from: 12)]) == 3  // from a Saturday
+  expect building([started("build", 1), needs("build", 2, from: 5)]) == 4   // before the project
+}
+
+test "days left are counted on the plan as the edit's earlier changes leave it" {
+  (start, left) = (started("build", 7), needs("build", 2, from: 12))
+  expect building([start, holiday(8), left]) == 4
+  expect building([start, left, holiday(8), started("build", 8)]) == 5
+  expect building([start, left, lasts("build", 9)]) == 9
+}
+
+test "days left are for a task's owner or the manager" {
+  (plan, left) = (launch([started("build", 7)]), needs("build", 1, from: 8))
+  expect plan.edited(editor(each("bo", "mia")), [left]).tasks["build"].duration == 2
+  expect plan.edited(editor("ann"), [left]) fails Refusal { reason: :not_allowed, .. }
+}
+
+fn refusal_of(before: [Change], left: Change) -> Text {
+  _ = launch(before).edited(Editor { ..editor("bo"), today: january(11) }, [left]) catch refusal {
+    return "{refusal.reason.name} {refusal.names.join(" ")}"
+  }
+
+  "none"
+}
+
+test "days left are refused in the future, then out of progress, then past 10,000 days" {
+  start = started("build", 7)
+  expect refusal_of([], needs("x", 1, from: 13)) == "unknown_task x"
+  expect refusal_of([], needs("build", 10_000, from: 13)) == "in_the_future build"
+  idle: List<Change> = each([], [started("build", 13)], [start, finished("build", 13)])
+  expect refusal_of(idle, needs("build", 10_000, from: 12)) == "not_in_progress build"
+  expect refusal_of([start], needs("build", 9_998, from: 12)) == "too_large build"
+  expect refusal_of([start], needs("build", 9_997, from: 12)) == "none"
 }
 
 // Adds `count` more of something to the sample plan.

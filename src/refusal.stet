@@ -7,6 +7,7 @@ pub table Reason      | status: u16 | message: Str {
   task_exists         | 409         | "There is already a task with this name."
   not_on_team         | 409         | "This person isn't on the team."
   in_the_future       | 409         | "An actual date can't be in the future."
+  not_in_progress     | 409         | "The task hadn't started by that date, or has finished."
   too_large           | 409         | "The plan would be over its size limits."
   cycle               | 409         | "These tasks would each wait for the next, and the last for the first."
   started_too_early   | 409         | "The first task would have started before the second had finished."

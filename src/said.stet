@@ -12,6 +12,7 @@ pub fn topics_of(change: Change) -> List<Topic> {
     :remove_task(it) => [:whole_task(it.task)]
     :set_owner(it) => [:owner(it.task)]
     :set_duration(it) => [:fact(:duration(it.task))]
+    :set_remaining(it) => [:fact(:duration(it.task))]
     :add_dependency(it) | :remove_dependency(it) => [:fact(:link(it.task, it.after))]
     :set_actual_start(it) => [:fact(:actual_start(it.task))]
     :set_actual_finish(it) => [:fact(:actual_finish(it.task))]
@@ -98,7 +99,8 @@ pub fn last_words(
 // thing.
 pub proof fn topics_find_every_word(change: Change, fact: Fact, name: Name, author: Text) {
   claim if fact.milestone() is none {
-    (change.word_on(fact) is not none)
+    (change.word_on(fact) is not none
+        or (change is :set_remaining(it) and fact == :duration(it.task)))
       == topics_of(change).any(topic => topics_covering(fact).has(topic))
   }
 

@@ -2,7 +2,7 @@
 import ./dates { date, january }
 import ./plan {
   Actual, Change, Editor, Holiday, Link, Name, NewDuration, NewOwner, NewTask, OfMilestone, Plan,
-  Promise, StatusDate, WorkingDays,
+  Promise, Remaining, StatusDate, WorkingDays,
 }
 
 // Mia is the manager. Today is January 31.
@@ -32,6 +32,10 @@ pub fn started(task: Name, day: Int) -> Change {
 
 pub fn finished(task: Name, day: Int) -> Change {
   :set_actual_finish(Actual { task, date: date(1, day) })
+}
+
+pub fn needs(task: Name, remaining: WorkingDays, from: Int) -> Change {
+  :set_remaining(Remaining { task, remaining, date: date(1, from) })
 }
 
 pub fn promise(milestone: Name, day: Int, after: List<Name>) -> Change {
