@@ -9,8 +9,8 @@ import ./dates { date, january }
 import ./desk { Desk }
 import ./plan { Change, Editor, Name, OfTask, Plan }
 import ./sample {
-  as_of, editor, finished, give, holiday, lasts, link, no_holiday, no_promise, promise, started,
-  task, unlink,
+  as_of, editor, finished, give, holiday, lasts, link, needs, no_holiday, no_promise, promise,
+  started, task, unlink,
 }
 import ./schedule { Schedule }
 import ./views
@@ -65,9 +65,22 @@ fn say(edit sheet: Sheet, author: Str, change: Change) {
     :set_milestone(it) =>
       sheet[("milestone", [it.milestone])] = "{it.promised.day_number()} {it.after.sorted()}"
     :remove_milestone(it) => sheet[("milestone", [it.milestone])] = ""
-    :set_remaining(_) => panic("no move reports days left")
+    :set_remaining(_) => panic("days left are said as an estimate")
     :set_status_date(it) => sheet[("status", ["status_date"])] = "{it.date.day_number()}"
   }
+}
+
+// A report of days left says the duration that it comes to, on what has been said before it.
+fn as_said(change: Change, sheet: Sheet) -> Change {
+  :set_remaining(it) = change else return change
+  start = sheet[("start", [it.task])].to_int() else panic("it has started")
+  var duration: Int = it.remaining
+  for day in start..it.date.day_number() {
+    on = views.date_of(day)
+    if on.weekday() <= 5 and sheet.get(("holiday", [on.text()])) != "yes" { duration += 1 }
+  }
+
+  lasts(it.task, duration)
 }
 
 fn say_no_task(edit sheet: Sheet, name: Name) {
@@ -110,7 +123,12 @@ fn Model.take_effect(edit self, number: Int) {
 
   // The plan has all that the edit said, and all else that it had before.
   var expected = sheet_of(@plan)
-  for change in sent.changes { say(edit expected, sent.author, change) }
+  for at, change in sent.changes {
+    meant = as_said(change, expected)
+    say(edit expected, sent.author, meant)
+    @edits[number - 1].changes[at] = meant
+  }
+
   expected.retain((_, value) => not value.is_empty())
   expect sheet_of(after) == expected
 
@@ -181,6 +199,7 @@ type Move =
   | add(waits: Bool)
   | renew(waits: Bool)
   | take_stock(is_late: Bool)
+  | report(is_late: Bool)
 
 fn Move.changes(self, name: Name) -> List<Change> {
   other: Name = if name == "a" { "b" } else { "a" }
@@ -200,6 +219,7 @@ fn Move.changes(self, name: Name) -> List<Change> {
     :add(waits) => [task(name, "ann", 1, if waits { [other] } else { [] })]
     :renew(waits) => Move.remove.changes(name) + Move.add(waits).changes(name)
     :take_stock(is_late) => [as_of(if is_late { 7 } else { 5 })]
+    :report(is_late) => [needs(name, 1, from: if is_late { 7 } else { 5 })]
   }
 }
 

@@ -147,6 +147,13 @@ pub fn History.last_write(self, fact: Fact) -> Write? {
   (try latest.first()).1
 }
 
+pub fn History.value_at(self, fact: Fact, revision: Int) -> Int? {
+  (kind, first, second) = fact.key()
+  writes = @archive.writes.all().under((@project, kind, first, second))
+  until = writes.before((@project, kind, first, second, revision + 1))
+  try (try until.reversed().limit(1).values().first()).to
+}
+
 // The write that gave a task its first duration, when it was last added.
 pub fn History.last_addition(self, task: Name) -> Write? {
   try @writes_to(:duration(task)).last_where(write => write.from is none)

@@ -41,6 +41,16 @@ test "history gives back the plan at every revision" (steps: List<DatedStep>) {
   }
 }
 
+test "a fact's value at a revision is that of the last write until then" {
+  var desk = launch_desk()
+  for change in [lasts("build", 6), lasts("docs", 1), lasts("build", 4)] {
+    desk.apply("mia", [change])
+  }
+
+  expect List.filled_by(5, revision => desk.history().value_at(:duration("build"), revision))
+    == [none, some(5), some(6), some(6), some(4)]
+}
+
 test "a milestone that was saved with no history keeps just the tasks that there were" {
   var desk = launch_desk()
   desk.apply("mia", [task("blog", "bo", 1)])

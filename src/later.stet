@@ -1,8 +1,8 @@
 // Finds what the author of a held edit has said since, in later edits that have taken effect.
 import ./access { Viewer }
-import ./plan { Change }
+import ./plan { Change, Name, NewDuration }
 import ./said { Topic, topics_of }
-import ./state { EditKey, Speaker, State, unrecorded_speaker }
+import ./state { Edit, EditKey, Speaker, State, unrecorded_speaker }
 
 pub type Later {
   state: read State,
@@ -26,7 +26,8 @@ pub fn Later.new(state: State, viewer: Viewer, author: Str, held: Int, speaker: 
   Later { state, viewer, author, held, speakers }
 }
 
-// Their last change about any of these topics.
+// Their last change about any of these topics. A report of days left is the estimate that it came
+// to.
 pub fn Later.last_word(edit self, topics: [Topic]) -> Change? {
   for topic in topics {
     if not @latest.has(topic) { @latest[topic] = @last_edit_about(topic) }
@@ -34,7 +35,17 @@ pub fn Later.last_word(edit self, topics: [Topic]) -> Change? {
 
   number = try topics.filter_map(topic => @latest[topic]).max()
   if not @changes.has(number) { @changes[number] = @viewer.details(@state, number).changes }
-  try @changes[number].last_where(change => topics_of(change).any(topic => topics.has(topic)))
+  word =
+    try @changes[number].last_where(change => topics_of(change).any(topic => topics.has(topic)))
+  if word is :set_remaining(it) { @estimate_left_by(number, it.task) } else { word }
+}
+
+// History has the duration even if the edit only restated it.
+fn Later.estimate_left_by(self, number: Int, task: Name) -> Change {
+  revision = @row((@viewer.project_id(), number)).revision
+  duration = @viewer.history(@state).value_at(:duration(task), revision)
+    else panic("a task's duration is in the history")
+  :set_duration(NewDuration { task, duration })
 }
 
 fn Later.last_edit_about(self, topic: Topic) -> Int? {
@@ -55,6 +66,10 @@ fn Later.last_edit_under(self, speaker: Str, topic: Topic) -> Int? {
 }
 
 fn Later.counts(self, key: EditKey) -> Bool {
-  row = @viewer.open(@state.edits.get(key) else panic("only an edit has details"))
+  row = @row(key)
   row.author == @author and row.has_taken_effect()
+}
+
+fn Later.row(self, key: EditKey) -> Edit {
+  @viewer.open(@state.edits.get(key) else panic("only an edit has details"))
 }

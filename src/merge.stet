@@ -3,7 +3,7 @@ import time { Date }
 import ./blame { Blame, Cause, Inquiry }
 import ./history { Baseline, Fact, History, Write, baseline_of, shifts_between, value_of }
 import ./moves { Moves }
-import ./plan { Change, Editor, Name, Plan }
+import ./plan { Change, Editor, Name, NewDuration, Plan }
 import ./promises
 import ./refusal { Refusal }
 import ./said { Topic }
@@ -130,7 +130,8 @@ fn explain(
   claim result.size == broken.size
 
   if broken.is_empty() { return [] }
-  foresight = foresee(plan, history, draft)
+  foresight =
+    foresee(plan, history, Draft { ..draft, changes: as_estimates(draft.changes, after.plan) })
   var inquiry = Inquiry(after, history, draft.changes)
   broken.map(name => {
     // A promise that this very edit makes comes after every revision. So only what its author
@@ -149,6 +150,15 @@ fn explain(
     }
 
     breach(name, after, found, draft)
+  })
+}
+
+// For blame, a report of days left is the duration that it comes to now, which the base might not
+// give. `edited` has these changes made, so where one is overridden, its number doesn't matter.
+fn as_estimates(changes: [Change], edited: Plan) -> List<Change> {
+  changes.filter_map(change => {
+    :set_remaining(it) = change else return change
+    :set_duration(NewDuration { task: it.task, duration: (try edited.tasks.get(it.task)).duration })
   })
 }
 

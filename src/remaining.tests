@@ -1,9 +1,9 @@
 // Reports of the days that a task has left.
 import server/scenarios
-import ./clients { send_acceptance }
+import ./clients { blame_in, send_acceptance }
 import ./dates { in_2026 }
 import ./december { as_of, needs, refusal_in, started, with_crew }
-import ./plan { Change, Holiday }
+import ./plan { Change, Holiday, Promise }
 import ./sample { lasts }
 
 with scenarios
@@ -42,5 +42,59 @@ test "a held report is counted afresh, and one that has taken effect isn't" {
     expect crew.send(crew.mia, [holiday(9)]).status() == 202
     expect send_acceptance(crew.mia, "{crew.project}/edits/5", 4).status() == 200
     expect crew.schedule().int_at("tasks.0.duration") == 13
+  })
+}
+
+test "a later report blocks a held estimate, unless it came to the same number" {
+  with_crew(crew => {
+    crew.apply(crew.ann, [started("design", 7)])
+    held = each(lasts("design", 8), needs("design", 3, from: 14))
+    expect crew.send(crew.mia, [held, lasts("test", 9)]).status() == 202
+
+    // The first only restates the 5 days that the plan has.
+    (left, status) = each((needs("design", 1, from: 11), 409), (needs("design", 4, from: 11), 200))
+    crew.apply(crew.mia, [left])
+    expect send_acceptance(crew.mia, "{crew.project}/edits/3", 3).status() == status
+  })
+}
+
+test "a report's word stays the number that it came to when it took effect" {
+  with_crew(crew => {
+    crew.apply(crew.ann, [started("design", 7)])
+    for change in [lasts("design", 12), lasts("design", 13), needs("design", 8, from: 14)] {
+      expect crew.send(crew.ann, [change]).status() == 202
+    }
+
+    expect send_acceptance(crew.mia, "{crew.project}/edits/5", 2).status() == 200
+    expect crew.send(crew.mia, [holiday(10)]).status() == 202
+    expect send_acceptance(crew.mia, "{crew.project}/edits/6", 3).status() == 200
+
+    // Counted again, the report would come to 12.
+    expect refusal_in(send_acceptance(crew.mia, "{crew.project}/edits/3", 4))
+      == `conflict ["design"]`
+    expect send_acceptance(crew.mia, "{crew.project}/edits/4", 4).status() == 200
+  })
+}
+
+test "a report is named as a rise in the estimate" {
+  with_crew(crew => {
+    crew.apply(crew.ann, [started("design", 7)])
+    crew.apply(crew.mia, [as_of(14)])
+    crew.apply(crew.ann, [needs("design", 4, from: 14)])
+    expect crew.schedule().int_at("tasks.0.duration") == 9
+    expect crew.days() == "7-17, 18-24, 25-29"
+    expect blame_in(crew.send(crew.bo, [lasts("build", 8)])) == ("2027-01-01", [(4, "design")])
+  })
+}
+
+// Nine days were harmless on the base, though a report couldn't have been made there.
+test "a held report has the blame of the estimate that it comes to" {
+  with_crew(crew => {
+    crew.apply(crew.ann, [started("design", 7)])
+    sooner = Promise { milestone: "launch", promised: in_2026(12, 28), after: ["test"] }
+    crew.apply(crew.mia, [:set_milestone(sooner)])
+    held = crew.send(crew.ann, [each(lasts("design", 9), needs("design", 4, from: 14))])
+    expect held.json_at("breaks.0.together_with")
+      == `[{"number":3,"author":"mia","was_seen":false}]`
   })
 }
