@@ -32,13 +32,19 @@ pub type Inquiry {
   history: History,
   writes: Map<Fact, List<Write>> = Map(),
   outline: Frozen<Outline>,
+  gives_status_date: Bool,
   room: Int = max_causes,  // less those that have been named
 }
 
 // `schedule` has the changes that are being weighed, which aren't in the history and so aren't
 // named.
 pub fn Inquiry.new(schedule: Schedule, history: History, changes: [Change]) -> Inquiry {
-  Inquiry { schedule, history, outline: Frozen.of(Outline(schedule, history, changes)) }
+  Inquiry {
+    schedule,
+    history,
+    outline: Frozen.of(Outline(schedule, history, changes)),
+    gives_status_date: changes.any(change => change is :set_status_date(_)),
+  }
 }
 
 // What has been found for one milestone. Each cause is kept under its revision, with its task's
@@ -93,15 +99,42 @@ fn Inquiry.walk(
     if trail.at == trail.chain.size { trail.chain.push(name) }
     trail.is_last = trail.at == 0
     @examine(name, since, edit trail)
-    if @anchor(name, since) is not none { break }
+    if @schedule.is_set_by_status_date(name) or @anchor(name, since) is not none { break }
     earlier = @waited_for(name, promised) else break
     @blame_rises(:link(name, earlier), 1, since, edit trail)
     name = earlier
     trail.at += 1
   }
 
-  first = @anchor(name, since) else @schedule.plan.start
+  var first: Boundary = @anchor(name, since) else @schedule.plan.start
+  if @schedule.is_set_by_status_date(name) and @schedule.plan.status_date is some(status) {
+    first = status
+    @blame_status_date(name, status, since, edit trail)
+  }
+
   @blame_holidays(first, @schedule.dates[last].finish, since, edit trail)
+}
+
+// If the status date has this task later than a baseline did, blames the last edit since then that
+// moved it later and hasn't been taken back.
+fn Inquiry.blame_status_date(
+  edit self,
+  name: Name,
+  status: Day,
+  since: Baseline,
+  edit trail: Trail,
+) {
+  was = since.tasks.get(name) else return
+  now = @schedule.dates[name]
+  has_started = @schedule.plan.tasks[name].actual_start is not none
+  is_later = if has_started { now.finish > was.finish } else { now.start > was.start }
+  if @gives_status_date or not is_later { return }
+
+  // Every write after this one came from the status date or beyond it, and so added nothing.
+  writes = @writes_to(:status_date, since.revision)
+  if writes.last_where(write => write.from is not some(from) or from < status) is some(last) {
+    trail.blame(last.stamp, :status_date)
+  }
 }
 
 fn Inquiry.blame_holidays(
@@ -171,8 +204,11 @@ fn Inquiry.examine(edit self, name: Name, since: Baseline, edit trail: Trail) {
   finishes_late = expected is not some(then) or dates.finish > then.finish
 
   if task.actual_finish is none {
-    @blame_rises(:duration(name), task.duration, since, edit trail)
     if finishes_late { @blame_record(:actual_finish(name), none, since, edit trail) }
+
+    // With a lower estimate or an earlier start, it would still run until the status date.
+    if task.actual_start is not none and schedule.is_set_by_status_date(name) { return }
+    @blame_rises(:duration(name), task.duration, since, edit trail)
   } else {
     @blame_time_taken(name, finishes_late, since, edit trail)
     if not finishes_late { return }

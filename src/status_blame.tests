@@ -1,0 +1,84 @@
+// Who is named in a project that has a status date.
+import server/scenarios
+import ./clients { blame_in }
+import ./december { with_crew }
+import ./desk { launch_desk }
+import ./plan { Change, OfTask }
+import ./sample { as_of, finished, lasts, link, promise, started, task }
+
+test "a status date is named with the task that it held back" with scenarios {
+  with_crew(crew => {
+    crew.apply(crew.mia, [december.as_of(14)])
+    held = crew.send(crew.cy, [lasts("test", 5)])
+    expect blame_in(held) == ("2027-01-01", [(2, "design")])
+    expect held.json_at("breaks.0.chain") == `["design","build","test"]`
+    expect held.json_at("breaks.0.together_with.0.was_seen") == "false"
+  })
+}
+
+test "the chain begins at that task, and only the last status date is named" with scenarios {
+  with_crew(crew => {
+    crew.apply(crew.ann, [lasts("design", 6)])
+    crew.apply(crew.ann, [december.started("design", 7), december.finished("design", 14)])
+    for day in [17, 18] { crew.apply(crew.mia, [december.as_of(day)]) }
+    held = crew.send(crew.cy, [lasts("test", 6)])
+    expect blame_in(held) == ("2027-01-01", [(5, "build")])
+    expect held.json_at("breaks.0.chain") == `["build","test"]`
+  })
+}
+
+// Makes these edits to the sample plan, numbered from 2, and then weighs the last from revision 1.
+// Returns each named edit, as its number and its task.
+fn named(edits: [List<Change>], last: [Change] = [lasts("ship", 20)]) -> List<Text> {
+  var desk = launch_desk()
+  for changes in edits { desk.apply("mia", changes) }
+  desk.assess("mia", last).breaks[0].together_with.map(it => "{it.number} {it.task else "-"}")
+}
+
+fn named_of_dates(days: [Int]) -> List<Text> { named(days.map(day => List.filled(1, as_of(day)))) }
+
+test "a status date that was taken back isn't named, but one that partly stands is" {
+  expect named_of_dates([6, 4]).is_empty()
+  expect named_of_dates([6, 8, 6]) == ["2 design"]
+  expect named_of_dates([6, 8, 7]) == ["3 design"]
+  expect named_of_dates([8, 5, 6]) == ["4 design"]
+  expect named_of_dates([6, 6]) == ["2 design"]
+}
+
+test "a status date isn't named unless its task is later than it was at the promise" {
+  promised = [as_of(9), promise("launch", 29, ["ship"])]  // The 9th is a Saturday.
+  expect named([promised, [as_of(11)], [lasts("design", 4)]]) == ["4 design"]
+  expect named([promised, [as_of(12)]]) == ["3 design"]
+  expect named([[as_of(6)], [task("study", "ann", 1), link("design", "study")]]) == ["3 study"]
+}
+
+test "a status date since the base is named if the edit was harmless there" {
+  expect named([[as_of(6)], [promise("launch", 20, ["ship"])]], [lasts("ship", 4)]) == ["2 design"]
+}
+
+test "a held status date is put down to rises, and never to an earlier status date" {
+  edits: List<List<Change>> = [[as_of(5)], [lasts("build", 6)]]
+  expect named(edits, each([as_of(12)], [as_of(5), lasts("ship", 20)])) == ["3 build"]
+}
+
+test "a started task's estimate and start are only named until its duration has run out" {
+  edits: List<List<Change>> = [[lasts("design", 4)], [started("design", 5)]]
+  expect named(edits + [[as_of(8)]]) == ["2 design", "3 design"]
+  expect named(edits + [[as_of(11)]]) == ["4 design"]
+}
+
+test "a recorded date is blamed even if the status date had forecast it" {
+  expect named([[as_of(6)], [started("design", 6)]]) == ["3 design"]
+  expect named([[started("design", 4)], [as_of(8)], [finished("design", 8)]]) == ["4 design"]
+  expect named([[as_of(6), promise("launch", 20, ["ship"])], [started("design", 6)]]).is_empty()
+}
+
+test "clearing a finish that the promise relied on is named along with the status date" {
+  done = [started("design", 4), finished("design", 6), promise("launch", 20, ["ship"])]
+  reopened = [Change.clear_actuals(OfTask { task: "design" }), started("design", 4)]
+  expect named([done, [as_of(7)], reopened]) == ["3 design", "4 design"]
+}
+
+test "a chain goes on through a task that's presumed over" {
+  expect named([[lasts("design", 4)], [started("build", 8)], [as_of(11)]]) == ["2 design"]
+}
