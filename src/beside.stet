@@ -51,7 +51,7 @@ fn Inquiry.look_beside(
   calendar = Calendar(outline.holidays.filter(it => it.1 <= since.revision).map(it => it.0))
   var stages = List<Stage>()
   for task in outline.tasks {
-    stage = @stage_of(task, since, calendar)
+    stage = @with_status_date(task.name, @stage_of(task, since, calendar), calendar)
     stages.push(if was_harmless { Stage { ..stage, alone: stage.undone } } else { stage })
   }
 
@@ -103,6 +103,24 @@ fn Inquiry.stage_of(edit self, task: Outlined, since: Baseline, calendar: Calend
   Stage { now, undone, alone, links }
 }
 
+// Whatever is undone, a task doesn't begin before the status date, or if it has begun, end before
+// it.
+fn Inquiry.with_status_date(self, name: Name, take stage: Stage, calendar: Calendar) -> Stage {
+  first = calendar.position(@schedule.status_date_for(name) else return stage)
+  has_started = @schedule.plan.tasks[name].actual_start is not none
+  Stage {
+    ..stage,
+    now: held_back(stage.now, first, has_started),
+    undone: held_back(stage.undone, first, has_started),
+    alone: held_back(stage.alone, first, has_started),
+  }
+}
+
+fn held_back(timing: Timing, first: Int, has_started: Bool) -> Timing {
+  days_done = if has_started { timing.days - 1 } else { 0 }
+  Timing { ..timing, opens: max(timing.opens, first - days_done) }
+}
+
 // The lowest that a task's estimate has been since a baseline, while it was unfinished.
 fn Inquiry.lowest_estimate(edit self, name: Name, since: Baseline) -> Int {
   task = @schedule.plan.tasks[name]
@@ -151,9 +169,7 @@ fn Inquiry.blame_links(
 
     if blamed.has(place) { continue }
     @examine(name, since, edit trail)
-    if waits[place].is_empty() {
-      beginnings.push(@anchor(name, since) else schedule.plan.start)
-    }
+    if waits[place].is_empty() { beginnings.push(@beginning(name, since)) }
   }
 
   if beginnings.min() is some(first) and schedule.last_of(trail.chain) is some(last) {
@@ -161,4 +177,13 @@ fn Inquiry.blame_links(
   }
 
   trail
+}
+
+// The first day on which a holiday delays a chain that begins with this task. One that hasn't
+// started may be waiting only for the status date, now that its dependencies' delays are undone.
+fn Inquiry.beginning(self, name: Name, since: Baseline) -> Boundary {
+  opens = @anchor(name, since) else @schedule.plan.start
+  status = @schedule.status_date_for(name) else return opens
+  has_started = @schedule.plan.tasks[name].actual_start is not none
+  if has_started and not @schedule.is_set_by_status_date(name) { opens } else { max(opens, status) }
 }

@@ -4,7 +4,7 @@ import ./clients { add_to_team, blame_in, create_project, send_edit, sign_up, wi
 import ./dates { january }
 import ./desk { Desk }
 import ./plan { Change, Name, Plan, WorkingDays }
-import ./sample { finished, holiday, lasts, link, promise, started, task }
+import ./sample { as_of, finished, holiday, lasts, link, promise, started, task }
 
 //   api (Ann) --> test (Cy)
 //   ui (Bo) ---/
@@ -157,4 +157,22 @@ test "parallel delays from before the latest promise are named if the edit was h
   ]
   expect named(edits) == ["2 api", "3 ui", "4 -"]
   expect named(edits, [lasts("test", 7)]).is_empty()
+}
+
+test "other chains are judged from the status date" {
+  // Only with the status date does a day more for `ui` miss the promise.
+  rises: List<List<Change>> = [[lasts("api", 5)], [lasts("ui", 4)]]
+  expect named(rises) == ["2 api"]
+  expect named(rises + [[as_of(12)]]) == ["2 api", "3 ui", "4 api"]
+}
+
+test "a rise beside the chain isn't named if the status date would hold its task back anyway" {
+  edits: List<List<Change>> = [[lasts("api", 7)], [lasts("ui", 5), started("ui", 11)]]
+  expect named(edits + [[started("api", 11), as_of(14)]]) == ["2 api", "3 ui"]
+  expect named(edits + [[started("api", 11), as_of(each(15, 18))]]) == ["2 api"]
+}
+
+test "another chain names neither the status date, nor a holiday before it" {
+  edits: List<List<Change>> = [[started("api", 18)], [lasts("ui", 4)], [holiday(12)], [as_of(14)]]
+  expect named(edits) == ["2 api", "3 ui"]
 }

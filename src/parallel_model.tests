@@ -1,12 +1,12 @@
-// Judges blame on generated plans whose edits only raise estimates. The model lists every chain,
-// and adds up its days.
+// Judges blame on generated plans whose edits only raise estimates, and may then set a status date.
+// The model lists every chain, and adds up its days.
 import random { Rng }
 import ./calendar { Calendar }
 import ./dates { january }
 import ./desk { Desk }
 import ./merge { Breach }
 import ./plan { Change, Name, Plan, Promise }
-import ./sample { editor, lasts, task }
+import ./sample { as_of, editor, lasts, started, task }
 import ./schedule { Schedule }
 import ./views { date_of }
 
@@ -22,6 +22,8 @@ data Case {
   due: Int = 0,                 // the working days until the promised day
   edits: List<Estimates> = [],  // These are numbered from 2.
   held: Estimates = Map(),
+  begun: List<Name> = [],  // These wait for nothing, and started on the first day.
+  gone: Int = 0,           // the working days before the status date, if one last edit sets that
 }
 
 // Estimates are short, so that chains often tie. The last edit may also restate or cut one.
@@ -43,6 +45,13 @@ fn draw(edit rng: Rng) -> Case {
   case
 }
 
+fn Case.with_status_date(self, edit rng: Rng) -> Case {
+  begun = names.filter(name => @after[name].is_empty() and rng.below(2) == 0)
+  Case { ..self, begun, gone: 1 + rng.below(4), due: @due + rng.below(3) }
+}
+
+fn Case.status_edit(self) -> Int { @edits.size + 2 }
+
 fn some_tasks(edit rng: Rng) -> List<Name> {
   List.filled_by(1 + rng.below(2), _ => names[rng.below(names.size)])
 }
@@ -63,10 +72,14 @@ fn Case.chains_to(self, ends: [Name]) -> List<List<Name>> {
   ends.flat_map(last => @chains_to(@after[last]).map(chain => chain + [last]))
 }
 
-fn length(chain: [Name], estimates: Estimates) -> Int { chain.sum(name => estimates[name]) }
+fn Case.length(self, chain: [Name], estimates: Estimates) -> Int {
+  first = estimates[chain[0]]
+  until = if @begun.has(chain[0]) { max(first, @gone + 1) } else { @gone + first }
+  until + chain[1..].sum(name => estimates[name])
+}
 
 fn Case.latest(self, estimates: Estimates) -> Int {
-  @chains_to(@ends).map(chain => length(chain, estimates)).max() else panic("there's a chain")
+  @chains_to(@ends).map(chain => @length(chain, estimates)).max() else panic("there's a chain")
 }
 
 // The promised day, or the one that the held edit would lead to by itself.
@@ -81,8 +94,10 @@ fn Case.breach(self) -> (Breach, Schedule)? {
   due = try Calendar([]).nth_working_day(january(4), @due)
   pledge = Change.set_milestone(Promise { milestone: "end", promised: date_of(due), after: @ends })
   var desk = Desk { plan: Plan { start: january(4) } }
-  desk.apply("mia", names.map(it => task(it, "mia", @planned[it], @after[it])) + [pledge], base: 0)
+  tasks = names.map(it => task(it, "mia", @planned[it], @after[it]))
+  desk.apply("mia", tasks + @begun.map(it => started(it, 4)) + [pledge], base: 0)
   for changed in @edits { desk.apply("mia", changes_of(changed)) }
+  if @gone > 0 { desk.apply("mia", [as_of(4 + @gone)]) }
   assessment = desk.assess("mia", changes_of(@held))
   (try assessment.breaks.first(), assessment.after)
 }
@@ -90,8 +105,10 @@ fn Case.breach(self) -> (Breach, Schedule)? {
 fn for_held_cases(seed: Int, judge: fn(Case, Breach, Schedule)) {
   var rng = random.new(seed)
   for _ in 0..10 {
-    case = draw(edit rng)
-    if case.breach() is some((breach, schedule)) { judge(case, breach, schedule) }
+    plain = draw(edit rng)
+    for case in [plain, plain.with_status_date(edit rng)] {
+      if case.breach() is some((breach, schedule)) { judge(case, breach, schedule) }
+    }
   }
 }
 
@@ -111,8 +128,9 @@ fn Case.without(self, undone: [Name]) -> Estimates {
 test "nobody beside the chain is named for a task that had the slack for it" (seed: Int) {
   for_held_cases(seed, (case, breach, _) => {
     rest = case.without(breach.chain)
-    late = case.chains_to(case.ends).filter(chain => length(chain, rest) > case.limit())
+    late = case.chains_to(case.ends).filter(chain => case.length(chain, rest) > case.limit())
     for cause in breach.together_with {
+      if case.gone > 0 and cause.number == case.status_edit() { continue }
       name = cause.task else panic("a rise has a task")
       expect case.edits[cause.number - 2].has(name)
       expect breach.chain.has(name) or late.any(chain => chain.has(name))
@@ -125,9 +143,23 @@ test "nobody beside the chain is named for a task that had the slack for it" (se
 fn Case.outcomes(self, undone: List<Name>) -> List<List<Name>> {
   (rest, alone) = (@without(undone), @without(names))
   if @latest(rest) <= @limit() { return [undone] }
-  ranked = @chains_to(@ends).map(chain => ((length(chain, rest), length(chain, alone)), chain))
+  ranked = @chains_to(@ends).map(chain => ((@length(chain, rest), @length(chain, alone)), chain))
   first = ranked.map(it => it.0).max()
   ranked.filter(it => it.0 == first).flat_map(it => @outcomes(undone + it.1))
+}
+
+// Whether a task has started, and its duration has run out before the status date.
+fn Case.has_run_out(self, name: Name) -> Bool {
+  @begun.has(name) and @estimates(_ => true)[name] <= @gone
+}
+
+// Whether the status date sets this first task of a chain, and has it later than it was at the
+// promise, or than the held edit would have had it on a base where that was harmless.
+fn Case.is_held_back(self, name: Name) -> Bool {
+  if not @begun.has(name) { return @gone > 0 }
+  was_harmless = Case { ..self, gone: 0 }.limit() == @due
+  @has_run_out(name)
+    and (@planned[name] <= @gone or was_harmless and @estimates(_ => false)[name] <= @gone)
 }
 
 // The edits whose rise in one of these tasks still stands, each with the task that's shown for it.
@@ -135,12 +167,15 @@ fn Case.blame(self, blamed: [Name], chain: [Name], schedule: Schedule) -> List<(
   var found = List<(Int, Name?)>()
   for at, changed in @edits {
     before = Case { ..self, held: Map() }.estimates(number => number < at + 2)
-    raised = changed.keys().filter(it => blamed.has(it) and before[it] < @estimates(_ => true)[it])
+    raised = changed.keys()
+      .filter(it => blamed.has(it) and before[it] < @estimates(_ => true)[it])
+      .filter(it => not @has_run_out(it))
     if raised.is_empty() { continue }
     shown = raised.min_by(name => (not chain.has(name), schedule.dates[name].start, name[..]))
     found.push((at + 2, shown))
   }
 
+  if @is_held_back(chain[0]) { found.push((@status_edit(), chain[0])) }
   found
 }
 

@@ -235,9 +235,15 @@ pub fn Schedule.overdue(self, name: Name) -> Overdue? {
   if @calendar.days_between(ready, status) > 0 { :start } else { none }
 }
 
+// The status date, unless the task has finished or is presumed over.
+pub fn Schedule.status_date_for(self, name: Name) -> Day? {
+  is_over = @plan.tasks[name].actual_finish is not none or @presumed_over.has(name)
+  if is_over { none } else { @plan.status_date }
+}
+
 // Whether the status date is what gives a task its start, or its finish once it has started.
 pub fn Schedule.is_set_by_status_date(self, name: Name) -> Bool {
-  @overdue(name) is not none and not @presumed_over.has(name)
+  @status_date_for(name) is not none and @overdue(name) is not none
 }
 
 // Of these tasks, the one that finishes last. A tie goes to the first that's listed.

@@ -4,7 +4,7 @@ import ./clients { blame_in }
 import ./december { with_crew }
 import ./desk { launch_desk }
 import ./plan { Change, OfTask }
-import ./sample { as_of, finished, lasts, link, promise, started, task }
+import ./sample { as_of, finished, holiday, lasts, link, promise, started, task }
 
 test "a status date is named with the task that it held back" with scenarios {
   with_crew(crew => {
@@ -65,6 +65,17 @@ test "a started task's estimate and start are only named until its duration has 
   edits: List<List<Change>> = [[lasts("design", 4)], [started("design", 5)]]
   expect named(edits + [[as_of(8)]]) == ["2 design", "3 design"]
   expect named(edits + [[as_of(11)]]) == ["4 design"]
+}
+
+test "neither a new dependency of that task is named, nor a holiday before the status date" {
+  study = [
+    task("study", "ann", 1),
+    link("design", "study"),
+    started("study", 4),
+    finished("study", 4),
+  ]
+  expect named([study, [holiday(6)], [as_of(7)], [holiday(7)]]) == ["4 design", "5 -"]
+  expect named([[started("design", 4)], [holiday(5)], [as_of(11)]]) == ["4 design"]
 }
 
 test "a recorded date is blamed even if the status date had forecast it" {
