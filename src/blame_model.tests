@@ -5,7 +5,7 @@ import ./calendar { Day }
 import ./desk { Desk }
 import ./generated { Slot, Step, attempt, is_on_late_chain, name_of, schedule_after }
 import ./merge { Breach, Draft }
-import ./plan { Actual, Change, Editor, Name, Plan, Promise, WorkingDays }
+import ./plan { Actual, Change, Editor, Name, Plan, Promise, StatusDate, WorkingDays }
 import ./sample { editor, lasts, no_promise, promise }
 import ./schedule { Schedule }
 import ./views { date_of }
@@ -130,23 +130,26 @@ fn Story.replay(self, base: Int, numbers: [Int], last: Change) -> Schedule? {
   attempt(was, kept + [last])
 }
 
-fn expect_fair_blame(moves: [Move]) {
-  story = story_of(moves)
-  for base in 1..=story.desk.revision {
-    for (sender, last) in near_misses(story.schedules[base]) {
+// Judges each edit that was harmless on its base and is now held, given that base and the edit.
+fn Story.for_surprises(self, judge: fn(Int, Change, Breach, Schedule)) {
+  for base in 1..=@desk.revision {
+    for (sender, last) in near_misses(@schedules[base]) {
       draft = Draft { editor: Editor { ..editor(sender), is_manager: true }, base, changes: [last] }
-      assessment = merge.assess(story.desk.plan, story.desk.history(), draft, _ => none) catch _ {
-        continue
-      }
-
-      breach = assessment.breaks.first() else continue
-      named = breach.together_with.map(it => it.number)
-      expect named.any(number => number > base)
-      expect named.all(number => story.bears_on(number, breach, assessment.after))
-
-      if story.replay(base, named, last) is some(replayed) { expect is_late(replayed) }
+      assessment = merge.assess(@desk.plan, @desk.history(), draft, _ => none) catch _ { continue }
+      if assessment.breaks.first() is some(breach) { judge(base, last, breach, assessment.after) }
     }
   }
+}
+
+fn expect_fair_blame(moves: [Move]) {
+  story = story_of(moves)
+  story.for_surprises((base, last, breach, after) => {
+    named = breach.together_with.map(it => it.number)
+    expect named.any(number => number > base)
+    expect named.all(number => story.bears_on(number, breach, after))
+
+    if story.replay(base, named, last) is some(replayed) { expect is_late(replayed) }
+  })
 }
 
 test "an edit that was harmless on its base names edits that are enough to make it late" (
@@ -252,4 +255,50 @@ test "nor is a finish that only runs into days off" {
   expect_slack_unnamed([:finish(1, 0)])
   expect_slack_unnamed([:start(0, 0), :plain(:drop_promise), :plain(:finish(0, 22))])
   expect_slack_unnamed([:start(0, -2), :start(0, -3), :plain(:add_holiday(4))])
+}
+
+// A status date is drawn near a task's start.
+type DatedMove = plain(Move) | take_stock(Slot, Offset)
+
+fn dated_story_of(moves: [DatedMove]) -> Story {
+  var story = story_of([])
+  for move in moves {
+    match move {
+      :plain(it) => story.send(it.changes(story.latest()) else continue)
+      :take_stock(slot, days) => {
+        near = (story.latest().dates.get(name_of(slot)) else continue).start
+        story.send([:set_status_date(StatusDate { date: date_of(near + days) })])
+      }
+    }
+  }
+
+  story
+}
+
+fn is_presumed_over(schedule: Schedule, name: Name) -> Bool {
+  schedule.plan.tasks.any((later, it) => {
+    it.after.has(name) and (it.actual_start is not none or is_presumed_over(schedule, later))
+  })
+}
+
+test "with status dates, an edit that was harmless on its base names a later one, and no bystander" (
+  moves: List<DatedMove>,
+) {
+  set_time_limit(5m)
+  story = dated_story_of(moves)
+  story.for_surprises((base, _, breach, after) => {
+    first = breach.chain[0]
+    is_held_back = after.is_set_by_status_date(first)
+    expect not breach.chain[1..].any(name => after.is_set_by_status_date(name))
+
+    // Nobody is named for ending a presumption, as README.md says.
+    expect breach.together_with.any(it => it.number > base)
+      or (is_held_back and story.schedules[base..].any(was => is_presumed_over(was, first)))
+
+    others = breach.together_with.filter(it => not story.bears_on(it.number, breach, after))
+    expect others.size <= if is_held_back { 1 } else { 0 }
+    for other in others {
+      expect story.edits[other.number] is [:set_status_date(_)] and other.task == first
+    }
+  })
 }

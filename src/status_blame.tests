@@ -90,6 +90,12 @@ test "clearing a finish that the promise relied on is named along with the statu
   expect named([done, [as_of(7)], reopened]) == ["3 design", "4 design"]
 }
 
+test "nobody is named for ending the presumption that a task is over" {
+  promised = [as_of(7), started("build", 7), promise("launch", 20, ["docs"])]
+  cleared = [Change.clear_actuals(OfTask { task: "build" })]
+  expect named([promised, cleared], [lasts("docs", 20)]).is_empty()
+}
+
 test "a chain goes on through a task that's presumed over" {
   expect named([[lasts("design", 4)], [started("build", 8)], [as_of(11)]]) == ["2 design"]
 }
