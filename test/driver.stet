@@ -3,6 +3,7 @@
 import exec
 import json { Json }
 import settings
+import time
 import web
 
 data Joined is Json { token: Text }
@@ -44,6 +45,19 @@ pub fn add(task: Int, days: Int, after: [Int]) -> Text {
 
 pub fn lasts(task: Int, days: Int) -> Text {
   json.object().put("type", "set_duration").put("task", name(task)).put("duration", days).finish()
+}
+
+// Each task waits for the ten before it.
+pub fn one_chain() -> List<Text> {
+  List.filled_by(task_count, i => add(i, 1, List.filled_by(min(i, 10), back => i - 1 - back)))
+}
+
+// Every third day from February 16, 2026.
+pub fn holidays() -> List<Text> {
+  List.filled_by(1_000, i => {
+    date = time.Date.from_day_number(20_500 + 3 * i)
+    json.object().put("type", "add_holiday").put("date", date.text()).finish()
+  })
 }
 
 pub fn milestones(promised: Str, task_of: fn(Int) -> Int) -> List<Text> {

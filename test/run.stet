@@ -2,10 +2,10 @@
 import exec
 import json { Json }
 import settings
-import time
 import web
 import ./driver {
-  Blocked, Edit, add, edit_body, lasts, milestones, name, sign_up, start, submit, task_count,
+  Blocked, Edit, add, edit_body, holidays, lasts, milestones, name, one_chain, sign_up, start,
+  submit, task_count,
 }
 
 data Schedule is Json { revision: Int, tasks: List<Task>, milestones: List<Milestone> }
@@ -14,17 +14,7 @@ data Milestone is Json { is_late: Bool }
 
 // One chain of tasks, each of which waits for the ten before it, with 1,000 holidays in its way and
 // 50 milestones at its end.
-fn tasks_and_holidays() -> List<Text> {
-  tasks =
-    List.filled_by(task_count, i => add(i, 1, List.filled_by(min(i, 10), back => i - 1 - back)))
-
-  holidays = List.filled_by(1_000, i => {
-    date = time.Date.from_day_number(20_500 + 3 * i)
-    json.object().put("type", "add_holiday").put("date", date.text()).finish()
-  })
-
-  tasks + holidays
-}
+fn tasks_and_holidays() -> List<Text> { one_chain() + holidays() }
 
 fn last_milestones() -> List<Text> { milestones("2050-01-01", i => task_count - 1 - i) }
 
