@@ -72,7 +72,9 @@ pub fn Calendar.position(self, day: Boundary) -> Int {
 pub fn Calendar.days_between(self, from: Boundary, to: Boundary) -> Int {
   claim result == @working_days(from, to)
 
-  if to <= from { 0 } else { @position(to) - @position(from) }
+  if to <= from { return 0 }
+  proof rank_counts_working_days(self, from, to)
+  @position(to) - @position(from)
 }
 
 // Returns the last of `count` working days from `from` on, or none if the calendar ends first.

@@ -147,6 +147,8 @@ pub spec fn Change.word_on_owner(self, name: Name, author: Text) -> Text?? {
 }
 
 spec fn value_after(plan: Plan, changes: [Change], fact: Fact) -> Int? {
+  claim if fact is not :duration(_) { result == stated_after(plan, changes, fact) }
+
   last = changes.last() else return value_of(plan, fact)
   earlier = changes[..changes.size - 1]
   if last is :set_remaining(it) and fact == :duration(it.task) {
@@ -173,6 +175,37 @@ spec fn working_days_after(plan: Plan, changes: [Change], from: Int, to: Int) ->
   is_off = Day.of(to - 1) is some(day) and stated_after(plan, changes, :holiday(day)) is not none
   working_days_after(plan, changes, from, to - 1)
     + if is_weekday(to - 1) and not is_off { 1 } else { 0 }
+}
+
+// The working days in `from..to`, with a plan's own holidays.
+spec fn Plan.working_days(self, from: Int, to: Int) -> Int {
+  decreases max(to - from, 0)
+
+  if to <= from { return 0 }
+  is_off = Day.of(to - 1) is some(day) and @holidays.has(day)
+  @working_days(from, to - 1) + if is_weekday(to - 1) and not is_off { 1 } else { 0 }
+}
+
+proof fn calendar_counts_alike(plan: Plan, calendar: Calendar, from: Day, to: Day) {
+  require every day: Day {
+    calendar.is_working(day) == (is_weekday(day) and not plan.holidays.has(day))
+  }
+
+  claim calendar.working_days(from, to) == plan.working_days(from, to)
+  decreases max(to - from, 0)
+
+  if from < to { calendar_counts_alike(plan, calendar, from, to - 1) }
+}
+
+proof fn changes_count_alike(before: Plan, changes: [Change], after: Plan, from: Day, to: Day) {
+  require every fact: Fact { value_of(after, fact) == value_after(before, changes, fact) }
+  claim after.working_days(from, to) == working_days_after(before, changes, from, to)
+  decreases max(to - from, 0)
+
+  if from < to {
+    prove value_of(after, :holiday(to - 1)) == value_after(before, changes, :holiday(to - 1))
+    changes_count_alike(before, changes, after, from, to - 1)
+  }
 }
 
 spec fn owner_after(plan: Plan, changes: [Change], name: Name, author: Text) -> Text? {
@@ -218,6 +251,11 @@ pub fn Plan.edited(self, editor: Editor, changes: [Change]) -> Plan {
 
     if not editor.may_make(change, plan) { fail Refusal { reason: :not_allowed } }
     if change is :add_task(new) and plan.tasks.has(new.task) { added_again.push(new.task) }
+    if change is :set_remaining(it) and plan.tasks.get(it.task)?.actual_start is some(start) {
+      proof changes_count_alike(self, changes[..at], plan, start, it.date.day_number())
+      prove value_after(self, changes[..at], :actual_start(it.task)) == start
+    }
+
     plan.apply(editor, change)
   }
 
@@ -255,7 +293,9 @@ fn Plan.apply(edit self, editor: Editor, change: Change) {
   claim if succeeds {
     every fact: Fact {
       if change is :set_remaining(it) and fact == :duration(it.task) {
-        value_of(self, fact) == (old self).duration_with(it, editor)
+        value_of(old self, :actual_start(it.task)) is some(start)
+          and value_of(self, fact)
+            == (old self).working_days(start, it.date.day_number()) + it.remaining
       } else {
         value_of(self, fact)
           == if change.word_on(fact) is some(value) { value } else { value_of(old self, fact) }
@@ -333,10 +373,17 @@ fn Plan.apply(edit self, editor: Editor, change: Change) {
 
 // The working days that a task has had, and those that it has left.
 fn Plan.duration_with(self, left: Remaining, editor: Editor) -> WorkingDays {
+  claim if succeeds {
+    value_of(self, :actual_start(left.task)) is some(start)
+      and result == @working_days(start, left.date.day_number()) + left.remaining
+  }
+
   task = @tasks.get(left.task) else fail unknown_task(left.task)
   day = editor.past_day(left.date, left.task)
   if task.actual_start is some(start) and start <= day and task.actual_finish is none {
-    return WorkingDays.of(Calendar(@holidays).days_between(start, day) + left.remaining)
+    calendar = Calendar(@holidays)
+    proof calendar_counts_alike(self, calendar, start, day)
+    return WorkingDays.of(calendar.days_between(start, day) + left.remaining)
       else fail Refusal { reason: :too_large, names: [left.task] }
   }
 

@@ -36,12 +36,14 @@ pub type Schedule {
 spec fn are_presumed_over(names: Set<Name>, plan: Plan) -> Bool {
   every name, task in plan.tasks {
     if task.actual_start is not none or names.has(name) { task.after.all(it => names.has(it)) }
+  } and every earlier in names { is_waited_for(earlier, names, plan) }
+}
+
+// Whether a task that has started, or one of these, waits for it.
+spec fn is_waited_for(earlier: Name, names: Set<Name>, plan: Plan) -> Bool {
+  any name, task in plan.tasks {
+    task.after.has(earlier) and (task.actual_start is not none or names.has(name))
   }
-    and every earlier in names {
-      any name, task in plan.tasks {
-        task.after.has(earlier) and (task.actual_start is not none or names.has(name))
-      }
-    }
 }
 
 spec fn waits_for_dependencies(task: Task, own: Dates, dates: Map<Name, Dates>) -> Bool {
@@ -158,8 +160,32 @@ fn behind_started_tasks(plan: Plan) -> Set<Name> {
   var found = Set<Name>()
   var pending = plan.tasks.keys().filter(name => plan.tasks[name].actual_start is not none)
   while pending.pop() is some(name) {
+    invariant every it in found { is_waited_for(it, found, plan) }
+    invariant every it in pending {
+      found.has(it) or plan.tasks.get(it)?.actual_start is not none
+    }
+
+    invariant every own, task in plan.tasks {
+      if task.actual_start is not none or found.has(own) {
+        pending.has(own) or task.after.all(it => found.has(it))
+      }
+    }
+
     task = plan.tasks.get(name) else continue  // The plan is about to be refused for that.
-    for earlier in task.after {
+    for at, earlier in task.after {
+      invariant task.actual_start is not none or found.has(name)
+      invariant every i in 0..at { found.has(task.after[i]) }
+      invariant every it in found { is_waited_for(it, found, plan) }
+      invariant every it in pending {
+        found.has(it) or plan.tasks.get(it)?.actual_start is not none
+      }
+
+      invariant every own, other in plan.tasks {
+        if own != name and (other.actual_start is not none or found.has(own)) {
+          pending.has(own) or other.after.all(it => found.has(it))
+        }
+      }
+
       if found.add(earlier) { pending.push(earlier) }
     }
   }
