@@ -186,26 +186,12 @@ spec fn Plan.working_days(self, from: Int, to: Int) -> Int {
   @working_days(from, to - 1) + if is_weekday(to - 1) and not is_off { 1 } else { 0 }
 }
 
-proof fn calendar_counts_alike(plan: Plan, calendar: Calendar, from: Day, to: Day) {
-  require every day: Day {
-    calendar.is_working(day) == (is_weekday(day) and not plan.holidays.has(day))
-  }
-
-  claim calendar.working_days(from, to) == plan.working_days(from, to)
-  decreases max(to - from, 0)
-
-  if from < to { calendar_counts_alike(plan, calendar, from, to - 1) }
-}
-
 proof fn changes_count_alike(before: Plan, changes: [Change], after: Plan, from: Day, to: Day) {
   require every fact: Fact { value_of(after, fact) == value_after(before, changes, fact) }
   claim after.working_days(from, to) == working_days_after(before, changes, from, to)
   decreases max(to - from, 0)
 
-  if from < to {
-    prove value_of(after, :holiday(to - 1)) == value_after(before, changes, :holiday(to - 1))
-    changes_count_alike(before, changes, after, from, to - 1)
-  }
+  if from < to { changes_count_alike(before, changes, after, from, to - 1) }
 }
 
 spec fn owner_after(plan: Plan, changes: [Change], name: Name, author: Text) -> Text? {
@@ -382,7 +368,6 @@ fn Plan.duration_with(self, left: Remaining, editor: Editor) -> WorkingDays {
   day = editor.past_day(left.date, left.task)
   if task.actual_start is some(start) and start <= day and task.actual_finish is none {
     calendar = Calendar(@holidays)
-    proof calendar_counts_alike(self, calendar, start, day)
     return WorkingDays.of(calendar.days_between(start, day) + left.remaining)
       else fail Refusal { reason: :too_large, names: [left.task] }
   }
