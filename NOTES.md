@@ -77,8 +77,8 @@ Holding
   forward.
 - A held edit stays held until it's decided, even if it has become harmless or been superseded.
 - An acceptance is refused with `plan_changed` unless it names the latest revision.
-- A held edit shows as `blocked`, and can't be accepted, if it would now be refused, or is by someone
-  who has lost the task or left. It can still be rejected or withdrawn.
+- A held edit shows as `blocked`, and can't be accepted, if it would now be refused, or is by
+  someone who has lost the task or left. It can still be rejected or withdrawn.
 - It's also blocked, as a `conflict`, if it would change a duration, a dependency, an actual date, a
   holiday, an owner, a milestone or the status date to something other than its author's last word
   on that. The `names` are those of the first such thing, or `status_date`.
@@ -98,8 +98,8 @@ Blame
 - If the edit could have been made on its `base` without breaking that promise, blame also goes back
   to the base. It then names too whatever has since made the promise, brought it forward or given it
   the chain's last task.
-- A rise is named even if the held edit replaces that estimate. One from 3 to 5 is named when a 6 for
-  that task is held, though the 6 would be late without it.
+- A rise is named even if the held edit replaces that estimate. One from 3 to 5 is named when a 6
+  for that task is held, though the 6 would be late without it.
 - A `set_milestone` that's held is never put down to the manager's own earlier edits.
 - `chain` is one chain. Of two tasks that finish together, it takes the one that has slipped less.
   Two dependencies finish together if no working day parts them.

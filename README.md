@@ -61,6 +61,43 @@ Ann's edit is applied. Bo's is held until Mia accepts it, and his reply has:
 - A held edit that can't be accepted shows `blocked`, with a refusal. Had Bo gone on to send 5 days
   after all, his held 7 would be blocked by a `conflict` with the names `["build"]`.
 
+## A weekly update
+
+The clock moves nothing. Each week, the manager sets the *status date*, the first day still
+available for work, and owners report where they stand. Here it's Monday, December 14, and nobody
+has reported.
+
+```sh
+P=/projects/$(call $MIA /projects '{"title":"Site","start":"2026-12-07"}' | field id)
+call $MIA $P/team '{"name":"ann"}'
+call $MIA $P/edits '{"base":0,"changes":[
+  {"type":"add_task","task":"design","owner":"ann","duration":5},
+  {"type":"add_task","task":"build","duration":5,"after":["design"]},
+  {"type":"set_milestone","milestone":"launch","promised":"2026-12-31","after":["build"]}]}'
+
+call $MIA $P/edits '{"base":1,"changes":[{"type":"set_status_date","date":"2026-12-14"}]}'
+call $MIA $P/schedule
+
+call $ANN $P/edits '{"base":2,"changes":[
+  {"type":"set_actual_start","task":"design","date":"2026-12-07"},
+  {"type":"set_remaining","task":"design","remaining":2,"date":"2026-12-14"}]}'
+call $MIA $P/schedule
+```
+
+In the first schedule, `design` has moved to December 14 to 18, and has `"overdue": "start"`. Ann
+then reports that it began on the 7th and needs two more days. So its `duration` is 7, it finishes
+on the 15th, and nothing is overdue.
+
+- A task with no recorded start begins on the status date or later, and a started one finishes then
+  or later. A status date that breaks a promise is held like any other edit.
+- A task that a started task waits for, directly or through others, is *presumed over*, and keeps
+  the dates that it would have with no status date.
+- `overdue` is `"start"` if a task could have started before the status date and has no start on
+  record, `"finish"` if it has started and its duration ran out before then, and otherwise null. The
+  status date *sets* a task that's overdue and not presumed over.
+- `set_remaining` says that a task in progress needs that many working days from the morning of
+  `date`. It counts as a `set_duration` to those and the days so far, and needs no status date.
+
 ## Who is named
 
 `together_with` has the edits that have lengthened `chain` since the promise was made. If the held
@@ -75,8 +112,9 @@ Each edit is listed once. Its `task` is the first that it delayed on `chain`, or
 earliest-starting one that it's blamed for, with ties going by name. One that only changed holidays
 or the promise has no `task`.
 
-What undoing would give is exact if estimates were only raised. Otherwise there's one rule: **undoing
-takes away the time that was added, and puts nothing back.** So a parallel delay can go unnamed.
+What undoing would give is exact if estimates were only raised. Otherwise there's one rule:
+**undoing takes away the time that was added, and puts nothing back.** So a parallel delay can go
+unnamed.
 - A task gets the fewest days that it has been given since the promise, a late start goes back to
   its planned day, and a new task or dependency is dropped. What was cut or removed stays so.
 - Every new holiday is dropped, so a chain that's only late by a holiday isn't named for that.
@@ -84,14 +122,28 @@ takes away the time that was added, and puts nothing back.** So a parallel delay
   to wait. Nor is one that only misses by running into a day off.
 - The promise, and whatever the held edit says, stay as they are.
 
+With a status date, `chain` goes back no further than a task that the status date sets. If that task
+has started, its estimate and its recorded start take no blame. If it's later than it was, the last
+edit that moved the status date later, and still stands, is named with it, unless the held edit
+gives a status date too. Other chains are judged with the status date left where it is. A recorded
+date is blamed as ever, even one that the status date had forecast.
+
+Where that leaves blame unclear, there's one rule: **a status date is only named for the first task
+of `chain`, and nothing is named in its place.** So a held edit can name nobody, even if it was
+harmless on its base.
+- It isn't named for another chain, nor for a task that's new since the point that blame goes back
+  to.
+- An edit isn't named for ending a presumption, as by clearing a later task's start. Nor is an older
+  status date that the task then falls under.
+
 Once a reply has 200,000 names, over all of its milestones, it leaves out any more that come from
 other chains, or from rises in finished tasks. A single milestone never has that many.
 
 ## Routes
 
 Apart from `/join`, `/login` and `/healthz`, each takes `Authorization: Bearer TOKEN`. A write with
-an `Idempotency-Key` header is safe to repeat, though if its reply was very large, the repeat gets 409
-`already_done` in its place. A list's `next` goes in `?from=` for its next page.
+an `Idempotency-Key` header is safe to repeat, though if its reply was very large, the repeat gets
+409 `already_done` in its place. A list's `next` goes in `?from=` for its next page.
 
 | Route | Body | Who | |
 |-|-|-|-|
@@ -100,7 +152,7 @@ an `Idempotency-Key` header is safe to repeat, though if its reply was very larg
 | `GET /projects` | | any user | Those whose team they're on |
 | `POST /projects/:id/team` | `name` | manager | Adds a user |
 | `DELETE /projects/:id/team/:name` | | manager | Removes one who owns no task |
-| `GET /projects/:id/schedule` | | team | The `revision`, and all dates and slack |
+| `GET /projects/:id/schedule` | | team | The `revision`, the `status_date`, all dates and slack, and what's `overdue` |
 | `POST /projects/:id/edits` | `base`, `changes` | team | 201 if it's applied, and 202 if it's held |
 | `GET /projects/:id/edits` | | team | `?status=held` is the manager's queue |
 | `GET /projects/:id/edits/:number` | | team | A held one is shown against the latest plan |
@@ -115,6 +167,7 @@ at all. The manager may make any of them.
 |-|-|-|
 | `add_task` | `task`, `duration`, and optionally `owner` and `after` (a list) | any member, for themselves |
 | `set_duration` | `task`, `duration` | its owner |
+| `set_remaining` | `task`, `remaining`, `date` | its owner |
 | `add_dependency`, `remove_dependency` | `task`, `after` | its owner |
 | `set_actual_start`, `set_actual_finish` | `task`, `date` | its owner |
 | `clear_actuals`, `remove_task` | `task` | its owner |
@@ -122,6 +175,7 @@ at all. The manager may make any of them.
 | `add_holiday`, `remove_holiday` | `date` | |
 | `set_milestone` | `milestone`, `promised`, `after` (a list) | |
 | `remove_milestone` | `milestone` | |
+| `set_status_date` | `date` | |
 
 A refused edit gets 403 or 409, as in `{"error":"cycle","message":"…","names":["build","docs"]}`.
 [src/refusal.stet](src/refusal.stet) lists the reasons, and [NOTES.md](NOTES.md) has the finer rules
@@ -133,13 +187,20 @@ limit on edits or history takes no more edits, and the way out is a new project.
 **Proved of dates**
 - In every schedule, a task starts after all of its dependencies have finished, and its recorded
   dates are the ones that it has.
-- A calculated start is the first working day that the project's start and its dependencies allow.
+- The tasks that are presumed over are just those that a started task waits for, directly or through
+  others. The status date counts for none of them in these rules.
+- No calculated start or finish is before the status date.
+- A calculated start is the first working day that the project's start, its dependencies and the
+  status date allow.
 - A calculated start or finish is never a holiday or a weekend, and an unfinished task spans exactly
-  as many working days as its duration.
+  as many working days as its duration. If it has started and those ran out before the status date,
+  it finishes on the first working day from then instead.
 
 **Proved of an edit**
-- It leaves each duration, dependency, recorded date, holiday, owner and milestone as its last change
-  about that says, and everything else as it was.
+- It leaves each duration, dependency, recorded date, holiday, owner, milestone and the status date
+  as its last change about that says, and everything else as it was. Days left are added to the
+  working days since the recorded start, by the start and the holidays that its earlier changes
+  leave.
 - It's found to break a promise exactly when it would leave a milestone late, and that milestone is
   new, reached later than it was, or promised for an earlier day.
 - It doesn't take effect if it would alter something that the history shows was last changed by
@@ -148,13 +209,14 @@ limit on edits or history takes no more edits, and the way out is a new project.
   only tested. This is proved of `take_effect`, which both routes save a plan with, and wouldn't
   cover a new route that went round it.
 - A held edit is blocked if it would undo any of its author's later words that were found. Finding
-  them is only tested.
+  them, and the number that a later report of days left came to, is only tested.
 - If its changes can be made and leave a plan that has a schedule, merging it is refused only for an
   unseen change or a later word.
 
 **Proved for every route,** and also checked on every write
 - A plan changes only by the changes of the one edit that takes effect in that write, and an edit
-  that's marked applied or accepted has reached the plan. An edit keeps its author, base and changes.
+  that's marked applied or accepted has reached the plan. An edit keeps its author, base and
+  changes.
 - A plan only breaks a promise when the manager accepts a held edit.
 - An edit is saved under its sender's name. A held one is decided once: accepted or rejected by the
   manager, or withdrawn by its author.
@@ -162,7 +224,8 @@ limit on edits or history takes no more edits, and the way out is a new project.
   changes nothing in the plan but the tasks in their own name, and an outsider changes none of it.
 
 **Proved of privacy**
-- A project's stored plan and edits are only opened for a member of its team, or by the store's rules.
+- A project's stored plan and edits are only opened for a member of its team, or by the store's
+  rules.
 - Opening a project refuses anyone else just as if it didn't exist. That no reply gives it away by
   other means, such as the list of projects or the history, is only tested.
 
@@ -175,15 +238,21 @@ calls that return, and a write that panics or runs out of time saves nothing.
 - On every calculation: each task is given dates, exactly once.
 
 **Only tested**
-- Which edits share the blame. On generated histories with actual dates and changing promises, an
-  edit that was harmless on its base names a later one, each named edit touched a late chain or the
-  promise, and those that can be replayed are enough to make the milestone late. An overrun that
-  only used up slack isn't named, and recording the forecast finish leaves a task's rises named.
+- Which edits share the blame. On generated histories with actual dates and changing promises, but
+  no status date, an edit that was harmless on its base names a later one, each named edit touched a
+  late chain or the promise, and those that can be replayed are enough to make the milestone late.
+  An overrun that only used up slack isn't named, and recording the forecast finish leaves a task's
+  rises named.
+- On generated histories with status dates, `chain` stops at a task that the status date sets, at
+  most one status date is named, and an edit that was harmless on its base names a later one unless
+  a presumption has ended.
 - That undoing the named edits leaves no more than the held edit's own delay, and that nobody is
-  named for a task that had the slack. On generated plans whose estimates only rose, the names are
-  also compared with a slow model's, which lists every chain.
+  named for a task that had the slack. On generated plans whose estimates only rose, with a status
+  date and without, the names are also compared with a slow model's, which lists every chain.
 - That a valid edit is taken, and that a held one can be accepted if nothing has overtaken it. The
   server's answers are compared with a slow model's, on generated edits from old and new bases.
+- Which tasks are `overdue`, against a slow model, and that a missing report never gets a status
+  date refused.
 - Slack, the moved dates and their chains, and the reasons that a change can't be made.
 - Each user's allowance.
 - The routes, including how requests and dates are read and written, and what happens with
