@@ -1,8 +1,9 @@
 # Notes
 
 ## Open questions
-- **May a status date be refused as `too_far`?** Here it is, if it would push a task past the year
-  9999, since there's no such date to show. That's the one case where rule 14 gives way.
+- **May an undo overwrite what someone else has changed since the old edit?** Here it's refused as a
+  `conflict`, even for the manager. An undo doesn't say what its caller has seen, so rule 5 outranks
+  putting everything back. The way out is to read the plan and send an ordinary edit.
 
 ## Rules that must always hold
 1. No task starts before every task that it depends on has finished.
@@ -21,8 +22,10 @@
 12. Nobody is named for only using up slack.
 13. No unrecorded start or finish is forecast before the status date, unless that task is presumed
     over.
-14. A missing report never gets a status date refused.
+14. A missing report never gets a status date refused, except as `too_far`.
 15. A project with no status date gets the dates, holds and blame that it got before there were any.
+16. An undo changes nothing that the old edit didn't change.
+17. If an undo takes effect straight after the old edit, every date is as it was before that edit.
 
 ## Other rules
 Dates
@@ -42,6 +45,7 @@ The status date
 - It's the first day still available for work. Only the manager sets it, to any day up to tomorrow
   in UTC, and a later one is refused with the name `status_date`. It can't be cleared, but one on or
   before the project's start only affects tasks that started earlier still.
+- It's refused as `too_far` if it would push a task past the year 9999.
 - A task with no recorded start begins no earlier than the first working day on or after it. A
   started, unfinished task finishes no earlier than that working day, and keeps its `duration`.
 - A task that a started or finished task waits for, directly or through others, is presumed over. It
@@ -91,6 +95,19 @@ Holding
   estimate for a task that its author has since removed gets `unknown_task`.
 - A rejected or withdrawn edit keeps its record of what it would have done when it was held.
 
+Undoing an edit
+- The old edit's author or the manager may undo it. After the 403 come `not_in_effect`,
+  `cannot_undo` and `nothing_to_undo`, with no `names`, and then the refusals of any other edit. So
+  an author who has lost the task gets `not_allowed`, and a task that's gone gets `unknown_task`.
+- A change of a kind that can't be undone gets `cannot_undo` even if it only restated something.
+- An undo's `base` is the revision that the old edit made, for conflicts, blame and `was_seen`. So
+  it does put back what the caller's own later edits changed again.
+- To take away one of a task's recorded dates, it clears both and gives the other again. That isn't
+  its author's word on a date that the old edit left alone, so it blocks no held edit of theirs.
+- Taking away a start is refused as `finish_before_start` if a finish has been recorded since.
+- A held undo keeps its changes. It's blocked as a `conflict` if they would now alter a recorded
+  date that the old edit left alone.
+
 Blame
 - It goes back to when the milestone's date or tasks were last set, even if its date is no later. So
   someone who has seen the new promise, and breaks it, is told of no edit from before it, nor of the
@@ -138,7 +155,8 @@ People and limits
   start date, and neither projects nor accounts can be deleted.
 - A plan has at most 1,000 tasks, 50 milestones, 1,000 holidays and 10,000 dependencies, counting
   those of milestones. A name has 1 to 64 bytes, and a duration is 1 to 10,000 working days.
-- An edit has at most 2,000 changes and 2 MB, and gets 422 if it needs over 30 seconds to weigh.
+- An edit has at most 2,000 changes and 2 MB, and gets 422 if it needs over 30 seconds to weigh. An
+  undo has as many changes as it needs, which can be 3,000.
 - A project has at most 200 members, 100,000 edits and 250,000 changed facts in its history, which
   include a milestone's date and each of its tasks. A user manages at most 1,000 projects.
 - A project that reaches its limit on edits or history takes no more edits, even the manager's.
