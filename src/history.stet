@@ -120,6 +120,14 @@ pub spec fn History.write_at(self, fact: Fact, revision: Int) -> Write? {
   @archive.writes.row((@project, kind, first, second, revision))
 }
 
+// What the edit that made a revision did to a fact, or none if it left it as it was.
+pub fn History.find_write(self, fact: Fact, revision: Int) -> Write? {
+  claim result == @write_at(fact, revision)
+
+  (kind, first, second) = fact.key()
+  @archive.writes.get((@project, kind, first, second, revision))
+}
+
 spec fn History.was_last_written_at(self, fact: Fact, revision: Int) -> Bool {
   @write_at(fact, revision) is not none
     and every later: Int { later <= revision or @write_at(fact, later) is none }
@@ -261,7 +269,7 @@ pub fn shifts_between(before: Plan, after: Plan) -> List<Shift> {
   })
 }
 
-fn facts(plan: Plan) -> Map<Fact, Int> {
+pub fn facts(plan: Plan) -> Map<Fact, Int> {
   claim every fact: Fact { result.get(fact) == value_of(plan, fact) }
 
   var values = Map<Fact, Int>()

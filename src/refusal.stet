@@ -14,6 +14,9 @@ pub table Reason      | status: u16 | message: Str {
   finish_before_start | 409         | "An actual finish needs an actual start on or before it."
   too_far             | 409         | "The task would finish after the year 9999."
   conflict            | 409         | "Someone has changed the same thing since. Read the plan, and send a new edit."
+  not_in_effect       | 409         | "The edit hasn't taken effect, so it can't be undone."
+  cannot_undo         | 409         | "Only changes to durations, dependencies, actual dates and holidays can be undone."
+  nothing_to_undo     | 409         | "Nothing that the edit changed is left to put back."
 }
 
 // `names` has the tasks, the milestone or the person that the refusal is about, or "status_date".
