@@ -63,6 +63,12 @@ pub fn Viewer.permit_withdrawing(self, row: Edit) {
   }
 }
 
+pub fn Viewer.permit_undoing(self, row: Edit) {
+  if row.author != @name() and @user_id != @project.manager {
+    fail error.forbidden("only its author or the manager may do this", code: "not_allowed")
+  }
+}
+
 pub fn Viewer.open<T: Copy>(self, stored: Private<T>) -> T {
   copy stored.read(@reader) else panic("a row under a project's id belongs to that project")
 }

@@ -51,6 +51,10 @@ pub fn Crew.apply(self, author: TestClient, changes: [Change]) {
   expect @send(author, changes).status() == 201
 }
 
+pub fn Crew.undo(self, caller: TestClient, number: Int) -> Reply {
+  caller.post("{@project}/edits/{number}/undo", "")
+}
+
 pub fn Crew.schedule(self) -> Reply { @mia.get("{@project}/schedule") }
 
 data Shown is Json { tasks: List<ShownTask> }

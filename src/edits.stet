@@ -14,6 +14,7 @@ import ./moves { Moves }
 import ./plan { Change }
 import ./refusal { Refusal }
 import ./state { Current, Details, Edit, Speaker, State, Status, database }
+import ./undo
 
 pub fn add_routes(edit router: http.Router<Text>) {
   // The largest edits take up to a second and 256 MB. The rest is for blaming other chains.
@@ -24,6 +25,7 @@ pub fn add_routes(edit router: http.Router<Text>) {
     group.write("POST /projects/:id/edits/:number/accept", accept_within_allowance)
     group.write("POST /projects/:id/edits/:number/reject", reject)
     group.write("POST /projects/:id/edits/:number/withdraw", withdraw)
+    group.write("POST /projects/:id/edits/:number/undo", undo_within_allowance)
   })
 }
 
@@ -34,6 +36,7 @@ data Summary is Json {
   submitted: Moment,
   base: Int,
   revision: Int,
+  undoes: Int?,
 }
 
 data EditView is Json {
@@ -55,6 +58,7 @@ fn summary(number: Int, row: Edit) -> Summary {
     submitted: row.submitted,
     base: row.base,
     revision: row.revision,
+    undoes: row.undoes,
   }
 }
 
@@ -69,6 +73,10 @@ fn view(number: Int, row: Edit, details: Details) -> EditView {
 
 fn refusal_view(refusal: Refusal) -> RefusalView {
   RefusalView { error: refusal.reason.name, message: refusal.reason.message, names: refusal.names }
+}
+
+fn refuse(refusal: Refusal) -> Response {
+  http.json(refusal.reason.status, json.encode(refusal_view(refusal)))
 }
 
 type Changes = List<Change> where 1 <= it.size <= 2_000
@@ -91,34 +99,81 @@ fn submit(caller: SignedIn<Text>, request: Request, id: Str, new: NewEdit) -> Re
       fail error.bad_request("`base` isn't a revision of this plan", code: "unknown_base")
     }
 
-    number = state.edits.count_under(id) + 1
-    if state.edits.has((id, number)) or state.details.has((id, number)) {
-      panic("a project's edits are numbered without gaps")
-    }
-
-    editor = viewer.project.editor(viewer.name(), tx.now)
-    draft = Draft { editor, base: new.base, changes: new.changes }
-    assessment = merge.assess(current.plan, viewer.history(state), draft, _ => none) catch refusal {
-      return http.json(refusal.reason.status, json.encode(refusal_view(refusal)))
-    }
-
-    var row = Edit {
-      author: viewer.name(),
-      status: :held,
-      submitted: tx.now,
-      base: new.base,
-      revision: current.revision,
-    }
-
-    if assessment.breaks.is_empty() {
-      row.status = :applied
-      row.revision = current.revision + 1
-      take_effect(edit state, id, number, row, assessment)
-    }
-
-    saved = save(edit state, id, number, row, details_of(new.changes, assessment))
-    http.json_of(if row.status is :held { 202 } else { 201 }, saved)
+    send(edit state, viewer, current, tx.now, new.base, new.changes, undoes: none)
   })
+}
+
+fn undo_within_allowance(
+  caller: SignedIn<Text>,
+  request: Request,
+  id: Str,
+  number: Int,
+) -> Response {
+  allowance.spend_on(caller.id, id, () => submit_undo(caller, request, id, number))
+}
+
+fn submit_undo(caller: SignedIn<Text>, request: Request, id: Str, number: Int) -> Response {
+  database.write(request, caller, (state, tx) => {
+    viewer = access.writer_for(state, tx, id)
+    row = viewer.find_edit(state, number)
+    viewer.permit_undoing(row)
+    if not row.has_taken_effect() { return refuse(Refusal { reason: :not_in_effect }) }
+
+    current = viewer.current(state)
+    sent = viewer.details(state, number).changes
+    changes = undo.changes_for(
+      sent,
+      row.revision,
+      current.plan,
+      viewer.history(state),
+    ) catch refusal {
+      return refuse(refusal)
+    }
+
+    // The caller knows of the old edit, but may have seen nothing since.
+    send(edit state, viewer, current, tx.now, base: row.revision, changes, undoes: number)
+  })
+}
+
+// Refuses a new edit, or else gives it the next number, and applies or holds it.
+fn send(
+  edit state: State,
+  viewer: Viewer,
+  current: Current,
+  now: Moment,
+  base: Int,
+  changes: [Change],
+  undoes: Int?,
+) -> Response {
+  id = viewer.project_id()
+  number = state.edits.count_under(id) + 1
+  if state.edits.has((id, number)) or state.details.has((id, number)) {
+    panic("a project's edits are numbered without gaps")
+  }
+
+  editor = viewer.project.editor(viewer.name(), now)
+  draft = Draft { editor, base, changes: copy changes }
+  assessment = merge.assess(current.plan, viewer.history(state), draft, _ => none) catch refusal {
+    return refuse(refusal)
+  }
+
+  var row = Edit {
+    author: viewer.name(),
+    status: :held,
+    submitted: now,
+    base,
+    revision: current.revision,
+    undoes,
+  }
+
+  if assessment.breaks.is_empty() {
+    row.status = :applied
+    row.revision = current.revision + 1
+    take_effect(edit state, id, number, row, assessment)
+  }
+
+  saved = save(edit state, id, number, row, details_of(changes, assessment))
+  http.json_of(if row.status is :held { 202 } else { 201 }, saved)
 }
 
 // The only place where a plan changes.

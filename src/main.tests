@@ -57,6 +57,9 @@ fn set_up_customer(name: Str) -> Customer {
   expect manager.post("{project}/edits/3/reject", "").status() == 200
   expect owner.post("{project}/edits/4/withdraw", "").status() == 200
   expect send_edit(manager, project, every_change(name, first)).status() == 201
+  expect send_edit(manager, project, [lasts(second, 2)]).status() == 202
+  expect send_acceptance(manager, "{project}/edits/8", 3).status() == 200
+  expect manager.post("{project}/edits/8/undo", "").status() == 201
   Customer {
     people: [manager, owner],
     refused: [
@@ -98,6 +101,7 @@ fn use_every_write(eve: TestClient, own: Str) {
   expect send_acceptance(eve, "{own}/edits/2", 1).status() == 200
   expect eve.post("{own}/edits/3/reject", "").status() == 200
   expect eve.post("{own}/edits/4/withdraw", "").status() == 200
+  expect eve.post("{own}/edits/2/undo", "").status() == 201
   expect add_to_team(eve, own, "mia").status() == 200
   expect eve.delete("{own}/team/mia").status() == 200
 }

@@ -48,8 +48,9 @@ pub data Edit {
   author: Text,
   status: Status,
   submitted: Moment,
-  base: Int,      // the last revision that its author had seen
-  revision: Int,  // the one that it made, or else the one that it was held at
+  base: Int,            // the last revision that its author had seen
+  revision: Int,        // the one that it made, or else the one that it was held at
+  undoes: Int? = none,  // the number of the edit that it takes back
 }
 
 pub fn Edit.has_taken_effect(self) -> Bool { @status is :applied | :accepted }

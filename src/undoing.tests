@@ -1,0 +1,119 @@
+// The route that undoes an edit.
+import server/scenarios { Reply, TestClient, kill, start }
+import ./clients { blame_in, send_acceptance, send_edit, sign_up }
+import ./dates { in_2026 }
+import ./december { Crew, finished, needs, refusal_in, started, with_crew }
+import ./plan { Change, Holiday }
+import ./sample { lasts, unlink }
+
+with scenarios
+
+// Sends an edit on the latest revision.
+fn send_fresh(crew: Crew, author: TestClient, changes: [Change], status: Int = 201) {
+  base = crew.schedule().int_at("revision")
+  expect send_edit(author, crew.project, changes, base).status() == status
+}
+
+fn accept(crew: Crew, number: Int) -> Reply {
+  send_acceptance(crew.mia, "{crew.project}/edits/{number}", crew.schedule().int_at("revision"))
+}
+
+fn shown(crew: Crew, number: Int) -> Reply { crew.cy.get("{crew.project}/edits/{number}") }
+
+test "an undo is a new edit that says what it undoes, and leaves later edits alone" {
+  with_crew(crew => {
+    send_fresh(crew, crew.ann, [lasts("design", 8)])
+    send_fresh(crew, crew.bo, [lasts("build", 6)])
+    record = shown(crew, 2).body
+    reply = crew.undo(crew.ann, 2)
+    expect reply.status() == 201 and reply.int_at("number") == 4 and reply.int_at("undoes") == 2
+    expect reply.json_at("changes") == `[{"type":"set_duration","task":"design","duration":5}]`
+    expect crew.days() == "7-11, 14-21, 22-24"
+
+    kill()
+    start([])
+    listed = crew.cy.get("{crew.project}/edits")
+    expect listed.text_at("edits.1.status") == "applied" and listed.int_at("edits.3.undoes") == 2
+    expect listed.body.count("undoes") == 1 and not record.contains("undoes")
+    expect shown(crew, 2).body == record and shown(crew, 4).body == reply.body
+  })
+}
+
+test "an edit isn't undone twice, but its undo can be undone" {
+  with_crew(crew => {
+    send_fresh(crew, crew.ann, [lasts("design", 8)])
+    expect crew.undo(crew.ann, 2).status() == 201
+    expect refusal_in(crew.undo(crew.ann, 2)) == "nothing_to_undo []"
+    reply = crew.undo(crew.ann, 3)
+    expect reply.status() == 201 and reply.int_at("number") == 4 and reply.int_at("undoes") == 3
+    expect crew.days() == "7-16, 17-23, 24-28"
+  })
+}
+
+test "undoing a finish keeps the start, and undoing days left brings back the duration" {
+  with_crew(crew => {
+    send_fresh(crew, crew.ann, [started("design", 7)])
+    send_fresh(crew, crew.ann, [finished("design", 14)])
+    expect crew.undo(crew.ann, 3).status() == 201
+    expect crew.schedule().text_at("tasks.0.actual_start") == "2026-12-07"
+    expect crew.schedule().json_at("tasks.0.actual_finish") == "null"
+    expect crew.days() == "7-11, 14-18, 21-23"
+
+    send_fresh(crew, crew.ann, [needs("design", 3, from: 14)])
+    expect crew.schedule().int_at("tasks.0.duration") == 8
+    expect crew.undo(crew.ann, 5).status() == 201
+    expect crew.schedule().int_at("tasks.0.duration") == 5
+  })
+}
+
+test "an undo has a change for each thing that was changed, and none for what was restated" {
+  with_crew(crew => {
+    holiday = Change.add_holiday(Holiday { date: in_2026(12, 10) })
+    send_fresh(crew, crew.mia, [holiday, unlink("test", "build"), lasts("design", 5)])
+    reply = crew.undo(crew.mia, 2)
+    expect reply.status() == 201
+    expect reply.json_at("changes")
+      == `[{"type":"remove_holiday","date":"2026-12-10"},{"type":"add_dependency","task":"test","after":"build"}]`
+    expect crew.days() == "7-11, 14-18, 21-23"
+  })
+}
+
+test "a held edit can only be undone once it's accepted, and stays accepted" {
+  with_crew(crew => {
+    send_fresh(crew, crew.ann, [lasts("design", 12)], 202)
+    expect refusal_in(crew.undo(crew.ann, 2)) == "not_in_effect []"
+    expect accept(crew, 2).status() == 200
+    expect crew.schedule().text_at("milestones.0.forecast") == "2027-01-01"
+
+    reply = crew.undo(crew.mia, 2)
+    expect reply.status() == 201 and reply.int_at("number") == 3
+    expect reply.text_at("author") == "mia" and shown(crew, 2).text_at("status") == "accepted"
+    expect crew.schedule().text_at("milestones.0.forecast") == "2026-12-23"
+  })
+}
+
+test "an undo that breaks a promise is held, and names the edit that used the time" {
+  with_crew(crew => {
+    send_fresh(crew, crew.ann, [lasts("design", 2)])
+    send_fresh(crew, crew.bo, [lasts("build", 12)])
+    held = crew.undo(crew.ann, 2)
+    expect blame_in(held) == ("2027-01-01", [(3, "build")])
+    expect held.int_at("undoes") == 2 and shown(crew, 4).body == held.body
+    expect crew.schedule().int_at("tasks.0.duration") == 2
+    expect accept(crew, 4).int_at("undoes") == 2
+    expect crew.schedule().int_at("tasks.0.duration") == 5
+  })
+}
+
+test "only its author or the manager undoes an edit, and a refusal uses up no number" {
+  with_crew(crew => {
+    send_fresh(crew, crew.ann, [lasts("design", 6)])
+    expect crew.undo(crew.bo, 2).status() == 403
+    expect crew.undo(sign_up("eve"), 2).status() == 404
+    expect refusal_in(crew.undo(crew.mia, 1)) == "cannot_undo []"
+    expect crew.undo(crew.mia, 99).status() == 404
+    send_fresh(crew, crew.cy, [lasts("test", 3)])
+    expect refusal_in(crew.undo(crew.cy, 3)) == "nothing_to_undo []"
+    expect crew.undo(crew.ann, 2).int_at("number") == 4
+  })
+}
