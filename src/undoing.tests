@@ -1,10 +1,11 @@
 // The route that undoes an edit.
+import tasks
 import server/scenarios { Reply, TestClient, kill, start }
 import ./clients { blame_in, send_acceptance, send_edit, sign_up }
 import ./dates { in_2026 }
 import ./december { Crew, finished, needs, refusal_in, started, with_crew }
-import ./plan { Change, Holiday }
-import ./sample { lasts, unlink }
+import ./plan { Change, Holiday, OfTask }
+import ./sample { give, lasts, link, task, unlink }
 
 with scenarios
 
@@ -115,5 +116,84 @@ test "only its author or the manager undoes an edit, and a refusal uses up no nu
     send_fresh(crew, crew.cy, [lasts("test", 3)])
     expect refusal_in(crew.undo(crew.cy, 3)) == "nothing_to_undo []"
     expect crew.undo(crew.ann, 2).int_at("number") == 4
+  })
+}
+
+test "the 403 comes first, and then whether the edit is in effect" {
+  with_crew(crew => {
+    send_fresh(crew, crew.ann, [lasts("design", 12), task("blog", "ann", 1)], 202)
+    match each("held", "rejected", "withdrawn") {
+      "rejected" => expect crew.mia.post("{crew.project}/edits/2/reject", "").status() == 200
+      "withdrawn" => expect crew.ann.post("{crew.project}/edits/2/withdraw", "").status() == 200
+      else => {}
+    }
+
+    expect crew.undo(crew.bo, 2).status() == 403
+    expect refusal_in(crew.undo(crew.ann, 2)) == "not_in_effect []"
+  })
+}
+
+test "an accepted edit goes back to what it replaced, and not to what was there when it was sent" {
+  with_crew(crew => {
+    for days in [12, 13] { send_fresh(crew, crew.ann, [lasts("design", days)], 202) }
+    for number in [2, 3] { expect accept(crew, number).status() == 200 }
+    expect crew.undo(crew.ann, 3).status() == 201
+    expect crew.schedule().int_at("tasks.0.duration") == 12
+  })
+}
+
+test "an undo overwrites its caller's later change, but nobody else's" {
+  with_crew(crew => {
+    send_fresh(crew, crew.ann, [lasts("design", 8)])
+    (author, caller) = (each(crew.ann, crew.mia), each(crew.ann, crew.mia))
+    send_fresh(crew, author, [lasts("design", 6)])
+    reply = crew.undo(caller, 2)
+    if author.name == caller.name {
+      expect reply.status() == 201 and crew.schedule().int_at("tasks.0.duration") == 5
+    } else {
+      expect refusal_in(reply) == `conflict ["design"]`
+      expect crew.schedule().int_at("tasks.0.duration") == 6
+    }
+  })
+}
+
+test "an undo is refused for whatever another edit would be" {
+  with_crew(crew => {
+    send_fresh(crew, crew.ann, [started("design", 7)])
+    send_fresh(crew, crew.ann, [finished("design", 11)])
+    expect refusal_in(crew.undo(crew.ann, 2)) == `finish_before_start ["design"]`
+
+    send_fresh(crew, crew.cy, [unlink("test", "build")])
+    send_fresh(crew, crew.bo, [link("build", "test"), lasts("build", 4)])
+    expect crew.undo(crew.cy, 4).text_at("error") == "cycle"
+
+    send_fresh(crew, crew.mia, [give("build", "cy")])
+    expect crew.undo(crew.bo, 5).status() == 403
+    send_fresh(crew, crew.cy, [:remove_task(OfTask { task: "build" })])
+    expect refusal_in(crew.undo(crew.mia, 5)) == `unknown_task ["build"]`
+  })
+}
+
+test "of two undos at the same time, only one is sent" {
+  with_crew(crew => {
+    send_fresh(crew, crew.ann, [lasts("design", 8)])
+    statuses = simulate(
+      only: [],
+      () => tasks.all(() => crew.undo(crew.ann, 2).status(), () => crew.undo(crew.mia, 2).status()),
+    )
+
+    expect statuses is (201, 409) | (409, 201)
+    expect crew.schedule().int_at("revision") == 3 and crew.days() == "7-11, 14-18, 21-23"
+  })
+}
+
+test "an undo that's repeated with its key gets the first reply, and undoes nothing more" {
+  with_crew(crew => {
+    ann = crew.ann.with_header("idempotency-key", "once")
+    send_fresh(crew, crew.ann, [lasts("design", 8)])
+    first = crew.undo(ann, 2)
+    send_fresh(crew, crew.ann, [lasts("design", 6)])
+    expect crew.undo(ann, 2).body == first.body
+    expect crew.schedule().int_at("tasks.0.duration") == 6
   })
 }
