@@ -152,7 +152,7 @@ fn send(
   }
 
   editor = viewer.project.editor(viewer.name(), now)
-  draft = Draft { editor, base, changes: copy changes }
+  draft = Draft { editor, base, changes: copy changes, is_undo: undoes is not none }
   assessment = merge.assess(current.plan, viewer.history(state), draft, _ => none) catch refusal {
     return refuse(refusal)
   }
@@ -222,7 +222,13 @@ fn reassess(
   now: Moment,
 ) -> Assessment {
   editor = viewer.project.editor(row.author, now, was_held: true)
-  draft = Draft { editor, base: row.base, changes: details.changes }
+  draft = Draft {
+    editor,
+    base: row.base,
+    changes: details.changes,
+    is_undo: row.undoes is not none,
+  }
+
   var later = Later(state, viewer, row.author, number, details.speaker)
   merge.assess(viewer.current(state).plan, viewer.history(state), draft, topics => {
     later.last_word(topics)

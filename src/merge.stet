@@ -10,8 +10,8 @@ import ./said { Topic }
 import ./schedule { Schedule }
 import ./views { date_of }
 
-// `base` is the last revision that the editor saw.
-pub data Draft { editor: Editor, base: Int, changes: List<Change> }
+// `base` is the last revision that the editor saw. An undo's is the one that the old edit made.
+pub data Draft { editor: Editor, base: Int, changes: List<Change>, is_undo: Bool = false }
 
 // `chain` has the tasks that set the forecast, and `together_with` the earlier edits that made
 // that chain or another late one longer, or the promise harder to keep.
@@ -98,6 +98,12 @@ pub fn assess(
   shifts = shifts_between(plan, edited)
   if shifts.first_where(it => draft.has_missed(history.last_write(it.fact))) is some(shift) {
     fail Refusal { reason: :conflict, names: shift.fact.names() }
+  }
+
+  // An undo may give a recorded date again, which can have changed while it was held.
+  if draft.is_undo
+      and shifts.first_where(it => history.find_write(it.fact, draft.base) is none) is some(stray) {
+    fail Refusal { reason: :conflict, names: stray.fact.names() }
   }
 
   handovers = edited.tasks.keys().filter(name => {

@@ -197,3 +197,25 @@ test "an undo that's repeated with its key gets the first reply, and undoes noth
     expect crew.schedule().int_at("tasks.0.duration") == 6
   })
 }
+
+// Mia's edit 5 was sent before her undo, so it's neither a later word nor someone else's change.
+test "a held undo is blocked once it would alter a date that the old edit left alone" {
+  with_crew(crew => {
+    send_fresh(crew, crew.ann, [started("design", 7)])
+    send_fresh(crew, crew.ann, [finished("design", 8)])
+    send_fresh(crew, crew.bo, [lasts("build", 12)])
+    day = each(7, 8)
+    send_fresh(crew, crew.mia, [started("design", day), lasts("test", 9)], 202)
+    expect crew.undo(crew.mia, 3).status() == 202
+    expect accept(crew, 5).status() == 200
+
+    if day == 7 {
+      expect accept(crew, 6).status() == 200
+    } else {
+      expect shown(crew, 6).text_at("blocked.error") == "conflict"
+      expect refusal_in(accept(crew, 6)) == `conflict ["design"]`
+    }
+
+    expect crew.schedule().text_at("tasks.0.actual_start") == "2026-12-0{day}"
+  })
+}
