@@ -61,13 +61,20 @@ fn Later.last_edit_under(self, speaker: Str, topic: Topic) -> Int? {
     edits = @state.details.all_with_key(it => it.topic, (id, speaker, kind, first, second))
     keys = edits.after((id, @held)).before((id, number)).reversed().limit(1).keys()
     number = (try keys.first()).1
-    if @counts((id, number)) { return number }
+    if @counts((id, number), topic) { return number }
   }
 }
 
-fn Later.counts(self, key: EditKey) -> Bool {
+fn Later.counts(self, key: EditKey, topic: Topic) -> Bool {
   row = @row(key)
-  row.author == @author and row.has_taken_effect()
+  row.author == @author and row.has_taken_effect() and not @only_keeps(row, topic)
+}
+
+// An undo that takes away one recorded date gives the other again, though its author never said it.
+fn Later.only_keeps(self, row: Edit, topic: Topic) -> Bool {
+  row.undoes is not none
+    and topic is :fact(fact)
+    and @viewer.history(@state).find_write(fact, row.base) is none
 }
 
 fn Later.row(self, key: EditKey) -> Edit {

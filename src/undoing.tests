@@ -219,3 +219,26 @@ test "a held undo is blocked once it would alter a date that the old edit left a
     expect crew.schedule().text_at("tasks.0.actual_start") == "2026-12-0{day}"
   })
 }
+
+test "an undo is its author's last word on what it puts back" {
+  with_crew(crew => {
+    send_fresh(crew, crew.ann, [lasts("design", 8)])
+    send_fresh(crew, crew.ann, [lasts("design", 12)], 202)
+    expect crew.undo(crew.ann, 2).status() == 201
+    expect refusal_in(accept(crew, 3)) == `conflict ["design"]`
+  })
+}
+
+test "undoing a finish doesn't overtake a held correction of the start" {
+  with_crew(crew => {
+    send_fresh(crew, crew.ann, [started("design", 7)])
+    send_fresh(crew, crew.ann, [started("design", 16)], 202)
+
+    // If she gave the start again herself, that's still her last word.
+    restates = each(false, true)
+    again: List<Change> = if restates { [started("design", 7)] } else { [] }
+    send_fresh(crew, crew.ann, again + [finished("design", 17)])
+    expect crew.undo(crew.ann, 4).status() == 201
+    expect accept(crew, 3).status() == if restates { 409 } else { 200 }
+  })
+}
