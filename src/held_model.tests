@@ -1,11 +1,12 @@
 // Compares which edits are merged, held, refused or blocked with a slow model, which keeps all that
 // anyone has said.
 import json { Json }
-import server/scenarios { TestClient }
+import server/scenarios { Reply, TestClient }
 import ./clients {
   Team, add_to_team, create_project, send_acceptance, send_edit, set_up_team, sign_up, with_server,
 }
 import ./dates { date, january }
+import ./december { refusal_in }
 import ./desk { Desk }
 import ./plan { Change, Editor, Name, OfTask, Plan }
 import ./sample {
@@ -103,7 +104,16 @@ fn is_handover(entry: Entry, before: Plan, after: Plan) -> Bool {
 }
 
 type Fate = new | held | in_effect | rejected
-data Sent { author: Text, base: Int, changes: List<Change>, fate: Fate = :new }
+
+data Sent {
+  author: Text,
+  base: Int,
+  changes: List<Change>,
+  fate: Fate = :new,
+  undoes: Int? = none,
+  revision: Int = 0,          // the one that it made
+  replaced: Sheet = Sheet(),  // what it changed, as that was just before
+}
 
 fn Sent.editor(self) -> Editor { Editor { ..editor(@author), was_held: @fate is :held } }
 
@@ -133,11 +143,18 @@ fn Model.take_effect(edit self, number: Int) {
   expect sheet_of(after) == expected
 
   @revision += 1
+  @edits[number - 1].revision = @revision
+  @edits[number - 1].replaced = differences(after, @plan)
   for entry, _ in differences(@plan, after) {
     if not is_handover(entry, @plan, after) { @changed_by[entry] = (sent.author, @revision) }
   }
 
   @plan = after
+}
+
+// An undo is only about what the old edit changed.
+fn Model.may_change(self, sent: Sent, entry: Entry) -> Bool {
+  sent.undoes is not some(number) or @edits[number - 1].replaced.has(entry)
 }
 
 // The error that refuses or blocks an edit, if any does, and each list of names that it may come
@@ -151,7 +168,15 @@ fn Model.block(self, number: Int) -> (Text, List<List<Text>>)? {
   var said = Sheet()
   for later in @edits[number..] {
     if later.author != held.author or later.fate is not :in_effect { continue }
-    for change in later.changes { say(edit said, later.author, change) }
+    if later.undoes is none {
+      for change in later.changes { say(edit said, later.author, change) }
+    } else {
+      var given = Sheet()
+      for change in later.changes { say(edit given, later.author, change) }
+      for entry, value in given {
+        if @may_change(later, entry) { said[entry] = value }
+      }
+    }
   }
 
   conflicts = differences(@plan, after).filter_map((entry, value) => {
@@ -160,7 +185,7 @@ fn Model.block(self, number: Int) -> (Text, List<List<Text>>)? {
       and @changed_by.get(entry) is some((author, revision))
       and author != held.author
       and revision > held.base
-    if undoes_own or undoes_unseen { copy entry.1 } else { none }
+    if undoes_own or undoes_unseen or not @may_change(held, entry) { copy entry.1 } else { none }
   })
 
   if not conflicts.is_empty() { return ("conflict", conflicts) }
@@ -263,7 +288,10 @@ fn Model.receive(edit self, sent: Sent, answer: Answer) {
 fn Model.send(edit self, team: Team, sending: Sending, is_late: Bool) {
   sent = @draft(sending, is_late)
   client = if sending.by_ann { team.ann } else { team.mia }
-  reply = send_edit(client, team.project, sent.changes, sent.base)
+  @receive_reply(sent, send_edit(client, team.project, sent.changes, sent.base))
+}
+
+fn Model.receive_reply(edit self, sent: Sent, reply: Reply) {
   if reply.status() is 201 | 202 {
     @receive(sent, if reply.status() == 201 { :applied } else { :held })
     expect reply.int_at("number") == @edits.size
@@ -303,6 +331,10 @@ fn Model.play(edit self, team: Team, step: Step) {
     }
   }
 
+  @compare(team)
+}
+
+fn Model.compare(self, team: Team) {
   expect team.bo.get("{team.project}/schedule").body
     == json.encode(views.schedule_view(Schedule(@plan), @revision))
   for number in @queue() {
@@ -397,4 +429,115 @@ test "edits from old bases are merged or refused as the model says" (sendings: L
     model.receive(sent, :applied)
     expect desk.plan == model.plan
   }
+}
+
+// The changes that put back what an edit changed, unless it's back already.
+fn Model.putting_back(self, sent: Sent) -> List<Change> {
+  var sheet = sheet_of(@plan), wanted = copy sent.replaced, changes = List<Change>()
+  wanted.retain((entry, value) => value != (sheet.get(entry) else ""))
+  for entry, value in wanted { sheet[entry] = value }
+  for (kind, names), value in wanted {
+    name: Name = names[0]
+    is_there = not value.is_empty()
+    changes += match kind {
+      "duration" => [lasts(name, value.to_int() else panic("it had a duration"))]
+      "link" => Move.wait(is_there).changes(name)
+      "holiday" => Move.rest(is_there).changes(name)
+      _ if is_there => recording(sheet, kind, name)
+      else => Move.clear.changes(name)
+        + recording(sheet, "start", name)
+        + recording(sheet, "finish", name)
+    }
+  }
+
+  changes
+}
+
+fn recording(sheet: Sheet, kind: Str, name: Name) -> List<Change> {
+  day = (sheet.get((kind, [name]))?.to_int() else return []) - january(1) + 1
+  [if kind == "start" { started(name, day) } else { finished(name, day) }]
+}
+
+fn bars_undoing(change: Change) -> Bool {
+  change is :add_task(_) | :remove_task(_) | :set_owner(_)
+    or change is :set_milestone(_) | :remove_milestone(_) | :set_status_date(_)
+}
+
+fn Model.undo(edit self, team: Team, number: Int, by_ann: Bool) {
+  (target, client) = (@edits[number - 1], if by_ann { team.ann } else { team.mia })
+  reply = client.post("{team.project}/edits/{number}/undo", "")
+  if by_ann and target.author != "ann" {
+    expect reply.status() == 403
+  } else if target.fate is not :in_effect {
+    expect refusal_in(reply) == "not_in_effect []"
+  } else if target.changes.any(bars_undoing) {
+    expect refusal_in(reply) == "cannot_undo []"
+  } else if @putting_back(target).is_empty() {
+    expect refusal_in(reply) == "nothing_to_undo []"
+  } else {
+    changes = @putting_back(target)
+    @receive_reply(
+      Sent { author: client.name, base: target.revision, changes, undoes: number },
+      reply,
+    )
+  }
+}
+
+// Few of the other steps' edits can be undone, so these add more that can.
+type Chore = estimate(Bool) | wait(Bool) | start(Bool) | finish(Bool) | clear | rest(Bool)
+
+type UndoStep =
+  | other(Step)
+  | work(by_ann: Bool, Chore)
+  | undo(by_ann: Bool, back: Lag)
+  | accept(Place)
+
+fn Chore.changes(self) -> List<Change> {
+  match self {
+    :estimate(is_long) => Move.estimate(is_long).changes("a")
+    :wait(waits) => Move.wait(waits).changes("b")
+    :start(is_late) => Move.start(is_late).changes("a")
+    :finish(is_late) => [finished("a", if is_late { 8 } else { 5 })]
+    :clear => Move.clear.changes("a")
+    :rest(rests) => Move.rest(rests).changes("a")
+  }
+}
+
+fn Model.send_fresh(edit self, team: Team, client: TestClient, changes: List<Change>) {
+  sent = Sent { author: client.name, base: @revision, changes }
+  @receive_reply(sent, send_edit(client, team.project, changes, @revision))
+}
+
+test "an undo is applied, held, refused or blocked exactly when the model says so" (
+  steps: List<UndoStep>,
+) with scenarios {
+  set_time_limit(5m)
+  with_server(() => {
+    var model = first_model()
+    team = set_up_team("2027-01-04", model.edits[0].changes)
+
+    // This leaves a promise with little to spare, so that undos are often held.
+    for change in [
+      link("b", "a"),
+      lasts("a", 4),
+      started("a", 4),
+      finished("a", 5),
+      unlink("b", "a"),
+    ] {
+      model.send_fresh(team, team.ann, [change])
+    }
+
+    model.send_fresh(team, team.mia, [promise("tight", 6, ["a", "b"])])
+    for step in steps {
+      match step {
+        :other(other) => model.play(team, other)
+        :work(by_ann, chore) =>
+          model.send_fresh(team, if by_ann { team.ann } else { team.mia }, chore.changes())
+        :undo(by_ann, back) => model.undo(team, max(model.edits.size - back, 1), by_ann)
+        :accept(place) => model.play(team, :accept(place))
+      }
+
+      model.compare(team)
+    }
+  })
 }
