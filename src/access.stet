@@ -64,6 +64,8 @@ pub fn Viewer.permit_withdrawing(self, row: Edit) {
 }
 
 pub fn Viewer.permit_undoing(self, row: Edit) {
+  claim succeeds == (row.author == @project.team[@user_id] or @user_id == @project.manager)
+
   if row.author != @name() and @user_id != @project.manager {
     fail error.forbidden("only its author or the manager may do this", code: "not_allowed")
   }

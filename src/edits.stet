@@ -187,6 +187,15 @@ fn take_effect(edit state: State, id: Str, number: Int, row: Edit, assessment: A
     row.base,
   )
 
+  // An undo's base is the revision that the old edit made, and it changes nothing that that didn't.
+  proved require row.undoes is none
+    or merge.stays_within(
+      assessment.before.plan,
+      assessment.after.plan,
+      History { project: id, archive: state.archive },
+      row.base,
+    )
+
   // What it changes goes into the history under its author's name, so that later edits spare it.
   claim state.archive.has_recorded(
     id,

@@ -63,6 +63,13 @@ pub spec fn spares_unseen(
     }
 }
 
+// Whatever differs between two plans was changed by the edit that made this revision.
+pub spec fn stays_within(before: Plan, after: Plan, history: History, revision: Int) -> Bool {
+  every fact: Fact {
+    value_of(after, fact) == value_of(before, fact) or history.write_at(fact, revision) is not none
+  }
+}
+
 // `last_word` finds the last change about any of some topics, among the editor's later edits that
 // have taken effect. Only a held edit has later ones.
 pub fn assess(
@@ -80,6 +87,8 @@ pub fn assess(
     spares_unseen(plan, result.after.plan, history, draft.editor.name, draft.base)
   }
 
+  claim if succeeds and draft.is_undo { stays_within(plan, result.after.plan, history, draft.base) }
+
   claim if succeeds {
     last said.last_words returned found
       and not said.undoes_any(plan, result.after.plan, found, draft.editor.name)
@@ -90,6 +99,7 @@ pub fn assess(
       and plan.edited(draft.editor, draft.changes) returns wanted
       and Schedule(wanted) returns _ {
     not spares_unseen(plan, wanted, history, draft.editor.name, draft.base)
+      or (draft.is_undo and not stays_within(plan, wanted, history, draft.base))
       or (last said.last_words returned found
         and not said.agrees_with_all(wanted, found, draft.editor.name))
   }

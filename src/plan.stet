@@ -146,7 +146,7 @@ pub spec fn Change.word_on_owner(self, name: Name, author: Text) -> Text?? {
   }
 }
 
-spec fn value_after(plan: Plan, changes: [Change], fact: Fact) -> Int? {
+pub spec fn value_after(plan: Plan, changes: [Change], fact: Fact) -> Int? {
   claim if fact is not :duration(_) { result == stated_after(plan, changes, fact) }
 
   last = changes.last() else return value_of(plan, fact)
