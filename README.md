@@ -98,6 +98,35 @@ on the 15th, and nothing is overdue.
 - `set_remaining` says that a task in progress needs that many working days from the morning of
   `date`. It counts as a `set_duration` to those and the days so far, and needs no status date.
 
+## Undoing an edit
+
+Ann types 15 for 5, and takes it back. There's no body, so she needn't read the plan first.
+
+```sh
+P=/projects/$(call $MIA /projects '{"title":"Shop","start":"2026-12-07"}' | field id)
+call $MIA $P/team '{"name":"ann"}'
+call $ANN $P/edits '{"base":0,"changes":[{"type":"add_task","task":"design","duration":5}]}'
+call $ANN $P/edits '{"base":1,"changes":[{"type":"set_duration","task":"design","duration":15}]}'
+
+curl -s -X POST -H "Authorization: Bearer $ANN" 127.0.0.1:8080$P/edits/2/undo
+```
+
+That sends a new edit in her name, whose reply has:
+
+```json
+{"number": 3, "author": "ann", "status": "applied", "base": 2, "revision": 3, "undoes": 2,
+ "changes": [{"type": "set_duration", "task": "design", "duration": 5}]}
+```
+
+- It puts each duration, dependency, recorded date and holiday that the old edit changed back to
+  what it was just before that edit took effect. What's already back is left out.
+- The old edit keeps its record and its status, and an undo can itself be undone.
+- It gets 409 `not_in_effect` if the old edit is held, rejected or withdrawn, `cannot_undo` if that
+  adds, removes or hands over a task or is about a milestone or the status date, and
+  `nothing_to_undo` if nothing is left to put back.
+- Otherwise it's applied, held or refused like any edit, with the old edit's revision as its `base`.
+  So it's a `conflict` if someone else has changed the same thing since.
+
 ## Who is named
 
 `together_with` has the edits that have lengthened `chain` since the promise was made. If the held
@@ -159,6 +188,7 @@ an `Idempotency-Key` header is safe to repeat, though if its reply was very larg
 | `POST /projects/:id/edits/:number/accept` | `revision` | manager | The `revision` that they saw it at |
 | `POST /projects/:id/edits/:number/reject` | | manager | |
 | `POST /projects/:id/edits/:number/withdraw` | | its author | |
+| `POST /projects/:id/edits/:number/undo` | | its author, or the manager | 201 or 202, for a new edit that has `undoes` |
 
 An edit's `base` is the last revision that its author saw. Its changes take effect together or not
 at all. The manager may make any of them.
@@ -211,7 +241,14 @@ limit on edits or history takes no more edits, and the way out is a new project.
 - A held edit is blocked if it would undo any of its author's later words that were found. Finding
   them, and the number that a later report of days left came to, is only tested.
 - If its changes can be made and leave a plan that has a schedule, merging it is refused only for an
-  unseen change or a later word.
+  unseen change or a later word, or because it's an undo that would alter something else.
+
+**Proved of an undo**
+- When it's sent, its changes give each duration, dependency, recorded date and holiday that the
+  history shows the old edit changed the value that it had before, and leave the rest of those, the
+  milestones and the status date as they are. That the history has the right values is only tested.
+- Even if it was held, it takes effect only if each of those that it alters was changed at its
+  `base`. That's checked on every call. That its `base` is the old edit's revision is only tested.
 
 **Proved for every route,** and also checked on every write
 - A plan changes only by the changes of the one edit that takes effect in that write, and an edit
@@ -251,8 +288,10 @@ calls that return, and a write that panics or runs out of time saves nothing.
   date and without, the names are also compared with a slow model's, which lists every chain.
 - That a valid edit is taken, and that a held one can be accepted if nothing has overtaken it. The
   server's answers are compared with a slow model's, on generated edits from old and new bases.
+- That an undo straight after an edit brings back every date, on generated edits. Who may undo, and
+  when an undo is held, refused or blocked, are compared with the slow model's answers.
 - Which tasks are `overdue`, against a slow model, and that a missing report never gets a status
-  date refused.
+  date refused, short of the year 9999.
 - Slack, the moved dates and their chains, and the reasons that a change can't be made.
 - Each user's allowance.
 - The routes, including how requests and dates are read and written, and what happens with
