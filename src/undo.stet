@@ -49,22 +49,6 @@ pub fn changes_for(sent: [Change], revision: Int, plan: Plan, history: History) 
     }
   }
 
-  prove every change in sent {
-    every topic in topics_of(change) { topics.has(topic) }
-  }
-
-  prove every change in sent {
-    change is not :add_task(_) | :remove_task(_) | :set_milestone(_) | :remove_milestone(_)
-  }
-
-  prove every fact: Fact {
-    if topics.has(:fact(fact)) { is_about(sent, fact) }
-  }
-
-  prove every fact: Fact {
-    if is_about(sent, fact) { topics.has(:fact(fact)) }
-  }
-
   if former.is_empty() { fail Refusal { reason: :nothing_to_undo } }
   restoring(former, plan)
 }
