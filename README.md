@@ -233,22 +233,25 @@ limit on edits or history takes no more edits, and the way out is a new project.
   leave.
 - It's found to break a promise exactly when it would leave a milestone late, and that milestone is
   new, reached later than it was, or promised for an earlier day.
-- It doesn't take effect if it would alter something that the history shows was last changed by
-  someone else after its `base`. What it does alter goes into the history under its author's name.
-  Nor does it hand over a task that someone else is found to have added since. Finding that edit is
-  only tested. This is proved of `take_effect`, which both routes save a plan with, and wouldn't
-  cover a new route that went round it.
-- A held edit is blocked if it would undo any of its author's later words that were found. Finding
-  them, and the number that a later report of days left came to, is only tested.
-- If its changes can be made and leave a plan that has a schedule, merging it is refused only for an
-  unseen change or a later word, or because it's an undo that would alter something else.
+- It doesn't overwrite a change that its author hadn't seen: one that the history shows someone else
+  made after its `base`, and that still stands. Nor does it hand over a task that someone else added
+  since, though finding who added the task is only tested.
+- Each change that it makes, except to a task's owner, goes into the history under its author's
+  name. This rule and the last wouldn't cover a new route that saved a plan without `take_effect`.
+- A held edit is blocked if it would go against a later edit by its own author. Finding those edits,
+  and the duration that a report of days left came to in them, is only tested.
+- If its changes can be made and leave a plan that has a schedule, merging it is refused for only
+  three reasons: a change that its author hadn't seen, a later edit of their own, or being an undo
+  that would alter something that the old edit didn't.
 
 **Proved of an undo**
-- When it's sent, its changes give each duration, dependency, recorded date and holiday that the
-  history shows the old edit changed the value that it had before, and leave the rest of those, the
-  milestones and the status date as they are. That the history has the right values is only tested.
-- Even if it was held, it takes effect only if each of those that it alters was changed at its
-  `base`. That's checked on every call. That its `base` is the old edit's revision is only tested.
+- Its changes put back each duration, dependency, recorded date and holiday that the old edit
+  changed. On the plan as it is when the undo is sent, they alter no other, and no milestone or
+  status date.
+- Even if it was held, it's refused if it would alter any of these that the old edit didn't. That's
+  checked on every call.
+- Both rules go by what the history says of the old edit. It's only tested that the history has the
+  right values, that the route looks up the right edit, and that an undo leaves owners alone.
 
 **Proved for every route,** and also checked on every write
 - A plan changes only by the changes of the one edit that takes effect in that write, and an edit
