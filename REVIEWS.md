@@ -68,3 +68,95 @@ These follow README.md or NOTES.md, or aren't ruled out by them, but could hurt 
 - Names with NUL, quotes and emoji, dates in the years 0 and 9999, and edit numbers out of range.
 - 1,000 tasks, 1,000 holidays and 50 milestones, with undos of up to 2,000 changes that were held,
   blocked and accepted. No call took over 0.4 seconds.
+
+## 2027-01-07, a second review of the same code
+
+Three more bugs were found, all seen through the built server. In each, a held edit names a
+bystander, against rule 6 in NOTES.md. No date, hold or stored edit was found wrong. Cases are set
+up as in the review above, whose bug wasn't tried again.
+
+### Bug 1: an edit that shortened the chain, or left it as long, is blamed
+
+**Input.** In one edit, Mia sets `design` to 6 and `build` to 1 (edit 2). That brings `launch`
+forward from the 23rd to the 18th. Cy sets `test` to 13, which is held with a forecast of
+2027-01-01.
+
+**Right answer.** `together_with` is empty. README.md says that it has "the edits that have
+lengthened `chain`". The chain is `design`, `build`, `test`, and edit 2 made it three days shorter.
+
+**What it did.** It names edit 2, with `design`. Mia undoes the edit that's named, and the forecast
+for Cy's edit gets worse: 2027-01-06.
+
+Each of these, as edit 2, leaves the chain as long as it was. Each is named when Cy's 10 for `test`
+is held, though that's just as late without it.
+- Mia moves a holiday that edit 1 had on the 10th to the 11th. Her reply shows that no date moved.
+- Mia sets `design` to 7 and `build` to 3.
+- Mia splits `build` into `build` (3 days) and a new `review` (2), which `test` waits for instead.
+- Mia swaps the order of `design` and `build`.
+
+### Bug 2: a dependency that delayed nothing is blamed, once its task has been cut
+
+**Input.** Edit 1 also has Ann's `docs` (12 days, with no dependencies). Ann cuts `docs` to 10, so
+that it finishes on the 18th, as `build` does. Cy makes `test` wait for `docs` too (edit 3), which
+moves no date. He then sets `test` to 10, which is held.
+
+**Right answer.** `together_with` is empty. Edit 3 only used up the slack of `docs` (rule 12), and
+with it undone, the forecast is still 2027-01-01. If `docs` has 10 days from the start, the same
+plan and edits name nobody.
+
+**What it did.** It gives the chain `docs`, `test`, and names edit 3.
+
+### Bug 3: a holiday that cost no day is blamed
+
+**Input.** Ann records that `design` ran 9 to 15 (edit 2), which is two days late and five weekdays
+long, as estimated. Mia then adds a holiday on the 10th (edit 3), which moves no date. Bo sets
+`build` to 10, which is held.
+
+**Right answer.** Only edit 2 is named. The late start is the whole of `design`'s delay. The holiday
+lies between two recorded dates, and with it undone, the forecast is still 2027-01-01.
+
+**What it did.** It names edits 2 and 3.
+
+### For the owner to decide
+
+These follow README.md or NOTES.md, or aren't ruled out by them, but could hurt a user.
+
+1. **Should a start that's one day late hide the delays before it?** Ann sets `design` to 9, which
+   costs four days. Bo records that `build` started on the 21st, one working day after it could
+   have. Cy's 6 for `test` is held, and names only Bo. With Bo's edit undone it's still late, and
+   only then is Ann named.
+2. **Should members be able to freeze a project for good?** Three members added and removed
+   dependencies among their own tasks, and all but filled the history in five seconds. One can do it
+   alone, with two refills of their allowance. Once it's full, an edit that was held earlier doesn't
+   show as `blocked`, but accepting it gets 409, in spite of rule 9. The error is `conflict`, which
+   otherwise means "read the plan, and send a new edit".
+3. **Should one member's start bind another's task?** Cy adds his own `x` after `design`, and
+   records that it started on the 14th. Ann can then neither set `design` to 6 nor record that it
+   finished on the 14th (`started_too_early`), and the dependency isn't hers to remove. Such a start
+   after `test` has the whole chain presumed over. With a status date of 2027-01-04 and none of its
+   tasks reported, `launch` is then forecast for December 23, and isn't late.
+4. **Should days left survive a correction to the past?** Ann records that `design` started on the
+   7th, and has 2 days left from the 14th, so it finishes on the 15th. If she corrects the start to
+   the 9th, it finishes on the 17th. If Mia adds a holiday on the 10th instead, it's the 16th.
+5. **Should a repeat always get its first answer?** If an edit used the last of its sender's
+   allowance, a repeat with the same `Idempotency-Key` gets 429, though the edit was applied. And a
+   stranger who adds Ann to a team of their own, and removes her, makes her repeats in other
+   projects get `already_done`, however small the reply was. Neither applies an edit twice.
+6. **Is "about 256 MB a day" close enough?** Within one allowance, one user made 84 projects of
+   1,000 tasks and 50 milestones. They took 650 MB of memory and 470 MB of disk, after a restart.
+
+### What else was tried, with nothing found
+
+- 8,965 random histories of 14 edits, from old and new bases, with status dates, days left, recorded
+  dates and changing promises. Dates, `moved` and slack were compared with a separate day-by-day
+  model, slack by slipping each task until the end moved. Blame was screened by replaying subsets of
+  the edits, and the shortest of the flagged cases were read by hand.
+- Data saved by three earlier versions (bf879fb, f8949b2 and c4ba411), with 150 projects each. Dates
+  and decided edits came through unchanged. Further edits, undos and acceptances gave no panic.
+- Paging through 2,601 edits, a sparse queue of held ones, and 252 projects.
+- Misspelled, repeated, null and mistyped fields, impossible dates, and user names that differ only
+  in case or need escaping in a path.
+- Accepting, rejecting and withdrawing one edit at once, 30 times. One decision won each time.
+- 1,000 tasks, 9,000 dependencies and 50 milestones, with 64-byte names of control characters and
+  replies of up to 38 MB. No call took over half a second. A plan with 4,900 late chains took 1.5
+  seconds, and another project's edit waited for it, as NOTES.md says.
