@@ -5,14 +5,17 @@
 import json { Json }
 import time { Date }
 import server/scenarios { Reply, TestClient }
-import ./clients { add_to_team, create_project, send_edit, sign_up, with_server }
+import ./clients { add_to_team, create_project, send_acceptance, send_edit, sign_up, with_server }
 import ./dates { in_2026 }
 import ./plan { Actual, Change, Name, Promise, Remaining, StatusDate, WorkingDays }
 import ./sample { task }
 
 pub data Crew { project: Text, mia: TestClient, ann: TestClient, bo: TestClient, cy: TestClient }
 
-pub fn with_crew(scene: fn(Crew)) {
+pub fn with_crew(scene: fn(Crew)) { with_crew_and([], scene) }
+
+// Edit 1 makes these changes too.
+pub fn with_crew_and(extra: [Change], scene: fn(Crew)) {
   with_server(() => {
     (mia, ann, bo, cy) = (sign_up("mia"), sign_up("ann"), sign_up("bo"), sign_up("cy"))
     project = create_project(mia, "2026-12-07")
@@ -24,7 +27,7 @@ pub fn with_crew(scene: fn(Crew)) {
       :set_milestone(Promise { milestone: "launch", promised: in_2026(12, 31), after: ["test"] }),
     ]
 
-    expect send_edit(mia, project, changes, base: 0).status() == 201
+    expect send_edit(mia, project, changes + extra, base: 0).status() == 201
     scene(Crew { project, mia, ann, bo, cy })
   })
 }
@@ -51,11 +54,24 @@ pub fn Crew.apply(self, author: TestClient, changes: [Change]) {
   expect @send(author, changes).status() == 201
 }
 
+// Sends an edit on the latest revision.
+pub fn Crew.send_fresh(self, author: TestClient, changes: [Change], status: Int = 201) {
+  expect send_edit(author, @project, changes, @revision()).status() == status
+}
+
+pub fn Crew.accept(self, number: Int) -> Reply {
+  send_acceptance(@mia, "{@project}/edits/{number}", @revision())
+}
+
+pub fn Crew.shown(self, number: Int) -> Reply { @cy.get("{@project}/edits/{number}") }
+
 pub fn Crew.undo(self, caller: TestClient, number: Int) -> Reply {
   caller.post("{@project}/edits/{number}/undo", "")
 }
 
 pub fn Crew.schedule(self) -> Reply { @mia.get("{@project}/schedule") }
+
+pub fn Crew.revision(self) -> Int { @schedule().int_at("revision") }
 
 data Shown is Json { tasks: List<ShownTask> }
 data ShownTask is Json { start: Date, finish: Date, overdue: Text? }

@@ -1,31 +1,19 @@
 // The route that undoes an edit.
 import tasks
-import server/scenarios { Reply, TestClient, kill, start }
-import ./clients { blame_in, send_acceptance, send_edit, sign_up }
+import server/scenarios { kill, start }
+import ./clients { blame_in, sign_up }
 import ./dates { in_2026 }
-import ./december { Crew, finished, needs, refusal_in, started, with_crew }
+import ./december { finished, needs, refusal_in, started, with_crew }
 import ./plan { Change, Holiday, OfTask }
 import ./sample { give, lasts, link, task, unlink }
 
 with scenarios
 
-// Sends an edit on the latest revision.
-fn send_fresh(crew: Crew, author: TestClient, changes: [Change], status: Int = 201) {
-  base = crew.schedule().int_at("revision")
-  expect send_edit(author, crew.project, changes, base).status() == status
-}
-
-fn accept(crew: Crew, number: Int) -> Reply {
-  send_acceptance(crew.mia, "{crew.project}/edits/{number}", crew.schedule().int_at("revision"))
-}
-
-fn shown(crew: Crew, number: Int) -> Reply { crew.cy.get("{crew.project}/edits/{number}") }
-
 test "an undo is a new edit that says what it undoes, and leaves later edits alone" {
   with_crew(crew => {
-    send_fresh(crew, crew.ann, [lasts("design", 8)])
-    send_fresh(crew, crew.bo, [lasts("build", 6)])
-    record = shown(crew, 2).body
+    crew.send_fresh(crew.ann, [lasts("design", 8)])
+    crew.send_fresh(crew.bo, [lasts("build", 6)])
+    record = crew.shown(2).body
     reply = crew.undo(crew.ann, 2)
     expect reply.status() == 201 and reply.int_at("number") == 4 and reply.int_at("undoes") == 2
     expect reply.json_at("changes") == `[{"type":"set_duration","task":"design","duration":5}]`
@@ -36,13 +24,13 @@ test "an undo is a new edit that says what it undoes, and leaves later edits alo
     listed = crew.cy.get("{crew.project}/edits")
     expect listed.text_at("edits.1.status") == "applied" and listed.int_at("edits.3.undoes") == 2
     expect listed.body.count("undoes") == 1 and not record.contains("undoes")
-    expect shown(crew, 2).body == record and shown(crew, 4).body == reply.body
+    expect crew.shown(2).body == record and crew.shown(4).body == reply.body
   })
 }
 
 test "an edit isn't undone twice, but its undo can be undone" {
   with_crew(crew => {
-    send_fresh(crew, crew.ann, [lasts("design", 8)])
+    crew.send_fresh(crew.ann, [lasts("design", 8)])
     expect crew.undo(crew.ann, 2).status() == 201
     expect refusal_in(crew.undo(crew.ann, 2)) == "nothing_to_undo []"
     reply = crew.undo(crew.ann, 3)
@@ -53,14 +41,14 @@ test "an edit isn't undone twice, but its undo can be undone" {
 
 test "undoing a finish keeps the start, and undoing days left brings back the duration" {
   with_crew(crew => {
-    send_fresh(crew, crew.ann, [started("design", 7)])
-    send_fresh(crew, crew.ann, [finished("design", 14)])
+    crew.send_fresh(crew.ann, [started("design", 7)])
+    crew.send_fresh(crew.ann, [finished("design", 14)])
     expect crew.undo(crew.ann, 3).status() == 201
     expect crew.schedule().text_at("tasks.0.actual_start") == "2026-12-07"
     expect crew.schedule().json_at("tasks.0.actual_finish") == "null"
     expect crew.days() == "7-11, 14-18, 21-23"
 
-    send_fresh(crew, crew.ann, [needs("design", 3, from: 14)])
+    crew.send_fresh(crew.ann, [needs("design", 3, from: 14)])
     expect crew.schedule().int_at("tasks.0.duration") == 8
     expect crew.undo(crew.ann, 5).status() == 201
     expect crew.schedule().int_at("tasks.0.duration") == 5
@@ -70,7 +58,7 @@ test "undoing a finish keeps the start, and undoing days left brings back the du
 test "an undo has a change for each thing that was changed, and none for what was restated" {
   with_crew(crew => {
     holiday = Change.add_holiday(Holiday { date: in_2026(12, 10) })
-    send_fresh(crew, crew.mia, [holiday, unlink("test", "build"), lasts("design", 5)])
+    crew.send_fresh(crew.mia, [holiday, unlink("test", "build"), lasts("design", 5)])
     reply = crew.undo(crew.mia, 2)
     expect reply.status() == 201
     expect reply.json_at("changes")
@@ -81,39 +69,39 @@ test "an undo has a change for each thing that was changed, and none for what wa
 
 test "a held edit can only be undone once it's accepted, and stays accepted" {
   with_crew(crew => {
-    send_fresh(crew, crew.ann, [lasts("design", 12)], 202)
+    crew.send_fresh(crew.ann, [lasts("design", 12)], 202)
     expect refusal_in(crew.undo(crew.ann, 2)) == "not_in_effect []"
-    expect accept(crew, 2).status() == 200
+    expect crew.accept(2).status() == 200
     expect crew.schedule().text_at("milestones.0.forecast") == "2027-01-01"
 
     reply = crew.undo(crew.mia, 2)
     expect reply.status() == 201 and reply.int_at("number") == 3
-    expect reply.text_at("author") == "mia" and shown(crew, 2).text_at("status") == "accepted"
+    expect reply.text_at("author") == "mia" and crew.shown(2).text_at("status") == "accepted"
     expect crew.schedule().text_at("milestones.0.forecast") == "2026-12-23"
   })
 }
 
 test "an undo that breaks a promise is held, and names the edit that used the time" {
   with_crew(crew => {
-    send_fresh(crew, crew.ann, [lasts("design", 2)])
-    send_fresh(crew, crew.bo, [lasts("build", 12)])
+    crew.send_fresh(crew.ann, [lasts("design", 2)])
+    crew.send_fresh(crew.bo, [lasts("build", 12)])
     held = crew.undo(crew.ann, 2)
     expect blame_in(held) == ("2027-01-01", [(3, "build")])
-    expect held.int_at("undoes") == 2 and shown(crew, 4).body == held.body
+    expect held.int_at("undoes") == 2 and crew.shown(4).body == held.body
     expect crew.schedule().int_at("tasks.0.duration") == 2
-    expect accept(crew, 4).int_at("undoes") == 2
+    expect crew.accept(4).int_at("undoes") == 2
     expect crew.schedule().int_at("tasks.0.duration") == 5
   })
 }
 
 test "only its author or the manager undoes an edit, and a refusal uses up no number" {
   with_crew(crew => {
-    send_fresh(crew, crew.ann, [lasts("design", 6)])
+    crew.send_fresh(crew.ann, [lasts("design", 6)])
     expect crew.undo(crew.bo, 2).status() == 403
     expect crew.undo(sign_up("eve"), 2).status() == 404
     expect refusal_in(crew.undo(crew.mia, 1)) == "cannot_undo []"
     expect crew.undo(crew.mia, 99).status() == 404
-    send_fresh(crew, crew.cy, [lasts("test", 3)])
+    crew.send_fresh(crew.cy, [lasts("test", 3)])
     expect refusal_in(crew.undo(crew.cy, 3)) == "nothing_to_undo []"
     expect crew.undo(crew.ann, 2).int_at("number") == 4
   })
@@ -121,7 +109,7 @@ test "only its author or the manager undoes an edit, and a refusal uses up no nu
 
 test "the 403 comes first, and then whether the edit is in effect" {
   with_crew(crew => {
-    send_fresh(crew, crew.ann, [lasts("design", 12), task("blog", "ann", 1)], 202)
+    crew.send_fresh(crew.ann, [lasts("design", 12), task("blog", "ann", 1)], 202)
     match each("held", "rejected", "withdrawn") {
       "rejected" => expect crew.mia.post("{crew.project}/edits/2/reject", "").status() == 200
       "withdrawn" => expect crew.ann.post("{crew.project}/edits/2/withdraw", "").status() == 200
@@ -135,8 +123,8 @@ test "the 403 comes first, and then whether the edit is in effect" {
 
 test "an accepted edit goes back to what it replaced, and not to what was there when it was sent" {
   with_crew(crew => {
-    for days in [12, 13] { send_fresh(crew, crew.ann, [lasts("design", days)], 202) }
-    for number in [2, 3] { expect accept(crew, number).status() == 200 }
+    for days in [12, 13] { crew.send_fresh(crew.ann, [lasts("design", days)], 202) }
+    for number in [2, 3] { expect crew.accept(number).status() == 200 }
     expect crew.undo(crew.ann, 3).status() == 201
     expect crew.schedule().int_at("tasks.0.duration") == 12
   })
@@ -144,9 +132,9 @@ test "an accepted edit goes back to what it replaced, and not to what was there 
 
 test "an undo overwrites its caller's later change, but nobody else's" {
   with_crew(crew => {
-    send_fresh(crew, crew.ann, [lasts("design", 8)])
+    crew.send_fresh(crew.ann, [lasts("design", 8)])
     (author, caller) = (each(crew.ann, crew.mia), each(crew.ann, crew.mia))
-    send_fresh(crew, author, [lasts("design", 6)])
+    crew.send_fresh(author, [lasts("design", 6)])
     reply = crew.undo(caller, 2)
     if author.name == caller.name {
       expect reply.status() == 201 and crew.schedule().int_at("tasks.0.duration") == 5
@@ -159,24 +147,24 @@ test "an undo overwrites its caller's later change, but nobody else's" {
 
 test "an undo is refused for whatever another edit would be" {
   with_crew(crew => {
-    send_fresh(crew, crew.ann, [started("design", 7)])
-    send_fresh(crew, crew.ann, [finished("design", 11)])
+    crew.send_fresh(crew.ann, [started("design", 7)])
+    crew.send_fresh(crew.ann, [finished("design", 11)])
     expect refusal_in(crew.undo(crew.ann, 2)) == `finish_before_start ["design"]`
 
-    send_fresh(crew, crew.cy, [unlink("test", "build")])
-    send_fresh(crew, crew.bo, [link("build", "test"), lasts("build", 4)])
+    crew.send_fresh(crew.cy, [unlink("test", "build")])
+    crew.send_fresh(crew.bo, [link("build", "test"), lasts("build", 4)])
     expect crew.undo(crew.cy, 4).text_at("error") == "cycle"
 
-    send_fresh(crew, crew.mia, [give("build", "cy")])
+    crew.send_fresh(crew.mia, [give("build", "cy")])
     expect crew.undo(crew.bo, 5).status() == 403
-    send_fresh(crew, crew.cy, [:remove_task(OfTask { task: "build" })])
+    crew.send_fresh(crew.cy, [:remove_task(OfTask { task: "build" })])
     expect refusal_in(crew.undo(crew.mia, 5)) == `unknown_task ["build"]`
   })
 }
 
 test "of two undos at the same time, only one is sent" {
   with_crew(crew => {
-    send_fresh(crew, crew.ann, [lasts("design", 8)])
+    crew.send_fresh(crew.ann, [lasts("design", 8)])
     statuses = simulate(
       only: [],
       () => tasks.all(() => crew.undo(crew.ann, 2).status(), () => crew.undo(crew.mia, 2).status()),
@@ -190,9 +178,9 @@ test "of two undos at the same time, only one is sent" {
 test "an undo that's repeated with its key gets the first reply, and undoes nothing more" {
   with_crew(crew => {
     ann = crew.ann.with_header("idempotency-key", "once")
-    send_fresh(crew, crew.ann, [lasts("design", 8)])
+    crew.send_fresh(crew.ann, [lasts("design", 8)])
     first = crew.undo(ann, 2)
-    send_fresh(crew, crew.ann, [lasts("design", 6)])
+    crew.send_fresh(crew.ann, [lasts("design", 6)])
     expect crew.undo(ann, 2).body == first.body
     expect crew.schedule().int_at("tasks.0.duration") == 6
   })
@@ -201,19 +189,19 @@ test "an undo that's repeated with its key gets the first reply, and undoes noth
 // Mia's edit 5 was sent before her undo, so it's neither a later word nor someone else's change.
 test "a held undo is blocked once it would alter a date that the old edit left alone" {
   with_crew(crew => {
-    send_fresh(crew, crew.ann, [started("design", 7)])
-    send_fresh(crew, crew.ann, [finished("design", 8)])
-    send_fresh(crew, crew.bo, [lasts("build", 12)])
+    crew.send_fresh(crew.ann, [started("design", 7)])
+    crew.send_fresh(crew.ann, [finished("design", 8)])
+    crew.send_fresh(crew.bo, [lasts("build", 12)])
     day = each(7, 8)
-    send_fresh(crew, crew.mia, [started("design", day), lasts("test", 9)], 202)
+    crew.send_fresh(crew.mia, [started("design", day), lasts("test", 9)], 202)
     expect crew.undo(crew.mia, 3).status() == 202
-    expect accept(crew, 5).status() == 200
+    expect crew.accept(5).status() == 200
 
     if day == 7 {
-      expect accept(crew, 6).status() == 200
+      expect crew.accept(6).status() == 200
     } else {
-      expect shown(crew, 6).text_at("blocked.error") == "conflict"
-      expect refusal_in(accept(crew, 6)) == `conflict ["design"]`
+      expect crew.shown(6).text_at("blocked.error") == "conflict"
+      expect refusal_in(crew.accept(6)) == `conflict ["design"]`
     }
 
     expect crew.schedule().text_at("tasks.0.actual_start") == "2026-12-0{day}"
@@ -222,23 +210,23 @@ test "a held undo is blocked once it would alter a date that the old edit left a
 
 test "an undo is its author's last word on what it puts back" {
   with_crew(crew => {
-    send_fresh(crew, crew.ann, [lasts("design", 8)])
-    send_fresh(crew, crew.ann, [lasts("design", 12)], 202)
+    crew.send_fresh(crew.ann, [lasts("design", 8)])
+    crew.send_fresh(crew.ann, [lasts("design", 12)], 202)
     expect crew.undo(crew.ann, 2).status() == 201
-    expect refusal_in(accept(crew, 3)) == `conflict ["design"]`
+    expect refusal_in(crew.accept(3)) == `conflict ["design"]`
   })
 }
 
 test "undoing a finish doesn't overtake a held correction of the start" {
   with_crew(crew => {
-    send_fresh(crew, crew.ann, [started("design", 7)])
-    send_fresh(crew, crew.ann, [started("design", 16)], 202)
+    crew.send_fresh(crew.ann, [started("design", 7)])
+    crew.send_fresh(crew.ann, [started("design", 16)], 202)
 
     // If she gave the start again herself, that's still her last word.
     restates = each(false, true)
     again: List<Change> = if restates { [started("design", 7)] } else { [] }
-    send_fresh(crew, crew.ann, again + [finished("design", 17)])
+    crew.send_fresh(crew.ann, again + [finished("design", 17)])
     expect crew.undo(crew.ann, 4).status() == 201
-    expect accept(crew, 3).status() == if restates { 409 } else { 200 }
+    expect crew.accept(3).status() == if restates { 409 } else { 200 }
   })
 }
