@@ -187,6 +187,16 @@ fn take_effect(edit state: State, id: Str, number: Int, row: Edit, assessment: A
     row.base,
   )
 
+  // Nor does it reach a new task that has the name of one on its base, unless its author added that
+  // and it isn't an undo.
+  proved require merge.spares_namesakes(
+    assessment.before.plan,
+    assessment.after.plan,
+    History { project: id, archive: state.archive },
+    row.base,
+    adder: if row.undoes is none { some(row.author) } else { none },
+  )
+
   // An undo's base is the revision that the old edit made, and it changes nothing that that didn't.
   proved require row.undoes is none
     or merge.stays_within(

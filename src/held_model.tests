@@ -113,9 +113,13 @@ data Sent {
   undoes: Int? = none,
   revision: Int = 0,          // the one that it made
   replaced: Sheet = Sheet(),  // what it changed, as that was just before
+  held_at: Int? = none,
 }
 
 fn Sent.editor(self) -> Editor { Editor { ..editor(@author), was_held: @fate is :held } }
+
+// This tells apart two tasks of the same name.
+data Origin { author: Text, revision: Int }
 
 // Edit n is `edits[n - 1]`. `changed_by` has who last changed each entry, and at which revision.
 // For an owner, that's whoever added the task, since only the manager hands one over.
@@ -124,6 +128,7 @@ data Model {
   revision: Int = 0,
   edits: List<Sent> = [],
   changed_by: Map<Entry, (Text, Int)> = Map(),
+  origins: List<Map<Name, Origin>> = [Map()],  // of the tasks at each revision
 }
 
 fn Model.take_effect(edit self, number: Int) {
@@ -149,7 +154,44 @@ fn Model.take_effect(edit self, number: Int) {
     if not is_handover(entry, @plan, after) { @changed_by[entry] = (sent.author, @revision) }
   }
 
+  @origins.push(Map.of(after.tasks.keys(), name => {
+    (
+      name,
+      @origins[@revision - 1].get(name) else Origin { author: sent.author, revision: @revision },
+    )
+  }))
+
   @plan = after
+}
+
+// The tasks that only share their name with one that an edit was about. It's about those that its
+// base had, those that its author added since, and those that it was held for.
+fn Model.namesakes(self, sent: Sent) -> List<Name> {
+  @origins[@revision].filter_map((name, origin) => {
+    if origin.author == sent.author and sent.undoes is none { return none }
+    for revision in sent.base..=@revision {
+      other = @origins[revision].get(name) else continue
+      is_known = revision == sent.base or revision == sent.held_at or other.author == sent.author
+      if is_known and other != origin { return name }
+    }
+
+    none
+  })
+}
+
+// The names of each thing that differs in these tasks, or in what waits for them.
+fn changes_to(tasks: [Name], before: Plan, after: Plan) -> List<List<Text>> {
+  var found = differences(before, after).filter_map(((kind, names), _) => {
+    if kind != "milestone" and tasks.any(it => names.has(it)) { copy names } else { none }
+  })
+
+  for name in before.milestones.keys() + after.milestones.keys() {
+    (was, now) =
+      (before.milestones.get(name)?.after else [], after.milestones.get(name)?.after else [])
+    if tasks.any(it => was.has(it) != now.has(it)) { found.push([name]) }
+  }
+
+  found
 }
 
 // An undo is only about what the old edit changed.
@@ -190,7 +232,8 @@ fn Model.block(self, number: Int) -> (Text, List<List<Text>>)? {
 
   if not conflicts.is_empty() { return ("conflict", conflicts) }
   _ = Schedule(after) catch refusal { return (refusal.reason.name, [refusal.names]) }
-  none
+  reached = changes_to(@namesakes(held), @plan, after)
+  if reached.is_empty() { none } else { ("conflict", reached) }
 }
 
 fn overdue_days(plan: Plan, name: Name) -> List<Int> {
@@ -257,15 +300,21 @@ fn Model.draft(self, sending: Sending, is_late: Bool) -> Sent {
   name: Name = if sending.is_about_a { "a" } else { "b" }
   var changes = sending.first.changes(name)
   if sending.second is some(second) { changes += second.changes(name) }
+  @draft_of(sending.by_ann, changes, sending.lag, is_late)
+}
 
+fn Model.draft_of(self, by_ann: Bool, take changes: List<Change>, lag: Lag, is_late: Bool) -> Sent {
   // A new task, longer than any before it, gets the edit held and is in no other edit's way.
   if is_late {
     delay: Name = "delay {@edits.size}"
     changes += [task(delay, "ann", 30 + 5 * @edits.size), link("end", delay)]
   }
 
-  author = if sending.by_ann { "ann" } else { "mia" }
-  Sent { author, base: max(@revision - sending.lag, 0), changes }
+  Sent { author: if by_ann { "ann" } else { "mia" }, base: max(@revision - lag, 0), changes }
+}
+
+fn member(team: Team, is_ann: Bool) -> TestClient {
+  if is_ann { team.ann } else { team.mia }
 }
 
 type Answer = applied | held | refused(Blocked)
@@ -279,6 +328,7 @@ fn Model.receive(edit self, sent: Sent, answer: Answer) {
   } else if @breaks_promise(sent) {
     expect answer is :held
     @edits[@edits.size - 1].fate = :held
+    @edits[@edits.size - 1].held_at = @revision
   } else {
     expect answer is :applied
     @take_effect(@edits.size)
@@ -287,7 +337,7 @@ fn Model.receive(edit self, sent: Sent, answer: Answer) {
 
 fn Model.send(edit self, team: Team, sending: Sending, is_late: Bool) {
   sent = @draft(sending, is_late)
-  client = if sending.by_ann { team.ann } else { team.mia }
+  client = member(team, sending.by_ann)
   @receive_reply(sent, send_edit(client, team.project, sent.changes, sent.base))
 }
 
@@ -464,7 +514,7 @@ fn bars_undoing(change: Change) -> Bool {
 }
 
 fn Model.undo(edit self, team: Team, number: Int, by_ann: Bool) {
-  (target, client) = (@edits[number - 1], if by_ann { team.ann } else { team.mia })
+  (target, client) = (@edits[number - 1], member(team, by_ann))
   reply = client.post("{team.project}/edits/{number}/undo", "")
   if by_ann and target.author != "ann" {
     expect reply.status() == 403
@@ -531,13 +581,44 @@ test "an undo is applied, held, refused or blocked exactly when the model says s
     for step in steps {
       match step {
         :other(other) => model.play(team, other)
-        :work(by_ann, chore) =>
-          model.send_fresh(team, if by_ann { team.ann } else { team.mia }, chore.changes())
+        :work(by_ann, chore) => model.send_fresh(team, member(team, by_ann), chore.changes())
         :undo(by_ann, back) => model.undo(team, max(model.edits.size - back, 1), by_ann)
         :accept(place) => model.play(team, :accept(place))
       }
 
       model.compare(team)
     }
+  })
+}
+
+data Errand { by_ann: Bool, chore: Chore, lag: Lag, is_late: Bool }
+
+fn Model.send_errand(edit self, team: Team, errand: Errand) {
+  sent = @draft_of(errand.by_ann, errand.chore.changes(), errand.lag, errand.is_late)
+  reply = send_edit(member(team, errand.by_ann), team.project, sent.changes, sent.base)
+  @receive_reply(sent, reply)
+}
+
+// In the other histories, a task is seldom removed and then added by a later edit. Here it always
+// is, and then someone tries to undo or accept each edit.
+test "an edit about a removed task never changes a new one of the same name" (
+  earlier: List<Errand>,
+  later: List<Errand>,
+  is_added_by_ann: Bool,
+  is_undone_by_ann: Bool,
+) with scenarios {
+  set_time_limit(5m)
+  with_server(() => {
+    var model = first_model()
+    team = set_up_team("2027-01-04", model.edits[0].changes)
+    for errand in earlier { model.send_errand(team, errand) }
+    model.send_fresh(team, team.ann, [unlink("b", "a")])
+    model.send_fresh(team, team.ann, Move.remove.changes("a"))
+    model.send_fresh(team, member(team, is_added_by_ann), Move.add(false).changes("a"))
+    for errand in later { model.send_errand(team, errand) }
+
+    model.compare(team)
+    for number in reverse 1..=model.edits.size { model.undo(team, number, is_undone_by_ann) }
+    for place in reverse 0..4 { model.play(team, :accept(place)) }
   })
 }

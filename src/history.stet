@@ -22,6 +22,15 @@ pub spec fn Fact.task(self) -> Name? {
   }
 }
 
+// The task that it's about, and the one that's waited for.
+pub spec fn Fact.tasks(self) -> List<Name> {
+  match self {
+    :duration(task) | :actual_start(task) | :actual_finish(task) | :milestone_link(_, task) => [task]
+    :link(task, after) => [task, after]
+    :holiday(_) | :promised(_) | :status_date => []
+  }
+}
+
 pub spec fn Fact.milestone(self) -> Name? {
   match self {
     :promised(name) | :milestone_link(name, _) => name
@@ -115,6 +124,12 @@ pub fn History.writes_to(self, fact: Fact) -> List<Write> {
   @archive.writes.all().under((@project, kind, first, second)).values()
 }
 
+pub fn History.writes_since(self, fact: Fact, revision: Int) -> List<Write> {
+  (kind, first, second) = fact.key()
+  writes = @archive.writes.all().under((@project, kind, first, second))
+  writes.after((@project, kind, first, second, revision)).values()
+}
+
 pub spec fn History.write_at(self, fact: Fact, revision: Int) -> Write? {
   (kind, first, second) = fact.key()
   @archive.writes.row((@project, kind, first, second, revision))
@@ -165,6 +180,13 @@ pub fn History.value_at(self, fact: Fact, revision: Int) -> Int? {
 // The write that gave a task its first duration, when it was last added.
 pub fn History.last_addition(self, task: Name) -> Write? {
   try @writes_to(:duration(task)).last_where(write => write.from is none)
+}
+
+// The write that added the plan's task of this name, if a revision had another of that name.
+pub fn History.replacement(self, task: Name, revision: Int) -> Write? {
+  writes = @writes_since(:duration(task), revision)
+  if writes.first()?.from is none or writes.last()?.to is none { return none }
+  try writes.last_where(write => write.from is none)
 }
 
 pub fn History.baseline(self, milestone: Name) -> Baseline {

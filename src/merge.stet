@@ -63,6 +63,22 @@ pub spec fn spares_unseen(
     }
 }
 
+// Nothing differs in a task that was added in place of one that a revision had, or in a dependency
+// on it, unless `adder` added it.
+pub spec fn spares_namesakes(
+  before: Plan,
+  after: Plan,
+  history: History,
+  revision: Int,
+  adder: Text?,
+) -> Bool {
+  every fact: Fact {
+    value_of(after, fact) == value_of(before, fact) or every task in fact.tasks() {
+      if history.replacement(task, revision) is some(write) { write.stamp.author == adder }
+    }
+  }
+}
+
 // Whatever differs between two plans was changed by the edit that made this revision.
 pub spec fn stays_within(before: Plan, after: Plan, history: History, revision: Int) -> Bool {
   every fact: Fact {
@@ -85,6 +101,11 @@ pub fn assess(
 
   claim if succeeds {
     spares_unseen(plan, result.after.plan, history, draft.editor.name, draft.base)
+  }
+
+  claim if succeeds {
+    adder = if draft.is_undo { none } else { some(draft.editor.name) }
+    spares_namesakes(plan, result.after.plan, history, draft.base, adder)
   }
 
   claim if succeeds and draft.is_undo { stays_within(plan, result.after.plan, history, draft.base) }
