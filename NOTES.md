@@ -1,9 +1,7 @@
 # Notes
 
 ## Open questions
-- **May an undo overwrite what someone else has changed since the old edit?** Here it's refused as a
-  `conflict`, even for the manager. An undo doesn't say what its caller has seen, so rule 5 outranks
-  putting everything back. The way out is to read the plan and send an ordinary edit.
+None.
 
 ## Rules that must always hold
 1. No task starts before every task that it depends on has finished.
@@ -26,6 +24,7 @@
 15. A project with no status date gets the dates, holds and blame that it got before there were any.
 16. An undo changes nothing that the old edit didn't change.
 17. If an undo takes effect straight after the old edit, every date is as it was before that edit.
+18. An edit about a removed task never changes a new task that only shares its name.
 
 ## Other rules
 Dates
@@ -70,6 +69,11 @@ Merging
   a holiday that someone else was the last to change, after its `base`. Giving the same value is no
   conflict.
 - So is one that would hand over a task that someone else added after its `base`.
+- So is one that would change a task that someone else added in place of the one that it's about, or
+  a dependency on that task, even a milestone's. It's about the task that its `base` had, one that
+  its author has added since, and the one that was there when it was held.
+- That comes after every other refusal. Its `names` are the task, both ends of a dependency, or the
+  milestone.
 - An edit that only restates a value causes no conflict for anyone else, and takes no blame.
 - An edit that makes a cycle is refused, and so is removing a task that something waits for.
 
@@ -101,7 +105,8 @@ Undoing an edit
   an author who has lost the task gets `not_allowed`, and a task that's gone gets `unknown_task`.
 - A change of a kind that can't be undone gets `cannot_undo` even if it only restated something.
 - An undo's `base` is the revision that the old edit made, for conflicts, blame and `was_seen`. So
-  it does put back what the caller's own later edits changed again.
+  it does put back what the caller's own later edits changed again. But it never overwrites what
+  someone else has changed since, even if it's the manager's.
 - To take away one of a task's recorded dates, it clears both and gives the other again. That isn't
   its author's word on a date that the old edit left alone, so it blocks no held edit of theirs.
 - Taking away a start is refused as `finish_before_start` if a finish has been recorded since.

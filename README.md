@@ -127,6 +127,15 @@ That sends a new edit in her name, whose reply has:
 - Otherwise it's applied, held or refused like any edit, with the old edit's revision as its `base`.
   So it's a `conflict` if someone else has changed the same thing since.
 
+## Reusing a task's name
+
+A task that's added after another of its name was removed is a new task. An undo that would change
+it, or a dependency on it, is a `conflict` if the old edit was about the old one. So is any other
+edit whose `base` had the old task, if someone else added the new one, and a held one is blocked.
+
+**A task that one edit removes and adds again doesn't count as new.** It's the same task with new
+values, so older edits and undos can still reach it. To keep them out, use two edits.
+
 ## Who is named
 
 `together_with` has the edits that have lengthened `chain` since the promise was made. If the held
@@ -236,13 +245,16 @@ limit on edits or history takes no more edits, and the way out is a new project.
 - It doesn't overwrite a change that its author hadn't seen: one that the history shows someone else
   made after its `base`, and that still stands. Nor does it hand over a task that someone else added
   since, though finding who added the task is only tested.
+- It changes no task that was added in place of one that its `base` had, nor a dependency on such a
+  task, unless its author added that and it isn't an undo. Finding those tasks in the history is
+  only tested, and so is sparing them where the `base` lacked the old one.
 - Each change that it makes, except to a task's owner, goes into the history under its author's
-  name. This rule and the last wouldn't cover a new route that saved a plan without `take_effect`.
+  name. This rule and the last two wouldn't cover a new route that saved a plan without `take_effect`.
 - A held edit is blocked if it would go against a later edit by its own author. Finding those edits,
   and the duration that a report of days left came to in them, is only tested.
 - If its changes can be made and leave a plan that has a schedule, merging it is refused for only
-  three reasons: a change that its author hadn't seen, a later edit of their own, or being an undo
-  that would alter something that the old edit didn't.
+  four reasons: a change that its author hadn't seen, a later edit of their own, a task that's found
+  to be new, or being an undo that would alter something that the old edit didn't.
 
 **Proved of an undo**
 - Its changes put back each duration, dependency, recorded date and holiday that the old edit

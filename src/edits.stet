@@ -246,6 +246,7 @@ fn reassess(
     base: row.base,
     changes: details.changes,
     is_undo: row.undoes is not none,
+    held_at: row.revision,
   }
 
   var later = Later(state, viewer, row.author, number, details.speaker)

@@ -22,10 +22,18 @@ pub spec fn Fact.task(self) -> Name? {
   }
 }
 
-// The task that it's about, and the one that's waited for.
-pub spec fn Fact.tasks(self) -> List<Name> {
+// Whether it's a part of this task, or a dependency on it.
+pub spec fn Fact.involves(self, name: Name) -> Bool {
+  @task() == name or (self is :link(_, after) | :milestone_link(_, after) and after == name)
+}
+
+pub fn Fact.tasks(self) -> List<Name> {
+  claim every name: Name { result.has(name) == @involves(name) }
+
   match self {
-    :duration(task) | :actual_start(task) | :actual_finish(task) | :milestone_link(_, task) => [task]
+    :duration(task) | :actual_start(task) | :actual_finish(task) | :milestone_link(_, task) => [
+      task,
+    ]
     :link(task, after) => [task, after]
     :holiday(_) | :promised(_) | :status_date => []
   }

@@ -1,7 +1,9 @@
 // Merges an edit into the latest plan, which its author may not have seen.
 import time { Date }
 import ./blame { Blame, Cause, Inquiry }
-import ./history { Baseline, Fact, History, Write, baseline_of, shifts_between, value_of }
+import ./history {
+  Baseline, Fact, History, Shift, Write, are_shifts, baseline_of, shifts_between, value_of,
+}
 import ./moves { Moves }
 import ./plan { Change, Editor, Name, NewDuration, Plan }
 import ./promises
@@ -11,7 +13,13 @@ import ./schedule { Schedule }
 import ./views { date_of }
 
 // `base` is the last revision that the editor saw. An undo's is the one that the old edit made.
-pub data Draft { editor: Editor, base: Int, changes: List<Change>, is_undo: Bool = false }
+pub data Draft {
+  editor: Editor,
+  base: Int,
+  changes: List<Change>,
+  is_undo: Bool = false,
+  held_at: Int? = none,  // the revision that it was held at
+}
 
 // `chain` has the tasks that set the forecast, and `together_with` the earlier edits that made
 // that chain or another late one longer, or the promise harder to keep.
@@ -72,10 +80,26 @@ pub spec fn spares_namesakes(
   revision: Int,
   adder: Text?,
 ) -> Bool {
-  every fact: Fact {
-    value_of(after, fact) == value_of(before, fact) or every task in fact.tasks() {
-      if history.replacement(task, revision) is some(write) { write.stamp.author == adder }
+  every fact: Fact, task: Name {
+    if fact.involves(task)
+        and value_of(after, fact) != value_of(before, fact)
+        and history.replacement(task, revision) is some(write) {
+      adder is some(name) and write.stamp.author == name
     }
+  }
+}
+
+spec fn Draft.spares_namesakes(self, before: Plan, after: Plan, history: History) -> Bool {
+  adder = if @is_undo { none } else { some(@editor.name) }
+  spares_namesakes(before, after, history, @base, adder)
+    and spares_namesakes(before, after, history, @held_at else @base, adder)
+}
+
+spec fn Draft.reaches_namesake(self, before: Plan, after: Plan, history: History) -> Bool {
+  any fact: Fact, task: Name {
+    fact.involves(task)
+      and @mistakes(task, history)
+      and value_of(after, fact) != value_of(before, fact)
   }
 }
 
@@ -103,10 +127,7 @@ pub fn assess(
     spares_unseen(plan, result.after.plan, history, draft.editor.name, draft.base)
   }
 
-  claim if succeeds {
-    adder = if draft.is_undo { none } else { some(draft.editor.name) }
-    spares_namesakes(plan, result.after.plan, history, draft.base, adder)
-  }
+  claim if succeeds { draft.spares_namesakes(plan, result.after.plan, history) }
 
   claim if succeeds and draft.is_undo { stays_within(plan, result.after.plan, history, draft.base) }
 
@@ -120,6 +141,7 @@ pub fn assess(
       and plan.edited(draft.editor, draft.changes) returns wanted
       and Schedule(wanted) returns _ {
     not spares_unseen(plan, wanted, history, draft.editor.name, draft.base)
+      or draft.reaches_namesake(plan, wanted, history)
       or (draft.is_undo and not stays_within(plan, wanted, history, draft.base))
       or (last said.last_words returned found
         and not said.agrees_with_all(wanted, found, draft.editor.name))
@@ -152,6 +174,12 @@ pub fn assess(
 
   before = schedule.of_accepted(plan)
   after = Schedule(edited)
+
+  // This comes last, so that an edit that's refused for something else gets that error.
+  if draft.misdirected(plan, edited, shifts, history) is some(fact) {
+    fail Refusal { reason: :conflict, names: fact.names() }
+  }
+
   breaks = explain(promises.broken(before, after), plan, after, history, draft)
   Assessment { moved: moves.between(before, after), before, after, breaks }
 }
@@ -232,4 +260,62 @@ fn contribution(cause: Cause, draft: Draft) -> Contribution {
 // People know of their own earlier edits, even if they haven't read the plan since.
 fn Draft.has_missed(self, write: Write?) -> Bool {
   write is some(it) and it.stamp.revision > @base and it.stamp.author != @editor.name
+}
+
+// The first thing that the edit would change in a task that it mistakes, or in a dependency on one.
+fn Draft.misdirected(self, before: Plan, after: Plan, shifts: [Shift], history: History) -> Fact? {
+  proved require are_shifts(shifts, before, after)
+  claim if result is none { @spares_namesakes(before, after, history) }
+  claim if result is not none { @reaches_namesake(before, after, history) }
+
+  var checked = Set<Name>()
+  for at, shift in shifts {
+    invariant every it in checked { not @mistakes(it, history) }
+    invariant every i in 0..at {
+      every it in shifts[i].fact.tasks() { checked.has(it) }
+    }
+
+    tasks = shift.fact.tasks()
+    if tasks.any(it => not checked.has(it) and @mistakes(it, history)) { return shift.fact }
+    checked.extend(tasks)
+  }
+
+  prove every fact: Fact, task: Name {
+    if fact.involves(task) and value_of(after, fact) != value_of(before, fact) { checked.has(task) }
+  }
+
+  prove every task in checked {
+    if history.replacement(task, @held_at else @base) is some(write) {
+      not @is_undo and write.stamp.author == @editor.name
+    }
+  }
+
+  prove every task in checked {
+    if history.replacement(task, @base) is some(write) {
+      not @is_undo and write.stamp.author == @editor.name
+    }
+  }
+
+  none
+}
+
+// Whether the edit is about an earlier task of this name, and not the one that the plan has. Its
+// author knew of the task on its base, and of one that they've added since.
+fn Draft.mistakes(self, task: Name, history: History) -> Bool {
+  claim if @was_replaced(task, @base, history)
+      or @was_replaced(task, @held_at else @base, history) {
+    result
+  }
+
+  own = history.writes_since(:duration(task), @base)
+    .first_where(write => write.from is none and write.stamp.author == @editor.name)
+  @was_replaced(task, @base, history)
+    or (@held_at is some(revision) and @was_replaced(task, revision, history))
+    or (own is some(addition) and @was_replaced(task, addition.stamp.revision, history))
+}
+
+// People know of a task that they added, but an undo is only ever about the old edit's.
+fn Draft.was_replaced(self, task: Name, revision: Int, history: History) -> Bool {
+  history.replacement(task, revision) is some(write)
+    and (@is_undo or write.stamp.author != @editor.name)
 }
