@@ -7,7 +7,7 @@ import time { Date }
 import server/scenarios { Reply, TestClient }
 import ./clients { add_to_team, create_project, send_acceptance, send_edit, sign_up, with_server }
 import ./dates { in_2026 }
-import ./plan { Actual, Change, Name, Promise, Remaining, StatusDate, WorkingDays }
+import ./plan { Actual, Change, Holiday, Name, Promise, Remaining, StatusDate, WorkingDays }
 import ./sample { task }
 
 pub data Crew { project: Text, mia: TestClient, ann: TestClient, bo: TestClient, cy: TestClient }
@@ -42,6 +42,12 @@ pub fn finished(task: Name, day: Int) -> Change {
   :set_actual_finish(Actual { task, date: in_2026(12, day) })
 }
 
+pub fn ran(task: Name, first: Int, last: Int) -> List<Change> {
+  [started(task, first), finished(task, last)]
+}
+
+pub fn holiday(day: Int) -> Change { :add_holiday(Holiday { date: in_2026(12, day) }) }
+
 pub fn needs(task: Name, remaining: WorkingDays, from: Int) -> Change {
   :set_remaining(Remaining { task, remaining, date: in_2026(12, from) })
 }
@@ -57,6 +63,18 @@ pub fn Crew.apply(self, author: TestClient, changes: [Change]) {
 // Sends an edit on the latest revision.
 pub fn Crew.send_fresh(self, author: TestClient, changes: [Change], status: Int = 201) {
   expect send_edit(author, @project, changes, @revision()).status() == status
+}
+
+data Held is Json { breaks: List<Broken> }
+data Broken is Json { together_with: List<Named> }
+data Named is Json { number: Int, task: Text? }
+
+// Sends an edit on the latest revision, which is held. Returns each edit that it names, as its
+// number and its task.
+pub fn Crew.named(self, author: TestClient, changes: [Change]) -> List<Text> {
+  reply = send_edit(author, @project, changes, @revision())
+  expect reply.status() == 202 and @shown(reply.int_at("number")).body == reply.body
+  json.decode<Held>(reply.body).breaks[0].together_with.map(it => "{it.number} {it.task else "-"}")
 }
 
 pub fn Crew.accept(self, number: Int) -> Reply {
