@@ -4,10 +4,12 @@
 import ./calendar { Day }
 import ./desk { Desk }
 import ./generated { Slot, Step, attempt, is_on_late_chain, name_of, schedule_after }
+import ./history { facts, shifts_between }
 import ./merge { Breach, Draft }
 import ./plan { Actual, Change, Editor, Name, Plan, Promise, StatusDate, WorkingDays }
 import ./sample { editor, lasts, no_promise, promise }
 import ./schedule { Schedule }
+import ./undo
 import ./views { date_of }
 
 // Dates are drawn near the forecast, since any others are nearly always refused or held.
@@ -301,4 +303,57 @@ test "with status dates, an edit that was harmless on its base names a later one
       expect story.edits[other.number] is [:set_status_date(_)] and other.task == first
     }
   })
+}
+
+// The changes that would undo an edit now, if any would.
+fn Story.undoing(self, number: Int) -> List<Change>? {
+  undo.changes_for(@edits[number], number, @desk.plan, @desk.history()) catch _ { return none }
+}
+
+// Whether all that an edit changed has at some time been as it was before, with no task finishing
+// in the meantime on the days that it added.
+fn Story.was_taken_back(self, number: Int) -> Bool {
+  shifts = shifts_between(@schedules[number - 1].plan, @schedules[number].plan)
+  for later in @schedules[number + 1..] {
+    is_used =
+      shifts.any(it => it.fact is :duration(name) and actuals(later.plan, name).1 is not none)
+    if is_used { return false }
+    values = facts(later.plan)
+    if shifts.all(it => values.get(it.fact) == it.from) { return true }
+  }
+
+  false
+}
+
+type Age = Int where 0 <= it <= 2  // how many edits have followed it
+type Regret = plain(Move) | at_once(Move) | take_back(Age)
+
+fn expect_none_taken_back(regrets: [Regret]) {
+  var story = story_of([])
+  for regret in regrets {
+    if regret is :plain(move) | :at_once(move) {
+      story.send(move.changes(story.latest()) else continue)
+    }
+
+    if regret is :plain(_) { continue }
+    age = if regret is :take_back(it) { it } else { 0 }
+    story.send(story.undoing(max(story.desk.revision - age, 1)) else continue)
+  }
+
+  // The held edit says what an earlier one did, and makes a task far too long.
+  for again in story.edits {
+    for late, _ in story.desk.plan.tasks {
+      for base in [1, story.desk.revision] {
+        held = story.desk.assess("mia", again + [lasts(late, 20)], base) catch _ { continue }
+        for breach in held.breaks {
+          expect not breach.together_with.any(it => story.was_taken_back(it.number))
+        }
+      }
+    }
+  }
+}
+
+test "nobody is named for an edit that was wholly taken back" (regrets: List<Regret>) {
+  set_time_limit(5m)
+  expect_none_taken_back(regrets)
 }
