@@ -1,7 +1,9 @@
 # Notes
 
 ## Open questions
-None.
+- **Can a rise be taken back once a finished task has used its days?** Here it can't, so it stays
+  named even if it's then undone. The undo moves no date, and nobody else could be named for those
+  days, so rules 6 and 10 outrank rule 19.
 
 ## Rules that must always hold
 1. No task starts before every task that it depends on has finished.
@@ -25,6 +27,7 @@ None.
 16. An undo changes nothing that the old edit didn't change.
 17. If an undo takes effect straight after the old edit, every date is as it was before that edit.
 18. An edit about a removed task never changes a new task that only shares its name.
+19. Nobody is named for an edit that was wholly taken back.
 
 ## Other rules
 Dates
@@ -121,7 +124,8 @@ Blame
   to the base. It then names too whatever has since made the promise, brought it forward or given it
   the chain's last task.
 - A rise is named even if the held edit replaces that estimate. One from 3 to 5 is named when a 6
-  for that task is held, though the 6 would be late without it.
+  for that task is held, though the 6 would be late without it. But not if it
+  had gone back to 3 first, whether by an undo or not.
 - A `set_milestone` that's held is never put down to the manager's own earlier edits.
 - `chain` is one chain. Of two tasks that finish together, it takes the one that has slipped less.
   Two dependencies finish together if no working day parts them.

@@ -141,7 +141,9 @@ values, so older edits and undos can still reach it. To keep them out, use two e
 `together_with` has the edits that have lengthened `chain` since the promise was made. If the held
 edit was harmless on its `base`, it also has those that have lengthened the chain or tightened the
 promise since then. Once a task has finished, the rises whose days it used stay named, and the
-record of its finish is named if it went past the estimate.
+record of its finish is named if it went past the estimate. An edit that was wholly taken back, by
+an undo or by retyping, isn't named, but it's too late for that once a finished task has used its
+days.
 
 If another chain would still miss the promised day with those delays undone, and by more than the
 held edit would by itself, its delays are named too, and so on for any number of chains.
@@ -294,7 +296,7 @@ calls that return, and a write that panics or runs out of time saves nothing.
   no status date, an edit that was harmless on its base names a later one, each named edit touched a
   late chain or the promise, and those that can be replayed are enough to make the milestone late.
   An overrun that only used up slack isn't named, and recording the forecast finish leaves a task's
-  rises named.
+  rises named. Nobody is named for an edit that was wholly taken back.
 - On generated histories with status dates, `chain` stops at a task that the status date sets, at
   most one status date is named, and an edit that was harmless on its base names a later one unless
   a presumption has ended.

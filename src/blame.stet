@@ -302,9 +302,9 @@ fn Inquiry.blame_rises(edit self, fact: Fact, value: Int, since: Baseline, edit 
 fn Inquiry.blame_earlier_promises(edit self, milestone: Name, since: Baseline, edit trail: Trail) {
   var floor: Int = @schedule.plan.milestones[milestone].promised
   for write in reverse @writes_to(:promised(milestone), since.revision) {
+    floor = max(floor, write.to else Int.max_value())
     from = write.from else Int.max_value()
     if floor < from { trail.blame(write.stamp, :promised(milestone)) }
-    floor = max(floor, from)
   }
 }
 
@@ -329,11 +329,10 @@ fn Inquiry.blame_corrections(edit self, fact: Fact, day: Day, since: Baseline, e
   had_head_start = writes.first()?.from is some(first) and first < opens
   var ceiling: Int = day
   for write in reverse writes {
-    from = write.from else continue
     if write.to is none and not had_head_start { return }
-    to = min(write.to else ceiling, ceiling)
-    if @is_delay(fact, from, to, since, trail.is_last) { trail.blame(write.stamp, fact) }
-    ceiling = min(ceiling, from)
+    ceiling = min(ceiling, write.to else ceiling)
+    from = write.from else continue
+    if @is_delay(fact, from, ceiling, since, trail.is_last) { trail.blame(write.stamp, fact) }
   }
 }
 
@@ -359,7 +358,8 @@ fn Inquiry.is_delay(self, fact: Fact, from: Day, to: Day, since: Baseline, is_la
   false
 }
 
-// Blames each write that raised a fact toward this value, unless the rise has been taken back.
+// Blames each write that raised a fact toward this value, unless the rise has been taken back. The
+// value may be the held edit's, so `ceiling` is the lowest of it and all that were written since.
 fn Trail.blame_rises(
   edit self,
   fact: Fact,
@@ -370,9 +370,8 @@ fn Trail.blame_rises(
   var ceiling = value
   for write in reverse writes {
     if @causes.size >= room { break }
-    from = write.from else 0
-    if min(write.to else 0, ceiling) > from { @blame(write.stamp, fact) }
-    ceiling = min(ceiling, from)
+    ceiling = min(ceiling, write.to else 0)
+    if ceiling > (write.from else 0) { @blame(write.stamp, fact) }
   }
 }
 
