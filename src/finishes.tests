@@ -5,7 +5,7 @@ import ./dates { in_2026 }
 import ./desk { Desk, launch_desk }
 import ./generated { Length }
 import ./plan { Actual, Change, Promise }
-import ./sample { finished, lasts, no_promise, promise, started, task }
+import ./sample { finished, holiday, lasts, no_promise, promise, started, task }
 
 fn set_up_december() -> Team {
   set_up_team("2026-12-07", [
@@ -74,4 +74,39 @@ test "a finished task's blame goes to the rises that it used, and to a report th
     desk.apply("mia", [lasts("design", days)])
     expect named(desk) == expected
   }
+}
+
+type Weekday = Int where 0 <= it <= 9  // from January 4
+
+fn day_of(weekday: Int) -> Int { 4 + weekday + weekday / 5 * 2 }
+
+type Weekdays = List<Weekday> where it.size <= 4
+
+// Design is given an estimate, and runs between two weekdays. The holidays are added one by one,
+// before or after that's recorded.
+test "the holidays in a finished task that are named are just enough to have kept it to its estimate" (
+  estimate: Length,
+  one: Weekday,
+  other: Weekday,
+  days_off: Weekdays,
+  is_recorded_first: Bool,
+) {
+  (first, last) = (min(one, other), max(one, other))
+  record = [started("design", day_of(first)), finished("design", day_of(last))]
+  var desk = launch_desk(), inside = Map<Int, Int>()
+  desk.apply("mia", [lasts("design", estimate)])
+  if is_recorded_first { desk.apply("ann", record) }
+  for day in days_off {
+    desk.apply("mia", [holiday(day_of(day))])
+    if first <= day <= last { _ = inside.get_or_insert(day, desk.revision) }
+  }
+
+  if not is_recorded_first { desk.apply("ann", record) }
+
+  // It was expected to finish on the third day.
+  days_over = if last < 3 { 0 } else { last - first + 1 - estimate }
+  numbers = named(desk)
+  expect inside.values().filter(it => numbers.has(it))
+    == inside.values().first_items(max(days_over, 0))
+  expect last < 3 or not numbers.is_empty()
 }
