@@ -139,6 +139,9 @@ Blame
 - An overrun is put down to the edit that recorded the finish, even if the task still met its date,
   unless it met it by a start before the project's that the same edit recorded. The milestone's own
   task also overruns by finishing late on a day off, and no rise excuses that.
+- A new holiday between a finished task's dates is only named for it if the task finished late, and
+  would have overrun without that holiday and those that were added after it. Any other counts as a
+  day that the task used, so a rise that made the room is named in its place.
 - A late start that's recorded is only blamed if the task started later than it could have.
 - Correcting a recorded date to a later one is blamed too, if that date is late. One that only
   crosses days that were already off isn't, unless it's the finish of the milestone's own task.

@@ -141,9 +141,12 @@ values, so older edits and undos can still reach it. To keep them out, use two e
 `together_with` has the edits that have lengthened `chain` since the promise was made. If the held
 edit was harmless on its `base`, it also has those that have lengthened the chain or tightened the
 promise since then. Once a task has finished, the rises whose days it used stay named, and the
-record of its finish is named if it went past the estimate. An edit that was wholly taken back, by
-an undo or by retyping, isn't named, but it's too late for that once a finished task has used its
-days.
+record of its finish is named if it went past the estimate. A holiday between its dates is named
+for it only if it would have overrun without the holiday. If it had room for some, but not all, those
+that were added first are named.
+
+An edit that was wholly taken back, by an undo or by retyping, isn't named. It's too late for that
+once a finished task has used the days that the edit added.
 
 If another chain would still miss the promised day with those delays undone, and by more than the
 held edit would by itself, its delays are named too, and so on for any number of chains.
@@ -296,7 +299,8 @@ calls that return, and a write that panics or runs out of time saves nothing.
   no status date, an edit that was harmless on its base names a later one, each named edit touched a
   late chain or the promise, and those that can be replayed are enough to make the milestone late.
   An overrun that only used up slack isn't named, and recording the forecast finish leaves a task's
-  rises named. Nobody is named for an edit that was wholly taken back.
+  rises named. Nobody is named for an edit that was wholly taken back, or for a holiday that a
+  finished task had room for.
 - On generated histories with status dates, `chain` stops at a task that the status date sets, at
   most one status date is named, and an edit that was harmless on its base names a later one unless
   a presumption has ended.

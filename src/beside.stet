@@ -84,7 +84,10 @@ fn Inquiry.stage_of(edit self, task: Outlined, since: Baseline, calendar: Calend
   }
 
   opens = calendar.position(if is_fixed { start } else { min(start, schedule.plan.start) })
-  now = Timing { opens, days: schedule.working_days(name) }
+
+  // Dropping a holiday that cost it no day doesn't bring its finish forward.
+  regained = @absorbed(name, since).count(day => calendar.days_between(day, day + 1) > 0)
+  now = Timing { opens, days: schedule.working_days(name) + regained }
   if task.holds_dates { return Stage { now, undone: now, alone: now, links } }
 
   expected = since.tasks.get(name)
@@ -157,33 +160,21 @@ fn Inquiry.blame_links(
     (schedule.dates[outline.tasks[place].name].start, outline.tasks[place].name[..])
   })
 
-  var beginnings = List<Boundary>()
   for place in reverse order {
     name = outline.tasks[place].name
     trail.at = trail.chain.size
     trail.chain.push(name)
     trail.is_last = own.has(place)
     for after in waits[place] {
-      @blame_rises(:link(name, outline.tasks[after].name), 1, since, edit trail)
+      @blame_link(name, outline.tasks[after].name, since, edit trail)
     }
 
     if blamed.has(place) { continue }
     @examine(name, since, edit trail)
-    if waits[place].is_empty() { beginnings.push(@beginning(name, since)) }
-  }
-
-  if beginnings.min() is some(first) and schedule.last_of(trail.chain) is some(last) {
-    @blame_holidays(first, schedule.dates[last].finish, since, edit trail)
+    if waits[place].is_empty() {
+      @blame_holidays(@beginning(name, since), schedule.dates[name].start, since, edit trail)
+    }
   }
 
   trail
-}
-
-// The first day on which a holiday delays a chain that begins with this task. One that hasn't
-// started may be waiting only for the status date, now that its dependencies' delays are undone.
-fn Inquiry.beginning(self, name: Name, since: Baseline) -> Boundary {
-  opens = @anchor(name, since) else @schedule.plan.start
-  status = @schedule.status_date_for(name) else return opens
-  has_started = @schedule.plan.tasks[name].actual_start is not none
-  if has_started and not @schedule.is_set_by_status_date(name) { opens } else { max(opens, status) }
 }

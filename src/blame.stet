@@ -31,17 +31,34 @@ pub type Inquiry {
   schedule: read Schedule,
   history: History,
   writes: Map<Fact, List<Write>> = Map(),
+  holidays: List<DayOff>,  // in order
   outline: Frozen<Outline>,
   gives_status_date: Bool,
   room: Int = max_causes,  // less those that have been named
 }
 
+// A holiday on a weekday. One that the edit being weighed adds comes after every revision.
+type DayOff { day: Day, added: Int }
+
 // `schedule` has the changes that are being weighed, which aren't in the history and so aren't
 // named.
 pub fn Inquiry.new(schedule: Schedule, history: History, changes: [Change]) -> Inquiry {
+  holidays = schedule.plan.holidays.filter(day => not is_weekend(day)).sorted().map(day => {
+    last = history.last_write(:holiday(day))
+    DayOff {
+      day,
+      added: if last is some(it) and it.to is not none {
+        it.stamp.revision
+      } else {
+        Int.max_value()
+      },
+    }
+  })
+
   Inquiry {
     schedule,
     history,
+    holidays,
     outline: Frozen.of(Outline(schedule, history, changes)),
     gives_status_date: changes.any(change => change is :set_status_date(_)),
   }
@@ -101,18 +118,41 @@ fn Inquiry.walk(
     @examine(name, since, edit trail)
     if @schedule.is_set_by_status_date(name) or @anchor(name, since) is not none { break }
     earlier = @waited_for(name, promised) else break
-    @blame_rises(:link(name, earlier), 1, since, edit trail)
+    @blame_link(name, earlier, since, edit trail)
     name = earlier
     trail.at += 1
   }
 
-  var first: Boundary = @anchor(name, since) else @schedule.plan.start
+  @blame_holidays(@beginning(name, since), @schedule.dates[name].start, since, edit trail)
   if @schedule.is_set_by_status_date(name) and @schedule.plan.status_date is some(status) {
-    first = status
     @blame_status_date(name, status, since, edit trail)
   }
+}
 
-  @blame_holidays(first, @schedule.dates[last].finish, since, edit trail)
+// Blames a new dependency, and the holidays between its two tasks.
+fn Inquiry.blame_link(edit self, name: Name, earlier: Name, since: Baseline, edit trail: Trail) {
+  @blame_rises(:link(name, earlier), 1, since, edit trail)
+  @blame_holidays(
+    @schedule.dates[earlier].finish + 1,
+    @schedule.dates[name].start,
+    since,
+    edit trail,
+  )
+}
+
+// The first day on which a holiday delays a chain that begins with this task. One that hasn't
+// started may be waiting only for the status date, once its dependencies' delays are undone.
+fn Inquiry.beginning(self, name: Name, since: Baseline) -> Boundary {
+  var opens = @anchor(name, since) else @schedule.plan.start
+
+  // A dependency that ran wholly on holidays isn't on the chain, but the task still waited for it.
+  for earlier in @schedule.plan.tasks[name].after {
+    if @has_met_finish(earlier, since) { opens = max(opens, @schedule.dates[earlier].finish + 1) }
+  }
+
+  status = @schedule.status_date_for(name) else return opens
+  has_started = @schedule.plan.tasks[name].actual_start is not none
+  if has_started and not @schedule.is_set_by_status_date(name) { opens } else { max(opens, status) }
 }
 
 // If the status date has this task later than a baseline did, blames the last edit since then that
@@ -137,15 +177,26 @@ fn Inquiry.blame_status_date(
   }
 }
 
+// Blames the edits since a baseline that added holidays in `first..end`, apart from some.
 fn Inquiry.blame_holidays(
   edit self,
   first: Boundary,
-  last: Day,
+  end: Boundary,
   since: Baseline,
   edit trail: Trail,
+  except: Set<Day> = Set(),
 ) {
-  holidays = @schedule.plan.holidays.filter(day => first <= day <= last and not is_weekend(day))
-  for day in holidays { @blame_rises(:holiday(day), 1, since, edit trail) }
+  for holiday in @new_holidays(first, end, since) {
+    if trail.causes.has(holiday.added) or except.has(holiday.day) { continue }
+    @blame_rises(:holiday(holiday.day), 1, since, edit trail)
+  }
+}
+
+fn Inquiry.new_holidays(self, first: Boundary, end: Boundary, since: Baseline) -> List<DayOff> {
+  until_end = @holidays[..@holidays.partition_point(it => it.day < end)]
+  until_end[until_end.partition_point(it => it.day < first)..].filter(
+    it => it.added > since.revision
+  )
 }
 
 // The task that finishes last. A tie goes to the one that has slipped least, since a task that has
@@ -177,15 +228,16 @@ fn Inquiry.position_after(self, name: Name) -> Int {
 // The day that a chain rests on, if one of this task's recorded dates begins it. That's a date
 // which met the baseline, or a start that was late for some other reason than a dependency.
 fn Inquiry.anchor(self, name: Name, since: Baseline) -> Boundary? {
-  task = @schedule.plan.tasks[name]
-  start = try task.actual_start
-  expected = since.tasks.get(name)
-  if task.actual_finish is some(finish) and expected is some(was) and finish <= was.finish {
-    return finish + 1
-  }
-
-  has_met_start = expected is some(then) and start <= then.start
+  start = try @schedule.plan.tasks[name].actual_start
+  if @has_met_finish(name, since) { return @schedule.dates[name].finish + 1 }
+  has_met_start = since.tasks.get(name) is some(was) and start <= was.start
   if has_met_start or @could_have_started_sooner(name) { start } else { none }
+}
+
+fn Inquiry.has_met_finish(self, name: Name, since: Baseline) -> Bool {
+  @schedule.plan.tasks[name].actual_finish is some(finish)
+    and since.tasks.get(name) is some(was)
+    and finish <= was.finish
 }
 
 fn Inquiry.could_have_started_sooner(self, name: Name) -> Bool {
@@ -207,8 +259,12 @@ fn Inquiry.examine(edit self, name: Name, since: Baseline, edit trail: Trail) {
     if finishes_late { @blame_record(:actual_finish(name), none, since, edit trail) }
 
     // With a lower estimate or an earlier start, it would still run until the status date.
-    if task.actual_start is not none and schedule.is_set_by_status_date(name) { return }
+    if task.actual_start is not none and schedule.is_set_by_status_date(name) {
+      return @blame_holidays(@beginning(name, since), dates.finish + 1, since, edit trail)
+    }
+
     @blame_rises(:duration(name), task.duration, since, edit trail)
+    @blame_holidays(dates.start, dates.finish + 1, since, edit trail)
   } else {
     @blame_time_taken(name, finishes_late, since, edit trail)
     if not finishes_late { return }
@@ -228,7 +284,8 @@ fn Inquiry.examine(edit self, name: Name, since: Baseline, edit trail: Trail) {
   }
 }
 
-// Blames the rises in a finished task's estimate that it used, and its record if it overran.
+// Blames the rises in a finished task's estimate that it used, the holidays that it had no room
+// for, and its record if it overran.
 fn Inquiry.blame_time_taken(
   edit self,
   name: Name,
@@ -236,27 +293,57 @@ fn Inquiry.blame_time_taken(
   since: Baseline,
   edit trail: Trail,
 ) {
-  schedule = @schedule
-  finish = schedule.dates[name].finish
-  used = schedule.working_days(name)
+  dates = @schedule.dates[name]
+  used = @schedule.working_days(name)
   until = @last_unfinished(name)
   estimate = @estimate_at(name, until)
-  trail.blame_rises(:duration(name), @estimates(name, since, until), min(used, estimate), @room)
 
   // Running into a day off holds up no other task, but it does move the milestone.
-  is_day_off = schedule.calendar.position(finish) == schedule.calendar.position(finish + 1)
-  extra_day = if finishes_late and trail.is_last and is_day_off { 1 } else { 0 }
+  calendar = @schedule.calendar
+  is_day_off = calendar.position(dates.finish) == calendar.position(dates.finish + 1)
+  has_extra_day = finishes_late and trail.is_last and is_day_off
 
-  // No estimate excuses that, or the correction of an early finish that the baseline relied on.
+  absorbed = @absorbed(name, since, has_extra_day)
+  estimates = @estimates(name, since, until)
+  trail.blame_rises(:duration(name), estimates, min(used + absorbed.size, estimate), @room)
+  if finishes_late {
+    @blame_holidays(dates.start, dates.finish + 1, since, edit trail, absorbed)
+  }
+
+  // A task can overrun and still meet its date, by using up time that others were counting on.
+  if @days_to_spare(name, since, has_extra_day) < 0
+      and (finishes_late or not @came_with_head_start(name)) {
+    @blame_record(:actual_finish(name), dates.finish, since, edit trail)
+  }
+}
+
+// How many more working days a finished task could have used without overrunning. No estimate
+// excuses an extra day, or the correction of an early finish that the baseline relied on.
+fn Inquiry.days_to_spare(edit self, name: Name, since: Baseline, has_extra_day: Bool) -> Int {
+  estimate = @estimate_at(name, @last_unfinished(name))
   expected = since.tasks.get(name)?.working_days else 0
   was_early = @writes_to(:actual_finish(name), since.revision).first()?.from is not none
     and expected < @estimate_at(name, since.revision)
-  allowed = if extra_day > 0 or was_early { min(estimate, expected) } else { estimate }
+  allowed = if has_extra_day or was_early { min(estimate, expected) } else { estimate }
+  allowed - @schedule.working_days(name) - if has_extra_day { 1 } else { 0 }
+}
 
-  // A task can overrun and still meet its date, by using up time that others were counting on.
-  if used + extra_day > allowed and (finishes_late or not @came_with_head_start(name)) {
-    @blame_record(:actual_finish(name), finish, since, edit trail)
-  }
+// The new holidays that cost a task no day, though it finished late, since it wouldn't have overrun
+// without them. If it only had room for some, they're the last that were added. For blame, they
+// count as days that it used.
+fn Inquiry.absorbed(
+  edit self,
+  name: Name,
+  since: Baseline,
+  has_extra_day: Bool = false,
+) -> Set<Day> {
+  finish = @schedule.plan.tasks[name].actual_finish else return Set()
+  if @has_met_finish(name, since) { return Set() }
+  holidays = @new_holidays(@schedule.dates[name].start, finish + 1, since).sorted_by(it => it.added)
+
+  // Without a holiday on that very day, there'd be no extra day.
+  room = @days_to_spare(name, since, has_extra_day and not holidays.any(it => it.day == finish))
+  Set.of(holidays.last_items(max(room, 0)).map(it => it.day))
 }
 
 // The last revision at which a finished task had no finish. Correcting the date doesn't change it.

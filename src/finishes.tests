@@ -76,6 +76,13 @@ test "a finished task's blame goes to the rises that it used, and to a report th
   }
 }
 
+test "a holiday isn't named for a task that ran on just that day, and met its date" {
+  var desk = launch_desk()
+  desk.apply("mia", [holiday(4)])
+  desk.apply("ann", [started("design", 4), finished("design", 4)])
+  expect named(desk).is_empty()
+}
+
 type Weekday = Int where 0 <= it <= 9  // from January 4
 
 fn day_of(weekday: Int) -> Int { 4 + weekday + weekday / 5 * 2 }
