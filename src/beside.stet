@@ -3,7 +3,13 @@
 part of blame
 
 // What every milestone's search needs to know of the plan. Tasks are in the schedule's order.
-type Outline { tasks: List<Outlined>, places: Map<Name, Int>, holidays: List<(Day, Int)> }
+type Outline {
+  tasks: List<Outlined>,
+  places: Map<Name, Int>,
+  holidays: List<(Day, Int)>,
+  by_start: List<Name>,   // with ties going by name
+  ranks: Map<Name, Int>,  // in that list
+}
 
 // Each link has a task's place, and like each holiday, the revision that added it. Nothing that the
 // held edit says can be undone, even if it only restates what the plan had.
@@ -27,7 +33,10 @@ fn Outline.new(schedule: Schedule, history: History, changes: [Change]) -> Outli
   }
 
   holidays = schedule.plan.holidays.map(day => (day, added_at(:holiday(day), history, said)))
-  Outline { tasks, places, holidays }
+  by_start = schedule.dates.keys().sorted_by(name => (schedule.dates[name].start, name[..]))
+  var ranks = Map<Name, Int>()
+  for rank, name in by_start { ranks[name] = rank }
+  Outline { tasks, places, holidays, by_start, ranks }
 }
 
 // It's 0 for what can't be undone.
@@ -62,8 +71,15 @@ fn Inquiry.look_beside(
 
   end = outline.tasks.size
   first = [end] + chain.map(name => outline.places[name])
-  late = chains.late_links(stages, first, instant.opens)
-  @blame_links(outline, milestone, late, Set.of(first), since)
+  limit = chains.limit_for(stages, instant.opens)
+  var trail = Trail {}
+  chains.for_late_chains(
+    stages,
+    first,
+    limit,
+    late => @blame_late(milestone, late, since, edit trail),
+  )
+  trail
 }
 
 // A task's delays are the days that it has gained, its new dependencies, and a late start.
@@ -133,48 +149,23 @@ fn Inquiry.lowest_estimate(edit self, name: Name, since: Baseline) -> Int {
   lowest
 }
 
-// Blames the delays on these links, and on the tasks that they wait for, unless that has been done.
-fn Inquiry.blame_links(
-  edit self,
-  outline: Outline,
-  milestone: Name,
-  late: [(Int, Int)],
-  blamed: Set<Int>,
-  since: Baseline,
-) -> Trail {
-  schedule = @schedule
-  var waits = Map<Int, List<Int>>()
-  for (stage, after) in late {
-    waits.get_or_insert(stage, []).push(after)
-    _ = waits.get_or_insert(after, [])
+// Blames the delays on a chain, apart from those that it shares with an earlier one.
+fn Inquiry.blame_late(edit self, milestone: Name, late: Late, since: Baseline, edit trail: Trail) {
+  outline = copy @outline
+  for (stage, after) in late.links {
+    earlier = outline.tasks[after].name
+    if outline.tasks.get(stage) is some(task) {
+      @blame_link(task.name, earlier, since, edit trail)
+    } else {
+      @blame_rises(:milestone_link(milestone, earlier), 1, since, edit trail)
+    }
   }
 
-  var trail = Trail {}
-  own = Set.of(waits.swap_remove(outline.tasks.size) else [])
-  for place in own {
-    @blame_rises(:milestone_link(milestone, outline.tasks[place].name), 1, since, edit trail)
-  }
-
-  // As on a chain, the task that starts first comes last.
-  order = waits.keys().sorted_by(place => {
-    (schedule.dates[outline.tasks[place].name].start, outline.tasks[place].name[..])
-  })
-
-  for place in reverse order {
+  for place in late.stages {
     name = outline.tasks[place].name
-    trail.at = trail.chain.size
-    trail.chain.push(name)
-    trail.is_last = own.has(place)
-    for after in waits[place] {
-      @blame_link(name, outline.tasks[after].name, since, edit trail)
-    }
-
-    if blamed.has(place) { continue }
-    @examine(name, since, edit trail)
-    if waits[place].is_empty() {
-      @blame_holidays(@beginning(name, since), schedule.dates[name].start, since, edit trail)
+    @examine(name, is_last: place == late.chain[1], since, edit trail)
+    if place == late.chain.last() {
+      @blame_holidays(@beginning(name, since), @schedule.dates[name].start, since, edit trail)
     }
   }
-
-  trail
 }

@@ -9,7 +9,7 @@
 part beside
 
 import ./calendar { Boundary, Calendar, Day, is_weekend }
-import ./chains { Link, Stage, Timing }
+import ./chains { Late, Link, Stage, Timing }
 import ./history { Baseline, Fact, History, Stamp, Write }
 import ./plan { Change, Milestone, Name }
 import ./said { Topic, topics_of }
@@ -64,73 +64,73 @@ pub fn Inquiry.new(schedule: Schedule, history: History, changes: [Change]) -> I
   }
 }
 
-// What has been found for one milestone. Each cause is kept under its revision, with its task's
-// place in the chain, which is built from the milestone backward.
+// What has been found for one milestone. Each cause is kept under its revision, with the rank of
+// the earliest-starting task that it's blamed for.
 type Trail {
-  chain: List<Name> = [],
-  at: Int = 0,           // the place that the walk has reached
-  is_last: Bool = true,  // whether the task there is the milestone's own
+  at: Int = 0,           // the rank of the task that's being blamed
+  is_last: Bool = true,  // whether that task is the milestone's own
   causes: Map<Int, (Stamp, Int?)> = Map(),
 }
 
 // `foreseen` is what the edit would have made of its base, if that would have kept this promise.
 pub fn Inquiry.trace(edit self, milestone: Name, promised: Baseline, foreseen: Baseline?) -> Blame {
   var trail = Trail {}
-  @walk(milestone, promised, promised, edit trail)
-  if foreseen is some(baseline) { @walk(milestone, baseline, promised, edit trail) }
+  var chain = @walk(milestone, promised, promised, edit trail)
+  if foreseen is some(baseline) {
+    from_base = @walk(milestone, baseline, promised, edit trail)
+    if from_base.size > chain.size { chain = from_base }
+  }
 
   // Other chains are judged against whichever baseline goes back further.
   since = if foreseen is some(base) and base.revision < promised.revision { base } else { promised }
-  others = @look_beside(milestone, trail.chain, since, was_harmless: foreseen is not none)
+  others = @look_beside(milestone, chain, since, was_harmless: foreseen is not none)
 
-  var causes = trail.found()
-  for revision, cause in take others.found() {
+  var causes = trail.found(@outline)
+  for revision, cause in take others.found(@outline) {
     if causes.size >= @room { break }
     if causes.get(revision)?.task is none { causes[revision] = cause }
   }
 
   @room -= causes.size
-  Blame {
-    chain: trail.chain.reversed(),
-    causes: causes.values().sorted_by(it => it.stamp.revision),
-  }
+  Blame { chain: chain.reversed(), causes: causes.values().sorted_by(it => it.stamp.revision) }
 }
 
 // Blames the edits since a baseline that have made the chain longer, or the promise harder to keep.
-// `promised` settles ties, so that every walk follows the same chain.
+// `promised` settles ties, so that every walk follows the same chain. Returns as much of that as it
+// went through, from the milestone backward.
 fn Inquiry.walk(
   edit self,
   milestone: Name,
   since: Baseline,
   promised: Baseline,
   edit trail: Trail,
-) {
+) -> List<Name> {
   last = @last_of(@schedule.plan.milestones[milestone].after, promised)
     else panic("a milestone has a task")
   @blame_earlier_promises(milestone, since, edit trail)
   @blame_rises(:milestone_link(milestone, last), 1, since, edit trail)
 
-  var name = last
-  trail.at = 0
+  var name = last, chain = List<Name>()
   loop {
-    if trail.at == trail.chain.size { trail.chain.push(name) }
-    trail.is_last = trail.at == 0
-    @examine(name, since, edit trail)
+    @examine(name, is_last: chain.is_empty(), since, edit trail)
+    chain.push(name)
     if @schedule.is_set_by_status_date(name) or @anchor(name, since) is not none { break }
     earlier = @waited_for(name, promised) else break
     @blame_link(name, earlier, since, edit trail)
     name = earlier
-    trail.at += 1
   }
 
   @blame_holidays(@beginning(name, since), @schedule.dates[name].start, since, edit trail)
   if @schedule.is_set_by_status_date(name) and @schedule.plan.status_date is some(status) {
     @blame_status_date(name, status, since, edit trail)
   }
+
+  chain
 }
 
 // Blames a new dependency, and the holidays between its two tasks.
 fn Inquiry.blame_link(edit self, name: Name, earlier: Name, since: Baseline, edit trail: Trail) {
+  trail.at = @outline.ranks[name]
   @blame_rises(:link(name, earlier), 1, since, edit trail)
   @blame_holidays(
     @schedule.dates[earlier].finish + 1,
@@ -247,7 +247,9 @@ fn Inquiry.could_have_started_sooner(self, name: Name) -> Bool {
 }
 
 // Blames the edits that made this task longer or later.
-fn Inquiry.examine(edit self, name: Name, since: Baseline, edit trail: Trail) {
+fn Inquiry.examine(edit self, name: Name, is_last: Bool, since: Baseline, edit trail: Trail) {
+  trail.at = @outline.ranks[name]
+  trail.is_last = is_last
   schedule = @schedule
   task = schedule.plan.tasks[name]
   dates = schedule.dates[name]
@@ -462,10 +464,10 @@ fn Trail.blame_rises(
   }
 }
 
-fn Trail.found(self) -> Map<Int, Cause> {
+fn Trail.found(self, outline: Outline) -> Map<Int, Cause> {
   Map.of_pairs(
     @causes.map(
-      (revision, (stamp, at)) => (revision, Cause { stamp, task: at.map(i => @chain[i]) })
+      (revision, (stamp, at)) => (revision, Cause { stamp, task: at.map(i => outline.by_start[i]) })
     )
   )
 }
@@ -473,6 +475,6 @@ fn Trail.found(self) -> Map<Int, Cause> {
 fn Trail.blame(edit self, stamp: Stamp, fact: Fact) {
   edit cause = @causes.get_or_insert_by(stamp.revision, () => (stamp, none))
   if fact is not :holiday(_) | :promised(_) | :milestone_link(_, _) {
-    cause.1 = max(cause.1 else 0, @at)
+    cause.1 = min(cause.1 else @at, @at)
   }
 }

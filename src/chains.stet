@@ -10,10 +10,20 @@ pub data Timing { opens: Int, days: Int }
 
 // A task as it is, with its delays undone, and as the held edit alone would have it. In a list of
 // stages, each comes after those that it waits for, and the milestone is the last.
-pub data Stage { now: Timing, undone: Timing, alone: Timing, links: List<Link> }
+pub data Stage {
+  now: Timing,
+  undone: Timing,
+  alone: Timing,
+  links: List<Link>,
+  is_undone: Bool = false,
+}
 
 // Undoing a new link removes it.
 pub data Link { after: Int, is_new: Bool, is_undone: Bool = false }
+
+// A late chain, from the milestone backward, and those of its stages and links that are still to
+// be blamed. Each link is a stage and one that it waits for.
+pub data Late { chain: List<Int>, stages: List<Int> = [], links: List<(Int, Int)> = [] }
 
 // A stage, and the place of one of its links.
 data Hop { stage: Int, link: Int }
@@ -33,14 +43,16 @@ type Search {
   dependents: List<List<Int>>,
   heads: List<Head?>,  // Each is worked out when it's needed, and forgotten when it may change.
   tails: List<Tail?>,
-  found: List<(Int, Int)> = [],
 }
 
-// Returns the links of the chains that would end after `due`, and later than the held edit makes
-// the milestone by itself. Each is a stage and one that it waits for. `first` is the chain that
-// sets the date, from the milestone backward, and its own links are left out.
-pub fn late_links(take stages: List<Stage>, first: [Int], due: Int) -> List<(Int, Int)> {
-  limit = max(due, max(end_of(stages, it => it.alone), end_of(stages, it => it.undone)))
+// A chain is late if it ends after this: `due`, or when the held edit has the milestone by itself.
+pub fn limit_for(stages: [Stage], due: Int) -> Int {
+  max(due, max(end_of(stages, it => it.alone), end_of(stages, it => it.undone)))
+}
+
+// Passes each chain that would end after `limit` to `blame`. `first` is the chain that sets the
+// date, from the milestone backward, which has been blamed already.
+pub fn for_late_chains(take stages: List<Stage>, first: [Int], limit: Int, blame: fn(Late)) {
   var search = Search(stages)
   for at, stage in first {
     search.undo_stage(stage)
@@ -56,8 +68,7 @@ pub fn late_links(take stages: List<Stage>, first: [Int], due: Int) -> List<(Int
   }
 
   suspects.sort_by(it => it.0)
-  while search.latest(edit suspects, limit) is some(stage) { search.undo_chain(stage) }
-  search.found
+  while search.latest(edit suspects, limit) is some(stage) { blame(search.undo_chain(stage)) }
 }
 
 // When the milestone is reached with these timings, and without the new links.
@@ -145,30 +156,37 @@ fn Search.head(edit self, stage: Int) -> Head {
 }
 
 // Undoes the delays on a stage's head and tail.
-fn Search.undo_chain(edit self, suspect: Int) {
+fn Search.undo_chain(edit self, suspect: Int) -> Late {
   var hops = List<Hop>(), stage = suspect
-  while @head(stage).link is some(link) {
-    hops.push(Hop { stage, link })
-    stage = @stages[stage].links[link].after
-  }
-
-  stage = suspect
   while @tails[stage]?.next is some(hop) {
     hops.push(hop)
     stage = hop.stage
   }
 
+  hops.reverse()
+  stage = suspect
+  while @head(stage).link is some(link) {
+    hops.push(Hop { stage, link })
+    stage = @stages[stage].links[link].after
+  }
+
+  var late = Late { chain: [@stages.size - 1] }
   for hop in hops {
     link = @stages[hop.stage].links[hop.link]
+    late.chain.push(link.after)
     if link.is_undone { continue }
     @stages[hop.stage].links[hop.link].is_undone = true
-    @found.push((hop.stage, link.after))
-    @undo_stage(link.after)
+    late.links.push((hop.stage, link.after))
     if link.is_new { @forget(hop.stage) }
+    if not @stages[link.after].is_undone { late.stages.push(link.after) }
+    @undo_stage(link.after)
   }
+
+  late
 }
 
 fn Search.undo_stage(edit self, stage: Int) {
+  @stages[stage].is_undone = true
   if @stages[stage].now == @stages[stage].undone { return }
   @stages[stage].now = @stages[stage].undone
   @forget(stage)
