@@ -1,4 +1,5 @@
-// Judges blame on generated plans whose edits only raise estimates, and may then set a status date.
+// Judges blame on generated plans whose edits only raise estimates, and may then set a status date
+// or record late starts.
 // The model lists every chain, and adds up its days.
 import random { Rng }
 import ./calendar { Calendar }
@@ -89,8 +90,8 @@ fn changes_of(estimates: Estimates) -> List<Change> {
   estimates.map((name, days) => lasts(name, days))
 }
 
-// What the service says of the last edit, and when each task would then start.
-fn Case.breach(self) -> (Breach, Schedule)? {
+// The project after all but the held edit.
+fn Case.desk(self) -> Desk? {
   due = try Calendar([]).nth_working_day(january(4), @due)
   pledge = Change.set_milestone(Promise { milestone: "end", promised: date_of(due), after: @ends })
   var desk = Desk { plan: Plan { start: january(4) } }
@@ -98,7 +99,12 @@ fn Case.breach(self) -> (Breach, Schedule)? {
   desk.apply("mia", tasks + @begun.map(it => started(it, 4)) + [pledge], base: 0)
   for changed in @edits { desk.apply("mia", changes_of(changed)) }
   if @gone > 0 { desk.apply("mia", [as_of(4 + @gone)]) }
-  assessment = desk.assess("mia", changes_of(@held))
+  desk
+}
+
+// What the service says of the last edit, and when each task would then start.
+fn Case.breach(self) -> (Breach, Schedule)? {
+  assessment = (try @desk()).assess("mia", changes_of(@held))
   (try assessment.breaks.first(), assessment.after)
 }
 
@@ -184,4 +190,39 @@ test "the named edits are those on each chain that would still be late" (seed: I
     allowed = case.outcomes(breach.chain).map(it => case.blame(it, breach.chain, schedule))
     expect allowed.has(breach.together_with.map(it => (it.number, it.task)))
   })
+}
+
+// Some tasks start a day or two late, after the rises. The model's chains know nothing of that, and
+// so are as long as they'd be if each had started as soon as it could.
+test "the rises before a late start are named just if a prompt start wouldn't have been enough" (
+  seed: Int,
+) {
+  var rng = random.new(seed)
+  for _ in 0..10 {
+    var case = draw(edit rng)
+    for name in case.held.keys() { case.held[name] = max(case.held[name], case.planned[name]) }
+    var desk = case.desk() else continue
+    tardy = names.filter(_ => rng.below(3) == 0)
+    for name in tardy {
+      could = Schedule(desk.plan).dates[name].start
+      day = Calendar([]).nth_working_day(could, 2 + rng.below(2)) else continue
+      desk.apply("mia", [started(name, min(day - january(1) + 1, 31))]) catch _ { continue }
+    }
+
+    assessment = desk.assess("mia", changes_of(case.held)) catch _ { continue }
+    breach = assessment.breaks.first() else continue
+    named = breach.together_with.map(it => it.number)
+    expect case.latest(case.estimates(number => not named.has(number))) <= case.limit()
+
+    // Any other is on a chain that's late anyway, or comes after a late start.
+    now = case.estimates(_ => true)
+    fair = case.chains_to(case.ends).flat_map(chain => {
+      if case.length(chain, now) > case.limit() { return chain }
+      copy chain[(chain.find_where(it => tardy.has(it)) else chain.size)..]
+    })
+
+    for cause in breach.together_with {
+      expect cause.task is some(name) and (breach.chain.has(name) or fair.has(name))
+    }
+  }
 }
