@@ -143,6 +143,9 @@ Blame
   would have overrun without that holiday and those that were added after it. Any other counts as a
   day that the task used, so a rise that made the room is named in its place.
 - A late start that's recorded is only blamed if the task started later than it could have.
+- To judge the delays before a late start on `chain`, only that start and any later one are taken
+  back, so new holidays and the delays after it still count. That goes for a start in the held edit
+  too. Any other chain through that task is judged as usual, with those delays undone.
 - Correcting a recorded date to a later one is blamed too, if that date is late. One that only
   crosses days that were already off isn't, unless it's the finish of the milestone's own task.
   Clearing an early finish that the promise relied on, and recording a later one, is a correction.

@@ -151,6 +151,10 @@ once a finished task has used the days that the edit added.
 If another chain would still miss the promised day with those delays undone, and by more than the
 held edit would by itself, its delays are named too, and so on for any number of chains.
 
+`chain` begins at a task that started later than it could have. Suppose that it had started as soon
+as it could. If the milestone would still miss its day, and by more than the held edit would by
+itself, the delays before that start are named too, as for another chain.
+
 Each edit is listed once. Its `task` is the first that it delayed on `chain`, or else the
 earliest-starting one that it's blamed for, with ties going by name. One that only changed holidays
 or the promise has no `task`.
@@ -161,8 +165,8 @@ unnamed.
 - A task gets the fewest days that it has been given since the promise, a late start goes back to
   its planned day, and a new task or dependency is dropped. What was cut or removed stays so.
 - Every new holiday is dropped, so a chain that's only late by a holiday isn't named for that.
-- A chain isn't followed back past a recorded date, unless the task started late only because it had
-  to wait. Nor is one that only misses by running into a day off.
+- A chain isn't followed back past a recorded date that met the plan. Nor is one that only misses by
+  running into a day off.
 - The promise, and whatever the held edit says, stay as they are.
 
 With a status date, `chain` goes back no further than a task that the status date sets. If that task
@@ -307,6 +311,7 @@ calls that return, and a write that panics or runs out of time saves nothing.
 - That undoing the named edits leaves no more than the held edit's own delay, and that nobody is
   named for a task that had the slack. On generated plans whose estimates only rose, with a status
   date and without, the names are also compared with a slow model's, which lists every chain.
+  It also judges the rises before late starts.
 - That a valid edit is taken, and that a held one can be accepted if nothing has overtaken it. The
   server's answers are compared with a slow model's, on generated edits from old and new bases.
 - That an undo straight after an edit brings back every date, on generated edits. Who may undo, and

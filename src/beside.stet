@@ -69,10 +69,14 @@ fn Inquiry.look_beside(
   links = after.map(name => Link { after: outline.places[name], is_new: false })
   stages.push(Stage { now: instant, undone: instant, alone: instant, links })
 
-  end = outline.tasks.size
-  first = [end] + chain.map(name => outline.places[name])
   limit = chains.limit_for(stages, instant.opens)
+  regained = @holidays.count(it => {
+    calendar.position(it.day) < limit and calendar.days_between(it.day, it.day + 1) > 0
+  })
+
   var trail = Trail {}
+  whole = @look_behind(chain, limit - regained, since, edit trail)
+  first = [outline.tasks.size] + whole.map(name => outline.places[name])
   chains.for_late_chains(
     stages,
     first,
@@ -80,6 +84,30 @@ fn Inquiry.look_beside(
     late => @blame_late(milestone, late, since, edit trail),
   )
   trail
+}
+
+// Follows a chain back past each late start, if it would still end after `limit` had the task
+// started as soon as it could. Every other delay counts toward that, so `limit` is a position in
+// the schedule's own calendar.
+fn Inquiry.look_behind(
+  edit self,
+  take chain: List<Name>,
+  limit: Int,
+  since: Baseline,
+  edit trail: Trail,
+) -> List<Name> {
+  var end = @position_after(chain[0])
+  loop {
+    name = chain[chain.size - 1]
+    if not @has_late_start(name, since) { return chain }
+    end -= @days_idle(name)
+    if end <= limit { return chain }
+
+    @blame_holidays(@schedule.ready(name), @schedule.dates[name].start, since, edit trail)
+    earlier = @waited_for(name, since) else return chain
+    @blame_link(name, earlier, since, edit trail)
+    @extend(edit chain, earlier, since, since, edit trail)
+  }
 }
 
 // A task's delays are the days that it has gained, its new dependencies, and a late start.
@@ -93,7 +121,8 @@ fn Inquiry.stage_of(edit self, task: Outlined, since: Baseline, calendar: Calend
     @anchor(name, since) is not none
   }
 
-  links: List<Link> = if is_fixed {
+  // With a late start undone, it waits for its dependencies again.
+  links: List<Link> = if is_fixed and (task.holds_dates or not @has_late_start(name, since)) {
     []
   } else {
     task.links.map(((after, added)) => Link { after, is_new: added > since.revision })

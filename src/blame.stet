@@ -3,6 +3,7 @@
 // This walks back along the chain of tasks that sets the milestone's date, and looks for what has
 // made that chain longer since the milestone was promised. An edit that has been undone isn't
 // named. Nor is one that's off the chain, unless beside.stet finds that its own would be late too.
+// The tasks before a late start count as such a chain.
 //
 // If the held edit was harmless on its base, a second walk looks for what has gone wrong since
 // then.
@@ -109,8 +110,21 @@ fn Inquiry.walk(
     else panic("a milestone has a task")
   @blame_earlier_promises(milestone, since, edit trail)
   @blame_rises(:milestone_link(milestone, last), 1, since, edit trail)
+  var chain = List<Name>()
+  @extend(edit chain, last, since, promised, edit trail)
+  chain
+}
 
-  var name = last, chain = List<Name>()
+// Adds a task to a chain, and those that it waited for, and blames their delays.
+fn Inquiry.extend(
+  edit self,
+  edit chain: List<Name>,
+  from: Name,
+  since: Baseline,
+  promised: Baseline,
+  edit trail: Trail,
+) {
+  var name = copy from
   loop {
     @examine(name, is_last: chain.is_empty(), since, edit trail)
     chain.push(name)
@@ -124,8 +138,6 @@ fn Inquiry.walk(
   if @schedule.is_set_by_status_date(name) and @schedule.plan.status_date is some(status) {
     @blame_status_date(name, status, since, edit trail)
   }
-
-  chain
 }
 
 // Blames a new dependency, and the holidays between its two tasks.
@@ -230,8 +242,21 @@ fn Inquiry.position_after(self, name: Name) -> Int {
 fn Inquiry.anchor(self, name: Name, since: Baseline) -> Boundary? {
   start = try @schedule.plan.tasks[name].actual_start
   if @has_met_finish(name, since) { return @schedule.dates[name].finish + 1 }
-  has_met_start = since.tasks.get(name) is some(was) and start <= was.start
-  if has_met_start or @could_have_started_sooner(name) { start } else { none }
+  if @has_met_start(name, since) or @could_have_started_sooner(name) { start } else { none }
+}
+
+// Whether a chain only begins with this task because of its late start.
+fn Inquiry.has_late_start(self, name: Name, since: Baseline) -> Bool {
+  @anchor(name, since) is not none
+    and not @has_met_start(name, since)
+    and not @has_met_finish(name, since)
+    and not @schedule.is_set_by_status_date(name)
+}
+
+fn Inquiry.has_met_start(self, name: Name, since: Baseline) -> Bool {
+  @schedule.plan.tasks[name].actual_start is some(start)
+    and since.tasks.get(name) is some(was)
+    and start <= was.start
 }
 
 fn Inquiry.has_met_finish(self, name: Name, since: Baseline) -> Bool {
@@ -240,10 +265,11 @@ fn Inquiry.has_met_finish(self, name: Name, since: Baseline) -> Bool {
     and finish <= was.finish
 }
 
-fn Inquiry.could_have_started_sooner(self, name: Name) -> Bool {
-  start = @schedule.calendar.position(@schedule.dates[name].start)
-  start > @schedule.calendar.position(@schedule.plan.start)
-    and @schedule.plan.tasks[name].after.all(earlier => start > @position_after(earlier))
+fn Inquiry.could_have_started_sooner(self, name: Name) -> Bool { @days_idle(name) > 0 }
+
+// The working days for which a task could have been under way, and wasn't.
+fn Inquiry.days_idle(self, name: Name) -> Int {
+  @schedule.calendar.days_between(@schedule.ready(name), @schedule.dates[name].start)
 }
 
 // Blames the edits that made this task longer or later.

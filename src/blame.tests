@@ -129,7 +129,7 @@ test "a rise is named when the finish that used it is what's held" {
 
 test "whoever started as soon as they could isn't blamed for the wait" {
   expect named([[lasts("design", 5)], [started("build", 11)]]) == [2]
-  expect named([[lasts("design", 4)], [started("build", 12)]]) == [3]
+  expect named([[lasts("design", 4)], [started("build", 12)]]) == [2, 3]
 }
 
 test "nothing before a date that was met is named" {

@@ -256,9 +256,14 @@ pub fn Schedule.overdue(self, name: Name) -> Overdue? {
     return if @calendar.days_between(start, status) >= task.duration { :finish } else { none }
   }
 
+  if @calendar.days_between(@ready(name), status) > 0 { :start } else { none }
+}
+
+// The first day on which the project's start and a task's dependencies would let it begin.
+pub fn Schedule.ready(self, name: Name) -> Boundary {
   var ready: Boundary = @plan.start
-  for earlier in task.after { ready = max(ready, @dates[earlier].finish + 1) }
-  if @calendar.days_between(ready, status) > 0 { :start } else { none }
+  for earlier in @plan.tasks[name].after { ready = max(ready, @dates[earlier].finish + 1) }
+  ready
 }
 
 // The status date, unless the task has finished or is presumed over.
