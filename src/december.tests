@@ -47,6 +47,7 @@ pub fn ran(task: Name, first: Int, last: Int) -> List<Change> {
 }
 
 pub fn holiday(day: Int) -> Change { :add_holiday(Holiday { date: in_2026(12, day) }) }
+pub fn no_holiday(day: Int) -> Change { :remove_holiday(Holiday { date: in_2026(12, day) }) }
 
 pub fn needs(task: Name, remaining: WorkingDays, from: Int) -> Change {
   :set_remaining(Remaining { task, remaining, date: in_2026(12, from) })
