@@ -126,6 +126,14 @@ Blame
 - A rise is named even if the held edit replaces that estimate. One from 3 to 5 is named when a 6
   for that task is held, though the 6 would be late without it. But not if it
   had gone back to 3 first, whether by an undo or not.
+- An edit is weighed by what it did when it was made, so a cut in it counts even if it has been
+  overridden since. It doesn't if the edit that reversed it goes unnamed, or if the held edit
+  overrides it and was harmless on a base from before it.
+- Weighing doesn't excuse an edit for changing the promise or the milestone's tasks.
+- A late start that its own edit made up for, as by a short run, isn't named. The delays before it
+  are then named as if it had been prompt.
+- An edit that's let off on one chain is weighed again on the next late one that shares its task,
+  unless someone else was named for that task.
 - A `set_milestone` that's held is never put down to the manager's own earlier edits.
 - `chain` is one chain. Of two tasks that finish together, it takes the one that has slipped less.
   Two dependencies finish together if no working day parts them.
@@ -161,7 +169,8 @@ Blame
   forecast it, unless it already did so at the point that blame goes back to.
 - A reply may stop at 200,000 names, as README.md says. Rules 6, 10 and 11 give way past that many.
 - The search for late chains never gives up. A plan that's built to have thousands of them, for each
-  of 50 milestones, takes about 9 seconds, and all other writes wait.
+  of 50 milestones, takes about 9 seconds, and all other writes wait. Nor does weighing, which takes
+  about 3 seconds for 400 edits that each changed dependencies at both ends of 1,000 tasks.
 
 People and limits
 - Anyone can sign up, and each account has its own allowance. So many accounts, or one over many

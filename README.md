@@ -145,6 +145,20 @@ record of its finish is named if it went past the estimate. A holiday between it
 for it only if it would have overrun without the holiday. If it had room for some, but not all, those
 that were added first are named.
 
+An edit is weighed whole, on each chain by itself. It isn't named if it took as much off the chain as
+it added, by estimates, holidays, recorded dates or dependencies. A cut in another edit excuses
+nothing. But an edit that takes back an earlier rise and adds those days elsewhere is named in the
+earlier one's place.
+
+Where it changed dependencies, there's one rule: **the chain is measured just before the edit and
+just after, over its own tasks and those that the edit dropped from it.** So an edit can be named
+though it delayed nothing.
+- Other work that held the chain up doesn't count, nor what a dropped task still waits for.
+- A dropped task counts for no more than it did at the promise, and one that's brought in counts for
+  all that it has gained since.
+- A cut counts only for a task that's still on the chain. So it's lost if a later edit drops that
+  task, or if a recorded date or the status date has the chain begin after it.
+
 An edit that was wholly taken back, by an undo or by retyping, isn't named. It's too late for that
 once a finished task has used the days that the edit added.
 
@@ -305,6 +319,8 @@ calls that return, and a write that panics or runs out of time saves nothing.
   An overrun that only used up slack isn't named, and recording the forecast finish leaves a task's
   rises named. Nobody is named for an edit that was wholly taken back, or for a holiday that a
   finished task had room for.
+- On generated lines of tasks, that a single edit of several changes is named exactly when it made
+  the forecast later, and that after several such edits, a later forecast names someone.
 - On generated histories with status dates, `chain` stops at a task that the status date sets, at
   most one status date is named, and an edit that was harmless on its base names a later one unless
   a presumption has ended.

@@ -46,15 +46,16 @@ fn added_at(fact: Fact, history: History, said: Set<Topic>) -> Int {
 }
 
 // Blames the edits since a baseline that delayed the other late chains. `chain` sets the date, and
-// runs from the milestone backward. `was_harmless` says that the held edit was, on its base.
+// runs from the milestone backward. `main` has what was found on it.
 fn Inquiry.look_beside(
   edit self,
   milestone: Name,
   chain: [Name],
   since: Baseline,
-  was_harmless: Bool,
+  edit main: Trail,
 ) -> Trail {
   outline = copy @outline
+  was_harmless = main.harmless_at is not none
 
   // New holidays delay every chain alike, so they're undone from the outset.
   calendar = Calendar(outline.holidays.filter(it => it.1 <= since.revision).map(it => it.0))
@@ -62,6 +63,15 @@ fn Inquiry.look_beside(
   for task in outline.tasks {
     stage = @with_status_date(task.name, @stage_of(task, since, calendar), calendar)
     stages.push(if was_harmless { Stage { ..stage, alone: stage.undone } } else { stage })
+  }
+
+  // A new dependency on the chain isn't undone if its edit was let off.
+  for at in 1..chain.size {
+    (place, earlier) = (outline.places[chain[at - 1]], outline.places[chain[at]])
+    for index, edit link in stages[place].links {
+      added = outline.tasks[place].links[index].1
+      if link.after == earlier and not main.causes.has(added) { link.is_new = false }
+    }
   }
 
   Milestone { promised, after } = @schedule.plan.milestones[milestone]
@@ -74,24 +84,31 @@ fn Inquiry.look_beside(
     calendar.position(it.day) < limit and calendar.days_between(it.day, it.day + 1) > 0
   })
 
-  var trail = Trail {}
-  whole = @look_behind(chain, limit - regained, since, edit trail)
+  var trail = Trail { harmless_at: main.harmless_at, elsewhere: Set.of(main.causes.keys()) }
+  excused = main.take_excused(outline)
+  whole = @look_behind(chain, excused, limit - regained, since, edit trail)
+  @weigh(() => whole, since, edit trail)
+
   first = [outline.tasks.size] + whole.map(name => outline.places[name])
-  chains.for_late_chains(
-    stages,
-    first,
-    limit,
-    late => @blame_late(milestone, late, since, edit trail),
-  )
+  kept = outline.places_of(excused.union(trail.take_excused(outline)))
+  chains.for_late_chains(stages, first, kept, limit, late => {
+    @blame_late(milestone, late, since, edit trail)
+    outline.places_of(trail.take_excused(outline))
+  })
+
   trail
 }
 
+fn Outline.places_of(self, names: Set<Name>) -> Set<Int> { Set.of(names.map(it => @places[it])) }
+
 // Follows a chain back past each late start, if it would still end after `limit` had the task
 // started as soon as it could. Every other delay counts toward that, so `limit` is a position in
-// the schedule's own calendar.
+// the schedule's own calendar. A start that's excused has been made up for, and so counts as
+// prompt.
 fn Inquiry.look_behind(
   edit self,
   take chain: List<Name>,
+  excused: Set<Name>,
   limit: Int,
   since: Baseline,
   edit trail: Trail,
@@ -100,8 +117,10 @@ fn Inquiry.look_behind(
   loop {
     name = chain[chain.size - 1]
     if not @has_late_start(name, since) { return chain }
-    end -= @days_idle(name)
-    if end <= limit { return chain }
+    if not excused.has(name) {
+      end -= @days_idle(name)
+      if end <= limit { return chain }
+    }
 
     @blame_holidays(@schedule.ready(name), @schedule.dates[name].start, since, edit trail)
     earlier = @waited_for(name, since) else return chain
@@ -182,12 +201,8 @@ fn Inquiry.lowest_estimate(edit self, name: Name, since: Baseline) -> Int {
 fn Inquiry.blame_late(edit self, milestone: Name, late: Late, since: Baseline, edit trail: Trail) {
   outline = copy @outline
   for (stage, after) in late.links {
-    earlier = outline.tasks[after].name
-    if outline.tasks.get(stage) is some(task) {
-      @blame_link(task.name, earlier, since, edit trail)
-    } else {
-      @blame_rises(:milestone_link(milestone, earlier), 1, since, edit trail)
-    }
+    task = outline.tasks.get(stage) else continue
+    @blame_link(task.name, outline.tasks[after].name, since, edit trail)
   }
 
   for place in late.stages {
@@ -197,4 +212,8 @@ fn Inquiry.blame_late(edit self, milestone: Name, late: Late, since: Baseline, e
       @blame_holidays(@beginning(name, since), @schedule.dates[name].start, since, edit trail)
     }
   }
+
+  @weigh(() => late.chain[1..].map(place => outline.tasks[place].name), since, edit trail)
+
+  @blame_rises(:milestone_link(milestone, outline.tasks[late.chain[1]].name), 1, since, edit trail)
 }

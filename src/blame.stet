@@ -3,17 +3,18 @@
 // This walks back along the chain of tasks that sets the milestone's date, and looks for what has
 // made that chain longer since the milestone was promised. An edit that has been undone isn't
 // named. Nor is one that's off the chain, unless beside.stet finds that its own would be late too.
-// The tasks before a late start count as such a chain.
+// The tasks before a late start count as such a chain. On each, weigh.stet then lets off an edit
+// that took as much off it as it added.
 //
 // If the held edit was harmless on its base, a second walk looks for what has gone wrong since
 // then.
-part beside
+part beside, weigh
 
 import ./calendar { Boundary, Calendar, Day, is_weekend }
 import ./chains { Late, Link, Stage, Timing }
 import ./history { Baseline, Fact, History, Stamp, Write }
 import ./plan { Change, Milestone, Name }
-import ./said { Topic, topics_of }
+import ./said { Topic, topics_covering, topics_of }
 import ./schedule { Schedule }
 
 pub data Blame { chain: List<Name>, causes: List<Cause> }
@@ -33,6 +34,8 @@ pub type Inquiry {
   history: History,
   writes: Map<Fact, List<Write>> = Map(),
   holidays: List<DayOff>,  // in order
+  cuts: Cuts,
+  judged: Judged = Judged {},
   outline: Frozen<Outline>,
   gives_status_date: Bool,
   room: Int = max_causes,  // less those that have been named
@@ -46,20 +49,15 @@ type DayOff { day: Day, added: Int }
 pub fn Inquiry.new(schedule: Schedule, history: History, changes: [Change]) -> Inquiry {
   holidays = schedule.plan.holidays.filter(day => not is_weekend(day)).sorted().map(day => {
     last = history.last_write(:holiday(day))
-    DayOff {
-      day,
-      added: if last is some(it) and it.to is not none {
-        it.stamp.revision
-      } else {
-        Int.max_value()
-      },
-    }
+    standing = if last?.to is none { none } else { last?.stamp.revision }
+    DayOff { day, added: standing else Int.max_value() }
   })
 
   Inquiry {
     schedule,
     history,
     holidays,
+    cuts: Cuts(history, changes),
     outline: Frozen.of(Outline(schedule, history, changes)),
     gives_status_date: changes.any(change => change is :set_status_date(_)),
   }
@@ -68,14 +66,18 @@ pub fn Inquiry.new(schedule: Schedule, history: History, changes: [Change]) -> I
 // What has been found for one milestone. Each cause is kept under its revision, with the rank of
 // the earliest-starting task that it's blamed for.
 type Trail {
-  at: Int = 0,           // the rank of the task that's being blamed
-  is_last: Bool = true,  // whether that task is the milestone's own
+  harmless_at: Int?,            // the held edit's base, if it was harmless there
+  elsewhere: Set<Int> = Set(),  // the edits that another trail has named
+  at: Int = 0,                  // the rank of the task that's being blamed
+  is_last: Bool = true,         // whether that task is the milestone's own
   causes: Map<Int, (Stamp, Int?)> = Map(),
+  doubts: List<Int> = [],         // the causes that are still to be weighed
+  delays: List<(Int, Int)> = [],  // each task's rank, with an edit that was blamed for it
 }
 
 // `foreseen` is what the edit would have made of its base, if that would have kept this promise.
 pub fn Inquiry.trace(edit self, milestone: Name, promised: Baseline, foreseen: Baseline?) -> Blame {
-  var trail = Trail {}
+  var trail = Trail { harmless_at: foreseen?.revision }
   var chain = @walk(milestone, promised, promised, edit trail)
   if foreseen is some(baseline) {
     from_base = @walk(milestone, baseline, promised, edit trail)
@@ -84,7 +86,7 @@ pub fn Inquiry.trace(edit self, milestone: Name, promised: Baseline, foreseen: B
 
   // Other chains are judged against whichever baseline goes back further.
   since = if foreseen is some(base) and base.revision < promised.revision { base } else { promised }
-  others = @look_beside(milestone, chain, since, was_harmless: foreseen is not none)
+  others = @look_beside(milestone, chain, since, edit trail)
 
   var causes = trail.found(@outline)
   for revision, cause in take others.found(@outline) {
@@ -108,10 +110,11 @@ fn Inquiry.walk(
 ) -> List<Name> {
   last = @last_of(@schedule.plan.milestones[milestone].after, promised)
     else panic("a milestone has a task")
-  @blame_earlier_promises(milestone, since, edit trail)
-  @blame_rises(:milestone_link(milestone, last), 1, since, edit trail)
   var chain = List<Name>()
   @extend(edit chain, last, since, promised, edit trail)
+  @weigh(() => chain, since, edit trail)
+  @blame_earlier_promises(milestone, since, edit trail)
+  @blame_rises(:milestone_link(milestone, last), 1, since, edit trail)
   chain
 }
 
@@ -388,6 +391,12 @@ fn Inquiry.estimate_at(edit self, name: Name, revision: Int) -> Int {
   @writes_to(:duration(name), 0).last()?.to else @schedule.plan.tasks[name].duration
 }
 
+// A fact's value at a revision, as far as the history tells.
+fn Inquiry.value_at(edit self, fact: Fact, revision: Int) -> Int? {
+  writes = @writes_to(fact, 0)
+  try writes[..writes.partition_point(write => write.stamp.revision <= revision)].last()?.to
+}
+
 // The writes to a task's estimate since a baseline, up to and including a revision.
 fn Inquiry.estimates(edit self, name: Name, since: Baseline, until: Int) -> edit [Write] {
   edit writes = @writes_to(:duration(name), since.revision)
@@ -403,9 +412,8 @@ fn Inquiry.came_with_head_start(self, name: Name) -> Bool {
 
 // The writes to a fact since a revision.
 fn Inquiry.writes_to(edit self, fact: Fact, since: Int) -> edit [Write] {
-  if not @writes.has(fact) { @writes[fact] = @history.writes_to(fact) }
-  first = @writes[fact].partition_point(write => write.stamp.revision <= since)
-  @writes[fact][first..]
+  edit writes = @writes.get_or_insert_by(fact, () => @history.writes_to(fact))
+  writes[writes.partition_point(write => write.stamp.revision <= since)..]
 }
 
 // Blames the edits since a baseline that raised a fact toward this value.
@@ -499,8 +507,18 @@ fn Trail.found(self, outline: Outline) -> Map<Int, Cause> {
 }
 
 fn Trail.blame(edit self, stamp: Stamp, fact: Fact) {
+  is_promise = fact is :promised(_) | :milestone_link(_, _)
+  if not @causes.has(stamp.revision) and not is_promise { @doubts.push(stamp.revision) }
   edit cause = @causes.get_or_insert_by(stamp.revision, () => (stamp, none))
-  if fact is not :holiday(_) | :promised(_) | :milestone_link(_, _) {
+  if not is_promise and fact is not :holiday(_) {
     cause.1 = min(cause.1 else @at, @at)
+    @delays.push((@at, stamp.revision))
   }
+}
+
+// Of the tasks that have been blamed since the last call, those whose edits were all let off.
+fn Trail.take_excused(edit self, outline: Outline) -> Set<Name> {
+  delays = replace(edit @delays, [])
+  named = Set.of(delays.filter(it => @causes.has(it.1)).map(it => it.0))
+  Set.of(delays.filter(it => not named.has(it.0)).map(it => outline.by_start[it.0]))
 }

@@ -2,8 +2,9 @@
 // them. The last edit is sent from each revision in turn, and takes all the time there was to
 // spare.
 import ./calendar { Day }
+import ./dates { january }
 import ./desk { Desk }
-import ./generated { Slot, Step, attempt, is_on_late_chain, name_of, schedule_after }
+import ./generated { Slot, Step, attempt, diamond, is_on_late_chain, name_of }
 import ./history { facts, shifts_between }
 import ./merge { Breach, Draft }
 import ./plan { Actual, Change, Editor, Name, Plan, Promise, StatusDate, WorkingDays }
@@ -41,13 +42,18 @@ fn Move.changes(self, now: Schedule) -> List<Change>? {
   }
 }
 
-// Edit n is `edits[n]`, and it led to `schedules[n]`. Number 0 stands for the diamond.
+// Edit n is `edits[n]`, and it led to `schedules[n]`. Edit 1 makes the diamond, and promises it.
 data Story { desk: Desk, edits: List<List<Change>>, schedules: List<Schedule> }
 
 fn story_of(moves: [Move]) -> Story {
-  diamond = schedule_after([])
-  var story = Story { desk: Desk { plan: diamond.plan }, edits: [[]], schedules: [diamond] }
-  story.send([promise("end", 15, ["d"])])
+  empty = Plan { start: january(4) }
+  var story = Story {
+    desk: Desk { plan: empty },
+    edits: [[]],
+    schedules: [schedule.of_accepted(empty)],
+  }
+
+  story.send(diamond() + [promise("end", 15, ["d"])])
   for move in moves { story.send(move.changes(story.latest()) else continue) }
   story
 }
@@ -341,7 +347,7 @@ fn expect_none_taken_back(regrets: [Regret]) {
   }
 
   // The held edit says what an earlier one did, and makes a task far too long.
-  for again in story.edits {
+  for again in story.edits[2..] {
     for late, _ in story.desk.plan.tasks {
       for base in [1, story.desk.revision] {
         held = story.desk.assess("mia", again + [lasts(late, 20)], base) catch _ { continue }
@@ -356,4 +362,104 @@ fn expect_none_taken_back(regrets: [Regret]) {
 test "nobody is named for an edit that was wholly taken back" (regrets: List<Regret>) {
   set_time_limit(5m)
   expect_none_taken_back(regrets)
+}
+
+fn tasks_before(plan: Plan, name: Name) -> List<Name> {
+  plan.tasks[name].after.flat_map(earlier => tasks_before(plan, earlier) + [earlier])
+}
+
+// Each edit makes several of the moves at once, so it may be let off for making up its own delay.
+fn expect_someone_named(edits: [List<Move>]) {
+  var story = story_of([])
+  for moves in edits {
+    story.send(moves.first_items(3).flat_map(move => move.changes(story.latest()) else []))
+  }
+
+  story.for_surprises((base, _, breach, after) => {
+    expect breach.together_with.any(it => it.number > base)
+
+    // If a late start was made up for, the chain is as late as the tasks before it made it.
+    first = breach.chain[0]
+    is_made_up = has_started(after.plan, first) and breach.together_with.all(it => it.task != first)
+    chain = breach.chain + if is_made_up { tasks_before(after.plan, first) } else { [] }
+    for cause in breach.together_with {
+      expect story.bears_on(cause.number, Breach { ..breach, chain }, after)
+    }
+  })
+}
+
+test "an edit that was harmless on its base names a later one, even if they each made several changes" (
+  edits: List<List<Move>>,
+) {
+  set_time_limit(5m)
+  expect_someone_named(edits)
+}
+
+test "clearing a task's dates isn't excused by an estimate that the held edit replaces" {
+  expect_someone_named([
+    [:finish(2, 0)],
+    [:start(0, -2)],
+    [:plain(:set_duration(2, 3))],
+    [:plain(:finish(0, 2))],
+    [:plain(:clear(2))],
+  ])
+}
+
+test "nor by a finish that was on a day off" {
+  expect_someone_named([
+    [:plain(:add_holiday(5))],
+    [:finish(2, 1)],
+    [:start(0, -2)],
+    [:plain(:set_duration(2, 5))],
+    [:plain(:finish(0, 2))],
+    [:plain(:clear(2))],
+  ])
+}
+
+test "a later start isn't excused by leaving fewer days until a recorded finish" {
+  expect_someone_named([[:finish(1, 1)], [:finish(0, 1), :start(1, 2)]])
+}
+
+test "an edit that replaces a late date answers for all of its lateness" {
+  expect_someone_named([[:start(0, 1)], [:finish(0, 0), :start(0, 1)]])
+  expect_someone_named([[:finish(0, 3)], [:plain(:remove_link(3, 1)), :finish(0, 1)]])
+  expect_someone_named([
+    [:finish(0, 0)],
+    [:plain(:set_duration(0, 4))],
+    [:start(0, 1)],
+    [:finish(0, 1)],
+    [:finish(0, 1)],
+    [:plain(:clear(0))],
+  ])
+}
+
+test "dropping a dependency beside the chain takes nothing off it" {
+  expect_someone_named([[:start(0, 1), :plain(:remove_link(3, 1))]])
+}
+
+test "a late start that a short run made up for leaves the blame with what came before it" {
+  expect_someone_named([[:start(0, 2)], [:finish(2, -1), :start(2, 1)]])
+  expect_someone_named([[:finish(1, 1), :start(1, 2), :plain(:add_holiday(4))]])
+}
+
+test "swapping two tasks lengthens a chain that had only one of them" {
+  expect_someone_named([[:plain(:remove_link(1, 0)), :plain(:add_link(0, 1))]])
+}
+
+test "a new dependency that makes a late start prompt is named in its place" {
+  expect_someone_named([[:start(2, 3)], [:finish(0, 0), :plain(:add_link(2, 1))]])
+}
+
+test "an early finish makes up for nothing once it has been cleared or corrected" {
+  expect_someone_named([[:finish(1, -1), :plain(:add_holiday(11))], [:finish(1, 1)]])
+  expect_someone_named([[:finish(1, 0), :plain(:add_holiday(6))], [:plain(:clear(1))]])
+}
+
+test "a rise after a finish isn't let off once that finish has been cleared" {
+  expect_someone_named([
+    [:plain(:start(0, 1))],
+    [:finish(3, 0)],
+    [:plain(:remove_link(1, 0)), :plain(:set_duration(3, 3))],
+    [:plain(:clear(3))],
+  ])
 }

@@ -16,6 +16,7 @@ pub data Stage {
   alone: Timing,
   links: List<Link>,
   is_undone: Bool = false,
+  was_kept: Bool = false,
 }
 
 // Undoing a new link removes it.
@@ -52,10 +53,19 @@ pub fn limit_for(stages: [Stage], due: Int) -> Int {
 
 // Passes each chain that would end after `limit` to `blame`. `first` is the chain that sets the
 // date, from the milestone backward, which has been blamed already.
-pub fn for_late_chains(take stages: List<Stage>, first: [Int], limit: Int, blame: fn(Late)) {
+//
+// `kept`, and what `blame` returns, are the stages whose delays nobody was named for. Those may
+// still make another chain late, so they're only undone along with the next that has them.
+pub fn for_late_chains(
+  take stages: List<Stage>,
+  first: [Int],
+  kept: Set<Int>,
+  limit: Int,
+  blame: fn(Late) -> Set<Int>,
+) {
   var search = Search(stages)
+  search.undo_stages(first, kept)
   for at, stage in first {
-    search.undo_stage(stage)
     after = first.get(at + 1) else break
     link = search.stages[stage].links.find_where(it => it.after == after) else continue
     search.stages[stage].links[link].is_undone = true
@@ -68,7 +78,12 @@ pub fn for_late_chains(take stages: List<Stage>, first: [Int], limit: Int, blame
   }
 
   suspects.sort_by(it => it.0)
-  while search.latest(edit suspects, limit) is some(stage) { blame(search.undo_chain(stage)) }
+  while search.latest(edit suspects, limit) is some(stage) {
+    late = search.undo_links(stage)
+
+    // With no new link, it's only a part of what has been judged.
+    search.undo_stages(late.stages, if late.links.is_empty() { Set() } else { blame(late) })
+  }
 }
 
 // When the milestone is reached with these timings, and without the new links.
@@ -155,8 +170,8 @@ fn Search.head(edit self, stage: Int) -> Head {
   head
 }
 
-// Undoes the delays on a stage's head and tail.
-fn Search.undo_chain(edit self, suspect: Int) -> Late {
+// Undoes the links on a stage's head and tail, and returns that chain.
+fn Search.undo_links(edit self, suspect: Int) -> Late {
   var hops = List<Hop>(), stage = suspect
   while @tails[stage]?.next is some(hop) {
     hops.push(hop)
@@ -174,22 +189,29 @@ fn Search.undo_chain(edit self, suspect: Int) -> Late {
   for hop in hops {
     link = @stages[hop.stage].links[hop.link]
     late.chain.push(link.after)
+    if not @stages[link.after].is_undone { late.stages.push(link.after) }
     if link.is_undone { continue }
     @stages[hop.stage].links[hop.link].is_undone = true
     late.links.push((hop.stage, link.after))
     if link.is_new { @forget(hop.stage) }
-    if not @stages[link.after].is_undone { late.stages.push(link.after) }
-    @undo_stage(link.after)
   }
 
   late
 }
 
-fn Search.undo_stage(edit self, stage: Int) {
-  @stages[stage].is_undone = true
-  if @stages[stage].now == @stages[stage].undone { return }
-  @stages[stage].now = @stages[stage].undone
-  @forget(stage)
+fn Search.undo_stages(edit self, stages: [Int], kept: Set<Int>) {
+  for at in stages {
+    edit stage = @stages[at]
+    if kept.has(at) and not stage.was_kept {
+      stage.was_kept = true
+      continue
+    }
+
+    stage.is_undone = true
+    if stage.now == stage.undone { continue }
+    stage.now = stage.undone
+    @forget(at)
+  }
 }
 
 // Forgets a stage's head, and those that were worked out from it.

@@ -65,14 +65,17 @@ pub fn dated_schedule_after(steps: [DatedStep]) -> Schedule {
   diamond_after(steps.map(it => it.change()))
 }
 
-fn diamond_after(changes: [Change]) -> Schedule {
-  diamond = [
+pub fn diamond() -> List<Change> {
+  [
     task("a", "mia", 2),
     task("b", "mia", 3, ["a"]),
     task("c", "mia", 2, ["a"]),
     task("d", "mia", 1, ["b", "c"]),
   ]
-  var schedule = Schedule(Plan { start: january(4) }.edited(editor("mia"), diamond))
+}
+
+fn diamond_after(changes: [Change]) -> Schedule {
+  var schedule = Schedule(Plan { start: january(4) }.edited(editor("mia"), diamond()))
   for change in changes {
     if attempt(schedule, [change]) is some(next) { schedule = next }
   }

@@ -201,6 +201,13 @@ pub fn History.baseline(self, milestone: Name) -> Baseline {
   @archive.baselines.get((@project, milestone)) else panic("every milestone has a baseline")
 }
 
+pub fn History.for_each_write(self, visit: fn(Fact, Write)) {
+  @archive.writes.scan_reverse(@project, none, (key, write) => {
+    visit(Fact.of_key(key.1, key.2, key.3), write)
+    true
+  })
+}
+
 // The plan as it was at a revision, or none if nothing has been written since. Its tasks have no
 // owners, which history doesn't keep. Nor did it always keep milestones, so one is only taken back
 // as far as its writes go.

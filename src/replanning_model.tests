@@ -79,13 +79,21 @@ test "an edit is named exactly when it made the forecast later" (seed: Int) {
   expect named.has(2) == (delays[0] > 0)
 }
 
-test "of several, one that didn't is only named in place of an earlier one that did" (seed: Int) {
+fn expect_no_bystander(seed: Int) {
   var rng = random.new(seed)
   Outcome { delays, named } = outcome_of(4, [:resize, :rest, :split, :swap], edit rng)
   for number in named {
     expect delays[number - 2] > 0
       or any it in 2..number { delays[it - 2] > 0 and not named.has(it) }
   }
+}
+
+test "of several, one that didn't is only named in place of an earlier one that did" (seed: Int) {
+  expect_no_bystander(seed)
+}
+
+test "that holds if the tasks are reordered again and again, or days are moved across a split" {
+  expect_no_bystander(each(13567484514726816, -30))
 }
 
 test "however the days were moved about, a later forecast names someone" (seed: Int) {

@@ -138,7 +138,7 @@ pub fn undone(
   none
 }
 
-fn topics_covering(fact: Fact) -> List<Topic> {
+pub fn topics_covering(fact: Fact) -> List<Topic> {
   match fact {
     :duration(task) | :link(task, _) | :actual_start(task) | :actual_finish(task) => [
       :fact(fact),
