@@ -172,7 +172,13 @@ fn send(
     take_effect(edit state, id, number, row, assessment)
   }
 
-  saved = save(edit state, id, number, row, details_of(changes, assessment))
+  details = details_of(changes, assessment)
+  prove identical(details.changes, draft.changes)
+  prove identical(
+    assessment.after.plan,
+    current.plan.edited(viewer.project.editor(row.author, now), details.changes),
+  )
+  saved = save(edit state, id, number, row, details)
   http.json_of(if row.status is :held { 202 } else { 201 }, saved)
 }
 
@@ -212,6 +218,17 @@ fn take_effect(edit state: State, id: Str, number: Int, row: Edit, assessment: A
     Stamp { number, author: row.author, revision: row.revision },
     assessment.before.plan,
     assessment.after.plan,
+  )
+
+  // It saves the plan that was assessed, and no other project's.
+  claim state.plans.differs_only_at(old state.plans, id)
+  claim identical(
+    state.plans.row(id),
+    some(Private(id, Current {
+      plan: assessment.after.plan,
+      revision: row.revision,
+      last_edit: number,
+    })),
   )
 
   current = Current { plan: assessment.after.plan, revision: row.revision, last_edit: number }
