@@ -341,8 +341,15 @@ fn accept(
     }
 
     row = Edit { ..held, status: :accepted, revision: seen.revision + 1 }
+    outcome = details_of(details.changes, assessment)
+    prove identical(outcome.changes, details.changes)
+    prove identical(
+      assessment.after.plan,
+      viewer.current(state).plan
+        .edited(viewer.project.editor(row.author, tx.now, was_held: true), outcome.changes),
+    )
     take_effect(edit state, id, number, row, assessment)
-    http.json_of(200, save(edit state, id, number, row, details_of(details.changes, assessment)))
+    http.json_of(200, save(edit state, id, number, row, outcome))
   })
 }
 
