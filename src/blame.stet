@@ -167,7 +167,10 @@ fn Inquiry.beginning(self, name: Name, since: Baseline) -> Boundary {
 
   status = @schedule.status_date_for(name) else return opens
   has_started = @schedule.plan.tasks[name].actual_start is not none
-  if has_started and not @schedule.is_set_by_status_date(name) { opens } else { max(opens, status) }
+  if has_started and not @schedule.is_set_by_status_date(name) { return opens }
+
+  // If holidays fill the time until the status date, they'd hold the task back without it.
+  if @schedule.calendar.days_between(opens, status) > 0 { status } else { opens }
 }
 
 // If the status date has this task later than a baseline did, blames the last edit since then that

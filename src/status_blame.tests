@@ -99,3 +99,7 @@ test "nobody is named for ending the presumption that a task is over" {
 test "a chain goes on through a task that's presumed over" {
   expect named([[lasts("design", 4)], [started("build", 8)], [as_of(11)]]) == ["2 design"]
 }
+
+test "holidays that fill the time until the status date are named in its place" {
+  expect named([[as_of(5)], [holiday(4)]]) == ["3 -"]
+}
