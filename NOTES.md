@@ -4,6 +4,9 @@
 - **Can a rise be taken back once a finished task has used its days?** Here it can't, so it stays
   named even if it's then undone. The undo moves no date, and nobody else could be named for those
   days, so rules 6 and 10 outrank rule 19.
+- **Should a new dependency be named if it only used up slack that a cut had made?** It still is.
+  That's the second review's bug 2 in REVIEWS.md, which the ticket left out. Rule 12 says no, but a
+  cut in a different edit excuses nothing.
 
 ## Rules that must always hold
 1. No task starts before every task that it depends on has finished.
@@ -129,7 +132,8 @@ Blame
 - An edit is weighed by what it did when it was made, so a cut in it counts even if it has been
   overridden since. It doesn't if the edit that reversed it goes unnamed, or if the held edit
   overrides it and was harmless on a base from before it.
-- Weighing doesn't excuse an edit for changing the promise or the milestone's tasks.
+- Weighing doesn't excuse an edit for changing the promise or the milestone's tasks. A status date
+  counts for all of its task's lateness, including the delays that it hides.
 - A late start that its own edit made up for, as by a short run, isn't named. The delays before it
   are then named as if it had been prompt.
 - An edit that's let off on one chain is weighed again on the next late one that shares its task,

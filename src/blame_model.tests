@@ -268,18 +268,19 @@ test "nor is a finish that only runs into days off" {
 // A status date is drawn near a task's start.
 type DatedMove = plain(Move) | take_stock(Slot, Offset)
 
-fn dated_story_of(moves: [DatedMove]) -> Story {
-  var story = story_of([])
-  for move in moves {
-    match move {
-      :plain(it) => story.send(it.changes(story.latest()) else continue)
-      :take_stock(slot, days) => {
-        near = (story.latest().dates.get(name_of(slot)) else continue).start
-        story.send([:set_status_date(StatusDate { date: date_of(near + days) })])
-      }
+fn DatedMove.changes(self, now: Schedule) -> List<Change>? {
+  match self {
+    :plain(move) => move.changes(now)
+    :take_stock(slot, days) => {
+      near = (try now.dates.get(name_of(slot))).start
+      [:set_status_date(StatusDate { date: date_of(near + days) })]
     }
   }
+}
 
+fn dated_story_of(moves: [DatedMove]) -> Story {
+  var story = story_of([])
+  for move in moves { story.send(move.changes(story.latest()) else continue) }
   story
 }
 
@@ -461,5 +462,38 @@ test "a rise after a finish isn't let off once that finish has been cleared" {
     [:finish(3, 0)],
     [:plain(:remove_link(1, 0)), :plain(:set_duration(3, 3))],
     [:plain(:clear(3))],
+  ])
+}
+
+fn expect_someone_named_with_status_dates(edits: [List<DatedMove>]) {
+  var story = story_of([])
+  for moves in edits {
+    story.send(moves.first_items(3).flat_map(move => move.changes(story.latest()) else []))
+  }
+
+  // As README.md says, a status date isn't named for a new task, or once a presumption has ended.
+  story.for_surprises((base, _, breach, after) => {
+    first = breach.chain[0]
+    is_unclear = not story.schedules[base].dates.has(first)
+      or story.schedules[base..].any(was => is_presumed_over(was, first))
+    expect breach.together_with.any(it => it.number > base)
+      or (after.is_set_by_status_date(first) and is_unclear)
+  })
+}
+
+test "edits that also set a status date aren't all let off either" (edits: List<List<DatedMove>>) {
+  set_time_limit(5m)
+  expect_someone_named_with_status_dates(edits)
+}
+
+test "a status date isn't made up for by what it overrides or hides" {
+  expect_someone_named_with_status_dates([[:take_stock(3, -3), :plain(:plain(:remove_link(1, 0)))]])
+  expect_someone_named_with_status_dates([
+    [:plain(:finish(0, 1))],
+    [:plain(:plain(:set_duration(1, 2))), :take_stock(1, 1)],
+  ])
+  expect_someone_named_with_status_dates([
+    [:plain(:finish(1, 0))],
+    [:plain(:plain(:remove_link(3, 2))), :take_stock(3, 1)],
   ])
 }

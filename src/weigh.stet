@@ -127,18 +127,19 @@ fn Inquiry.note_task(edit self, chain: [Name], at: Int, since: Baseline, edit le
 
   if revisions.is_empty() { return }
 
-  // Recording a start loses no time until it's later than planned.
-  planned = min(schedule.dates[name].start, since.tasks.get(name)?.start else schedule.plan.start)
-  due = max(schedule.ready(name), planned)
+  due = @due_to_start(name, since)
   has_own_start = at == 0 or @could_have_started_sooner(name)
   var setting = Setting { opens: 0, is_held_back, absorbed: @absorbed(name, since) }
   for revision in revisions {
     (old_start, start) = @values_around(:actual_start(name), revision)
     (old_finish, finish) = @values_around(:actual_finish(name), revision)
 
-    // And it gains none unless it's before the project's.
-    earliest = max(start else old_start else due, schedule.plan.start)
-    setting.opens = schedule.calendar.position(min(due, earliest))
+    // Recording a start gains no time unless it's before the project's.
+    setting.opens = match start else old_start {
+      some(day) => min(due, schedule.calendar.position(max(day, schedule.plan.start)))
+      none => due
+    }
+
     (was, now) = (@timing_at(name, revision - 1, setting), @timing_at(name, revision, setting))
 
     if has_own_start and (now.opens != was.opens or start != old_start) {
@@ -162,6 +163,21 @@ fn Inquiry.note_task(edit self, chain: [Name], at: Int, since: Baseline, edit le
 
     note(edit ledger, revision, :work(at), days, is_recorded: finish != old_finish)
   }
+}
+
+// The position from which a task's start counts as lost time.
+fn Inquiry.due_to_start(self, name: Name, since: Baseline) -> Int {
+  schedule = @schedule
+  (ready, start) = (schedule.ready(name), schedule.dates[name].start)
+  planned = since.tasks.get(name)?.start else schedule.plan.start
+
+  // A status date hides the delays before it, and so answers for them.
+  if schedule.is_set_by_status_date(name) {
+    first = min(ready, planned)
+    return schedule.calendar.position(first) - @new_holidays(first, start, since).size
+  }
+
+  schedule.calendar.position(max(ready, min(start, planned)))
 }
 
 // A fact's values just before the edit that made a revision, and just after.
@@ -339,9 +355,10 @@ fn Inquiry.end_at(
     link = Fact.link(name, earlier)
     if @value_at(link, revision) is none { continue }
     is_left = revision == rewiring.revision or @value_at(link, rewiring.revision) is not none
-    if rewiring.places.has(earlier) {
+    is_on_chain = rewiring.places.has(earlier)
+    if is_left and (is_on_chain or place == 0) { starts_alike = true }
+    if is_on_chain {
       on_chain.push(earlier)
-      if is_left { starts_alike = true }
     } else if not is_left and @value_at(link, since.revision) is not none {
       dropped.push(earlier)
     }
