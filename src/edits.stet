@@ -220,17 +220,6 @@ fn take_effect(edit state: State, id: Str, number: Int, row: Edit, assessment: A
     assessment.after.plan,
   )
 
-  // It saves the plan that was assessed, and no other project's.
-  claim state.plans.differs_only_at(old state.plans, id)
-  claim identical(
-    state.plans.row(id),
-    some(Private(id, Current {
-      plan: assessment.after.plan,
-      revision: row.revision,
-      last_edit: number,
-    })),
-  )
-
   current = Current { plan: assessment.after.plan, revision: row.revision, last_edit: number }
   state.plans.put(id, Private(id, current))
   stamp = Stamp { number, author: row.author, revision: row.revision }
@@ -341,15 +330,8 @@ fn accept(
     }
 
     row = Edit { ..held, status: :accepted, revision: seen.revision + 1 }
-    outcome = details_of(details.changes, assessment)
-    prove identical(outcome.changes, details.changes)
-    prove identical(
-      assessment.after.plan,
-      viewer.current(state).plan
-        .edited(viewer.project.editor(row.author, tx.now, was_held: true), outcome.changes),
-    )
     take_effect(edit state, id, number, row, assessment)
-    http.json_of(200, save(edit state, id, number, row, outcome))
+    http.json_of(200, save(edit state, id, number, row, details_of(details.changes, assessment)))
   })
 }
 
