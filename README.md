@@ -141,12 +141,19 @@ values, so older edits and undos can still reach it. To keep them out, use two e
 `together_with` has the edits that have lengthened `chain` since the promise was made. If the held
 edit was harmless on its `base`, it also has those that have lengthened the chain or tightened the
 promise since then. Once a task has finished, the rises whose days it used stay named, and the
-record of its finish is named if it went past the estimate. A holiday between its dates is named
-for it only if it would have overrun without the holiday. If it had room for some, but not all, those
+record of its finish is named if it went past the estimate. A holiday between its dates is named for
+it only if it would have overrun without the holiday. If it had room for some, but not all, those
 that were added first are named.
 
-An edit is weighed whole, on each chain by itself. It isn't named if it took as much off the chain as
-it added, by estimates, holidays, recorded dates or dependencies. A cut in another edit excuses
+If another chain would still miss the promised day with the named delays undone, and by more than
+the held edit would by itself, its delays are named too, and so on for any number of chains.
+
+`chain` begins at a task that started later than it could have. Suppose that it had started as soon
+as it could. If the milestone would still miss its day, and by more than the held edit would by
+itself, the delays before that start are named too, as for another chain.
+
+An edit is weighed whole, on each chain by itself. It isn't named if it took as much off the chain
+as it added, by estimates, holidays, recorded dates or dependencies. A cut in another edit excuses
 nothing. But an edit that takes back an earlier rise and adds those days elsewhere is named in the
 earlier one's place.
 
@@ -162,13 +169,6 @@ though it delayed nothing.
 An edit that was wholly taken back, by an undo or by retyping, isn't named. It's too late for that
 once a finished task has used the days that the edit added.
 
-If another chain would still miss the promised day with those delays undone, and by more than the
-held edit would by itself, its delays are named too, and so on for any number of chains.
-
-`chain` begins at a task that started later than it could have. Suppose that it had started as soon
-as it could. If the milestone would still miss its day, and by more than the held edit would by
-itself, the delays before that start are named too, as for another chain.
-
 Each edit is listed once. Its `task` is the first that it delayed on `chain`, or else the
 earliest-starting one that it's blamed for, with ties going by name. One that only changed holidays
 or the promise has no `task`.
@@ -177,7 +177,8 @@ What undoing would give is exact if estimates were only raised. Otherwise there'
 **undoing takes away the time that was added, and puts nothing back.** So a parallel delay can go
 unnamed.
 - A task gets the fewest days that it has been given since the promise, a late start goes back to
-  its planned day, and a new task or dependency is dropped. What was cut or removed stays so.
+  its planned day, and a new task or dependency is dropped, unless it's on `chain` and its edit
+  isn't named. What was cut or removed stays so.
 - Every new holiday is dropped, so a chain that's only late by a holiday isn't named for that.
 - A chain isn't followed back past a recorded date that met the plan. Nor is one that only misses by
   running into a day off.
@@ -272,7 +273,8 @@ limit on edits or history takes no more edits, and the way out is a new project.
   task, unless its author added that and it isn't an undo. Finding those tasks in the history is
   only tested, and so is sparing them where the `base` lacked the old one.
 - Each change that it makes, except to a task's owner, goes into the history under its author's
-  name. This rule and the last two wouldn't cover a new route that saved a plan without `take_effect`.
+  name. This rule and the last two wouldn't cover a new route that saved a plan without
+  `take_effect`.
 - A held edit is blocked if it would go against a later edit by its own author. Finding those edits,
   and the duration that a report of days left came to in them, is only tested.
 - If its changes can be made and leave a plan that has a schedule, merging it is refused for only
@@ -320,14 +322,16 @@ calls that return, and a write that panics or runs out of time saves nothing.
   rises named. Nobody is named for an edit that was wholly taken back, or for a holiday that a
   finished task had room for.
 - On generated lines of tasks, that a single edit of several changes is named exactly when it made
-  the forecast later, and that after several such edits, a later forecast names someone.
+  the forecast later, and that after several such edits, a later forecast names someone. With
+  recorded dates and status dates too, that an edit that was harmless on its base still names a
+  later one, within the limits above.
 - On generated histories with status dates, `chain` stops at a task that the status date sets, at
   most one status date is named, and an edit that was harmless on its base names a later one unless
   a presumption has ended.
 - That undoing the named edits leaves no more than the held edit's own delay, and that nobody is
   named for a task that had the slack. On generated plans whose estimates only rose, with a status
-  date and without, the names are also compared with a slow model's, which lists every chain.
-  It also judges the rises before late starts.
+  date and without, the names are also compared with a slow model's, which lists every chain. It
+  also judges the rises before late starts.
 - That a valid edit is taken, and that a held one can be accepted if nothing has overtaken it. The
   server's answers are compared with a slow model's, on generated edits from old and new bases.
 - That an undo straight after an edit brings back every date, on generated edits. Who may undo, and
