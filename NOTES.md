@@ -174,7 +174,7 @@ Blame
 - A reply may stop at 200,000 names, as README.md says. Rules 6, 10 and 11 give way past that many.
 - The search for late chains never gives up. A plan that's built to have thousands of them, for each
   of 50 milestones, takes about 9 seconds, and all other writes wait. Nor does weighing, which takes
-  about 3 seconds for 400 edits that each changed dependencies at both ends of 1,000 tasks.
+  about 4 seconds for 400 edits that each changed dependencies at both ends of 1,000 tasks.
 
 People and limits
 - Anyone can sign up, and each account has its own allowance. So many accounts, or one over many
