@@ -138,68 +138,146 @@ values, so older edits and undos can still reach it. To keep them out, use two e
 
 ## Who is named
 
-`together_with` has the edits that have lengthened `chain` since the promise was made. If the held
-edit was harmless on its `base`, it also has those that have lengthened the chain or tightened the
-promise since then. Once a task has finished, the rises whose days it used stay named, and the
-record of its finish is named if it went past the estimate. A holiday between its dates is named for
-it only if it would have overrun without the holiday. If it had room for some, but not all, those
-that were added first are named.
+When an edit is held, its reply gives the `chain` of tasks that sets each late milestone's date, and
+names the earlier edits that share the blame in `together_with`. Five rules cover most cases.
 
-If another chain would still miss the promised day with the named delays undone, and by more than
-the held edit would by itself, its delays are named too, and so on for any number of chains.
+1. **An edit is named if it has made the chain longer since the promise was made.** It may have
+   raised an estimate, added a task, a dependency or a holiday, or recorded a late start or finish.
+2. **An edit isn't named for using up slack, or once it has been wholly taken back.**
+3. **An edit is weighed whole.** It isn't named if it took as much off the chain as it added.
+4. **If another chain would still be late, its delays are named too.**
+5. **If the held edit was harmless on its `base`, blame also goes back to that base.** So the edits
+   that have lengthened the chain or tightened the promise since then are named.
 
-`chain` begins at a task that started later than it could have. Suppose that it had started as soon
-as it could. If the milestone would still miss its day, and by more than the held edit would by
-itself, the delays before that start are named too, as for another chain.
+Each edit is listed once. Its `task` is the first that it delayed on `chain`, or else the
+earliest-starting one that it's blamed for, with ties going by name. An edit that only changed
+holidays or the promise has no `task`.
 
-An edit is weighed whole, on each chain by itself. It isn't named if it took as much off the chain
-as it added, by estimates, holidays, recorded dates or dependencies. A cut in another edit excuses
-nothing. But an edit that takes back an earlier rise and adds those days elsewhere is named in the
-earlier one's place.
+The rest of this section has the finer rules and the exceptions, for when a name surprises you.
 
-Where it changed dependencies, there's one rule: **the chain is measured just before the edit and
-just after, over its own tasks and those that the edit dropped from it.** So an edit can be named
-though it delayed nothing.
-- Other work that held the chain up doesn't count, nor what a dropped task still waits for.
+### How far back blame goes
+
+- It goes back to when the milestone's date or tasks were last set, even if its date is no later. So
+  someone who has seen the new promise, and breaks it, is told of no edit from before it, nor of the
+  one that brought it forward.
+- An edit was harmless on its `base` if it could have been made there without breaking that promise.
+  Blame then also names whatever has since made the promise, brought it forward or given it the
+  chain's last task.
+- A `set_milestone` that's held is never put down to the manager's own earlier edits.
+
+### Which chain is shown
+
+`chain` is one chain. Of two tasks that finish together, it takes the one that has slipped less. Two
+dependencies finish together if no working day parts them. It goes back no further than a recorded
+date that met the plan, a task that started later than it could have, or a task that the status date
+sets.
+
+### Estimates, and edits that were taken back
+
+- An edit that only restates a value takes no blame.
+- A rise is named even if the held edit replaces that estimate. One from 3 to 5 is named when a 6
+  for that task is held, though the 6 would be late without it.
+- An edit isn't named once it has been wholly taken back, whether by an undo or by retyping. So that
+  rise isn't named if the estimate had gone back to 3 first.
+- It's too late to take a rise back once a finished task has used the days that it added.
+- An edit that takes back an earlier rise and adds those days elsewhere is named in the earlier
+  one's place.
+
+### Finished tasks
+
+- A rise in a finished task's estimate is named if it came before the finish was recorded, and the
+  task used any of the days that it added. Adding a task counts as a rise from nothing.
+- A finished task overruns by going past the estimate that stood just before the edit that recorded
+  its finish. An estimate in that edit or a later one takes no blame and excuses none, even if the
+  finish is corrected afterward.
+- An overrun is put down to the edit that recorded the finish, even if the task still met its date,
+  unless it met it by a start before the project's that the same edit recorded. The milestone's own
+  task also overruns by finishing late on a day off, and no rise excuses that.
+- A new holiday between a finished task's dates is only named for it if the task finished late, and
+  would have overrun without that holiday and those that were added after it. So if it had room for
+  some, the first that were added are named. Any other counts as a day that the task used, so a rise
+  that made the room is named in its place.
+
+### Late starts and corrected dates
+
+- A recorded start is only blamed for being late if the task could have started sooner.
+- The delays before a late start on `chain` are named too, as for another chain, if the milestone
+  would have missed its day with a prompt start, and by more than the held edit would by itself.
+- To judge that, only that start and any later one are taken back, so new holidays and the delays
+  after it still count. That goes for a start in the held edit too. Any other chain through that
+  task is judged as usual, with those delays undone.
+- A late start that its own edit made up for, as by a short run, isn't named. The delays before it
+  are then named as if it had been prompt.
+- Correcting a recorded date to a later one is blamed too, if that date is late. A correction that
+  only crosses days that were already off isn't, unless it's to the finish of the milestone's own
+  task. Clearing an early finish that the promise relied on, and recording a later one, is a
+  correction.
+
+### Edits that both add and cut
+
+- An edit is weighed on each chain by itself, by its estimates, holidays, recorded dates and
+  dependencies. A cut in another edit excuses nothing.
+- It's weighed by what it did when it was made, so a cut in it counts even if it has been overridden
+  since. The cut doesn't count if the edit that reversed it goes unnamed, or if the held edit
+  overrides it and was harmless on a base from before it.
+- Weighing doesn't excuse an edit for changing the promise or the milestone's tasks. A status date
+  counts for all of its task's lateness, including the delays that it hides.
+- An edit that's let off on one chain is weighed again on the next late one that shares its task,
+  unless someone else was named for that task.
+
+Where an edit changed dependencies, **the chain is measured just before the edit and just after,
+over its own tasks and those that the edit dropped from it.** So an edit can be named though it
+delayed nothing.
+- Other work that held the chain up doesn't count, and nor does what a dropped task still waits for.
 - A dropped task counts for no more than it did at the promise, and one that's brought in counts for
   all that it has gained since.
 - A cut counts only for a task that's still on the chain. So it's lost if a later edit drops that
   task, or if a recorded date or the status date has the chain begin after it.
 
-An edit that was wholly taken back, by an undo or by retyping, isn't named. It's too late for that
-once a finished task has used the days that the edit added.
+### Other late chains
 
-Each edit is listed once. Its `task` is the first that it delayed on `chain`, or else the
-earliest-starting one that it's blamed for, with ties going by name. One that only changed holidays
-or the promise has no `task`.
+Another chain's delays are named if it would still miss the promised day with the named delays
+undone, and by more than the held edit would by itself. That goes on for any number of chains. They
+are taken latest first, and of two that tie, the one that has slipped less comes first. Each is
+judged with the delays on those before it undone, but not what the same edits did elsewhere.
 
-What undoing would give is exact if estimates were only raised. Otherwise there's one rule:
-**undoing takes away the time that was added, and puts nothing back.** So a parallel delay can go
-unnamed.
+What undoing would give is exact if estimates were only raised. Otherwise **undoing takes away the
+time that was added, and puts nothing back.** So a parallel delay can go unnamed.
 - A task gets the fewest days that it has been given since the promise, a late start goes back to
   its planned day, and a new task or dependency is dropped, unless it's on `chain` and its edit
   isn't named. What was cut or removed stays so.
 - Every new holiday is dropped, so a chain that's only late by a holiday isn't named for that.
-- A chain isn't followed back past a recorded date that met the plan. Nor is one that only misses by
-  running into a day off.
-- The promise, and whatever the held edit says, stay as they are.
+- A chain isn't followed back past a recorded date that met the plan. Nor is one followed if it only
+  misses by running into a day off.
+- The promise, the status date and whatever the held edit says stay as they are.
 
-With a status date, `chain` goes back no further than a task that the status date sets. If that task
-has started, its estimate and its recorded start take no blame. If it's later than it was, the last
-edit that moved the status date later, and still stands, is named with it, unless the held edit
-gives a status date too. Other chains are judged with the status date left where it is. A recorded
-date is blamed as ever, even one that the status date had forecast.
+### With a status date
 
-Where that leaves blame unclear, there's one rule: **a status date is only named for the first task
-of `chain`, and nothing is named in its place.** So a held edit can name nobody, even if it was
-harmless on its base.
-- It isn't named for another chain, nor for a task that's new since the point that blame goes back
-  to.
+- If the status date sets the first task of `chain`, what that task waited for takes no blame from
+  that chain, and nor does a holiday before the status date. If the task has started, neither do its
+  estimate and its recorded start.
+- If that task is later than at the point that blame goes back to, the last edit since then that
+  moved the status date later, and hasn't been wholly taken back, is named with it. What's compared
+  is its start, or its finish once it has started. Setting the first status date moves it later.
+- A held edit that gives a status date, even the same one, is never put down to an earlier one.
+- The status date excuses no recorded date. A late start is blamed even if the status date had
+  forecast it, unless it already did so at the point that blame goes back to.
+
+Where that leaves blame unclear, **a status date is only named for the first task of `chain`, and
+nothing is named in its place.** So a held edit can name nobody, even if it was harmless on its
+base.
+- A status date isn't named for another chain, nor for a task that's new since the point that blame
+  goes back to.
 - An edit isn't named for ending a presumption, as by clearing a later task's start. Nor is an older
   status date that the task then falls under.
 
-Once a reply has 200,000 names, over all of its milestones, it leaves out any more that come from
-other chains, or from rises in finished tasks. A single milestone never has that many.
+### Very large plans
+
+- Once a reply has 200,000 names, over all of its milestones, it leaves out any more that come from
+  other chains, or from rises in finished tasks. A single milestone never has that many.
+- The search for late chains never gives up. A plan that's built to have thousands of them, for each
+  of 50 milestones, takes about 9 seconds, and all other writes wait. Nor does weighing, which takes
+  about 4 seconds for 400 edits that each changed dependencies at both ends of 1,000 tasks.
 
 ## Routes
 
@@ -242,8 +320,21 @@ at all. The manager may make any of them.
 
 A refused edit gets 403 or 409, as in `{"error":"cycle","message":"…","names":["build","docs"]}`.
 [src/refusal.stet](src/refusal.stet) lists the reasons, and [NOTES.md](NOTES.md) has the finer rules
-and the limits. A user who has stored too much for now gets 429. A project that has reached its
-limit on edits or history takes no more edits, and the way out is a new project.
+and the limits on sizes. A user who has stored too much for now gets 429.
+
+## Known limits
+
+- A new dependency can be named though it delayed nothing, after its task was cut.
+- An undo is named for putting back a cut, or someone else's overrun.
+- One member's recorded start binds the tasks before it, whoever owns them. They can't be made to
+  finish on or after that day, and they're presumed over.
+- Correcting a start, or adding a past holiday, moves a finish that came from days left.
+- A project that has reached its limit on edits or history takes no more edits, even the manager's,
+  and the way out is a new project. Once the history is full, a held edit isn't shown as blocked,
+  but it can't be accepted.
+- A repeated write can get 429 or `already_done` though it took effect, and the allowance is only a
+  rough measure of storage.
+- The server starts on a data file that was cut short, and serves what's left. So keep backups.
 
 ## What makes sure of it
 
