@@ -1,10 +1,12 @@
 import tasks
 import server/scenarios { Reply, power_loss, start }
 import ./clients {
-  send_acceptance, Team, set_up_launch, create_project, send_edit, sign_up, with_server,
+  add_to_team, send_acceptance, Team, set_up_launch, create_project, send_edit, sign_up,
+  with_server,
 }
+import ./december { with_crew }
 import ./plan { NewOwner, WorkingDays }
-import ./sample { lasts, link, task }
+import ./sample { give, lasts, link, task }
 
 with scenarios
 
@@ -256,5 +258,34 @@ test "whatever fails, an acknowledged edit is kept, none is made twice, and the 
     expect team.mia.get("{team.project}/edits").int_at("edits.size") == 3
     expect team.mia.get("{team.project}/schedule").text_at("end") == "2027-01-18"
     expect team.mia.get("{team.project}/edits/3").int_at("breaks.0.together_with.0.number") == 2
+  })
+}
+
+test "a held edit can be accepted again once its author is back on the team, with the task" {
+  with_crew(crew => {
+    expect crew.named(crew.cy, [lasts("test", 10)]).is_empty()
+    crew.send_fresh(crew.mia, [give("test", "bo")])
+    expect crew.shown(2).text_at("blocked.error") == "not_allowed"
+
+    expect crew.mia.delete("{crew.project}/team/cy").status() == 200
+    shown = crew.mia.get("{crew.project}/edits/2")
+    expect shown.text_at("blocked.error") == "not_on_team"
+    expect shown.json_at("blocked.names") == `["cy"]`
+    expect crew.accept(2).status() == 409
+
+    expect add_to_team(crew.mia, crew.project, "cy").status() == 200
+    crew.send_fresh(crew.mia, [give("test", "cy")])
+    expect crew.accept(2).status() == 200
+  })
+}
+
+test "an edit has from 1 to 2,000 changes" {
+  with_crew(crew => {
+    for count in [0, 2_001] {
+      crew.send_fresh(crew.ann, List.filled(count, lasts("design", 6)), 400)
+    }
+
+    reply = crew.send(crew.ann, List.filled(2_000, lasts("design", 6)))
+    expect reply.status() == 201 and reply.int_at("number") == 2
   })
 }

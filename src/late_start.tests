@@ -1,7 +1,7 @@
 // The delays before a task that started later than it could have.
 import server/scenarios
 import ./clients { blame_in, send_edit }
-import ./december { as_of, holiday, ran, started, with_crew, with_crew_and }
+import ./december { as_of, holiday, needs, ran, started, with_crew, with_crew_and }
 import ./sample { lasts, link, task }
 
 with scenarios
@@ -82,5 +82,16 @@ test "a task that the status date sets still hides what came before it" {
     crew.send_fresh(crew.bo, [started("build", 21)])
     crew.send_fresh(crew.mia, [as_of(28)])
     expect crew.named(crew.cy, [lasts("test", 6)]) == ["4 build"]
+  })
+}
+
+test "a report of days left is named behind a late start, and a status date that sets nothing isn't" {
+  with_crew(crew => {
+    crew.send_fresh(crew.ann, [started("design", 7), needs("design", 4, from: 14)])
+    crew.send_fresh(crew.bo, [started("build", 21)])
+    crew.send_fresh(crew.mia, [as_of(22)])
+    held = send_edit(crew.cy, crew.project, [lasts("test", 6)], crew.revision())
+    expect blame_in(held) == ("2027-01-04", [(2, "design"), (3, "build")])
+    expect held.json_at("breaks.0.chain") == `["build","test"]`
   })
 }

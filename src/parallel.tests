@@ -1,9 +1,10 @@
 // Delays on other chains than the one that sets a milestone's date.
 import server/scenarios { Reply }
 import ./clients { add_to_team, blame_in, create_project, send_edit, sign_up, with_server }
-import ./dates { january }
+import ./dates { in_2026, january }
+import ./december { with_crew_and }
 import ./desk { Desk }
-import ./plan { Change, Name, Plan, WorkingDays }
+import ./plan { Change, Name, Plan, Promise, WorkingDays }
 import ./sample { as_of, finished, holiday, lasts, link, promise, started, task }
 
 //   api (Ann) --> test (Cy)
@@ -175,4 +176,19 @@ test "a rise beside the chain isn't named if the status date would hold its task
 test "another chain names neither the status date, nor a holiday before it" {
   edits: List<List<Change>> = [[started("api", 18)], [lasts("ui", 4)], [holiday(12)], [as_of(14)]]
   expect named(edits) == ["2 api", "3 ui"]
+}
+
+test "each broken promise names the delays on its own chain" with scenarios {
+  beta = Promise { milestone: "beta", promised: in_2026(12, 23), after: ["build"] }
+  with_crew_and([:set_milestone(beta)], crew => {
+    crew.send_fresh(crew.ann, [lasts("design", 7)])
+    crew.send_fresh(crew.cy, [lasts("test", 6)])
+    held = send_edit(crew.bo, crew.project, [lasts("build", 7)], crew.revision())
+    expect blame_in(held) == ("2027-01-01", [(2, "design"), (3, "test")])
+    expect held.text_at("breaks.0.milestone") == "launch" and held.int_at("breaks.size") == 2
+    expect held.text_at("breaks.1.milestone") == "beta"
+    expect held.text_at("breaks.1.forecast") == "2026-12-24"
+    expect held.json_at("breaks.1.together_with")
+      == `[{"number":2,"author":"ann","was_seen":true,"task":"design"}]`
+  })
 }

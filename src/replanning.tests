@@ -1,6 +1,6 @@
 // Edits that both add time to a chain and take some off it.
-import server/scenarios
-import ./clients { blame_in }
+import server/scenarios { kill, start }
+import ./clients { blame_in, send_edit }
 import ./december { as_of, holiday, no_holiday, ran, started, with_crew, with_crew_and }
 import ./plan { Change, Name, OfTask }
 import ./sample { lasts, link, task, unlink }
@@ -178,5 +178,21 @@ test "a cut that the held edit overrides only counts if that edit's base had it"
     crew.send_fresh(crew.mia, moved())
     expect blame_in(crew.send(crew.mia, [lasts("build", 10)])) == ("2027-01-01", [(2, "design")])
     expect crew.named(crew.bo, [lasts("build", 10)]).is_empty()
+  })
+}
+
+test "moved days and an undone holiday aren't named beside a rise, even after a restart" {
+  with_crew_and([task("docs", "ann", 10), link("test", "docs")], crew => {
+    crew.send_fresh(crew.mia, moved())
+    crew.send_fresh(crew.ann, [lasts("docs", 13)])
+    crew.send_fresh(crew.mia, [holiday(25)])
+    expect crew.undo(crew.mia, 4).status() == 201
+    held = send_edit(crew.cy, crew.project, [lasts("test", 7)], crew.revision())
+    expect blame_in(held) == ("2027-01-01", [(3, "docs")])
+    expect held.json_at("breaks.0.chain") == `["docs","test"]`
+
+    kill()
+    start([])
+    expect crew.shown(6).body == held.body
   })
 }

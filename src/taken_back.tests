@@ -1,6 +1,7 @@
 // Edits that were undone, or whose old values were retyped, before another was held.
 import server/scenarios
-import ./december { holiday, ran, started, with_crew }
+import ./december { holiday, ran, started, with_crew, with_crew_and }
+import ./plan { WorkingDays }
 import ./sample { lasts, link, task }
 
 with scenarios
@@ -59,5 +60,24 @@ test "it's too late to take back a rise once a finished task has used its days" 
     crew.send_fresh(crew.ann, ran("design", 7, 16))
     expect crew.undo(crew.mia, 2).status() == 201
     expect crew.named(crew.cy, [lasts("test", 7)]) == ["2 design"]
+  })
+}
+
+test "an undo is named for putting back a cut" {
+  with_crew(crew => {
+    crew.send_fresh(crew.ann, [lasts("design", 2)])
+    expect crew.undo(crew.ann, 2).status() == 201
+    expect crew.named(crew.bo, [lasts("build", 12)]) == ["3 design"]
+  })
+}
+
+test "a new dependency on a task that was cut is named if that task is on the chain" {
+  with_crew_and([task("docs", "ann", 12)], crew => {
+    (days, chain, expected): (WorkingDays, Text, List<Text>) =
+      each((10, `["docs","test"]`, ["3 test"]), (9, `["design","build","test"]`, []))
+    crew.send_fresh(crew.ann, [lasts("docs", days)])
+    crew.send_fresh(crew.cy, [link("test", "docs")])
+    expect crew.named(crew.cy, [lasts("test", 10)]) == expected
+    expect crew.shown(4).json_at("breaks.0.chain") == chain
   })
 }
