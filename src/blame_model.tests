@@ -1,12 +1,13 @@
 // Judges blame on generated histories that have actual dates and changing promises, by replaying
 // them. The last edit is sent from each revision in turn, and takes all the time there was to
 // spare.
+import ./blame/breaches { Breach }
 import ./calendar { Day }
 import ./dates { january }
 import ./desk { Desk }
 import ./generated { Slot, Step, attempt, diamond, is_on_late_chain, name_of }
 import ./history { facts, shifts_between }
-import ./merge { Breach, Draft }
+import ./merge { Draft }
 import ./plan { Actual, Change, Editor, Name, Plan, Promise, StatusDate, WorkingDays }
 import ./sample { editor, lasts, no_promise, promise }
 import ./schedule { Schedule }

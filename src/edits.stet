@@ -7,9 +7,10 @@ import server/private_rows { Private }
 import server/verbs { Verbs }
 import ./access { Viewer }
 import ./allowance
+import ./blame/breaches { Breach }
 import ./history { History, Stamp }
 import ./later { Later }
-import ./merge { Assessment, Breach, Draft }
+import ./merge { Assessment, Draft }
 import ./moves { Moves }
 import ./plan { Change }
 import ./refusal { Refusal }

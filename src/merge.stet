@@ -1,16 +1,12 @@
 // Merges an edit into the latest plan, which its author may not have seen.
-import time { Date }
-import ./blame { Blame, Cause, Inquiry }
-import ./history {
-  Baseline, Fact, History, Shift, Write, are_shifts, baseline_of, shifts_between, value_of,
-}
+import ./blame/breaches { Breach }
+import ./history { Fact, History, Shift, Write, are_shifts, shifts_between, value_of }
 import ./moves { Moves }
-import ./plan { Change, Editor, Name, NewDuration, Plan }
+import ./plan { Change, Editor, Name, Plan }
 import ./promises
 import ./refusal { Refusal }
 import ./said { Topic }
 import ./schedule { Schedule }
-import ./views { date_of }
 
 // `base` is the last revision that the editor saw. An undo's is the one that the old edit made.
 pub data Draft {
@@ -20,21 +16,6 @@ pub data Draft {
   is_undo: Bool = false,
   held_at: Int? = none,  // the revision that it was held at
 }
-
-// `chain` has the tasks that set the forecast, and `together_with` the earlier edits that made
-// that chain or another late one longer, or the promise harder to keep.
-pub data Breach {
-  milestone: Name,
-  promised: Date,
-  forecast: Date,
-  chain: List<Name>,
-  together_with: List<Contribution>,
-}
-
-// `was_seen` says whether the author of the edit that's being weighed knew of this one. `task` is
-// the first one on the chain that it delayed, or else the first on another chain. It's none if it
-// only changed holidays or the promise.
-pub data Contribution { number: Int, author: Text, was_seen: Bool, task: Name? }
 
 // What an edit would do.
 pub type Assessment {
@@ -180,81 +161,8 @@ pub fn assess(
     fail Refusal { reason: :conflict, names: fact.names() }
   }
 
-  breaks = explain(promises.broken(before, after), plan, after, history, draft)
+  breaks = breaches.explain(promises.broken(before, after), plan, after, history, draft)
   Assessment { moved: moves.between(before, after), before, after, breaks }
-}
-
-// Finds who shares the blame for each of the broken promises.
-fn explain(
-  broken: [Name],
-  plan: Plan,
-  after: Schedule,
-  history: History,
-  draft: Draft,
-) -> List<Breach> {
-  claim result.size == broken.size
-
-  if broken.is_empty() { return [] }
-  foresight =
-    foresee(plan, history, Draft { ..draft, changes: as_estimates(draft.changes, after.plan) })
-  var inquiry = Inquiry(after, history, draft.changes)
-  broken.map(name => {
-    // A promise that this very edit makes comes after every revision. So only what its author
-    // couldn't have foreseen is to blame, which leaves out their own edits.
-    is_new = plan.milestones.get(name) != after.plan.milestones[name]
-    promised = if is_new { baseline_of(after, Int.max_value()) } else { history.baseline(name) }
-    foreseen = if foresight is some(it) and not it.broken.has(name) {
-      some(it.baseline)
-    } else {
-      none
-    }
-
-    var found = inquiry.trace(name, promised, foreseen)
-    if is_new {
-      found.causes.retain(cause => cause.stamp.author != draft.editor.name)
-    }
-
-    breach(name, after, found, draft)
-  })
-}
-
-// For blame, a report of days left is the duration that it comes to now, which the base might not
-// give. `edited` has these changes made, so where one is overridden, its number doesn't matter.
-fn as_estimates(changes: [Change], edited: Plan) -> List<Change> {
-  changes.filter_map(change => {
-    :set_remaining(it) = change else return change
-    :set_duration(NewDuration { task: it.task, duration: (try edited.tasks.get(it.task)).duration })
-  })
-}
-
-// What an edit would have made of its base, and the promises that it would have broken there.
-data Foresight { baseline: Baseline, broken: List<Name> }
-
-// It's none if the plan is still as it was at the base, or if the edit can't be made there.
-fn foresee(plan: Plan, history: History, draft: Draft) -> Foresight? {
-  base = schedule.of_accepted(try history.plan_at(draft.base, plan))
-
-  // The edit has been allowed already, and the base has no owners to judge it by.
-  editor = Editor { ..draft.editor, is_manager: true, was_held: false }
-  after = Schedule(base.plan.edited(editor, draft.changes)) catch _ { return none }
-  Foresight { baseline: baseline_of(after, draft.base), broken: promises.broken(base, after) }
-}
-
-fn breach(name: Name, after: Schedule, found: Blame, draft: Draft) -> Breach {
-  milestone = after.plan.milestones[name]
-  Breach {
-    milestone: name,
-    promised: date_of(milestone.promised),
-    forecast: date_of(after.forecast(milestone)),
-    chain: found.chain,
-    together_with: found.causes.map(cause => contribution(cause, draft)),
-  }
-}
-
-fn contribution(cause: Cause, draft: Draft) -> Contribution {
-  Cause { stamp, task } = cause
-  was_seen = stamp.revision <= draft.base or stamp.author == draft.editor.name
-  Contribution { number: stamp.number, author: stamp.author, was_seen, task }
 }
 
 // People know of their own earlier edits, even if they haven't read the plan since.

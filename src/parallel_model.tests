@@ -2,10 +2,10 @@
 // or record late starts.
 // The model lists every chain, and adds up its days.
 import random { Rng }
+import ./blame/breaches { Breach }
 import ./calendar { Calendar }
 import ./dates { january }
 import ./desk { Desk }
-import ./merge { Breach }
 import ./plan { Change, Name, Plan, Promise }
 import ./sample { as_of, editor, lasts, started, task }
 import ./schedule { Schedule }

@@ -3,8 +3,8 @@ import time
 import server/private_rows { Private }
 import server/saved_state { Tx }
 import server/store
+import ./blame/breaches { Breach }
 import ./history { Archive }
-import ./merge { Breach }
 import ./moves { Moves }
 import ./plan { Change, Editor, Plan, leaves_others_alone }
 import ./promises

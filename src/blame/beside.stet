@@ -1,6 +1,6 @@
 // Blames the delays on other chains than the one that sets a milestone's date. This says what
 // undoing each task's delays would give, and chains.stet finds the chains that would still be late.
-part of blame
+part of inquiry
 
 // What every milestone's search needs to know of the plan. Tasks are in the schedule's order.
 type Outline {

@@ -1,5 +1,5 @@
 // Weighs each edit whole, and lets off one that took as much off a chain as it added.
-part of blame
+part of inquiry
 
 // What the edits have ever taken away, which the plan no longer shows.
 type Cuts {

@@ -10,12 +10,12 @@
 // then.
 part beside, weigh
 
-import ./calendar { Boundary, Calendar, Day, is_weekend }
+import ../calendar { Boundary, Calendar, Day, is_weekend }
 import ./chains { Late, Link, Stage, Timing }
-import ./history { Baseline, Fact, History, Stamp, Write }
-import ./plan { Change, Milestone, Name }
-import ./said { Topic, topics_covering, topics_of }
-import ./schedule { Schedule }
+import ../history { Baseline, Fact, History, Stamp, Write }
+import ../plan { Change, Milestone, Name }
+import ../said { Topic, topics_covering, topics_of }
+import ../schedule { Schedule }
 
 pub data Blame { chain: List<Name>, causes: List<Cause> }
 

@@ -1,11 +1,11 @@
 import time { Date }
-import ./dates { date }
-import ./desk { Desk, launch_desk }
-import ./generated { Slot, Step, attempt, is_on_late_chain, name_of, schedule_after }
-import ./merge { Breach }
-import ./plan { Change, Holiday, OfTask }
-import ./views { date_of }
-import ./sample { finished, holiday, lasts, link, no_promise, promise, started, task }
+import ../dates { date }
+import ../desk { Desk, launch_desk }
+import ../generated { Slot, Step, attempt, is_on_late_chain, name_of, schedule_after }
+import ./breaches { Breach }
+import ../plan { Change, Holiday, OfTask }
+import ../views { date_of }
+import ../sample { finished, holiday, lasts, link, no_promise, promise, started, task }
 
 // Makes each of the edits, which are numbered from 2, and then weighs one that breaks the launch.
 fn breach(edits: [List<Change>], last: Change = lasts("ship", 9)) -> Breach {
