@@ -194,9 +194,9 @@ fn take_effect(edit state: State, id: Str, number: Int, row: Edit, assessment: A
     row.base,
   )
 
-  // Nor does it reach a new task that has the name of one on its base, unless its author added that
-  // and it isn't an undo.
-  proved require merge.spares_namesakes(
+  // Nor does it reach a namesake of a task on its base, unless its author added that and it isn't
+  // an undo.
+  proved require merge.spares_namesakes_since(
     assessment.before.plan,
     assessment.after.plan,
     History { project: id, archive: state.archive },

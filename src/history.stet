@@ -190,8 +190,9 @@ pub fn History.last_addition(self, task: Name) -> Write? {
   try @writes_to(:duration(task)).last_where(write => write.from is none)
 }
 
-// The write that added the plan's task of this name, if a revision had another of that name.
-pub fn History.replacement(self, task: Name, revision: Int) -> Write? {
+// The write that added the plan's task of this name, if it's only a namesake of one that a revision
+// had.
+pub fn History.namesake_addition(self, task: Name, revision: Int) -> Write? {
   writes = @writes_since(:duration(task), revision)
   if writes.first()?.from is none or writes.last()?.to is none { return none }
   try writes.last_where(write => write.from is none)

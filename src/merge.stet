@@ -26,9 +26,19 @@ pub type Assessment {
 }
   claim @breaks.is_empty() == promises.are_kept(@before, @after)
 
-// Each fact that someone else was the last to change, after the author's base, is as they left it.
-// Nor is a task handed over if someone else has added it since then.
 pub spec fn spares_unseen(
+  before: Plan,
+  after: Plan,
+  history: History,
+  author: Text,
+  base: Int,
+) -> Bool {
+  spares_unseen_facts(before, after, history, author, base)
+    and spares_unseen_tasks(before, after, history, author, base)
+}
+
+// Each fact that someone else was the last to change, after the author's base, is as they left it.
+spec fn spares_unseen_facts(
   before: Plan,
   after: Plan,
   history: History,
@@ -42,19 +52,29 @@ pub spec fn spares_unseen(
       value_of(after, fact) == value_of(before, fact)
     }
   }
-    and every name, task in after.tasks {
-      if before.tasks.get(name) is some(former)
-          and history.last_addition(name) is some(write)
-          and write.stamp.author != author
-          and write.stamp.revision > base {
-        task.owner == former.owner
-      }
-    }
 }
 
-// Nothing differs in a task that was added in place of one that a revision had, or in a dependency
-// on it, unless `adder` added it.
-pub spec fn spares_namesakes(
+// No task is handed over if someone else has added it since the author's base.
+spec fn spares_unseen_tasks(
+  before: Plan,
+  after: Plan,
+  history: History,
+  author: Text,
+  base: Int,
+) -> Bool {
+  every name, task in after.tasks {
+    if before.tasks.get(name) is some(former)
+        and history.last_addition(name) is some(write)
+        and write.stamp.author != author
+        and write.stamp.revision > base {
+      task.owner == former.owner
+    }
+  }
+}
+
+// A namesake is a new task that has the name of an older one. Nothing differs in a namesake of a
+// task that this revision had, or in a dependency on it, unless `adder` added it.
+pub spec fn spares_namesakes_since(
   before: Plan,
   after: Plan,
   history: History,
@@ -64,7 +84,7 @@ pub spec fn spares_namesakes(
   every fact: Fact, task: Name {
     if fact.involves(task)
         and value_of(after, fact) != value_of(before, fact)
-        and history.replacement(task, revision) is some(write) {
+        and history.namesake_addition(task, revision) is some(write) {
       adder is some(name) and write.stamp.author == name
     }
   }
@@ -72,14 +92,14 @@ pub spec fn spares_namesakes(
 
 spec fn Draft.spares_namesakes(self, before: Plan, after: Plan, history: History) -> Bool {
   adder = if @is_undo { none } else { some(@editor.name) }
-  spares_namesakes(before, after, history, @base, adder)
-    and spares_namesakes(before, after, history, @held_at else @base, adder)
+  spares_namesakes_since(before, after, history, @base, adder)
+    and spares_namesakes_since(before, after, history, @held_at else @base, adder)
 }
 
 spec fn Draft.reaches_namesake(self, before: Plan, after: Plan, history: History) -> Bool {
   any fact: Fact, task: Name {
     fact.involves(task)
-      and @mistakes(task, history)
+      and @is_namesake(task, history)
       and value_of(after, fact) != value_of(before, fact)
   }
 }
@@ -130,39 +150,56 @@ pub fn assess(
 
   edited = plan.edited(draft.editor, draft.changes)
   shifts = shifts_between(plan, edited)
-  if shifts.first_where(it => draft.has_missed(history.last_write(it.fact))) is some(shift) {
-    fail Refusal { reason: :conflict, names: shift.fact.names() }
-  }
-
-  // An undo may give a recorded date again, which can have changed while it was held.
-  if draft.is_undo
-      and shifts.first_where(it => history.find_write(it.fact, draft.base) is none) is some(stray) {
-    fail Refusal { reason: :conflict, names: stray.fact.names() }
-  }
-
-  handovers = edited.tasks.keys().filter(name => {
-    plan.tasks.get(name) is some(task) and task.owner != edited.tasks[name].owner
-  })
-
-  if handovers.first_where(name => draft.has_missed(history.last_addition(name))) is some(name) {
-    fail Refusal { reason: :conflict, names: [name] }
-  }
-
-  words = said.last_words(plan, edited, shifts, last_word)
-  if said.undone(plan, edited, shifts, draft.editor.name, words) is some(names) {
-    fail Refusal { reason: :conflict, names }
-  }
+  draft.check_unseen_facts(plan, edited, shifts, history)
+  draft.check_undo(plan, edited, shifts, history)
+  draft.check_handovers(plan, edited, history)
+  draft.check_last_words(plan, edited, shifts, last_word)
 
   before = schedule.of_accepted(plan)
   after = Schedule(edited)
 
   // This comes last, so that an edit that's refused for something else gets that error.
-  if draft.misdirected(plan, edited, shifts, history) is some(fact) {
-    fail Refusal { reason: :conflict, names: fact.names() }
-  }
+  draft.check_namesakes(plan, edited, shifts, history)
 
   breaks = breaches.explain(promises.broken(before, after), plan, after, history, draft)
   Assessment { moved: moves.between(before, after), before, after, breaks }
+}
+
+fn conflict(take names: List<Text>) -> Refusal { Refusal { reason: :conflict, names } }
+
+// Refuses to overwrite a change that the author hadn't seen.
+fn Draft.check_unseen_facts(self, before: Plan, after: Plan, shifts: [Shift], history: History) {
+  proved require are_shifts(shifts, before, after)
+  claim succeeds == spares_unseen_facts(before, after, history, @editor.name, @base)
+
+  if shifts.first_where(it => @has_missed(history.last_write(it.fact))) is some(shift) {
+    fail conflict(shift.fact.names())
+  }
+}
+
+// Refuses an undo that would alter something that the old edit didn't. It may give a recorded date
+// again, which can have changed while it was held.
+fn Draft.check_undo(self, before: Plan, after: Plan, shifts: [Shift], history: History) {
+  proved require are_shifts(shifts, before, after)
+  claim succeeds == (not @is_undo or stays_within(before, after, history, @base))
+
+  if not @is_undo { return }
+  if shifts.first_where(it => history.find_write(it.fact, @base) is none) is some(shift) {
+    fail conflict(shift.fact.names())
+  }
+}
+
+// Refuses to hand over a task that the author hadn't seen.
+fn Draft.check_handovers(self, before: Plan, after: Plan, history: History) {
+  claim succeeds == spares_unseen_tasks(before, after, history, @editor.name, @base)
+
+  handovers = after.tasks.keys().filter(name => {
+    before.tasks.get(name) is some(task) and task.owner != after.tasks[name].owner
+  })
+
+  if handovers.first_where(name => @has_missed(history.last_addition(name))) is some(name) {
+    fail conflict([name])
+  }
 }
 
 // People know of their own earlier edits, even if they haven't read the plan since.
@@ -170,21 +207,39 @@ fn Draft.has_missed(self, write: Write?) -> Bool {
   write is some(it) and it.stamp.revision > @base and it.stamp.author != @editor.name
 }
 
-// The first thing that the edit would change in a task that it mistakes, or in a dependency on one.
-fn Draft.misdirected(self, before: Plan, after: Plan, shifts: [Shift], history: History) -> Fact? {
+// Refuses a held edit that goes against what its author has said since. It's inline because the
+// claims of `assess` are about the words that it finds.
+inline fn Draft.check_last_words(
+  self,
+  before: Plan,
+  after: Plan,
+  shifts: [Shift],
+  last_word: fn([Topic]) -> Change?,
+) {
   proved require are_shifts(shifts, before, after)
-  claim if result is none { @spares_namesakes(before, after, history) }
-  claim if result is not none { @reaches_namesake(before, after, history) }
+
+  words = said.last_words(before, after, shifts, last_word)
+  if said.undone(before, after, shifts, @editor.name, words) is some(names) { fail conflict(names) }
+}
+
+// Refuses to change a namesake of a task that the edit is about, or a dependency on one.
+fn Draft.check_namesakes(self, before: Plan, after: Plan, shifts: [Shift], history: History) {
+  proved require are_shifts(shifts, before, after)
+  claim if succeeds { @spares_namesakes(before, after, history) }
+  claim if fails { @reaches_namesake(before, after, history) }
 
   var checked = Set<Name>()
   for at, shift in shifts {
-    invariant every it in checked { not @mistakes(it, history) }
+    invariant every it in checked { not @is_namesake(it, history) }
     invariant every i in 0..at {
       every it in shifts[i].fact.tasks() { checked.has(it) }
     }
 
     tasks = shift.fact.tasks()
-    if tasks.any(it => not checked.has(it) and @mistakes(it, history)) { return shift.fact }
+    if tasks.any(it => not checked.has(it) and @is_namesake(it, history)) {
+      fail conflict(shift.fact.names())
+    }
+
     checked.extend(tasks)
   }
 
@@ -193,37 +248,35 @@ fn Draft.misdirected(self, before: Plan, after: Plan, shifts: [Shift], history: 
   }
 
   prove every task in checked {
-    if history.replacement(task, @held_at else @base) is some(write) {
+    if history.namesake_addition(task, @held_at else @base) is some(write) {
       not @is_undo and write.stamp.author == @editor.name
     }
   }
 
   prove every task in checked {
-    if history.replacement(task, @base) is some(write) {
+    if history.namesake_addition(task, @base) is some(write) {
       not @is_undo and write.stamp.author == @editor.name
     }
   }
-
-  none
 }
 
-// Whether the edit is about an earlier task of this name, and not the one that the plan has. Its
-// author knew of the task on its base, and of one that they've added since.
-fn Draft.mistakes(self, task: Name, history: History) -> Bool {
-  claim if @was_replaced(task, @base, history)
-      or @was_replaced(task, @held_at else @base, history) {
+// Whether the plan's task of this name is only a namesake of one that the edit is about. That's the
+// task on its base, the one that it was held for, or one that its author has added since.
+fn Draft.is_namesake(self, task: Name, history: History) -> Bool {
+  claim if @is_namesake_since(task, @base, history)
+      or @is_namesake_since(task, @held_at else @base, history) {
     result
   }
 
   own = history.writes_since(:duration(task), @base)
     .first_where(write => write.from is none and write.stamp.author == @editor.name)
-  @was_replaced(task, @base, history)
-    or (@held_at is some(revision) and @was_replaced(task, revision, history))
-    or (own is some(addition) and @was_replaced(task, addition.stamp.revision, history))
+  @is_namesake_since(task, @base, history)
+    or (@held_at is some(revision) and @is_namesake_since(task, revision, history))
+    or (own is some(addition) and @is_namesake_since(task, addition.stamp.revision, history))
 }
 
 // People know of a task that they added, but an undo is only ever about the old edit's.
-fn Draft.was_replaced(self, task: Name, revision: Int, history: History) -> Bool {
-  history.replacement(task, revision) is some(write)
+fn Draft.is_namesake_since(self, task: Name, revision: Int, history: History) -> Bool {
+  history.namesake_addition(task, revision) is some(write)
     and (@is_undo or write.stamp.author != @editor.name)
 }

@@ -1,4 +1,4 @@
-// Edits about a task that has been removed, when a new task has its name.
+// Edits about a task that has been removed, when the plan has a namesake: a new task of that name.
 import server/scenarios
 import ./clients { send_edit }
 import ./dates { in_2026 }
