@@ -202,9 +202,10 @@ pub fn History.baseline(self, milestone: Name) -> Baseline {
   @archive.baselines.get((@project, milestone)) else panic("every milestone has a baseline")
 }
 
-pub fn History.for_each_write(self, visit: fn(Fact, Write)) {
+// Visits the writes after a revision, a fact at a time, with each fact's newest first.
+pub fn History.for_each_write_since(self, revision: Int, visit: fn(Fact, Write)) {
   @archive.writes.scan_reverse(@project, none, (key, write) => {
-    visit(Fact.of_key(key.1, key.2, key.3), write)
+    if write.stamp.revision > revision { visit(Fact.of_key(key.1, key.2, key.3), write) }
     true
   })
 }
@@ -214,11 +215,7 @@ pub fn History.for_each_write(self, visit: fn(Fact, Write)) {
 // as far as its writes go.
 pub fn History.plan_at(self, revision: Int, latest: Plan) -> Plan? {
   var former = Map<Fact, Int?>()
-  @archive.writes.scan_reverse(@project, none, (key, write) => {
-    if write.stamp.revision > revision { former[Fact.of_key(key.1, key.2, key.3)] = write.from }
-    true
-  })
-
+  @for_each_write_since(revision, (fact, write) => former[fact] = write.from)
   if former.is_empty() { return none }
   var values = facts(latest)
   for fact, from in former {

@@ -15,14 +15,14 @@ type Outline {
 // held edit says can be undone, even if it only restates what the plan had.
 type Outlined { name: Name, links: List<(Int, Int)>, holds_dates: Bool, holds_estimate: Bool }
 
-fn Outline.new(schedule: Schedule, history: History, changes: [Change]) -> Outline {
+fn Outline.new(schedule: Schedule, past: Past, changes: [Change]) -> Outline {
   said = Set.of(changes.flat_map(topics_of))
   var tasks = List<Outlined>(), places = Map<Name, Int>()
   for name, _ in schedule.dates {
     task = schedule.plan.tasks[name]
     is_held = said.has(:whole_task(name))
     links = task.after.map(earlier => {
-      (places[earlier], if is_held { 0 } else { added_at(:link(name, earlier), history, said) })
+      (places[earlier], if is_held { 0 } else { added_at(:link(name, earlier), past, said) })
     })
 
     holds_dates =
@@ -32,7 +32,7 @@ fn Outline.new(schedule: Schedule, history: History, changes: [Change]) -> Outli
     tasks.push(Outlined { name, links, holds_dates, holds_estimate })
   }
 
-  holidays = schedule.plan.holidays.map(day => (day, added_at(:holiday(day), history, said)))
+  holidays = schedule.plan.holidays.map(day => (day, added_at(:holiday(day), past, said)))
   by_start = schedule.dates.keys().sorted_by(name => (schedule.dates[name].start, name[..]))
   var ranks = Map<Name, Int>()
   for rank, name in by_start { ranks[name] = rank }
@@ -40,9 +40,9 @@ fn Outline.new(schedule: Schedule, history: History, changes: [Change]) -> Outli
 }
 
 // It's 0 for what can't be undone.
-fn added_at(fact: Fact, history: History, said: Set<Topic>) -> Int {
+fn added_at(fact: Fact, past: Past, said: Set<Topic>) -> Int {
   if said.has(:fact(fact)) { return 0 }
-  history.last_write(fact)?.stamp.revision else 0
+  past.last_write(fact)?.stamp.revision else 0
 }
 
 // Blames the edits since a baseline that delayed the other late chains. `chain` sets the date, and
@@ -106,7 +106,7 @@ fn Outline.places_of(self, names: Set<Name>) -> Set<Int> { Set.of(names.map(it =
 // the schedule's own calendar. A start that's excused has been made up for, and so counts as
 // prompt.
 fn Inquiry.look_behind(
-  edit self,
+  self,
   take chain: List<Name>,
   excused: Set<Name>,
   limit: Int,
@@ -130,7 +130,7 @@ fn Inquiry.look_behind(
 }
 
 // A task's delays are the days that it has gained, its new dependencies, and a late start.
-fn Inquiry.stage_of(edit self, task: Outlined, since: Baseline, calendar: Calendar) -> Stage {
+fn Inquiry.stage_of(self, task: Outlined, since: Baseline, calendar: Calendar) -> Stage {
   schedule = @schedule
   name = task.name
   start = schedule.dates[name].start
@@ -189,11 +189,14 @@ fn held_back(timing: Timing, first: Int, has_started: Bool) -> Timing {
 }
 
 // The lowest that a task's estimate has been since a baseline, while it was unfinished.
-fn Inquiry.lowest_estimate(edit self, name: Name, since: Baseline) -> Int {
+fn Inquiry.lowest_estimate(self, name: Name, since: Baseline) -> Int {
   task = @schedule.plan.tasks[name]
   until = if task.actual_finish is none { Int.max_value() } else { @last_unfinished(name) }
   var lowest = if task.actual_finish is none { task.duration } else { @estimate_at(name, until) }
-  for write in @estimates(name, since, until) { lowest = min(lowest, write.from else 0) }
+  for write in @past.writes_between(:duration(name), since.revision, until) {
+    lowest = min(lowest, write.from else 0)
+  }
+
   lowest
 }
 

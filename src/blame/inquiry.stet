@@ -11,11 +11,12 @@
 part beside, weigh
 
 import ../calendar { Boundary, Calendar, Day, is_weekend }
-import ./chains { Late, Link, Stage, Timing }
 import ../history { Baseline, Fact, History, Stamp, Write }
 import ../plan { Change, Milestone, Name }
 import ../said { Topic, topics_covering, topics_of }
 import ../schedule { Schedule }
+import ./chains { Late, Link, Stage, Timing }
+import ./past { Past }
 
 pub data Blame { chain: List<Name>, causes: List<Cause> }
 
@@ -27,12 +28,10 @@ pub data Cause { stamp: Stamp, task: Name? }
 // inquiry has named this many, it leaves out other chains, and the rises in finished tasks.
 const max_causes = 200_000
 
-// Milestones often share most of their chains, so one inquiry serves them all, and reads each
-// fact's history once.
+// Milestones often share most of their chains, so one inquiry serves them all.
 pub type Inquiry {
   schedule: read Schedule,
-  history: History,
-  writes: Map<Fact, List<Write>> = Map(),
+  past: Past,
   holidays: List<DayOff>,  // in order
   cuts: Cuts,
   judged: Judged = Judged {},
@@ -47,19 +46,20 @@ type DayOff { day: Day, added: Int }
 // `schedule` has the changes that are being weighed, which aren't in the history and so aren't
 // named.
 pub fn Inquiry.new(schedule: Schedule, history: History, changes: [Change]) -> Inquiry {
+  past = Past(history)
   holidays = schedule.plan.holidays.filter(day => not is_weekend(day)).sorted().map(day => {
-    last = history.last_write(:holiday(day))
+    last = past.last_write(:holiday(day))
     standing = if last?.to is none { none } else { last?.stamp.revision }
     DayOff { day, added: standing else Int.max_value() }
   })
 
   Inquiry {
     schedule,
-    history,
     holidays,
-    cuts: Cuts(history, changes),
-    outline: Frozen.of(Outline(schedule, history, changes)),
+    cuts: Cuts(past, changes),
+    outline: Frozen.of(Outline(schedule, past, changes)),
     gives_status_date: changes.any(change => change is :set_status_date(_)),
+    past,
   }
 }
 
@@ -120,7 +120,7 @@ fn Inquiry.walk(
 
 // Adds a task to a chain, and those that it waited for, and blames their delays.
 fn Inquiry.extend(
-  edit self,
+  self,
   edit chain: List<Name>,
   from: Name,
   since: Baseline,
@@ -144,7 +144,7 @@ fn Inquiry.extend(
 }
 
 // Blames a new dependency, and the holidays between its two tasks.
-fn Inquiry.blame_link(edit self, name: Name, earlier: Name, since: Baseline, edit trail: Trail) {
+fn Inquiry.blame_link(self, name: Name, earlier: Name, since: Baseline, edit trail: Trail) {
   trail.at = @outline.ranks[name]
   @blame_rises(:link(name, earlier), 1, since, edit trail)
   @blame_holidays(
@@ -175,13 +175,7 @@ fn Inquiry.beginning(self, name: Name, since: Baseline) -> Boundary {
 
 // If the status date has this task later than a baseline did, blames the last edit since then that
 // moved it later and hasn't been taken back.
-fn Inquiry.blame_status_date(
-  edit self,
-  name: Name,
-  status: Day,
-  since: Baseline,
-  edit trail: Trail,
-) {
+fn Inquiry.blame_status_date(self, name: Name, status: Day, since: Baseline, edit trail: Trail) {
   was = since.tasks.get(name) else return
   now = @schedule.dates[name]
   has_started = @schedule.plan.tasks[name].actual_start is not none
@@ -189,7 +183,7 @@ fn Inquiry.blame_status_date(
   if @gives_status_date or not is_later { return }
 
   // Every write after this one came from the status date or beyond it, and so added nothing.
-  writes = @writes_to(:status_date, since.revision)
+  writes = @past.writes_since(:status_date, since.revision)
   if writes.last_where(write => write.from is not some(from) or from < status) is some(last) {
     trail.blame(last.stamp, :status_date)
   }
@@ -197,7 +191,7 @@ fn Inquiry.blame_status_date(
 
 // Blames the edits since a baseline that added holidays in `first..end`, apart from some.
 fn Inquiry.blame_holidays(
-  edit self,
+  self,
   first: Boundary,
   end: Boundary,
   since: Baseline,
@@ -279,7 +273,7 @@ fn Inquiry.days_idle(self, name: Name) -> Int {
 }
 
 // Blames the edits that made this task longer or later.
-fn Inquiry.examine(edit self, name: Name, is_last: Bool, since: Baseline, edit trail: Trail) {
+fn Inquiry.examine(self, name: Name, is_last: Bool, since: Baseline, edit trail: Trail) {
   trail.at = @outline.ranks[name]
   trail.is_last = is_last
   schedule = @schedule
@@ -321,7 +315,7 @@ fn Inquiry.examine(edit self, name: Name, is_last: Bool, since: Baseline, edit t
 // Blames the rises in a finished task's estimate that it used, the holidays that it had no room
 // for, and its record if it overran.
 fn Inquiry.blame_time_taken(
-  edit self,
+  self,
   name: Name,
   finishes_late: Bool,
   since: Baseline,
@@ -338,7 +332,7 @@ fn Inquiry.blame_time_taken(
   has_extra_day = finishes_late and trail.is_last and is_day_off
 
   absorbed = @absorbed(name, since, has_extra_day)
-  estimates = @estimates(name, since, until)
+  estimates = @past.writes_between(:duration(name), since.revision, until)
   trail.blame_rises(:duration(name), estimates, min(used + absorbed.size, estimate), @room)
   if finishes_late {
     @blame_holidays(dates.start, dates.finish + 1, since, edit trail, absorbed)
@@ -353,10 +347,10 @@ fn Inquiry.blame_time_taken(
 
 // How many more working days a finished task could have used without overrunning. No estimate
 // excuses an extra day, or the correction of an early finish that the baseline relied on.
-fn Inquiry.days_to_spare(edit self, name: Name, since: Baseline, has_extra_day: Bool) -> Int {
+fn Inquiry.days_to_spare(self, name: Name, since: Baseline, has_extra_day: Bool) -> Int {
   estimate = @estimate_at(name, @last_unfinished(name))
   expected = since.tasks.get(name)?.working_days else 0
-  was_early = @writes_to(:actual_finish(name), since.revision).first()?.from is not none
+  was_early = @past.writes_since(:actual_finish(name), since.revision).first()?.from is not none
     and expected < @estimate_at(name, since.revision)
   allowed = if has_extra_day or was_early { min(estimate, expected) } else { estimate }
   allowed - @schedule.working_days(name) - if has_extra_day { 1 } else { 0 }
@@ -365,12 +359,7 @@ fn Inquiry.days_to_spare(edit self, name: Name, since: Baseline, has_extra_day: 
 // The new holidays that cost a task no day, though it finished late, since it wouldn't have overrun
 // without them. If it only had room for some, they're the last that were added. For blame, they
 // count as days that it used.
-fn Inquiry.absorbed(
-  edit self,
-  name: Name,
-  since: Baseline,
-  has_extra_day: Bool = false,
-) -> Set<Day> {
+fn Inquiry.absorbed(self, name: Name, since: Baseline, has_extra_day: Bool = false) -> Set<Day> {
   finish = @schedule.plan.tasks[name].actual_finish else return Set()
   if @has_met_finish(name, since) { return Set() }
   holidays = @new_holidays(@schedule.dates[name].start, finish + 1, since).sorted_by(it => it.added)
@@ -381,53 +370,35 @@ fn Inquiry.absorbed(
 }
 
 // The last revision at which a finished task had no finish. Correcting the date doesn't change it.
-fn Inquiry.last_unfinished(edit self, name: Name) -> Int {
-  writes = @writes_to(:actual_finish(name), 0)
+fn Inquiry.last_unfinished(self, name: Name) -> Int {
+  writes = @past.writes_to(:actual_finish(name))
   if writes.last()?.to is none { return Int.max_value() }  // The edit that's being weighed has it.
   record = writes.last_where(write => write.from is none) else panic("a finish was once recorded")
   record.stamp.revision - 1
 }
 
 // A task's estimate at a revision, or 0 if there was no such task.
-fn Inquiry.estimate_at(edit self, name: Name, revision: Int) -> Int {
-  if @writes_to(:duration(name), revision).first() is some(next) { return next.from else 0 }
-  @writes_to(:duration(name), 0).last()?.to else @schedule.plan.tasks[name].duration
-}
-
-// A fact's value at a revision, as far as the history tells.
-fn Inquiry.value_at(edit self, fact: Fact, revision: Int) -> Int? {
-  writes = @writes_to(fact, 0)
-  try writes[..writes.partition_point(write => write.stamp.revision <= revision)].last()?.to
-}
-
-// The writes to a task's estimate since a baseline, up to and including a revision.
-fn Inquiry.estimates(edit self, name: Name, since: Baseline, until: Int) -> edit [Write] {
-  edit writes = @writes_to(:duration(name), since.revision)
-  writes[..writes.partition_point(write => write.stamp.revision <= until)]
+fn Inquiry.estimate_at(self, name: Name, revision: Int) -> Int {
+  if @past.writes_since(:duration(name), revision).first() is some(next) { return next.from else 0 }
+  @past.writes_to(:duration(name)).last()?.to else @schedule.plan.tasks[name].duration
 }
 
 // Whether the edit that recorded a task's finish also had it start before the project did.
 fn Inquiry.came_with_head_start(self, name: Name) -> Bool {
   @schedule.dates[name].start < @schedule.plan.start
-    and @history.last_write(:actual_start(name))?.stamp
-      == @history.last_write(:actual_finish(name))?.stamp
-}
-
-// The writes to a fact since a revision.
-fn Inquiry.writes_to(edit self, fact: Fact, since: Int) -> edit [Write] {
-  edit writes = @writes.get_or_insert_by(fact, () => @history.writes_to(fact))
-  writes[writes.partition_point(write => write.stamp.revision <= since)..]
+    and @past.last_write(:actual_start(name))?.stamp
+      == @past.last_write(:actual_finish(name))?.stamp
 }
 
 // Blames the edits since a baseline that raised a fact toward this value.
-fn Inquiry.blame_rises(edit self, fact: Fact, value: Int, since: Baseline, edit trail: Trail) {
-  trail.blame_rises(fact, @writes_to(fact, since.revision), value)
+fn Inquiry.blame_rises(self, fact: Fact, value: Int, since: Baseline, edit trail: Trail) {
+  trail.blame_rises(fact, @past.writes_since(fact, since.revision), value)
 }
 
 // Blames the edits that made a promise or brought it forward, unless that has been taken back.
-fn Inquiry.blame_earlier_promises(edit self, milestone: Name, since: Baseline, edit trail: Trail) {
+fn Inquiry.blame_earlier_promises(self, milestone: Name, since: Baseline, edit trail: Trail) {
   var floor: Int = @schedule.plan.milestones[milestone].promised
-  for write in reverse @writes_to(:promised(milestone), since.revision) {
+  for write in reverse @past.writes_since(:promised(milestone), since.revision) {
     floor = max(floor, write.to else Int.max_value())
     from = write.from else Int.max_value()
     if floor < from { trail.blame(write.stamp, :promised(milestone)) }
@@ -436,8 +407,8 @@ fn Inquiry.blame_earlier_promises(edit self, milestone: Name, since: Baseline, e
 
 // Blames the edit that gave an actual date this value, unless the baseline's was no better.
 // If the value is none, the edit cleared the date, which only counts if the baseline had it.
-fn Inquiry.blame_record(edit self, fact: Fact, value: Int?, since: Baseline, edit trail: Trail) {
-  writes = @writes_to(fact, since.revision)
+fn Inquiry.blame_record(self, fact: Fact, value: Int?, since: Baseline, edit trail: Trail) {
+  writes = @past.writes_since(fact, since.revision)
   last = writes.last() else return
   is_worse = match (writes[0].from, value) {
     (some(from), some(to)) => @is_delay(fact, from, to, since, trail.is_last)
@@ -449,9 +420,9 @@ fn Inquiry.blame_record(edit self, fact: Fact, value: Int?, since: Baseline, edi
 
 // Blames the edits that took an actual date off an earlier day than this one, unless that has been
 // taken back. Clearing it only counts if the baseline had it before the project's start.
-fn Inquiry.blame_corrections(edit self, fact: Fact, day: Day, since: Baseline, edit trail: Trail) {
+fn Inquiry.blame_corrections(self, fact: Fact, day: Day, since: Baseline, edit trail: Trail) {
   opens = @schedule.plan.start
-  writes = @writes_to(fact, since.revision)
+  writes = @past.writes_since(fact, since.revision)
   had_head_start = writes.first()?.from is some(first) and first < opens
   var ceiling: Int = day
   for write in reverse writes {
@@ -476,7 +447,7 @@ fn Inquiry.is_delay(self, fact: Fact, from: Day, to: Day, since: Baseline, is_la
   if @schedule.calendar.position(end) > @schedule.calendar.position(first) { return true }
   for day in first..end {
     if is_weekend(day) { continue }
-    if @history.last_write(:holiday(day)) is some(write) and write.stamp.revision > since.revision {
+    if @past.last_write(:holiday(day)) is some(write) and write.stamp.revision > since.revision {
       return true
     }
   }

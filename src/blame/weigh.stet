@@ -8,24 +8,31 @@ type Cuts {
   links: Map<Name, Set<Name>> = Map(),
 }
 
-fn Cuts.new(history: History, changes: [Change]) -> Cuts {
+fn Cuts.new(past: Past, changes: [Change]) -> Cuts {
   said = Set.of(changes.flat_map(topics_of))
   var cuts = Cuts {}
-  history.for_each_write((fact, write) => {
-    is_cut = match fact {
-      :actual_start(_) | :actual_finish(_) => true  // Either may be early.
-      :promised(_) | :milestone_link(_, _) => false
-      else => write.to is not some(to) or (write.from is some(from) and to < from)
+  for fact, writes in past.writes {
+    revisions = writes.filter_map(it => if is_cut(fact, it) { it.stamp.revision } else { none })
+    if revisions.is_empty() { continue }
+    is_overridden = is_overridden_by(said, fact)
+    for revision in revisions {
+      edit was_overridden = cuts.edits.get_or_insert(revision, false)
+      if is_overridden { was_overridden = true }
     }
 
-    if not is_cut { return }
-    edit is_overridden = cuts.edits.get_or_insert(write.stamp.revision, false)
-    if is_overridden_by(said, fact) { is_overridden = true }
     if fact is :holiday(day) { cuts.holidays.add(day) }
     if fact is :link(name, after) { cuts.links.get_or_insert(name, Set()).add(after) }
-  })
+  }
 
   cuts
+}
+
+fn is_cut(fact: Fact, write: Write) -> Bool {
+  match fact {
+    :actual_start(_) | :actual_finish(_) => true  // Either may be early.
+    :promised(_) | :milestone_link(_, _) => false
+    else => write.to is not some(to) or (write.from is some(from) and to < from)
+  }
 }
 
 // A task's estimate and its recorded dates each decide what the others gain.
@@ -113,7 +120,7 @@ fn balanced(ledger: Ledger, is_blamed: fn(Int) -> Bool) -> List<Int> {
 }
 
 // Notes what each edit did to a task's length, and to its start unless that follows from the chain.
-fn Inquiry.note_task(edit self, chain: [Name], at: Int, since: Baseline, edit ledger: Ledger) {
+fn Inquiry.note_task(self, chain: [Name], at: Int, since: Baseline, edit ledger: Ledger) {
   schedule = @schedule
   name = chain[at]
   is_held_back = schedule.is_set_by_status_date(name)
@@ -122,7 +129,7 @@ fn Inquiry.note_task(edit self, chain: [Name], at: Int, since: Baseline, edit le
 
   var revisions = Set<Int>()
   for fact in facts {
-    for write in @writes_to(fact, since.revision) { revisions.add(write.stamp.revision) }
+    for write in @past.writes_since(fact, since.revision) { revisions.add(write.stamp.revision) }
   }
 
   if revisions.is_empty() { return }
@@ -181,8 +188,8 @@ fn Inquiry.due_to_start(self, name: Name, since: Baseline) -> Int {
 }
 
 // A fact's values just before the edit that made a revision, and just after.
-fn Inquiry.values_around(edit self, fact: Fact, revision: Int) -> (Int?, Int?) {
-  (@value_at(fact, revision - 1), @value_at(fact, revision))
+fn Inquiry.values_around(self, fact: Fact, revision: Int) -> (Int?, Int?) {
+  (@past.value_at(fact, revision - 1), @past.value_at(fact, revision))
 }
 
 // What a task's timing depends on, besides its own estimate and recorded dates.
@@ -193,17 +200,17 @@ type Setting {
 }
 
 // A task's timing at a revision, in the schedule's own calendar.
-fn Inquiry.timing_at(edit self, name: Name, revision: Int, setting: Setting) -> Timing {
+fn Inquiry.timing_at(self, name: Name, revision: Int, setting: Setting) -> Timing {
   calendar = @schedule.calendar
-  start = @value_at(:actual_start(name), revision)
+  start = @past.value_at(:actual_start(name), revision)
   opens = if start is some(day) { calendar.position(day) } else { setting.opens }
-  if start is some(first) and @value_at(:actual_finish(name), revision) is some(last) {
+  if start is some(first) and @past.value_at(:actual_finish(name), revision) is some(last) {
     absorbed = setting.absorbed.count(day => first <= day <= last)
     return Timing { opens, days: calendar.days_between(first, last + 1) + absorbed }
   }
 
   timing = Timing { opens, days: @estimate_at(name, revision) }
-  if setting.is_held_back and @value_at(:status_date, revision) is some(status) {
+  if setting.is_held_back and @past.value_at(:status_date, revision) is some(status) {
     return held_back(timing, calendar.position(status), has_started: start is not none)
   }
 
@@ -212,7 +219,7 @@ fn Inquiry.timing_at(edit self, name: Name, revision: Int, setting: Setting) -> 
 
 // Notes each holiday that was added or removed while the chain runs. Removing one gains nothing
 // once its task has finished, unless it's only being moved within that task.
-fn Inquiry.note_holidays(edit self, chain: [Name], since: Baseline, edit ledger: Ledger) {
+fn Inquiry.note_holidays(self, chain: [Name], since: Baseline, edit ledger: Ledger) {
   schedule = @schedule
   first = if schedule.is_set_by_status_date(chain[0]) {
     @beginning(chain[0], since)
@@ -225,11 +232,11 @@ fn Inquiry.note_holidays(edit self, chain: [Name], since: Baseline, edit ledger:
   for day in @cuts.holidays.union(Set.of(schedule.plan.holidays)) {
     if day < first or is_weekend(day) or absorbed.has(day) { continue }
     name = chain.get(chain.partition_point(it => schedule.dates[it].finish < day)) else continue
-    for write in copy @writes_to(:holiday(day), since.revision) {
+    for write in @past.writes_since(:holiday(day), since.revision) {
       revision = write.stamp.revision
       if write.to is not none {
         note(edit ledger, revision, :holiday(day), 1)
-      } else if @value_at(:actual_finish(name), revision - 1) is none
+      } else if @past.value_at(:actual_finish(name), revision - 1) is none
           or @new_holidays(schedule.dates[name].start, schedule.dates[name].finish + 1, since)
             .any(it => it.added == revision) {
         note(edit ledger, revision, :holiday(day), -1)
@@ -269,7 +276,7 @@ fn Inquiry.note_links(
     for earlier in @ever_after(name) {
       other = places.get(earlier) else at
       if other > at { backward.push((at, other)) }
-      for write in @writes_to(:link(name, earlier), since.revision) {
+      for write in @past.writes_since(:link(name, earlier), since.revision) {
         revision = write.stamp.revision
         if doubts.has(revision) { rewired.get_or_insert(revision, []).push((at, other)) }
       }
@@ -313,12 +320,7 @@ fn Inquiry.note_links(
 
 // Of the tasks that an edit rewired, takes the one that it left last. Returns the working days from
 // the project's start to its end, before the edit and after.
-fn Inquiry.ends_of(
-  edit self,
-  tasks: [Name],
-  since: Baseline,
-  take rewiring: Rewiring,
-) -> (Int, Int) {
+fn Inquiry.ends_of(self, tasks: [Name], since: Baseline, take rewiring: Rewiring) -> (Int, Int) {
   opens = @schedule.calendar.position(@schedule.plan.start)
   revision = rewiring.revision
   ends = tasks.map(name => {
@@ -337,7 +339,7 @@ fn Inquiry.ever_after(self, name: Name) -> Set<Name> {
 // Where a task ended with a revision's dependencies. Only the chain's own tasks count, and those
 // that the edit dropped from it.
 fn Inquiry.end_at(
-  edit self,
+  self,
   name: Name,
   revision: Int,
   since: Baseline,
@@ -353,13 +355,13 @@ fn Inquiry.end_at(
   var starts_alike = place == 0 and @schedule.plan.tasks[name].actual_start is not none
   for earlier in @ever_after(name) {
     link = Fact.link(name, earlier)
-    if @value_at(link, revision) is none { continue }
-    is_left = revision == rewiring.revision or @value_at(link, rewiring.revision) is not none
+    if @past.value_at(link, revision) is none { continue }
+    is_left = revision == rewiring.revision or @past.value_at(link, rewiring.revision) is not none
     is_on_chain = rewiring.places.has(earlier)
     if is_left and (is_on_chain or place == 0) { starts_alike = true }
     if is_on_chain {
       on_chain.push(earlier)
-    } else if not is_left and @value_at(link, since.revision) is not none {
+    } else if not is_left and @past.value_at(link, since.revision) is not none {
       dropped.push(earlier)
     }
   }
@@ -377,7 +379,7 @@ fn Inquiry.end_at(
 
 // A task's timing before the edit, since what that did to it has been noted. One on the chain also
 // has any days that it has gained since, and one that was dropped has no more than at the baseline.
-fn Inquiry.rewired_timing(edit self, name: Name, rewiring: Rewiring, since: Baseline) -> Timing {
+fn Inquiry.rewired_timing(self, name: Name, rewiring: Rewiring, since: Baseline) -> Timing {
   setting = Setting { opens: @schedule.calendar.position(@schedule.plan.start), is_held_back: true }
   var timing = @timing_at(name, rewiring.revision - 1, setting)
   at = rewiring.places.get(name) else return Timing {
@@ -386,7 +388,7 @@ fn Inquiry.rewired_timing(edit self, name: Name, rewiring: Rewiring, since: Base
   }
 
   // A new dependency can take the blame off a late start, so it isn't let off by that start.
-  if at > 0 and @value_at(:actual_start(name), rewiring.revision - 1) is not none {
+  if at > 0 and @past.value_at(:actual_start(name), rewiring.revision - 1) is not none {
     timing.opens = setting.opens
   }
 
