@@ -77,6 +77,14 @@ pub fn Calendar.days_between(self, from: Boundary, to: Boundary) -> Int {
   @position(to) - @position(from)
 }
 
+// Whether it's a weekend or a holiday.
+pub fn Calendar.is_day_off(self, day: Day) -> Bool {
+  claim result != @is_working(day)
+
+  proof rank_counts_one_day(self, day)
+  @position(day) == @position(day + 1)
+}
+
 // Returns the last of `count` working days from `from` on, or none if the calendar ends first.
 pub fn Calendar.nth_working_day(self, from: Boundary, count: Int) -> Day? {
   require 1 <= count <= last_day

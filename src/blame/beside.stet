@@ -6,43 +6,35 @@ part of inquiry
 type Outline {
   tasks: List<Outlined>,
   places: Map<Name, Int>,
-  holidays: List<(Day, Int)>,
   by_start: List<Name>,   // with ties going by name
   ranks: Map<Name, Int>,  // in that list
 }
 
-// Each link has a task's place, and like each holiday, the revision that added it. Nothing that the
-// held edit says can be undone, even if it only restates what the plan had.
-type Outlined { name: Name, links: List<(Int, Int)>, holds_dates: Bool, holds_estimate: Bool }
+// The held edit may give a task's recorded dates or its estimate, which then can't be undone.
+type Outlined { name: Name, links: List<Dependency>, holds_dates: Bool, holds_estimate: Bool }
 
-fn Outline.new(schedule: Schedule, past: Past, changes: [Change]) -> Outline {
-  said = Set.of(changes.flat_map(topics_of))
+// `after` is the place of the task that's waited for.
+type Dependency { after: Int, added: Addition }
+
+fn Outline.new(evidence: Evidence) -> Outline {
+  schedule = evidence.schedule
   var tasks = List<Outlined>(), places = Map<Name, Int>()
   for name, _ in schedule.dates {
     task = schedule.plan.tasks[name]
-    is_held = said.has(:whole_task(name))
     links = task.after.map(earlier => {
-      (places[earlier], if is_held { 0 } else { added_at(:link(name, earlier), past, said) })
+      Dependency { after: places[earlier], added: evidence.addition(:link(name, earlier)) }
     })
 
-    holds_dates =
-      is_held or said.has(:fact(:actual_start(name))) or said.has(:fact(:actual_finish(name)))
-    holds_estimate = task.actual_finish is none and said.has(:fact(:duration(name)))
+    holds_dates = evidence.is_said(:actual_start(name)) or evidence.is_said(:actual_finish(name))
+    holds_estimate = task.actual_finish is none and evidence.is_said(:duration(name))
     places[name] = tasks.size
     tasks.push(Outlined { name, links, holds_dates, holds_estimate })
   }
 
-  holidays = schedule.plan.holidays.map(day => (day, added_at(:holiday(day), past, said)))
   by_start = schedule.dates.keys().sorted_by(name => (schedule.dates[name].start, name[..]))
   var ranks = Map<Name, Int>()
   for rank, name in by_start { ranks[name] = rank }
-  Outline { tasks, places, holidays, by_start, ranks }
-}
-
-// It's 0 for what can't be undone.
-fn added_at(fact: Fact, past: Past, said: Set<Topic>) -> Int {
-  if said.has(:fact(fact)) { return 0 }
-  past.last_write(fact)?.stamp.revision else 0
+  Outline { tasks, places, by_start, ranks }
 }
 
 // Blames the edits since a baseline that delayed the other late chains. `chain` sets the date, and
@@ -58,7 +50,8 @@ fn Inquiry.look_beside(
   was_harmless = main.harmless_at is not none
 
   // New holidays delay every chain alike, so they're undone from the outset.
-  calendar = Calendar(outline.holidays.filter(it => it.1 <= since.revision).map(it => it.0))
+  calendar =
+    Calendar(@evidence.holidays.filter(it => not it.added.can_be_undone(since)).map(it => it.day))
   var stages = List<Stage>()
   for task in outline.tasks {
     stage = @with_status_date(task.name, @stage_of(task, since, calendar), calendar)
@@ -69,19 +62,19 @@ fn Inquiry.look_beside(
   for at in 1..chain.size {
     (place, earlier) = (outline.places[chain[at - 1]], outline.places[chain[at]])
     for index, edit link in stages[place].links {
-      added = outline.tasks[place].links[index].1
+      added = outline.tasks[place].links[index].added.revision
       if link.after == earlier and not main.causes.has(added) { link.is_new = false }
     }
   }
 
-  Milestone { promised, after } = @schedule.plan.milestones[milestone]
+  Milestone { promised, after } = @evidence.schedule.plan.milestones[milestone]
   instant = Timing { opens: calendar.position(promised + 1), days: 0 }
   links = after.map(name => Link { after: outline.places[name], is_new: false })
   stages.push(Stage { now: instant, undone: instant, alone: instant, links })
 
   limit = chains.limit_for(stages, instant.opens)
-  regained = @holidays.count(it => {
-    calendar.position(it.day) < limit and calendar.days_between(it.day, it.day + 1) > 0
+  regained = @evidence.holidays.count(it => {
+    calendar.position(it.day) < limit and not calendar.is_day_off(it.day)
   })
 
   var trail = Trail { harmless_at: main.harmless_at, elsewhere: Set.of(main.causes.keys()) }
@@ -113,7 +106,7 @@ fn Inquiry.look_behind(
   since: Baseline,
   edit trail: Trail,
 ) -> List<Name> {
-  var end = @position_after(chain[0])
+  var end = @evidence.position_after(chain[0])
   loop {
     name = chain[chain.size - 1]
     if not @has_late_start(name, since) { return chain }
@@ -122,7 +115,12 @@ fn Inquiry.look_behind(
       if end <= limit { return chain }
     }
 
-    @blame_holidays(@schedule.ready(name), @schedule.dates[name].start, since, edit trail)
+    @blame_holidays(
+      @evidence.schedule.ready(name),
+      @evidence.schedule.dates[name].start,
+      since,
+      edit trail,
+    )
     earlier = @waited_for(name, since) else return chain
     @blame_link(name, earlier, since, edit trail)
     @extend(edit chain, earlier, since, since, edit trail)
@@ -131,7 +129,7 @@ fn Inquiry.look_behind(
 
 // A task's delays are the days that it has gained, its new dependencies, and a late start.
 fn Inquiry.stage_of(self, task: Outlined, since: Baseline, calendar: Calendar) -> Stage {
-  schedule = @schedule
+  schedule = @evidence.schedule
   name = task.name
   start = schedule.dates[name].start
   is_fixed = if task.holds_dates {
@@ -144,13 +142,13 @@ fn Inquiry.stage_of(self, task: Outlined, since: Baseline, calendar: Calendar) -
   links: List<Link> = if is_fixed and (task.holds_dates or not @has_late_start(name, since)) {
     []
   } else {
-    task.links.map(((after, added)) => Link { after, is_new: added > since.revision })
+    task.links.map(it => Link { after: it.after, is_new: it.added.can_be_undone(since) })
   }
 
   opens = calendar.position(if is_fixed { start } else { min(start, schedule.plan.start) })
 
   // Dropping a holiday that cost it no day doesn't bring its finish forward.
-  regained = @absorbed(name, since).count(day => calendar.days_between(day, day + 1) > 0)
+  regained = @absorbed(name, since).count(day => not calendar.is_day_off(day))
   now = Timing { opens, days: schedule.working_days(name) + regained }
   if task.holds_dates { return Stage { now, undone: now, alone: now, links } }
 
@@ -173,8 +171,8 @@ fn Inquiry.stage_of(self, task: Outlined, since: Baseline, calendar: Calendar) -
 // Whatever is undone, a task doesn't begin before the status date, or if it has begun, end before
 // it.
 fn Inquiry.with_status_date(self, name: Name, take stage: Stage, calendar: Calendar) -> Stage {
-  first = calendar.position(@schedule.status_date_for(name) else return stage)
-  has_started = @schedule.plan.tasks[name].actual_start is not none
+  first = calendar.position(@evidence.schedule.status_date_for(name) else return stage)
+  has_started = @evidence.schedule.plan.tasks[name].actual_start is not none
   Stage {
     ..stage,
     now: held_back(stage.now, first, has_started),
@@ -190,10 +188,15 @@ fn held_back(timing: Timing, first: Int, has_started: Bool) -> Timing {
 
 // The lowest that a task's estimate has been since a baseline, while it was unfinished.
 fn Inquiry.lowest_estimate(self, name: Name, since: Baseline) -> Int {
-  task = @schedule.plan.tasks[name]
-  until = if task.actual_finish is none { Int.max_value() } else { @last_unfinished(name) }
-  var lowest = if task.actual_finish is none { task.duration } else { @estimate_at(name, until) }
-  for write in @past.writes_between(:duration(name), since.revision, until) {
+  task = @evidence.schedule.plan.tasks[name]
+  until = if task.actual_finish is none { held_revision } else { @last_unfinished(name) }
+  var lowest = if task.actual_finish is none {
+    task.duration
+  } else {
+    @evidence.estimate_at(name, until)
+  }
+
+  for write in @evidence.past.writes_between(:duration(name), since.revision, until) {
     lowest = min(lowest, write.from else 0)
   }
 
@@ -212,7 +215,12 @@ fn Inquiry.blame_late(edit self, milestone: Name, late: Late, since: Baseline, e
     name = outline.tasks[place].name
     @examine(name, is_last: place == late.chain[1], since, edit trail)
     if place == late.chain.last() {
-      @blame_holidays(@beginning(name, since), @schedule.dates[name].start, since, edit trail)
+      @blame_holidays(
+        @beginning(name, since),
+        @evidence.schedule.dates[name].start,
+        since,
+        edit trail,
+      )
     }
   }
 

@@ -7,6 +7,7 @@ import ../plan { Change, Editor, Name, NewDuration, Plan }
 import ../promises
 import ../schedule { Schedule }
 import ../views { date_of }
+import ./evidence { Evidence, held_revision }
 import ./inquiry { Blame, Cause, Inquiry }
 
 // `chain` has the tasks that set the forecast, and `together_with` the earlier edits that made
@@ -37,12 +38,13 @@ pub fn explain(
   if broken.is_empty() { return [] }
   foresight =
     foresee(plan, history, Draft { ..draft, changes: as_estimates(draft.changes, after.plan) })
-  var inquiry = Inquiry(after, history, draft.changes)
+  evidence = Evidence(after, history, draft.changes)
+  var inquiry = Inquiry(evidence)
   broken.map(name => {
     // A promise that this very edit makes comes after every revision. So only what its author
     // couldn't have foreseen is to blame, which leaves out their own edits.
     is_new = plan.milestones.get(name) != after.plan.milestones[name]
-    promised = if is_new { baseline_of(after, Int.max_value()) } else { history.baseline(name) }
+    promised = if is_new { baseline_of(after, held_revision) } else { history.baseline(name) }
     foreseen = if foresight is some(it) and not it.broken.has(name) {
       some(it.baseline)
     } else {

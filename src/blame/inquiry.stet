@@ -11,12 +11,10 @@
 part beside, weigh
 
 import ../calendar { Boundary, Calendar, Day, is_weekend }
-import ../history { Baseline, Fact, History, Stamp, Write }
-import ../plan { Change, Milestone, Name }
-import ../said { Topic, topics_covering, topics_of }
-import ../schedule { Schedule }
+import ../history { Baseline, Fact, Stamp, Write }
+import ../plan { Milestone, Name }
 import ./chains { Late, Link, Stage, Timing }
-import ./past { Past }
+import ./evidence { Addition, Evidence, held_revision }
 
 pub data Blame { chain: List<Name>, causes: List<Cause> }
 
@@ -30,37 +28,15 @@ const max_causes = 200_000
 
 // Milestones often share most of their chains, so one inquiry serves them all.
 pub type Inquiry {
-  schedule: read Schedule,
-  past: Past,
-  holidays: List<DayOff>,  // in order
+  evidence: read Evidence,
   cuts: Cuts,
   judged: Judged = Judged {},
   outline: Frozen<Outline>,
-  gives_status_date: Bool,
   room: Int = max_causes,  // less those that have been named
 }
 
-// A holiday on a weekday. One that the edit being weighed adds comes after every revision.
-type DayOff { day: Day, added: Int }
-
-// `schedule` has the changes that are being weighed, which aren't in the history and so aren't
-// named.
-pub fn Inquiry.new(schedule: Schedule, history: History, changes: [Change]) -> Inquiry {
-  past = Past(history)
-  holidays = schedule.plan.holidays.filter(day => not is_weekend(day)).sorted().map(day => {
-    last = past.last_write(:holiday(day))
-    standing = if last?.to is none { none } else { last?.stamp.revision }
-    DayOff { day, added: standing else Int.max_value() }
-  })
-
-  Inquiry {
-    schedule,
-    holidays,
-    cuts: Cuts(past, changes),
-    outline: Frozen.of(Outline(schedule, past, changes)),
-    gives_status_date: changes.any(change => change is :set_status_date(_)),
-    past,
-  }
+pub fn Inquiry.new(evidence: Evidence) -> Inquiry {
+  Inquiry { evidence, cuts: Cuts(evidence), outline: Frozen.of(Outline(evidence)) }
 }
 
 // What has been found for one milestone. Each cause is kept under its revision, with the rank of
@@ -108,7 +84,7 @@ fn Inquiry.walk(
   promised: Baseline,
   edit trail: Trail,
 ) -> List<Name> {
-  last = @last_of(@schedule.plan.milestones[milestone].after, promised)
+  last = @last_of(@evidence.schedule.plan.milestones[milestone].after, promised)
     else panic("a milestone has a task")
   var chain = List<Name>()
   @extend(edit chain, last, since, promised, edit trail)
@@ -131,14 +107,15 @@ fn Inquiry.extend(
   loop {
     @examine(name, is_last: chain.is_empty(), since, edit trail)
     chain.push(name)
-    if @schedule.is_set_by_status_date(name) or @anchor(name, since) is not none { break }
+    if @evidence.schedule.is_set_by_status_date(name) or @anchor(name, since) is not none { break }
     earlier = @waited_for(name, promised) else break
     @blame_link(name, earlier, since, edit trail)
     name = earlier
   }
 
-  @blame_holidays(@beginning(name, since), @schedule.dates[name].start, since, edit trail)
-  if @schedule.is_set_by_status_date(name) and @schedule.plan.status_date is some(status) {
+  @blame_holidays(@beginning(name, since), @evidence.schedule.dates[name].start, since, edit trail)
+  if @evidence.schedule.is_set_by_status_date(name)
+      and @evidence.schedule.plan.status_date is some(status) {
     @blame_status_date(name, status, since, edit trail)
   }
 }
@@ -148,8 +125,8 @@ fn Inquiry.blame_link(self, name: Name, earlier: Name, since: Baseline, edit tra
   trail.at = @outline.ranks[name]
   @blame_rises(:link(name, earlier), 1, since, edit trail)
   @blame_holidays(
-    @schedule.dates[earlier].finish + 1,
-    @schedule.dates[name].start,
+    @evidence.schedule.dates[earlier].finish + 1,
+    @evidence.schedule.dates[name].start,
     since,
     edit trail,
   )
@@ -158,32 +135,34 @@ fn Inquiry.blame_link(self, name: Name, earlier: Name, since: Baseline, edit tra
 // The first day on which a holiday delays a chain that begins with this task. One that hasn't
 // started may be waiting only for the status date, once its dependencies' delays are undone.
 fn Inquiry.beginning(self, name: Name, since: Baseline) -> Boundary {
-  var opens = @anchor(name, since) else @schedule.plan.start
+  var opens = @anchor(name, since) else @evidence.schedule.plan.start
 
   // A dependency that ran wholly on holidays isn't on the chain, but the task still waited for it.
-  for earlier in @schedule.plan.tasks[name].after {
-    if @has_met_finish(earlier, since) { opens = max(opens, @schedule.dates[earlier].finish + 1) }
+  for earlier in @evidence.schedule.plan.tasks[name].after {
+    if @has_met_finish(earlier, since) {
+      opens = max(opens, @evidence.schedule.dates[earlier].finish + 1)
+    }
   }
 
-  status = @schedule.status_date_for(name) else return opens
-  has_started = @schedule.plan.tasks[name].actual_start is not none
-  if has_started and not @schedule.is_set_by_status_date(name) { return opens }
+  status = @evidence.schedule.status_date_for(name) else return opens
+  has_started = @evidence.schedule.plan.tasks[name].actual_start is not none
+  if has_started and not @evidence.schedule.is_set_by_status_date(name) { return opens }
 
   // If holidays fill the time until the status date, they'd hold the task back without it.
-  if @schedule.calendar.days_between(opens, status) > 0 { status } else { opens }
+  if @evidence.schedule.calendar.days_between(opens, status) > 0 { status } else { opens }
 }
 
 // If the status date has this task later than a baseline did, blames the last edit since then that
 // moved it later and hasn't been taken back.
 fn Inquiry.blame_status_date(self, name: Name, status: Day, since: Baseline, edit trail: Trail) {
   was = since.tasks.get(name) else return
-  now = @schedule.dates[name]
-  has_started = @schedule.plan.tasks[name].actual_start is not none
+  now = @evidence.schedule.dates[name]
+  has_started = @evidence.schedule.plan.tasks[name].actual_start is not none
   is_later = if has_started { now.finish > was.finish } else { now.start > was.start }
-  if @gives_status_date or not is_later { return }
+  if @evidence.is_said(:status_date) or not is_later { return }
 
   // Every write after this one came from the status date or beyond it, and so added nothing.
-  writes = @past.writes_since(:status_date, since.revision)
+  writes = @evidence.past.writes_since(:status_date, since.revision)
   if writes.last_where(write => write.from is not some(from) or from < status) is some(last) {
     trail.blame(last.stamp, :status_date)
   }
@@ -198,50 +177,40 @@ fn Inquiry.blame_holidays(
   edit trail: Trail,
   except: Set<Day> = Set(),
 ) {
-  for holiday in @new_holidays(first, end, since) {
-    if trail.causes.has(holiday.added) or except.has(holiday.day) { continue }
+  for holiday in @evidence.new_holidays(first, end, since) {
+    if trail.causes.has(holiday.added.revision) or except.has(holiday.day) { continue }
     @blame_rises(:holiday(holiday.day), 1, since, edit trail)
   }
-}
-
-fn Inquiry.new_holidays(self, first: Boundary, end: Boundary, since: Baseline) -> List<DayOff> {
-  until_end = @holidays[..@holidays.partition_point(it => it.day < end)]
-  until_end[until_end.partition_point(it => it.day < first)..].filter(
-    it => it.added > since.revision
-  )
 }
 
 // The task that finishes last. A tie goes to the one that has slipped least, since a task that has
 // only caught up with another has delayed nothing.
 fn Inquiry.last_of(self, names: [Name], baseline: Baseline) -> Name? {
   try names.max_by(name => {
-    (@schedule.dates[name].finish, baseline.tasks.get(name)?.finish else Int.min_value())
+    (@evidence.schedule.dates[name].finish, baseline.tasks.get(name)?.finish else Int.min_value())
   })
 }
 
 // The same among a task's dependencies, where only working days count. It's none if they didn't
 // keep the task from starting when the project did.
 fn Inquiry.waited_for(self, name: Name, baseline: Baseline) -> Name? {
-  last = try @schedule.plan.tasks[name].after.max_by(earlier => {
-    (@position_after(earlier), baseline.tasks.get(earlier)?.finish else Int.min_value())
+  last = try @evidence.schedule.plan.tasks[name].after.max_by(earlier => {
+    (@evidence.position_after(earlier), baseline.tasks.get(earlier)?.finish else Int.min_value())
   })
 
-  if @position_after(last) > @schedule.calendar.position(@schedule.plan.start) {
+  if @evidence.position_after(last)
+      > @evidence.schedule.calendar.position(@evidence.schedule.plan.start) {
     last
   } else {
     none
   }
 }
 
-fn Inquiry.position_after(self, name: Name) -> Int {
-  @schedule.calendar.position(@schedule.dates[name].finish + 1)
-}
-
 // The day that a chain rests on, if one of this task's recorded dates begins it. That's a date
 // which met the baseline, or a start that was late for some other reason than a dependency.
 fn Inquiry.anchor(self, name: Name, since: Baseline) -> Boundary? {
-  start = try @schedule.plan.tasks[name].actual_start
-  if @has_met_finish(name, since) { return @schedule.dates[name].finish + 1 }
+  start = try @evidence.schedule.plan.tasks[name].actual_start
+  if @has_met_finish(name, since) { return @evidence.schedule.dates[name].finish + 1 }
   if @has_met_start(name, since) or @could_have_started_sooner(name) { start } else { none }
 }
 
@@ -250,17 +219,17 @@ fn Inquiry.has_late_start(self, name: Name, since: Baseline) -> Bool {
   @anchor(name, since) is not none
     and not @has_met_start(name, since)
     and not @has_met_finish(name, since)
-    and not @schedule.is_set_by_status_date(name)
+    and not @evidence.schedule.is_set_by_status_date(name)
 }
 
 fn Inquiry.has_met_start(self, name: Name, since: Baseline) -> Bool {
-  @schedule.plan.tasks[name].actual_start is some(start)
+  @evidence.schedule.plan.tasks[name].actual_start is some(start)
     and since.tasks.get(name) is some(was)
     and start <= was.start
 }
 
 fn Inquiry.has_met_finish(self, name: Name, since: Baseline) -> Bool {
-  @schedule.plan.tasks[name].actual_finish is some(finish)
+  @evidence.schedule.plan.tasks[name].actual_finish is some(finish)
     and since.tasks.get(name) is some(was)
     and finish <= was.finish
 }
@@ -269,14 +238,17 @@ fn Inquiry.could_have_started_sooner(self, name: Name) -> Bool { @days_idle(name
 
 // The working days for which a task could have been under way, and wasn't.
 fn Inquiry.days_idle(self, name: Name) -> Int {
-  @schedule.calendar.days_between(@schedule.ready(name), @schedule.dates[name].start)
+  @evidence.schedule.calendar.days_between(
+    @evidence.schedule.ready(name),
+    @evidence.schedule.dates[name].start,
+  )
 }
 
 // Blames the edits that made this task longer or later.
 fn Inquiry.examine(self, name: Name, is_last: Bool, since: Baseline, edit trail: Trail) {
   trail.at = @outline.ranks[name]
   trail.is_last = is_last
-  schedule = @schedule
+  schedule = @evidence.schedule
   task = schedule.plan.tasks[name]
   dates = schedule.dates[name]
   expected = copy since.tasks.get(name)
@@ -321,18 +293,17 @@ fn Inquiry.blame_time_taken(
   since: Baseline,
   edit trail: Trail,
 ) {
-  dates = @schedule.dates[name]
-  used = @schedule.working_days(name)
+  dates = @evidence.schedule.dates[name]
+  used = @evidence.schedule.working_days(name)
   until = @last_unfinished(name)
-  estimate = @estimate_at(name, until)
+  estimate = @evidence.estimate_at(name, until)
 
   // Running into a day off holds up no other task, but it does move the milestone.
-  calendar = @schedule.calendar
-  is_day_off = calendar.position(dates.finish) == calendar.position(dates.finish + 1)
+  is_day_off = @evidence.schedule.calendar.is_day_off(dates.finish)
   has_extra_day = finishes_late and trail.is_last and is_day_off
 
   absorbed = @absorbed(name, since, has_extra_day)
-  estimates = @past.writes_between(:duration(name), since.revision, until)
+  estimates = @evidence.past.writes_between(:duration(name), since.revision, until)
   trail.blame_rises(:duration(name), estimates, min(used + absorbed.size, estimate), @room)
   if finishes_late {
     @blame_holidays(dates.start, dates.finish + 1, since, edit trail, absorbed)
@@ -348,21 +319,23 @@ fn Inquiry.blame_time_taken(
 // How many more working days a finished task could have used without overrunning. No estimate
 // excuses an extra day, or the correction of an early finish that the baseline relied on.
 fn Inquiry.days_to_spare(self, name: Name, since: Baseline, has_extra_day: Bool) -> Int {
-  estimate = @estimate_at(name, @last_unfinished(name))
+  estimate = @evidence.estimate_at(name, @last_unfinished(name))
   expected = since.tasks.get(name)?.working_days else 0
-  was_early = @past.writes_since(:actual_finish(name), since.revision).first()?.from is not none
-    and expected < @estimate_at(name, since.revision)
+  was_early = @evidence.past.writes_since(:actual_finish(name), since.revision).first()?.from
+      is not none
+    and expected < @evidence.estimate_at(name, since.revision)
   allowed = if has_extra_day or was_early { min(estimate, expected) } else { estimate }
-  allowed - @schedule.working_days(name) - if has_extra_day { 1 } else { 0 }
+  allowed - @evidence.schedule.working_days(name) - if has_extra_day { 1 } else { 0 }
 }
 
 // The new holidays that cost a task no day, though it finished late, since it wouldn't have overrun
 // without them. If it only had room for some, they're the last that were added. For blame, they
 // count as days that it used.
 fn Inquiry.absorbed(self, name: Name, since: Baseline, has_extra_day: Bool = false) -> Set<Day> {
-  finish = @schedule.plan.tasks[name].actual_finish else return Set()
+  finish = @evidence.schedule.plan.tasks[name].actual_finish else return Set()
   if @has_met_finish(name, since) { return Set() }
-  holidays = @new_holidays(@schedule.dates[name].start, finish + 1, since).sorted_by(it => it.added)
+  holidays = @evidence.new_holidays(@evidence.schedule.dates[name].start, finish + 1, since)
+    .sorted_by(it => it.added.revision)
 
   // Without a holiday on that very day, there'd be no extra day.
   room = @days_to_spare(name, since, has_extra_day and not holidays.any(it => it.day == finish))
@@ -371,34 +344,28 @@ fn Inquiry.absorbed(self, name: Name, since: Baseline, has_extra_day: Bool = fal
 
 // The last revision at which a finished task had no finish. Correcting the date doesn't change it.
 fn Inquiry.last_unfinished(self, name: Name) -> Int {
-  writes = @past.writes_to(:actual_finish(name))
-  if writes.last()?.to is none { return Int.max_value() }  // The edit that's being weighed has it.
+  writes = @evidence.past.writes_to(:actual_finish(name))
+  if writes.last()?.to is none { return held_revision }  // The held edit records it.
   record = writes.last_where(write => write.from is none) else panic("a finish was once recorded")
   record.stamp.revision - 1
 }
 
-// A task's estimate at a revision, or 0 if there was no such task.
-fn Inquiry.estimate_at(self, name: Name, revision: Int) -> Int {
-  if @past.writes_since(:duration(name), revision).first() is some(next) { return next.from else 0 }
-  @past.writes_to(:duration(name)).last()?.to else @schedule.plan.tasks[name].duration
-}
-
 // Whether the edit that recorded a task's finish also had it start before the project did.
 fn Inquiry.came_with_head_start(self, name: Name) -> Bool {
-  @schedule.dates[name].start < @schedule.plan.start
-    and @past.last_write(:actual_start(name))?.stamp
-      == @past.last_write(:actual_finish(name))?.stamp
+  @evidence.schedule.dates[name].start < @evidence.schedule.plan.start
+    and @evidence.past.last_write(:actual_start(name))?.stamp
+      == @evidence.past.last_write(:actual_finish(name))?.stamp
 }
 
 // Blames the edits since a baseline that raised a fact toward this value.
 fn Inquiry.blame_rises(self, fact: Fact, value: Int, since: Baseline, edit trail: Trail) {
-  trail.blame_rises(fact, @past.writes_since(fact, since.revision), value)
+  trail.blame_rises(fact, @evidence.past.writes_since(fact, since.revision), value)
 }
 
 // Blames the edits that made a promise or brought it forward, unless that has been taken back.
 fn Inquiry.blame_earlier_promises(self, milestone: Name, since: Baseline, edit trail: Trail) {
-  var floor: Int = @schedule.plan.milestones[milestone].promised
-  for write in reverse @past.writes_since(:promised(milestone), since.revision) {
+  var floor: Int = @evidence.schedule.plan.milestones[milestone].promised
+  for write in reverse @evidence.past.writes_since(:promised(milestone), since.revision) {
     floor = max(floor, write.to else Int.max_value())
     from = write.from else Int.max_value()
     if floor < from { trail.blame(write.stamp, :promised(milestone)) }
@@ -408,7 +375,7 @@ fn Inquiry.blame_earlier_promises(self, milestone: Name, since: Baseline, edit t
 // Blames the edit that gave an actual date this value, unless the baseline's was no better.
 // If the value is none, the edit cleared the date, which only counts if the baseline had it.
 fn Inquiry.blame_record(self, fact: Fact, value: Int?, since: Baseline, edit trail: Trail) {
-  writes = @past.writes_since(fact, since.revision)
+  writes = @evidence.past.writes_since(fact, since.revision)
   last = writes.last() else return
   is_worse = match (writes[0].from, value) {
     (some(from), some(to)) => @is_delay(fact, from, to, since, trail.is_last)
@@ -421,8 +388,8 @@ fn Inquiry.blame_record(self, fact: Fact, value: Int?, since: Baseline, edit tra
 // Blames the edits that took an actual date off an earlier day than this one, unless that has been
 // taken back. Clearing it only counts if the baseline had it before the project's start.
 fn Inquiry.blame_corrections(self, fact: Fact, day: Day, since: Baseline, edit trail: Trail) {
-  opens = @schedule.plan.start
-  writes = @past.writes_since(fact, since.revision)
+  opens = @evidence.schedule.plan.start
+  writes = @evidence.past.writes_since(fact, since.revision)
   had_head_start = writes.first()?.from is some(first) and first < opens
   var ceiling: Int = day
   for write in reverse writes {
@@ -444,10 +411,14 @@ fn Inquiry.is_delay(self, fact: Fact, from: Day, to: Day, since: Baseline, is_la
     (from, to)
   }
 
-  if @schedule.calendar.position(end) > @schedule.calendar.position(first) { return true }
+  if @evidence.schedule.calendar.position(end) > @evidence.schedule.calendar.position(first) {
+    return true
+  }
+
   for day in first..end {
     if is_weekend(day) { continue }
-    if @past.last_write(:holiday(day)) is some(write) and write.stamp.revision > since.revision {
+    if @evidence.past.last_write(:holiday(day)) is some(write)
+        and write.stamp.revision > since.revision {
       return true
     }
   }

@@ -213,7 +213,8 @@ test "once a reply is full, it leaves out other chains and the rises in finished
   desk.apply("mia", [started("design", 4), finished("design", 7)])
   held = [lasts("ship", 9)]
   after = desk.assess("mia", held).after
-  var inquiry = Inquiry(after, desk.history(), held)
+  evidence = Evidence(after, desk.history(), held)
+  var inquiry = Inquiry(evidence)
   inquiry.room = 7
 
   // Each trace stands for one of several late milestones.

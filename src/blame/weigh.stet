@@ -8,13 +8,12 @@ type Cuts {
   links: Map<Name, Set<Name>> = Map(),
 }
 
-fn Cuts.new(past: Past, changes: [Change]) -> Cuts {
-  said = Set.of(changes.flat_map(topics_of))
+fn Cuts.new(evidence: Evidence) -> Cuts {
   var cuts = Cuts {}
-  for fact, writes in past.writes {
+  for fact, writes in evidence.past.writes {
     revisions = writes.filter_map(it => if is_cut(fact, it) { it.stamp.revision } else { none })
     if revisions.is_empty() { continue }
-    is_overridden = is_overridden_by(said, fact)
+    is_overridden = is_overridden_by(evidence, fact)
     for revision in revisions {
       edit was_overridden = cuts.edits.get_or_insert(revision, false)
       if is_overridden { was_overridden = true }
@@ -36,14 +35,14 @@ fn is_cut(fact: Fact, write: Write) -> Bool {
 }
 
 // A task's estimate and its recorded dates each decide what the others gain.
-fn is_overridden_by(said: Set<Topic>, fact: Fact) -> Bool {
+fn is_overridden_by(evidence: Evidence, fact: Fact) -> Bool {
   facts: List<Fact> = if fact is :duration(name) | :actual_start(name) | :actual_finish(name) {
     timing_facts(name)
   } else {
     [fact]
   }
 
-  facts.flat_map(topics_covering).any(topic => said.has(topic))
+  facts.any(it => evidence.is_said(it))
 }
 
 fn timing_facts(name: Name) -> List<Fact> {
@@ -121,7 +120,7 @@ fn balanced(ledger: Ledger, is_blamed: fn(Int) -> Bool) -> List<Int> {
 
 // Notes what each edit did to a task's length, and to its start unless that follows from the chain.
 fn Inquiry.note_task(self, chain: [Name], at: Int, since: Baseline, edit ledger: Ledger) {
-  schedule = @schedule
+  schedule = @evidence.schedule
   name = chain[at]
   is_held_back = schedule.is_set_by_status_date(name)
   var facts = timing_facts(name)
@@ -129,7 +128,9 @@ fn Inquiry.note_task(self, chain: [Name], at: Int, since: Baseline, edit ledger:
 
   var revisions = Set<Int>()
   for fact in facts {
-    for write in @past.writes_since(fact, since.revision) { revisions.add(write.stamp.revision) }
+    for write in @evidence.past.writes_since(fact, since.revision) {
+      revisions.add(write.stamp.revision)
+    }
   }
 
   if revisions.is_empty() { return }
@@ -163,7 +164,7 @@ fn Inquiry.note_task(self, chain: [Name], at: Int, since: Baseline, edit ledger:
     if finish is some(day) {
       if finish == old_finish {
         days = max(days, 0)  // A later start doesn't bring a recorded finish forward.
-      } else if at == chain.size - 1 and schedule.calendar.days_between(day, day + 1) == 0 {
+      } else if at == chain.size - 1 and schedule.calendar.is_day_off(day) {
         days += 1  // A finish on a day off does move the milestone.
       }
     }
@@ -174,14 +175,14 @@ fn Inquiry.note_task(self, chain: [Name], at: Int, since: Baseline, edit ledger:
 
 // The position from which a task's start counts as lost time.
 fn Inquiry.due_to_start(self, name: Name, since: Baseline) -> Int {
-  schedule = @schedule
+  schedule = @evidence.schedule
   (ready, start) = (schedule.ready(name), schedule.dates[name].start)
   planned = since.tasks.get(name)?.start else schedule.plan.start
 
   // A status date hides the delays before it, and so answers for them.
   if schedule.is_set_by_status_date(name) {
     first = min(ready, planned)
-    return schedule.calendar.position(first) - @new_holidays(first, start, since).size
+    return schedule.calendar.position(first) - @evidence.new_holidays(first, start, since).size
   }
 
   schedule.calendar.position(max(ready, min(start, planned)))
@@ -189,7 +190,7 @@ fn Inquiry.due_to_start(self, name: Name, since: Baseline) -> Int {
 
 // A fact's values just before the edit that made a revision, and just after.
 fn Inquiry.values_around(self, fact: Fact, revision: Int) -> (Int?, Int?) {
-  (@past.value_at(fact, revision - 1), @past.value_at(fact, revision))
+  (@evidence.past.value_at(fact, revision - 1), @evidence.past.value_at(fact, revision))
 }
 
 // What a task's timing depends on, besides its own estimate and recorded dates.
@@ -201,16 +202,17 @@ type Setting {
 
 // A task's timing at a revision, in the schedule's own calendar.
 fn Inquiry.timing_at(self, name: Name, revision: Int, setting: Setting) -> Timing {
-  calendar = @schedule.calendar
-  start = @past.value_at(:actual_start(name), revision)
+  calendar = @evidence.schedule.calendar
+  start = @evidence.past.value_at(:actual_start(name), revision)
   opens = if start is some(day) { calendar.position(day) } else { setting.opens }
-  if start is some(first) and @past.value_at(:actual_finish(name), revision) is some(last) {
+  if start is some(first)
+      and @evidence.past.value_at(:actual_finish(name), revision) is some(last) {
     absorbed = setting.absorbed.count(day => first <= day <= last)
     return Timing { opens, days: calendar.days_between(first, last + 1) + absorbed }
   }
 
-  timing = Timing { opens, days: @estimate_at(name, revision) }
-  if setting.is_held_back and @past.value_at(:status_date, revision) is some(status) {
+  timing = Timing { opens, days: @evidence.estimate_at(name, revision) }
+  if setting.is_held_back and @evidence.past.value_at(:status_date, revision) is some(status) {
     return held_back(timing, calendar.position(status), has_started: start is not none)
   }
 
@@ -220,7 +222,7 @@ fn Inquiry.timing_at(self, name: Name, revision: Int, setting: Setting) -> Timin
 // Notes each holiday that was added or removed while the chain runs. Removing one gains nothing
 // once its task has finished, unless it's only being moved within that task.
 fn Inquiry.note_holidays(self, chain: [Name], since: Baseline, edit ledger: Ledger) {
-  schedule = @schedule
+  schedule = @evidence.schedule
   first = if schedule.is_set_by_status_date(chain[0]) {
     @beginning(chain[0], since)
   } else {
@@ -232,13 +234,16 @@ fn Inquiry.note_holidays(self, chain: [Name], since: Baseline, edit ledger: Ledg
   for day in @cuts.holidays.union(Set.of(schedule.plan.holidays)) {
     if day < first or is_weekend(day) or absorbed.has(day) { continue }
     name = chain.get(chain.partition_point(it => schedule.dates[it].finish < day)) else continue
-    for write in @past.writes_since(:holiday(day), since.revision) {
+    for write in @evidence.past.writes_since(:holiday(day), since.revision) {
       revision = write.stamp.revision
       if write.to is not none {
         note(edit ledger, revision, :holiday(day), 1)
-      } else if @past.value_at(:actual_finish(name), revision - 1) is none
-          or @new_holidays(schedule.dates[name].start, schedule.dates[name].finish + 1, since)
-            .any(it => it.added == revision) {
+      } else if @evidence.past.value_at(:actual_finish(name), revision - 1) is none
+          or @evidence.new_holidays(
+            schedule.dates[name].start,
+            schedule.dates[name].finish + 1,
+            since,
+          ).any(it => it.added.revision == revision) {
         note(edit ledger, revision, :holiday(day), -1)
       }
     }
@@ -276,7 +281,7 @@ fn Inquiry.note_links(
     for earlier in @ever_after(name) {
       other = places.get(earlier) else at
       if other > at { backward.push((at, other)) }
-      for write in @past.writes_since(:link(name, earlier), since.revision) {
+      for write in @evidence.past.writes_since(:link(name, earlier), since.revision) {
         revision = write.stamp.revision
         if doubts.has(revision) { rewired.get_or_insert(revision, []).push((at, other)) }
       }
@@ -321,7 +326,7 @@ fn Inquiry.note_links(
 // Of the tasks that an edit rewired, takes the one that it left last. Returns the working days from
 // the project's start to its end, before the edit and after.
 fn Inquiry.ends_of(self, tasks: [Name], since: Baseline, take rewiring: Rewiring) -> (Int, Int) {
-  opens = @schedule.calendar.position(@schedule.plan.start)
+  opens = @evidence.schedule.calendar.position(@evidence.schedule.plan.start)
   revision = rewiring.revision
   ends = tasks.map(name => {
     before = @end_at(name, revision - 1, since, edit rewiring)
@@ -333,7 +338,9 @@ fn Inquiry.ends_of(self, tasks: [Name], since: Baseline, take rewiring: Rewiring
 
 // Every task that this one waits for, or once did.
 fn Inquiry.ever_after(self, name: Name) -> Set<Name> {
-  (@cuts.links.get(name) else Set()).union(Set.of(@schedule.plan.tasks.get(name)?.after else []))
+  (@cuts.links.get(name) else Set()).union(
+    Set.of(@evidence.schedule.plan.tasks.get(name)?.after else [])
+  )
 }
 
 // Where a task ended with a revision's dependencies. Only the chain's own tasks count, and those
@@ -346,22 +353,23 @@ fn Inquiry.end_at(
   edit rewiring: Rewiring,
 ) -> Int {
   place = rewiring.places.get(name)
-  if place is some(at) and at < rewiring.first { return @position_after(name) }
+  if place is some(at) and at < rewiring.first { return @evidence.position_after(name) }
   if rewiring.ends.get((name, revision)) is some(end) { return end }
 
   var on_chain = List<Name>(), dropped = List<Name>()
 
   // What's dropped was never on this chain if the task still starts as it did.
-  var starts_alike = place == 0 and @schedule.plan.tasks[name].actual_start is not none
+  var starts_alike = place == 0 and @evidence.schedule.plan.tasks[name].actual_start is not none
   for earlier in @ever_after(name) {
     link = Fact.link(name, earlier)
-    if @past.value_at(link, revision) is none { continue }
-    is_left = revision == rewiring.revision or @past.value_at(link, rewiring.revision) is not none
+    if @evidence.past.value_at(link, revision) is none { continue }
+    is_left =
+      revision == rewiring.revision or @evidence.past.value_at(link, rewiring.revision) is not none
     is_on_chain = rewiring.places.has(earlier)
     if is_left and (is_on_chain or place == 0) { starts_alike = true }
     if is_on_chain {
       on_chain.push(earlier)
-    } else if not is_left and @past.value_at(link, since.revision) is not none {
+    } else if not is_left and @evidence.past.value_at(link, since.revision) is not none {
       dropped.push(earlier)
     }
   }
@@ -380,7 +388,11 @@ fn Inquiry.end_at(
 // A task's timing before the edit, since what that did to it has been noted. One on the chain also
 // has any days that it has gained since, and one that was dropped has no more than at the baseline.
 fn Inquiry.rewired_timing(self, name: Name, rewiring: Rewiring, since: Baseline) -> Timing {
-  setting = Setting { opens: @schedule.calendar.position(@schedule.plan.start), is_held_back: true }
+  setting = Setting {
+    opens: @evidence.schedule.calendar.position(@evidence.schedule.plan.start),
+    is_held_back: true,
+  }
+
   var timing = @timing_at(name, rewiring.revision - 1, setting)
   at = rewiring.places.get(name) else return Timing {
     ..timing,
@@ -388,11 +400,11 @@ fn Inquiry.rewired_timing(self, name: Name, rewiring: Rewiring, since: Baseline)
   }
 
   // A new dependency can take the blame off a late start, so it isn't let off by that start.
-  if at > 0 and @past.value_at(:actual_start(name), rewiring.revision - 1) is not none {
+  if at > 0 and @evidence.past.value_at(:actual_start(name), rewiring.revision - 1) is not none {
     timing.opens = setting.opens
   }
 
   if timing.days == 0 { return timing }
-  gained = @schedule.working_days(name) - @timing_at(name, rewiring.revision, setting).days
+  gained = @evidence.schedule.working_days(name) - @timing_at(name, rewiring.revision, setting).days
   Timing { ..timing, days: timing.days + max(gained, 0) }
 }
