@@ -1,5 +1,5 @@
 // Blames the delays on other chains than the one that sets a milestone's date. This says what
-// undoing each task's delays would give, and chains.stet finds the chains that would still be late.
+// undoing each task's delays would give, and search.stet finds the chains that would still be late.
 part of inquiry
 
 // What every milestone's search needs to know of the plan. Tasks are in the schedule's order.
@@ -72,7 +72,7 @@ fn Inquiry.look_beside(
   links = after.map(name => Link { after: outline.places[name], is_new: false })
   stages.push(Stage { now: instant, undone: instant, alone: instant, links })
 
-  limit = chains.limit_for(stages, instant.opens)
+  limit = search.limit_for(stages, instant.opens)
   regained = @evidence.holidays.count(it => {
     calendar.position(it.day) < limit and not calendar.is_day_off(it.day)
   })
@@ -84,7 +84,7 @@ fn Inquiry.look_beside(
 
   first = [outline.tasks.size] + whole.map(name => outline.places[name])
   kept = outline.places_of(excused.union(trail.take_excused(outline)))
-  chains.for_late_chains(stages, first, kept, limit, late => {
+  search.for_late_chains(stages, first, kept, limit, late => {
     @blame_late(milestone, late, since, edit trail)
     outline.places_of(trail.take_excused(outline))
   })
@@ -109,9 +109,9 @@ fn Inquiry.look_behind(
   var end = @evidence.position_after(chain[0])
   loop {
     name = chain[chain.size - 1]
-    if not @has_late_start(name, since) { return chain }
+    if not has_late_start(@evidence, name, since) { return chain }
     if not excused.has(name) {
-      end -= @days_idle(name)
+      end -= days_idle(@evidence, name)
       if end <= limit { return chain }
     }
 
@@ -121,7 +121,7 @@ fn Inquiry.look_behind(
       since,
       edit trail,
     )
-    earlier = @waited_for(name, since) else return chain
+    earlier = waited_for(@evidence, name, since) else return chain
     @blame_link(name, earlier, since, edit trail)
     @extend(edit chain, earlier, since, since, edit trail)
   }
@@ -135,11 +135,12 @@ fn Inquiry.stage_of(self, task: Outlined, since: Baseline, calendar: Calendar) -
   is_fixed = if task.holds_dates {
     schedule.plan.tasks[name].actual_start is not none
   } else {
-    @anchor(name, since) is not none
+    anchor(@evidence, name, since) is not none
   }
 
   // With a late start undone, it waits for its dependencies again.
-  links: List<Link> = if is_fixed and (task.holds_dates or not @has_late_start(name, since)) {
+  links: List<Link> = if is_fixed
+      and (task.holds_dates or not has_late_start(@evidence, name, since)) {
     []
   } else {
     task.links.map(it => Link { after: it.after, is_new: it.added.can_be_undone(since) })
@@ -216,7 +217,7 @@ fn Inquiry.blame_late(edit self, milestone: Name, late: Late, since: Baseline, e
     @examine(name, is_last: place == late.chain[1], since, edit trail)
     if place == late.chain.last() {
       @blame_holidays(
-        @beginning(name, since),
+        first_day(@evidence, name, since),
         @evidence.schedule.dates[name].start,
         since,
         edit trail,

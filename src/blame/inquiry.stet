@@ -13,8 +13,11 @@ part beside, weigh
 import ../calendar { Boundary, Calendar, Day, is_weekend }
 import ../history { Baseline, Fact, Stamp, Write }
 import ../plan { Milestone, Name }
-import ./chains { Late, Link, Stage, Timing }
+import ./chain {
+  anchor, chain_behind, days_idle, first_day, has_late_start, has_met_finish, last_task, waited_for,
+}
 import ./evidence { Addition, Evidence, held_revision }
+import ./search { Late, Link, Stage, Timing }
 
 pub data Blame { chain: List<Name>, causes: List<Cause> }
 
@@ -84,8 +87,7 @@ fn Inquiry.walk(
   promised: Baseline,
   edit trail: Trail,
 ) -> List<Name> {
-  last = @last_of(@evidence.schedule.plan.milestones[milestone].after, promised)
-    else panic("a milestone has a task")
+  last = last_task(@evidence, milestone, promised)
   var chain = List<Name>()
   @extend(edit chain, last, since, promised, edit trail)
   @weigh(() => chain, since, edit trail)
@@ -103,17 +105,20 @@ fn Inquiry.extend(
   promised: Baseline,
   edit trail: Trail,
 ) {
-  var name = copy from
-  loop {
-    @examine(name, is_last: chain.is_empty(), since, edit trail)
-    chain.push(name)
-    if @evidence.schedule.is_set_by_status_date(name) or @anchor(name, since) is not none { break }
-    earlier = @waited_for(name, promised) else break
-    @blame_link(name, earlier, since, edit trail)
-    name = earlier
+  tasks = chain_behind(@evidence, from, since, promised)
+  for at, task in tasks {
+    @examine(task, is_last: chain.is_empty(), since, edit trail)
+    chain.push(task)
+    if tasks.get(at + 1) is some(earlier) { @blame_link(task, earlier, since, edit trail) }
   }
 
-  @blame_holidays(@beginning(name, since), @evidence.schedule.dates[name].start, since, edit trail)
+  name = tasks[tasks.size - 1]
+  @blame_holidays(
+    first_day(@evidence, name, since),
+    @evidence.schedule.dates[name].start,
+    since,
+    edit trail,
+  )
   if @evidence.schedule.is_set_by_status_date(name)
       and @evidence.schedule.plan.status_date is some(status) {
     @blame_status_date(name, status, since, edit trail)
@@ -130,26 +135,6 @@ fn Inquiry.blame_link(self, name: Name, earlier: Name, since: Baseline, edit tra
     since,
     edit trail,
   )
-}
-
-// The first day on which a holiday delays a chain that begins with this task. One that hasn't
-// started may be waiting only for the status date, once its dependencies' delays are undone.
-fn Inquiry.beginning(self, name: Name, since: Baseline) -> Boundary {
-  var opens = @anchor(name, since) else @evidence.schedule.plan.start
-
-  // A dependency that ran wholly on holidays isn't on the chain, but the task still waited for it.
-  for earlier in @evidence.schedule.plan.tasks[name].after {
-    if @has_met_finish(earlier, since) {
-      opens = max(opens, @evidence.schedule.dates[earlier].finish + 1)
-    }
-  }
-
-  status = @evidence.schedule.status_date_for(name) else return opens
-  has_started = @evidence.schedule.plan.tasks[name].actual_start is not none
-  if has_started and not @evidence.schedule.is_set_by_status_date(name) { return opens }
-
-  // If holidays fill the time until the status date, they'd hold the task back without it.
-  if @evidence.schedule.calendar.days_between(opens, status) > 0 { status } else { opens }
 }
 
 // If the status date has this task later than a baseline did, blames the last edit since then that
@@ -183,67 +168,6 @@ fn Inquiry.blame_holidays(
   }
 }
 
-// The task that finishes last. A tie goes to the one that has slipped least, since a task that has
-// only caught up with another has delayed nothing.
-fn Inquiry.last_of(self, names: [Name], baseline: Baseline) -> Name? {
-  try names.max_by(name => {
-    (@evidence.schedule.dates[name].finish, baseline.tasks.get(name)?.finish else Int.min_value())
-  })
-}
-
-// The same among a task's dependencies, where only working days count. It's none if they didn't
-// keep the task from starting when the project did.
-fn Inquiry.waited_for(self, name: Name, baseline: Baseline) -> Name? {
-  last = try @evidence.schedule.plan.tasks[name].after.max_by(earlier => {
-    (@evidence.position_after(earlier), baseline.tasks.get(earlier)?.finish else Int.min_value())
-  })
-
-  if @evidence.position_after(last)
-      > @evidence.schedule.calendar.position(@evidence.schedule.plan.start) {
-    last
-  } else {
-    none
-  }
-}
-
-// The day that a chain rests on, if one of this task's recorded dates begins it. That's a date
-// which met the baseline, or a start that was late for some other reason than a dependency.
-fn Inquiry.anchor(self, name: Name, since: Baseline) -> Boundary? {
-  start = try @evidence.schedule.plan.tasks[name].actual_start
-  if @has_met_finish(name, since) { return @evidence.schedule.dates[name].finish + 1 }
-  if @has_met_start(name, since) or @could_have_started_sooner(name) { start } else { none }
-}
-
-// Whether a chain only begins with this task because of its late start.
-fn Inquiry.has_late_start(self, name: Name, since: Baseline) -> Bool {
-  @anchor(name, since) is not none
-    and not @has_met_start(name, since)
-    and not @has_met_finish(name, since)
-    and not @evidence.schedule.is_set_by_status_date(name)
-}
-
-fn Inquiry.has_met_start(self, name: Name, since: Baseline) -> Bool {
-  @evidence.schedule.plan.tasks[name].actual_start is some(start)
-    and since.tasks.get(name) is some(was)
-    and start <= was.start
-}
-
-fn Inquiry.has_met_finish(self, name: Name, since: Baseline) -> Bool {
-  @evidence.schedule.plan.tasks[name].actual_finish is some(finish)
-    and since.tasks.get(name) is some(was)
-    and finish <= was.finish
-}
-
-fn Inquiry.could_have_started_sooner(self, name: Name) -> Bool { @days_idle(name) > 0 }
-
-// The working days for which a task could have been under way, and wasn't.
-fn Inquiry.days_idle(self, name: Name) -> Int {
-  @evidence.schedule.calendar.days_between(
-    @evidence.schedule.ready(name),
-    @evidence.schedule.dates[name].start,
-  )
-}
-
 // Blames the edits that made this task longer or later.
 fn Inquiry.examine(self, name: Name, is_last: Bool, since: Baseline, edit trail: Trail) {
   trail.at = @outline.ranks[name]
@@ -260,7 +184,7 @@ fn Inquiry.examine(self, name: Name, is_last: Bool, since: Baseline, edit trail:
 
     // With a lower estimate or an earlier start, it would still run until the status date.
     if task.actual_start is not none and schedule.is_set_by_status_date(name) {
-      return @blame_holidays(@beginning(name, since), dates.finish + 1, since, edit trail)
+      return @blame_holidays(first_day(@evidence, name, since), dates.finish + 1, since, edit trail)
     }
 
     @blame_rises(:duration(name), task.duration, since, edit trail)
@@ -279,7 +203,7 @@ fn Inquiry.examine(self, name: Name, is_last: Bool, since: Baseline, edit trail:
   @blame_corrections(:actual_start(name), dates.start, since, edit trail)
 
   // Had it started as soon as it could, it would only be late because of what it waited for.
-  if @could_have_started_sooner(name) {
+  if days_idle(@evidence, name) > 0 {
     @blame_record(:actual_start(name), dates.start, since, edit trail)
   }
 }
@@ -333,7 +257,7 @@ fn Inquiry.days_to_spare(self, name: Name, since: Baseline, has_extra_day: Bool)
 // count as days that it used.
 fn Inquiry.absorbed(self, name: Name, since: Baseline, has_extra_day: Bool = false) -> Set<Day> {
   finish = @evidence.schedule.plan.tasks[name].actual_finish else return Set()
-  if @has_met_finish(name, since) { return Set() }
+  if has_met_finish(@evidence, name, since) { return Set() }
   holidays = @evidence.new_holidays(@evidence.schedule.dates[name].start, finish + 1, since)
     .sorted_by(it => it.added.revision)
 

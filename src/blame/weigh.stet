@@ -136,7 +136,7 @@ fn Inquiry.note_task(self, chain: [Name], at: Int, since: Baseline, edit ledger:
   if revisions.is_empty() { return }
 
   due = @due_to_start(name, since)
-  has_own_start = at == 0 or @could_have_started_sooner(name)
+  has_own_start = at == 0 or days_idle(@evidence, name) > 0
   var setting = Setting { opens: 0, is_held_back, absorbed: @absorbed(name, since) }
   for revision in revisions {
     (old_start, start) = @values_around(:actual_start(name), revision)
@@ -224,7 +224,7 @@ fn Inquiry.timing_at(self, name: Name, revision: Int, setting: Setting) -> Timin
 fn Inquiry.note_holidays(self, chain: [Name], since: Baseline, edit ledger: Ledger) {
   schedule = @evidence.schedule
   first = if schedule.is_set_by_status_date(chain[0]) {
-    @beginning(chain[0], since)
+    first_day(@evidence, chain[0], since)
   } else {
     schedule.plan.tasks[chain[0]].actual_start else schedule.plan.start
   }
