@@ -115,15 +115,13 @@ fn Inquiry.look_behind(
       if end <= limit { return chain }
     }
 
-    @blame_holidays(
-      @evidence.schedule.ready(name),
-      @evidence.schedule.dates[name].start,
-      since,
-      edit trail,
-    )
+    (ready, start) = (@evidence.schedule.ready(name), @evidence.schedule.dates[name].start)
+    trail.add(delays.of_holidays(@evidence, ready, start, since), @outline, @room)
     earlier = waited_for(@evidence, name, since) else return chain
-    @blame_link(name, earlier, since, edit trail)
-    @extend(edit chain, earlier, since, since, edit trail)
+    trail.add(delays.of_link(@evidence, name, earlier, since), @outline, @room)
+    before = chain_behind(@evidence, earlier, since, since)
+    trail.add(delays.on_chain(@evidence, before, is_whole: false, since), @outline, @room)
+    chain += before
   }
 }
 
@@ -149,7 +147,7 @@ fn Inquiry.stage_of(self, task: Outlined, since: Baseline, calendar: Calendar) -
   opens = calendar.position(if is_fixed { start } else { min(start, schedule.plan.start) })
 
   // Dropping a holiday that cost it no day doesn't bring its finish forward.
-  regained = @absorbed(name, since).count(day => not calendar.is_day_off(day))
+  regained = absorbed_holidays(@evidence, name, since).count(day => not calendar.is_day_off(day))
   now = Timing { opens, days: schedule.working_days(name) + regained }
   if task.holds_dates { return Stage { now, undone: now, alone: now, links } }
 
@@ -190,7 +188,7 @@ fn held_back(timing: Timing, first: Int, has_started: Bool) -> Timing {
 // The lowest that a task's estimate has been since a baseline, while it was unfinished.
 fn Inquiry.lowest_estimate(self, name: Name, since: Baseline) -> Int {
   task = @evidence.schedule.plan.tasks[name]
-  until = if task.actual_finish is none { held_revision } else { @last_unfinished(name) }
+  until = if task.actual_finish is none { held_revision } else { last_unfinished(@evidence, name) }
   var lowest = if task.actual_finish is none {
     task.duration
   } else {
@@ -207,25 +205,21 @@ fn Inquiry.lowest_estimate(self, name: Name, since: Baseline) -> Int {
 // Blames the delays on a chain, apart from those that it shares with an earlier one.
 fn Inquiry.blame_late(edit self, milestone: Name, late: Late, since: Baseline, edit trail: Trail) {
   outline = copy @outline
+  var found = List<Delay>()
   for (stage, after) in late.links {
     task = outline.tasks.get(stage) else continue
-    @blame_link(task.name, outline.tasks[after].name, since, edit trail)
+    found += delays.of_link(@evidence, task.name, outline.tasks[after].name, since)
   }
 
   for place in late.stages {
     name = outline.tasks[place].name
-    @examine(name, is_last: place == late.chain[1], since, edit trail)
-    if place == late.chain.last() {
-      @blame_holidays(
-        first_day(@evidence, name, since),
-        @evidence.schedule.dates[name].start,
-        since,
-        edit trail,
-      )
-    }
+    found += delays.of_task(@evidence, name, is_last: place == late.chain[1], since)
+    if place == late.chain.last() { found += delays.before_chain(@evidence, name, since) }
   }
 
+  trail.add(found, outline, @room)
   @weigh(() => late.chain[1..].map(place => outline.tasks[place].name), since, edit trail)
 
-  @blame_rises(:milestone_link(milestone, outline.tasks[late.chain[1]].name), 1, since, edit trail)
+  link = Fact.milestone_link(milestone, outline.tasks[late.chain[1]].name)
+  trail.add_unweighed(culprits.adding_link(@evidence, link, since))
 }

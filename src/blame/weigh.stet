@@ -137,7 +137,12 @@ fn Inquiry.note_task(self, chain: [Name], at: Int, since: Baseline, edit ledger:
 
   due = @due_to_start(name, since)
   has_own_start = at == 0 or days_idle(@evidence, name) > 0
-  var setting = Setting { opens: 0, is_held_back, absorbed: @absorbed(name, since) }
+  var setting = Setting {
+    opens: 0,
+    is_held_back,
+    absorbed: absorbed_holidays(@evidence, name, since),
+  }
+
   for revision in revisions {
     (old_start, start) = @values_around(:actual_start(name), revision)
     (old_finish, finish) = @values_around(:actual_finish(name), revision)
@@ -230,7 +235,7 @@ fn Inquiry.note_holidays(self, chain: [Name], since: Baseline, edit ledger: Ledg
   }
 
   var absorbed = Set<Day>()
-  for name in chain { absorbed.add_all(@absorbed(name, since)) }
+  for name in chain { absorbed.add_all(absorbed_holidays(@evidence, name, since)) }
   for day in @cuts.holidays.union(Set.of(schedule.plan.holidays)) {
     if day < first or is_weekend(day) or absorbed.has(day) { continue }
     name = chain.get(chain.partition_point(it => schedule.dates[it].finish < day)) else continue
