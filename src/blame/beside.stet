@@ -174,15 +174,10 @@ fn Inquiry.with_status_date(self, name: Name, take stage: Stage, calendar: Calen
   has_started = @evidence.schedule.plan.tasks[name].actual_start is not none
   Stage {
     ..stage,
-    now: held_back(stage.now, first, has_started),
-    undone: held_back(stage.undone, first, has_started),
-    alone: held_back(stage.alone, first, has_started),
+    now: stage.now.held_back(first, has_started),
+    undone: stage.undone.held_back(first, has_started),
+    alone: stage.alone.held_back(first, has_started),
   }
-}
-
-fn held_back(timing: Timing, first: Int, has_started: Bool) -> Timing {
-  days_done = if has_started { timing.days - 1 } else { 0 }
-  Timing { ..timing, opens: max(timing.opens, first - days_done) }
 }
 
 // The lowest that a task's estimate has been since a baseline, while it was unfinished.

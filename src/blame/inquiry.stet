@@ -10,14 +10,17 @@
 // then.
 part beside, weigh
 
-import ../calendar { Calendar, Day, is_weekend }
-import ../history { Baseline, Fact, Stamp, Write }
+import ../calendar { Calendar }
+import ../history { Baseline, Fact, Stamp }
 import ../plan { Milestone, Name }
-import ./chain { anchor, chain_behind, days_idle, first_day, has_late_start, last_task, waited_for }
+import ./chain { anchor, chain_behind, days_idle, has_late_start, last_task, waited_for }
 import ./culprits
+import ./cuts { Cuts }
 import ./delays { Delay }
+import ./effects { Setting, timing_at }
 import ./evidence { Addition, Evidence, held_revision }
 import ./finished { absorbed_holidays, last_unfinished }
+import ./ledger { Effect, Ledger }
 import ./search { Late, Link, Stage, Timing }
 
 pub data Blame { chain: List<Name>, causes: List<Cause> }

@@ -8,6 +8,12 @@
 // The first day that a task may use, and how many it takes.
 pub data Timing { opens: Int, days: Int }
 
+// With a status date at `first`, a task doesn't begin before it, or if it has begun, end before it.
+pub fn Timing.held_back(self, first: Int, has_started: Bool) -> Timing {
+  days_done = if has_started { @days - 1 } else { 0 }
+  Timing { opens: max(@opens, first - days_done), days: @days }
+}
+
 // A task as it is, with its delays undone, and as the held edit alone would have it. In a list of
 // stages, each comes after those that it waits for, and the milestone is the last.
 pub data Stage {
