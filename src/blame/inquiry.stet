@@ -8,20 +8,18 @@
 //
 // If the held edit was harmless on its base, a second walk looks for what has gone wrong since
 // then.
-part beside, weigh
+part beside
 
 import ../calendar { Calendar }
 import ../history { Baseline, Fact, Stamp }
 import ../plan { Milestone, Name }
 import ./chain { anchor, chain_behind, days_idle, has_late_start, last_task, waited_for }
 import ./culprits
-import ./cuts { Cuts }
 import ./delays { Delay }
-import ./effects { Setting, timing_at }
 import ./evidence { Addition, Evidence, held_revision }
 import ./finished { absorbed_holidays, last_unfinished }
-import ./ledger { Effect, Ledger }
 import ./search { Late, Link, Stage, Timing }
+import ./weigh { Scales }
 
 pub data Blame { chain: List<Name>, causes: List<Cause> }
 
@@ -36,14 +34,13 @@ const max_causes = 200_000
 // Milestones often share most of their chains, so one inquiry serves them all.
 pub type Inquiry {
   evidence: read Evidence,
-  cuts: Cuts,
-  judged: Judged = Judged {},
+  scales: Scales,
   outline: Frozen<Outline>,
   room: Int = max_causes,  // less those that have been named
 }
 
 pub fn Inquiry.new(evidence: Evidence) -> Inquiry {
-  Inquiry { evidence, cuts: Cuts(evidence), outline: Frozen.of(Outline(evidence)) }
+  Inquiry { evidence, scales: Scales(evidence), outline: Frozen.of(Outline(evidence)) }
 }
 
 // What has been found for one milestone. Each cause is kept under its revision, with the rank of
@@ -130,4 +127,17 @@ fn Trail.found(self, outline: Outline, evidence: Evidence) -> Map<Int, Cause> {
       Cause { stamp: evidence.past.stamp(revision), task: at.map(i => outline.by_start[i]) },
     )
   }))
+}
+
+// Decides on the edits that have just been blamed for a chain, which runs from the milestone
+// backward. It's only listed if that's needed, since a plan can have thousands of long chains.
+fn Inquiry.weigh(edit self, backward: fn() -> List<Name>, since: Baseline, edit trail: Trail) {
+  doubts =
+    replace(edit trail.doubts, []).filter(it => @scales.cuts.may_excuse(it, trail.harmless_at))
+  if doubts.is_empty() { return }
+  excused = @scales.let_off(Set.of(doubts), backward(), since, it => {
+    trail.causes.has(it) or trail.elsewhere.has(it)
+  })
+
+  for revision in excused { _ = trail.causes.swap_remove(revision) }
 }
