@@ -14,6 +14,8 @@ pub type Evidence {
   pub readonly schedule: read Schedule,
   pub readonly past: Past,
   pub readonly holidays: List<DayOff> = [],  // in order
+  pub readonly by_start: List<Name>,         // the tasks, with ties going by name
+  pub readonly ranks: Map<Name, Int>,        // in that list
   said: Set<Topic>,                          // by the held edit
 }
 
@@ -31,12 +33,10 @@ pub fn Addition.can_be_undone(self, since: Baseline) -> Bool { @is_new(since) an
 
 // `schedule` has the held edit's changes.
 pub fn Evidence.new(schedule: Schedule, history: History, changes: [Change]) -> Evidence {
-  var evidence = Evidence {
-    schedule,
-    past: Past(history),
-    said: Set.of(changes.flat_map(topics_of)),
-  }
-
+  by_start = schedule.dates.keys().sorted_by(name => (schedule.dates[name].start, name[..]))
+  ranks = Map.of_pairs(List.filled_by(by_start.size, rank => (by_start[rank], rank)))
+  said = Set.of(changes.flat_map(topics_of))
+  var evidence = Evidence { schedule, past: Past(history), by_start, ranks, said }
   days = schedule.plan.holidays.filter(day => not is_weekend(day)).sorted()
   evidence.holidays = days.map(day => DayOff { day, added: evidence.addition(:holiday(day)) })
   evidence

@@ -10,15 +10,14 @@
 // then.
 part beside
 
-import ../calendar { Calendar }
 import ../history { Baseline, Fact, Stamp }
-import ../plan { Milestone, Name }
-import ./chain { anchor, chain_behind, days_idle, has_late_start, last_task, waited_for }
+import ../plan { Name }
+import ./chain { chain_behind, days_idle, has_late_start, last_task, waited_for }
 import ./culprits
 import ./delays { Delay }
-import ./evidence { Addition, Evidence, held_revision }
-import ./finished { absorbed_holidays, last_unfinished }
-import ./search { Late, Link, Stage, Timing }
+import ./evidence { Evidence }
+import ./search { Late }
+import ./stages { Outline, calendar_without_new_holidays }
 import ./weigh { Scales }
 
 pub data Blame { chain: List<Name>, causes: List<Cause> }
@@ -35,12 +34,12 @@ const max_causes = 200_000
 pub type Inquiry {
   evidence: read Evidence,
   scales: Scales,
-  outline: Frozen<Outline>,
+  outline: Outline,
   room: Int = max_causes,  // less those that have been named
 }
 
 pub fn Inquiry.new(evidence: Evidence) -> Inquiry {
-  Inquiry { evidence, scales: Scales(evidence), outline: Frozen.of(Outline(evidence)) }
+  Inquiry { evidence, scales: Scales(evidence), outline: Outline(evidence) }
 }
 
 // What has been found for one milestone. Each cause is kept under its revision, with the rank of
@@ -66,8 +65,8 @@ pub fn Inquiry.trace(edit self, milestone: Name, promised: Baseline, foreseen: B
   since = if foreseen is some(base) and base.revision < promised.revision { base } else { promised }
   others = @look_beside(milestone, chain, since, edit trail)
 
-  var causes = trail.found(@outline, @evidence)
-  for revision, cause in take others.found(@outline, @evidence) {
+  var causes = trail.found(@evidence)
+  for revision, cause in take others.found(@evidence) {
     if causes.size >= @room { break }
     if causes.get(revision)?.task is none { causes[revision] = cause }
   }
@@ -88,7 +87,7 @@ fn Inquiry.walk(
 ) -> List<Name> {
   last = last_task(@evidence, milestone, promised)
   chain = chain_behind(@evidence, last, since, promised)
-  trail.add(delays.on_chain(@evidence, chain, is_whole: true, since), @outline, @room)
+  trail.add(delays.on_chain(@evidence, chain, is_whole: true, since), @evidence, @room)
   @weigh(() => chain, since, edit trail)
   trail.add_unweighed(culprits.tightening_promise(@evidence, milestone, since))
   trail.add_unweighed(culprits.adding_link(@evidence, :milestone_link(milestone, last), since))
@@ -96,15 +95,15 @@ fn Inquiry.walk(
 }
 
 // Of the tasks that have been blamed since the last call, those whose edits were all let off.
-fn Trail.take_excused(edit self, outline: Outline) -> Set<Name> {
+fn Trail.take_excused(edit self, evidence: Evidence) -> Set<Name> {
   delays = replace(edit @delays, [])
   named = Set.of(delays.filter(it => @causes.has(it.1)).map(it => it.0))
-  Set.of(delays.filter(it => not named.has(it.0)).map(it => outline.by_start[it.0]))
+  Set.of(delays.filter(it => not named.has(it.0)).map(it => evidence.by_start[it.0]))
 }
 
-fn Trail.add(edit self, found: [Delay], outline: Outline, room: Int) {
+fn Trail.add(edit self, found: [Delay], evidence: Evidence, room: Int) {
   for delay in found {
-    rank = delay.task.map(name => outline.ranks[name])
+    rank = delay.task.map(name => evidence.ranks[name])
     for revision in delay.edits {
       if delay.is_optional and @causes.size >= room { break }
       if not @causes.has(revision) { @doubts.push(revision) }
@@ -120,11 +119,11 @@ fn Trail.add_unweighed(edit self, edits: [Int]) {
   for revision in edits { _ = @causes.get_or_insert(revision, none) }
 }
 
-fn Trail.found(self, outline: Outline, evidence: Evidence) -> Map<Int, Cause> {
+fn Trail.found(self, evidence: Evidence) -> Map<Int, Cause> {
   Map.of_pairs(@causes.map((revision, at) => {
     (
       revision,
-      Cause { stamp: evidence.past.stamp(revision), task: at.map(i => outline.by_start[i]) },
+      Cause { stamp: evidence.past.stamp(revision), task: at.map(i => evidence.by_start[i]) },
     )
   }))
 }

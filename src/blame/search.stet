@@ -52,9 +52,10 @@ type Search {
   tails: List<Tail?>,
 }
 
-// A chain is late if it ends after this: `due`, or when the held edit has the milestone by itself.
-pub fn limit_for(stages: [Stage], due: Int) -> Int {
-  max(due, max(end_of(stages, it => it.alone), end_of(stages, it => it.undone)))
+// A chain is late if it ends after this: when the milestone is due, or when the held edit has it by
+// itself. The milestone's own stage opens when it's due.
+pub fn limit_for(stages: [Stage]) -> Int {
+  max(end_of(stages, it => it.alone), end_of(stages, it => it.undone))
 }
 
 // Passes each chain that would end after `limit` to `blame`. `first` is the chain that sets the
