@@ -8,7 +8,8 @@ import ../promises
 import ../schedule { Schedule }
 import ../views { date_of }
 import ./evidence { Evidence, held_revision }
-import ./inquiry { Blame, Cause, Inquiry }
+import ./findings { Cause }
+import ./inquiry { Blame, Inquiry }
 
 // `chain` has the tasks that set the forecast, and `together_with` the earlier edits that made
 // that chain or another late one longer, or the promise harder to keep.

@@ -12,6 +12,9 @@ import ./finished
 // no task. A reply that's full leaves out a delay that's optional.
 pub data Delay { edits: List<Int>, task: Name?, is_optional: Bool = false }
 
+// A chain, from the milestone backward, and the delays that were found on it.
+pub data Trail { chain: List<Name>, delays: List<Delay> }
+
 pub fn to_task(name: Name, take edits: List<Int>, is_optional: Bool = false) -> List<Delay> {
   if edits.is_empty() { [] } else { [Delay { edits, task: name, is_optional }] }
 }

@@ -1,142 +1,77 @@
-// Which earlier edits share the blame for a late milestone.
+// Which earlier edits share the blame for a late milestone. "Who is named" in README.md has the
+// rules, and these modules apply them in turn:
 //
-// This walks back along the chain of tasks that sets the milestone's date, and looks for what has
-// made that chain longer since the milestone was promised. An edit that has been undone isn't
-// named. Nor is one that's off the chain, unless beside.stet finds that its own would be late too.
-// The tasks before a late start count as such a chain. On each, weigh.stet then lets off an edit
-// that took as much off it as it added.
+// 1. chain.stet follows the tasks that set the milestone's date.
+// 2. delays.stet and finished.stet say what has made that chain later since a baseline, and
+//    culprits.stet finds the edits that did each of those things.
+// 3. findings.stet names those edits, unless weigh.stet lets them off.
+// 4. beside.stet does the same for the other chains that would still be late.
 //
-// If the held edit was harmless on its base, a second walk looks for what has gone wrong since
-// then.
-part beside
-
-import ../history { Baseline, Fact, Stamp }
+// The baseline is the schedule when the milestone was promised. If the held edit was harmless on
+// its base, the first three steps are taken again from there.
+import ../history { Baseline }
 import ../plan { Name }
-import ./chain { chain_behind, days_idle, has_late_start, last_task, waited_for }
+import ./beside { OtherChains }
+import ./chain { chain_behind, last_task }
 import ./culprits
-import ./delays { Delay }
+import ./delays { Trail }
 import ./evidence { Evidence }
-import ./search { Late }
-import ./stages { Outline, calendar_without_new_holidays }
+import ./findings { Cause, Findings }
+import ./stages { Outline }
 import ./weigh { Scales }
 
 pub data Blame { chain: List<Name>, causes: List<Cause> }
-
-// An edit, and the first task on the chain that it delayed, or else the first on another chain. It
-// has none if it only changed holidays or the promise.
-pub data Cause { stamp: Stamp, task: Name? }
 
 // Fifty milestones could each name 100,000 edits, which is too much to store or send. So once an
 // inquiry has named this many, it leaves out other chains, and the rises in finished tasks.
 const max_causes = 200_000
 
-// Milestones often share most of their chains, so one inquiry serves them all.
+// One inquiry serves all of the milestones that an edit breaks.
 pub type Inquiry {
   evidence: read Evidence,
-  scales: Scales,
   outline: Outline,
+  scales: Scales,
   room: Int = max_causes,  // less those that have been named
 }
 
 pub fn Inquiry.new(evidence: Evidence) -> Inquiry {
-  Inquiry { evidence, scales: Scales(evidence), outline: Outline(evidence) }
-}
-
-// What has been found for one milestone. Each cause is kept under its revision, with the rank of
-// the earliest-starting task that it's blamed for.
-type Trail {
-  harmless_at: Int?,            // the held edit's base, if it was harmless there
-  elsewhere: Set<Int> = Set(),  // the edits that another trail has named
-  causes: Map<Int, Int?> = Map(),
-  doubts: List<Int> = [],         // the causes that are still to be weighed
-  delays: List<(Int, Int)> = [],  // each task's rank, with an edit that was blamed for it
+  Inquiry { evidence, outline: Outline(evidence), scales: Scales(evidence) }
 }
 
 // `foreseen` is what the edit would have made of its base, if that would have kept this promise.
 pub fn Inquiry.trace(edit self, milestone: Name, promised: Baseline, foreseen: Baseline?) -> Blame {
-  var trail = Trail { harmless_at: foreseen?.revision }
-  var chain = @walk(milestone, promised, promised, edit trail)
+  var findings = Findings(@room, harmless_at: foreseen?.revision)
+  var main = @walk(milestone, promised, ties: promised, edit findings)
   if foreseen is some(baseline) {
-    from_base = @walk(milestone, baseline, promised, edit trail)
-    if from_base.size > chain.size { chain = from_base }
+    Trail { chain, delays } = @walk(milestone, baseline, ties: promised, edit findings)
+    if chain.size > main.chain.size { main.chain = chain }
+    main.delays += delays
   }
 
   // Other chains are judged against whichever baseline goes back further.
   since = if foreseen is some(base) and base.revision < promised.revision { base } else { promised }
-  others = @look_beside(milestone, chain, since, edit trail)
+  others = OtherChains { evidence: @evidence, outline: @outline, milestone, since }
+  findings.add_other_chains(others.judge(main, findings, edit @scales))
 
-  var causes = trail.found(@evidence)
-  for revision, cause in take others.found(@evidence) {
-    if causes.size >= @room { break }
-    if causes.get(revision)?.task is none { causes[revision] = cause }
-  }
-
+  causes = findings.causes(@evidence)
   @room -= causes.size
-  Blame { chain: chain.reversed(), causes: causes.values().sorted_by(it => it.stamp.revision) }
+  Blame { chain: main.chain.reversed(), causes }
 }
 
-// Blames the edits since a baseline that have made the chain longer, or the promise harder to keep.
-// `promised` settles ties, so that every walk follows the same chain. Returns as much of that as it
-// went through, from the milestone backward.
+// Names the edits since a baseline that have made the chain longer, or the promise harder to keep.
+// Every walk settles ties by the same baseline, so they follow one chain, though not equally far.
 fn Inquiry.walk(
   edit self,
   milestone: Name,
   since: Baseline,
-  promised: Baseline,
-  edit trail: Trail,
-) -> List<Name> {
-  last = last_task(@evidence, milestone, promised)
-  chain = chain_behind(@evidence, last, since, promised)
-  trail.add(delays.on_chain(@evidence, chain, is_whole: true, since), @evidence, @room)
-  @weigh(() => chain, since, edit trail)
-  trail.add_unweighed(culprits.tightening_promise(@evidence, milestone, since))
-  trail.add_unweighed(culprits.adding_link(@evidence, :milestone_link(milestone, last), since))
-  chain
-}
-
-// Of the tasks that have been blamed since the last call, those whose edits were all let off.
-fn Trail.take_excused(edit self, evidence: Evidence) -> Set<Name> {
-  delays = replace(edit @delays, [])
-  named = Set.of(delays.filter(it => @causes.has(it.1)).map(it => it.0))
-  Set.of(delays.filter(it => not named.has(it.0)).map(it => evidence.by_start[it.0]))
-}
-
-fn Trail.add(edit self, found: [Delay], evidence: Evidence, room: Int) {
-  for delay in found {
-    rank = delay.task.map(name => evidence.ranks[name])
-    for revision in delay.edits {
-      if delay.is_optional and @causes.size >= room { break }
-      if not @causes.has(revision) { @doubts.push(revision) }
-      edit first = @causes.get_or_insert(revision, none)
-      at = rank else continue
-      first = min(first else at, at)
-      @delays.push((at, revision))
-    }
-  }
-}
-
-fn Trail.add_unweighed(edit self, edits: [Int]) {
-  for revision in edits { _ = @causes.get_or_insert(revision, none) }
-}
-
-fn Trail.found(self, evidence: Evidence) -> Map<Int, Cause> {
-  Map.of_pairs(@causes.map((revision, at) => {
-    (
-      revision,
-      Cause { stamp: evidence.past.stamp(revision), task: at.map(i => evidence.by_start[i]) },
-    )
-  }))
-}
-
-// Decides on the edits that have just been blamed for a chain, which runs from the milestone
-// backward. It's only listed if that's needed, since a plan can have thousands of long chains.
-fn Inquiry.weigh(edit self, backward: fn() -> List<Name>, since: Baseline, edit trail: Trail) {
-  doubts =
-    replace(edit trail.doubts, []).filter(it => @scales.cuts.may_excuse(it, trail.harmless_at))
-  if doubts.is_empty() { return }
-  excused = @scales.let_off(Set.of(doubts), backward(), since, it => {
-    trail.causes.has(it) or trail.elsewhere.has(it)
-  })
-
-  for revision in excused { _ = trail.causes.swap_remove(revision) }
+  ties: Baseline,
+  edit findings: Findings,
+) -> Trail {
+  last = last_task(@evidence, milestone, ties)
+  chain = chain_behind(@evidence, last, since, ties)
+  found = delays.on_chain(@evidence, chain, is_whole: true, since)
+  heard = findings.judge(found, () => chain, since, edit @scales)
+  findings.add_unweighed(culprits.tightening_promise(@evidence, milestone, since))
+  findings.add_unweighed(culprits.adding_link(@evidence, :milestone_link(milestone, last), since))
+  Trail { chain, delays: heard }
 }

@@ -1,4 +1,5 @@
-// Weighs each edit whole, and lets off one that took as much off a chain as it added.
+// Weighs each edit whole, and lets off one that took as much off a chain as it added. effects.stet
+// and rewiring.stet work out what each edit did, and ledger.stet adds that up.
 import ../history { Baseline }
 import ../plan { Name }
 import ./cuts { Cuts }
@@ -8,7 +9,11 @@ import ./ledger { Ledger }
 import ./rewiring { Measurements }
 
 // One pair serves all of the milestones that an edit breaks.
-pub type Scales { evidence: read Evidence, pub readonly cuts: Cuts, measurements: Measurements }
+pub type Scales {
+  pub readonly evidence: read Evidence,
+  pub readonly cuts: Cuts,
+  measurements: Measurements,
+}
 
 pub fn Scales.new(evidence: Evidence) -> Scales {
   Scales { evidence, cuts: Cuts(evidence), measurements: Measurements() }
