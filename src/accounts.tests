@@ -1,5 +1,5 @@
 import server/scenarios { Reply, anonymous, as_user }
-import ./december { with_crew }
+import ./team { with_crew }
 
 fn log_in_as_ann(password: Str) -> Reply {
   anonymous().post("/login", "name=ann&password={password}", :form)

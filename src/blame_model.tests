@@ -8,8 +8,8 @@ import ./desk { Desk }
 import ./generated { Slot, Step, attempt, diamond, is_on_late_chain, name_of }
 import ./history { facts, shifts_between }
 import ./merge { Draft }
-import ./plan { Actual, Change, Editor, Name, Plan, Promise, StatusDate, WorkingDays }
-import ./sample { editor, lasts, no_promise, promise }
+import ./plan { Change, Editor, Name, Plan }
+import ./sample { as_of, editor, finished, lasts, no_promise, promise, started }
 import ./schedule { Schedule }
 import ./undo
 import ./views { date_of }
@@ -19,27 +19,15 @@ type Offset = Int where -3 <= it <= 3
 type Spare = Int where 0 <= it <= 5
 type Move = plain(Step) | start(Slot, Offset) | finish(Slot, Offset) | pledge(Slot, Spare)
 
-fn start_on(task: Name, day: Day) -> Change {
-  :set_actual_start(Actual { task, date: date_of(day) })
-}
-
-fn finish_on(task: Name, day: Day) -> Change {
-  :set_actual_finish(Actual { task, date: date_of(day) })
-}
-
-fn pledge(day: Day, after: List<Name>) -> Change {
-  :set_milestone(Promise { milestone: "end", promised: date_of(day), after })
-}
-
 fn Move.changes(self, now: Schedule) -> List<Change>? {
   match self {
     :plain(step) => [step.change()]
-    :start(slot, days) => [start_on(name_of(slot), (try now.dates.get(name_of(slot))).start + days)]
+    :start(slot, days) => [started(name_of(slot), (try now.dates.get(name_of(slot))).start + days)]
     :finish(slot, days) => {
       dates = try now.dates.get(name_of(slot))
-      [start_on(name_of(slot), dates.start), finish_on(name_of(slot), dates.finish + days)]
+      [started(name_of(slot), dates.start), finished(name_of(slot), dates.finish + days)]
     }
-    :pledge(slot, days) => [pledge((try now.end()) + days, ["d", name_of(slot)])]
+    :pledge(slot, days) => [promise("end", (try now.end()) + days, ["d", name_of(slot)])]
   }
 }
 
@@ -54,7 +42,7 @@ fn story_of(moves: [Move]) -> Story {
     schedules: [schedule.of_accepted(empty)],
   }
 
-  story.send(diamond() + [promise("end", 15, ["d"])])
+  story.send(diamond() + [promise("end", january(15), ["d"])])
   for move in moves { story.send(move.changes(story.latest()) else continue) }
   story
 }
@@ -81,7 +69,7 @@ fn is_late(schedule: Schedule) -> Bool {
 fn near_misses(base: Schedule) -> List<(Text, Change)> {
   var found = List<(Text, Change)>()
   for name, _ in base.plan.tasks {
-    found.push(("bo", pledge(base.dates[name].finish, [name])))
+    found.push(("bo", promise("end", base.dates[name].finish, [name])))
     for days in reverse 1..=12 {
       if attempt(base, [lasts(name, days)]) is some(longer) and not is_late(longer) {
         found.push(("mia", lasts(name, days)))
@@ -224,8 +212,8 @@ test "recording the finish that was forecast leaves a task's rises named" (moves
   story = story_of(moves)
   for name, _ in story.desk.plan.tasks {
     var reported = copy story
-    reported.send([start_on(name, story.latest().dates[name].start)])
-    reported.send([finish_on(name, story.latest().dates[name].finish)])
+    reported.send([started(name, story.latest().dates[name].start)])
+    reported.send([finished(name, story.latest().dates[name].finish)])
     for late in story.desk.plan.tasks.keys() {
       // With the start on record, an edit may be refused that would have been held.
       if attempt(reported.latest(), [lasts(late, 20)]) is none or late == name { continue }
@@ -240,12 +228,12 @@ test "recording the finish that was forecast leaves a task's rises named" (moves
 fn expect_slack_unnamed(moves: [Move]) {
   var story = story_of(moves)
   story.send([no_promise("end")])
-  story.send([pledge(story.latest().dates.get("d")?.finish else return, ["d"])])
+  story.send([promise("end", story.latest().dates.get("d")?.finish else return, ["d"])])
   promised = story.latest()
   for name, dates in promised.dates {
     for days in -3..=7 {
       var desk = copy story.desk
-      overrun = [start_on(name, dates.start), finish_on(name, dates.finish + days)]
+      overrun = [started(name, dates.start), finished(name, dates.finish + days)]
       slipped = attempt(promised, overrun) else continue
       if slipped.dates["d"].finish > promised.dates["d"].finish { break }
       desk.apply("mia", overrun)
@@ -274,7 +262,7 @@ fn DatedMove.changes(self, now: Schedule) -> List<Change>? {
     :plain(move) => move.changes(now)
     :take_stock(slot, days) => {
       near = (try now.dates.get(name_of(slot))).start
-      [:set_status_date(StatusDate { date: date_of(near + days) })]
+      [as_of(near + days)]
     }
   }
 }

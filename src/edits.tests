@@ -1,12 +1,12 @@
 import tasks
 import server/scenarios { Reply, power_loss, start }
 import ./clients {
-  add_to_team, send_acceptance, Team, set_up_launch, create_project, send_edit, sign_up,
+  Team, add_to_team, create_project, send_acceptance, send_edit, set_up_launch, sign_up,
   with_server,
 }
-import ./december { with_crew }
-import ./plan { NewOwner, WorkingDays }
+import ./plan { WorkingDays }
 import ./sample { give, lasts, link, task }
+import ./team { with_crew }
 
 with scenarios
 
@@ -188,7 +188,7 @@ test "a held edit is blocked by a newer estimate, or once its author has lost th
     team = set_up_launch()
     held = hold_build(team)
     expect_blocked_by(team, held, "conflict", send_edit(team.bo, team.project, [lasts("build", 6)]))
-    handover = Change.set_owner(NewOwner { task: "build", owner: "ann" })
+    handover = give("build", "ann")
     expect_blocked_by(team, held, "not_allowed", send_edit(team.mia, team.project, [handover]))
     expect_blocked_by(team, held, "not_on_team", team.mia.delete("{team.project}/team/bo"))
   })

@@ -1,25 +1,17 @@
 // Who is named for a task that has finished: those who raised its estimate, or whoever reported it.
 import server/scenarios
 import ./clients { Team, blame_in, send_edit, set_up_team, with_server }
-import ./dates { in_2026 }
+import ./dates { december, january }
 import ./desk { Desk, launch_desk }
 import ./generated { Length }
-import ./plan { Actual, Change, Promise }
-import ./sample { finished, holiday, lasts, no_promise, promise, started, task }
+import ./sample { finished, holiday, lasts, promise, ran, started, task }
 
 fn set_up_december() -> Team {
   set_up_team("2026-12-07", [
     task("design", "ann", 3),
     task("build", "bo", 3, ["design"]),
-    :set_milestone(Promise { milestone: "launch", promised: in_2026(12, 17), after: ["build"] }),
+    promise("launch", december(17), ["build"]),
   ])
-}
-
-fn designed_until(day: Int) -> List<Change> {
-  [
-    :set_actual_start(Actual { task: "design", date: in_2026(12, 7) }),
-    :set_actual_finish(Actual { task: "design", date: in_2026(12, day) }),
-  ]
 }
 
 test "a rise stays named once its days are used, and the report only if it overran" with scenarios {
@@ -29,7 +21,7 @@ test "a rise stays named once its days are used, and the report only if it overr
 
     Team { project, mia, ann, bo } = set_up_december()
     expect send_edit(mia, project, [lasts("design", 5)]).status() == 201
-    expect send_edit(ann, project, designed_until(finish)).status() == 201
+    expect send_edit(ann, project, ran("design", december(7), december(finish))).status() == 201
     expect blame_in(send_edit(bo, project, [lasts("build", building)]))
       == (forecast, named.map(number => (number, Text("design"))))
   })
@@ -38,7 +30,7 @@ test "a rise stays named once its days are used, and the report only if it overr
 test "a rise after the finish takes no blame, and excuses none" with scenarios {
   with_server(() => {
     Team { project, mia, ann, bo } = set_up_december()
-    expect send_edit(ann, project, designed_until(11)).status() == 201
+    expect send_edit(ann, project, ran("design", december(7), december(11))).status() == 201
     expect send_edit(mia, project, [lasts("design", 5)]).status() == 201
     expect blame_in(send_edit(bo, project, [lasts("build", 5)])) == ("2026-12-18", [(2, "design")])
   })
@@ -66,7 +58,10 @@ test "a finished task's blame goes to the rises that it used, and to a report th
   }
 
   var expected = named(desk).filter(number => used > raised_from[number])
-  desk.apply("ann", [started("design", 4), finished("design", [4, 5, 6, 7, 8, 11][used - 1])])
+  desk.apply("ann", [
+    started("design", january(4)),
+    finished("design", january([4, 5, 6, 7, 8, 11][used - 1])),
+  ])
   if used > estimate { expected.push(desk.revision) }
   expect named(desk) == expected
 
@@ -78,8 +73,8 @@ test "a finished task's blame goes to the rises that it used, and to a report th
 
 test "a holiday isn't named for a task that ran on just that day, and met its date" {
   var desk = launch_desk()
-  desk.apply("mia", [holiday(4)])
-  desk.apply("ann", [started("design", 4), finished("design", 4)])
+  desk.apply("mia", [holiday(january(4))])
+  desk.apply("ann", [started("design", january(4)), finished("design", january(4))])
   expect named(desk).is_empty()
 }
 
@@ -99,12 +94,12 @@ test "the holidays in a finished task that are named are just enough to have kep
   is_recorded_first: Bool,
 ) {
   (first, last) = (min(one, other), max(one, other))
-  record = [started("design", day_of(first)), finished("design", day_of(last))]
+  record = [started("design", january(day_of(first))), finished("design", january(day_of(last)))]
   var desk = launch_desk(), inside = Map<Int, Int>()
   desk.apply("mia", [lasts("design", estimate)])
   if is_recorded_first { desk.apply("ann", record) }
   for day in days_off {
-    desk.apply("mia", [holiday(day_of(day))])
+    desk.apply("mia", [holiday(january(day_of(day)))])
     if first <= day <= last { _ = inside.get_or_insert(day, desk.revision) }
   }
 

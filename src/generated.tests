@@ -1,8 +1,9 @@
 // Generated changes. There are few tasks and days, so that changes often meet.
-import ./dates { date, january }
-import ./plan { Change, Holiday, Name, OfTask, Plan }
+import ./dates { january }
+import ./plan { Change, Name, Plan }
 import ./sample {
-  as_of, editor, finished, holiday, lasts, link, no_promise, promise, started, task, unlink,
+  as_of, cleared, editor, finished, holiday, lasts, link, no_holiday, no_promise, promise, removal,
+  started, task, unlink,
 }
 import ./schedule { Schedule }
 
@@ -31,14 +32,14 @@ pub fn Step.change(self) -> Change {
     :set_duration(slot, days) => lasts(name_of(slot), days)
     :add_link(slot, after) => link(name_of(slot), name_of(after))
     :remove_link(slot, after) => unlink(name_of(slot), name_of(after))
-    :start(slot, day) => started(name_of(slot), day)
-    :finish(slot, day) => finished(name_of(slot), day)
-    :clear(slot) => :clear_actuals(OfTask { task: name_of(slot) })
-    :add_holiday(day) => holiday(day)
-    :remove_holiday(day) => :remove_holiday(Holiday { date: date(1, day) })
+    :start(slot, day) => started(name_of(slot), january(day))
+    :finish(slot, day) => finished(name_of(slot), january(day))
+    :clear(slot) => cleared(name_of(slot))
+    :add_holiday(day) => holiday(january(day))
+    :remove_holiday(day) => no_holiday(january(day))
     :add(slot, days) => task(name_of(slot), "mia", days)
-    :remove(slot) => :remove_task(OfTask { task: name_of(slot) })
-    :promise(day, slot) => promise("end", day, ["d", name_of(slot)])
+    :remove(slot) => removal(name_of(slot))
+    :promise(day, slot) => promise("end", january(day), ["d", name_of(slot)])
     :drop_promise => no_promise("end")
   }
 }
@@ -49,7 +50,7 @@ pub type DatedStep = plain(Step) | set_status_date(DayOfMonth)
 pub fn DatedStep.change(self) -> Change {
   match self {
     :plain(step) => step.change()
-    :set_status_date(day) => as_of(day)
+    :set_status_date(day) => as_of(january(day))
   }
 }
 

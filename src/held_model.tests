@@ -6,14 +6,14 @@ import ./clients {
   Team, add_to_team, create_project, send_acceptance, send_edit, set_up_team, sign_up, with_server,
 }
 import ./dates { date, january }
-import ./december { refusal_in }
 import ./desk { Desk }
-import ./plan { Change, Editor, Name, OfTask, Plan }
+import ./plan { Change, Editor, Name, Plan }
 import ./sample {
-  as_of, editor, finished, give, holiday, lasts, link, needs, no_holiday, no_promise, promise,
-  started, task, unlink,
+  as_of, cleared, editor, finished, give, holiday, lasts, link, needs, no_holiday, no_promise,
+  promise, removal, started, task, unlink,
 }
 import ./schedule { Schedule }
+import ./team { refusal_in }
 import ./views
 
 // A kind of thing, and the names that a conflict over it has.
@@ -274,20 +274,27 @@ fn Move.changes(self, name: Name) -> List<Change> {
   match self {
     :estimate(is_long) => [lasts(name, if is_long { 2 } else { 1 })]
     :wait(waits) => [if waits { link(name, other) } else { unlink(name, other) }]
-    :start(is_late) => [started(name, if is_late { 5 } else { 4 })]
-    :finish(is_late) => [started(name, 4), finished(name, if is_late { 6 } else { 5 })]
-    :clear => [:clear_actuals(OfTask { task: name })]
-    :rest(rests) => [if rests { holiday(6) } else { no_holiday(6) }]
+    :start(is_late) => [started(name, january(if is_late { 5 } else { 4 }))]
+    :finish(is_late) => [
+      started(name, january(4)),
+      finished(name, january(if is_late { 6 } else { 5 })),
+    ]
+    :clear => [cleared(name)]
+    :rest(rests) => [if rests { holiday(january(6)) } else { no_holiday(january(6)) }]
     :hand_over(to_ann) => [give(name, if to_ann { "ann" } else { "mia" })]
     :pledge(is_late, has_both) => [
-      promise("m", if is_late { 29 } else { 28 }, if has_both { [name, other] } else { ["c"] }),
+      promise(
+        "m",
+        january(if is_late { 29 } else { 28 }),
+        if has_both { [name, other] } else { ["c"] },
+      ),
     ]
     :unpledge => [no_promise("m")]
-    :remove => [:remove_task(OfTask { task: name })]
+    :remove => [removal(name)]
     :add(waits) => [task(name, "ann", 1, if waits { [other] } else { [] })]
     :renew(waits) => Move.remove.changes(name) + Move.add(waits).changes(name)
-    :take_stock(is_late) => [as_of(if is_late { 7 } else { 5 })]
-    :report(is_late) => [needs(name, 1, from: if is_late { 7 } else { 5 })]
+    :take_stock(is_late) => [as_of(january(if is_late { 7 } else { 5 }))]
+    :report(is_late) => [needs(name, 1, from: january(if is_late { 7 } else { 5 }))]
   }
 }
 
@@ -397,7 +404,7 @@ fn Model.compare(self, team: Team) {
 
 fn first_model() -> Model {
   changes = ["a", "b", "c", "end"].map(name => task(name, "ann", 1))
-    + [promise("m", 28, ["c"]), promise("done", 29, ["end"])]
+    + [promise("m", january(28), ["c"]), promise("done", january(29), ["end"])]
   var model = Model { plan: Plan { start: january(4) } }
   model.receive(Sent { author: "mia", base: 0, changes }, :applied)
   model
@@ -504,7 +511,7 @@ fn Model.putting_back(self, sent: Sent) -> List<Change> {
 }
 
 fn recording(sheet: Sheet, kind: Str, name: Name) -> List<Change> {
-  day = (sheet.get((kind, [name]))?.to_int() else return []) - january(1) + 1
+  day = sheet.get((kind, [name]))?.to_int() else return []
   [if kind == "start" { started(name, day) } else { finished(name, day) }]
 }
 
@@ -547,7 +554,7 @@ fn Chore.changes(self) -> List<Change> {
     :estimate(is_long) => Move.estimate(is_long).changes("a")
     :wait(waits) => Move.wait(waits).changes("b")
     :start(is_late) => Move.start(is_late).changes("a")
-    :finish(is_late) => [finished("a", if is_late { 8 } else { 5 })]
+    :finish(is_late) => [finished("a", january(if is_late { 8 } else { 5 }))]
     :clear => Move.clear.changes("a")
     :rest(rests) => Move.rest(rests).changes("a")
   }
@@ -570,14 +577,14 @@ test "an undo is applied, held, refused or blocked exactly when the model says s
     for change in [
       link("b", "a"),
       lasts("a", 4),
-      started("a", 4),
-      finished("a", 5),
+      started("a", january(4)),
+      finished("a", january(5)),
       unlink("b", "a"),
     ] {
       model.send_fresh(team, team.ann, [change])
     }
 
-    model.send_fresh(team, team.mia, [promise("tight", 6, ["a", "b"])])
+    model.send_fresh(team, team.mia, [promise("tight", january(6), ["a", "b"])])
     for step in steps {
       match step {
         :other(other) => model.play(team, other)

@@ -4,11 +4,14 @@ import server/request_search
 import server/scenarios { TestClient, anonymous }
 import server/two_worlds
 import ./clients {
-  send_acceptance, add_to_team, create_project, send_edit, set_up_launch, sign_up, with_server,
+  add_to_team, create_project, send_acceptance, send_edit, set_up_launch, sign_up, with_server,
 }
-import ./dates { date }
-import ./plan { Change, Holiday, Name, NewOwner, OfMilestone, OfTask }
-import ./sample { as_of, finished, holiday, lasts, link, needs, promise, started, task, unlink }
+import ./dates { january }
+import ./plan { Change, Name }
+import ./sample {
+  as_of, cleared, finished, give, holiday, lasts, link, needs, no_holiday, no_promise, promise,
+  removal, started, task, unlink,
+}
 
 // One change of each kind, which together leave every date as it was.
 fn every_change(name: Str, first: Name) -> List<Change> {
@@ -16,19 +19,19 @@ fn every_change(name: Str, first: Name) -> List<Change> {
   [
     task(extra, name, 1),
     lasts(extra, 2),
-    :set_owner(NewOwner { task: extra, owner: name }),
+    give(extra, name),
     link(extra, first),
     unlink(extra, first),
-    started(extra, 4),
-    needs(extra, 1, from: 5),
-    finished(extra, 5),
-    :clear_actuals(OfTask { task: extra }),
-    holiday(6),
-    :remove_holiday(Holiday { date: date(1, 6) }),
-    promise(milestone, 29, [extra]),
-    :remove_milestone(OfMilestone { milestone }),
-    :remove_task(OfTask { task: extra }),
-    as_of(4),
+    started(extra, january(4)),
+    needs(extra, 1, from: january(5)),
+    finished(extra, january(5)),
+    cleared(extra),
+    holiday(january(6)),
+    no_holiday(january(6)),
+    promise(milestone, january(29), [extra]),
+    no_promise(milestone),
+    removal(extra),
+    as_of(january(4)),
   ]
 }
 
@@ -46,7 +49,7 @@ fn set_up_customer(name: Str) -> Customer {
   changes = [
     task(first, owner.name, 2),
     task(second, name, 1, [first]),
-    promise("{name} launch", 8, [second]),
+    promise("{name} launch", january(8), [second]),
   ]
   expect send_edit(manager, project, changes, base: 0).status() == 201
   for days in 5..10 {
@@ -87,7 +90,7 @@ test "no sequence of requests breaks a rule" (seed: request_search.Seed) with sc
 
 fn set_up_own(eve: TestClient) -> Text {
   own = create_project(eve)
-  plan = [task("build", "eve", 5), promise("launch", 19, ["build"])]
+  plan = [task("build", "eve", 5), promise("launch", january(19), ["build"])]
   expect send_edit(eve, own, plan, base: 0).status() == 201
   own
 }
@@ -126,7 +129,10 @@ test "an outsider can't tell that a project was edited" with scenarios {
     (team, eve) = (set_up_launch(), sign_up("eve"))
     own = set_up_own(eve)
     _ = worlds.secretly(owner: team.mia, outsiders: [eve, anonymous()], () => {
-      send_edit(team.mia, team.project, [lasts("build", 6), promise("launch", 18, ["ship"])])
+      send_edit(team.mia, team.project, [
+        lasts("build", 6),
+        promise("launch", january(18), ["ship"]),
+      ])
     })
 
     use_every_write(eve, own)

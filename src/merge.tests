@@ -1,6 +1,6 @@
+import ./dates { january }
 import ./desk { launch_desk }
-import ./plan { OfTask }
-import ./sample { finished, give, lasts, launch, link, started, task, unlink }
+import ./sample { cleared, finished, give, lasts, launch, link, removal, started, task, unlink }
 
 test "edits from the same revision are all kept, if they change different things" {
   var desk = launch_desk()
@@ -22,8 +22,8 @@ test "nobody overwrites a change that they haven't seen" {
     (lasts("build", 4), lasts("build", 5)),
     (unlink("build", "design"), link("build", "design")),
     (link("build", "docs"), unlink("build", "docs")),
-    (started("build", 11), started("build", 12)),
-    (started("build", 11), Change.clear_actuals(OfTask { task: "build" })),
+    (started("build", january(11)), started("build", january(12))),
+    (started("build", january(11)), cleared("build")),
   )
 
   var desk = launch_desk()
@@ -38,9 +38,9 @@ test "nobody overwrites a change that they haven't seen" {
 
 test "a task isn't removed by someone who hasn't seen that it's finished" {
   var desk = launch_desk()
-  desk.apply("mia", [task("blog", "bo", 1), started("blog", 4)])
-  desk.apply("bo", [finished("blog", 5)], base: 2)
-  expect desk.assess("mia", [:remove_task(OfTask { task: "blog" })], base: 2) fails Refusal {
+  desk.apply("mia", [task("blog", "bo", 1), started("blog", january(4))])
+  desk.apply("bo", [finished("blog", january(5))], base: 2)
+  expect desk.assess("mia", [removal("blog")], base: 2) fails Refusal {
     reason: :conflict,
     names: ["blog"],
   }
@@ -49,7 +49,7 @@ test "a task isn't removed by someone who hasn't seen that it's finished" {
 test "a task isn't handed over by someone who hasn't seen that it's a new one" {
   var desk = launch_desk()
   desk.apply("ann", [task("blog", "ann", 1)])
-  desk.apply("ann", [:remove_task(OfTask { task: "blog" })], base: 2)
+  desk.apply("ann", [removal("blog")], base: 2)
   desk.apply("bo", [task("blog", "bo", 2)], base: 3)
   desk.apply("bo", [lasts("blog", 3)], base: 4)
   expect desk.assess("mia", [give("blog", "mia")], base: 2) fails Refusal {

@@ -1,7 +1,10 @@
-import ./dates { date }
+import ./dates { date, january }
 import ./generated { Step, attempt, schedule_after }
-import ./plan { Change, OfMilestone, OfTask }
-import ./sample { as_of, finished, holiday, lasts, launch, link, promise, started, task, unlink }
+import ./plan { Change }
+import ./sample {
+  as_of, finished, holiday, lasts, launch, link, no_promise, promise, removal, started, task,
+  unlink,
+}
 
 fn moves_of(changes: [Change]) -> Moves { between(Schedule(launch()), Schedule(launch(changes))) }
 
@@ -34,20 +37,22 @@ test "the chain is the one that moved, even if another is now the longest" {
 }
 
 test "a link, a holiday or an actual date moves a task directly" {
-  change = each(link("build", "docs"), holiday(12), started("build", 8), unlink("build", "design"))
+  change = each(
+    link("build", "docs"),
+    holiday(january(12)),
+    started("build", january(8)),
+    unlink("build", "design"),
+  )
   expect causes(moves_of([change])) == ["build via -", "ship via build"]
 }
 
 test "what's added or removed has dates on one side only" {
-  added = moves_of([task("party", "bo", 1, ["ship"]), promise("beta", 20, ["docs"])])
+  added = moves_of([task("party", "bo", 1, ["ship"]), promise("beta", january(20), ["docs"])])
   expect added.tasks[0].from is none and added.end?.chain == ["party"]
   expect added.milestones
     == [MovedMilestone { milestone: "beta", from: none, to: date(1, 8), chain: [] }]
 
-  removed = moves_of([
-    :remove_milestone(OfMilestone { milestone: "launch" }),
-    :remove_task(OfTask { task: "ship" }),
-  ])
+  removed = moves_of([no_promise("launch"), removal("ship")])
   expect removed.tasks[0].to is none and removed.milestones[0].to is none
   expect removed.end?.chain == ["ship"]
 }
@@ -58,16 +63,20 @@ test "reversing a dependency makes no circular chain" {
 }
 
 test "a task that the status date moves has no `via`, even if its dependency moved the same way" {
-  was = Schedule(launch([started("design", 4), finished("design", 6)]))
-  now = Schedule(launch([started("design", 4), finished("design", 7), as_of(11)]))
+  was = Schedule(launch([started("design", january(4)), finished("design", january(6))]))
+  now = Schedule(launch([
+    started("design", january(4)),
+    finished("design", january(7)),
+    as_of(january(11)),
+  ]))
   expected: List<Text> = ["build via -", "design via -", "docs via -", "ship via build"]
   expect causes(between(was, now)) == expected and causes(between(now, was)) == expected
   expect between(was, now).end?.chain == ["build", "ship"]
 }
 
 test "a finish that's reported lets the next task go, as far as the status date" {
-  open = [started("design", 4), as_of(12)]
-  moves = between(Schedule(launch(open)), Schedule(launch(open + [finished("design", 6)])))
+  open = [started("design", january(4)), as_of(january(12))]
+  moves = between(Schedule(launch(open)), Schedule(launch(open + [finished("design", january(6))])))
   expect moves.end?.chain == ["design", "build", "ship"]
 }
 

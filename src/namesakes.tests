@@ -1,18 +1,16 @@
 // Edits about a task that has been removed, when the plan has a namesake: a new task of that name.
 import server/scenarios
 import ./clients { send_edit }
-import ./dates { in_2026 }
-import ./december { Crew, finished, refusal_in, started, with_crew, with_crew_and }
-import ./plan { Change, Name, OfTask, Promise }
-import ./sample { lasts, link, task, unlink }
+import ./dates { december }
+import ./plan { Name }
+import ./sample { finished, lasts, link, promise, removal, started, task, unlink }
+import ./team { Crew, refusal_in, with_crew, with_crew_and }
 
 with scenarios
 
-fn no_docs() -> Change { :remove_task(OfTask { task: "docs" }) }
-
 // Mia removes `docs`, and then adds one of 9 days.
 fn replace_docs(crew: Crew, owner: Name) {
-  crew.send_fresh(crew.mia, [no_docs()])
+  crew.send_fresh(crew.mia, [removal("docs")])
   crew.send_fresh(crew.mia, [task("docs", owner, 9)])
 }
 
@@ -47,14 +45,14 @@ test "an undo doesn't reach a new task, though the new task's own edits can be u
 
 test "nor does a held edit, a dependency that's put back, or an edit from an old base" {
   with_crew_and([task("docs", "ann", 2), link("build", "docs")], crew => {
-    crew.send_fresh(crew.ann, [started("docs", 7), finished("docs", 22)], 202)
+    crew.send_fresh(crew.ann, [started("docs", december(7)), finished("docs", december(22))], 202)
     crew.send_fresh(crew.bo, [unlink("build", "docs")])
     replace_docs(crew, "ann")
     expect crew.shown(2).text_at("blocked.error") == "conflict"
     expect refusal_in(crew.accept(2)) == `conflict ["docs"]`
     expect refusal_in(crew.undo(crew.bo, 3)) == `conflict ["build","docs"]`
-    expect refusal_in(crew.send(crew.ann, [started("docs", 7)])) == `conflict ["docs"]`
-    crew.send_fresh(crew.ann, [started("docs", 7)])
+    expect refusal_in(crew.send(crew.ann, [started("docs", december(7))])) == `conflict ["docs"]`
+    crew.send_fresh(crew.ann, [started("docs", december(7))])
   })
 }
 
@@ -63,7 +61,7 @@ test "someone who added the new task may edit it from an old base, but not undo 
     crew.send_fresh(crew.mia, [lasts("docs", 4)])
     replace_docs(crew, "ann")
     expect refusal_in(crew.undo(crew.mia, 2)) == `conflict ["docs"]`
-    crew.apply(crew.mia, [started("docs", 7)])
+    crew.apply(crew.mia, [started("docs", december(7))])
   })
 }
 
@@ -72,32 +70,35 @@ test "an edit is about a task that its base lacked, if its author added it or it
     adder = each(crew.ann, crew.mia)
     crew.send_fresh(adder, [task("docs", "ann", 2)])
     crew.send_fresh(crew.bo, [link("build", "docs")])
-    expect crew.send(crew.ann, [started("docs", 7), finished("docs", 22)]).status() == 202
+    expect crew.send(crew.ann, [started("docs", december(7)), finished("docs", december(22))])
+        .status()
+      == 202
     crew.send_fresh(crew.bo, [unlink("build", "docs")])
     replace_docs(crew, "ann")
     expect refusal_in(crew.accept(4)) == `conflict ["docs"]`
-    expect crew.send(crew.ann, [started("docs", 7)]).status()
+    expect crew.send(crew.ann, [started("docs", december(7))]).status()
       == if adder.name == "ann" { 409 } else { 201 }
   })
 }
 
 test "a milestone isn't given the new task from a base that had the old one" {
   with_crew_and([task("docs", "ann", 2)], crew => {
-    crew.send_fresh(crew.ann, [no_docs()])
+    crew.send_fresh(crew.ann, [removal("docs")])
     crew.send_fresh(crew.bo, [task("docs", "bo", 9)])
-    manual = Promise { milestone: "manual", promised: in_2026(12, 31), after: ["docs"] }
-    expect refusal_in(crew.send(crew.mia, [:set_milestone(manual)])) == `conflict ["manual"]`
+    manual = promise("manual", december(31), ["docs"])
+    expect refusal_in(crew.send(crew.mia, [manual])) == `conflict ["manual"]`
 
     // This base has neither task.
-    expect send_edit(crew.mia, crew.project, [:set_milestone(manual)], base: 2).status() == 201
+    expect send_edit(crew.mia, crew.project, [manual], base: 2).status() == 201
   })
 }
 
 test "an edit about the old task that's refused for something else keeps that error" {
   with_crew_and([task("docs", "ann", 2)], crew => {
     replace_docs(crew, "ann")
-    expect crew.send(crew.bo, [started("docs", 7)]).status() == 403
-    expect refusal_in(crew.send(crew.ann, [finished("docs", 8)])) == `finish_before_start ["docs"]`
+    expect crew.send(crew.bo, [started("docs", december(7))]).status() == 403
+    expect refusal_in(crew.send(crew.ann, [finished("docs", december(8))]))
+      == `finish_before_start ["docs"]`
     expect crew.send(crew.ann, [link("docs", "design"), link("design", "docs")]).text_at("error")
       == "cycle"
   })
@@ -105,7 +106,7 @@ test "an edit about the old task that's refused for something else keeps that er
 
 test "a task that one edit removes and adds again is still the same task" {
   with_crew_and([task("docs", "ann", 2)], crew => {
-    crew.send_fresh(crew.mia, [no_docs(), task("docs", "ann", 9)])
-    crew.apply(crew.ann, [started("docs", 7)])
+    crew.send_fresh(crew.mia, [removal("docs"), task("docs", "ann", 9)])
+    crew.apply(crew.ann, [started("docs", december(7))])
   })
 }

@@ -2,17 +2,18 @@
 import tasks
 import server/scenarios { Reply, TestClient, kill, start }
 import ./clients { Team, send_acceptance, send_edit, set_up_team, with_server }
-import ./plan { Change, OfTask }
+import ./dates { january }
+import ./plan { Change }
 import ./sample {
-  as_of, finished, give, holiday, lasts, link, no_holiday, no_promise, promise, started, task,
-  unlink,
+  as_of, cleared, finished, give, holiday, lasts, link, no_holiday, no_promise, promise, removal,
+  started, task, unlink,
 }
 
 with scenarios
 
 // Ann's `a` takes the whole week that's promised, and Bo's `b` takes three days of it.
 fn with_team(scene: fn(Team)) {
-  changes = [task("a", "ann", 5), task("b", "bo", 3), promise("m", 15, ["a", "b"])]
+  changes = [task("a", "ann", 5), task("b", "bo", 3), promise("m", january(15), ["a", "b"])]
   with_server(() => scene(set_up_team("2027-01-11", changes)))
 }
 
@@ -69,8 +70,8 @@ test "a dependency that was taken back can't be accepted, even after a restart" 
 
 test "a holiday that was taken back can't be accepted" {
   with_team(team => {
-    team.hold(team.mia, [holiday(13)])
-    team.apply(team.mia, [no_holiday(13)])
+    team.hold(team.mia, [holiday(january(13))])
+    team.apply(team.mia, [no_holiday(january(13))])
     team.expect_overtaken(`["2027-01-13"]`)
     expect team.schedule().json_at("holidays") == "[]"
   })
@@ -78,8 +79,8 @@ test "a holiday that was taken back can't be accepted" {
 
 test "a held status date doesn't overwrite a newer one" {
   with_team(team => {
-    team.hold(team.mia, [as_of(13), lasts("a", 9)])
-    team.apply(team.mia, [as_of(11)])
+    team.hold(team.mia, [as_of(january(13)), lasts("a", 9)])
+    team.apply(team.mia, [as_of(january(11))])
     team.expect_overtaken(`["status_date"]`)
     expect team.schedule().text_at("status_date") == "2027-01-11"
   })
@@ -87,8 +88,8 @@ test "a held status date doesn't overwrite a newer one" {
 
 test "a held promise doesn't overwrite a newer one" {
   with_team(team => {
-    team.hold(team.mia, [promise("m", 13, ["a", "b"])])
-    team.apply(team.mia, [promise("m", 29, ["a", "b"])])
+    team.hold(team.mia, [promise("m", january(13), ["a", "b"])])
+    team.apply(team.mia, [promise("m", january(29), ["a", "b"])])
     team.expect_overtaken(`["m"]`)
     expect team.schedule().text_at("milestones.0.promised") == "2027-01-29"
   })
@@ -96,7 +97,7 @@ test "a held promise doesn't overwrite a newer one" {
 
 test "a held promise doesn't bring back a removed milestone" {
   with_team(team => {
-    team.hold(team.mia, [promise("m", 13, ["a", "b"])])
+    team.hold(team.mia, [promise("m", january(13), ["a", "b"])])
     team.apply(team.mia, [no_promise("m")])
     team.expect_overtaken(`["m"]`)
     expect team.schedule().json_at("milestones") == "[]"
@@ -115,8 +116,8 @@ test "a held handover doesn't overwrite a newer one" {
 
 test "a late actual date that was taken back can't be accepted" {
   with_team(team => {
-    team.hold(team.ann, [started("a", 11), finished("a", 18)])
-    team.apply(team.ann, [:clear_actuals(OfTask { task: "a" }), started("a", each(11, 8))])
+    team.hold(team.ann, [started("a", january(11)), finished("a", january(18))])
+    team.apply(team.ann, [cleared("a"), started("a", january(each(11, 8)))])
     team.expect_overtaken(`["a"]`)
   })
 }
@@ -124,18 +125,14 @@ test "a late actual date that was taken back can't be accepted" {
 test "adding a task again without a dependency takes that back" {
   with_team(team => {
     team.hold(team.bo, [link("b", "a")])
-    team.apply(team.bo, [:remove_task(OfTask { task: "b" }), task("b", "bo", 3)])
+    team.apply(team.bo, [removal("b"), task("b", "bo", 3)])
     team.expect_overtaken(`["b","a"]`)
   })
 }
 
 test "a held edit doesn't remove a task that its author has spoken of since" {
   with_team(team => {
-    team.hold(team.mia, [
-      lasts("a", 9),
-      promise("m", 15, ["a"]),
-      :remove_task(OfTask { task: "b" }),
-    ])
+    team.hold(team.mia, [lasts("a", 9), promise("m", january(15), ["a"]), removal("b")])
     team.apply(team.mia, [each(lasts("b", 3), give("b", "bo"))])
     team.expect_overtaken(`["b"]`)
   })
@@ -143,24 +140,23 @@ test "a held edit doesn't remove a task that its author has spoken of since" {
 
 test "a later edit that agrees blocks nothing, and nor does what it has replaced" {
   with_team(team => {
-    team.hold(team.mia, [lasts("a", 9), give("b", "ann"), promise("n", 29, ["a", "b"])])
-    team.apply(team.mia, [give("b", "mia"), promise("n", 28, ["a"])])
-    team.apply(team.mia, [give("b", "ann"), promise("n", 29, ["b", "a"])])
+    team.hold(team.mia, [lasts("a", 9), give("b", "ann"), promise("n", january(29), ["a", "b"])])
+    team.apply(team.mia, [give("b", "mia"), promise("n", january(28), ["a"])])
+    team.apply(team.mia, [give("b", "ann"), promise("n", january(29), ["b", "a"])])
     expect team.accept(2).status() == 200
   })
 }
 
 test "sending the harmless part of a held edit by itself doesn't block the rest" {
-  removal = Change.remove_task(OfTask { task: "c" })
   part: List<Change> = each(
     [task("d", "ann", 1, ["c"]), link("d", "b")],
-    [task("d", "ann", 1), started("d", 11)],
-    [unlink("c", "b"), removal],
+    [task("d", "ann", 1), started("d", january(11))],
+    [unlink("c", "b"), removal("c")],
     [no_promise("n")],
   )
 
   with_team(team => {
-    team.apply(team.mia, [task("c", "ann", 1, ["b"]), promise("n", 29, ["b"])])
+    team.apply(team.mia, [task("c", "ann", 1, ["b"]), promise("n", january(29), ["b"])])
     team.hold(team.mia, part + [lasts("a", 9)])
     team.apply(team.mia, part)
     expect send_edit(team.mia, team.project, part).status() == 409  // A new edit is still refused.
@@ -177,7 +173,7 @@ test "a held edit doesn't replace a different task of the same name" {
         [task("c", "bo", 1)],
         [task("c", "ann", 2)],
         [task("c", "ann", 1, ["b"])],
-        [task("c", "ann", 1), started("c", 11)],
+        [task("c", "ann", 1), started("c", january(11))],
       ),
     )
 
@@ -192,8 +188,7 @@ test "a held handover that stood is blocked once the task has been made again" {
     team.apply(team.mia, [give("c", "bo"), give("c", "ann")])
     expect not team.mia.get("{team.project}/edits/3").contains("blocked")
 
-    expect send_edit(team.ann, team.project, [:remove_task(OfTask { task: "c" })], base: 3).status()
-      == 201
+    expect send_edit(team.ann, team.project, [removal("c")], base: 3).status() == 201
     expect send_edit(team.bo, team.project, [task("c", "bo", 1)], base: 4).status() == 201
     expect team.accept(3).text_at("error") == "conflict"
     expect team.schedule().text_at("tasks.2.owner") == "bo"

@@ -1,11 +1,11 @@
 // Delays on other chains than the one that sets a milestone's date.
 import server/scenarios { Reply }
 import ./clients { add_to_team, blame_in, create_project, send_edit, sign_up, with_server }
-import ./dates { in_2026, january }
-import ./december { with_crew_and }
+import ./dates { december, january }
 import ./desk { Desk }
-import ./plan { Change, Name, Plan, Promise, WorkingDays }
-import ./sample { as_of, finished, holiday, lasts, link, promise, started, task }
+import ./plan { Change, Name, Plan, WorkingDays }
+import ./sample { as_of, holiday, lasts, link, promise, ran, started, task }
+import ./team { with_crew_and }
 
 //   api (Ann) --> test (Cy)
 //   ui (Bo) ---/
@@ -15,7 +15,7 @@ fn side_by_side(api: WorkingDays = 3, tester: Name = "cy") -> List<Change> {
     task("api", "ann", api),
     task("ui", "bo", 3),
     task("test", tester, 3, ["api", "ui"]),
-    promise("launch", 21, ["test"]),
+    promise("launch", january(21), ["test"]),
   ]
 }
 
@@ -70,7 +70,7 @@ test "a chain that's only late by a delay that it shares isn't named" with scena
       task("api", "ann", 5, ["spec"]),
       task("ui", "bo", 3, ["spec"]),
       task("test", "cy", 2, ["api", "ui"]),
-      promise("launch", 21, ["test"]),
+      promise("launch", january(21), ["test"]),
     ]
 
     held = send_in_turn(plan, [
@@ -84,9 +84,16 @@ test "a chain that's only late by a delay that it shares isn't named" with scena
 
 test "each of a milestone's own tasks can be named" with scenarios {
   with_server(() => {
-    plan = [task("api", "ann", 3), task("ui", "bo", 3), promise("launch", 15, ["api", "ui"])]
-    held =
-      send_in_turn(plan, [("ann", lasts("api", 5)), ("bo", lasts("ui", 5)), ("mia", holiday(13))])
+    plan = [
+      task("api", "ann", 3),
+      task("ui", "bo", 3),
+      promise("launch", january(15), ["api", "ui"]),
+    ]
+    held = send_in_turn(plan, [
+      ("ann", lasts("api", 5)),
+      ("bo", lasts("ui", 5)),
+      ("mia", holiday(january(13))),
+    ])
     expect blame_in(held) == ("2027-01-18", [(2, "api"), (3, "ui")])
   })
 }
@@ -100,13 +107,13 @@ fn named(edits: [List<Change>], last: [Change] = [lasts("test", 5)]) -> List<Tex
   desk.assess("mia", last).breaks[0].together_with.map(it => "{it.number} {it.task else "-"}")
 }
 
-fn done(name: Name, day: Int) -> List<Change> { [started(name, 11), finished(name, day)] }
-
 test "parallel overruns, late starts and new tasks are named too" {
-  expect named([done("api", 15), done("ui", 15)]) == ["2 api", "3 ui"]
-  expect named([done("api", 15), done("ui", 14)]) == ["2 api"]
-  expect named([[started("api", 13)], [started("ui", 13)]]) == ["2 api", "3 ui"]
-  expect named([[started("api", 13)], [started("ui", 12)]]) == ["2 api"]
+  expect named([ran("api", january(11), january(15)), ran("ui", january(11), january(15))])
+    == ["2 api", "3 ui"]
+  expect named([ran("api", january(11), january(15)), ran("ui", january(11), january(14))])
+    == ["2 api"]
+  expect named([[started("api", january(13))], [started("ui", january(13))]]) == ["2 api", "3 ui"]
+  expect named([[started("api", january(13))], [started("ui", january(12))]]) == ["2 api"]
 
   api = [lasts("api", 6)]
   expect named([api, [task("art", "bo", 5)], [link("test", "art")]]) == ["2 api", "3 art", "4 test"]
@@ -114,7 +121,11 @@ test "parallel overruns, late starts and new tasks are named too" {
 }
 
 test "parallel rises stay named as the work is reported" {
-  reports = [done("api", 15), done("ui", 15), [started("test", 18)]].filter(_ => each(true, false))
+  reports = [
+    ran("api", january(11), january(15)),
+    ran("ui", january(11), january(15)),
+    [started("test", january(18))],
+  ].filter(_ => each(true, false))
   expect named([[lasts("api", 5)], [lasts("ui", 5)]] + reports) == ["2 api", "3 ui"]
 }
 
@@ -124,15 +135,16 @@ test "an edit shows its task on the chain, or else its earliest, with ties going
 
   art = [task("art", "bo", 5), link("test", "art")]
   expect named([[lasts("api", 7)], [lasts("ui", 6)] + art]) == ["2 api", "3 art"]
-  expect named([[lasts("api", 5)], [holiday(12), lasts("ui", 5)]]) == ["2 api", "3 ui"]
+  expect named([[lasts("api", 5)], [holiday(january(12)), lasts("ui", 5)]]) == ["2 api", "3 ui"]
 }
 
 test "a chain that's only late by a new holiday isn't named" {
-  expect named([[lasts("api", 5)], [lasts("ui", 4)], [holiday(12)]]) == ["2 api", "4 -"]
+  expect named([[lasts("api", 5)], [lasts("ui", 4)], [holiday(january(12))]]) == ["2 api", "4 -"]
 }
 
 test "a holiday that only a late chain beside the first one meets is named" {
-  expect named([[started("api", 18)], [lasts("ui", 5)], [holiday(12)]]) == ["2 api", "3 ui", "4 -"]
+  expect named([[started("api", january(18))], [lasts("ui", 5)], [holiday(january(12))]])
+    == ["2 api", "3 ui", "4 -"]
 }
 
 test "a rise is undone to the lowest estimate before it" {
@@ -142,7 +154,7 @@ test "a rise is undone to the lowest estimate before it" {
     [lasts("api", 6)],
     [lasts("ui", 5)],
   ]
-  expect named(edits, [holiday(12), holiday(13)]) == ["3 test", "4 api"]
+  expect named(edits, [holiday(january(12)), holiday(january(13))]) == ["3 test", "4 api"]
 }
 
 test "an estimate that the held edit restates counts toward what it would do by itself" {
@@ -154,7 +166,7 @@ test "parallel delays from before the latest promise are named if the edit was h
   edits: List<List<Change>> = [
     [lasts("api", 5)],
     [lasts("ui", 5)],
-    [promise("launch", 20, ["test"])],
+    [promise("launch", january(20), ["test"])],
   ]
   expect named(edits) == ["2 api", "3 ui", "4 -"]
   expect named(edits, [lasts("test", 7)]).is_empty()
@@ -164,23 +176,28 @@ test "other chains are judged from the status date" {
   // Only with the status date does a day more for `ui` miss the promise.
   rises: List<List<Change>> = [[lasts("api", 5)], [lasts("ui", 4)]]
   expect named(rises) == ["2 api"]
-  expect named(rises + [[as_of(12)]]) == ["2 api", "3 ui", "4 api"]
+  expect named(rises + [[as_of(january(12))]]) == ["2 api", "3 ui", "4 api"]
 }
 
 test "a rise beside the chain isn't named if the status date would hold its task back anyway" {
-  edits: List<List<Change>> = [[lasts("api", 7)], [lasts("ui", 5), started("ui", 11)]]
-  expect named(edits + [[started("api", 11), as_of(14)]]) == ["2 api", "3 ui"]
-  expect named(edits + [[started("api", 11), as_of(each(15, 18))]]) == ["2 api"]
+  edits: List<List<Change>> = [[lasts("api", 7)], [lasts("ui", 5), started("ui", january(11))]]
+  expect named(edits + [[started("api", january(11)), as_of(january(14))]]) == ["2 api", "3 ui"]
+  expect named(edits + [[started("api", january(11)), as_of(january(each(15, 18)))]]) == ["2 api"]
 }
 
 test "another chain names neither the status date, nor a holiday before it" {
-  edits: List<List<Change>> = [[started("api", 18)], [lasts("ui", 4)], [holiday(12)], [as_of(14)]]
+  edits: List<List<Change>> = [
+    [started("api", january(18))],
+    [lasts("ui", 4)],
+    [holiday(january(12))],
+    [as_of(january(14))],
+  ]
   expect named(edits) == ["2 api", "3 ui"]
 }
 
 test "each broken promise names the delays on its own chain" with scenarios {
-  beta = Promise { milestone: "beta", promised: in_2026(12, 23), after: ["build"] }
-  with_crew_and([:set_milestone(beta)], crew => {
+  beta = promise("beta", december(23), ["build"])
+  with_crew_and([beta], crew => {
     crew.send_fresh(crew.ann, [lasts("design", 7)])
     crew.send_fresh(crew.cy, [lasts("test", 6)])
     held = send_edit(crew.bo, crew.project, [lasts("build", 7)], crew.revision())

@@ -6,10 +6,9 @@ import ./blame/breaches { Breach }
 import ./calendar { Calendar }
 import ./dates { january }
 import ./desk { Desk }
-import ./plan { Change, Name, Plan, Promise }
-import ./sample { as_of, editor, lasts, started, task }
+import ./plan { Change, Name, Plan }
+import ./sample { as_of, lasts, promise, started, task }
 import ./schedule { Schedule }
-import ./views { date_of }
 
 // A task only waits for those before it here, which isn't the order of their names.
 const names: List<Name> = ["e", "b", "g", "a", "f", "d", "c"]
@@ -93,12 +92,12 @@ fn changes_of(estimates: Estimates) -> List<Change> {
 // The project after all but the held edit.
 fn Case.desk(self) -> Desk? {
   due = try Calendar([]).nth_working_day(january(4), @due)
-  pledge = Change.set_milestone(Promise { milestone: "end", promised: date_of(due), after: @ends })
+  pledge = promise("end", due, @ends)
   var desk = Desk { plan: Plan { start: january(4) } }
   tasks = names.map(it => task(it, "mia", @planned[it], @after[it]))
-  desk.apply("mia", tasks + @begun.map(it => started(it, 4)) + [pledge], base: 0)
+  desk.apply("mia", tasks + @begun.map(it => started(it, january(4))) + [pledge], base: 0)
   for changed in @edits { desk.apply("mia", changes_of(changed)) }
-  if @gone > 0 { desk.apply("mia", [as_of(4 + @gone)]) }
+  if @gone > 0 { desk.apply("mia", [as_of(january(4 + @gone))]) }
   desk
 }
 
@@ -206,7 +205,7 @@ test "the rises before a late start are named just if a prompt start wouldn't ha
     for name in tardy {
       could = Schedule(desk.plan).dates[name].start
       day = Calendar([]).nth_working_day(could, 2 + rng.below(2)) else continue
-      desk.apply("mia", [started(name, min(day - january(1) + 1, 31))]) catch _ { continue }
+      desk.apply("mia", [started(name, min(day, january(31)))]) catch _ { continue }
     }
 
     assessment = desk.assess("mia", changes_of(case.held)) catch _ { continue }

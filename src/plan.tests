@@ -1,6 +1,7 @@
-import ./dates { date, january }
+import ./dates { january }
 import ./sample {
-  as_of, editor, finished, holiday, lasts, launch, link, needs, promise, started, task, unlink,
+  as_of, cleared, editor, finished, give, holiday, lasts, launch, link, needs, no_holiday,
+  no_promise, promise, removal, started, task, unlink,
 }
 
 test "an owner edits their own task, and nobody else's" {
@@ -8,10 +9,10 @@ test "an owner edits their own task, and nobody else's" {
     lasts("build", 6),
     link("build", "docs"),
     unlink("build", "design"),
-    started("build", 7),
-    finished("build", 8),
-    Change.clear_actuals(OfTask { task: "build" }),
-    Change.remove_task(OfTask { task: "build" }),
+    started("build", january(7)),
+    finished("build", january(8)),
+    cleared("build"),
+    removal("build"),
     task("test", "bo", 1),
   )
 
@@ -21,15 +22,15 @@ test "an owner edits their own task, and nobody else's" {
 
 test "owners, holidays, milestones and the status date are for the manager" {
   change = each(
-    Change.set_owner(NewOwner { task: "build", owner: "ann" }),
-    holiday(5),
-    Change.remove_holiday(Holiday { date: date(1, 6) }),
-    promise("launch", 29, ["ship"]),
-    Change.remove_milestone(OfMilestone { milestone: "launch" }),
-    as_of(5),
+    give("build", "ann"),
+    holiday(january(5)),
+    no_holiday(january(6)),
+    promise("launch", january(29), ["ship"]),
+    no_promise("launch"),
+    as_of(january(5)),
   )
 
-  plan = launch([holiday(6)])
+  plan = launch([holiday(january(6))])
   expect plan.edited(editor("mia"), [change]) != plan
   expect plan.edited(editor("bo"), [change]) fails Refusal { reason: :not_allowed, .. }
 }
@@ -43,34 +44,31 @@ test "a new task is its author's, unless they name a teammate" {
 
 test "what a change names has to exist" {
   expect launch([lasts("x", 1)]) fails Refusal { reason: :unknown_task, names: ["x"] }
-  expect launch([:remove_task(OfTask { task: "x" })]) fails Refusal { reason: :unknown_task, .. }
-  expect launch([:remove_milestone(OfMilestone { milestone: "x" })]) fails Refusal {
-    reason: :unknown_milestone,
-    ..,
-  }
+  expect launch([removal("x")]) fails Refusal { reason: :unknown_task, .. }
+  expect launch([no_promise("x")]) fails Refusal { reason: :unknown_milestone, .. }
 }
 
 test "a dependency or a holiday is only listed once" {
   expect launch([link("build", "design"), unlink("build", "docs")]) == launch()
   expect launch([task("x", "bo", 1, ["docs", "build", "docs"])]).tasks["x"].after.size == 2
-  expect launch([holiday(5), holiday(5)]).holidays == [january(5)]
+  expect launch([holiday(january(5)), holiday(january(5))]).holidays == [january(5)]
 }
 
 test "an actual date is no later than tomorrow in UTC" {
   ann = Editor { ..editor("ann"), today: january(4) }
-  expect launch().edited(ann, [started("design", 5)]).tasks["design"].actual_start == january(5)
-  expect launch().edited(ann, [each(started("design", 6), finished("design", 6))]) fails Refusal {
-    reason: :in_the_future,
-    ..,
-  }
+  expect launch().edited(ann, [started("design", january(5))]).tasks["design"].actual_start
+    == january(5)
+  expect launch().edited(ann, [
+    each(started("design", january(6)), finished("design", january(6))),
+  ]) fails Refusal { reason: :in_the_future, .. }
 }
 
 test "the status date may move either way, up to tomorrow in UTC" {
   mia = Editor { ..editor("mia"), today: january(11) }
   expect launch().status_date is none
-  expect launch().edited(mia, [as_of(12)]).status_date == january(12)
-  expect launch([as_of(12)]).edited(mia, [as_of(1)]).status_date == january(1)
-  expect launch().edited(mia, [as_of(13)]) fails Refusal {
+  expect launch().edited(mia, [as_of(january(12))]).status_date == january(12)
+  expect launch([as_of(january(12))]).edited(mia, [as_of(january(1))]).status_date == january(1)
+  expect launch().edited(mia, [as_of(january(13))]) fails Refusal {
     reason: :in_the_future,
     names: ["status_date"],
   }
@@ -79,21 +77,26 @@ test "the status date may move either way, up to tomorrow in UTC" {
 fn building(changes: [Change]) -> Int { launch(changes).tasks["build"].duration }
 
 test "days left are added to the working days since the recorded start" {
-  expect building([started("build", 7), needs("build", 2, from: 7)]) == 2
-  expect building([started("build", 7), needs("build", 2, from: each(9, 10, 11))]) == 4
-  expect building([started("build", 9), needs("build", 2, from: 12)]) == 3  // from a Saturday
-  expect building([started("build", 1), needs("build", 2, from: 5)]) == 4   // before the project
+  expect building([started("build", january(7)), needs("build", 2, from: january(7))]) == 2
+  expect building([started("build", january(7)), needs("build", 2, from: january(each(9, 10, 11)))])
+    == 4
+
+  // from a Saturday
+  expect building([started("build", january(9)), needs("build", 2, from: january(12))]) == 3
+
+  // before the project
+  expect building([started("build", january(1)), needs("build", 2, from: january(5))]) == 4
 }
 
 test "days left are counted on the plan as the edit's earlier changes leave it" {
-  (start, left) = (started("build", 7), needs("build", 2, from: 12))
-  expect building([start, holiday(8), left]) == 4
-  expect building([start, left, holiday(8), started("build", 8)]) == 5
+  (start, left) = (started("build", january(7)), needs("build", 2, from: january(12)))
+  expect building([start, holiday(january(8)), left]) == 4
+  expect building([start, left, holiday(january(8)), started("build", january(8))]) == 5
   expect building([start, left, lasts("build", 9)]) == 9
 }
 
 test "days left are for a task's owner or the manager" {
-  (plan, left) = (launch([started("build", 7)]), needs("build", 1, from: 8))
+  (plan, left) = (launch([started("build", january(7))]), needs("build", 1, from: january(8)))
   expect plan.edited(editor(each("bo", "mia")), [left]).tasks["build"].duration == 2
   expect plan.edited(editor("ann"), [left]) fails Refusal { reason: :not_allowed, .. }
 }
@@ -107,13 +110,14 @@ fn refusal_of(before: [Change], left: Change) -> Text {
 }
 
 test "days left are refused in the future, then out of progress, then past 10,000 days" {
-  start = started("build", 7)
-  expect refusal_of([], needs("x", 1, from: 13)) == "unknown_task x"
-  expect refusal_of([], needs("build", 10_000, from: 13)) == "in_the_future build"
-  idle: List<Change> = each([], [started("build", 13)], [start, finished("build", 13)])
-  expect refusal_of(idle, needs("build", 10_000, from: 12)) == "not_in_progress build"
-  expect refusal_of([start], needs("build", 9_998, from: 12)) == "too_large build"
-  expect refusal_of([start], needs("build", 9_997, from: 12)) == "none"
+  start = started("build", january(7))
+  expect refusal_of([], needs("x", 1, from: january(13))) == "unknown_task x"
+  expect refusal_of([], needs("build", 10_000, from: january(13))) == "in_the_future build"
+  idle: List<Change> =
+    each([], [started("build", january(13))], [start, finished("build", january(13))])
+  expect refusal_of(idle, needs("build", 10_000, from: january(12))) == "not_in_progress build"
+  expect refusal_of([start], needs("build", 9_998, from: january(12))) == "too_large build"
+  expect refusal_of([start], needs("build", 9_997, from: january(12))) == "none"
 }
 
 // Adds `count` more of something to the sample plan.
@@ -126,7 +130,7 @@ fn fill_to(room: Size, make: fn(Int) -> Change) {
 
 test "a plan can reach each of its limits, but not pass it" {
   fill_to(996, i => task("t{i}", "bo", 1))
-  fill_to(49, i => promise("m{i}", 19, ["ship"]))
+  fill_to(49, i => promise("m{i}", january(19), ["ship"]))
   fill_to(1_000, i => :add_holiday(Holiday { date: time.Date.from_day_number(i) }))
   fill_to(9_995, i => link(["design", "build", "docs", "ship"][i % 4], "t{i}"))
 }

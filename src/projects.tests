@@ -2,8 +2,7 @@ import server/scenarios { anonymous }
 import ./clients {
   Team, add_to_team, create_project, send_edit, set_up_launch, sign_up, with_server,
 }
-import ./plan { NewOwner }
-import ./sample { lasts }
+import ./sample { give, lasts }
 
 with scenarios
 
@@ -45,7 +44,7 @@ test "a member can be removed once their tasks have other owners" {
     Team { project, mia, ann, bo } = set_up_launch()
     expect mia.delete("{project}/team/mia").text_at("error") == "is_manager"
     expect mia.delete("{project}/team/bo").text_at("error") == "owns_tasks"
-    _ = send_edit(mia, project, [:set_owner(NewOwner { task: "build", owner: "ann" })])
+    _ = send_edit(mia, project, [give("build", "ann")])
     expect ann.delete("{project}/team/bo").status() == 403
     expect mia.delete("{project}/team/bo").json_at("team") == `["mia","ann"]`
     expect mia.delete("{project}/team/bo").status() == 404

@@ -1,9 +1,10 @@
 // Edits that both add time to a chain and take some off it.
 import server/scenarios { kill, start }
 import ./clients { blame_in, send_edit }
-import ./december { as_of, holiday, no_holiday, ran, started, with_crew, with_crew_and }
-import ./plan { Change, Name, OfTask }
-import ./sample { lasts, link, task, unlink }
+import ./dates { december }
+import ./plan { Change }
+import ./sample { as_of, holiday, lasts, link, no_holiday, ran, removal, started, task, unlink }
+import ./team { with_crew, with_crew_and }
 
 with scenarios
 
@@ -27,8 +28,6 @@ fn swapped() -> List<Change> {
   ]
 }
 
-fn removal(task: Name) -> Change { :remove_task(OfTask { task }) }
-
 test "an edit that shortened the chain isn't named" {
   with_crew(crew => {
     crew.send_fresh(crew.mia, [lasts("design", 6), lasts("build", 1)])
@@ -44,11 +43,14 @@ test "nor is one that moves days, splits a task or swaps two" {
 }
 
 test "nor one that moves a holiday, even again or inside a finished task" {
-  with_crew_and([holiday(10)], crew => {
-    if each(false, true) { crew.send_fresh(crew.ann, ran("design", 7, 14)) }
-    crew.send_fresh(crew.mia, [no_holiday(10), holiday(11)])
+  with_crew_and([holiday(december(10))], crew => {
+    if each(false, true) {
+      crew.send_fresh(crew.ann, ran("design", december(7), december(14)))
+    }
+
+    crew.send_fresh(crew.mia, [no_holiday(december(10)), holiday(december(11))])
     expect crew.named(crew.cy, [lasts("test", 10)]).is_empty()
-    crew.send_fresh(crew.mia, [no_holiday(11), holiday(9)])
+    crew.send_fresh(crew.mia, [no_holiday(december(11)), holiday(december(9))])
     expect crew.named(crew.cy, [lasts("test", 10)]).is_empty()
   })
 }
@@ -65,10 +67,10 @@ test "nor one that renames a task, merges two, or makes up for its own late star
           removal("design"),
         ],
         [lasts("build", 10), unlink("build", "design"), removal("design")],
-        [started("design", 9), lasts("design", 3)],
-        ran("design", 7, 15) + [lasts("build", 3)],
-        ran("design", 7, 9) + [lasts("build", 7)],
-        [as_of(9), lasts("build", 3)],
+        [started("design", december(9)), lasts("design", 3)],
+        ran("design", december(7), december(15)) + [lasts("build", 3)],
+        ran("design", december(7), december(9)) + [lasts("build", 7)],
+        [as_of(december(9)), lasts("build", 3)],
       ),
     )
 
@@ -92,9 +94,14 @@ test "one that added more than it took off is named, and another edit's cut excu
 }
 
 test "a cut only counts if it took time off that chain" {
-  with_crew_and([task("docs", "ann", 3), link("build", "docs"), holiday(10)], crew => {
-    crew.send_fresh(crew.ann, ran("design", 7, 14))
-    cut = each(lasts("docs", 1), unlink("build", "docs"), lasts("design", 2), no_holiday(10))
+  with_crew_and([task("docs", "ann", 3), link("build", "docs"), holiday(december(10))], crew => {
+    crew.send_fresh(crew.ann, ran("design", december(7), december(14)))
+    cut = each(
+      lasts("docs", 1),
+      unlink("build", "docs"),
+      lasts("design", 2),
+      no_holiday(december(10)),
+    )
     crew.send_fresh(crew.mia, [lasts("build", 6), cut])
     expect crew.named(crew.cy, [lasts("test", 10)]).has("3 build")
   })
@@ -102,7 +109,7 @@ test "a cut only counts if it took time off that chain" {
 
 test "nor does it count for a task that the status date holds back anyway" {
   with_crew(crew => {
-    crew.send_fresh(crew.mia, [started("design", 7), as_of(14)])
+    crew.send_fresh(crew.mia, [started("design", december(7)), as_of(december(14))])
     crew.send_fresh(crew.mia, [lasts("design", 3), lasts("build", 6)])
     expect crew.named(crew.cy, [lasts("test", 10)]) == ["2 design", "3 build"]
   })
@@ -135,7 +142,7 @@ test "an edit that takes back a rise, and adds its days elsewhere, is named in i
   with_crew(crew => {
     (rise, move, named): (Change, List<Change>, Text) = each(
       (lasts("design", 7), [lasts("design", 5), lasts("build", 7)], "3 build"),
-      (holiday(10), [no_holiday(10), holiday(11)], "3 -"),
+      (holiday(december(10)), [no_holiday(december(10)), holiday(december(11))], "3 -"),
       (lasts("design", 9), [lasts("design", 7), lasts("build", 7)], "2 design"),
     )
 
@@ -168,7 +175,7 @@ test "an edit is weighed on each late chain by itself" {
 test "a late start that's made up for doesn't hide the rise before it" {
   with_crew(crew => {
     crew.send_fresh(crew.ann, [lasts("design", 9)])
-    crew.send_fresh(crew.bo, [started("build", 21), lasts("build", 4)])
+    crew.send_fresh(crew.bo, [started("build", december(21)), lasts("build", 4)])
     expect crew.named(crew.cy, [lasts("test", 6)]) == ["2 design"]
   })
 }
@@ -185,7 +192,7 @@ test "moved days and an undone holiday aren't named beside a rise, even after a 
   with_crew_and([task("docs", "ann", 10), link("test", "docs")], crew => {
     crew.send_fresh(crew.mia, moved())
     crew.send_fresh(crew.ann, [lasts("docs", 13)])
-    crew.send_fresh(crew.mia, [holiday(25)])
+    crew.send_fresh(crew.mia, [holiday(december(25))])
     expect crew.undo(crew.mia, 4).status() == 201
     held = send_edit(crew.cy, crew.project, [lasts("test", 7)], crew.revision())
     expect blame_in(held) == ("2027-01-01", [(3, "docs")])

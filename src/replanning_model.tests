@@ -3,8 +3,8 @@
 import random { Rng }
 import ./dates { date, january }
 import ./desk { Desk }
-import ./plan { Change, Name, OfTask, Plan, Promise }
-import ./sample { holiday, lasts, link, no_holiday, task, unlink }
+import ./plan { Change, Name, Plan }
+import ./sample { holiday, lasts, link, no_holiday, promise, removal, task, unlink }
 
 data Job { name: Name, days: Int }
 data Line { jobs: List<Job>, holidays: List<Int> = [], made: Int = 0 }
@@ -47,9 +47,9 @@ fn Line.changes_from(self, was: Line) -> List<Change> {
   })
     + was.links().map(it => unlink(it.0, it.1))
     + @links().map(it => link(it.0, it.1))
-    + gone.map(it => Change.remove_task(OfTask { task: it }))
-    + was.holidays.map(no_holiday)
-    + @holidays.map(holiday)
+    + gone.map(it => removal(it))
+    + was.holidays.map(day => no_holiday(january(day)))
+    + @holidays.map(day => holiday(january(day)))
 }
 
 // Edit n moved the forecast by `delays[n - 2]` days. The edit that's held is far too long.
@@ -57,9 +57,9 @@ data Outcome { delays: List<Int>, named: List<Int> }
 
 fn outcome_of(edit_count: Int, tweaks: [Tweak], edit rng: Rng) -> Outcome {
   var line = Line { jobs: ["a", "b", "c", "d"].map(name => Job { name, days: 3 }), holidays: [5] }
-  launch = Promise { milestone: "launch", promised: date(2, 26), after: ["end"] }
+  launch = promise("launch", date(2, 26).day_number(), ["end"])
   var desk = Desk { plan: Plan { start: january(4) } }, delays = List<Int>()
-  first = [task("end", "mia", 1)] + line.changes_from(Line { jobs: [] }) + [:set_milestone(launch)]
+  first = [task("end", "mia", 1)] + line.changes_from(Line { jobs: [] }) + [launch]
   desk.apply("mia", first, base: 0)
 
   held = [lasts("end", 60)]

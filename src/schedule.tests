@@ -2,8 +2,10 @@ import time
 import ./calendar { last_day }
 import ./dates { january }
 import ./generated { DatedStep, DayOfMonth, attempt, dated_schedule_after }
-import ./plan { Change, OfTask }
-import ./sample { as_of, editor, finished, holiday, lasts, launch, link, promise, started, task }
+import ./plan { Change }
+import ./sample {
+  as_of, editor, finished, holiday, lasts, launch, link, promise, removal, started, task,
+}
 
 fn from_to(start: Int, finish: Int) -> Dates {
   Dates { start: january(start), finish: january(finish) }
@@ -22,50 +24,58 @@ test "a task starts on the first working day after its last dependency" {
 test "an empty plan has no end" { expect Schedule(Plan { start: january(4) }).end() is none }
 
 test "a milestone is reached with the last of its tasks" {
-  schedule = Schedule(launch([promise("beta", 20, ["docs", "build", "design"])]))
+  schedule = Schedule(launch([promise("beta", january(20), ["docs", "build", "design"])]))
   expect schedule.forecast(schedule.plan.milestones["beta"]) == january(13)
 }
 
 test "holidays delay a start and stretch a task" {
-  expect dates_of("design", [holiday(4)]) == from_to(5, 7)
-  expect dates_of("build", [holiday(7), holiday(12)]) == from_to(8, 15)
+  expect dates_of("design", [holiday(january(4))]) == from_to(5, 7)
+  expect dates_of("build", [holiday(january(7)), holiday(january(12))]) == from_to(8, 15)
 }
 
 test "actual dates stay put, whatever else changes" {
-  other = each(lasts("design", 9), holiday(5), holiday(9))
-  actuals = [started("design", 5), finished("design", 9)]  // The 9th is a Saturday.
+  other = each(lasts("design", 9), holiday(january(5)), holiday(january(9)))
+
+  // The 9th is a Saturday.
+  actuals = [started("design", january(5)), finished("design", january(9))]
   expect dates_of("design", [other] + actuals) == from_to(5, 9)
   expect dates_of("docs", [other] + actuals) == from_to(11, 12)
 }
 
 test "a start that's recorded on a day off stays, but the day doesn't count" {
-  expect dates_of("docs", [started("docs", 9)]) == from_to(9, 12)
+  expect dates_of("docs", [started("docs", january(9))]) == from_to(9, 12)
 }
 
 test "a task may really have started before the project, but none is planned to" {
-  early = Plan { ..launch([started("design", 4), finished("design", 5)]), start: january(11) }
+  early = Plan {
+    ..launch([started("design", january(4)), finished("design", january(5))]),
+    start: january(11),
+  }
+
   expect Schedule(early).dates["design"] == from_to(4, 5)
   expect Schedule(early).dates["docs"] == from_to(11, 12)
 }
 
 test "a recorded start can't come before a dependency's finish" {
   too_early = Refusal { reason: :started_too_early, names: ["docs", "design"] }
-  expect Schedule(launch([started("docs", 6)])) fails e and e == too_early
-  expect Schedule(launch([started("docs", 7), lasts("design", 4)])) fails e and e == too_early
+  expect Schedule(launch([started("docs", january(6))])) fails e and e == too_early
+  expect Schedule(launch([started("docs", january(7)), lasts("design", 4)])) fails e
+    and e == too_early
 }
 
 test "a recorded finish needs a start that isn't after it" {
-  expect Schedule(launch([finished("design", 6)])) fails Refusal {
+  expect Schedule(launch([finished("design", january(6))])) fails Refusal {
     reason: :finish_before_start,
     ..,
   }
 
-  expect Schedule(launch([started("design", 7), finished("design", 6)])) fails Refusal {
-    reason: :finish_before_start,
-    ..,
-  }
+  expect Schedule(launch([
+    started("design", january(7)),
+    finished("design", january(6)),
+  ])) fails Refusal { reason: :finish_before_start, .. }
 
-  expect dates_of("design", [started("design", 6), finished("design", 6)]) == from_to(6, 6)
+  expect dates_of("design", [started("design", january(6)), finished("design", january(6))])
+    == from_to(6, 6)
 }
 
 test "a cycle is refused, and named" {
@@ -77,7 +87,7 @@ test "a cycle is refused, and named" {
 
 test "a task that something waits for has to exist" {
   expect Schedule(launch([link("docs", "x")])) fails Refusal { reason: :unknown_task, names: ["x"] }
-  expect Schedule(launch([:remove_task(OfTask { task: each("docs", "ship") })])) fails Refusal {
+  expect Schedule(launch([removal(each("docs", "ship"))])) fails Refusal {
     reason: :unknown_task,
     ..,
   }
@@ -92,16 +102,24 @@ test "a plan can't run past the end of the calendar" {
 }
 
 test "work that hasn't been reported waits for the first working day from the status date" {
-  expect dates_of("design", [as_of(each(1, 4))]) == from_to(4, 6)
-  expect dates_of("design", [as_of(9), holiday(11)]) == from_to(12, 14)
-  expect dates_of("design", [as_of(6), started("design", 4)]) == from_to(4, 6)
-  expect dates_of("design", [as_of(9), started("design", 4)]) == from_to(4, 11)
-  expect dates_of("design", [as_of(9), started("design", 4), finished("design", 5)])
-    == from_to(4, 5)
+  expect dates_of("design", [as_of(january(each(1, 4)))]) == from_to(4, 6)
+  expect dates_of("design", [as_of(january(9)), holiday(january(11))]) == from_to(12, 14)
+  expect dates_of("design", [as_of(january(6)), started("design", january(4))]) == from_to(4, 6)
+  expect dates_of("design", [as_of(january(9)), started("design", january(4))]) == from_to(4, 11)
+  expect dates_of("design", [
+    as_of(january(9)),
+    started("design", january(4)),
+    finished("design", january(5)),
+  ]) == from_to(4, 5)
 }
 
 test "all that a started task waits for is presumed over, and nothing else is" {
-  changes = [task("blog", "bo", 1, ["design"]), started("build", 7), started("ship", 14), as_of(20)]
+  changes = [
+    task("blog", "bo", 1, ["design"]),
+    started("build", january(7)),
+    started("ship", january(14)),
+    as_of(january(20)),
+  ]
   expect dates_of("design", changes) == from_to(4, 6) and dates_of("docs", changes) == from_to(7, 8)
   expect dates_of("build", changes) == from_to(7, 13)
   expect dates_of("ship", changes) == from_to(14, 20)
@@ -159,7 +177,7 @@ test "a status date is taken whatever is unreported, and refuses no other edit" 
   next: DatedStep,
 ) {
   before = dated_schedule_after(steps)
-  expect attempt(before, [as_of(day)]) is some(after)
+  expect attempt(before, [as_of(january(day))]) is some(after)
     and (attempt(after, [next.change()]) is none) == (attempt(before, [next.change()]) is none)
 }
 

@@ -1,7 +1,7 @@
 // These tests break each rule in `State.rules` on purpose. The routes never do, so nothing else
 // would notice if a rule were weakened or removed.
+import ./dates { january }
 import ./history { Stamp, Write }
-import ./plan { Change }
 import ./sample { give, holiday, lasts, launch, no_promise, task }
 
 // In these tests, a user's id is their name.
@@ -86,7 +86,7 @@ test "a member changes only their own tasks, and sends edits in their own name" 
     lasts("docs", 1),
     give("build", "ann"),
     task("x", "ann", 1),
-    holiday(29),
+    holiday(january(29)),
     no_promise("launch"),
   )
   (user_id, author) = (each("bo", "mia"), each("bo", "mia"))

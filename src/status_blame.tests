@@ -1,14 +1,15 @@
 // Who is named in a project that has a status date.
 import server/scenarios
 import ./clients { blame_in }
-import ./december { with_crew }
+import ./dates { december, january }
 import ./desk { launch_desk }
-import ./plan { Change, OfTask }
-import ./sample { as_of, finished, holiday, lasts, link, promise, started, task }
+import ./plan { Change }
+import ./sample { as_of, cleared, finished, holiday, lasts, link, promise, started, task }
+import ./team { with_crew }
 
 test "a status date is named with the task that it held back" with scenarios {
   with_crew(crew => {
-    crew.apply(crew.mia, [december.as_of(14)])
+    crew.apply(crew.mia, [as_of(december(14))])
     held = crew.send(crew.cy, [lasts("test", 5)])
     expect blame_in(held) == ("2027-01-01", [(2, "design")])
     expect held.json_at("breaks.0.chain") == `["design","build","test"]`
@@ -19,8 +20,8 @@ test "a status date is named with the task that it held back" with scenarios {
 test "the chain begins at that task, and only the last status date is named" with scenarios {
   with_crew(crew => {
     crew.apply(crew.ann, [lasts("design", 6)])
-    crew.apply(crew.ann, [december.started("design", 7), december.finished("design", 14)])
-    for day in [17, 18] { crew.apply(crew.mia, [december.as_of(day)]) }
+    crew.apply(crew.ann, [started("design", december(7)), finished("design", december(14))])
+    for day in [17, 18] { crew.apply(crew.mia, [as_of(december(day))]) }
     held = crew.send(crew.cy, [lasts("test", 6)])
     expect blame_in(held) == ("2027-01-01", [(5, "build")])
     expect held.json_at("breaks.0.chain") == `["build","test"]`
@@ -35,7 +36,9 @@ fn named(edits: [List<Change>], last: [Change] = [lasts("ship", 20)]) -> List<Te
   desk.assess("mia", last).breaks[0].together_with.map(it => "{it.number} {it.task else "-"}")
 }
 
-fn named_of_dates(days: [Int]) -> List<Text> { named(days.map(day => List.filled(1, as_of(day)))) }
+fn named_of_dates(days: [Int]) -> List<Text> {
+  named(days.map(day => List.filled(1, as_of(january(day)))))
+}
 
 test "a status date that was taken back isn't named, but one that partly stands is" {
   expect named_of_dates([6, 4]).is_empty()
@@ -46,60 +49,83 @@ test "a status date that was taken back isn't named, but one that partly stands 
 }
 
 test "a status date isn't named unless its task is later than it was at the promise" {
-  promised = [as_of(9), promise("launch", 29, ["ship"])]  // The 9th is a Saturday.
-  expect named([promised, [as_of(11)], [lasts("design", 4)]]) == ["4 design"]
-  expect named([promised, [as_of(12)]]) == ["3 design"]
-  expect named([[as_of(6)], [task("study", "ann", 1), link("design", "study")]]) == ["3 study"]
+  // The 9th is a Saturday.
+  promised = [as_of(january(9)), promise("launch", january(29), ["ship"])]
+  expect named([promised, [as_of(january(11))], [lasts("design", 4)]]) == ["4 design"]
+  expect named([promised, [as_of(january(12))]]) == ["3 design"]
+  expect named([[as_of(january(6))], [task("study", "ann", 1), link("design", "study")]])
+    == ["3 study"]
 }
 
 test "a status date since the base is named if the edit was harmless there" {
-  expect named([[as_of(6)], [promise("launch", 20, ["ship"])]], [lasts("ship", 4)]) == ["2 design"]
+  expect named(
+    [[as_of(january(6))], [promise("launch", january(20), ["ship"])]],
+    [lasts("ship", 4)],
+  ) == ["2 design"]
 }
 
 test "a held status date is put down to rises, and never to an earlier status date" {
-  edits: List<List<Change>> = [[as_of(5)], [lasts("build", 6)]]
-  expect named(edits, each([as_of(12)], [as_of(5), lasts("ship", 20)])) == ["3 build"]
+  edits: List<List<Change>> = [[as_of(january(5))], [lasts("build", 6)]]
+  expect named(edits, each([as_of(january(12))], [as_of(january(5)), lasts("ship", 20)]))
+    == ["3 build"]
 }
 
 test "a started task's estimate and start are only named until its duration has run out" {
-  edits: List<List<Change>> = [[lasts("design", 4)], [started("design", 5)]]
-  expect named(edits + [[as_of(8)]]) == ["2 design", "3 design"]
-  expect named(edits + [[as_of(11)]]) == ["4 design"]
+  edits: List<List<Change>> = [[lasts("design", 4)], [started("design", january(5))]]
+  expect named(edits + [[as_of(january(8))]]) == ["2 design", "3 design"]
+  expect named(edits + [[as_of(january(11))]]) == ["4 design"]
 }
 
 test "neither a new dependency of that task is named, nor a holiday before the status date" {
   study = [
     task("study", "ann", 1),
     link("design", "study"),
-    started("study", 4),
-    finished("study", 4),
+    started("study", january(4)),
+    finished("study", january(4)),
   ]
-  expect named([study, [holiday(6)], [as_of(7)], [holiday(7)]]) == ["4 design", "5 -"]
-  expect named([[started("design", 4)], [holiday(5)], [as_of(11)]]) == ["4 design"]
+  expect named([study, [holiday(january(6))], [as_of(january(7))], [holiday(january(7))]])
+    == ["4 design", "5 -"]
+  expect named([[started("design", january(4))], [holiday(january(5))], [as_of(january(11))]])
+    == ["4 design"]
 }
 
 test "a recorded date is blamed even if the status date had forecast it" {
-  expect named([[as_of(6)], [started("design", 6)]]) == ["3 design"]
-  expect named([[started("design", 4)], [as_of(8)], [finished("design", 8)]]) == ["4 design"]
-  expect named([[as_of(6), promise("launch", 20, ["ship"])], [started("design", 6)]]).is_empty()
+  expect named([[as_of(january(6))], [started("design", january(6))]]) == ["3 design"]
+  expect named([
+    [started("design", january(4))],
+    [as_of(january(8))],
+    [finished("design", january(8))],
+  ]) == ["4 design"]
+  expect named([
+    [as_of(january(6)), promise("launch", january(20), ["ship"])],
+    [started("design", january(6))],
+  ]).is_empty()
 }
 
 test "clearing a finish that the promise relied on is named along with the status date" {
-  done = [started("design", 4), finished("design", 6), promise("launch", 20, ["ship"])]
-  reopened = [Change.clear_actuals(OfTask { task: "design" }), started("design", 4)]
-  expect named([done, [as_of(7)], reopened]) == ["3 design", "4 design"]
+  done = [
+    started("design", january(4)),
+    finished("design", january(6)),
+    promise("launch", january(20), ["ship"]),
+  ]
+  reopened = [cleared("design"), started("design", january(4))]
+  expect named([done, [as_of(january(7))], reopened]) == ["3 design", "4 design"]
 }
 
 test "nobody is named for ending the presumption that a task is over" {
-  promised = [as_of(7), started("build", 7), promise("launch", 20, ["docs"])]
-  cleared = [Change.clear_actuals(OfTask { task: "build" })]
-  expect named([promised, cleared], [lasts("docs", 20)]).is_empty()
+  promised = [
+    as_of(january(7)),
+    started("build", january(7)),
+    promise("launch", january(20), ["docs"]),
+  ]
+  expect named([promised, [cleared("build")]], [lasts("docs", 20)]).is_empty()
 }
 
 test "a chain goes on through a task that's presumed over" {
-  expect named([[lasts("design", 4)], [started("build", 8)], [as_of(11)]]) == ["2 design"]
+  expect named([[lasts("design", 4)], [started("build", january(8))], [as_of(january(11))]])
+    == ["2 design"]
 }
 
 test "holidays that fill the time until the status date are named in its place" {
-  expect named([[as_of(5)], [holiday(4)]]) == ["3 -"]
+  expect named([[as_of(january(5))], [holiday(january(4))]]) == ["3 -"]
 }

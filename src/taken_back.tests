@@ -1,8 +1,9 @@
 // Edits that were undone, or whose old values were retyped, before another was held.
 import server/scenarios
-import ./december { holiday, ran, started, with_crew, with_crew_and }
+import ./dates { december }
 import ./plan { WorkingDays }
-import ./sample { lasts, link, task }
+import ./sample { holiday, lasts, link, ran, started, task }
+import ./team { with_crew, with_crew_and }
 
 with scenarios
 
@@ -28,10 +29,10 @@ test "one that stands in part is named" {
 
 test "a holiday that was undone isn't named when it's added again" {
   with_crew(crew => {
-    crew.send_fresh(crew.mia, [holiday(10)])
+    crew.send_fresh(crew.mia, [holiday(december(10))])
     expect crew.undo(crew.mia, 2).status() == 201
     crew.send_fresh(crew.bo, [lasts("build", 11)])
-    expect crew.named(crew.mia, [holiday(10)]) == ["4 build"]
+    expect crew.named(crew.mia, [holiday(december(10))]) == ["4 build"]
   })
 }
 
@@ -47,17 +48,17 @@ test "nor is a dependency" {
 
 test "nor is the correction of a recorded date" {
   with_crew(crew => {
-    crew.send_fresh(crew.ann, [started("design", 7)])
-    crew.send_fresh(crew.mia, [started("design", 10)])
+    crew.send_fresh(crew.ann, [started("design", december(7))])
+    crew.send_fresh(crew.mia, [started("design", december(10))])
     expect crew.undo(crew.mia, 3).status() == 201
-    expect crew.named(crew.ann, [started("design", 16)]).is_empty()
+    expect crew.named(crew.ann, [started("design", december(16))]).is_empty()
   })
 }
 
 test "it's too late to take back a rise once a finished task has used its days" {
   with_crew(crew => {
     crew.send_fresh(crew.mia, [lasts("design", 8)])
-    crew.send_fresh(crew.ann, ran("design", 7, 16))
+    crew.send_fresh(crew.ann, ran("design", december(7), december(16)))
     expect crew.undo(crew.mia, 2).status() == 201
     expect crew.named(crew.cy, [lasts("test", 7)]) == ["2 design"]
   })

@@ -1,13 +1,11 @@
+import ./dates { january }
 import ./desk { Desk, launch_desk }
 import ./generated { DatedStep, Step, schedule_after }
-import ./history { shifts_between }
 import ./sample {
-  as_of, editor, finished, give, holiday, lasts, link, no_holiday, no_promise, promise, started,
-  task, unlink,
+  as_of, cleared, finished, give, holiday, lasts, link, no_holiday, no_promise, promise, removal,
+  started, task, unlink,
 }
 import ./schedule { Schedule }
-
-fn cleared(task: Name) -> Change { :clear_actuals(OfTask { task }) }
 
 // Mia makes these edits to the sample plan. Returns the changes that would then undo one of them.
 fn undoing(at: Int, edits: List<List<Change>>) -> List<Change> {
@@ -19,14 +17,14 @@ fn undoing(at: Int, edits: List<List<Change>>) -> List<Change> {
 test "each thing goes back once, to what it was before the whole edit" {
   sent: List<Change> = [
     lasts("docs", 3),
-    holiday(6),
+    holiday(january(6)),
     link("docs", "build"),
     lasts("docs", 4),
     unlink("ship", "docs"),
   ]
   expect undoing(0, [sent])
-    == [lasts("docs", 2), no_holiday(6), unlink("docs", "build"), link("ship", "docs")]
-  expect undoing(1, [[holiday(6)], [no_holiday(6)]]) == [holiday(6)]
+    == [lasts("docs", 2), no_holiday(january(6)), unlink("docs", "build"), link("ship", "docs")]
+  expect undoing(1, [[holiday(january(6))], [no_holiday(january(6))]]) == [holiday(january(6))]
 }
 
 test "what was only restated is left out, and so is what's already back" {
@@ -37,27 +35,30 @@ test "what was only restated is left out, and so is what's already back" {
     ..,
   }
 
-  expect undoing(0, [[holiday(6), no_holiday(6)]]) fails Refusal { reason: :nothing_to_undo, .. }
+  expect undoing(0, [[holiday(january(6)), no_holiday(january(6))]]) fails Refusal {
+    reason: :nothing_to_undo,
+    ..,
+  }
 }
 
 test "recorded dates are only cleared if one has to go, and the other is kept as it is now" {
-  (start, finish) = (started("design", 4), finished("design", 6))
+  (start, finish) = (started("design", january(4)), finished("design", january(6)))
   expect undoing(0, [[start, finish]]) == [cleared("design")]
   expect undoing(1, [[start, finish], [cleared("design")]]) == [start, finish]
-  expect undoing(1, [[start, finish], [started("design", 5)]]) == [start]
-  expect undoing(1, [[start], [finish], [started("design", 5)]])
-    == [cleared("design"), started("design", 5)]
+  expect undoing(1, [[start, finish], [started("design", january(5))]]) == [start]
+  expect undoing(1, [[start], [finish], [started("design", january(5))]])
+    == [cleared("design"), started("design", january(5))]
   expect undoing(0, [[start], [finish]]) == [cleared("design"), finish]
 }
 
 test "an edit about tasks, owners, milestones or the status date can't be undone" {
   change = each(
     task("blog", "bo", 1),
-    Change.remove_task(OfTask { task: "spare" }),
+    removal("spare"),
     give("build", "bo"),  // This only restates, as the next does.
-    promise("launch", 19, ["ship"]),
+    promise("launch", january(19), ["ship"]),
     no_promise("launch"),
-    as_of(4),
+    as_of(january(4)),
   )
 
   expect undoing(1, [[task("spare", "bo", 1)], [lasts("docs", each(1, 2)), change]]) fails Refusal {

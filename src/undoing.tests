@@ -2,10 +2,10 @@
 import tasks
 import server/scenarios { kill, start }
 import ./clients { blame_in, sign_up }
-import ./dates { in_2026 }
-import ./december { finished, needs, refusal_in, started, with_crew }
-import ./plan { Change, Holiday, OfTask }
-import ./sample { give, lasts, link, task, unlink }
+import ./dates { december }
+import ./plan { Change }
+import ./sample { finished, give, holiday, lasts, link, needs, removal, started, task, unlink }
+import ./team { refusal_in, with_crew }
 
 with scenarios
 
@@ -41,14 +41,14 @@ test "an edit isn't undone twice, but its undo can be undone" {
 
 test "undoing a finish keeps the start, and undoing days left brings back the duration" {
   with_crew(crew => {
-    crew.send_fresh(crew.ann, [started("design", 7)])
-    crew.send_fresh(crew.ann, [finished("design", 14)])
+    crew.send_fresh(crew.ann, [started("design", december(7))])
+    crew.send_fresh(crew.ann, [finished("design", december(14))])
     expect crew.undo(crew.ann, 3).status() == 201
     expect crew.schedule().text_at("tasks.0.actual_start") == "2026-12-07"
     expect crew.schedule().json_at("tasks.0.actual_finish") == "null"
     expect crew.days() == "7-11, 14-18, 21-23"
 
-    crew.send_fresh(crew.ann, [needs("design", 3, from: 14)])
+    crew.send_fresh(crew.ann, [needs("design", 3, from: december(14))])
     expect crew.schedule().int_at("tasks.0.duration") == 8
     expect crew.undo(crew.ann, 5).status() == 201
     expect crew.schedule().int_at("tasks.0.duration") == 5
@@ -57,8 +57,7 @@ test "undoing a finish keeps the start, and undoing days left brings back the du
 
 test "an undo has a change for each thing that was changed, and none for what was restated" {
   with_crew(crew => {
-    holiday = Change.add_holiday(Holiday { date: in_2026(12, 10) })
-    crew.send_fresh(crew.mia, [holiday, unlink("test", "build"), lasts("design", 5)])
+    crew.send_fresh(crew.mia, [holiday(december(10)), unlink("test", "build"), lasts("design", 5)])
     reply = crew.undo(crew.mia, 2)
     expect reply.status() == 201
     expect reply.json_at("changes")
@@ -147,8 +146,8 @@ test "an undo overwrites its caller's later change, but nobody else's" {
 
 test "an undo is refused for whatever another edit would be" {
   with_crew(crew => {
-    crew.send_fresh(crew.ann, [started("design", 7)])
-    crew.send_fresh(crew.ann, [finished("design", 11)])
+    crew.send_fresh(crew.ann, [started("design", december(7))])
+    crew.send_fresh(crew.ann, [finished("design", december(11))])
     expect refusal_in(crew.undo(crew.ann, 2)) == `finish_before_start ["design"]`
 
     crew.send_fresh(crew.cy, [unlink("test", "build")])
@@ -157,7 +156,7 @@ test "an undo is refused for whatever another edit would be" {
 
     crew.send_fresh(crew.mia, [give("build", "cy")])
     expect crew.undo(crew.bo, 5).status() == 403
-    crew.send_fresh(crew.cy, [:remove_task(OfTask { task: "build" })])
+    crew.send_fresh(crew.cy, [removal("build")])
     expect refusal_in(crew.undo(crew.mia, 5)) == `unknown_task ["build"]`
   })
 }
@@ -189,11 +188,11 @@ test "an undo that's repeated with its key gets the first reply, and undoes noth
 // Mia's edit 5 was sent before her undo, so it's neither a later word nor someone else's change.
 test "a held undo is blocked once it would alter a date that the old edit left alone" {
   with_crew(crew => {
-    crew.send_fresh(crew.ann, [started("design", 7)])
-    crew.send_fresh(crew.ann, [finished("design", 8)])
+    crew.send_fresh(crew.ann, [started("design", december(7))])
+    crew.send_fresh(crew.ann, [finished("design", december(8))])
     crew.send_fresh(crew.bo, [lasts("build", 12)])
     day = each(7, 8)
-    crew.send_fresh(crew.mia, [started("design", day), lasts("test", 9)], 202)
+    crew.send_fresh(crew.mia, [started("design", december(day)), lasts("test", 9)], 202)
     expect crew.undo(crew.mia, 3).status() == 202
     expect crew.accept(5).status() == 200
 
@@ -219,13 +218,13 @@ test "an undo is its author's last word on what it puts back" {
 
 test "undoing a finish doesn't overtake a held correction of the start" {
   with_crew(crew => {
-    crew.send_fresh(crew.ann, [started("design", 7)])
-    crew.send_fresh(crew.ann, [started("design", 16)], 202)
+    crew.send_fresh(crew.ann, [started("design", december(7))])
+    crew.send_fresh(crew.ann, [started("design", december(16))], 202)
 
     // If she gave the start again herself, that's still her last word.
     restates = each(false, true)
-    again: List<Change> = if restates { [started("design", 7)] } else { [] }
-    crew.send_fresh(crew.ann, again + [finished("design", 17)])
+    again: List<Change> = if restates { [started("design", december(7))] } else { [] }
+    crew.send_fresh(crew.ann, again + [finished("design", december(17))])
     expect crew.undo(crew.ann, 4).status() == 201
     expect crew.accept(3).status() == if restates { 409 } else { 200 }
   })

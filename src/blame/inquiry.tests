@@ -1,11 +1,13 @@
 import time { Date }
-import ../dates { date }
+import ../dates { january }
 import ../desk { Desk, launch_desk }
 import ../generated { Slot, Step, attempt, is_on_late_chain, name_of, schedule_after }
-import ./breaches { Breach }
-import ../plan { Change, Holiday, OfTask }
+import ../plan { Change }
+import ../sample {
+  cleared, finished, holiday, lasts, link, no_holiday, no_promise, promise, started, task,
+}
 import ../views { date_of }
-import ../sample { finished, holiday, lasts, link, no_promise, promise, started, task }
+import ./breaches { Breach }
 
 // Makes each of the edits, which are numbered from 2, and then weighs one that breaks the launch.
 fn breach(edits: [List<Change>], last: Change = lasts("ship", 9)) -> Breach {
@@ -45,20 +47,28 @@ test "an edit that only used up its own slack isn't named" {
 // Building ends on Friday the 15th, so shipping starts on the Monday either way. The docs are only
 // named because they'd still be late if building weren't.
 test "finishing on a Saturday holds up no more than finishing on the Friday" {
-  docs = [started("docs", 7), finished("docs", each(15, 16))]
+  docs = [started("docs", january(7)), finished("docs", january(each(15, 16)))]
   expect breach([[lasts("build", 7)], docs]).chain == ["design", "build", "ship"]
   expect named([[lasts("build", 7)], docs]) == [2, 3]
-  expect named([[lasts("build", 7), promise("launch", 20, ["ship"])], docs]).is_empty()
+  expect named([[lasts("build", 7), promise("launch", january(20), ["ship"])], docs]).is_empty()
 }
 
 test "correcting a start from a Saturday to the Monday isn't named" {
-  expect named([[started("build", 9)], [started("build", 11)], [started("build", 12)]]) == [4]
+  expect named([
+    [started("build", january(9))],
+    [started("build", january(11))],
+    [started("build", january(12))],
+  ]) == [4]
 }
 
 test "correcting an overrun that the promise allowed for is only named if it costs a day" {
-  known = [started("design", 4), finished("design", 8), promise("launch", 20, ["ship"])]
-  expect named([known, [finished("design", each(7, 9))]]).is_empty()
-  expect named([known, [finished("design", 11)]]) == [3]
+  known = [
+    started("design", january(4)),
+    finished("design", january(8)),
+    promise("launch", january(20), ["ship"]),
+  ]
+  expect named([known, [finished("design", january(each(7, 9)))]]).is_empty()
+  expect named([known, [finished("design", january(11))]]) == [3]
 }
 
 test "a rise that was taken back isn't named, but one that partly stands is" {
@@ -75,98 +85,118 @@ test "new tasks and links are named" {
 }
 
 test "a holiday is named only if it takes a working day from the chain" {
-  removal = Change.remove_holiday(Holiday { date: date(1, 5) })
-  found = breach([[holiday(1), holiday(9), holiday(29)], [holiday(5)], [holiday(12)], [removal]])
+  found = breach([
+    [holiday(january(1)), holiday(january(9)), holiday(january(29))],
+    [holiday(january(5))],
+    [holiday(january(12))],
+    [no_holiday(january(5))],
+  ])
   expect found.together_with.map(it => (it.number, it.task is none)) == [(4, true)]
 }
 
 test "a late actual date is named, and one that was on time isn't" {
-  expect named([[started("design", 4)], [finished("design", 6)]]).is_empty()
-  expect named([[started("design", 4)], [finished("design", 8)]]) == [3]
-  expect named([[started("design", 5)], [finished("design", 7)]]) == [2]
+  expect named([[started("design", january(4))], [finished("design", january(6))]]).is_empty()
+  expect named([[started("design", january(4))], [finished("design", january(8))]]) == [3]
+  expect named([[started("design", january(5))], [finished("design", january(7))]]) == [2]
 }
 
 test "an overrun is named even if it only used up time that had been gained" {
-  expect named([[lasts("design", 2)], [started("design", 4), finished("design", 6)]]) == [3]
-  expect named([[started("design", 1)], [finished("design", 6)]]) == [3]
+  expect named([
+    [lasts("design", 2)],
+    [started("design", january(4)), finished("design", january(6))],
+  ]) == [3]
+  expect named([[started("design", january(1))], [finished("design", january(6))]]) == [3]
 }
 
 test "an edit that records both a head start and the overrun that used it up isn't named" {
-  expect named([[started("design", 1), finished("design", 6)]]).is_empty()
-  expect named([[started("design", 1), finished("design", 7)]]) == [2]
+  expect named([[started("design", january(1)), finished("design", january(6))]]).is_empty()
+  expect named([[started("design", january(1)), finished("design", january(7))]]) == [2]
 }
 
 test "a new task that took the time it was given is put down to whoever added it" {
   added = [task("study", "ann", 2), link("design", "study")]
-  expect named([added, [started("study", 4), finished("study", 5)]]) == [2]
-  expect named([added, [started("study", 4), finished("study", 6)]]) == [2, 3]
+  expect named([added, [started("study", january(4)), finished("study", january(5))]]) == [2]
+  expect named([added, [started("study", january(4)), finished("study", january(6))]]) == [2, 3]
 }
 
 test "an estimate that comes with a finish, or before its correction, changes no blame" {
-  (five, report) = (lasts("design", 5), [started("design", 4), finished("design", 8)])
+  (five, report) =
+    (lasts("design", 5), [started("design", january(4)), finished("design", january(8))])
   expect named([[five], report + [lasts("design", 3)]]) == [2]
   expect named([[five], report + [lasts("design", 6)]]) == [2]
-  expect named([report, [five], [finished("design", 7)]]) == [4]
+  expect named([report, [five], [finished("design", january(7))]]) == [4]
 }
 
 test "an early finish that's cleared and recorded again is a correction, even within the estimate" {
-  early = [started("design", 4), finished("design", 4), promise("launch", 18, ["ship"])]
-  clear = [Change.clear_actuals(OfTask { task: "design" })]
-  expect named([early, clear, [started("design", 4), finished("design", 6)]]) == [4]
+  early = [
+    started("design", january(4)),
+    finished("design", january(4)),
+    promise("launch", january(18), ["ship"]),
+  ]
+  clear = [cleared("design")]
+  expect named([early, clear, [started("design", january(4)), finished("design", january(6))]])
+    == [4]
 }
 
 test "a rise doesn't excuse a milestone's own task for finishing on a day off" {
   var desk = launch_desk()
   desk.apply("ann", [lasts("docs", 4)])
-  desk.apply("ann", [started("docs", 7), finished("docs", 9)])
-  found = desk.assess("mia", [promise("manual", 8, ["docs"])]).breaks[0].together_with
+  desk.apply("ann", [started("docs", january(7)), finished("docs", january(9))])
+  found = desk.assess("mia", [promise("manual", january(8), ["docs"])]).breaks[0].together_with
   expect found.map(it => it.number) == [3]
 }
 
 test "a rise is named when the finish that used it is what's held" {
-  expect named([[lasts("design", 4)], [started("design", 4)]], finished("design", 14)) == [2]
+  expect named(
+    [[lasts("design", 4)], [started("design", january(4))]],
+    finished("design", january(14)),
+  ) == [2]
 }
 
 test "whoever started as soon as they could isn't blamed for the wait" {
-  expect named([[lasts("design", 5)], [started("build", 11)]]) == [2]
-  expect named([[lasts("design", 4)], [started("build", 12)]]) == [2, 3]
+  expect named([[lasts("design", 5)], [started("build", january(11))]]) == [2]
+  expect named([[lasts("design", 4)], [started("build", january(12))]]) == [2, 3]
 }
 
 test "nothing before a date that was met is named" {
-  found = breach([[holiday(5)], [started("design", 4), finished("design", 6)]])
+  found =
+    breach([[holiday(january(5))], [started("design", january(4)), finished("design", january(6))]])
   expect found.together_with.is_empty()
-  expect breach([[started("build", 7)]]).chain == ["build", "ship"]
+  expect breach([[started("build", january(7))]]).chain == ["build", "ship"]
 }
 
 test "clearing an early finish that the promise relied on is named" {
-  early = [started("design", 4), finished("design", 4)]
-  clear = [Change.clear_actuals(OfTask { task: "design" })]
-  expect named([early + [promise("launch", 18, ["ship"])], clear]) == [3]
+  early = [started("design", january(4)), finished("design", january(4))]
+  clear = [cleared("design")]
+  expect named([early + [promise("launch", january(18), ["ship"])], clear]) == [3]
   expect named([early, clear]).is_empty()
 }
 
 test "edits from before the latest promise aren't named" {
-  expect named([[lasts("design", 4)], [promise("launch", 20, ["ship"])], [lasts("build", 6)]])
-    == [4]
-  expect named([[lasts("design", 4)]], promise("launch", 14, ["ship"])).is_empty()
+  expect named([
+    [lasts("design", 4)],
+    [promise("launch", january(20), ["ship"])],
+    [lasts("build", 6)],
+  ]) == [4]
+  expect named([[lasts("design", 4)]], promise("launch", january(14), ["ship"])).is_empty()
 }
 
 // Eight days of building were harmless at revision 1, which is the last edit's base.
 test "a promise that was made harder since the base is named, if it still is" {
   (build, dropped) = (lasts("build", 8), no_promise("launch"))
-  due = [15, 18, 22].map(day => promise("launch", day, ["ship"]))
+  due = [15, 18, 22].map(day => promise("launch", january(day), ["ship"]))
   expect named([[due[1]], [due[0]]], build) == [2, 3]
   expect named([[due[1]], [due[0]], [due[1]]], build) == [2]
   expect named([[due[0]], [due[2]], [due[1]]], build) == [4]
   expect named([[due[0]], [dropped], [due[1]]], build) == [4]
-  expect named([[promise("beta", 15, ["build"])]], build) == [2]
+  expect named([[promise("beta", january(15), ["build"])]], build) == [2]
 }
 
 test "giving a milestone the task that makes it late is named" {
   var desk = launch_desk()
   desk.apply("bo", [task("blog", "bo", 1)])
-  desk.apply("mia", [promise("launch", 19, ["ship", "blog"])])
-  desk.apply("mia", [promise("launch", 19, ["ship", "blog", "docs"])])
+  desk.apply("mia", [promise("launch", january(19), ["ship", "blog"])])
+  desk.apply("mia", [promise("launch", january(19), ["ship", "blog", "docs"])])
   found = desk.assess("bo", [lasts("blog", 20)], base: 2).breaks[0].together_with
   expect found.map(it => (it.number, it.task is none)) == [(3, true)]
 
@@ -178,14 +208,15 @@ test "a promise that would have been kept on its base names what others have don
   var desk = launch_desk()
   desk.apply("ann", [lasts("design", 4)])
   base = each(1, 2)
-  found = desk.assess("mia", [promise("launch", 14, ["ship"])], base).breaks[0].together_with
+  found =
+    desk.assess("mia", [promise("launch", january(14), ["ship"])], base).breaks[0].together_with
   expect found.map(it => it.number) == [2].filter(number => number > base)
 }
 
 test "taking back time that the base had gained is named" {
   (gain, loss): (List<Change>, Change) = each(
-    ([started("design", 4), finished("design", 5)], :clear_actuals(OfTask { task: "design" })),
-    ([lasts("design", 2)], started("build", 7)),
+    ([started("design", january(4)), finished("design", january(5))], cleared("design")),
+    ([lasts("design", 2)], started("build", january(7))),
   )
 
   var desk = launch_desk()
@@ -210,7 +241,7 @@ test "once a reply is full, it leaves out other chains and the rises in finished
     desk.apply("mia", [change])
   }
 
-  desk.apply("mia", [started("design", 4), finished("design", 7)])
+  desk.apply("mia", [started("design", january(4)), finished("design", january(7))])
   held = [lasts("ship", 9)]
   after = desk.assess("mia", held).after
   evidence = Evidence(after, desk.history(), held)
@@ -229,7 +260,7 @@ test "once a reply is full, it leaves out other chains and the rises in finished
 // or held. Returns those steps' changes too, whose edits are numbered from 2.
 fn play(steps: [Step]) -> (Desk, List<Change>) {
   var desk = Desk { plan: schedule_after([]).plan }, applied = List<Change>()
-  desk.apply("mia", [promise("end", 15, ["d"])], base: 0)
+  desk.apply("mia", [promise("end", january(15), ["d"])], base: 0)
   for step in steps {
     assessment = desk.assess("mia", [step.change()]) catch _ { continue }
     if not assessment.breaks.is_empty() { continue }

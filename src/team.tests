@@ -1,4 +1,4 @@
-// A project in December 2026, for scenes about the status date. The 7th is a Monday.
+// A project in December 2026. The 7th is a Monday.
 //
 //   design (Ann, 7-11) --> build (Bo, 14-18) --> test (Cy, 21-23)
 // The launch is promised for the 31st.
@@ -6,9 +6,9 @@ import json { Json }
 import time { Date }
 import server/scenarios { Reply, TestClient }
 import ./clients { add_to_team, create_project, send_acceptance, send_edit, sign_up, with_server }
-import ./dates { in_2026 }
-import ./plan { Actual, Change, Holiday, Name, Promise, Remaining, StatusDate, WorkingDays }
-import ./sample { task }
+import ./dates { december }
+import ./plan { Change }
+import ./sample { promise, task }
 
 pub data Crew { project: Text, mia: TestClient, ann: TestClient, bo: TestClient, cy: TestClient }
 
@@ -24,33 +24,12 @@ pub fn with_crew_and(extra: [Change], scene: fn(Crew)) {
       task("design", "ann", 5),
       task("build", "bo", 5, ["design"]),
       task("test", "cy", 3, ["build"]),
-      :set_milestone(Promise { milestone: "launch", promised: in_2026(12, 31), after: ["test"] }),
+      promise("launch", december(31), ["test"]),
     ]
 
     expect send_edit(mia, project, changes + extra, base: 0).status() == 201
     scene(Crew { project, mia, ann, bo, cy })
   })
-}
-
-pub fn as_of(day: Int) -> Change { :set_status_date(StatusDate { date: in_2026(12, day) }) }
-
-pub fn started(task: Name, day: Int) -> Change {
-  :set_actual_start(Actual { task, date: in_2026(12, day) })
-}
-
-pub fn finished(task: Name, day: Int) -> Change {
-  :set_actual_finish(Actual { task, date: in_2026(12, day) })
-}
-
-pub fn ran(task: Name, first: Int, last: Int) -> List<Change> {
-  [started(task, first), finished(task, last)]
-}
-
-pub fn holiday(day: Int) -> Change { :add_holiday(Holiday { date: in_2026(12, day) }) }
-pub fn no_holiday(day: Int) -> Change { :remove_holiday(Holiday { date: in_2026(12, day) }) }
-
-pub fn needs(task: Name, remaining: WorkingDays, from: Int) -> Change {
-  :set_remaining(Remaining { task, remaining, date: in_2026(12, from) })
 }
 
 pub fn Crew.send(self, author: TestClient, changes: [Change]) -> Reply {
