@@ -1,9 +1,8 @@
-// What the scenes have in common.
+// Starts the server for a scene, and calls its routes. team.tests has a whole project.
 import json
 import server/scenarios { Reply, TestClient, anonymous, as_user }
 import ./main
 import ./plan { Change }
-import ./sample { launch_changes }
 
 pub fn with_server(scene: fn()) { scenarios.run(main.main, scene) }
 
@@ -29,20 +28,6 @@ pub fn add_to_team(manager: TestClient, project: Str, name: Str) -> Reply {
   manager.post("{project}/team", json.object().put("name", name).finish())
 }
 
-pub data Team { project: Text, mia: TestClient, ann: TestClient, bo: TestClient }
-
-// The plan in sample.tests, at revision 1, and the people who work on it.
-pub fn set_up_launch() -> Team { set_up_team("2027-01-04", launch_changes()) }
-
-// Mia manages the project, and these changes are her edit 1.
-pub fn set_up_team(start: Str, changes: [Change]) -> Team {
-  (mia, ann, bo) = (sign_up("mia"), sign_up("ann"), sign_up("bo"))
-  project = create_project(mia, start)
-  for name in ["ann", "bo"] { expect add_to_team(mia, project, name).status() == 200 }
-  expect send_edit(mia, project, changes, base: 0).status() == 201
-  Team { project, mia, ann, bo }
-}
-
 pub fn send_acceptance(client: TestClient, edit_path: Str, revision: Int) -> Reply {
   client.post("{edit_path}/accept", json.object().put("revision", revision).finish())
 }
@@ -56,4 +41,10 @@ pub fn blame_in(reply: Reply) -> (Text, List<(Int, Text)>) {
   })
 
   (reply.text_at("breaks.0.forecast"), named)
+}
+
+// As in `conflict ["design"]`.
+pub fn refusal_in(reply: Reply) -> Text {
+  expect reply.status() == 409
+  "{reply.text_at("error")} {reply.json_at("names")}"
 }

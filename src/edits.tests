@@ -1,12 +1,9 @@
 import tasks
 import server/scenarios { Reply, power_loss, start }
-import ./clients {
-  Team, add_to_team, create_project, send_acceptance, send_edit, set_up_launch, sign_up,
-  with_server,
-}
+import ./clients { add_to_team, create_project, send_acceptance, send_edit, sign_up, with_server }
 import ./plan { WorkingDays }
 import ./sample { give, lasts, link, task }
-import ./team { with_crew }
+import ./team { Team, set_up_launch, with_team }
 
 with scenarios
 
@@ -96,7 +93,7 @@ test "an edit says which revision its author saw" {
 
 test "of two edits that are harmless separately, the later one is held" {
   with_server(() => {
-    Team { project, mia, ann, bo } = set_up_launch()
+    Team { project, mia, ann, bo, .. } = set_up_launch()
     expect send_edit(ann, project, [lasts("design", 5)]).text_at("status") == "applied"
     before = mia.get("{project}/schedule").body
 
@@ -117,7 +114,7 @@ test "of two edits that are harmless separately, the later one is held" {
 
 test "when two such edits arrive together, exactly one is held" {
   with_server(() => {
-    Team { project, mia, ann, bo } = set_up_launch()
+    Team { project, mia, ann, bo, .. } = set_up_launch()
     (first, second) = simulate(
       only: [],
       () => tasks.all(
@@ -133,7 +130,7 @@ test "when two such edits arrive together, exactly one is held" {
 
 // Bo's edit would make the launch late. Returns its path.
 fn hold_build(team: Team, days: WorkingDays = 9) -> Text {
-  reply = send_edit(team.bo, team.project, [lasts("build", days)])
+  reply = team.send(team.bo, [lasts("build", days)])
   expect reply.status() == 202
   "{team.project}/edits/{reply.int_at("number")}"
 }
@@ -160,7 +157,7 @@ test "the manager accepts only what they've been shown" {
   with_server(() => {
     team = set_up_launch()
     held = hold_build(team)
-    _ = send_edit(team.ann, team.project, [lasts("design", 5)])
+    _ = team.send(team.ann, [lasts("design", 5)])
     expect send_acceptance(team.mia, held, 1).text_at("error") == "plan_changed"
 
     shown = team.mia.get(held)
@@ -187,9 +184,9 @@ test "a held edit is blocked by a newer estimate, or once its author has lost th
   with_server(() => {
     team = set_up_launch()
     held = hold_build(team)
-    expect_blocked_by(team, held, "conflict", send_edit(team.bo, team.project, [lasts("build", 6)]))
+    expect_blocked_by(team, held, "conflict", team.send(team.bo, [lasts("build", 6)]))
     handover = give("build", "ann")
-    expect_blocked_by(team, held, "not_allowed", send_edit(team.mia, team.project, [handover]))
+    expect_blocked_by(team, held, "not_allowed", team.send(team.mia, [handover]))
     expect_blocked_by(team, held, "not_on_team", team.mia.delete("{team.project}/team/bo"))
   })
 }
@@ -262,30 +259,30 @@ test "whatever fails, an acknowledged edit is kept, none is made twice, and the 
 }
 
 test "a held edit can be accepted again once its author is back on the team, with the task" {
-  with_crew(crew => {
-    expect crew.named(crew.cy, [lasts("test", 10)]).is_empty()
-    crew.send_fresh(crew.mia, [give("test", "bo")])
-    expect crew.shown(2).text_at("blocked.error") == "not_allowed"
+  with_team(team => {
+    expect team.named(team.cy, [lasts("test", 10)]).is_empty()
+    team.send_fresh(team.mia, [give("test", "bo")])
+    expect team.shown(2).text_at("blocked.error") == "not_allowed"
 
-    expect crew.mia.delete("{crew.project}/team/cy").status() == 200
-    shown = crew.mia.get("{crew.project}/edits/2")
+    expect team.mia.delete("{team.project}/team/cy").status() == 200
+    shown = team.mia.get("{team.project}/edits/2")
     expect shown.text_at("blocked.error") == "not_on_team"
     expect shown.json_at("blocked.names") == `["cy"]`
-    expect crew.accept(2).status() == 409
+    expect team.accept(2).status() == 409
 
-    expect add_to_team(crew.mia, crew.project, "cy").status() == 200
-    crew.send_fresh(crew.mia, [give("test", "cy")])
-    expect crew.accept(2).status() == 200
+    expect add_to_team(team.mia, team.project, "cy").status() == 200
+    team.send_fresh(team.mia, [give("test", "cy")])
+    expect team.accept(2).status() == 200
   })
 }
 
 test "an edit has from 1 to 2,000 changes" {
-  with_crew(crew => {
+  with_team(team => {
     for count in [0, 2_001] {
-      crew.send_fresh(crew.ann, List.filled(count, lasts("design", 6)), 400)
+      team.send_fresh(team.ann, List.filled(count, lasts("design", 6)), 400)
     }
 
-    reply = crew.send(crew.ann, List.filled(2_000, lasts("design", 6)))
+    reply = team.send(team.ann, List.filled(2_000, lasts("design", 6)))
     expect reply.status() == 201 and reply.int_at("number") == 2
   })
 }

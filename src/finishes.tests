@@ -1,38 +1,39 @@
 // Who is named for a task that has finished: those who raised its estimate, or whoever reported it.
 import server/scenarios
-import ./clients { Team, blame_in, send_edit, set_up_team, with_server }
+import ./clients { blame_in }
 import ./dates { december, january }
 import ./desk { Desk, launch_desk }
 import ./generated { Length }
 import ./sample { finished, holiday, lasts, promise, ran, started, task }
+import ./team { Team, with_plan }
 
-fn set_up_december() -> Team {
-  set_up_team("2026-12-07", [
+fn with_two_tasks(scene: fn(Team)) {
+  changes = [
     task("design", "ann", 3),
     task("build", "bo", 3, ["design"]),
     promise("launch", december(17), ["build"]),
-  ])
+  ]
+
+  with_plan("2026-12-07", changes, scene)
 }
 
 test "a rise stays named once its days are used, and the report only if it overran" with scenarios {
-  with_server(() => {
+  with_two_tasks(team => {
     (finish, building, forecast, named): (Int, Int, Text, List<Int>) =
       each((11, 5, "2026-12-18", [2]), (14, 5, "2026-12-21", [2, 3]), (9, 7, "2026-12-18", []))
 
-    Team { project, mia, ann, bo } = set_up_december()
-    expect send_edit(mia, project, [lasts("design", 5)]).status() == 201
-    expect send_edit(ann, project, ran("design", december(7), december(finish))).status() == 201
-    expect blame_in(send_edit(bo, project, [lasts("build", building)]))
+    team.apply(team.mia, [lasts("design", 5)])
+    team.apply(team.ann, ran("design", december(7), december(finish)))
+    expect blame_in(team.send(team.bo, [lasts("build", building)]))
       == (forecast, named.map(number => (number, Text("design"))))
   })
 }
 
 test "a rise after the finish takes no blame, and excuses none" with scenarios {
-  with_server(() => {
-    Team { project, mia, ann, bo } = set_up_december()
-    expect send_edit(ann, project, ran("design", december(7), december(11))).status() == 201
-    expect send_edit(mia, project, [lasts("design", 5)]).status() == 201
-    expect blame_in(send_edit(bo, project, [lasts("build", 5)])) == ("2026-12-18", [(2, "design")])
+  with_two_tasks(team => {
+    team.apply(team.ann, ran("design", december(7), december(11)))
+    team.apply(team.mia, [lasts("design", 5)])
+    expect blame_in(team.send(team.bo, [lasts("build", 5)])) == ("2026-12-18", [(2, "design")])
   })
 }
 

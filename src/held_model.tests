@@ -3,7 +3,7 @@
 import json { Json }
 import server/scenarios { Reply, TestClient }
 import ./clients {
-  Team, add_to_team, create_project, send_acceptance, send_edit, set_up_team, sign_up, with_server,
+  add_to_team, create_project, refusal_in, send_acceptance, send_edit, sign_up, with_server,
 }
 import ./dates { date, january }
 import ./desk { Desk }
@@ -13,7 +13,7 @@ import ./sample {
   promise, removal, started, task, unlink,
 }
 import ./schedule { Schedule }
-import ./team { refusal_in }
+import ./team { Team, set_up_team }
 import ./views
 
 // A kind of thing, and the names that a conflict over it has.
@@ -345,7 +345,7 @@ fn Model.receive(edit self, sent: Sent, answer: Answer) {
 fn Model.send(edit self, team: Team, sending: Sending, is_late: Bool) {
   sent = @draft(sending, is_late)
   client = member(team, sending.by_ann)
-  @receive_reply(sent, send_edit(client, team.project, sent.changes, sent.base))
+  @receive_reply(sent, team.send(client, sent.changes, sent.base))
 }
 
 fn Model.receive_reply(edit self, sent: Sent, reply: Reply) {
@@ -562,7 +562,7 @@ fn Chore.changes(self) -> List<Change> {
 
 fn Model.send_fresh(edit self, team: Team, client: TestClient, changes: List<Change>) {
   sent = Sent { author: client.name, base: @revision, changes }
-  @receive_reply(sent, send_edit(client, team.project, changes, @revision))
+  @receive_reply(sent, team.send(client, changes, @revision))
 }
 
 test "an undo is applied, held, refused or blocked exactly when the model says so" (

@@ -1,104 +1,104 @@
 // The delays before a task that started later than it could have.
 import server/scenarios
-import ./clients { blame_in, send_edit }
+import ./clients { blame_in }
 import ./dates { december }
 import ./sample { as_of, holiday, lasts, link, needs, ran, started, task }
-import ./team { with_crew, with_crew_and }
+import ./team { with_team, with_team_and }
 
 with scenarios
 
 test "a start that's a day late doesn't hide the rise or the overrun before it" {
-  with_crew(crew => {
-    crew.send_fresh(
-      crew.ann,
+  with_team(team => {
+    team.send_fresh(
+      team.ann,
       if each(true, false) {
         [lasts("design", 9)]
       } else {
         ran("design", december(7), december(17))
       },
     )
-    crew.send_fresh(crew.bo, [started("build", december(21))])
-    held = send_edit(crew.cy, crew.project, [lasts("test", 6)], base: each(1, 3))
+    team.send_fresh(team.bo, [started("build", december(21))])
+    held = team.send(team.cy, [lasts("test", 6)], base: each(1, 3))
     expect blame_in(held) == ("2027-01-04", [(2, "design"), (3, "build")])
     expect held.json_at("breaks.0.chain") == `["build","test"]`
   })
 }
 
 test "they aren't named if a prompt start would have kept the promise" {
-  with_crew(crew => {
-    crew.send_fresh(crew.ann, [lasts("design", 6)])
-    crew.send_fresh(crew.bo, [started("build", december(21))])
-    held = send_edit(crew.cy, crew.project, [lasts("test", 5)], crew.revision())
+  with_team(team => {
+    team.send_fresh(team.ann, [lasts("design", 6)])
+    team.send_fresh(team.bo, [started("build", december(21))])
+    held = team.send(team.cy, [lasts("test", 5)], team.revision())
     expect blame_in(held) == ("2027-01-01", [(3, "build")])
   })
 }
 
 test "the delays after the start count toward missing it" {
-  with_crew(crew => {
-    crew.send_fresh(crew.ann, [lasts("design", 7)])
-    crew.send_fresh(crew.bo, [started("build", december(17))])
-    crew.send_fresh(crew.bo, [lasts("build", 7)])
-    expect crew.named(crew.cy, [lasts("test", 6)]) == ["2 design", "3 build", "4 build"]
-    expect crew.named(crew.cy, [lasts("test", 5)]) == ["3 build", "4 build"]
+  with_team(team => {
+    team.send_fresh(team.ann, [lasts("design", 7)])
+    team.send_fresh(team.bo, [started("build", december(17))])
+    team.send_fresh(team.bo, [lasts("build", 7)])
+    expect team.named(team.cy, [lasts("test", 6)]) == ["2 design", "3 build", "4 build"]
+    expect team.named(team.cy, [lasts("test", 5)]) == ["3 build", "4 build"]
   })
 }
 
 test "two late starts hide nothing either" {
-  with_crew(crew => {
-    crew.send_fresh(crew.ann, [lasts("design", 7)])
-    crew.send_fresh(crew.bo, [started("build", december(17))])
-    crew.send_fresh(crew.cy, [started("test", december(25))])
-    expect crew.named(crew.cy, [lasts("test", 8)]) == ["2 design", "3 build", "4 test"]
+  with_team(team => {
+    team.send_fresh(team.ann, [lasts("design", 7)])
+    team.send_fresh(team.bo, [started("build", december(17))])
+    team.send_fresh(team.cy, [started("test", december(25))])
+    expect team.named(team.cy, [lasts("test", 8)]) == ["2 design", "3 build", "4 test"]
   })
 }
 
 test "nor does one that's itself held" {
-  with_crew(crew => {
-    crew.send_fresh(crew.ann, [lasts("design", 9)])
-    crew.send_fresh(crew.cy, [lasts("test", 6)], 202)
-    expect crew.accept(3).status() == 200
-    expect crew.named(crew.bo, [started("build", december(21))]) == ["2 design", "3 test"]
+  with_team(team => {
+    team.send_fresh(team.ann, [lasts("design", 9)])
+    team.send_fresh(team.cy, [lasts("test", 6)], 202)
+    expect team.accept(3).status() == 200
+    expect team.named(team.bo, [started("build", december(21))]) == ["2 design", "3 test"]
   })
 }
 
 test "a holiday before the start is such a delay, even if the task waits for nothing" {
-  with_crew(crew => {
-    crew.send_fresh(crew.mia, [holiday(december(7))])
+  with_team(team => {
+    team.send_fresh(team.mia, [holiday(december(7))])
     (name, day) = each(("design", 9), ("build", 16))
-    crew.send_fresh(crew.mia, [started(name, december(day))])
-    expect crew.named(crew.cy, [lasts("test", 9)]) == ["2 -", "3 {name}"]
-    expect crew.named(crew.cy, [lasts("test", 8)]) == ["3 {name}"]
+    team.send_fresh(team.mia, [started(name, december(day))])
+    expect team.named(team.cy, [lasts("test", 9)]) == ["2 -", "3 {name}"]
+    expect team.named(team.cy, [lasts("test", 8)]) == ["3 {name}"]
   })
 }
 
 test "each late chain before the start is named, and so is one before a late start beside it" {
   others = [task("study", "cy", 5), task("docs", "cy", 5, ["study"]), link("test", "docs")]
-  with_crew_and(others + [task("art", "bo", 5), link("build", "art")], crew => {
-    for name in ["design", "art", "study"] { crew.send_fresh(crew.mia, [lasts(name, 9)]) }
-    for name in ["build", "docs"] { crew.send_fresh(crew.mia, [started(name, december(21))]) }
-    expect crew.named(crew.cy, [lasts("test", 6)])
+  with_team_and(others + [task("art", "bo", 5), link("build", "art")], team => {
+    for name in ["design", "art", "study"] { team.send_fresh(team.mia, [lasts(name, 9)]) }
+    for name in ["build", "docs"] { team.send_fresh(team.mia, [started(name, december(21))]) }
+    expect team.named(team.cy, [lasts("test", 6)])
       == ["2 design", "3 art", "4 study", "5 build", "6 docs"]
   })
 }
 
 test "a task that the status date sets still hides what came before it" {
-  with_crew(crew => {
-    crew.send_fresh(crew.ann, [lasts("design", 9)])
-    crew.send_fresh(crew.bo, [started("build", december(21))])
-    crew.send_fresh(crew.mia, [as_of(december(28))])
-    expect crew.named(crew.cy, [lasts("test", 6)]) == ["4 build"]
+  with_team(team => {
+    team.send_fresh(team.ann, [lasts("design", 9)])
+    team.send_fresh(team.bo, [started("build", december(21))])
+    team.send_fresh(team.mia, [as_of(december(28))])
+    expect team.named(team.cy, [lasts("test", 6)]) == ["4 build"]
   })
 }
 
 test "a report of days left is named behind a late start, and a status date that sets nothing isn't" {
-  with_crew(crew => {
-    crew.send_fresh(crew.ann, [
+  with_team(team => {
+    team.send_fresh(team.ann, [
       started("design", december(7)),
       needs("design", 4, from: december(14)),
     ])
-    crew.send_fresh(crew.bo, [started("build", december(21))])
-    crew.send_fresh(crew.mia, [as_of(december(22))])
-    held = send_edit(crew.cy, crew.project, [lasts("test", 6)], crew.revision())
+    team.send_fresh(team.bo, [started("build", december(21))])
+    team.send_fresh(team.mia, [as_of(december(22))])
+    held = team.send(team.cy, [lasts("test", 6)], team.revision())
     expect blame_in(held) == ("2027-01-04", [(2, "design"), (3, "build")])
     expect held.json_at("breaks.0.chain") == `["build","test"]`
   })

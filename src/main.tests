@@ -3,15 +3,14 @@ import server/access_test { Customer }
 import server/request_search
 import server/scenarios { TestClient, anonymous }
 import server/two_worlds
-import ./clients {
-  add_to_team, create_project, send_acceptance, send_edit, set_up_launch, sign_up, with_server,
-}
+import ./clients { add_to_team, create_project, send_acceptance, send_edit, sign_up, with_server }
 import ./dates { january }
 import ./plan { Change, Name }
 import ./sample {
   as_of, cleared, finished, give, holiday, lasts, link, needs, no_holiday, no_promise, promise,
   removal, started, task, unlink,
 }
+import ./team { set_up_launch }
 
 // One change of each kind, which together leave every date as it was.
 fn every_change(name: Str, first: Name) -> List<Change> {
@@ -129,10 +128,7 @@ test "an outsider can't tell that a project was edited" with scenarios {
     (team, eve) = (set_up_launch(), sign_up("eve"))
     own = set_up_own(eve)
     _ = worlds.secretly(owner: team.mia, outsiders: [eve, anonymous()], () => {
-      send_edit(team.mia, team.project, [
-        lasts("build", 6),
-        promise("launch", january(18), ["ship"]),
-      ])
+      team.send(team.mia, [lasts("build", 6), promise("launch", january(18), ["ship"])])
     })
 
     use_every_write(eve, own)

@@ -1,34 +1,20 @@
 // A held edit, and what its author has said since.
 import tasks
-import server/scenarios { Reply, TestClient, kill, start }
-import ./clients { Team, send_acceptance, send_edit, set_up_team, with_server }
+import server/scenarios { kill, start }
 import ./dates { january }
 import ./plan { Change }
 import ./sample {
   as_of, cleared, finished, give, holiday, lasts, link, no_holiday, no_promise, promise, removal,
   started, task, unlink,
 }
+import ./team { Team, with_plan }
 
 with scenarios
 
 // Ann's `a` takes the whole week that's promised, and Bo's `b` takes three days of it.
-fn with_team(scene: fn(Team)) {
+fn with_full_week(scene: fn(Team)) {
   changes = [task("a", "ann", 5), task("b", "bo", 3), promise("m", january(15), ["a", "b"])]
-  with_server(() => scene(set_up_team("2027-01-11", changes)))
-}
-
-fn Team.hold(self, author: TestClient, changes: [Change]) {
-  expect send_edit(author, @project, changes).status() == 202
-}
-
-fn Team.apply(self, author: TestClient, changes: [Change]) {
-  expect send_edit(author, @project, changes).status() == 201
-}
-
-fn Team.schedule(self) -> Reply { @mia.get("{@project}/schedule") }
-
-fn Team.accept(self, number: Int) -> Reply {
-  send_acceptance(@mia, "{@project}/edits/{number}", @schedule().int_at("revision"))
+  with_plan("2027-01-11", changes, scene)
 }
 
 // Edit 2 shows as blocked, and accepting it changes nothing.
@@ -45,7 +31,7 @@ fn Team.expect_overtaken(self, names: Str) {
 }
 
 test "an estimate that was taken back can't be accepted, but can be rejected or withdrawn" {
-  with_team(team => {
+  with_full_week(team => {
     team.hold(team.ann, [lasts("a", 9)])
     team.apply(team.ann, [lasts("a", 5)])
     team.expect_overtaken(`["a"]`)
@@ -58,7 +44,7 @@ test "an estimate that was taken back can't be accepted, but can be rejected or 
 }
 
 test "a dependency that was taken back can't be accepted, even after a restart" {
-  with_team(team => {
+  with_full_week(team => {
     team.hold(team.bo, [link("b", "a")])
     team.apply(team.bo, [unlink("b", "a")])
     kill()
@@ -69,7 +55,7 @@ test "a dependency that was taken back can't be accepted, even after a restart" 
 }
 
 test "a holiday that was taken back can't be accepted" {
-  with_team(team => {
+  with_full_week(team => {
     team.hold(team.mia, [holiday(january(13))])
     team.apply(team.mia, [no_holiday(january(13))])
     team.expect_overtaken(`["2027-01-13"]`)
@@ -78,7 +64,7 @@ test "a holiday that was taken back can't be accepted" {
 }
 
 test "a held status date doesn't overwrite a newer one" {
-  with_team(team => {
+  with_full_week(team => {
     team.hold(team.mia, [as_of(january(13)), lasts("a", 9)])
     team.apply(team.mia, [as_of(january(11))])
     team.expect_overtaken(`["status_date"]`)
@@ -87,7 +73,7 @@ test "a held status date doesn't overwrite a newer one" {
 }
 
 test "a held promise doesn't overwrite a newer one" {
-  with_team(team => {
+  with_full_week(team => {
     team.hold(team.mia, [promise("m", january(13), ["a", "b"])])
     team.apply(team.mia, [promise("m", january(29), ["a", "b"])])
     team.expect_overtaken(`["m"]`)
@@ -96,7 +82,7 @@ test "a held promise doesn't overwrite a newer one" {
 }
 
 test "a held promise doesn't bring back a removed milestone" {
-  with_team(team => {
+  with_full_week(team => {
     team.hold(team.mia, [promise("m", january(13), ["a", "b"])])
     team.apply(team.mia, [no_promise("m")])
     team.expect_overtaken(`["m"]`)
@@ -105,7 +91,7 @@ test "a held promise doesn't bring back a removed milestone" {
 }
 
 test "a held handover doesn't overwrite a newer one" {
-  with_team(team => {
+  with_full_week(team => {
     team.hold(team.mia, [lasts("a", 9), give("b", "ann")])
     team.apply(team.mia, [give("b", "mia")])
     team.expect_overtaken(`["b"]`)
@@ -115,7 +101,7 @@ test "a held handover doesn't overwrite a newer one" {
 }
 
 test "a late actual date that was taken back can't be accepted" {
-  with_team(team => {
+  with_full_week(team => {
     team.hold(team.ann, [started("a", january(11)), finished("a", january(18))])
     team.apply(team.ann, [cleared("a"), started("a", january(each(11, 8)))])
     team.expect_overtaken(`["a"]`)
@@ -123,7 +109,7 @@ test "a late actual date that was taken back can't be accepted" {
 }
 
 test "adding a task again without a dependency takes that back" {
-  with_team(team => {
+  with_full_week(team => {
     team.hold(team.bo, [link("b", "a")])
     team.apply(team.bo, [removal("b"), task("b", "bo", 3)])
     team.expect_overtaken(`["b","a"]`)
@@ -131,7 +117,7 @@ test "adding a task again without a dependency takes that back" {
 }
 
 test "a held edit doesn't remove a task that its author has spoken of since" {
-  with_team(team => {
+  with_full_week(team => {
     team.hold(team.mia, [lasts("a", 9), promise("m", january(15), ["a"]), removal("b")])
     team.apply(team.mia, [each(lasts("b", 3), give("b", "bo"))])
     team.expect_overtaken(`["b"]`)
@@ -139,7 +125,7 @@ test "a held edit doesn't remove a task that its author has spoken of since" {
 }
 
 test "a later edit that agrees blocks nothing, and nor does what it has replaced" {
-  with_team(team => {
+  with_full_week(team => {
     team.hold(team.mia, [lasts("a", 9), give("b", "ann"), promise("n", january(29), ["a", "b"])])
     team.apply(team.mia, [give("b", "mia"), promise("n", january(28), ["a"])])
     team.apply(team.mia, [give("b", "ann"), promise("n", january(29), ["b", "a"])])
@@ -155,17 +141,17 @@ test "sending the harmless part of a held edit by itself doesn't block the rest"
     [no_promise("n")],
   )
 
-  with_team(team => {
+  with_full_week(team => {
     team.apply(team.mia, [task("c", "ann", 1, ["b"]), promise("n", january(29), ["b"])])
     team.hold(team.mia, part + [lasts("a", 9)])
     team.apply(team.mia, part)
-    expect send_edit(team.mia, team.project, part).status() == 409  // A new edit is still refused.
+    expect team.send(team.mia, part).status() == 409  // A new edit is still refused.
     expect team.accept(3).status() == 200 and team.schedule().int_at("tasks.0.duration") == 9
   })
 }
 
 test "a held edit doesn't replace a different task of the same name" {
-  with_team(team => {
+  with_full_week(team => {
     team.hold(team.ann, [task("c", "ann", 1), lasts("a", 9)])
     team.apply(
       team.mia,
@@ -182,27 +168,27 @@ test "a held edit doesn't replace a different task of the same name" {
 }
 
 test "a held handover that stood is blocked once the task has been made again" {
-  with_team(team => {
+  with_full_week(team => {
     team.apply(team.mia, [task("c", "mia", 1)])
     team.hold(team.mia, [lasts("a", 9), give("c", "ann")])
     team.apply(team.mia, [give("c", "bo"), give("c", "ann")])
     expect not team.mia.get("{team.project}/edits/3").contains("blocked")
 
-    expect send_edit(team.ann, team.project, [removal("c")], base: 3).status() == 201
-    expect send_edit(team.bo, team.project, [task("c", "bo", 1)], base: 4).status() == 201
+    expect team.send(team.ann, [removal("c")], base: 3).status() == 201
+    expect team.send(team.bo, [task("c", "bo", 1)], base: 4).status() == 201
     expect team.accept(3).text_at("error") == "conflict"
     expect team.schedule().text_at("tasks.2.owner") == "bo"
   })
 }
 
 test "when an acceptance races with its author's newer word, the newer word stands" {
-  with_team(team => {
+  with_full_week(team => {
     team.hold(team.ann, [lasts("a", 9)])
     statuses = simulate(
       only: [],
       () => tasks.all(
         () => team.accept(2).status(),
-        () => send_edit(team.ann, team.project, [lasts("a", 5)]).status(),
+        () => team.send(team.ann, [lasts("a", 5)]).status(),
       ),
     )
 
@@ -211,7 +197,7 @@ test "when an acceptance races with its author's newer word, the newer word stan
 }
 
 test "a later edit about something else blocks nothing" {
-  with_team(team => {
+  with_full_week(team => {
     team.hold(team.ann, [lasts("a", 9)])
     team.apply(team.ann, [task("c", "ann", 1)])
     expect team.accept(2).status() == 200
@@ -220,7 +206,7 @@ test "a later edit about something else blocks nothing" {
 }
 
 test "a later edit that's still held blocks nothing" {
-  with_team(team => {
+  with_full_week(team => {
     team.hold(team.ann, [lasts("a", 9)])
     team.hold(team.ann, [lasts("a", 7)])
     expect team.accept(2).status() == 200 and team.schedule().int_at("tasks.0.duration") == 9
@@ -230,10 +216,9 @@ test "a later edit that's still held blocks nothing" {
 }
 
 test "restating a value causes no conflict for anyone else, and takes no blame" {
-  with_team(team => {
+  with_full_week(team => {
     team.apply(team.mia, [lasts("a", 5)])
-    expect send_edit(team.ann, team.project, [lasts("a", 9)]).json_at("breaks.0.together_with")
-      == "[]"
+    expect team.send(team.ann, [lasts("a", 9)]).json_at("breaks.0.together_with") == "[]"
     team.apply(team.ann, [lasts("a", 4)])
   })
 }

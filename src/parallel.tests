@@ -1,11 +1,11 @@
 // Delays on other chains than the one that sets a milestone's date.
-import server/scenarios { Reply }
-import ./clients { add_to_team, blame_in, create_project, send_edit, sign_up, with_server }
+import server/scenarios
+import ./clients { blame_in }
 import ./dates { december, january }
 import ./desk { Desk }
 import ./plan { Change, Name, Plan, WorkingDays }
 import ./sample { as_of, holiday, lasts, link, promise, ran, started, task }
-import ./team { with_crew_and }
+import ./team { with_plan, with_team_and }
 
 //   api (Ann) --> test (Cy)
 //   ui (Bo) ---/
@@ -19,82 +19,52 @@ fn side_by_side(api: WorkingDays = 3, tester: Name = "cy") -> List<Change> {
   ]
 }
 
-// Mia makes the plan, and then each of these is sent from that base. Returns the last one's reply.
-fn send_in_turn(plan: [Change], edits: [(Text, Change)]) -> Reply {
-  team = ["mia", "ann", "bo", "cy"].map(name => sign_up(name))
-  project = create_project(team[0], "2027-01-11")
-  for member in team[1..] {
-    expect add_to_team(team[0], project, member.name).status() == 200
-  }
-
-  expect send_edit(team[0], project, plan, base: 0).status() == 201
-  replies = edits.map(((name, change)) => {
-    send_edit(team.first_where(it => it.name == name) else panic("no such member"), project, [
-      change,
-    ])
-  })
-
-  expect replies[..replies.size - 1].all(reply => reply.status() == 201)
-  replies[replies.size - 1]
-}
-
 test "a delay beside the chain is named if it would still break the promise" with scenarios {
-  with_server(() => {
+  with_plan("2027-01-11", side_by_side(), team => {
     (api, ui, forecast, named): (WorkingDays, WorkingDays, Text, List<(Int, Text)>) = each(
       (5, 5, "2027-01-22", [(2, "api"), (3, "ui")]),
       (6, 5, "2027-01-25", [(2, "api"), (3, "ui")]),
       (6, 4, "2027-01-25", [(2, "api")]),
     )
 
-    held = send_in_turn(side_by_side(), [
-      ("ann", lasts("api", api)),
-      ("bo", lasts("ui", ui)),
-      ("cy", lasts("test", 5)),
-    ])
+    team.apply(team.ann, [lasts("api", api)])
+    team.apply(team.bo, [lasts("ui", ui)])
+    held = team.send(team.cy, [lasts("test", 5)])
     expect blame_in(held) == (forecast, named)
     expect held.json_at("breaks.0.chain") == `["api","test"]`
   })
 }
 
 test "nothing is named if the held edit would be as late by itself" with scenarios {
-  with_server(() => {
-    held = send_in_turn(side_by_side(api: 5), [("bo", lasts("ui", 5)), ("cy", lasts("test", 5))])
-    expect blame_in(held) == ("2027-01-22", [])
+  with_plan("2027-01-11", side_by_side(api: 5), team => {
+    team.apply(team.bo, [lasts("ui", 5)])
+    expect blame_in(team.send(team.cy, [lasts("test", 5)])) == ("2027-01-22", [])
   })
 }
 
 test "a chain that's only late by a delay that it shares isn't named" with scenarios {
-  with_server(() => {
-    plan = [
-      task("spec", "ann", 1),
-      task("api", "ann", 5, ["spec"]),
-      task("ui", "bo", 3, ["spec"]),
-      task("test", "cy", 2, ["api", "ui"]),
-      promise("launch", january(21), ["test"]),
-    ]
+  plan = [
+    task("spec", "ann", 1),
+    task("api", "ann", 5, ["spec"]),
+    task("ui", "bo", 3, ["spec"]),
+    task("test", "cy", 2, ["api", "ui"]),
+    promise("launch", january(21), ["test"]),
+  ]
 
-    held = send_in_turn(plan, [
-      ("bo", lasts("ui", 5)),
-      ("ann", lasts("spec", 2)),
-      ("cy", lasts("test", 3)),
-    ])
-    expect blame_in(held) == ("2027-01-22", [(3, "spec")])
+  with_plan("2027-01-11", plan, team => {
+    team.apply(team.bo, [lasts("ui", 5)])
+    team.apply(team.ann, [lasts("spec", 2)])
+    expect blame_in(team.send(team.cy, [lasts("test", 3)])) == ("2027-01-22", [(3, "spec")])
   })
 }
 
 test "each of a milestone's own tasks can be named" with scenarios {
-  with_server(() => {
-    plan = [
-      task("api", "ann", 3),
-      task("ui", "bo", 3),
-      promise("launch", january(15), ["api", "ui"]),
-    ]
-    held = send_in_turn(plan, [
-      ("ann", lasts("api", 5)),
-      ("bo", lasts("ui", 5)),
-      ("mia", holiday(january(13))),
-    ])
-    expect blame_in(held) == ("2027-01-18", [(2, "api"), (3, "ui")])
+  plan = [task("api", "ann", 3), task("ui", "bo", 3), promise("launch", january(15), ["api", "ui"])]
+  with_plan("2027-01-11", plan, team => {
+    team.apply(team.ann, [lasts("api", 5)])
+    team.apply(team.bo, [lasts("ui", 5)])
+    expect blame_in(team.send(team.mia, [holiday(january(13))]))
+      == ("2027-01-18", [(2, "api"), (3, "ui")])
   })
 }
 
@@ -197,10 +167,10 @@ test "another chain names neither the status date, nor a holiday before it" {
 
 test "each broken promise names the delays on its own chain" with scenarios {
   beta = promise("beta", december(23), ["build"])
-  with_crew_and([beta], crew => {
-    crew.send_fresh(crew.ann, [lasts("design", 7)])
-    crew.send_fresh(crew.cy, [lasts("test", 6)])
-    held = send_edit(crew.bo, crew.project, [lasts("build", 7)], crew.revision())
+  with_team_and([beta], team => {
+    team.send_fresh(team.ann, [lasts("design", 7)])
+    team.send_fresh(team.cy, [lasts("test", 6)])
+    held = team.send(team.bo, [lasts("build", 7)], team.revision())
     expect blame_in(held) == ("2027-01-01", [(2, "design"), (3, "test")])
     expect held.text_at("breaks.0.milestone") == "launch" and held.int_at("breaks.size") == 2
     expect held.text_at("breaks.1.milestone") == "beta"

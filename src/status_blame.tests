@@ -5,12 +5,12 @@ import ./dates { december, january }
 import ./desk { launch_desk }
 import ./plan { Change }
 import ./sample { as_of, cleared, finished, holiday, lasts, link, promise, started, task }
-import ./team { with_crew }
+import ./team { with_team }
 
 test "a status date is named with the task that it held back" with scenarios {
-  with_crew(crew => {
-    crew.apply(crew.mia, [as_of(december(14))])
-    held = crew.send(crew.cy, [lasts("test", 5)])
+  with_team(team => {
+    team.apply(team.mia, [as_of(december(14))])
+    held = team.send(team.cy, [lasts("test", 5)])
     expect blame_in(held) == ("2027-01-01", [(2, "design")])
     expect held.json_at("breaks.0.chain") == `["design","build","test"]`
     expect held.json_at("breaks.0.together_with.0.was_seen") == "false"
@@ -18,11 +18,11 @@ test "a status date is named with the task that it held back" with scenarios {
 }
 
 test "the chain begins at that task, and only the last status date is named" with scenarios {
-  with_crew(crew => {
-    crew.apply(crew.ann, [lasts("design", 6)])
-    crew.apply(crew.ann, [started("design", december(7)), finished("design", december(14))])
-    for day in [17, 18] { crew.apply(crew.mia, [as_of(december(day))]) }
-    held = crew.send(crew.cy, [lasts("test", 6)])
+  with_team(team => {
+    team.apply(team.ann, [lasts("design", 6)])
+    team.apply(team.ann, [started("design", december(7)), finished("design", december(14))])
+    for day in [17, 18] { team.apply(team.mia, [as_of(december(day))]) }
+    held = team.send(team.cy, [lasts("test", 6)])
     expect blame_in(held) == ("2027-01-01", [(5, "build")])
     expect held.json_at("breaks.0.chain") == `["build","test"]`
   })
