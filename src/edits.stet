@@ -4,6 +4,7 @@ import format
 import json { Json }
 import server/http { Request, Response, SignedIn }
 import server/private_rows { Private }
+import server/saved_state { Tx }
 import server/verbs { Verbs }
 import ./access { Viewer }
 import ./allowance
@@ -20,13 +21,13 @@ import ./undo
 pub fn add_routes(edit router: http.Router<Text>) {
   // The largest edits take up to a second and 256 MB. The rest is for blaming other chains.
   router.with(http.Options { max_body: 2_000_000, cpu: 30s, memory: 512 << 20 }, group => {
-    group.write("POST /projects/:id/edits", submit_within_allowance)
+    group.write("POST /projects/:id/edits", submit)
     group.read("GET /projects/:id/edits", list)
     group.read("GET /projects/:id/edits/:number", show)
-    group.write("POST /projects/:id/edits/:number/accept", accept_within_allowance)
+    group.write("POST /projects/:id/edits/:number/accept", accept)
     group.write("POST /projects/:id/edits/:number/reject", reject)
     group.write("POST /projects/:id/edits/:number/withdraw", withdraw)
-    group.write("POST /projects/:id/edits/:number/undo", undo_within_allowance)
+    group.write("POST /projects/:id/edits/:number/undo", submit_undo)
   })
 }
 
@@ -83,17 +84,20 @@ fn refuse(refusal: Refusal) -> Response {
 type Changes = List<Change> where 1 <= it.size <= 2_000
 data NewEdit is Json { base: Int, changes: Changes }
 
-fn submit_within_allowance(
+// Runs a write that may store an edit or add to a project's history, and charges the caller for it.
+fn write_within_allowance(
   caller: SignedIn<Text>,
   request: Request,
   id: Str,
-  new: NewEdit,
+  change: fn(edit State, Tx) -> Response fails error.Error,
 ) -> Response {
-  allowance.spend_on(caller.id, id, () => submit(caller, request, id, new))
+  allowance.spend_on(caller.id, id, () => database.write(request, caller, (state, tx) => {
+    change(edit state, tx)
+  }))
 }
 
 fn submit(caller: SignedIn<Text>, request: Request, id: Str, new: NewEdit) -> Response {
-  database.write(request, caller, (state, tx) => {
+  write_within_allowance(caller, request, id, (state, tx) => {
     viewer = access.writer_for(state, tx, id)
     current = viewer.current(state)
     if not 0 <= new.base <= current.revision {
@@ -104,17 +108,8 @@ fn submit(caller: SignedIn<Text>, request: Request, id: Str, new: NewEdit) -> Re
   })
 }
 
-fn undo_within_allowance(
-  caller: SignedIn<Text>,
-  request: Request,
-  id: Str,
-  number: Int,
-) -> Response {
-  allowance.spend_on(caller.id, id, () => submit_undo(caller, request, id, number))
-}
-
 fn submit_undo(caller: SignedIn<Text>, request: Request, id: Str, number: Int) -> Response {
-  database.write(request, caller, (state, tx) => {
+  write_within_allowance(caller, request, id, (state, tx) => {
     viewer = access.writer_for(state, tx, id)
     row = viewer.find_edit(state, number)
     viewer.permit_undoing(row)
@@ -174,10 +169,15 @@ fn send(
   }
 
   details = details_of(changes, assessment)
+
+  // The store's rule that "a plan changes only as the edit that takes effect says" makes the saved
+  // changes again, and compares the plans. These two steps say that it gets the assessed plan. That
+  // rule's proof is near the prover's limit, so keep them, and commit what's saved in proofs/found.
   prove identical(details.changes, draft.changes)
-  prove identical(
-    assessment.after.plan,
-    current.plan.edited(viewer.project.editor(row.author, now), details.changes),
+  prove assessment.after.plan.results_from(
+    current.plan,
+    viewer.project.editor(row.author, now),
+    details.changes,
   )
   saved = save(edit state, id, number, row, details)
   http.json_of(if row.status is :held { 202 } else { 201 }, saved)
@@ -300,16 +300,6 @@ fn show(caller: SignedIn<Text>, request: Request, id: Str, number: Int) -> EditV
 // The revision that the manager looked at, so that they never accept more than they were shown.
 data Acceptance is Json { revision: Int }
 
-fn accept_within_allowance(
-  caller: SignedIn<Text>,
-  request: Request,
-  id: Str,
-  number: Int,
-  seen: Acceptance,
-) -> Response {
-  allowance.spend_on(caller.id, id, () => accept(caller, request, id, number, seen))
-}
-
 fn accept(
   caller: SignedIn<Text>,
   request: Request,
@@ -317,7 +307,7 @@ fn accept(
   number: Int,
   seen: Acceptance,
 ) -> Response {
-  database.write(request, caller, (state, tx) => {
+  write_within_allowance(caller, request, id, (state, tx) => {
     viewer = access.writer_for(state, tx, id)
     viewer.permit_managing()
     held = held_edit(state, viewer, number)
@@ -327,6 +317,8 @@ fn accept(
 
     details = viewer.details(state, number)
     assessment = reassess(state, viewer, number, held, details, tx.now) catch refusal {
+      // It's the edit that's blocked, and not the manager. `refuse` would give them a 403 if its
+      // author has lost the task.
       return http.json(409, json.encode(refusal_view(refusal)))
     }
 

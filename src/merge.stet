@@ -124,6 +124,11 @@ pub fn assess(
     identical(result.after.plan, plan.edited(draft.editor, draft.changes))
   }
 
+  // This is the same again, in the words of the store's rule, whose proof can then just match it.
+  claim if succeeds {
+    result.after.plan.results_from(plan, draft.editor, draft.changes)
+  }
+
   claim if succeeds {
     spares_unseen(plan, result.after.plan, history, draft.editor.name, draft.base)
   }

@@ -254,6 +254,12 @@ pub fn Plan.edited(self, editor: Editor, changes: [Change]) -> Plan {
   plan
 }
 
+// Whether these changes can be made to an earlier plan, and leave this one.
+pub fn Plan.results_from(self, before: Plan, editor: Editor, changes: [Change]) -> Bool {
+  wanted = before.edited(editor, changes) catch _ { return false }
+  self == wanted
+}
+
 fn Editor.may_make(self, change: Change, plan: Plan) -> Bool {
   if @is_manager { return true }
   match change {

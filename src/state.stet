@@ -169,12 +169,11 @@ pub State is saved_state.Stored {
       project = open(projects.get(id) else return false)
       editor = project.editor(row.author, tx.now, was_held: row.status is :accepted)
       sent = details.get(key) else return false
-      wanted = was.plan.edited(editor, open(sent).changes) catch _ { return false }
       status_of(before.edits.get(key)) is none | some(:held)
         and row.has_taken_effect()
         and row.revision == now.revision
         and now.revision == was.revision + 1
-        and now.plan == wanted
+        and now.plan.results_from(was.plan, editor, open(sent).changes)
     })
 
     kept_follows_edit =
