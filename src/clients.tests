@@ -32,17 +32,6 @@ pub fn send_acceptance(client: TestClient, edit_path: Str, revision: Int) -> Rep
   client.post("{edit_path}/accept", json.object().put("revision", revision).finish())
 }
 
-// A held edit's forecast for the first promise that it breaks, and each named edit with its task.
-pub fn blame_in(reply: Reply) -> (Text, List<(Int, Text)>) {
-  expect reply.status() == 202
-  named = List.filled_by(reply.int_at("breaks.0.together_with.size"), i => {
-    path = "breaks.0.together_with.{i}"
-    (reply.int_at("{path}.number"), reply.text_at("{path}.task"))
-  })
-
-  (reply.text_at("breaks.0.forecast"), named)
-}
-
 // As in `conflict ["design"]`.
 pub fn refusal_in(reply: Reply) -> Text {
   expect reply.status() == 409

@@ -1,9 +1,10 @@
 // Who is named for a task that has finished: those who raised its estimate, or whoever reported it.
 import server/scenarios
-import ./clients { blame_in }
+import ./blame/named { named, named_in }
 import ./dates { december, january }
-import ./desk { Desk, launch_desk }
+import ./desk { launch_desk }
 import ./generated { Length }
+import ./plan { Change }
 import ./sample { finished, holiday, lasts, promise, ran, started, task }
 import ./team { Team, with_plan }
 
@@ -19,13 +20,17 @@ fn with_two_tasks(scene: fn(Team)) {
 
 test "a rise stays named once its days are used, and the report only if it overran" with scenarios {
   with_two_tasks(team => {
-    (finish, building, forecast, named): (Int, Int, Text, List<Int>) =
-      each((11, 5, "2026-12-18", [2]), (14, 5, "2026-12-21", [2, 3]), (9, 7, "2026-12-18", []))
+    (finish, building, forecast, expected): (Int, Int, Text, List<Text>) = each(
+      (11, 5, "2026-12-18", ["2 design"]),
+      (14, 5, "2026-12-21", ["2 design", "3 design"]),
+      (9, 7, "2026-12-18", []),
+    )
 
     team.apply(team.mia, [lasts("design", 5)])
     team.apply(team.ann, ran("design", december(7), december(finish)))
-    expect blame_in(team.send(team.bo, [lasts("build", building)]))
-      == (forecast, named.map(number => (number, Text("design"))))
+    held = team.send(team.bo, [lasts("build", building)])
+    expect named_in(held) == expected
+    expect held.text_at("breaks.0.forecast") == forecast
   })
 }
 
@@ -33,14 +38,14 @@ test "a rise after the finish takes no blame, and excuses none" with scenarios {
   with_two_tasks(team => {
     team.apply(team.ann, ran("design", december(7), december(11)))
     team.apply(team.mia, [lasts("design", 5)])
-    expect blame_in(team.send(team.bo, [lasts("build", 5)])) == ("2026-12-18", [(2, "design")])
+    held = team.send(team.bo, [lasts("build", 5)])
+    expect named_in(held) == ["2 design"]
+    expect held.text_at("breaks.0.forecast") == "2026-12-18"
   })
 }
 
-// The edits that are named when the task after `design` is made far too long.
-fn named(desk: Desk) -> List<Int> {
-  desk.assess("bo", [lasts("build", 30)]).breaks[0].together_with.map(it => it.number)
-}
+// The task after `design` is made far too long.
+const long_build: List<Change> = [lasts("build", 30)]
 
 type Estimates = List<Length> where it.size <= 4
 
@@ -51,24 +56,24 @@ test "a finished task's blame goes to the rises that it used, and to a report th
   used: Length,
   later: Estimates,
 ) {
-  var desk = launch_desk(), estimate = 3, raised_from = Map<Int, Int>()
+  var desk = launch_desk(), estimate = 3, raised_from = Map<Text, Int>()
   for days in earlier {
     desk.apply("mia", [lasts("design", days)])
-    raised_from[desk.revision] = estimate
+    raised_from["{desk.revision} design"] = estimate
     estimate = days
   }
 
-  var expected = named(desk).filter(number => used > raised_from[number])
+  var expected = named([], long_build, desk).filter(it => used > raised_from[it])
   desk.apply("ann", [
     started("design", january(4)),
     finished("design", january([4, 5, 6, 7, 8, 11][used - 1])),
   ])
-  if used > estimate { expected.push(desk.revision) }
-  expect named(desk) == expected
+  if used > estimate { expected.push("{desk.revision} design") }
+  expect named([], long_build, desk) == expected
 
   for days in later {
     desk.apply("mia", [lasts("design", days)])
-    expect named(desk) == expected
+    expect named([], long_build, desk) == expected
   }
 }
 
@@ -76,7 +81,7 @@ test "a holiday isn't named for a task that ran on just that day, and met its da
   var desk = launch_desk()
   desk.apply("mia", [holiday(january(4))])
   desk.apply("ann", [started("design", january(4)), finished("design", january(4))])
-  expect named(desk).is_empty()
+  expect named([], long_build, desk).is_empty()
 }
 
 type Weekday = Int where 0 <= it <= 9  // from January 4
@@ -96,20 +101,20 @@ test "the holidays in a finished task that are named are just enough to have kep
 ) {
   (first, last) = (min(one, other), max(one, other))
   record = [started("design", january(day_of(first))), finished("design", january(day_of(last)))]
-  var desk = launch_desk(), inside = Map<Int, Int>()
+  var desk = launch_desk(), inside = Map<Int, Text>()
   desk.apply("mia", [lasts("design", estimate)])
   if is_recorded_first { desk.apply("ann", record) }
   for day in days_off {
     desk.apply("mia", [holiday(january(day_of(day)))])
-    if first <= day <= last { _ = inside.get_or_insert(day, desk.revision) }
+    if first <= day <= last { _ = inside.get_or_insert(day, "{desk.revision} -") }
   }
 
   if not is_recorded_first { desk.apply("ann", record) }
 
   // It was expected to finish on the third day.
   days_over = if last < 3 { 0 } else { last - first + 1 - estimate }
-  numbers = named(desk)
-  expect inside.values().filter(it => numbers.has(it))
+  found = named([], long_build, desk)
+  expect inside.values().filter(it => found.has(it))
     == inside.values().first_items(max(days_over, 0))
-  expect last < 3 or not numbers.is_empty()
+  expect last < 3 or not found.is_empty()
 }

@@ -1,6 +1,6 @@
 // The delays before a task that started later than it could have.
 import server/scenarios
-import ./clients { blame_in }
+import ./blame/named { named_in }
 import ./dates { december }
 import ./sample { as_of, holiday, lasts, link, needs, ran, started, task }
 import ./team { with_team, with_team_and }
@@ -19,7 +19,8 @@ test "a start that's a day late doesn't hide the rise or the overrun before it" 
     )
     team.send_fresh(team.bo, [started("build", december(21))])
     held = team.send(team.cy, [lasts("test", 6)], base: each(1, 3))
-    expect blame_in(held) == ("2027-01-04", [(2, "design"), (3, "build")])
+    expect named_in(held) == ["2 design", "3 build"]
+    expect held.text_at("breaks.0.forecast") == "2027-01-04"
     expect held.json_at("breaks.0.chain") == `["build","test"]`
   })
 }
@@ -29,7 +30,8 @@ test "they aren't named if a prompt start would have kept the promise" {
     team.send_fresh(team.ann, [lasts("design", 6)])
     team.send_fresh(team.bo, [started("build", december(21))])
     held = team.send(team.cy, [lasts("test", 5)], team.revision())
-    expect blame_in(held) == ("2027-01-01", [(3, "build")])
+    expect named_in(held) == ["3 build"]
+    expect held.text_at("breaks.0.forecast") == "2027-01-01"
   })
 }
 
@@ -99,7 +101,8 @@ test "a report of days left is named behind a late start, and a status date that
     team.send_fresh(team.bo, [started("build", december(21))])
     team.send_fresh(team.mia, [as_of(december(22))])
     held = team.send(team.cy, [lasts("test", 6)], team.revision())
-    expect blame_in(held) == ("2027-01-04", [(2, "design"), (3, "build")])
+    expect named_in(held) == ["2 design", "3 build"]
+    expect held.text_at("breaks.0.forecast") == "2027-01-04"
     expect held.json_at("breaks.0.chain") == `["build","test"]`
   })
 }

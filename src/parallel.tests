@@ -1,6 +1,6 @@
 // Delays on other chains than the one that sets a milestone's date.
 import server/scenarios
-import ./clients { blame_in }
+import ./blame/named { named, named_in }
 import ./dates { december, january }
 import ./desk { Desk }
 import ./plan { Change, Name, Plan, WorkingDays }
@@ -19,18 +19,27 @@ fn side_by_side(api: WorkingDays = 3, tester: Name = "cy") -> List<Change> {
   ]
 }
 
+fn api_and_ui() -> Desk {
+  var desk = Desk { plan: Plan { start: january(11) } }
+  desk.apply("mia", side_by_side(tester: "mia"), base: 0)
+  desk
+}
+
+const long_test: List<Change> = [lasts("test", 5)]
+
 test "a delay beside the chain is named if it would still break the promise" with scenarios {
   with_plan("2027-01-11", side_by_side(), team => {
-    (api, ui, forecast, named): (WorkingDays, WorkingDays, Text, List<(Int, Text)>) = each(
-      (5, 5, "2027-01-22", [(2, "api"), (3, "ui")]),
-      (6, 5, "2027-01-25", [(2, "api"), (3, "ui")]),
-      (6, 4, "2027-01-25", [(2, "api")]),
+    (api, ui, forecast, expected): (WorkingDays, WorkingDays, Text, List<Text>) = each(
+      (5, 5, "2027-01-22", ["2 api", "3 ui"]),
+      (6, 5, "2027-01-25", ["2 api", "3 ui"]),
+      (6, 4, "2027-01-25", ["2 api"]),
     )
 
     team.apply(team.ann, [lasts("api", api)])
     team.apply(team.bo, [lasts("ui", ui)])
     held = team.send(team.cy, [lasts("test", 5)])
-    expect blame_in(held) == (forecast, named)
+    expect named_in(held) == expected
+    expect held.text_at("breaks.0.forecast") == forecast
     expect held.json_at("breaks.0.chain") == `["api","test"]`
   })
 }
@@ -38,7 +47,9 @@ test "a delay beside the chain is named if it would still break the promise" wit
 test "nothing is named if the held edit would be as late by itself" with scenarios {
   with_plan("2027-01-11", side_by_side(api: 5), team => {
     team.apply(team.bo, [lasts("ui", 5)])
-    expect blame_in(team.send(team.cy, [lasts("test", 5)])) == ("2027-01-22", [])
+    held = team.send(team.cy, [lasts("test", 5)])
+    expect named_in(held).is_empty()
+    expect held.text_at("breaks.0.forecast") == "2027-01-22"
   })
 }
 
@@ -54,7 +65,9 @@ test "a chain that's only late by a delay that it shares isn't named" with scena
   with_plan("2027-01-11", plan, team => {
     team.apply(team.bo, [lasts("ui", 5)])
     team.apply(team.ann, [lasts("spec", 2)])
-    expect blame_in(team.send(team.cy, [lasts("test", 3)])) == ("2027-01-22", [(3, "spec")])
+    held = team.send(team.cy, [lasts("test", 3)])
+    expect named_in(held) == ["3 spec"]
+    expect held.text_at("breaks.0.forecast") == "2027-01-22"
   })
 }
 
@@ -63,31 +76,39 @@ test "each of a milestone's own tasks can be named" with scenarios {
   with_plan("2027-01-11", plan, team => {
     team.apply(team.ann, [lasts("api", 5)])
     team.apply(team.bo, [lasts("ui", 5)])
-    expect blame_in(team.send(team.mia, [holiday(january(13))]))
-      == ("2027-01-18", [(2, "api"), (3, "ui")])
+    held = team.send(team.mia, [holiday(january(13))])
+    expect named_in(held) == ["2 api", "3 ui"]
+    expect held.text_at("breaks.0.forecast") == "2027-01-18"
   })
 }
 
-// Makes these edits to that plan, numbered from 2, and then weighs the last from revision 1.
-// Returns each named edit, as its number and its task.
-fn named(edits: [List<Change>], last: [Change] = [lasts("test", 5)]) -> List<Text> {
-  var desk = Desk { plan: Plan { start: january(11) } }
-  desk.apply("mia", side_by_side(tester: "mia"), base: 0)
-  for changes in edits { desk.apply("mia", changes) }
-  desk.assess("mia", last).breaks[0].together_with.map(it => "{it.number} {it.task else "-"}")
-}
-
 test "parallel overruns, late starts and new tasks are named too" {
-  expect named([ran("api", january(11), january(15)), ran("ui", january(11), january(15))])
-    == ["2 api", "3 ui"]
-  expect named([ran("api", january(11), january(15)), ran("ui", january(11), january(14))])
-    == ["2 api"]
-  expect named([[started("api", january(13))], [started("ui", january(13))]]) == ["2 api", "3 ui"]
-  expect named([[started("api", january(13))], [started("ui", january(12))]]) == ["2 api"]
+  expect named(
+    [ran("api", january(11), january(15)), ran("ui", january(11), january(15))],
+    long_test,
+    on: api_and_ui(),
+  ) == ["2 api", "3 ui"]
+  expect named(
+    [ran("api", january(11), january(15)), ran("ui", january(11), january(14))],
+    long_test,
+    on: api_and_ui(),
+  ) == ["2 api"]
+  expect named(
+    [[started("api", january(13))], [started("ui", january(13))]],
+    long_test,
+    on: api_and_ui(),
+  ) == ["2 api", "3 ui"]
+  expect named(
+    [[started("api", january(13))], [started("ui", january(12))]],
+    long_test,
+    on: api_and_ui(),
+  ) == ["2 api"]
 
   api = [lasts("api", 6)]
-  expect named([api, [task("art", "bo", 5)], [link("test", "art")]]) == ["2 api", "3 art", "4 test"]
-  expect named([api, [task("art", "bo", 4)], [link("test", "art")]]) == ["2 api"]
+  expect named([api, [task("art", "bo", 5)], [link("test", "art")]], long_test, on: api_and_ui())
+    == ["2 api", "3 art", "4 test"]
+  expect named([api, [task("art", "bo", 4)], [link("test", "art")]], long_test, on: api_and_ui())
+    == ["2 api"]
 }
 
 test "parallel rises stay named as the work is reported" {
@@ -96,25 +117,39 @@ test "parallel rises stay named as the work is reported" {
     ran("ui", january(11), january(15)),
     [started("test", january(18))],
   ].filter(_ => each(true, false))
-  expect named([[lasts("api", 5)], [lasts("ui", 5)]] + reports) == ["2 api", "3 ui"]
+  expect named([[lasts("api", 5)], [lasts("ui", 5)]] + reports, long_test, on: api_and_ui())
+    == ["2 api", "3 ui"]
 }
 
 test "an edit shows its task on the chain, or else its earliest, with ties going by name" {
-  expect named([[lasts("api", 6), lasts("ui", 5)]]) == ["2 api"]
-  expect named([[lasts("api", 6)], [lasts("ui", 5), lasts("test", 4)]]) == ["2 api", "3 test"]
+  expect named([[lasts("api", 6), lasts("ui", 5)]], long_test, on: api_and_ui()) == ["2 api"]
+  expect named([[lasts("api", 6)], [lasts("ui", 5), lasts("test", 4)]], long_test, on: api_and_ui())
+    == ["2 api", "3 test"]
 
   art = [task("art", "bo", 5), link("test", "art")]
-  expect named([[lasts("api", 7)], [lasts("ui", 6)] + art]) == ["2 api", "3 art"]
-  expect named([[lasts("api", 5)], [holiday(january(12)), lasts("ui", 5)]]) == ["2 api", "3 ui"]
+  expect named([[lasts("api", 7)], [lasts("ui", 6)] + art], long_test, on: api_and_ui())
+    == ["2 api", "3 art"]
+  expect named(
+    [[lasts("api", 5)], [holiday(january(12)), lasts("ui", 5)]],
+    long_test,
+    on: api_and_ui(),
+  ) == ["2 api", "3 ui"]
 }
 
 test "a chain that's only late by a new holiday isn't named" {
-  expect named([[lasts("api", 5)], [lasts("ui", 4)], [holiday(january(12))]]) == ["2 api", "4 -"]
+  expect named(
+    [[lasts("api", 5)], [lasts("ui", 4)], [holiday(january(12))]],
+    long_test,
+    on: api_and_ui(),
+  ) == ["2 api", "4 -"]
 }
 
 test "a holiday that only a late chain beside the first one meets is named" {
-  expect named([[started("api", january(18))], [lasts("ui", 5)], [holiday(january(12))]])
-    == ["2 api", "3 ui", "4 -"]
+  expect named(
+    [[started("api", january(18))], [lasts("ui", 5)], [holiday(january(12))]],
+    long_test,
+    on: api_and_ui(),
+  ) == ["2 api", "3 ui", "4 -"]
 }
 
 test "a rise is undone to the lowest estimate before it" {
@@ -124,12 +159,16 @@ test "a rise is undone to the lowest estimate before it" {
     [lasts("api", 6)],
     [lasts("ui", 5)],
   ]
-  expect named(edits, [holiday(january(12)), holiday(january(13))]) == ["3 test", "4 api"]
+  expect named(edits, [holiday(january(12)), holiday(january(13))], on: api_and_ui())
+    == ["3 test", "4 api"]
 }
 
 test "an estimate that the held edit restates counts toward what it would do by itself" {
-  expect named([[lasts("api", 5)], [lasts("ui", 5)]], [lasts("api", 5), lasts("test", 5)])
-    == ["2 api"]
+  expect named(
+    [[lasts("api", 5)], [lasts("ui", 5)]],
+    [lasts("api", 5), lasts("test", 5)],
+    on: api_and_ui(),
+  ) == ["2 api"]
 }
 
 test "parallel delays from before the latest promise are named if the edit was harmless on its base" {
@@ -138,21 +177,30 @@ test "parallel delays from before the latest promise are named if the edit was h
     [lasts("ui", 5)],
     [promise("launch", january(20), ["test"])],
   ]
-  expect named(edits) == ["2 api", "3 ui", "4 -"]
-  expect named(edits, [lasts("test", 7)]).is_empty()
+  expect named(edits, long_test, on: api_and_ui()) == ["2 api", "3 ui", "4 -"]
+  expect named(edits, [lasts("test", 7)], on: api_and_ui()).is_empty()
 }
 
 test "other chains are judged from the status date" {
   // Only with the status date does a day more for `ui` miss the promise.
   rises: List<List<Change>> = [[lasts("api", 5)], [lasts("ui", 4)]]
-  expect named(rises) == ["2 api"]
-  expect named(rises + [[as_of(january(12))]]) == ["2 api", "3 ui", "4 api"]
+  expect named(rises, long_test, on: api_and_ui()) == ["2 api"]
+  expect named(rises + [[as_of(january(12))]], long_test, on: api_and_ui())
+    == ["2 api", "3 ui", "4 api"]
 }
 
 test "a rise beside the chain isn't named if the status date would hold its task back anyway" {
   edits: List<List<Change>> = [[lasts("api", 7)], [lasts("ui", 5), started("ui", january(11))]]
-  expect named(edits + [[started("api", january(11)), as_of(january(14))]]) == ["2 api", "3 ui"]
-  expect named(edits + [[started("api", january(11)), as_of(january(each(15, 18)))]]) == ["2 api"]
+  expect named(
+    edits + [[started("api", january(11)), as_of(january(14))]],
+    long_test,
+    on: api_and_ui(),
+  ) == ["2 api", "3 ui"]
+  expect named(
+    edits + [[started("api", january(11)), as_of(january(each(15, 18)))]],
+    long_test,
+    on: api_and_ui(),
+  ) == ["2 api"]
 }
 
 test "another chain names neither the status date, nor a holiday before it" {
@@ -162,7 +210,7 @@ test "another chain names neither the status date, nor a holiday before it" {
     [holiday(january(12))],
     [as_of(january(14))],
   ]
-  expect named(edits) == ["2 api", "3 ui"]
+  expect named(edits, long_test, on: api_and_ui()) == ["2 api", "3 ui"]
 }
 
 test "each broken promise names the delays on its own chain" with scenarios {
@@ -171,7 +219,8 @@ test "each broken promise names the delays on its own chain" with scenarios {
     team.send_fresh(team.ann, [lasts("design", 7)])
     team.send_fresh(team.cy, [lasts("test", 6)])
     held = team.send(team.bo, [lasts("build", 7)], team.revision())
-    expect blame_in(held) == ("2027-01-01", [(2, "design"), (3, "test")])
+    expect named_in(held) == ["2 design", "3 test"]
+    expect held.text_at("breaks.0.forecast") == "2027-01-01"
     expect held.text_at("breaks.0.milestone") == "launch" and held.int_at("breaks.size") == 2
     expect held.text_at("breaks.1.milestone") == "beta"
     expect held.text_at("breaks.1.forecast") == "2026-12-24"

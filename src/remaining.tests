@@ -1,6 +1,7 @@
 // Reports of the days that a task has left.
 import server/scenarios
-import ./clients { blame_in, refusal_in, send_acceptance }
+import ./blame/named { named_in }
+import ./clients { refusal_in, send_acceptance }
 import ./dates { december }
 import ./sample { as_of, holiday, lasts, needs, promise, started }
 import ./team { with_team }
@@ -88,7 +89,9 @@ test "a report is named as a rise in the estimate" {
     team.apply(team.ann, [needs("design", 4, from: december(14))])
     expect team.schedule().int_at("tasks.0.duration") == 9
     expect team.days() == "7-17, 18-24, 25-29"
-    expect blame_in(team.send(team.bo, [lasts("build", 8)])) == ("2027-01-01", [(4, "design")])
+    held = team.send(team.bo, [lasts("build", 8)])
+    expect named_in(held) == ["4 design"]
+    expect held.text_at("breaks.0.forecast") == "2027-01-01"
   })
 }
 

@@ -1,6 +1,6 @@
 // Edits that both add time to a chain and take some off it.
 import server/scenarios { kill, start }
-import ./clients { blame_in }
+import ./blame/named { named_in }
 import ./dates { december }
 import ./plan { Change }
 import ./sample { as_of, holiday, lasts, link, no_holiday, ran, removal, started, task, unlink }
@@ -140,7 +140,7 @@ test "undoing such an edit isn't named either" {
 
 test "an edit that takes back a rise, and adds its days elsewhere, is named in its place" {
   with_team(team => {
-    (rise, move, named): (Change, List<Change>, Text) = each(
+    (rise, move, expected): (Change, List<Change>, Text) = each(
       (lasts("design", 7), [lasts("design", 5), lasts("build", 7)], "3 build"),
       (holiday(december(10)), [no_holiday(december(10)), holiday(december(11))], "3 -"),
       (lasts("design", 9), [lasts("design", 7), lasts("build", 7)], "2 design"),
@@ -148,7 +148,7 @@ test "an edit that takes back a rise, and adds its days elsewhere, is named in i
 
     team.send_fresh(team.mia, [rise])
     team.send_fresh(team.mia, move)
-    expect team.named(team.cy, [lasts("test", 9)]) == [named]
+    expect team.named(team.cy, [lasts("test", 9)]) == [expected]
   })
 }
 
@@ -159,7 +159,7 @@ test "an edit is weighed on each late chain by itself" {
     link("test", "print"),
   ]
   with_team_and(others, team => {
-    (replanning, named): (List<Change>, List<Text>) = each(
+    (replanning, expected): (List<Change>, List<Text>) = each(
       ([lasts("docs", 4), lasts("print", 1)], ["3 build", "4 print"]),
       ([lasts("docs", 4), lasts("build", 4)], ["2 docs", "3 build", "4 print"]),
       (moved(), ["2 design", "3 build", "4 print"]),
@@ -168,7 +168,7 @@ test "an edit is weighed on each late chain by itself" {
     team.send_fresh(team.mia, replanning)
     team.send_fresh(team.bo, [lasts("build", 8)])
     team.send_fresh(team.cy, [lasts("print", 3)])
-    expect team.named(team.cy, [lasts("test", 9)]) == named
+    expect team.named(team.cy, [lasts("test", 9)]) == expected
   })
 }
 
@@ -183,7 +183,9 @@ test "a late start that's made up for doesn't hide the rise before it" {
 test "a cut that the held edit overrides only counts if that edit's base had it" {
   with_team(team => {
     team.send_fresh(team.mia, moved())
-    expect blame_in(team.send(team.mia, [lasts("build", 10)])) == ("2027-01-01", [(2, "design")])
+    held = team.send(team.mia, [lasts("build", 10)])
+    expect named_in(held) == ["2 design"]
+    expect held.text_at("breaks.0.forecast") == "2027-01-01"
     expect team.named(team.bo, [lasts("build", 10)]).is_empty()
   })
 }
@@ -195,7 +197,8 @@ test "moved days and an undone holiday aren't named beside a rise, even after a 
     team.send_fresh(team.mia, [holiday(december(25))])
     expect team.undo(team.mia, 4).status() == 201
     held = team.send(team.cy, [lasts("test", 7)], team.revision())
-    expect blame_in(held) == ("2027-01-01", [(3, "docs")])
+    expect named_in(held) == ["3 docs"]
+    expect held.text_at("breaks.0.forecast") == "2027-01-01"
     expect held.json_at("breaks.0.chain") == `["docs","test"]`
 
     kill()

@@ -1,7 +1,8 @@
 // The status date: what it moves, what it shows to be missing, and when it's held.
 import tasks
 import server/scenarios { kill, start }
-import ./clients { blame_in, refusal_in, send_acceptance }
+import ./blame/named { named_in }
+import ./clients { refusal_in, send_acceptance }
 import ./dates { december }
 import ./sample { as_of, finished, started }
 import ./team { with_team }
@@ -39,7 +40,8 @@ test "one that breaks a promise is held, and blocked once the manager has said o
   with_team(team => {
     team.apply(team.mia, [as_of(december(9))])
     held = team.send(team.mia, [as_of(december(16))])
-    expect blame_in(held) == ("2027-01-01", [])
+    expect named_in(held).is_empty()
+    expect held.text_at("breaks.0.forecast") == "2027-01-01"
     expect held.json_at("breaks.0.chain") == `["design","build","test"]`
     expect team.schedule().text_at("status_date") == "2026-12-09"
 

@@ -2,6 +2,7 @@
 import json { Json }
 import time { Date }
 import server/scenarios { Reply, TestClient }
+import ./blame/named { named_in }
 import ./clients { add_to_team, create_project, send_acceptance, send_edit, sign_up, with_server }
 import ./dates { december }
 import ./plan { Change }
@@ -61,16 +62,11 @@ pub fn Team.send_fresh(self, author: TestClient, changes: [Change], status: Int 
   expect send_edit(author, @project, changes, @revision()).status() == status
 }
 
-data Held is Json { breaks: List<Broken> }
-data Broken is Json { together_with: List<Named> }
-data Named is Json { number: Int, task: Text? }
-
-// Sends an edit on the latest revision, which is held. Returns each edit that it names, as its
-// number and its task.
+// Sends an edit on the latest revision, which is held. Returns the edits that it names.
 pub fn Team.named(self, author: TestClient, changes: [Change]) -> List<Text> {
   reply = send_edit(author, @project, changes, @revision())
   expect reply.status() == 202 and @shown(reply.int_at("number")).body == reply.body
-  json.decode<Held>(reply.body).breaks[0].together_with.map(it => "{it.number} {it.task else "-"}")
+  named_in(reply)
 }
 
 pub fn Team.accept(self, number: Int) -> Reply {

@@ -1,7 +1,8 @@
 // The route that undoes an edit.
 import tasks
 import server/scenarios { kill, start }
-import ./clients { blame_in, refusal_in, sign_up }
+import ./blame/named { named_in }
+import ./clients { refusal_in, sign_up }
 import ./dates { december }
 import ./plan { Change }
 import ./sample { finished, give, holiday, lasts, link, needs, removal, started, task, unlink }
@@ -85,7 +86,8 @@ test "an undo that breaks a promise is held, and names the edit that used the ti
     team.send_fresh(team.ann, [lasts("design", 2)])
     team.send_fresh(team.bo, [lasts("build", 12)])
     held = team.undo(team.ann, 2)
-    expect blame_in(held) == ("2027-01-01", [(3, "build")])
+    expect named_in(held) == ["3 build"]
+    expect held.text_at("breaks.0.forecast") == "2027-01-01"
     expect held.int_at("undoes") == 2 and team.shown(4).body == held.body
     expect team.schedule().int_at("tasks.0.duration") == 2
     expect team.accept(4).int_at("undoes") == 2

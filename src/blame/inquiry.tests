@@ -7,21 +7,10 @@ import ../sample {
   cleared, finished, holiday, lasts, link, no_holiday, no_promise, promise, started, task,
 }
 import ../views { date_of }
-import ./breaches { Breach }
-
-// Makes each of the edits, which are numbered from 2, and then weighs one that breaks the launch.
-fn breach(edits: [List<Change>], last: Change = lasts("ship", 9)) -> Breach {
-  var desk = launch_desk()
-  for changes in edits { desk.apply("mia", changes) }
-  desk.assess("mia", [last]).breaks[0]
-}
-
-fn named(edits: [List<Change>], last: Change = lasts("ship", 9)) -> List<Int> {
-  breach(edits, last).together_with.map(it => it.number)
-}
+import ./named { breach_after, named, named_for }
 
 test "an edit that's too much by itself has no company" {
-  expect named([]).is_empty() and breach([]).chain == ["design", "build", "ship"]
+  expect named([]).is_empty() and breach_after([]).chain == ["design", "build", "ship"]
 }
 
 test "each edit that lengthened the chain is named, and one off the chain isn't" {
@@ -30,13 +19,12 @@ test "each edit that lengthened the chain is named, and one off the chain isn't"
     [lasts("docs", 3)],
     [lasts("build", 6)],
     [lasts("design", 5)],
-  ]) == [2, 4, 5]
+  ]) == ["2 design", "4 build", "5 design"]
 }
 
 test "an edit that moved no milestone is named once its task is on the chain" {
-  found = breach([[lasts("docs", 4)], [lasts("build", 6)]], lasts("docs", 9))
-  expect found.chain == ["design", "docs", "ship"]
-    and found.together_with.map(it => it.number) == [2]
+  found = breach_after([[lasts("docs", 4)], [lasts("build", 6)]], [lasts("docs", 9)])
+  expect found.chain == ["design", "docs", "ship"] and named_for(found) == ["2 docs"]
 }
 
 test "an edit that only used up its own slack isn't named" {
@@ -48,8 +36,8 @@ test "an edit that only used up its own slack isn't named" {
 // named because they'd still be late if building weren't.
 test "finishing on a Saturday holds up no more than finishing on the Friday" {
   docs = [started("docs", january(7)), finished("docs", january(each(15, 16)))]
-  expect breach([[lasts("build", 7)], docs]).chain == ["design", "build", "ship"]
-  expect named([[lasts("build", 7)], docs]) == [2, 3]
+  expect breach_after([[lasts("build", 7)], docs]).chain == ["design", "build", "ship"]
+  expect named([[lasts("build", 7)], docs]) == ["2 build", "3 docs"]
   expect named([[lasts("build", 7), promise("launch", january(20), ["ship"])], docs]).is_empty()
 }
 
@@ -58,7 +46,7 @@ test "correcting a start from a Saturday to the Monday isn't named" {
     [started("build", january(9))],
     [started("build", january(11))],
     [started("build", january(12))],
-  ]) == [4]
+  ]) == ["4 build"]
 }
 
 test "correcting an overrun that the promise allowed for is only named if it costs a day" {
@@ -68,63 +56,64 @@ test "correcting an overrun that the promise allowed for is only named if it cos
     promise("launch", january(20), ["ship"]),
   ]
   expect named([known, [finished("design", january(each(7, 9)))]]).is_empty()
-  expect named([known, [finished("design", january(11))]]) == [3]
+  expect named([known, [finished("design", january(11))]]) == ["3 design"]
 }
 
 test "a rise that was taken back isn't named, but one that partly stands is" {
   expect named([[lasts("build", 7)], [lasts("build", 5)]]).is_empty()
-  expect named([[lasts("build", 7)], [lasts("build", 6)]]) == [2]
-  expect named([[lasts("build", 3)], [lasts("build", 5)]]) == [3]
+  expect named([[lasts("build", 7)], [lasts("build", 6)]]) == ["2 build"]
+  expect named([[lasts("build", 3)], [lasts("build", 5)]]) == ["3 build"]
 }
 
 test "new tasks and links are named" {
-  found = breach([[task("test", "bo", 1, ["build"])], [link("ship", "test")]])
+  found = breach_after([[task("test", "bo", 1, ["build"])], [link("ship", "test")]])
   expect found.chain == ["design", "build", "test", "ship"]
-  expect found.together_with.map(it => (it.number, Text(it.task else "")))
-    == [(2, "test"), (3, "ship")]
+  expect named_for(found) == ["2 test", "3 ship"]
 }
 
 test "a holiday is named only if it takes a working day from the chain" {
-  found = breach([
+  found = breach_after([
     [holiday(january(1)), holiday(january(9)), holiday(january(29))],
     [holiday(january(5))],
     [holiday(january(12))],
     [no_holiday(january(5))],
   ])
-  expect found.together_with.map(it => (it.number, it.task is none)) == [(4, true)]
+  expect named_for(found) == ["4 -"]
 }
 
 test "a late actual date is named, and one that was on time isn't" {
   expect named([[started("design", january(4))], [finished("design", january(6))]]).is_empty()
-  expect named([[started("design", january(4))], [finished("design", january(8))]]) == [3]
-  expect named([[started("design", january(5))], [finished("design", january(7))]]) == [2]
+  expect named([[started("design", january(4))], [finished("design", january(8))]]) == ["3 design"]
+  expect named([[started("design", january(5))], [finished("design", january(7))]]) == ["2 design"]
 }
 
 test "an overrun is named even if it only used up time that had been gained" {
   expect named([
     [lasts("design", 2)],
     [started("design", january(4)), finished("design", january(6))],
-  ]) == [3]
-  expect named([[started("design", january(1))], [finished("design", january(6))]]) == [3]
+  ]) == ["3 design"]
+  expect named([[started("design", january(1))], [finished("design", january(6))]]) == ["3 design"]
 }
 
 test "an edit that records both a head start and the overrun that used it up isn't named" {
   expect named([[started("design", january(1)), finished("design", january(6))]]).is_empty()
-  expect named([[started("design", january(1)), finished("design", january(7))]]) == [2]
+  expect named([[started("design", january(1)), finished("design", january(7))]]) == ["2 design"]
 }
 
 test "a new task that took the time it was given is put down to whoever added it" {
   added = [task("study", "ann", 2), link("design", "study")]
-  expect named([added, [started("study", january(4)), finished("study", january(5))]]) == [2]
-  expect named([added, [started("study", january(4)), finished("study", january(6))]]) == [2, 3]
+  expect named([added, [started("study", january(4)), finished("study", january(5))]])
+    == ["2 study"]
+  expect named([added, [started("study", january(4)), finished("study", january(6))]])
+    == ["2 study", "3 study"]
 }
 
 test "an estimate that comes with a finish, or before its correction, changes no blame" {
   (five, report) =
     (lasts("design", 5), [started("design", january(4)), finished("design", january(8))])
-  expect named([[five], report + [lasts("design", 3)]]) == [2]
-  expect named([[five], report + [lasts("design", 6)]]) == [2]
-  expect named([report, [five], [finished("design", january(7))]]) == [4]
+  expect named([[five], report + [lasts("design", 3)]]) == ["2 design"]
+  expect named([[five], report + [lasts("design", 6)]]) == ["2 design"]
+  expect named([report, [five], [finished("design", january(7))]]) == ["4 design"]
 }
 
 test "an early finish that's cleared and recorded again is a correction, even within the estimate" {
@@ -135,40 +124,42 @@ test "an early finish that's cleared and recorded again is a correction, even wi
   ]
   clear = [cleared("design")]
   expect named([early, clear, [started("design", january(4)), finished("design", january(6))]])
-    == [4]
+    == ["4 design"]
 }
 
 test "a rise doesn't excuse a milestone's own task for finishing on a day off" {
   var desk = launch_desk()
   desk.apply("ann", [lasts("docs", 4)])
   desk.apply("ann", [started("docs", january(7)), finished("docs", january(9))])
-  found = desk.assess("mia", [promise("manual", january(8), ["docs"])]).breaks[0].together_with
-  expect found.map(it => it.number) == [3]
+  found = desk.assess("mia", [promise("manual", january(8), ["docs"])]).breaks[0]
+  expect named_for(found) == ["3 docs"]
 }
 
 test "a rise is named when the finish that used it is what's held" {
   expect named(
     [[lasts("design", 4)], [started("design", january(4))]],
-    finished("design", january(14)),
-  ) == [2]
+    [finished("design", january(14))],
+  ) == ["2 design"]
 }
 
 test "whoever started as soon as they could isn't blamed for the wait" {
-  expect named([[lasts("design", 5)], [started("build", january(11))]]) == [2]
-  expect named([[lasts("design", 4)], [started("build", january(12))]]) == [2, 3]
+  expect named([[lasts("design", 5)], [started("build", january(11))]]) == ["2 design"]
+  expect named([[lasts("design", 4)], [started("build", january(12))]]) == ["2 design", "3 build"]
 }
 
 test "nothing before a date that was met is named" {
-  found =
-    breach([[holiday(january(5))], [started("design", january(4)), finished("design", january(6))]])
+  found = breach_after([
+    [holiday(january(5))],
+    [started("design", january(4)), finished("design", january(6))],
+  ])
   expect found.together_with.is_empty()
-  expect breach([[started("build", january(7))]]).chain == ["build", "ship"]
+  expect breach_after([[started("build", january(7))]]).chain == ["build", "ship"]
 }
 
 test "clearing an early finish that the promise relied on is named" {
   early = [started("design", january(4)), finished("design", january(4))]
   clear = [cleared("design")]
-  expect named([early + [promise("launch", january(18), ["ship"])], clear]) == [3]
+  expect named([early + [promise("launch", january(18), ["ship"])], clear]) == ["3 design"]
   expect named([early, clear]).is_empty()
 }
 
@@ -177,19 +168,19 @@ test "edits from before the latest promise aren't named" {
     [lasts("design", 4)],
     [promise("launch", january(20), ["ship"])],
     [lasts("build", 6)],
-  ]) == [4]
-  expect named([[lasts("design", 4)]], promise("launch", january(14), ["ship"])).is_empty()
+  ]) == ["4 build"]
+  expect named([[lasts("design", 4)]], [promise("launch", january(14), ["ship"])]).is_empty()
 }
 
 // Eight days of building were harmless at revision 1, which is the last edit's base.
 test "a promise that was made harder since the base is named, if it still is" {
   (build, dropped) = (lasts("build", 8), no_promise("launch"))
   due = [15, 18, 22].map(day => promise("launch", january(day), ["ship"]))
-  expect named([[due[1]], [due[0]]], build) == [2, 3]
-  expect named([[due[1]], [due[0]], [due[1]]], build) == [2]
-  expect named([[due[0]], [due[2]], [due[1]]], build) == [4]
-  expect named([[due[0]], [dropped], [due[1]]], build) == [4]
-  expect named([[promise("beta", january(15), ["build"])]], build) == [2]
+  expect named([[due[1]], [due[0]]], [build]) == ["2 -", "3 -"]
+  expect named([[due[1]], [due[0]], [due[1]]], [build]) == ["2 -"]
+  expect named([[due[0]], [due[2]], [due[1]]], [build]) == ["4 -"]
+  expect named([[due[0]], [dropped], [due[1]]], [build]) == ["4 -"]
+  expect named([[promise("beta", january(15), ["build"])]], [build]) == ["2 -"]
 }
 
 test "giving a milestone the task that makes it late is named" {
@@ -197,8 +188,8 @@ test "giving a milestone the task that makes it late is named" {
   desk.apply("bo", [task("blog", "bo", 1)])
   desk.apply("mia", [promise("launch", january(19), ["ship", "blog"])])
   desk.apply("mia", [promise("launch", january(19), ["ship", "blog", "docs"])])
-  found = desk.assess("bo", [lasts("blog", 20)], base: 2).breaks[0].together_with
-  expect found.map(it => (it.number, it.task is none)) == [(3, true)]
+  found = desk.assess("bo", [lasts("blog", 20)], base: 2).breaks[0]
+  expect named_for(found) == ["3 -"]
 
   // His edit can't be made on revision 1, which lacks the task, so it wasn't harmless there.
   expect desk.assess("bo", [lasts("blog", 20)], base: 1).breaks[0].together_with.is_empty()
@@ -208,22 +199,21 @@ test "a promise that would have been kept on its base names what others have don
   var desk = launch_desk()
   desk.apply("ann", [lasts("design", 4)])
   base = each(1, 2)
-  found =
-    desk.assess("mia", [promise("launch", january(14), ["ship"])], base).breaks[0].together_with
-  expect found.map(it => it.number) == [2].filter(number => number > base)
+  found = desk.assess("mia", [promise("launch", january(14), ["ship"])], base).breaks[0]
+  expect named_for(found) == if base == 1 { ["2 design"] } else { [] }
 }
 
 test "taking back time that the base had gained is named" {
-  (gain, loss): (List<Change>, Change) = each(
-    ([started("design", january(4)), finished("design", january(5))], cleared("design")),
-    ([lasts("design", 2)], started("build", january(7))),
+  (gain, loss, delayed): (List<Change>, Change, Name) = each(
+    ([started("design", january(4)), finished("design", january(5))], cleared("design"), "design"),
+    ([lasts("design", 2)], started("build", january(7)), "build"),
   )
 
   var desk = launch_desk()
   desk.apply("mia", gain)
   desk.apply("mia", [loss])
-  found = desk.assess("bo", [lasts("build", 9)], base: 2).breaks[0].together_with
-  expect found.map(it => it.number) == [3]
+  found = desk.assess("bo", [lasts("build", 9)], base: 2).breaks[0]
+  expect named_for(found) == ["3 {delayed}"]
 }
 
 test "each named edit says whether the author had seen it" {
