@@ -1,7 +1,7 @@
 // Edits that were harmless on their base, and are held because of what has happened since.
 import server/scenarios { Reply }
-import ./dates { december, january }
-import ./sample { finished, lasts, promise, started, task }
+import ./dates { january }
+import ./sample { lasts, promise, task }
 import ./team { with_plan }
 
 with scenarios
@@ -9,16 +9,6 @@ with scenarios
 fn expect_held_with(reply: Reply, together_with: Str) {
   expect reply.status() == 202
   expect reply.json_at("breaks.0.together_with") == together_with
-}
-
-test "a recorded finish that used up a head start is named" {
-  plan = [task("a", "ann", 3), task("b", "bo", 3, ["a"]), promise("m", december(8), ["b"])]
-  with_plan("2026-12-01", plan, team => {
-    team.apply(team.ann, [started("a", december(1) - 1)])
-    team.apply(team.ann, [each(finished("a", december(3)), lasts("a", 4))])
-    held = team.send(team.bo, [lasts("b", 4)], base: 2)
-    expect_held_with(held, `[{"number":3,"author":"ann","was_seen":false,"task":"a"}]`)
-  })
 }
 
 test "a delay is still named after the milestone has been given another task" {

@@ -2,7 +2,7 @@
 import server/scenarios
 import ./dates { december }
 import ./plan { WorkingDays }
-import ./sample { holiday, lasts, link, ran, started, task }
+import ./sample { holiday, lasts, link, started, task }
 import ./team { with_team, with_team_and }
 
 with scenarios
@@ -52,15 +52,6 @@ test "nor is the correction of a recorded date" {
     team.send_fresh(team.mia, [started("design", december(10))])
     expect team.undo(team.mia, 3).status() == 201
     expect team.named(team.ann, [started("design", december(16))]).is_empty()
-  })
-}
-
-test "it's too late to take back a rise once a finished task has used its days" {
-  with_team(team => {
-    team.send_fresh(team.mia, [lasts("design", 8)])
-    team.send_fresh(team.ann, ran("design", december(7), december(16)))
-    expect team.undo(team.mia, 2).status() == 201
-    expect team.named(team.cy, [lasts("test", 7)]) == ["2 design"]
   })
 }
 

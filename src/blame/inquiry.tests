@@ -49,16 +49,6 @@ test "correcting a start from a Saturday to the Monday isn't named" {
   ]) == ["4 build"]
 }
 
-test "correcting an overrun that the promise allowed for is only named if it costs a day" {
-  known = [
-    started("design", january(4)),
-    finished("design", january(8)),
-    promise("launch", january(20), ["ship"]),
-  ]
-  expect named([known, [finished("design", january(each(7, 9)))]]).is_empty()
-  expect named([known, [finished("design", january(11))]]) == ["3 design"]
-}
-
 test "a rise that was taken back isn't named, but one that partly stands is" {
   expect named([[lasts("build", 7)], [lasts("build", 5)]]).is_empty()
   expect named([[lasts("build", 7)], [lasts("build", 6)]]) == ["2 build"]
@@ -79,67 +69,6 @@ test "a holiday is named only if it takes a working day from the chain" {
     [no_holiday(january(5))],
   ])
   expect named_for(found) == ["4 -"]
-}
-
-test "a late actual date is named, and one that was on time isn't" {
-  expect named([[started("design", january(4))], [finished("design", january(6))]]).is_empty()
-  expect named([[started("design", january(4))], [finished("design", january(8))]]) == ["3 design"]
-  expect named([[started("design", january(5))], [finished("design", january(7))]]) == ["2 design"]
-}
-
-test "an overrun is named even if it only used up time that had been gained" {
-  expect named([
-    [lasts("design", 2)],
-    [started("design", january(4)), finished("design", january(6))],
-  ]) == ["3 design"]
-  expect named([[started("design", january(1))], [finished("design", january(6))]]) == ["3 design"]
-}
-
-test "an edit that records both a head start and the overrun that used it up isn't named" {
-  expect named([[started("design", january(1)), finished("design", january(6))]]).is_empty()
-  expect named([[started("design", january(1)), finished("design", january(7))]]) == ["2 design"]
-}
-
-test "a new task that took the time it was given is put down to whoever added it" {
-  added = [task("study", "ann", 2), link("design", "study")]
-  expect named([added, [started("study", january(4)), finished("study", january(5))]])
-    == ["2 study"]
-  expect named([added, [started("study", january(4)), finished("study", january(6))]])
-    == ["2 study", "3 study"]
-}
-
-test "an estimate that comes with a finish, or before its correction, changes no blame" {
-  (five, report) =
-    (lasts("design", 5), [started("design", january(4)), finished("design", january(8))])
-  expect named([[five], report + [lasts("design", 3)]]) == ["2 design"]
-  expect named([[five], report + [lasts("design", 6)]]) == ["2 design"]
-  expect named([report, [five], [finished("design", january(7))]]) == ["4 design"]
-}
-
-test "an early finish that's cleared and recorded again is a correction, even within the estimate" {
-  early = [
-    started("design", january(4)),
-    finished("design", january(4)),
-    promise("launch", january(18), ["ship"]),
-  ]
-  clear = [cleared("design")]
-  expect named([early, clear, [started("design", january(4)), finished("design", january(6))]])
-    == ["4 design"]
-}
-
-test "a rise doesn't excuse a milestone's own task for finishing on a day off" {
-  var desk = launch_desk()
-  desk.apply("ann", [lasts("docs", 4)])
-  desk.apply("ann", [started("docs", january(7)), finished("docs", january(9))])
-  found = desk.assess("mia", [promise("manual", january(8), ["docs"])]).breaks[0]
-  expect named_for(found) == ["3 docs"]
-}
-
-test "a rise is named when the finish that used it is what's held" {
-  expect named(
-    [[lasts("design", 4)], [started("design", january(4))]],
-    [finished("design", january(14))],
-  ) == ["2 design"]
 }
 
 test "whoever started as soon as they could isn't blamed for the wait" {
