@@ -1,11 +1,11 @@
 // Delays on other chains than the one that sets a milestone's date.
 import server/scenarios
 import ./blame/named { named, named_in }
-import ./dates { december, january }
+import ./dates { january }
 import ./desk { Desk }
 import ./plan { Change, Name, Plan, WorkingDays }
 import ./sample { as_of, holiday, lasts, link, promise, ran, started, task }
-import ./team { with_plan, with_team_and }
+import ./team { with_plan }
 
 //   api (Ann) --> test (Cy)
 //   ui (Bo) ---/
@@ -211,20 +211,4 @@ test "another chain names neither the status date, nor a holiday before it" {
     [as_of(january(14))],
   ]
   expect named(edits, long_test, on: api_and_ui()) == ["2 api", "3 ui"]
-}
-
-test "each broken promise names the delays on its own chain" with scenarios {
-  beta = promise("beta", december(23), ["build"])
-  with_team_and([beta], team => {
-    team.send_fresh(team.ann, [lasts("design", 7)])
-    team.send_fresh(team.cy, [lasts("test", 6)])
-    held = team.send(team.bo, [lasts("build", 7)], team.revision())
-    expect named_in(held) == ["2 design", "3 test"]
-    expect held.text_at("breaks.0.forecast") == "2027-01-01"
-    expect held.text_at("breaks.0.milestone") == "launch" and held.int_at("breaks.size") == 2
-    expect held.text_at("breaks.1.milestone") == "beta"
-    expect held.text_at("breaks.1.forecast") == "2026-12-24"
-    expect held.json_at("breaks.1.together_with")
-      == `[{"number":2,"author":"ann","was_seen":true,"task":"design"}]`
-  })
 }

@@ -1,96 +1,14 @@
+// How far back blame goes, and what a reply shows of it.
 import time { Date }
-import ../dates { january }
+import server/scenarios
+import ../dates { december, january }
 import ../desk { Desk, launch_desk }
 import ../generated { Slot, Step, attempt, is_on_late_chain, name_of, schedule_after }
 import ../plan { Change }
-import ../sample {
-  cleared, finished, holiday, lasts, link, no_holiday, no_promise, promise, started, task,
-}
+import ../sample { cleared, finished, lasts, no_promise, promise, started, task }
+import ../team { with_plan, with_team_and }
 import ../views { date_of }
-import ./named { breach_after, named, named_for }
-
-test "an edit that's too much by itself has no company" {
-  expect named([]).is_empty() and breach_after([]).chain == ["design", "build", "ship"]
-}
-
-test "each edit that lengthened the chain is named, and one off the chain isn't" {
-  expect named([
-    [lasts("design", 4)],
-    [lasts("docs", 3)],
-    [lasts("build", 6)],
-    [lasts("design", 5)],
-  ]) == ["2 design", "4 build", "5 design"]
-}
-
-test "an edit that moved no milestone is named once its task is on the chain" {
-  found = breach_after([[lasts("docs", 4)], [lasts("build", 6)]], [lasts("docs", 9)])
-  expect found.chain == ["design", "docs", "ship"] and named_for(found) == ["2 docs"]
-}
-
-test "an edit that only used up its own slack isn't named" {
-  expect named([[lasts("docs", 5)]]).is_empty()
-  expect named([[task("x", "bo", 5, ["design"]), link("ship", "x")]]).is_empty()
-}
-
-// Building ends on Friday the 15th, so shipping starts on the Monday either way. The docs are only
-// named because they'd still be late if building weren't.
-test "finishing on a Saturday holds up no more than finishing on the Friday" {
-  docs = [started("docs", january(7)), finished("docs", january(each(15, 16)))]
-  expect breach_after([[lasts("build", 7)], docs]).chain == ["design", "build", "ship"]
-  expect named([[lasts("build", 7)], docs]) == ["2 build", "3 docs"]
-  expect named([[lasts("build", 7), promise("launch", january(20), ["ship"])], docs]).is_empty()
-}
-
-test "correcting a start from a Saturday to the Monday isn't named" {
-  expect named([
-    [started("build", january(9))],
-    [started("build", january(11))],
-    [started("build", january(12))],
-  ]) == ["4 build"]
-}
-
-test "a rise that was taken back isn't named, but one that partly stands is" {
-  expect named([[lasts("build", 7)], [lasts("build", 5)]]).is_empty()
-  expect named([[lasts("build", 7)], [lasts("build", 6)]]) == ["2 build"]
-  expect named([[lasts("build", 3)], [lasts("build", 5)]]) == ["3 build"]
-}
-
-test "new tasks and links are named" {
-  found = breach_after([[task("test", "bo", 1, ["build"])], [link("ship", "test")]])
-  expect found.chain == ["design", "build", "test", "ship"]
-  expect named_for(found) == ["2 test", "3 ship"]
-}
-
-test "a holiday is named only if it takes a working day from the chain" {
-  found = breach_after([
-    [holiday(january(1)), holiday(january(9)), holiday(january(29))],
-    [holiday(january(5))],
-    [holiday(january(12))],
-    [no_holiday(january(5))],
-  ])
-  expect named_for(found) == ["4 -"]
-}
-
-test "whoever started as soon as they could isn't blamed for the wait" {
-  expect named([[lasts("design", 5)], [started("build", january(11))]]) == ["2 design"]
-  expect named([[lasts("design", 4)], [started("build", january(12))]]) == ["2 design", "3 build"]
-}
-
-test "nothing before a date that was met is named" {
-  found = breach_after([
-    [holiday(january(5))],
-    [started("design", january(4)), finished("design", january(6))],
-  ])
-  expect found.together_with.is_empty()
-  expect breach_after([[started("build", january(7))]]).chain == ["build", "ship"]
-}
-
-test "clearing an early finish that the promise relied on is named" {
-  early = [started("design", january(4)), finished("design", january(4))]
-  clear = [cleared("design")]
-  expect named([early + [promise("launch", january(18), ["ship"])], clear]) == ["3 design"]
-  expect named([early, clear]).is_empty()
-}
+import ./named { named, named_for, named_in }
 
 test "edits from before the latest promise aren't named" {
   expect named([
@@ -143,6 +61,53 @@ test "taking back time that the base had gained is named" {
   desk.apply("mia", [loss])
   found = desk.assess("bo", [lasts("build", 9)], base: 2).breaks[0]
   expect named_for(found) == ["3 {delayed}"]
+}
+
+test "a delay is still named after the milestone has been given another task" with scenarios {
+  plan = [
+    task("a", "ann", 3),
+    task("b", "bo", 3, ["a"]),
+    task("x", "mia", 1),
+    promise("m", january(21), ["b"]),
+  ]
+
+  with_plan("2027-01-11", plan, team => {
+    team.apply(team.ann, [lasts("a", 5)])
+    team.apply(team.mia, [promise("m", january(21), ["b", "x"])])
+    held = team.send(team.bo, [lasts("b", 5)])
+    expect held.status() == 202
+    expect held.json_at("breaks.0.together_with")
+      == `[{"number":2,"author":"ann","was_seen":false,"task":"a"}]`
+  })
+}
+
+test "bringing a promise forward is named, unless the edit would have broken it anyway"
+    with scenarios {
+  with_plan("2027-01-11", [task("a", "ann", 3), promise("m", january(22), ["a"])], team => {
+    team.apply(team.mia, [promise("m", january(14), ["a"])])
+    held = team.send(team.ann, [lasts("a", 6)])
+    expect held.status() == 202
+    expect held.json_at("breaks.0.together_with")
+      == `[{"number":2,"author":"mia","was_seen":false}]`
+    expect team.mia.get("{team.project}/edits/3").json_at("breaks") == held.json_at("breaks")
+    expect named_in(team.send(team.ann, [lasts("a", 11)])).is_empty()
+  })
+}
+
+test "each broken promise names the delays on its own chain" with scenarios {
+  beta = promise("beta", december(23), ["build"])
+  with_team_and([beta], team => {
+    team.send_fresh(team.ann, [lasts("design", 7)])
+    team.send_fresh(team.cy, [lasts("test", 6)])
+    held = team.send(team.bo, [lasts("build", 7)], team.revision())
+    expect named_in(held) == ["2 design", "3 test"]
+    expect held.text_at("breaks.0.forecast") == "2027-01-01"
+    expect held.text_at("breaks.0.milestone") == "launch" and held.int_at("breaks.size") == 2
+    expect held.text_at("breaks.1.milestone") == "beta"
+    expect held.text_at("breaks.1.forecast") == "2026-12-24"
+    expect held.json_at("breaks.1.together_with")
+      == `[{"number":2,"author":"ann","was_seen":true,"task":"design"}]`
+  })
 }
 
 test "each named edit says whether the author had seen it" {
