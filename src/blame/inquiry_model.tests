@@ -1,18 +1,18 @@
 // Judges blame on generated histories that have actual dates and changing promises, by replaying
 // them. The last edit is sent from each revision in turn, and takes all the time there was to
 // spare.
-import ./blame/breaches { Breach }
-import ./calendar { Day }
-import ./dates { january }
-import ./desk { Desk }
-import ./generated { Slot, Step, attempt, diamond, is_on_late_chain, name_of }
-import ./history { facts, shifts_between }
-import ./merge { Draft }
-import ./plan { Change, Editor, Name, Plan }
-import ./sample { as_of, editor, finished, lasts, no_promise, promise, started }
-import ./schedule { Schedule }
-import ./undo
-import ./views { date_of }
+import ../calendar { Day }
+import ../dates { january }
+import ../desk { Desk }
+import ../generated { Slot, Step, attempt, diamond, is_on_late_chain, name_of }
+import ../history { facts, shifts_between }
+import ../merge { Draft }
+import ../plan { Change, Editor, Name, Plan }
+import ../sample { as_of, editor, finished, lasts, no_promise, promise, started }
+import ../schedule { Schedule }
+import ../undo
+import ../views { date_of }
+import ./breaches { Breach }
 
 // Dates are drawn near the forecast, since any others are nearly always refused or held.
 type Offset = Int where -3 <= it <= 3

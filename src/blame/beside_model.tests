@@ -2,13 +2,13 @@
 // or record late starts.
 // The model lists every chain, and adds up its days.
 import random { Rng }
-import ./blame/breaches { Breach }
-import ./calendar { Calendar }
-import ./dates { january }
-import ./desk { Desk }
-import ./plan { Change, Name, Plan }
-import ./sample { as_of, lasts, promise, started, task }
-import ./schedule { Schedule }
+import ../calendar { Calendar }
+import ../dates { january }
+import ../desk { Desk }
+import ../plan { Change, Name, Plan }
+import ../sample { as_of, lasts, promise, started, task }
+import ../schedule { Schedule }
+import ./breaches { Breach }
 
 // A task only waits for those before it here, which isn't the order of their names.
 const names: List<Name> = ["e", "b", "g", "a", "f", "d", "c"]

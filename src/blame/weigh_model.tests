@@ -1,10 +1,10 @@
 // Judges blame for edits that make several changes to a plan that's one line of tasks. What an edit
 // did to that chain is just what it did to the forecast.
 import random { Rng }
-import ./dates { date, january }
-import ./desk { Desk }
-import ./plan { Change, Name, Plan }
-import ./sample { holiday, lasts, link, no_holiday, promise, removal, task, unlink }
+import ../dates { date, january }
+import ../desk { Desk }
+import ../plan { Change, Name, Plan }
+import ../sample { holiday, lasts, link, no_holiday, promise, removal, task, unlink }
 
 data Job { name: Name, days: Int }
 data Line { jobs: List<Job>, holidays: List<Int> = [], made: Int = 0 }

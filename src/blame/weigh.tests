@@ -1,10 +1,10 @@
 // Edits that both add time to a chain and take some off it.
 import server/scenarios { kill, start }
-import ./blame/named { named_in }
-import ./dates { december }
-import ./plan { Change }
-import ./sample { as_of, holiday, lasts, link, no_holiday, ran, removal, started, task, unlink }
-import ./team { with_team, with_team_and }
+import ../dates { december }
+import ../plan { Change }
+import ../sample { as_of, holiday, lasts, link, no_holiday, ran, removal, started, task, unlink }
+import ../team { with_team, with_team_and }
+import ./named { named_in }
 
 with scenarios
 
