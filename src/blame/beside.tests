@@ -21,13 +21,12 @@ fn side_by_side(api: WorkingDays = 3, tester: Name = "cy") -> List<Change> {
   ]
 }
 
-fn api_and_ui() -> Desk {
+// Who is named on that plan, with no server.
+fn on_api_and_ui(edits: [List<Change>], held: [Change] = [lasts("test", 5)]) -> List<Text> {
   var desk = Desk { plan: Plan { start: january(11) } }
   desk.apply("mia", side_by_side(tester: "mia"), base: 0)
-  desk
+  named(edits, held, desk)
 }
-
-const long_test: List<Change> = [lasts("test", 5)]
 
 test "a delay beside the chain is named if it would still break the promise" with scenarios {
   with_plan("2027-01-11", side_by_side(), team => {
@@ -85,32 +84,18 @@ test "each of a milestone's own tasks can be named" with scenarios {
 }
 
 test "parallel overruns, late starts and new tasks are named too" {
-  expect named(
-    [ran("api", january(11), january(15)), ran("ui", january(11), january(15))],
-    long_test,
-    on: api_and_ui(),
-  ) == ["2 api", "3 ui"]
-  expect named(
-    [ran("api", january(11), january(15)), ran("ui", january(11), january(14))],
-    long_test,
-    on: api_and_ui(),
-  ) == ["2 api"]
-  expect named(
-    [[started("api", january(13))], [started("ui", january(13))]],
-    long_test,
-    on: api_and_ui(),
-  ) == ["2 api", "3 ui"]
-  expect named(
-    [[started("api", january(13))], [started("ui", january(12))]],
-    long_test,
-    on: api_and_ui(),
-  ) == ["2 api"]
+  expect on_api_and_ui([ran("api", january(11), january(15)), ran("ui", january(11), january(15))])
+    == ["2 api", "3 ui"]
+  expect on_api_and_ui([ran("api", january(11), january(15)), ran("ui", january(11), january(14))])
+    == ["2 api"]
+  expect on_api_and_ui([[started("api", january(13))], [started("ui", january(13))]])
+    == ["2 api", "3 ui"]
+  expect on_api_and_ui([[started("api", january(13))], [started("ui", january(12))]]) == ["2 api"]
 
   api = [lasts("api", 6)]
-  expect named([api, [task("art", "bo", 5)], [link("test", "art")]], long_test, on: api_and_ui())
+  expect on_api_and_ui([api, [task("art", "bo", 5)], [link("test", "art")]])
     == ["2 api", "3 art", "4 test"]
-  expect named([api, [task("art", "bo", 4)], [link("test", "art")]], long_test, on: api_and_ui())
-    == ["2 api"]
+  expect on_api_and_ui([api, [task("art", "bo", 4)], [link("test", "art")]]) == ["2 api"]
 }
 
 test "parallel rises stay named as the work is reported" {
@@ -119,39 +104,28 @@ test "parallel rises stay named as the work is reported" {
     ran("ui", january(11), january(15)),
     [started("test", january(18))],
   ].filter(_ => each(true, false))
-  expect named([[lasts("api", 5)], [lasts("ui", 5)]] + reports, long_test, on: api_and_ui())
-    == ["2 api", "3 ui"]
+  expect on_api_and_ui([[lasts("api", 5)], [lasts("ui", 5)]] + reports) == ["2 api", "3 ui"]
 }
 
 test "an edit shows its task on the chain, or else its earliest, with ties going by name" {
-  expect named([[lasts("api", 6), lasts("ui", 5)]], long_test, on: api_and_ui()) == ["2 api"]
-  expect named([[lasts("api", 6)], [lasts("ui", 5), lasts("test", 4)]], long_test, on: api_and_ui())
+  expect on_api_and_ui([[lasts("api", 6), lasts("ui", 5)]]) == ["2 api"]
+  expect on_api_and_ui([[lasts("api", 6)], [lasts("ui", 5), lasts("test", 4)]])
     == ["2 api", "3 test"]
 
   art = [task("art", "bo", 5), link("test", "art")]
-  expect named([[lasts("api", 7)], [lasts("ui", 6)] + art], long_test, on: api_and_ui())
-    == ["2 api", "3 art"]
-  expect named(
-    [[lasts("api", 5)], [holiday(january(12)), lasts("ui", 5)]],
-    long_test,
-    on: api_and_ui(),
-  ) == ["2 api", "3 ui"]
+  expect on_api_and_ui([[lasts("api", 7)], [lasts("ui", 6)] + art]) == ["2 api", "3 art"]
+  expect on_api_and_ui([[lasts("api", 5)], [holiday(january(12)), lasts("ui", 5)]])
+    == ["2 api", "3 ui"]
 }
 
 test "a chain that's only late by a new holiday isn't named" {
-  expect named(
-    [[lasts("api", 5)], [lasts("ui", 4)], [holiday(january(12))]],
-    long_test,
-    on: api_and_ui(),
-  ) == ["2 api", "4 -"]
+  expect on_api_and_ui([[lasts("api", 5)], [lasts("ui", 4)], [holiday(january(12))]])
+    == ["2 api", "4 -"]
 }
 
 test "a holiday that only a late chain beside the first one meets is named" {
-  expect named(
-    [[started("api", january(18))], [lasts("ui", 5)], [holiday(january(12))]],
-    long_test,
-    on: api_and_ui(),
-  ) == ["2 api", "3 ui", "4 -"]
+  expect on_api_and_ui([[started("api", january(18))], [lasts("ui", 5)], [holiday(january(12))]])
+    == ["2 api", "3 ui", "4 -"]
 }
 
 test "a rise is undone to the lowest estimate before it" {
@@ -161,16 +135,12 @@ test "a rise is undone to the lowest estimate before it" {
     [lasts("api", 6)],
     [lasts("ui", 5)],
   ]
-  expect named(edits, [holiday(january(12)), holiday(january(13))], on: api_and_ui())
-    == ["3 test", "4 api"]
+  expect on_api_and_ui(edits, [holiday(january(12)), holiday(january(13))]) == ["3 test", "4 api"]
 }
 
 test "an estimate that the held edit restates counts toward what it would do by itself" {
-  expect named(
-    [[lasts("api", 5)], [lasts("ui", 5)]],
-    [lasts("api", 5), lasts("test", 5)],
-    on: api_and_ui(),
-  ) == ["2 api"]
+  expect on_api_and_ui([[lasts("api", 5)], [lasts("ui", 5)]], [lasts("api", 5), lasts("test", 5)])
+    == ["2 api"]
 }
 
 test "parallel delays from before the latest promise are named if the edit was harmless on its base" {
@@ -179,30 +149,23 @@ test "parallel delays from before the latest promise are named if the edit was h
     [lasts("ui", 5)],
     [promise("launch", january(20), ["test"])],
   ]
-  expect named(edits, long_test, on: api_and_ui()) == ["2 api", "3 ui", "4 -"]
-  expect named(edits, [lasts("test", 7)], on: api_and_ui()).is_empty()
+  expect on_api_and_ui(edits) == ["2 api", "3 ui", "4 -"]
+  expect on_api_and_ui(edits, [lasts("test", 7)]).is_empty()
 }
 
 test "other chains are judged from the status date" {
   // Only with the status date does a day more for `ui` miss the promise.
   rises: List<List<Change>> = [[lasts("api", 5)], [lasts("ui", 4)]]
-  expect named(rises, long_test, on: api_and_ui()) == ["2 api"]
-  expect named(rises + [[as_of(january(12))]], long_test, on: api_and_ui())
-    == ["2 api", "3 ui", "4 api"]
+  expect on_api_and_ui(rises) == ["2 api"]
+  expect on_api_and_ui(rises + [[as_of(january(12))]]) == ["2 api", "3 ui", "4 api"]
 }
 
 test "a rise beside the chain isn't named if the status date would hold its task back anyway" {
   edits: List<List<Change>> = [[lasts("api", 7)], [lasts("ui", 5), started("ui", january(11))]]
-  expect named(
-    edits + [[started("api", january(11)), as_of(january(14))]],
-    long_test,
-    on: api_and_ui(),
-  ) == ["2 api", "3 ui"]
-  expect named(
-    edits + [[started("api", january(11)), as_of(january(each(15, 18)))]],
-    long_test,
-    on: api_and_ui(),
-  ) == ["2 api"]
+  expect on_api_and_ui(edits + [[started("api", january(11)), as_of(january(14))]])
+    == ["2 api", "3 ui"]
+  expect on_api_and_ui(edits + [[started("api", january(11)), as_of(january(each(15, 18)))]])
+    == ["2 api"]
 }
 
 test "another chain names neither the status date, nor a holiday before it" {
@@ -212,7 +175,7 @@ test "another chain names neither the status date, nor a holiday before it" {
     [holiday(january(12))],
     [as_of(january(14))],
   ]
-  expect named(edits, long_test, on: api_and_ui()) == ["2 api", "3 ui"]
+  expect on_api_and_ui(edits) == ["2 api", "3 ui"]
 }
 
 // The tasks before one that started later than it could have.
