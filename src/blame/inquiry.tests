@@ -1,13 +1,10 @@
 // How far back blame goes, and what a reply shows of it.
-import time { Date }
 import server/scenarios
 import ../dates { december, january }
-import ../desk { Desk, launch_desk }
-import ../generated { Slot, Step, attempt, is_on_late_chain, name_of, schedule_after }
+import ../desk { launch_desk }
 import ../plan { Change }
 import ../sample { cleared, finished, lasts, no_promise, promise, started, task }
 import ../team { with_plan, with_team_and }
-import ../views { date_of }
 import ./named { named, named_for, named_in }
 
 test "edits from before the latest promise aren't named" {
@@ -137,77 +134,5 @@ test "once a reply is full, it leaves out other chains and the rises in finished
   for numbers in expected {
     found = inquiry.trace("launch", desk.history().baseline("launch"), none)
     expect found.causes.map(it => it.stamp.number) == numbers
-  }
-}
-
-// A diamond whose last task is promised for the 15th, after each of the steps that isn't refused
-// or held. Returns those steps' changes too, whose edits are numbered from 2.
-fn play(steps: [Step]) -> (Desk, List<Change>) {
-  var desk = Desk { plan: schedule_after([]).plan }, applied = List<Change>()
-  desk.apply("mia", [promise("end", january(15), ["d"])], base: 0)
-  for step in steps {
-    assessment = desk.assess("mia", [step.change()]) catch _ { continue }
-    if not assessment.breaks.is_empty() { continue }
-    desk.apply("mia", [step.change()])
-    applied.push(step.change())
-  }
-
-  (desk, applied)
-}
-
-// When the diamond would end if only these edits had been made, and then `last`.
-fn end_with(applied: [Change], is_kept: fn(Int) -> Bool, last: Change) -> Date? {
-  var changes = List<Change>()
-  for at, change in applied {
-    if is_kept(at + 2) { changes.push(change) }
-  }
-
-  replayed = try attempt(schedule_after([]), changes + [last])
-  date_of(replayed.dates["d"].finish)
-}
-
-// Actual dates and promises are left to blame_model.tests, since replaying them without the delays
-// that led to them describes something that never happened.
-test "the named edits are enough to cause the delay, and include each that matters" (
-  steps: List<Step>,
-  slot: Slot,
-) {
-  (desk, applied) = play(
-    steps.filter(step => step is not :start(_, _) | :finish(_, _) | :promise(_, _) | :drop_promise)
-  )
-  last = lasts(name_of(slot), 9)
-  assessment = desk.assess("mia", [last]) catch _ { return }
-  found = assessment.breaks.first() else return
-  numbers = found.together_with.map(it => it.number)
-
-  if end_with(applied, number => numbers.has(number), last) is some(end) {
-    expect end >= found.forecast
-  }
-
-  for left_out in 2..applied.size + 2 {
-    end = end_with(applied, number => number != left_out, last) else continue
-    if end < found.forecast { expect numbers.has(left_out) }
-  }
-}
-
-test "a chain is unbroken, and each named edit touched it or another late one" (
-  steps: List<Step>,
-  slot: Slot,
-) {
-  (desk, applied) = play(steps)
-  assessment = desk.assess("mia", [lasts(name_of(slot), 9)]) catch _ { return }
-  found = assessment.breaks.first() else return
-  chain = found.chain
-  expect assessment.after.plan.milestones["end"].after.has(chain[chain.size - 1])
-  for i in 1..chain.size {
-    expect assessment.after.plan.tasks[chain[i]].after.has(chain[i - 1])
-  }
-
-  for cause in found.together_with {
-    expect if cause.task is some(name) {
-      chain.has(name) or is_on_late_chain(assessment.after, name)
-    } else {
-      applied[cause.number - 2] is :add_holiday(_)
-    }
   }
 }

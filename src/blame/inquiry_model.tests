@@ -1,62 +1,15 @@
-// Judges blame on generated histories that have actual dates and changing promises, by replaying
-// them. The last edit is sent from each revision in turn, and takes all the time there was to
-// spare.
+// Judges blame on the generated histories of story.tests, by replaying them. The last edit is
+// usually sent from each revision in turn, and takes all the time there was to spare.
 import ../calendar { Day }
-import ../dates { january }
-import ../desk { Desk }
-import ../generated { Slot, Step, attempt, diamond, is_on_late_chain, name_of }
+import ../generated { Slot, Step, attempt, is_on_late_chain, name_of }
 import ../history { facts, shifts_between }
 import ../merge { Draft }
 import ../plan { Change, Editor, Name, Plan }
-import ../sample { as_of, editor, finished, lasts, no_promise, promise, started }
+import ../sample { editor, finished, lasts, no_promise, promise, started }
 import ../schedule { Schedule }
-import ../undo
 import ../views { date_of }
 import ./breaches { Breach }
-
-// Dates are drawn near the forecast, since any others are nearly always refused or held.
-type Offset = Int where -3 <= it <= 3
-type Spare = Int where 0 <= it <= 5
-type Move = plain(Step) | start(Slot, Offset) | finish(Slot, Offset) | pledge(Slot, Spare)
-
-fn Move.changes(self, now: Schedule) -> List<Change>? {
-  match self {
-    :plain(step) => [step.change()]
-    :start(slot, days) => [started(name_of(slot), (try now.dates.get(name_of(slot))).start + days)]
-    :finish(slot, days) => {
-      dates = try now.dates.get(name_of(slot))
-      [started(name_of(slot), dates.start), finished(name_of(slot), dates.finish + days)]
-    }
-    :pledge(slot, days) => [promise("end", (try now.end()) + days, ["d", name_of(slot)])]
-  }
-}
-
-// Edit n is `edits[n]`, and it led to `schedules[n]`. Edit 1 makes the diamond, and promises it.
-data Story { desk: Desk, edits: List<List<Change>>, schedules: List<Schedule> }
-
-fn story_of(moves: [Move]) -> Story {
-  empty = Plan { start: january(4) }
-  var story = Story {
-    desk: Desk { plan: empty },
-    edits: [[]],
-    schedules: [schedule.of_accepted(empty)],
-  }
-
-  story.send(diamond() + [promise("end", january(15), ["d"])])
-  for move in moves { story.send(move.changes(story.latest()) else continue) }
-  story
-}
-
-fn Story.latest(self) -> Schedule { @schedules[@desk.revision] }
-
-// An edit that's refused or held is dropped.
-fn Story.send(edit self, changes: List<Change>) {
-  assessment = @desk.assess("mia", changes) catch _ { return }
-  if not assessment.breaks.is_empty() { return }
-  @desk.apply("mia", changes)
-  @edits.push(changes)
-  @schedules.push(assessment.after)
-}
+import ./story { Draw, Move, Story, dated, one_by_one, regretful, story_of, undated }
 
 fn is_late(schedule: Schedule) -> Bool {
   schedule.plan.milestones.any(
@@ -127,6 +80,54 @@ fn Story.replay(self, base: Int, numbers: [Int], last: Change) -> Schedule? {
   attempt(was, kept + [last])
 }
 
+fn story_of_steps(steps: [Step]) -> Story { story_of(one_by_one(steps.map(it => Move.step(it)))) }
+
+// Actual dates and promises are left to the tests below, since replaying them without the delays
+// that led to them describes something that never happened.
+test "the named edits are enough to cause the delay, and include each that matters" (
+  steps: List<Step>,
+  slot: Slot,
+) {
+  story = story_of_steps(
+    steps.filter(step => step is not :start(_, _) | :finish(_, _) | :promise(_, _) | :drop_promise)
+  )
+  last = lasts(name_of(slot), 9)
+  assessment = story.desk.assess("mia", [last]) catch _ { return }
+  found = assessment.breaks.first() else return
+  numbers = found.together_with.map(it => it.number)
+  if story.replay(1, numbers, last) is some(replayed) {
+    expect date_of(replayed.dates["d"].finish) >= found.forecast
+  }
+
+  every_edit = List.filled_by(story.edits.size - 2, at => at + 2)
+  for left_out in every_edit {
+    replayed = story.replay(1, every_edit.filter(it => it != left_out), last) else continue
+    if date_of(replayed.dates["d"].finish) < found.forecast { expect numbers.has(left_out) }
+  }
+}
+
+test "a chain is unbroken, and each named edit touched it or another late one" (
+  steps: List<Step>,
+  slot: Slot,
+) {
+  story = story_of_steps(steps)
+  assessment = story.desk.assess("mia", [lasts(name_of(slot), 9)]) catch _ { return }
+  found = assessment.breaks.first() else return
+  chain = found.chain
+  expect assessment.after.plan.milestones["end"].after.has(chain[chain.size - 1])
+  for i in 1..chain.size {
+    expect assessment.after.plan.tasks[chain[i]].after.has(chain[i - 1])
+  }
+
+  for cause in found.together_with {
+    expect if cause.task is some(name) {
+      chain.has(name) or is_on_late_chain(assessment.after, name)
+    } else {
+      story.edits[cause.number] is [:add_holiday(_)]
+    }
+  }
+}
+
 // Judges each edit that was harmless on its base and is now held, given that base and the edit.
 fn Story.for_surprises(self, judge: fn(Int, Change, Breach, Schedule)) {
   for base in 1..=@desk.revision {
@@ -139,7 +140,7 @@ fn Story.for_surprises(self, judge: fn(Int, Change, Breach, Schedule)) {
 }
 
 fn expect_fair_blame(moves: [Move]) {
-  story = story_of(moves)
+  story = story_of(one_by_one(moves))
   story.for_surprises((base, last, breach, after) => {
     named = breach.together_with.map(it => it.number)
     expect named.any(number => number > base)
@@ -150,10 +151,10 @@ fn expect_fair_blame(moves: [Move]) {
 }
 
 test "an edit that was harmless on its base names edits that are enough to make it late" (
-  moves: List<Move>,
+  draws: List<Draw>,
 ) {
   set_time_limit(5m)
-  expect_fair_blame(moves)
+  expect_fair_blame(draws.map(undated))
 }
 
 test "a finish on a Saturday is named, and so is a date that's corrected to a later one" {
@@ -161,41 +162,41 @@ test "a finish on a Saturday is named, and so is a date that's corrected to a la
   expect_fair_blame([:finish(1, 0), :finish(1, 1), :start(1, 1)])
   expect_fair_blame([:finish(0, 2), :finish(1, -2), :finish(1, 1), :finish(0, -1)])
   expect_fair_blame([:start(0, -3), :start(0, 3)])
-  expect_fair_blame([:start(0, 1), :start(0, 1), :plain(:add_holiday(5))])
+  expect_fair_blame([:start(0, 1), :start(0, 1), :step(:add_holiday(5))])
 }
 
 test "dates that were cleared and recorded again are judged against the base" {
-  clear = Move.plain(:clear(1))
+  clear = Move.step(:clear(1))
   expect_fair_blame([
     :finish(1, 3),
-    :plain(:set_duration(1, 5)),
+    :step(:set_duration(1, 5)),
     clear,
     :start(0, 1),
     :finish(1, -1),
   ])
   expect_fair_blame([:finish(1, 0), :start(1, 1), clear, :start(1, 1)])
   expect_fair_blame([:finish(1, 0), clear, :start(1, 1), :finish(1, 0)])
-  expect_fair_blame([:start(0, -3), :plain(:clear(0)), :start(0, 0)])
+  expect_fair_blame([:start(0, -3), :step(:clear(0)), :start(0, 0)])
 }
 
 fn expect_forecast_start_unnamed(moves: [Move], slot: Slot, late: Slot) {
-  var story = story_of(moves)
+  var story = story_of(one_by_one(moves))
   base = story.desk.revision
-  story.send(Move.start(slot, 0).changes(story.latest()) else return)
+  story.send(story.changes_for(:start(slot, 0)) else return)
   assessment = story.desk.assess("mia", [lasts(name_of(late), 20)], base) catch _ { return }
   for breach in assessment.breaks { expect breach.together_with.all(it => it.number <= base) }
 }
 
 test "recording the start that was forecast is never named" (
-  moves: List<Move>,
+  draws: List<Draw>,
   slot: Slot,
   late: Slot,
 ) {
-  expect_forecast_start_unnamed(moves, slot, late)
+  expect_forecast_start_unnamed(draws.map(undated), slot, late)
 }
 
 test "a start that's recorded again, after it was cleared, isn't a correction" {
-  expect_forecast_start_unnamed([:start(1, 0), :plain(:clear(1)), :start(0, 1)], 1, 1)
+  expect_forecast_start_unnamed([:start(1, 0), :step(:clear(1)), :start(0, 1)], 1, 1)
 }
 
 // The named edits that raised this task's estimate, when another task is made far too long.
@@ -207,9 +208,9 @@ fn Story.named_rises(self, name: Name, late: Name, base: Int) -> List<Int> {
   })
 }
 
-test "recording the finish that was forecast leaves a task's rises named" (moves: List<Move>) {
+test "recording the finish that was forecast leaves a task's rises named" (draws: List<Draw>) {
   set_time_limit(5m)
-  story = story_of(moves)
+  story = story_of(one_by_one(draws.map(undated)))
   for name, _ in story.desk.plan.tasks {
     var reported = copy story
     reported.send([started(name, story.latest().dates[name].start)])
@@ -226,7 +227,7 @@ test "recording the finish that was forecast leaves a task's rises named" (moves
 
 // `d` is promised afresh, and then a task is given each finish that makes `d` no later.
 fn expect_slack_unnamed(moves: [Move]) {
-  var story = story_of(moves)
+  var story = story_of(one_by_one(moves))
   story.send([no_promise("end")])
   story.send([promise("end", story.latest().dates.get("d")?.finish else return, ["d"])])
   promised = story.latest()
@@ -243,34 +244,15 @@ fn expect_slack_unnamed(moves: [Move]) {
   }
 }
 
-test "an overrun that only used up slack is never named" (moves: List<Move>) {
+test "an overrun that only used up slack is never named" (draws: List<Draw>) {
   set_time_limit(5m)
-  expect_slack_unnamed(moves)
+  expect_slack_unnamed(draws.map(undated))
 }
 
 test "nor is a finish that only runs into days off" {
   expect_slack_unnamed([:finish(1, 0)])
-  expect_slack_unnamed([:start(0, 0), :plain(:drop_promise), :plain(:finish(0, 22))])
-  expect_slack_unnamed([:start(0, -2), :start(0, -3), :plain(:add_holiday(4))])
-}
-
-// A status date is drawn near a task's start.
-type DatedMove = plain(Move) | take_stock(Slot, Offset)
-
-fn DatedMove.changes(self, now: Schedule) -> List<Change>? {
-  match self {
-    :plain(move) => move.changes(now)
-    :take_stock(slot, days) => {
-      near = (try now.dates.get(name_of(slot))).start
-      [as_of(near + days)]
-    }
-  }
-}
-
-fn dated_story_of(moves: [DatedMove]) -> Story {
-  var story = story_of([])
-  for move in moves { story.send(move.changes(story.latest()) else continue) }
-  story
+  expect_slack_unnamed([:start(0, 0), :step(:drop_promise), :step(:finish(0, 22))])
+  expect_slack_unnamed([:start(0, -2), :start(0, -3), :step(:add_holiday(4))])
 }
 
 fn is_presumed_over(schedule: Schedule, name: Name) -> Bool {
@@ -280,10 +262,10 @@ fn is_presumed_over(schedule: Schedule, name: Name) -> Bool {
 }
 
 test "with status dates, an edit that was harmless on its base names a later one, and no bystander" (
-  moves: List<DatedMove>,
+  draws: List<Draw>,
 ) {
   set_time_limit(5m)
-  story = dated_story_of(moves)
+  story = story_of(one_by_one(draws.map(dated)))
   story.for_surprises((base, _, breach, after) => {
     first = breach.chain[0]
     is_held_back = after.is_set_by_status_date(first)
@@ -301,11 +283,6 @@ test "with status dates, an edit that was harmless on its base names a later one
   })
 }
 
-// The changes that would undo an edit now, if any would.
-fn Story.undoing(self, number: Int) -> List<Change>? {
-  undo.changes_for(@edits[number], number, @desk.plan, @desk.history()) catch _ { return none }
-}
-
 // Whether all that an edit changed has at some time been as it was before, with no task finishing
 // in the meantime on the days that it added.
 fn Story.was_taken_back(self, number: Int) -> Bool {
@@ -321,20 +298,9 @@ fn Story.was_taken_back(self, number: Int) -> Bool {
   false
 }
 
-type Age = Int where 0 <= it <= 2  // how many edits have followed it
-type Regret = plain(Move) | at_once(Move) | take_back(Age)
-
-fn expect_none_taken_back(regrets: [Regret]) {
-  var story = story_of([])
-  for regret in regrets {
-    if regret is :plain(move) | :at_once(move) {
-      story.send(move.changes(story.latest()) else continue)
-    }
-
-    if regret is :plain(_) { continue }
-    age = if regret is :take_back(it) { it } else { 0 }
-    story.send(story.undoing(max(story.desk.revision - age, 1)) else continue)
-  }
+test "nobody is named for an edit that was wholly taken back" (draws: List<Draw>) {
+  set_time_limit(5m)
+  story = story_of(one_by_one(draws.flat_map(regretful)))
 
   // The held edit says what an earlier one did, and makes a task far too long.
   for again in story.edits[2..] {
@@ -349,27 +315,25 @@ fn expect_none_taken_back(regrets: [Regret]) {
   }
 }
 
-test "nobody is named for an edit that was wholly taken back" (regrets: List<Regret>) {
-  set_time_limit(5m)
-  expect_none_taken_back(regrets)
-}
-
 fn tasks_before(plan: Plan, name: Name) -> List<Name> {
   plan.tasks[name].after.flat_map(earlier => tasks_before(plan, earlier) + [earlier])
 }
 
 // Each edit makes several of the moves at once, so it may be let off for making up its own delay.
 fn expect_someone_named(edits: [List<Move>]) {
-  var story = story_of([])
-  for moves in edits {
-    story.send(moves.first_items(3).flat_map(move => move.changes(story.latest()) else []))
-  }
-
+  story = story_of(edits)
   story.for_surprises((base, _, breach, after) => {
+    // As README.md says, a status date isn't named for a new task, or once a presumption has ended.
+    first = breach.chain[0]
+    is_unclear = not story.schedules[base].dates.has(first)
+      or story.schedules[base..].any(was => is_presumed_over(was, first))
     expect breach.together_with.any(it => it.number > base)
+      or (after.is_set_by_status_date(first) and is_unclear)
+
+    // `bears_on` knows nothing of status dates.
+    if after.plan.status_date is not none { return }
 
     // If a late start was made up for, the chain is as late as the tasks before it made it.
-    first = breach.chain[0]
     is_made_up = has_started(after.plan, first) and breach.together_with.all(it => it.task != first)
     chain = breach.chain + if is_made_up { tasks_before(after.plan, first) } else { [] }
     for cause in breach.together_with {
@@ -379,30 +343,30 @@ fn expect_someone_named(edits: [List<Move>]) {
 }
 
 test "an edit that was harmless on its base names a later one, even if they each made several changes" (
-  edits: List<List<Move>>,
+  edits: List<List<Draw>>,
 ) {
   set_time_limit(5m)
-  expect_someone_named(edits)
+  expect_someone_named(edits.map(draws => draws.first_items(3).map(undated)))
 }
 
 test "clearing a task's dates isn't excused by an estimate that the held edit replaces" {
   expect_someone_named([
     [:finish(2, 0)],
     [:start(0, -2)],
-    [:plain(:set_duration(2, 3))],
-    [:plain(:finish(0, 2))],
-    [:plain(:clear(2))],
+    [:step(:set_duration(2, 3))],
+    [:step(:finish(0, 2))],
+    [:step(:clear(2))],
   ])
 }
 
 test "nor by a finish that was on a day off" {
   expect_someone_named([
-    [:plain(:add_holiday(5))],
+    [:step(:add_holiday(5))],
     [:finish(2, 1)],
     [:start(0, -2)],
-    [:plain(:set_duration(2, 5))],
-    [:plain(:finish(0, 2))],
-    [:plain(:clear(2))],
+    [:step(:set_duration(2, 5))],
+    [:step(:finish(0, 2))],
+    [:step(:clear(2))],
   ])
 }
 
@@ -412,77 +376,55 @@ test "a later start isn't excused by leaving fewer days until a recorded finish"
 
 test "an edit that replaces a late date answers for all of its lateness" {
   expect_someone_named([[:start(0, 1)], [:finish(0, 0), :start(0, 1)]])
-  expect_someone_named([[:finish(0, 3)], [:plain(:remove_link(3, 1)), :finish(0, 1)]])
+  expect_someone_named([[:finish(0, 3)], [:step(:remove_link(3, 1)), :finish(0, 1)]])
   expect_someone_named([
     [:finish(0, 0)],
-    [:plain(:set_duration(0, 4))],
+    [:step(:set_duration(0, 4))],
     [:start(0, 1)],
     [:finish(0, 1)],
     [:finish(0, 1)],
-    [:plain(:clear(0))],
+    [:step(:clear(0))],
   ])
 }
 
 test "dropping a dependency beside the chain takes nothing off it" {
-  expect_someone_named([[:start(0, 1), :plain(:remove_link(3, 1))]])
+  expect_someone_named([[:start(0, 1), :step(:remove_link(3, 1))]])
 }
 
 test "a late start that a short run made up for leaves the blame with what came before it" {
   expect_someone_named([[:start(0, 2)], [:finish(2, -1), :start(2, 1)]])
-  expect_someone_named([[:finish(1, 1), :start(1, 2), :plain(:add_holiday(4))]])
+  expect_someone_named([[:finish(1, 1), :start(1, 2), :step(:add_holiday(4))]])
 }
 
 test "swapping two tasks lengthens a chain that had only one of them" {
-  expect_someone_named([[:plain(:remove_link(1, 0)), :plain(:add_link(0, 1))]])
+  expect_someone_named([[:step(:remove_link(1, 0)), :step(:add_link(0, 1))]])
 }
 
 test "a new dependency that makes a late start prompt is named in its place" {
-  expect_someone_named([[:start(2, 3)], [:finish(0, 0), :plain(:add_link(2, 1))]])
+  expect_someone_named([[:start(2, 3)], [:finish(0, 0), :step(:add_link(2, 1))]])
 }
 
 test "an early finish makes up for nothing once it has been cleared or corrected" {
-  expect_someone_named([[:finish(1, -1), :plain(:add_holiday(11))], [:finish(1, 1)]])
-  expect_someone_named([[:finish(1, 0), :plain(:add_holiday(6))], [:plain(:clear(1))]])
+  expect_someone_named([[:finish(1, -1), :step(:add_holiday(11))], [:finish(1, 1)]])
+  expect_someone_named([[:finish(1, 0), :step(:add_holiday(6))], [:step(:clear(1))]])
 }
 
 test "a rise after a finish isn't let off once that finish has been cleared" {
   expect_someone_named([
-    [:plain(:start(0, 1))],
+    [:step(:start(0, 1))],
     [:finish(3, 0)],
-    [:plain(:remove_link(1, 0)), :plain(:set_duration(3, 3))],
-    [:plain(:clear(3))],
+    [:step(:remove_link(1, 0)), :step(:set_duration(3, 3))],
+    [:step(:clear(3))],
   ])
 }
 
-fn expect_someone_named_with_status_dates(edits: [List<DatedMove>]) {
-  var story = story_of([])
-  for moves in edits {
-    story.send(moves.first_items(3).flat_map(move => move.changes(story.latest()) else []))
-  }
-
-  // As README.md says, a status date isn't named for a new task, or once a presumption has ended.
-  story.for_surprises((base, _, breach, after) => {
-    first = breach.chain[0]
-    is_unclear = not story.schedules[base].dates.has(first)
-      or story.schedules[base..].any(was => is_presumed_over(was, first))
-    expect breach.together_with.any(it => it.number > base)
-      or (after.is_set_by_status_date(first) and is_unclear)
-  })
-}
-
-test "edits that also set a status date aren't all let off either" (edits: List<List<DatedMove>>) {
+test "edits that also set a status date aren't all let off either" (edits: List<List<Draw>>) {
   set_time_limit(5m)
-  expect_someone_named_with_status_dates(edits)
+  expect_someone_named(edits.map(draws => draws.first_items(3).map(dated)))
 }
 
 test "a status date isn't made up for by what it overrides or hides" {
-  expect_someone_named_with_status_dates([[:take_stock(3, -3), :plain(:plain(:remove_link(1, 0)))]])
-  expect_someone_named_with_status_dates([
-    [:plain(:finish(0, 1))],
-    [:plain(:plain(:set_duration(1, 2))), :take_stock(1, 1)],
-  ])
-  expect_someone_named_with_status_dates([
-    [:plain(:finish(1, 0))],
-    [:plain(:plain(:remove_link(3, 2))), :take_stock(3, 1)],
-  ])
+  expect_someone_named([[:take_stock(3, -3), :step(:remove_link(1, 0))]])
+  expect_someone_named([[:finish(0, 1)], [:step(:set_duration(1, 2)), :take_stock(1, 1)]])
+  expect_someone_named([[:finish(1, 0)], [:step(:remove_link(3, 2)), :take_stock(3, 1)]])
 }
