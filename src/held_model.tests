@@ -1,6 +1,7 @@
 // Compares which edits are merged, held, refused or blocked with a slow model, which keeps all that
 // anyone has said.
 import json { Json }
+import sim
 import server/scenarios { Reply, TestClient }
 import ./clients {
   add_to_team, create_project, refusal_in, send_acceptance, send_edit, sign_up, with_server,
@@ -298,26 +299,53 @@ fn Move.changes(self, name: Name) -> List<Change> {
   }
 }
 
-type Lag = Int where 0 <= it <= 5  // how many revisions its author hasn't seen
-data Sending { by_ann: Bool, is_about_a: Bool, first: Move, second: Move?, lag: Lag }
-type Place = Int where 0 <= it <= 3  // in the queue of held edits
-type Step = send(Sending) | send_late(Sending) | accept(Place) | reject(Place)
+// Few moves make an edit that can be undone, so the tests that need those draw from here too.
+// Clearing is listed twice, to be as common as each other kind.
+const undoable: List<Change> = [
+  lasts("a", 1),
+  lasts("a", 2),
+  link("b", "a"),
+  unlink("b", "a"),
+  started("a", january(4)),
+  started("a", january(5)),
+  finished("a", january(5)),
+  finished("a", january(8)),
+  cleared("a"),
+  cleared("a"),
+  holiday(january(6)),
+  no_holiday(january(6)),
+]
 
-fn Model.draft(self, sending: Sending, is_late: Bool) -> Sent {
-  name: Name = if sending.is_about_a { "a" } else { "b" }
-  var changes = sending.first.changes(name)
-  if sending.second is some(second) { changes += second.changes(name) }
-  @draft_of(sending.by_ann, changes, sending.lag, is_late)
+type Lag = Int where 0 <= it <= 5  // how many revisions an author hasn't seen, or edits to go back
+type Place = Int where 0 <= it <= 3  // in the queue of held edits
+
+// The values for one step. Each test chooses which steps to take with them, and how often.
+data Draw {
+  by_ann: Bool,
+  is_about_a: Bool,
+  first: Move,
+  second: Move?,
+  lag: Lag,
+  is_late: Bool,
+  place: Place,
 }
 
-fn Model.draft_of(self, by_ann: Bool, take changes: List<Change>, lag: Lag, is_late: Bool) -> Sent {
+type Step = send | send_undoable | undo | accept | reject
+
+fn Draw.changes(self) -> List<Change> {
+  name: Name = if @is_about_a { "a" } else { "b" }
+  @first.changes(name) + if @second is some(second) { second.changes(name) } else { [] }
+}
+
+fn Model.draft(self, draw: Draw, take changes: List<Change>) -> Sent {
   // A new task, longer than any before it, gets the edit held and is in no other edit's way.
-  if is_late {
+  if draw.is_late {
     delay: Name = "delay {@edits.size}"
     changes += [task(delay, "ann", 30 + 5 * @edits.size), link("end", delay)]
   }
 
-  Sent { author: if by_ann { "ann" } else { "mia" }, base: max(@revision - lag, 0), changes }
+  author = if draw.by_ann { "ann" } else { "mia" }
+  Sent { author, base: max(@revision - draw.lag, 0), changes }
 }
 
 fn member(team: Team, is_ann: Bool) -> TestClient {
@@ -342,10 +370,12 @@ fn Model.receive(edit self, sent: Sent, answer: Answer) {
   }
 }
 
-fn Model.send(edit self, team: Team, sending: Sending, is_late: Bool) {
-  sent = @draft(sending, is_late)
-  client = member(team, sending.by_ann)
-  @receive_reply(sent, team.send(client, sent.changes, sent.base))
+fn Model.send(edit self, team: Team, sent: Sent) {
+  @receive_reply(sent, team.send(member(team, sent.author == "ann"), sent.changes, sent.base))
+}
+
+fn Model.send_fresh(edit self, team: Team, client: TestClient, changes: List<Change>) {
+  @send(team, Sent { author: client.name, base: @revision, changes })
 }
 
 fn Model.receive_reply(edit self, sent: Sent, reply: Reply) {
@@ -371,24 +401,29 @@ fn Model.queue(self) -> List<Int> {
 data Shown is Json { blocked: Blocked? }
 data Blocked is Json { error: Text, names: List<Text> }
 
-fn Model.play(edit self, team: Team, step: Step) {
+fn Model.play(edit self, team: Team, step: Step, draw: Draw) {
   match step {
-    :send(sending) => @send(team, sending, false)
-    :send_late(sending) => @send(team, sending, true)
-    :accept(place) => {
-      number = @queue().get(place) else return
-      status = send_acceptance(team.mia, "{team.project}/edits/{number}", @revision).status()
-      expect status == if @block(number) is none { 200 } else { 409 }
-      if status == 200 { @take_effect(number) }
-    }
-    :reject(place) => {
-      number = @queue().get(place) else return
-      expect team.mia.post("{team.project}/edits/{number}/reject", "").status() == 200
-      @edits[number - 1].fate = :rejected
-    }
+    :send => @send(team, @draft(draw, draw.changes()))
+    :send_undoable => @send_fresh(team, member(team, draw.by_ann), [sim.one_of(undoable)])
+    :undo => @undo(team, max(@edits.size - draw.lag, 1), draw.by_ann)
+    :accept => @accept(team, draw.place)
+    :reject => @reject(team, draw.place)
   }
 
   @compare(team)
+}
+
+fn Model.accept(edit self, team: Team, place: Place) {
+  number = @queue().get(place) else return
+  status = send_acceptance(team.mia, "{team.project}/edits/{number}", @revision).status()
+  expect status == if @block(number) is none { 200 } else { 409 }
+  if status == 200 { @take_effect(number) }
+}
+
+fn Model.reject(edit self, team: Team, place: Place) {
+  number = @queue().get(place) else return
+  expect team.mia.post("{team.project}/edits/{number}/reject", "").status() == 200
+  @edits[number - 1].fate = :rejected
 }
 
 fn Model.compare(self, team: Team) {
@@ -410,14 +445,16 @@ fn first_model() -> Model {
   model
 }
 
+const merging: List<Step> = [:send, :send, :send, :accept, :reject]
+
 test "an edit is merged, held, refused or blocked exactly when the model says so" (
-  steps: List<Step>,
+  draws: List<Draw>,
 ) with scenarios {
   set_time_limit(5m)
   with_server(() => {
     var model = first_model()
     team = set_up_team("2027-01-04", model.edits[0].changes)
-    for step in steps { model.play(team, step) }
+    for draw in draws { model.play(team, sim.one_of(merging), draw) }
   })
 }
 
@@ -473,11 +510,11 @@ test "a held edit can still be accepted once its harmless part has been resent" 
 }
 
 // With no server, this gets many more runs.
-test "edits from old bases are merged or refused as the model says" (sendings: List<Sending>) {
+test "edits from old bases are merged or refused as the model says" (draws: List<Draw>) {
   var model = first_model(), desk = Desk { plan: Plan { start: january(4) } }
   desk.apply("mia", model.edits[0].changes, base: 0)
-  for sending in sendings {
-    sent = model.draft(sending, false)
+  for draw in draws {
+    sent = model.draft(Draw { ..draw, is_late: false }, draw.changes())
     desk.apply(sent.author, sent.changes, sent.base) catch refusal {
       model.receive(sent, :refused(Blocked { error: refusal.reason.name, names: refusal.names }))
       continue
@@ -540,33 +577,8 @@ fn Model.undo(edit self, team: Team, number: Int, by_ann: Bool) {
   }
 }
 
-// Few of the other steps' edits can be undone, so these add more that can.
-type Chore = estimate(Bool) | wait(Bool) | start(Bool) | finish(Bool) | clear | rest(Bool)
-
-type UndoStep =
-  | other(Step)
-  | work(by_ann: Bool, Chore)
-  | undo(by_ann: Bool, back: Lag)
-  | accept(Place)
-
-fn Chore.changes(self) -> List<Change> {
-  match self {
-    :estimate(is_long) => Move.estimate(is_long).changes("a")
-    :wait(waits) => Move.wait(waits).changes("b")
-    :start(is_late) => Move.start(is_late).changes("a")
-    :finish(is_late) => [finished("a", january(if is_late { 8 } else { 5 }))]
-    :clear => Move.clear.changes("a")
-    :rest(rests) => Move.rest(rests).changes("a")
-  }
-}
-
-fn Model.send_fresh(edit self, team: Team, client: TestClient, changes: List<Change>) {
-  sent = Sent { author: client.name, base: @revision, changes }
-  @receive_reply(sent, team.send(client, changes, @revision))
-}
-
 test "an undo is applied, held, refused or blocked exactly when the model says so" (
-  steps: List<UndoStep>,
+  draws: List<Draw>,
 ) with scenarios {
   set_time_limit(5m)
   with_server(() => {
@@ -585,32 +597,17 @@ test "an undo is applied, held, refused or blocked exactly when the model says s
     }
 
     model.send_fresh(team, team.mia, [promise("tight", january(6), ["a", "b"])])
-    for step in steps {
-      match step {
-        :other(other) => model.play(team, other)
-        :work(by_ann, chore) => model.send_fresh(team, member(team, by_ann), chore.changes())
-        :undo(by_ann, back) => model.undo(team, max(model.edits.size - back, 1), by_ann)
-        :accept(place) => model.play(team, :accept(place))
-      }
-
-      model.compare(team)
+    for draw in draws {
+      model.play(team, sim.one_of([sim.one_of(merging), :send_undoable, :undo, :accept]), draw)
     }
   })
-}
-
-data Errand { by_ann: Bool, chore: Chore, lag: Lag, is_late: Bool }
-
-fn Model.send_errand(edit self, team: Team, errand: Errand) {
-  sent = @draft_of(errand.by_ann, errand.chore.changes(), errand.lag, errand.is_late)
-  reply = send_edit(member(team, errand.by_ann), team.project, sent.changes, sent.base)
-  @receive_reply(sent, reply)
 }
 
 // In the other histories, a task is seldom removed and then added by a later edit. Here it always
 // is, and then someone tries to undo or accept each edit.
 test "an edit about a removed task never changes a new one of the same name" (
-  earlier: List<Errand>,
-  later: List<Errand>,
+  earlier: List<Draw>,
+  later: List<Draw>,
   is_added_by_ann: Bool,
   is_undone_by_ann: Bool,
 ) with scenarios {
@@ -618,14 +615,17 @@ test "an edit about a removed task never changes a new one of the same name" (
   with_server(() => {
     var model = first_model()
     team = set_up_team("2027-01-04", model.edits[0].changes)
-    for errand in earlier { model.send_errand(team, errand) }
+    for draw in earlier { model.send(team, model.draft(draw, [sim.one_of(undoable)])) }
     model.send_fresh(team, team.ann, [unlink("b", "a")])
     model.send_fresh(team, team.ann, Move.remove.changes("a"))
     model.send_fresh(team, member(team, is_added_by_ann), Move.add(false).changes("a"))
-    for errand in later { model.send_errand(team, errand) }
+    for draw in later { model.send(team, model.draft(draw, [sim.one_of(undoable)])) }
 
     model.compare(team)
     for number in reverse 1..=model.edits.size { model.undo(team, number, is_undone_by_ann) }
-    for place in reverse 0..4 { model.play(team, :accept(place)) }
+    for place in reverse 0..4 {
+      model.accept(team, place)
+      model.compare(team)
+    }
   })
 }
