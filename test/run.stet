@@ -4,8 +4,8 @@ import json { Json }
 import settings
 import web
 import ./driver {
-  Blocked, Edit, add, edit_body, holidays, lasts, milestones, name, one_chain, sign_up, start,
-  submit, task_count,
+  Blocked, Edit, add, all_last, apply_all, edit_body, holidays, milestones, name, one_chain,
+  removal, sign_up, start, submit, task_count,
 }
 
 data Schedule is Json { revision: Int, tasks: List<Task>, milestones: List<Milestone> }
@@ -18,15 +18,9 @@ fn tasks_and_holidays() -> List<Text> { one_chain() + holidays() }
 
 fn last_milestones() -> List<Text> { milestones("2050-01-01", i => task_count - 1 - i) }
 
-fn all_last(days: Int) -> List<Text> { List.filled_by(task_count, i => lasts(i, days)) }
-
 // Removes every task, and adds it again to wait for ten others than before. No edit changes more.
 fn all_remade(days: Int) -> List<Text> {
-  removals = List.filled_by(task_count, i => {
-    json.object().put("type", "remove_task").put("task", name(i)).finish()
-  })
-
-  removals + List.filled_by(task_count, i => {
+  List.filled_by(task_count, removal) + List.filled_by(task_count, i => {
     add(i, days, List.filled_by((i - 10).clamp(0, 10), back => i - 11 - back))
   })
 }
@@ -52,9 +46,7 @@ fn main() {
   url = settings.url("URL") else panic("URL isn't set")
   var server = start()
   (api, id) = sign_up(url, "mia")
-  for changes in [tasks_and_holidays(), last_milestones(), all_last(2), all_last(3)] {
-    if submit(api, id, changes).status != "applied" { panic("a harmless edit wasn't applied") }
-  }
+  apply_all(api, id, [tasks_and_holidays(), last_milestones(), all_last(2), all_last(3)])
 
   held = submit(api, id, all_last(20))
   if held.status != "held" or held.breaks.size != 50 { panic("a late edit wasn't held") }

@@ -3,39 +3,22 @@ import exec
 import json { Json }
 import settings
 import ./driver {
-  Blocked, Edit, add, holidays, lasts, milestones, name, one_chain, post, sign_up, start, submit,
-  task_count,
+  Blocked, Edit, add, apply_all, as_of, holidays, lasts, milestones, name, needs, one_chain, post,
+  sign_up, start, started, submit, task_count,
 }
 
 data Schedule is Json { tasks: List<Task> }
 data Task is Json { duration: Int, overdue: Text? }
 
-fn as_of(date: Str) -> Text {
-  json.object().put("type", "set_status_date").put("date", date).finish()
-}
-
-fn started(task: Int, date: Str) -> Text {
-  json.object().put("type", "set_actual_start").put("task", name(task)).put("date", date).finish()
-}
-
 // An edit's 2,000 changes, which report twice on each task.
 fn all_need(days: Int) -> List<Text> {
-  List.filled_by(2 * task_count, i => {
-    json.object()
-      .put("type", "set_remaining")
-      .put("task", name(i % task_count))
-      .put("remaining", days)
-      .put("date", "2026-01-12")
-      .finish()
-  })
+  List.filled_by(2 * task_count, i => needs(i % task_count, days, from: "2026-01-12"))
 }
 
 fn check_chain(url: Url) {
   (api, id) = sign_up(url, "mia")
   promises = milestones("2040-01-01", i => task_count - 1 - i)
-  for changes in [one_chain() + holidays(), promises, [as_of("2026-02-02")]] {
-    if submit(api, id, changes).status != "applied" { panic("a harmless edit wasn't applied") }
-  }
+  apply_all(api, id, [one_chain() + holidays(), promises, [as_of("2026-02-02")]])
 
   held = submit(api, id, [lasts(1, 10_000)], base: 2)
   if held.breaks.map(it => (it.chain.size, it.together_with.map(earlier => earlier.number)))

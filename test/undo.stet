@@ -4,7 +4,8 @@ import json { Json }
 import settings
 import web
 import ./driver {
-  Edit, add, holidays, lasts, milestones, name, one_chain, post, sign_up, start, submit, task_count,
+  Edit, add, all_last, finished, holidays, milestones, one_chain, post, sign_up, start, started,
+  submit, task_count,
 }
 
 data Schedule is Json { tasks: List<Task> }
@@ -15,12 +16,6 @@ data Task is Json {
   actual_finish: Text?,
   start: Text,
   finish: Text,
-}
-
-fn all_record(kind: Str, date: Str) -> List<Text> {
-  List.filled_by(task_count, i => {
-    json.object().put("type", kind).put("task", name(i)).put("date", date).finish()
-  })
 }
 
 fn undo(api: web.Client, id: Str, number: Int) -> Edit {
@@ -39,7 +34,7 @@ fn check_chain(url: Url) {
   }
 
   before = tasks_in(api, id)
-  _ = submit(api, id, holidays() + List.filled_by(task_count, i => lasts(i, 2)))
+  _ = submit(api, id, holidays() + all_last(2))
   after = tasks_in(api, id)
   _ = undo(api, id, 3)
   if before == after or tasks_in(api, id) != before { panic("the edit wasn't undone") }
@@ -51,10 +46,9 @@ fn check_chain(url: Url) {
 fn check_finishes(url: Url) {
   (api, id) = sign_up(url, "ann")
   _ = submit(api, id, List.filled_by(task_count, i => add(i, 100, [])) + holidays())
-  _ = submit(api, id, all_record("set_actual_start", "2026-01-05"))
+  _ = submit(api, id, List.filled_by(task_count, i => started(i, "2026-01-05")))
   before = tasks_in(api, id)
-  shorter = List.filled_by(task_count, i => lasts(i, 2))
-  _ = submit(api, id, all_record("set_actual_finish", "2026-01-06") + shorter)
+  _ = submit(api, id, List.filled_by(task_count, i => finished(i, "2026-01-06")) + all_last(2))
   _ = submit(api, id, milestones("2026-02-06", i => i))
 
   held = undo(api, id, 3)
