@@ -2,7 +2,7 @@
 import time
 import server/store
 import ./calendar { Day }
-import ./plan { Milestone, Name, Plan, Task, WorkingDays }
+import ./plan { Name, Plan }
 import ./schedule { Schedule }
 
 pub type Fact =
@@ -202,27 +202,12 @@ pub fn History.baseline(self, milestone: Name) -> Baseline {
   @archive.baselines.get((@project, milestone)) else panic("every milestone has a baseline")
 }
 
-// Visits the writes after a revision, a fact at a time, with each fact's newest first.
-pub fn History.for_each_write_since(self, revision: Int, visit: fn(Fact, Write)) {
+// Visits a fact at a time, with each fact's newest write first.
+pub fn History.for_each_write(self, visit: fn(Fact, Write)) {
   @archive.writes.scan_reverse(@project, none, (key, write) => {
-    if write.stamp.revision > revision { visit(Fact.of_key(key.1, key.2, key.3), write) }
+    visit(Fact.of_key(key.1, key.2, key.3), write)
     true
   })
-}
-
-// The plan as it was at a revision, or none if nothing has been written since. Its tasks have no
-// owners, which history doesn't keep. Nor did it always keep milestones, so one is only taken back
-// as far as its writes go.
-pub fn History.plan_at(self, revision: Int, latest: Plan) -> Plan? {
-  var former = Map<Fact, Int?>()
-  @for_each_write_since(revision, (fact, write) => former[fact] = write.from)
-  if former.is_empty() { return none }
-  var values = facts(latest)
-  for fact, from in former {
-    if from is some(value) { values[fact] = value } else { _ = values.swap_remove(fact) }
-  }
-
-  plan_of(latest.start, values)
 }
 
 // Whether each fact that differs between two plans has a write with this stamp.
@@ -362,31 +347,4 @@ pub fn facts(plan: Plan) -> Map<Fact, Int> {
 
   if plan.status_date is some(day) { values[:status_date] = day }
   values
-}
-
-fn plan_of(start: Day, values: Map<Fact, Int>) -> Plan {
-  var plan = Plan { start }, tasks_of = Map<Name, List<Name>>()
-  for fact, value in values {
-    if fact is :duration(name) { plan.tasks[name] = Task { owner: "", duration: value } }
-  }
-
-  for fact, value in values {
-    match fact {
-      :duration(_) | :promised(_) => {}
-      :link(name, after) => plan.tasks[name].after.push(after)
-      :actual_start(name) => plan.tasks[name].actual_start = value
-      :actual_finish(name) => plan.tasks[name].actual_finish = value
-      :holiday(day) => plan.holidays.push(day)
-      :status_date => plan.status_date = value
-      :milestone_link(name, task) => if plan.tasks.has(task) {
-        tasks_of.get_or_insert(name, []).push(task)
-      }
-    }
-  }
-
-  for name, tasks in tasks_of {
-    plan.milestones[name] = Milestone { promised: values[:promised(name)], after: tasks.sorted() }
-  }
-
-  plan
 }

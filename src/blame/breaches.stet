@@ -10,6 +10,7 @@ import ../views { date_of }
 import ./evidence { Evidence, held_revision }
 import ./findings { Cause }
 import ./inquiry { Blame, Inquiry }
+import ./past { Past }
 
 // `chain` has the tasks that set the forecast, and `together_with` the earlier edits that made
 // that chain or another late one longer, or the promise harder to keep.
@@ -37,9 +38,8 @@ pub fn explain(
   claim result.size == broken.size
 
   if broken.is_empty() { return [] }
-  foresight =
-    foresee(plan, history, Draft { ..draft, changes: as_estimates(draft.changes, after.plan) })
   evidence = Evidence(after, history, draft.changes)
+  foresight = foresee(plan, evidence.past, draft, as_estimates(draft.changes, after.plan))
   var inquiry = Inquiry(evidence)
   broken.map(name => {
     // A promise that this very edit makes comes after every revision. So only what its author
@@ -74,12 +74,12 @@ fn as_estimates(changes: [Change], edited: Plan) -> List<Change> {
 data Foresight { baseline: Baseline, broken: List<Name> }
 
 // It's none if the plan is still as it was at the base, or if the edit can't be made there.
-fn foresee(plan: Plan, history: History, draft: Draft) -> Foresight? {
-  base = schedule.of_accepted(try history.plan_at(draft.base, plan))
+fn foresee(plan: Plan, past: Past, draft: Draft, changes: [Change]) -> Foresight? {
+  base = schedule.of_accepted(try past.plan_at(draft.base, plan))
 
   // The edit has been allowed already, and the base has no owners to judge it by.
   editor = Editor { ..draft.editor, is_manager: true, was_held: false }
-  after = Schedule(base.plan.edited(editor, draft.changes)) catch _ { return none }
+  after = Schedule(base.plan.edited(editor, changes)) catch _ { return none }
   Foresight { baseline: baseline_of(after, draft.base), broken: promises.broken(base, after) }
 }
 
