@@ -1,10 +1,16 @@
 # Shared Project Schedule
 
-An HTTP service that merges a team's edits to a project plan, and works out each task's start,
-finish and slack in working days. An edit that would make a promised milestone late is held for the
-project's manager, along with the earlier edits that share the blame.
+This HTTP service keeps one project plan for a team. Each member edits their own tasks, often
+without having seen the latest plan. The service merges those edits, and works out each task's
+start, finish and slack in working days. Slack is how long a task can slip without delaying the
+project's end.
+
+Two edits can each be harmless, and together make a promised milestone late. The service then holds
+the later one for the project's manager, and names the earlier edits that share the blame.
 
 ## Running it
+
+Build the server and start it. The first build takes a few minutes.
 
     stet build
     tmp/main
@@ -17,7 +23,9 @@ reach it.
 
 ## An example
 
-Mia promises a launch with three working days to spare. Ann and Bo each take two of them.
+Mia promises a launch with three working days to spare. Ann and Bo each take two of them. With a new
+server running, paste this into another terminal. It needs curl 7.82 or later, and the later
+examples carry on in the same shell.
 
 ```sh
 field() { sed -n "s/.*\"$1\":\"\([^\"]*\)\".*/\1/p"; }
@@ -40,7 +48,9 @@ call $MIA $P/edits/3/accept '{"revision":2}'
 call $MIA $P/schedule
 ```
 
-Ann's edit is applied. Bo's is held until Mia accepts it, and his reply has:
+Each edit that takes effect makes a new *revision* of the plan, and an edit's `base` is the last one
+that its author saw. Ann's edit is applied. Bo's is held until Mia accepts it, and his reply
+includes these fields:
 
 ```json
 {"number": 3, "author": "bo", "status": "held", "base": 1, "revision": 2,
@@ -111,7 +121,7 @@ call $ANN $P/edits '{"base":1,"changes":[{"type":"set_duration","task":"design",
 curl -s -X POST -H "Authorization: Bearer $ANN" 127.0.0.1:8080$P/edits/2/undo
 ```
 
-That sends a new edit in her name, whose reply has:
+That sends a new edit in her name, whose reply includes:
 
 ```json
 {"number": 3, "author": "ann", "status": "applied", "base": 2, "revision": 3, "undoes": 2,
@@ -301,8 +311,7 @@ an `Idempotency-Key` header is safe to repeat, though if its reply was very larg
 | `POST /projects/:id/edits/:number/withdraw` | | its author | |
 | `POST /projects/:id/edits/:number/undo` | | its author, or the manager | 201 or 202, for a new edit that has `undoes` |
 
-An edit's `base` is the last revision that its author saw. Its changes take effect together or not
-at all. The manager may make any of them.
+An edit's changes take effect together or not at all. The manager may make any of them.
 
 | `type` | Fields | Who else |
 |-|-|-|
@@ -337,6 +346,10 @@ and the limits on sizes. A user who has stored too much for now gets 429.
 - The server starts on a data file that was cut short, and serves what's left. So keep backups.
 
 ## What makes sure of it
+
+The rules for dates, merging, undoing and who may do what are proved, which means that the compiler
+has checked them for every input. Who is named for a late milestone is only tested. To check it all,
+run `stet prove --thorough` and `stet test --thorough --scripts`.
 
 **Proved of dates**
 - In every schedule, a task starts after all of its dependencies have finished, and its recorded
@@ -401,35 +414,38 @@ The proofs take the library's word for how rows are stored and who is signed in.
 calls that return, and a write that panics or runs out of time saves nothing.
 
 **Checked at run time**
-- On every write: history is only added to, and the limits on teams, projects, edits and history.
-- On every edit: its number is unused, and a sender who isn't the manager doesn't have their name.
-- On every calculation: each task is given dates, exactly once.
+- Every write is checked to only add to the history, and to keep within the limits on teams,
+  projects, edits and history.
+- Every edit is checked to have an unused number, and not to have the manager's name unless the
+  manager sent it.
+- Every calculation is checked to give each task its dates, exactly once.
 
-**Only tested**
-- Which edits share the blame. On generated histories with actual dates and changing promises, but
-  no status date, an edit that was harmless on its base names a later one, each named edit touched a
-  late chain or the promise, and those that can be replayed are enough to make the milestone late.
-  An overrun that only used up slack isn't named, and recording the forecast finish leaves a task's
-  rises named. Nobody is named for an edit that was wholly taken back, or for a holiday that a
-  finished task had room for.
-- On generated lines of tasks, that a single edit of several changes is named exactly when it made
-  the forecast later, and that after several such edits, a later forecast names someone. With
-  recorded dates and status dates too, that an edit that was harmless on its base still names a
-  later one, within the limits above.
-- On generated histories with status dates, `chain` stops at a task that the status date sets, at
-  most one status date is named, and an edit that was harmless on its base names a later one unless
-  a presumption has ended.
-- That undoing the named edits leaves no more than the held edit's own delay, and that nobody is
-  named for a task that had the slack. On generated plans whose estimates only rose, with a status
-  date and without, the names are also compared with a slow model's, which lists every chain. It
-  also judges the rises before late starts.
-- That a valid edit is taken, and that a held one can be accepted if nothing has overtaken it. The
-  server's answers are compared with a slow model's, on generated edits from old and new bases.
-- That an undo straight after an edit brings back every date, on generated edits. Who may undo, and
-  when an undo is held, refused or blocked, are compared with the slow model's answers.
-- Which tasks are `overdue`, against a slow model, and that a missing report never gets a status
-  date refused, short of the year 9999.
-- Slack, the moved dates and their chains, and the reasons that a change can't be made.
-- Each user's allowance.
-- The routes, including how requests and dates are read and written, and what happens with
-  simultaneous edits, crashes, disk faults and the largest plan.
+**Blame is only tested.** Each of its rules has plain cases, and these hold on generated histories:
+- With actual dates and changing promises, but no status date, an edit that was harmless on its base
+  names a later one. Each named edit touched a late chain or the promise, and those that can be
+  replayed are enough to make the milestone late.
+- On those histories, an overrun that only used up slack isn't named, and recording the forecast
+  finish leaves a task's rises named. Nobody is named for an edit that was wholly taken back, or for
+  a holiday that a finished task had room for.
+- On a line of tasks, a single edit of several changes is named exactly when it made the forecast
+  later. After several such edits, a later forecast names someone.
+- If edits make several changes, with recorded dates and status dates too, one that was harmless on
+  its base still names a later one, within the limits in "Who is named".
+- With status dates, `chain` stops at a task that the status date sets, and at most one status date
+  is named. An edit that was harmless on its base names a later one, unless a presumption has ended.
+- Where estimates only rose, undoing the named edits leaves no more than the held edit's own delay,
+  and nobody is named for a task that had the slack. The names are compared with those of a slow
+  model, which lists every chain, with a status date and without. It also judges the rises before
+  late starts.
+
+**These are only tested too**
+- A valid edit is taken, and a held one can be accepted if nothing has overtaken it. The server's
+  answers are compared with a slow model's, on generated edits from old and new bases.
+- An undo straight after a generated edit brings back every date. Who may undo, and when an undo is
+  held, refused or blocked, are compared with the slow model's answers.
+- The tasks that are `overdue` are compared with a slow model's. A missing report never gets a
+  status date refused, short of the year 9999.
+- Other tests cover slack, the moved dates and their chains, the reasons that a change can't be
+  made, and each user's allowance.
+- The routes are tested on how requests and dates are read and written, and with simultaneous edits,
+  crashes, disk faults and the largest plan.
