@@ -8,26 +8,37 @@ import ./evidence { Evidence }
 // The milestone's task that finishes last.
 pub fn last_task(evidence: Evidence, milestone: Name, ties: Baseline) -> Name {
   schedule = evidence.schedule
-  schedule.plan.milestones[milestone].after.max_by(
-    name => (schedule.dates[name].finish, tie_rank(name, ties))
-  ) else panic("a milestone has a task")
+  latest(schedule.plan.milestones[milestone].after, ties, name => schedule.dates[name].finish)
+    else panic("a milestone has a task")
 }
 
 // The dependency that finishes last, where only working days count. It's none if the task's
 // dependencies didn't keep it from starting when the project did.
 pub fn waited_for(evidence: Evidence, name: Name, ties: Baseline) -> Name? {
   schedule = evidence.schedule
-  last = try schedule.plan.tasks[name].after.max_by(earlier => {
-    (evidence.position_after(earlier), tie_rank(earlier, ties))
-  })
-
+  last = try latest(schedule.plan.tasks[name].after, ties, it => evidence.position_after(it))
   opens = schedule.calendar.position(schedule.plan.start)
   if evidence.position_after(last) > opens { last } else { none }
 }
 
 // A tie goes to the task that has slipped least, since one that has only caught up with another has
 // delayed nothing. So blame can't use `Schedule.last_of`, which takes the first that's listed.
-fn tie_rank(name: Name, baseline: Baseline) -> Int {
+fn latest(names: [Name], ties: Baseline, end_of: fn(Name) -> Int) -> Name? {
+  var last = 0, last_end = end_of(try names.first())
+  for at in 1..names.size {
+    end = end_of(names[at])
+    if end > last_end
+        or (end == last_end
+          and planned_finish(names[at], ties) > planned_finish(names[last], ties)) {
+      last = at
+      last_end = end
+    }
+  }
+
+  names[last]
+}
+
+fn planned_finish(name: Name, baseline: Baseline) -> Int {
   baseline.tasks.get(name)?.finish else Int.min_value()
 }
 

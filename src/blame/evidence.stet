@@ -16,6 +16,7 @@ pub type Evidence {
   pub readonly holidays: List<DayOff> = [],  // in order
   pub readonly by_start: List<Name>,         // the tasks, with ties going by name
   pub readonly ranks: Map<Name, Int>,        // in that list
+  ends: Map<Name, Int>,                      // for `position_after`, which every chain asks
   said: Set<Topic>,                          // by the held edit
 }
 
@@ -35,8 +36,12 @@ pub fn Addition.can_be_undone(self, since: Baseline) -> Bool { @is_new(since) an
 pub fn Evidence.new(schedule: Schedule, history: History, changes: [Change]) -> Evidence {
   by_start = schedule.dates.keys().sorted_by(name => (schedule.dates[name].start, name[..]))
   ranks = Map.of_pairs(List.filled_by(by_start.size, rank => (by_start[rank], rank)))
+  ends = Map.of(by_start, name => {
+    (name, schedule.calendar.position(schedule.dates[name].finish + 1))
+  })
+
   said = Set.of(changes.flat_map(topics_of))
-  var evidence = Evidence { schedule, past: Past(history), by_start, ranks, said }
+  var evidence = Evidence { schedule, past: Past(history), by_start, ranks, ends, said }
   days = schedule.plan.holidays.filter(day => not is_weekend(day)).sorted()
   evidence.holidays = days.map(day => DayOff { day, added: evidence.addition(:holiday(day)) })
   evidence
@@ -75,6 +80,4 @@ pub fn Evidence.estimate_at(self, name: Name, revision: Int) -> Int {
 }
 
 // Where a task ends, as a position in the schedule's calendar.
-pub fn Evidence.position_after(self, name: Name) -> Int {
-  @schedule.calendar.position(@schedule.dates[name].finish + 1)
-}
+pub fn Evidence.position_after(self, name: Name) -> Int { @ends[name] }
