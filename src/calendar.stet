@@ -81,7 +81,6 @@ pub fn Calendar.days_between(self, from: Boundary, to: Boundary) -> Int {
 pub fn Calendar.is_day_off(self, day: Day) -> Bool {
   claim result != @is_working(day)
 
-  proof rank_counts_one_day(self, day)
   @position(day) == @position(day + 1)
 }
 
