@@ -347,9 +347,10 @@ and the limits on sizes. A user who has stored too much for now gets 429.
 
 ## What makes sure of it
 
-The rules for dates, merging, undoing and who may do what are proved, which means that the compiler
-has checked them for every input. Who is named for a late milestone is only tested. To check it all,
-run `stet prove --thorough` and `stet test --thorough --scripts`.
+The rules that are listed here as proved have been checked by the compiler for every input. They are
+about dates, holding and merging edits, undoing, and who may see or change a plan. Who is named for
+a late milestone is only tested, and so are the other things at the end of this page. To check it
+all, run `stet prove --thorough` and `stet test --thorough --scripts`.
 
 **Proved of dates**
 - In every schedule, a task starts after all of its dependencies have finished, and its recorded
